@@ -1,0 +1,15 @@
+# Notes
+
+## Open questions
+- The spec doesn't say what a passage is. Here it's a paragraph of the base.
+- The spec doesn't say when two words are the same. Here they have to be spelled exactly alike, with
+  the same capitals and punctuation, since a copy has to be reproduced exactly.
+
+## Rules that must always hold
+1. A copy's distance is the one that the slow, full table gives, even when its scribe skipped a long
+   passage.
+2. Applying a copy's listed variants to the base gives that copy's words exactly.
+3. A reading is listed once, under its passage, and names all the copies that have it and no others.
+4. A dozen copies of a fifty-thousand-word saga collate in seconds, and the full table is never held
+   in memory.
+5. None of my manuscripts is ever changed or overwritten.
