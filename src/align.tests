@@ -1,0 +1,75 @@
+import random
+import ./full_table
+
+fn random_words(edit rng: random.Rng, size: Int, vocabulary: Int) -> List<WordId> {
+  List.filled_by(size, _ => u32(rng.below(vocabulary)))
+}
+
+// A base of up to four strips, and a copy with small slips and a few long gaps and additions. A
+// small vocabulary gives many ties, and a large one few.
+fn random_pair(seed: u32) -> (List<WordId>, List<WordId>) {
+  var rng = random.new(seed)
+  vocabulary = [2, 5, 40, 1000][rng.below(4)]
+  base = random_words(edit rng, rng.below(1000), vocabulary)
+  var witness = copy base
+  for longest in [2, 300] {
+    for _ in 0..rng.below(if longest == 2 { 120 } else { 4 }) {
+      at = rng.between(0, witness.size)
+      end = min(at + rng.below(2) * rng.between(1, longest), witness.size)
+      added = random_words(edit rng, rng.below(2) * rng.between(1, longest), vocabulary)
+      witness = witness[..at] + added + witness[end..]
+    }
+  }
+
+  (base, witness)
+}
+
+fn expect_full_table_result(base: [WordId], witness: [WordId]) {
+  expect distance(base, witness) == full_table.distance(base, witness)
+}
+
+test "kitten is three edits from sitting" {
+  expect distance("kitten".bytes.map(c => u32(c)), "sitting".bytes.map(c => u32(c))) == 3
+}
+
+test "every pair of short texts agrees with the full table" {
+  // The bits below each number's highest are a text of up to five words.
+  texts = List.filled_by(63, n => {
+    List.filled_by(u64(n + 1).bit_width() - 1, at => u32(((n + 1) >> at) & 1))
+  })
+
+  for base in texts {
+    for witness in texts { expect_full_table_result(base, witness) }
+  }
+}
+
+test "long texts with gaps and additions agree with the full table" (seed: u32) {
+  (base, witness) = random_pair(seed)
+  expect_full_table_result(base, witness)
+}
+
+test "unrelated texts agree with the full table, at the edges of blocks and strips" {
+  var rng = random.new(1)
+  for base_size in [0, 1, 63, 64, 65, 255, 256, 257, 512, 513] {
+    for witness_size in [0, 1, 64, 257, 600] {
+      base = random_words(edit rng, base_size, 6)
+      expect_full_table_result(base, random_words(edit rng, witness_size, 6))
+    }
+  }
+}
+
+// The lengths are equal, so the first bands are narrow, and all that they hold is a worse path.
+test "a skipped passage is found when an addition elsewhere hides it" {
+  saga = List.filled_by(900, at => u32(at))
+  added = List.filled(200, u32(900))
+  expect distance(saga, saga[..100] + saga[300..] + added) == 400
+  expect distance(saga, added + saga[..600] + saga[800..]) == 400
+}
+
+test "the tightest band finds the distance, and a tighter one finds nothing" (seed: u32) {
+  (base, witness) = random_pair(seed)
+  corner = Cell { row: base.size, column: witness.size, cost: full_table.distance(base, witness) }
+  var table = Table(base, witness)
+  expect sweep(edit table, table.top_row(), corner) == corner
+  expect sweep(edit table, table.top_row(), Cell { ..corner, cost: corner.cost - 1 }) is none
+}

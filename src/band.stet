@@ -1,0 +1,125 @@
+// Works down the edit-distance table a strip of rows at a time, and only across a band of it.
+//
+// The band is set by a goal, which is a cell and the most that it may cost. It has the cells that
+// could be on a path that meets the goal. Every cost found is that of a real path, so it's never
+// too low, and it's exact on each cheapest path to the goal, since those never leave the band.
+import ./myers { Block, Deltas, block_rows }
+
+// The blocks of a strip stay in registers, and the processor overlaps their work.
+pub const strip_blocks = 4
+pub const strip_rows = strip_blocks * block_rows
+
+// Equal words have the same id. Ids index a list, so they should be small.
+pub type WordId = u32
+
+// The cell for the first `row` words of the base and the first `column` words of the copy.
+pub data Cell { row: Int, column: Int, cost: Int }
+
+// The part of one row that's in the band.
+pub type Row {
+  pub readonly index: Int,
+  pub readonly first_column: Int,
+  first_cost: Int,
+  last_cost: Int,
+  steps: List<i8>,  // each later cell minus the one to its left
+}
+
+// The two texts. "Witness" is the editors' word for a copy.
+pub type Table {
+  pub readonly base: [WordId],
+  pub readonly witness: [WordId],
+  // For each word, the rows of the current strip that have it. It's all zeros between strips.
+  matches: List<[u64; strip_blocks]>,
+}
+
+pub fn Table.new(base: [WordId], witness: [WordId]) -> Table {
+  id_count = Int(max(base.max() else 0, witness.max() else 0)) + 1
+  Table { base, witness, matches: List.filled(id_count, [u64(0); strip_blocks]) }
+}
+
+pub fn Table.top_row(self) -> Row {
+  steps = List.filled(@witness.size, i8(1))
+  Row { index: 0, first_column: 0, first_cost: 0, last_cost: @witness.size, steps }
+}
+
+pub fn Row.last_cell(self) -> Cell {
+  Cell { row: @index, column: @first_column + @steps.size, cost: @last_cost }
+}
+
+// What a path through this cell has to spare, if it then only pays for the gap that it can't avoid.
+fn Cell.slack(self, goal: Cell) -> Int {
+  goal.cost - @cost - ((goal.column - @column) - (goal.row - @row)).abs()
+}
+
+// Drops the cells at both ends from which the goal can't be met. Returns false if that's all of
+// them.
+pub fn Row.narrow(edit self, goal: Cell) -> Bool {
+  while @last_cell().column > goal.column or @last_cell().slack(goal) < 0 {
+    step = @steps.pop() else return false
+    @last_cost -= step
+  }
+
+  // This stops at the last cell, if not before.
+  var dropped = 0
+  while Cell { row: @index, column: @first_column, cost: @first_cost }.slack(goal) < 0 {
+    @first_cost += @steps[dropped]
+    @first_column += 1
+    dropped += 1
+  }
+
+  @steps.remove_range(0, dropped)
+  true
+}
+
+// Adds cells on the right, as far as a path could get in `height` more rows and still meet the
+// goal. No cell of the row gets further than its last does, since a step to the right costs at
+// most 1.
+fn Row.extend(edit self, height: Int, goal: Cell) {
+  last = @last_cell()
+  insertions_due = max((goal.column - last.column) - (goal.row - last.row), 0)
+
+  // Any other insertion has to be paid for twice, since a deletion must undo it.
+  added = min(height + insertions_due + last.slack(goal) / 2, goal.column - last.column)
+  @steps.grow_by(added, 1)
+}
+
+// Moves a row that has been narrowed to this goal down by one strip. `visit` gets the strip's
+// blocks from the top down, for each column after the row's first.
+//
+// Strips are counted from the bottom of the table, so only the top one can be short. It's padded
+// above with rows that match nothing and start level, each of which comes out equal to the top row.
+pub inline fn Table.descend(edit self, edit row: Row, goal: Cell, visit: fn(Block)) {
+  require row.index < goal.row <= @base.size
+
+  height = (@base.size - row.index - 1) % strip_rows + 1
+  words = @base[row.index..row.index + height]
+  row.extend(height, goal)
+
+  // Nothing is known left of the band, so each cell of its first column is reached from above.
+  var verticals = [Deltas { plus: 0, minus: 0 }; strip_blocks]
+  for offset, word in words {
+    position = strip_rows - height + offset
+    bit = u64(1) << (position % block_rows)
+    @matches[word][position / block_rows] |= bit
+    verticals[position / block_rows].plus |= bit
+  }
+
+  columns = @witness[row.first_column..row.first_column + row.steps.size]
+  for at, edit step in row.steps {
+    matches = @matches[columns[at]]
+    var carry = Deltas { plus: u64(step > 0), minus: u64(step < 0) }
+    for k in 0..strip_blocks {
+      block = myers.advance(verticals[k], matches[k], carry)
+      verticals[k] = block.vertical
+      carry = block.carry()
+      visit(block)
+    }
+
+    step = i8(carry.plus) - i8(carry.minus)
+  }
+
+  for word in words { @matches[word] = [0; strip_blocks] }
+  row.index += height
+  row.first_cost += height
+  row.last_cost = row.first_cost + row.steps.sum(step => Int(step))
+}
