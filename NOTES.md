@@ -13,3 +13,9 @@
 4. A dozen copies of a fifty-thousand-word saga collate in seconds, and the full table is never held
    in memory.
 5. None of my manuscripts is ever changed or overwritten.
+
+## Other rules
+- Changing, leaving out or adding a word each costs 1. Two words that are swapped cost 2.
+- Ties are broken from the end of the text backward. A gap goes on for as long as that's as cheap as
+  anything else. Otherwise two words are paired if they can be, and a word of the base is left out
+  before one of the copy is added. So of a doubled word, the first is the added one.

@@ -1,27 +1,145 @@
-// Finds the edit distance between two texts, in words.
-import ./band { Cell, Row, Table, WordId }
+// Finds a cheapest alignment of two texts, in words.
+//
+// A sweep down the table finds the distance, and keeps a few rows as checkpoints. The path is then
+// traced back up, a stretch at a time, by sweeping again from the checkpoint above to the cell that
+// the path has reached. That cell's cost is known, so these bands are very narrow. Only the strip
+// being traced is ever held whole.
+import ./band { Cell, Row, Table, WordId, strip_blocks, strip_rows }
+import ./myers { Block, block_rows }
 
 // What the first band allows beyond the difference in length, which every alignment has to pay.
 const first_slack = 64
 
-// Returns the goal's cell at its true cost, or none if that's more than the goal allows.
-fn sweep(edit table: Table, start: Row, goal: Cell) -> Cell? {
-  var row = copy start
+// The words from `start` up to but not including `end`.
+pub data Span { start: Int, end: Int }
+
+pub fn Span.size(self) -> Int { @end - @start }
+
+// A place where the copy has these words for those of the base. Either may be empty.
+pub data Difference { base: Span, witness: Span }
+
+// The differences are in order, with at least one word between each and the next.
+pub data Alignment { distance: Int, differences: List<Difference> }
+
+// No sweep keeps more than `max_checkpoints` rows. It doesn't affect the result.
+pub fn align(base: [WordId], witness: [WordId], max_checkpoints: Int = 32) -> Alignment {
+  require max_checkpoints >= 2
+
+  var table = Table(base, witness)
+  best = widen(edit table, max_checkpoints)
+  var path = Trail { cell: best.end }
+  trace(edit table, best.checkpoints, max_checkpoints, edit path)
+  while path.cell.column > 0 { path.go_back(:insertion) }
+  if path.cell.cost != 0 { panic("the path's edits don't add up to the distance") }
+
+  Alignment { distance: best.end.cost, differences: path.differences.reversed() }
+}
+
+// `end` is the goal's cell at its true cost. The first checkpoint is where the sweep began.
+data Sweep { end: Cell, checkpoints: List<Row> }
+
+// Returns none if the goal's cell costs more than the goal allows.
+fn sweep(edit table: Table, start: Row, goal: Cell, max_checkpoints: Int) -> Sweep? {
+  spacing = (goal.row - start.index).ceil_div(strip_rows * max_checkpoints)
+  var row = copy start, checkpoints = List<Row>(), strips_done = 0
   while row.narrow(goal) {
-    if row.index == goal.row { return row.last_cell() }
+    if row.index == goal.row { return Sweep { end: row.last_cell(), checkpoints } }
+    if strips_done % spacing == 0 { checkpoints.push(row) }
     table.descend(edit row, goal, _ => {})
+    strips_done += 1
   }
 
   none
 }
 
 // Widens the band until a path fits its limit. A cheaper path would fit too, so it's the best.
-pub fn distance(base: [WordId], witness: [WordId]) -> Int {
-  var table = Table(base, witness), slack = first_slack
+fn widen(edit table: Table, max_checkpoints: Int) -> Sweep {
+  var slack = first_slack
   loop {
-    limit = (base.size - witness.size).abs() + slack
-    goal = Cell { row: base.size, column: witness.size, cost: limit }
-    if sweep(edit table, table.top_row(), goal) is some(corner) { return corner.cost }
+    limit = (table.base.size - table.witness.size).abs() + slack
+    goal = Cell { row: table.base.size, column: table.witness.size, cost: limit }
+    if sweep(edit table, table.top_row(), goal, max_checkpoints) is some(best) { return best }
     slack *= 2
   }
+}
+
+table Move     | rows: Int | columns: Int | cost: Int {
+  agreement    | 1         | 1            | 0
+  substitution | 1         | 1            | 1
+  deletion     | 1         | 0            | 1
+  insertion    | 0         | 1            | 1
+}
+
+// A cheapest path, from the table's last cell back as far as `cell`.
+type Trail { cell: Cell, last_move: Move = :agreement, differences: List<Difference> = [] }
+
+fn Trail.go_back(edit self, move: Move) {
+  here = @cell
+  @cell = Cell {
+    row: here.row - move.rows,
+    column: here.column - move.columns,
+    cost: here.cost - move.cost,
+  }
+
+  if move is not :agreement {
+    if @last_move is :agreement {
+      base = Span { start: here.row, end: here.row }
+      @differences.push(Difference { base, witness: Span { start: here.column, end: here.column } })
+    }
+
+    edit difference = @differences[@differences.size - 1]
+    difference.base.start = @cell.row
+    difference.witness.start = @cell.column
+  }
+
+  @last_move = move
+}
+
+// Takes the path back up to the first of these checkpoints.
+fn trace(edit table: Table, checkpoints: [Row], max_checkpoints: Int, edit path: Trail) {
+  for checkpoint in reverse checkpoints {
+    if path.cell.row - checkpoint.index <= strip_rows {
+      trace_strip(edit table, checkpoint, edit path)
+    } else {
+      stretch = sweep(edit table, checkpoint, path.cell, max_checkpoints)
+        else panic("a cheapest path crosses every checkpoint")
+      trace(edit table, stretch.checkpoints, max_checkpoints, edit path)
+    }
+  }
+}
+
+// Takes the path from the bottom of a strip to the row above it.
+fn trace_strip(edit table: Table, top: Row, edit path: Trail) {
+  bottom = path.cell.row
+  var row = copy top, blocks = List<Block>()
+  if not row.narrow(path.cell) { panic("a cheapest path crosses every checkpoint") }
+  table.descend(edit row, path.cell, block => blocks.push(block))
+
+  while path.cell.row > top.index {
+    column = path.cell.column - row.first_column
+    if column == 0 {
+      path.go_back(:deletion)
+      continue
+    }
+
+    position = strip_rows - 1 - (bottom - path.cell.row)
+    block = blocks[(column - 1) * strip_blocks + position / block_rows]
+    is_match = table.base[path.cell.row - 1] == table.witness[path.cell.column - 1]
+    path.go_back(choose_move(block, position % block_rows, is_match, path.last_move))
+  }
+}
+
+// Breaks ties between the cheapest ways into a cell. A gap goes on for as long as it can, or the
+// words before a skipped passage would pair off with chance matches inside it.
+fn choose_move(block: Block, row: Int, is_match: Bool, last_move: Move) -> Move {
+  bit = u64(1) << row
+  can_delete = block.vertical.plus & bit != 0
+  can_insert = block.horizontal.plus & bit != 0
+  if last_move is :deletion and can_delete { return :deletion }
+  if last_move is :insertion and can_insert { return :insertion }
+  if block.diagonal & bit != 0 {
+    return if is_match { :agreement } else { :substitution }
+  }
+
+  if can_delete { :deletion } else { :insertion }
 }

@@ -24,8 +24,17 @@ fn random_pair(seed: u32) -> (List<WordId>, List<WordId>) {
   (base, witness)
 }
 
+fn distance(base: [WordId], witness: [WordId]) -> Int { align(base, witness).distance }
+
+fn bounds(alignment: Alignment) -> List<(Int, Int, Int, Int)> {
+  alignment.differences.map(at => (at.base.start, at.base.end, at.witness.start, at.witness.end))
+}
+
+// With two checkpoints, even a short text is traced through several levels of them.
 fn expect_full_table_result(base: [WordId], witness: [WordId]) {
-  expect distance(base, witness) == full_table.distance(base, witness)
+  alignment = align(base, witness)
+  expect (alignment.distance, bounds(alignment)) == full_table.alignment(base, witness)
+  expect align(base, witness, max_checkpoints: 2) == alignment
 }
 
 test "kitten is three edits from sitting" {
@@ -70,6 +79,24 @@ test "the tightest band finds the distance, and a tighter one finds nothing" (se
   (base, witness) = random_pair(seed)
   corner = Cell { row: base.size, column: witness.size, cost: full_table.distance(base, witness) }
   var table = Table(base, witness)
-  expect sweep(edit table, table.top_row(), corner) == corner
-  expect sweep(edit table, table.top_row(), Cell { ..corner, cost: corner.cost - 1 }) is none
+  expect sweep(edit table, table.top_row(), corner, 2)?.end == corner
+  expect sweep(edit table, table.top_row(), Cell { ..corner, cost: corner.cost - 1 }, 2) is none
+}
+
+test "a passage that's skipped or added is one difference, whatever words it has" (seed: u32) {
+  var rng = random.new(seed)
+  saga = random_words(edit rng, 2000, rng.between(1, 20))
+  start = rng.below(saga.size)
+  end = rng.between(start + 1, saga.size)
+  shorter = saga[..start] + saga[end..]
+  expect align(saga, shorter).differences.map(at => at.base.size()) == [end - start]
+  expect align(shorter, saga).differences.map(at => at.witness.size()) == [end - start]
+}
+
+test "a sweep of a long text keeps only a few rows, and little of each" {
+  saga = List.filled_by(20_000, at => u32(at))
+  var table = Table(saga, saga)
+  rows = widen(edit table, 8).checkpoints
+  expect rows.size == 8
+  expect rows.all(row => row.last_cell().column - row.first_column <= first_slack)
 }
