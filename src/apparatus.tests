@@ -1,0 +1,23 @@
+import ./collation { Base }
+
+fn readings_of(base_text: Str, texts: [Str]) -> List<(Int, Int, Text, List<Int>)> {
+  base_words = base_text.words().list()
+  base = Base(base_words)
+  copies = texts.map(text => text.words().list())
+  var collations = List<Collation>()
+  for words in copies { collations.push(base.collate(words)) }
+  gather(collations).map(reading => {
+    variant = reading.variant
+    (variant.start, variant.end, variant.reading.join(" "), reading.witnesses)
+  })
+}
+
+test "copies share a reading only if they have the same words in the same place" {
+  expect readings_of("a b c d", ["a b c x", "a y c d", "a x c x", "a b c d", "a y c"])
+    == [(1, 2, "y", [1, 4]), (1, 2, "x", [2]), (3, 4, "x", [0, 2]), (3, 4, "", [4])]
+}
+
+test "an addition comes before the variants of the next word, and short ones before long" {
+  expect readings_of("a b c", ["a", "a c", "a x b c"])
+    == [(1, 1, "x", [2]), (1, 2, "", [1]), (1, 3, "", [0])]
+}
