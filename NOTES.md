@@ -19,3 +19,9 @@
 - Ties are broken from the end of the text backward. A gap goes on for as long as that's as cheap as
   anything else. Otherwise two words are paired if they can be, and a word of the base is left out
   before one of the copy is added. So of a doubled word, the first is the added one.
+- Neighboring words that differ make one variant. Copies share a reading only if all of it is the
+  same, so one that also changes the next word gets an entry of its own.
+- A variant is listed under the passage where it starts. An addition goes with the word before it,
+  even at the start of a passage. A copy's own line and paragraph breaks are ignored.
+- If two copies' files have the same name, all the copies are known by their paths. Naming one path
+  twice is refused, but the base may be among the copies.

@@ -10,16 +10,52 @@ fn refusal(message: Str) -> CommandResult {
   CommandResult { exit_code: 1, stderr: "collate: {message}\n" }
 }
 
-test "the base's words and passages are counted" with scenarios {
+test "a copy is known by its file's name" with scenarios {
   with_tool(() => {
-    expect run_command("report base.txt") == CommandResult { stdout: "12 words in 2 passages\n" }
+    write_file("old/B.txt", "Ketil rode south to the hall. There he met the old king.")
+    expect run_command("report base.txt old/B.txt base.txt") == CommandResult {
+      stdout: """
+        Base: base, 12 words in 2 passages
+
+        Copy  Words  Distance  Variants
+        B        12         1         1
+        base     12         0         0
+
+        Passage 1
+          1.3             "north"] "south" B
+
+        """,
+    }
+  })
+}
+
+test "copies whose files have the same name are known by their paths" with scenarios {
+  with_tool(() => {
+    for path in ["old/B.txt", "new/B.txt"] { write_file(path, "") }
+    output = run_command("report base.txt old/B.txt new/B.txt").stdout
+    expect output.ends_with("] omitted old/B.txt new/B.txt\n")
+  })
+}
+
+test "there has to be a copy, and none may be named twice" with scenarios {
+  with_tool(() => {
+    expect run_command("report base.txt").exit_code == 2
+    twice = run_command("report base.txt a.txt a.txt")
+    expect twice.exit_code == 2 and twice.stderr.contains("a copy is named twice")
   })
 }
 
 test "a manuscript that can't be read is named" with scenarios {
   with_tool(() => {
     write_file("latin.txt", [0xfe, 0xe1])
-    expect run_command("report lost.txt") == refusal(`"lost.txt": no such file or folder`)
-    expect run_command("report latin.txt") == refusal(`"latin.txt": it isn't UTF-8 text`)
+    expect run_command("report lost.txt base.txt") == refusal(`"lost.txt": no such file or folder`)
+    expect run_command("report base.txt latin.txt") == refusal(`"latin.txt": it isn't UTF-8 text`)
   })
+}
+
+test stem {
+  "copies/A.txt" => "A"
+  "AM.132.txt"   => "AM.132"
+  "../A"         => "A"
+  "old/.draft"   => ".draft"
 }

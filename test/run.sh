@@ -3,7 +3,8 @@
 set -eu
 
 printf 'Ketil rode north.\n' > base.txt
-"$PROGRAM" report base.txt > out
-echo '3 words in 1 passage' | diff - out
+printf 'Ketil rowed north.\n' > A.txt
+"$PROGRAM" report base.txt A.txt > out
+grep -qx '  1.2  *"rode"] "rowed" A' out
 
 "$PROGRAM" --help | grep -q usage

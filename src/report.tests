@@ -1,0 +1,64 @@
+fn report_on(base: Str, copies: [Str]) -> Text {
+  sources = List.filled_by(copies.size, at => Source { name: "C{at}", text: copies[at] })
+  write(Source { name: "base", text: base }, sources)
+}
+
+fn entries(base: Str, copies: [Str]) -> List<Text> {
+  report_on(base, copies)
+    .lines()
+    .filter(line => line.starts_with("  "))
+    .map(line => { line.words().list().join(" ") })
+}
+
+test "every kind of entry" {
+  expect report_on("Ketil rode north to the hall.\n\nThere he met the old king.", [
+    "Ketil rowed north to the hall. There he met the king.",
+    "Now Ketil rowed north to the hall. Amen. There he met the grey king.",
+    "Ketil rode north to the old king.",
+  ]) == """
+    Base: base, 12 words in 2 passages
+
+    Copy  Words  Distance  Variants
+    C0       11         2         2
+    C1       14         4         4
+    C2        7         5         1
+
+    Before the first passage
+      start           added "Now" C1
+
+    Passage 1
+      1.2             "rode"] "rowed" C0 C1
+      1.5-2.3         "the hall. There he met"] omitted C2
+      after 1.6       "hall."] added "Amen." C1
+
+    Passage 2
+      2.5             "old"] omitted C0; "grey" C1
+
+    """
+}
+
+test "a report with no variants says so" {
+  expect report_on("a b", ["a\n\nb"]).ends_with("\nEvery copy agrees with the base.\n")
+}
+
+test "a long lemma is cut short, and a long reading is whole" {
+  expect entries("a b c d e f g h i j k", ["1 2 3 4 5 6 7 8 9 10 11"])
+    == [`1.1-1.11 "a b c" … "i j k" (11 words)] "1 2 3 4 5 6 7 8 9 10 11" C0`]
+}
+
+test "the base or a copy may be empty" {
+  expect entries("", ["a b", ""]) == [`start added "a b" C0`]
+  expect entries("a b", [""]) == [`1.1-1.2 "a b"] omitted C0`]
+}
+
+test quote {
+  "Þórr"      => `"Þórr"`
+  `say "a\b"` => `"say \"a\\b\""`
+  "\u{1b}[2J" => `"\u{1b}[2J"`
+}
+
+test label {
+  "Möðruvallabók" => "Möðruvallabók"
+  "AM 132"        => `"AM 132"`
+  "a;"            => `"a;"`
+}
