@@ -1,18 +1,32 @@
 // The command line: this reads the files and prints the result, and the other modules do the work.
 import cli
 import io
+import random
 import ./report { Source }
+import ./saga
+import ./scribes
 
 // Lists the places where copies of a saga differ from a base text.
 data Options { command: Command }
 
 type Command =
   | report(base: cli.File, copies: Copies)  // align each copy with the base, and list the variants
+  | invent(Invent)                          // make up a saga, and its scribes' copies
 
 type Copies = List<cli.File>
   where it.size > 0, are_distinct(it.map(file => file.text())), "a copy is named twice"
 
+data Invent {
+  out: cli.File,          // a new or empty folder, for base.txt and copies/
+  words: Count = 50_000,  // the saga has at least N words
+  copies: Count = 12,     // how many copies to make
+  seed: Int = 1,          // the same seed gives the same files
+}
+
+type Count = Int where it >= 1
+
 Options is cli.Cli { command as "COMMAND" }
+Invent is cli.Cli { out as "--out FOLDER" }
 
 // The file's name, without its folder or its extension.
 fn stem(path: Str) -> Str {
@@ -23,6 +37,8 @@ fn stem(path: Str) -> Str {
 fn are_distinct(names: [Str]) -> Bool { Set.of(names).size == names.size }
 
 fn print_report(base_file: cli.File, copy_files: [cli.File]) {
+  claim never uses files except [files.read]
+
   has_distinct_stems = are_distinct(copy_files.map(file => stem(file.text())))
   base = Source { name: stem(base_file.text()), text: io.read_text(base_file.path()) }
   copies = copy_files.map(file => Source {
@@ -33,9 +49,27 @@ fn print_report(base_file: cli.File, copy_files: [cli.File]) {
   io.with_stdout(add => add(report.write(base, copies)))
 }
 
+fn invent(options: Invent) {
+  // `save_new` fails if the name is taken, so no file is ever replaced.
+  claim never uses files except [files.read, io.make_folders, io.save_new]
+
+  folder = options.out.path()
+  io.make_folders(folder)
+  if not io.list_names(folder).is_empty() { fail io.error(folder, :not_empty) }
+
+  var rng = random.new(options.seed)
+  base = saga.compose(edit rng, options.words)
+  io.save_new("{folder}/base.txt", saga.to_text(base))
+  io.make_folders("{folder}/copies")
+  scribes.make_copies(edit rng, base, options.copies, (name, passages) => {
+    io.save_new("{folder}/copies/{name}.txt", saga.to_text(passages))
+  })
+}
+
 fn run(command: Command) {
   match command {
     :report(base, copies) => print_report(base, copies)
+    :invent(options) => invent(options)
   }
 }
 
