@@ -21,6 +21,8 @@
   before one of the copy is added. So of a doubled word, the first is the added one.
 - Neighboring words that differ make one variant. Copies share a reading only if all of it is the
   same, so one that also changes the next word gets an entry of its own.
+- Gaps of 20 words or more that have fewer than 20 words between them also make one variant, whose
+  reading is those stray words. A cheapest alignment often breaks up a skipped passage in that way.
 - A variant is listed under the passage where it starts. An addition goes with the word before it,
   even at the start of a passage. A copy's own line and paragraph breaks are ignored.
 - If two copies' files have the same name, all the copies are known by their paths. Naming one path
