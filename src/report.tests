@@ -1,3 +1,6 @@
+import /test/reader
+import ./full_table
+
 fn report_on(base: Str, copies: [Str]) -> Text {
   sources = List.filled_by(copies.size, at => Source { name: "C{at}", text: copies[at] })
   write(Source { name: "base", text: base }, sources)
@@ -49,6 +52,32 @@ test "a long lemma is cut short, and a long reading is whole" {
 test "the base or a copy may be empty" {
   expect entries("", ["a b", ""]) == [`start added "a b" C0`]
   expect entries("a b", [""]) == [`1.1-1.2 "a b"] omitted C0`]
+}
+
+// Words that could be taken for the report's own.
+table Word  | text: Str {
+  plain     | "Þórr"
+  omitted   | "omitted"
+  name      | "C0"
+  bracket   | `"]`
+  semicolon | ";"
+  backslash | `\u{1b}\`
+  control   | "\u{1b}"
+}
+
+test "the printed report reproduces every copy, and gives its true distance" (
+  base: List<List<Word>>,
+  copies: List<List<Word>>,
+) {
+  passages = base.filter(words => not words.is_empty()).map(words => words.map(word => word.text))
+  texts = copies.map(words => words.map(word => word.text).join(" "))
+  base_text = passages.map(words => words.join(" ")).join("\n\n")
+  report = report_on(base_text, texts.map(text => text[..]))
+  for at, text in texts {
+    expect reader.restore(passages, report, "C{at}").join(" ") == text
+    expect reader.distance(report, "C{at}")
+      == full_table.distance(base.flat_map(words => words), copies[at])
+  }
 }
 
 test quote {
