@@ -27,3 +27,4 @@
   even at the start of a passage. A copy's own line and paragraph breaks are ignored.
 - If two copies' files have the same name, all the copies are known by their paths. Naming one path
   twice is refused, but the base may be among the copies.
+- If `invent` is interrupted, it leaves whole files but not all of them. Run it in a fresh folder.

@@ -1,3 +1,68 @@
 # Saga Manuscript Collator
 
-`collate` aligns scribes' copies of a saga with a base text, and lists the places where they differ.
+`collate` aligns scribes' copies of a saga with a base text, word by word, and lists every place
+where they differ, with the manuscripts that share each reading. It can also make up a saga and its
+scribes' mistakes, to give you something to collate.
+
+    stet build -o tmp/collate
+    tmp/collate invent --out tmp/saga
+    tmp/collate report tmp/saga/base.txt tmp/saga/copies/*.txt
+
+`invent` writes a saga of 50,000 words and a dozen copies, in a new or empty folder. `--words`,
+`--copies` and `--seed` change that. `report` takes any UTF-8 files. White space separates words, and
+a blank line in the base starts a new passage. The exit code is 1 if a file can't be read or written,
+and 2 for a wrong command line.
+
+## Reading the report
+These lines are from the report above.
+
+    Copy   Words  Distance  Variants
+    A     50,149     1,743     1,198
+
+    Passage 1
+      1.14            "and"] omitted A B C
+      after 1.29      "Bergar"] added "of" J K L
+      1.35            "a"] "so" A
+
+    Passage 200
+      200.6           "Thorolf"] omitted A B C; "his" D E F
+
+    Passage 514
+      514.14-563.41   "hot tempers, and" … "and ruled the" (2,001 words)] omitted D
+
+A copy is known by its file's name. Its distance is the fewest words that must be changed, left out
+or added to turn the base into it. `1.14` is the fourteenth word of the base's first passage. The
+base's words come before the bracket, and each reading after it, with the copies that have it. A
+copy that isn't named agrees with the base there, unless another entry of its own covers the place.
+Inside quotes, `"` and `\` follow a backslash, and a control character is written like `\u{1b}`.
+
+## How it works
+- src/myers.stet works out 64 cells of the edit-distance table in a few word operations.
+- src/band.stet chains four of those into a strip of 256 rows, and runs it across just the cells
+  from which the last corner could still be reached within a limit.
+- src/align.stet widens that limit until a path fits, and traces the path back from a few saved rows.
+- src/collation.stet, src/apparatus.stet and src/report.stet turn the paths into the report.
+
+On four cores, the dozen copies above take 0.1 s and 24 MB, and a dozen unrelated texts of that size
+0.7 s and 31 MB. Time grows with the length times the distance, but memory only with the length: two
+unrelated texts of a million words take a minute and 88 MB.
+
+## What's proved, checked and tested
+**Proved**
+- One bit-parallel step gives each of its 64 cells what the slow table's rule gives it, and hands the
+  right carry to the next machine word.
+- Gathering the copies' variants loses none, lists none twice, and credits each to exactly the copies
+  that have it.
+- `report` only reads files. `invent` only writes by calls that make a folder or a new file, and so
+  replaces nothing.
+
+**Checked on every run.** Applying a copy's variants to the base gives exactly its words, and its
+path's edits add up to its distance. If either failed, the program would stop and print no report.
+
+**Only tested**
+- That the band and the trace find the full table's distance and break ties as NOTES.md says. They're
+  compared with a plain table on every short pair, and on generated pairs with long gaps. The
+  distance is also compared at 50,000 words, for copies that skip 2,000 and 25,000 of them.
+- Splitting words and passages, and printing. A separate reader rebuilds every copy from the printed
+  report, both for awkward words and at full size.
+- The invented saga, and the time at full size. Memory was measured by hand.
