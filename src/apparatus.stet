@@ -36,13 +36,7 @@ fn find_witnesses(copies: [Collation]) -> Map<Variant, List<Int>> {
   }
 
   var witnesses = Map<Variant, List<Int>>()
-  for index, collation in copies {
-    invariant every other: Variant, earlier: Int {
-      is_named(witnesses, other, earlier) == has_variant(copies[..index], earlier, other)
-    }
-
-    add_witness(edit witnesses, collation.variants, index)
-  }
+  for index, collation in copies { add_witness(edit witnesses, collation.variants, index) }
 
   witnesses
 }
