@@ -71,18 +71,6 @@ pub fn Row.narrow(edit self, goal: Cell) -> Bool {
   true
 }
 
-// Adds cells on the right, as far as a path could get in `height` more rows and still meet the
-// goal. No cell of the row gets further than its last does, since a step to the right costs at
-// most 1.
-fn Row.extend(edit self, height: Int, goal: Cell) {
-  last = @last_cell()
-  insertions_due = max((goal.column - last.column) - (goal.row - last.row), 0)
-
-  // Any other insertion has to be paid for twice, since a deletion must undo it.
-  added = min(height + insertions_due + last.slack(goal) / 2, goal.column - last.column)
-  @steps.grow_by(added, 1)
-}
-
 // Moves a row that has been narrowed to this goal down by one strip. `visit` gets the strip's
 // blocks from the top down, for each column after the row's first.
 //
@@ -93,7 +81,9 @@ pub inline fn Table.descend(edit self, edit row: Row, goal: Cell, visit: fn(Bloc
 
   height = (@base.size - row.index - 1) % strip_rows + 1
   words = @base[row.index..row.index + height]
-  row.extend(height, goal)
+
+  // Costs never fall along a diagonal, so the band moves right by at most a column for each row.
+  row.steps.grow_by(min(height, goal.column - row.last_cell().column), 1)
 
   // Nothing is known left of the band, so each cell of its first column is reached from above.
   var verticals = [Deltas { plus: 0, minus: 0 }; strip_blocks]
