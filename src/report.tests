@@ -1,5 +1,7 @@
 import /test/reader
 import ./full_table
+import ./plain
+import ./samples
 
 fn report_on(base: Str, copies: [Str]) -> Text {
   sources = List.filled_by(copies.size, at => Source { name: "C{at}", text: copies[at] })
@@ -78,6 +80,12 @@ test "the printed report reproduces every copy, and gives its true distance" (
     expect reader.distance(report, "C{at}")
       == full_table.distance(base.flat_map(words => words), copies[at])
   }
+}
+
+test "the report is the plain version's" (seed: u32) {
+  texts = samples.tradition(seed, 400, 4)
+  copies = texts[1..].map(text => text[..])
+  expect report_on(texts[0], copies) == plain.report(texts[0], copies)
 }
 
 test quote {

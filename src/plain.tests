@@ -1,0 +1,128 @@
+// The whole report, written plainly and from the full table. It shares no code with the program.
+import unicode
+import ./full_table
+
+// The copy has `reading` for the base's words from `start` up to but not including `end`.
+pub data Variant { start: Int, end: Int, reading: Text }
+
+pub data Collation { word_count: Int, distance: Int, variants: List<Variant> }
+
+// Returns the words, and the passage that each is in and its number there.
+pub fn parse(text: Str) -> (List<Text>, List<(Int, Int)>) {
+  var words = List<Text>(), places = List<(Int, Int)>(), passage = 0, number = 0
+  for line in text.lines() {
+    if unicode.words(line).is_empty() { number = 0 }
+    for word in unicode.words(line) {
+      if number == 0 { passage += 1 }
+      number += 1
+      words.push(word)
+      places.push((passage, number))
+    }
+  }
+
+  (words, places)
+}
+
+pub fn collate(base_text: Str, witness_text: Str) -> Collation {
+  (base, _) = parse(base_text)
+  (witness, _) = parse(witness_text)
+  var ids = Map<Text, Int>()
+  for at, word in base + witness { ids[word] = at }
+  (distance, differences) =
+    full_table.alignment(base.map(word => ids[word]), witness.map(word => ids[word]))
+
+  variants = join_long_gaps(differences).map(((start, end, first, last)) => {
+    Variant { start, end, reading: witness[first..last].join(" ") }
+  })
+
+  Collation { word_count: witness.size, distance, variants }
+}
+
+fn join_long_gaps(differences: [(Int, Int, Int, Int)]) -> List<(Int, Int, Int, Int)> {
+  var joined = List<(Int, Int, Int, Int)>(), last_long: Int? = none
+  for (start, end, first, last) in differences {
+    if ((end - start) - (last - first)).abs() < 20 {
+      joined.push((start, end, first, last))
+    } else if last_long is some(at) and min(start - joined[at].1, first - joined[at].3) < 20 {
+      joined.truncate(at + 1)
+      joined[at] = (joined[at].0, end, joined[at].2, last)
+    } else {
+      last_long = joined.size
+      joined.push((start, end, first, last))
+    }
+  }
+
+  joined
+}
+
+// The copies are named C0, C1 and so on.
+pub fn report(base: Str, copies: [Str]) -> Text {
+  (words, places) = parse(base)
+  var rows: List<List<Text>> = [["Copy", "Words", "Distance", "Variants"]]
+  var witnesses = Map<Variant, Text>()
+  for index, text in copies {
+    found = collate(base, text)
+    counts: List<Int> = [found.word_count, found.distance, found.variants.size]
+    rows.push(["C{index}"] + counts.map(count => count.with_commas()))
+    for variant in found.variants { witnesses.get_or_insert(variant, "").add(" C{index}") }
+  }
+
+  passages = counted(places.last()?.0 else 0, "passage")
+  var out = "Base: base, {counted(words.size, "word")} in {passages}\n\n"
+  out.add(unicode.format_table(rows, [:left, :right, :right, :right]))
+  if witnesses.is_empty() { out.add("\nEvery copy agrees with the base.\n") }
+
+  var heading = ""
+  variants = witnesses.keys().sorted_by(variant => (variant.start, variant.end))
+  for group in variants.chunks_by(variant => (variant.start, variant.end)) {
+    (start, end) = (group[0].start, group[0].end)
+    title: Text = if end == 0 {
+      "Before the first passage"
+    } else {
+      "Passage {places[min(start, end - 1)].0}"
+    }
+
+    if title != heading { out.add("\n{title}\n") }
+    heading = title
+    readings = group.map(variant => describe(variant) + witnesses[variant])
+    out.add("  {place_and_lemma(words, places, start, end)}{readings.join("; ")}\n")
+  }
+
+  out
+}
+
+fn place_and_lemma(words: [Text], places: [(Int, Int)], start: Int, end: Int) -> Text {
+  if end == 0 { return "start".pad_end(16) }
+
+  last = "{places[end - 1].0}.{places[end - 1].1}"
+  place = match end - start {
+    0 => "after {last}"
+    1 => last
+    else => "{places[start].0}.{places[start].1}-{last}"
+  }
+
+  lemma = words[min(start, end - 1)..end]
+  if lemma.size <= 10 { return "{place.pad_end(15)} {quote(lemma.join(" "))}] " }
+
+  ends = "{quote(lemma.first_items(3).join(" "))} … {quote(lemma.last_items(3).join(" "))}"
+  "{place.pad_end(15)} {ends} ({counted(lemma.size, "word")})] "
+}
+
+fn describe(variant: Variant) -> Text {
+  if variant.reading.is_empty() { return "omitted" }
+  "{if variant.start == variant.end { "added " } else { "" }}{quote(variant.reading)}"
+}
+
+fn counted(count: Int, noun: Str) -> Text {
+  "{count.with_commas()} {noun}{if count == 1 { "" } else { "s" }}"
+}
+
+fn quote(text: Str) -> Text {
+  var out = "\""
+  for c in text.chars {
+    if c is '"' | '\\' { out.push('\\') }
+    if c.is_unsafe_to_print() { out.add("\\u\{{Int(c).hex(1)}}") } else { out.push_char(c) }
+  }
+
+  out + "\""
+}

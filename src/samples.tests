@@ -1,0 +1,110 @@
+// Generates a base and its copies, with all that real ones seldom have.
+import random { Rng }
+import /test/load { Vocabulary }
+
+const odd_spaces: List<Str> = [
+  "\n",
+  "  ",
+  "\t",
+  "\r\n",
+  "\r\n \r\n",
+  "\u{b}",
+  "\u{85}",
+  "\u{a0}",
+  "\n\u{2003}\n",
+  "\u{3000}",
+  "                                                                      ",
+]
+
+// These go inside words.
+const odd_letters: List<Str> = [
+  `"`,
+  `\`,
+  "\u{0}",
+  "\u{1b}",
+  "\u{7f}",
+  "\u{9f}",
+  "«",
+  "\u{61c}",
+  "ᚠ",
+  "’",
+  "\u{202e}",
+  "\u{feff}",
+  "𐌰",
+  "alonglongword",
+  "aword_that_is_longer_than_any_vector_that_the_program_ever_loads_at_once",
+]
+
+// Returns a base of up to `max_words` words, and then the copies. A small vocabulary gives many
+// ties, and a large one few.
+pub fn tradition(seed: Int, max_words: Int, copy_count: Int) -> List<Text> {
+  var rng = random.new(seed)
+  vocabulary = Vocabulary([1, 3, 30, 300, 3000, 3000][rng.below(6)])
+  var base = vocabulary.compose(edit rng, rng.between(0, max_words))
+  if rng.chance(0.3) { add_stretch(edit rng, vocabulary, edit base) }
+
+  exemplar = miscopy(edit rng, vocabulary, base)
+  var texts: List<Text> = [vocabulary.to_text(base)]
+  for _ in 0..copy_count {
+    words = miscopy(edit rng, vocabulary, if rng.chance(0.5) { base } else { exemplar })
+    texts.push(vocabulary.to_text(words))
+  }
+
+  odd_letter = if rng.chance(0.5) { odd_letters[rng.below(odd_letters.size)] } else { "mu" }
+  texts.map(text => lay_out(edit rng, text.replace("mu", odd_letter)))
+}
+
+pub fn miscopy(edit rng: Rng, vocabulary: Vocabulary, exemplar: [Int]) -> List<Int> {
+  slip_chance = [0.0, 0.01, 0.03, 0.03, 0.1, 0.3][rng.below(6)]
+  var words = vocabulary.transcribe(edit rng, exemplar, slip_chance)
+  for _ in 0..rng.below(4) {
+    start = rng.between(0, words.size)
+    end = rng.between(start, words.size)
+    match rng.below(8) {
+      0 => words = copy words[start..end]
+      1 => words.remove_range(start, end)
+      2 => words.remove_range(start, min(end, start + 40))
+      3 => words.remove_range(start, end - min(end - start, rng.below(25)))
+      4 => add_stretch(edit rng, vocabulary, edit words)
+      5 => words = words[..end] + words[max(start, end - 3)..]
+      6 => {
+        // Two gaps, with a few words between them.
+        middle = (start + end) / 2
+        words = words[..start] + words[middle..min(end, middle + rng.below(30))] + words[end..]
+      }
+      else => {}
+    }
+  }
+
+  words
+}
+
+// Adds new words, or repeats some that are there already.
+fn add_stretch(edit rng: Rng, vocabulary: Vocabulary, edit words: List<Int>) {
+  size = rng.between(0, words.size / 3)
+  source = rng.between(0, words.size - size)
+  at = [source, rng.between(0, words.size)][rng.below(2)]
+  added = if rng.chance(0.5) {
+    vocabulary.compose(edit rng, size)
+  } else {
+    copy words[source..source + size]
+  }
+
+  words = words[..at] + added + words[at..]
+}
+
+fn lay_out(edit rng: Rng, text: Str) -> Text {
+  odd_chance = [0.0, 0.0, 0.05, 0.5][rng.below(4)]
+  var out: Text = if rng.chance(0.1) { "\u{feff}" } else { "" }
+  for at, part in text.split(' ').list() {
+    if rng.chance(odd_chance) {
+      out.add(odd_spaces[rng.below(odd_spaces.size)])
+    } else if at > 0 {
+      out.push(' ')
+    }
+
+    out.add(part)
+  }
+
+  if rng.chance(0.5) { out + "\n" } else { out }
+}

@@ -1,0 +1,23 @@
+// Runs the built program, $PROGRAM, on 72 copies of a text of 200,000 words.
+import codec
+import exec
+import io
+import sha256
+import ./load
+
+// The hash of the report from before any tuning, when each copy was aligned whole.
+const expected = "dd7218cefe5ea346df3609669d6aabd331a4af2d7950787622d333adc234c70b"
+
+fn main() {
+  program = Env.get("PROGRAM") else panic("PROGRAM isn't set")
+  var paths = List<Path>()
+  load.tradition(1, 200_000, 72, (number, text) => {
+    path: Path = "./M{number.zero_pad(2)}.txt"
+    io.save(path, text, durable: false)
+    paths.push(path)
+  })
+
+  report = exec.output("{program} report {exec.any_argument(paths)}", timeout: 60s)
+  found = codec.hex(sha256.sha256(report))
+  if found != expected { panic("the report has changed, and its hash is {found}") }
+}
