@@ -4,7 +4,8 @@
 // traced back up, a stretch at a time, by sweeping again from the checkpoint above to the cell that
 // the path has reached. That cell's cost is known, so these bands are very narrow. Only the strip
 // being traced is ever held whole.
-import ./band { Cell, Row, Table, WordId, strip_blocks, strip_rows }
+import ./band { Cell, Row, Table, strip_blocks, strip_rows }
+import ./lexicon { WordId }
 import ./myers { Block, block_rows }
 
 // What the first band allows beyond the difference in length, which every alignment has to pay.

@@ -3,14 +3,12 @@
 // The band is set by a goal, which is a cell and the most that it may cost. It has the cells that
 // could be on a path that meets the goal. Every cost found is that of a real path, so it's never
 // too low, and it's exact on each cheapest path to the goal, since those never leave the band.
+import ./lexicon { WordId }
 import ./myers { Block, Deltas, block_rows }
 
 // The blocks of a strip stay in registers, and the processor overlaps their work.
 pub const strip_blocks = 4
 pub const strip_rows = strip_blocks * block_rows
-
-// Equal words have the same id. Ids index a list, so they should be small.
-pub type WordId = u32
 
 // The cell for the first `row` words of the base and the first `column` words of the copy.
 pub data Cell { row: Int, column: Int, cost: Int }

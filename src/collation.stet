@@ -1,6 +1,6 @@
 // Turns the alignment of a copy's words into its variants.
 import ./align { Difference }
-import ./band { WordId }
+import ./lexicon { WordId, not_in_base }
 
 // The copy has `reading` for the base's words from `start` up to but not including `end`.
 pub data Variant { start: Int, end: Int, reading: [Str] }
@@ -10,9 +10,6 @@ pub data Collation { word_count: Int, distance: Int, variants: List<Variant> }
 
 // The base's words, numbered once for all of the copies.
 pub type Base { words: [Str], ids: List<WordId>, lexicon: Map<Str, WordId> }
-
-// A copy's words are never compared with each other, so all that the base lacks can share an id.
-const not_in_base: WordId = 0
 
 pub fn Base.new(words: [Str]) -> Base {
   var lexicon = Map<Str, WordId>(), ids = List<WordId>()

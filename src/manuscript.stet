@@ -1,32 +1,107 @@
-// A manuscript as the collator sees it: a series of words, in passages.
-import unicode
+// The base as the collator sees it: a series of words, in passages.
+import masks
+import ./letters
+import ./lexicon { Lexicon, WordId }
+
+// How many bytes follow the last space of a manuscript's text, so that vectors can run past it.
+const padding = 128
 
 pub type Manuscript {
-  pub readonly words: List<Str>,
+  // Every byte of white space has become a space, and one follows the last word. The padding is of
+  // line feeds, which no text has once it's been blanked.
+  pub readonly text: List<u8>,
+  pub readonly ids: List<WordId>,
+  pub readonly lexicon: Lexicon,
   // The index of each passage's first word, in rising order.
-  passage_starts: List<Int>,
+  pub readonly passage_starts: List<Int>,
 }
 
 // Where a word stands. Both numbers count from 1.
 pub data Location { passage: Int, word: Int }
 
 // White space separates words, and a blank line separates passages.
-pub fn parse(text: Str) -> Manuscript {
-  var words = List<Str>(), passage_starts = List<Int>(), is_in_passage = false
-  for line in text.lines() {
-    line_words = unicode.words(line)
-    if not line_words.is_empty() and not is_in_passage { passage_starts.push(words.size) }
-    is_in_passage = not line_words.is_empty()
-    words.append(line_words)
+pub fn parse(take source: Text) -> Manuscript {
+  has_mark = source.starts_with("\u{feff}")
+  var text = source.into_bytes()
+  if has_mark { text[..3].fill(' ') }
+
+  size = (text.size + 1).round_up(64)
+  text.reserve_exact(size + padding - text.size)
+  text.grow_to(size, ' ')
+  (word_count, passage_starts) = blank_spaces(edit text)
+  text.grow_by(padding, '\n')
+
+  var lexicon = Lexicon(word_count / 16), ids = List.filled(word_count, u32(0))
+  number_words(text, edit lexicon, edit ids)
+  Manuscript { text, ids, lexicon, passage_starts }
+}
+
+// Returns the number of words, and where the passages start.
+simd fn blank_spaces(edit text: [u8]) -> (Int, List<Int>) {
+  var passage_starts: List<Int> = [0], word_count = 0, words_at_line_start = 0, carry: u64 = 1
+  for at in 0..text.size by 64 {
+    var suspects = masks.bitmask_x64(k => letters.may_start_wide_space(text[at + k]))
+    while suspects != 0 {
+      start = at + masks.first_set_bit(suspects)
+      if text.decode_char(start) is some((c, size)) and c.is_space() {
+        text[start..start + size].fill(' ')
+      }
+
+      suspects = masks.clear_first_set_bit(suspects)
+    }
+
+    edit row = text[at..at + 64]
+    var line_ends = masks.bitmask_x64(k => row[k] == '\n')
+    for k in 0..64 { row[k] = letters.blank(row[k]) }
+    starts = word_starts(row, edit carry)
+    while line_ends != 0 {
+      words = word_count + (starts & (line_ends ^ (line_ends - 1))).count_ones()
+      if words == words_at_line_start and passage_starts.last() != words {
+        passage_starts.push(words)
+      }
+
+      words_at_line_start = words
+      line_ends = masks.clear_first_set_bit(line_ends)
+    }
+
+    word_count += starts.count_ones()
   }
 
-  Manuscript { words, passage_starts }
+  if passage_starts.last() == word_count { passage_starts.pop() }
+  (word_count, passage_starts)
+}
+
+// A bit for each of 64 blanked bytes. `carry` is 1 if a space comes before them, and is updated.
+pub inline fn word_starts(row: [u8], edit carry: u64) -> u64 {
+  require row.size == 64
+
+  spaces = masks.bitmask_x64(k => row[k] == ' ')
+  ~spaces & ((spaces <<% 1) | replace(edit carry, spaces >> 63))
+}
+
+simd fn number_words(text: [u8], edit lexicon: Lexicon, edit ids: [WordId]) {
+  var count = 0, carry: u64 = 1
+  for at in 0..text.size - padding by 64 {
+    var starts = word_starts(text[at..at + 64], edit carry)
+    while starts != 0 {
+      start = at + masks.first_set_bit(starts)
+      var size = letters.spaces(text, start).trailing_zeros()
+      if size == 32 { size = text[start..].find_or_end(' ') }
+      ids[count] = lexicon.add(text, start, size)
+      count += 1
+      starts = masks.clear_first_set_bit(starts)
+    }
+  }
+}
+
+pub fn Manuscript.words(self) -> List<Str> {
+  @ids.map(id => @lexicon.spelling(id).utf8() else panic("a word is whole characters"))
 }
 
 pub fn Manuscript.passage_count(self) -> Int { @passage_starts.size }
 
 pub fn Manuscript.locate(self, index: Int) -> Location {
-  require 0 <= index < @words.size
+  require 0 <= index < @ids.size
 
   passage = @passage_starts.partition_point(start => start <= index)
   Location { passage, word: index - @passage_starts[passage - 1] + 1 }

@@ -13,12 +13,13 @@ const lemma_end_words = 3
 
 pub fn write(base_source: Source, copies: [Source]) -> Text {
   saga = manuscript.parse(base_source.text)
-  base = Base(saga.words)
-  manuscripts = parallel.map(copies, source => manuscript.parse(source.text))
-  collations = parallel.map(manuscripts, witness => base.collate(witness.words))
+  base_words = saga.words()
+  base = Base(base_words)
+  witnesses = parallel.map(copies, source => unicode.words(source.text.trim_prefix("\u{feff}")))
+  collations = parallel.map(witnesses, witness => base.collate(witness))
   names = copies.map(source => label(source.name))
 
-  words = counted(saga.words.size, "word")
+  words = counted(saga.ids.size, "word")
   passages = counted(saga.passage_count(), "passage")
   var out = "Base: {label(base_source.name)}, {words} in {passages}\n\n"
   out.add(summary(names, collations))
@@ -29,7 +30,7 @@ pub fn write(base_source: Source, copies: [Source]) -> Text {
     passage = passage_of(saga, group[0].variant)
     out.add(if passage == 0 { "\nBefore the first passage\n" } else { "\nPassage {passage}\n" })
     for place in group.chunks_by(reading => (reading.variant.start, reading.variant.end)) {
-      out.add(entry(saga, place, names))
+      out.add(entry(saga, base_words, place, names))
     }
   }
 
@@ -54,14 +55,14 @@ fn passage_of(saga: Manuscript, variant: Variant) -> Int {
 }
 
 // One line, for all the readings of one place in the base.
-fn entry(saga: Manuscript, readings: [Reading], names: [Text]) -> Text {
+fn entry(saga: Manuscript, words: [Str], readings: [Reading], names: [Text]) -> Text {
   variant = readings[0].variant
   (place, lemma) = if variant.end == 0 {
     ("start", "")
   } else if variant.start == variant.end {
-    ("after {address(saga, variant.end - 1)}", lemma_of(saga.words[variant.end - 1..variant.end]))
+    ("after {address(saga, variant.end - 1)}", lemma_of(words[variant.end - 1..variant.end]))
   } else {
-    (range(saga, variant.start, variant.end), lemma_of(saga.words[variant.start..variant.end]))
+    (range(saga, variant.start, variant.end), lemma_of(words[variant.start..variant.end]))
   }
 
   "  {place.pad_end(15)} {lemma}{readings.map(reading => describe(reading, names)).join("; ")}\n"

@@ -23,7 +23,7 @@ test "the text reads back as the same words and passages" {
   passages = composed(1, 1000)
   text = to_text(passages)
   saga = manuscript.parse(text)
-  expect saga.words.join(" ") == passages.map(passage => passage.join(" ")).join(" ")
+  expect saga.words().join(" ") == passages.map(passage => passage.join(" ")).join(" ")
   expect saga.passage_count() == passages.size
   expect text.lines().all(line => line.size <= line_width)
 }

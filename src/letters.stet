@@ -1,0 +1,37 @@
+// Tests on the bytes of UTF-8 text, a vector at a time. Call them from a `simd fn`.
+import masks
+
+// Turns ASCII's white space into a space.
+pub inline fn blank(byte: u8) -> u8 {
+  if byte -% '\t' <= '\r' - '\t' { ' ' } else { byte }
+}
+
+// Whether this could be the first byte of a space that isn't in ASCII.
+pub inline fn may_start_wide_space(byte: u8) -> Bool { (byte == 0xc2) | (byte -% 0xe1 < 3) }
+
+// A bit for each of 32 bytes, which is set for a space.
+pub inline fn spaces(text: [u8], at: Int) -> u32 {
+  row = text[at..at + 32]
+  masks.bitmask_x32(k => row[k] == ' ')
+}
+
+// Whether two stretches of `size` bytes are equal. Each text has 32 bytes or more from there on.
+pub inline fn are_equal(text: [u8], at: Int, other: [u8], other_at: Int, size: Int) -> Bool {
+  if size > 32 {
+    return text[at..at + size] == other[other_at..other_at + size]
+  }
+
+  (row, other_row) = (text[at..at + 32], other[other_at..other_at + 32])
+  masks.bitmask_x32(k => row[k] != other_row[k]).trailing_zeros() >= size
+}
+
+test "the tests for white space miss none, and take nothing else in ASCII" {
+  for code in 0..0x1_0000 {
+    c = Char.of(u32(code)) else continue
+    if code < 128 {
+      expect (blank(u8(code)) == ' ') == c.is_space()
+    } else if c.is_space() {
+      expect may_start_wide_space("{c}"[0])
+    }
+  }
+}
