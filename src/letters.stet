@@ -9,6 +9,14 @@ pub inline fn blank(byte: u8) -> u8 {
 // Whether this could be the first byte of a space that isn't in ASCII.
 pub inline fn may_start_wide_space(byte: u8) -> Bool { (byte == 0xc2) | (byte -% 0xe1 < 3) }
 
+// The size of the white space character that starts here, if one does.
+pub inline fn space_size(text: [u8], at: Int) -> Size? {
+  if blank(text[at]) == ' ' { return 1 }
+  if not may_start_wide_space(text[at]) { return none }
+  (c, size) = try text.decode_char(at)
+  if c.is_space() { size } else { none }
+}
+
 // A bit for each of 32 bytes, which is set for a space.
 pub inline fn spaces(text: [u8], at: Int) -> u32 {
   row = text[at..at + 32]

@@ -43,10 +43,7 @@ simd fn blank_spaces(edit text: [u8]) -> (Int, List<Int>) {
     var suspects = masks.bitmask_x64(k => letters.may_start_wide_space(text[at + k]))
     while suspects != 0 {
       start = at + masks.first_set_bit(suspects)
-      if text.decode_char(start) is some((c, size)) and c.is_space() {
-        text[start..start + size].fill(' ')
-      }
-
+      if letters.space_size(text, start) is some(size) { text[start..start + size].fill(' ') }
       suspects = masks.clear_first_set_bit(suspects)
     }
 
