@@ -22,15 +22,23 @@ pub data Difference { base: Span, witness: Span }
 // The differences are in order, with at least one word between each and the next.
 pub data Alignment { distance: Int, differences: List<Difference> }
 
+// Aligns two texts that both start with the words of `lead`, which `base` and `witness` leave out.
+// Places are counted from the end of the lead, so a gap that's best put inside it is negative.
+//
 // No sweep keeps more than `max_checkpoints` rows. It doesn't affect the result.
-pub fn align(base: [WordId], witness: [WordId], max_checkpoints: Int = 32) -> Alignment {
+pub fn align(
+  base: [WordId],
+  witness: [WordId],
+  lead: [WordId] = [],
+  max_checkpoints: Int = 32,
+) -> Alignment {
   require max_checkpoints >= 2
 
   var table = Table(base, witness)
   best = widen(edit table, max_checkpoints)
   var path = Trail { cell: best.end }
   trace(edit table, best.checkpoints, max_checkpoints, edit path)
-  while path.cell.column > 0 { path.go_back(:insertion) }
+  path.finish(base, witness, lead)
   if path.cell.cost != 0 { panic("the path's edits don't add up to the distance") }
 
   Alignment { distance: best.end.cost, differences: path.differences.reversed() }
@@ -96,9 +104,26 @@ fn Trail.go_back(edit self, move: Move) {
   @last_move = move
 }
 
-// Takes the path back up to the first of these checkpoints.
+// From the table's top row or first column, all that's left is one gap. Unless the path is in that
+// gap already, it first pairs off as many equal words as it can, which moves the gap into the lead.
+fn Trail.finish(edit self, base: [WordId], witness: [WordId], lead: [WordId]) {
+  gap: Move = if @cell.row > 0 { :deletion } else { :insertion }
+  while @cell.row != @cell.column {
+    can_agree = @last_move != gap
+      and min(@cell.row, @cell.column) > -lead.size
+      and word_at(lead, base, @cell.row - 1) == word_at(lead, witness, @cell.column - 1)
+    @go_back(if can_agree { :agreement } else { gap })
+  }
+}
+
+pub inline fn word_at(lead: [WordId], text: [WordId], place: Int) -> WordId {
+  if place < 0 { lead[lead.size + place] } else { text[place] }
+}
+
+// Takes the path back up to the first of these checkpoints, or to the table's first column.
 fn trace(edit table: Table, checkpoints: [Row], max_checkpoints: Int, edit path: Trail) {
   for checkpoint in reverse checkpoints {
+    if path.cell.column == 0 { return }
     if path.cell.row - checkpoint.index <= strip_rows {
       trace_strip(edit table, checkpoint, edit path)
     } else {
@@ -109,14 +134,14 @@ fn trace(edit table: Table, checkpoints: [Row], max_checkpoints: Int, edit path:
   }
 }
 
-// Takes the path from the bottom of a strip to the row above it.
+// Takes the path from the bottom of a strip to the row above it, or to the first column.
 fn trace_strip(edit table: Table, top: Row, edit path: Trail) {
   bottom = path.cell.row
   var row = copy top, blocks = List<Block>()
   if not row.narrow(path.cell) { panic("a cheapest path crosses every checkpoint") }
   table.descend(edit row, path.cell, block => blocks.push(block))
 
-  while path.cell.row > top.index {
+  while path.cell.row > top.index and path.cell.column > 0 {
     column = path.cell.column - row.first_column
     if column == 0 {
       path.go_back(:deletion)

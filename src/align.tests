@@ -57,6 +57,20 @@ test "long texts with gaps and additions agree with the full table" (seed: u32) 
   expect_full_table_result(base, witness)
 }
 
+test "leaving out a common start changes nothing" (seed: u32) {
+  var rng = random.new(seed)
+  for _ in 0..20 {
+    vocabulary = rng.between(1, 3)
+    lead = random_words(edit rng, rng.below(8), vocabulary)
+    base = random_words(edit rng, rng.below(8), vocabulary)
+    witness = random_words(edit rng, rng.below(8), vocabulary)
+    alignment = align(base, witness, lead)
+    at = lead.size
+    found = bounds(alignment).map(((a, b, c, d)) => (at + a, at + b, at + c, at + d))
+    expect (alignment.distance, found) == full_table.alignment(lead + base, lead + witness)
+  }
+}
+
 test "unrelated texts agree with the full table, at the edges of blocks and strips" {
   var rng = random.new(1)
   for base_size in [0, 1, 63, 64, 65, 255, 256, 257, 512, 513] {

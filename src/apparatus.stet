@@ -8,19 +8,19 @@ pub data Reading { variant: Variant, witnesses: List<Int> }
 // The readings are in the order of the base. Those of one place go by the first copy that has them.
 pub fn gather(copies: [Collation]) -> List<Reading> {
   // Every copy that's named for a reading has it.
-  claim every reading in result {
+  tested claim every reading in result {
     every index in reading.witnesses { has_variant(copies, index, reading.variant) }
   }
 
   // Every variant of every copy is listed, with that copy's name.
-  claim every index in 0..copies.size {
+  tested claim every index in 0..copies.size {
     every variant in copies[index].variants {
       any reading in result { reading.variant == variant and reading.witnesses.has(index) }
     }
   }
 
   // No variant is listed twice.
-  claim every i in 0..result.size {
+  tested claim every i in 0..result.size {
     every j in 0..i { result[i].variant != result[j].variant }
   }
 
@@ -31,7 +31,7 @@ pub fn gather(copies: [Collation]) -> List<Reading> {
 
 fn find_witnesses(copies: [Collation]) -> Map<Variant, List<Int>> {
   // A copy is named for a variant if it has that variant, and only then.
-  claim every variant: Variant, index: Int {
+  tested claim every variant: Variant, index: Int {
     is_named(result, variant, index) == has_variant(copies, index, variant)
   }
 
@@ -42,8 +42,6 @@ fn find_witnesses(copies: [Collation]) -> Map<Variant, List<Int>> {
 }
 
 fn add_witness(edit witnesses: Map<Variant, List<Int>>, variants: [Variant], index: Int) {
-  from variants
-
   for at, variant in variants {
     invariant every other: Variant, named: Int {
       is_named(witnesses, other, named)

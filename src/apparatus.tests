@@ -1,14 +1,10 @@
-import ./collation { Base }
+import ./manuscript
 
 fn readings_of(base_text: Str, texts: [Str]) -> List<(Int, Int, Text, List<Int>)> {
-  base_words = base_text.words().list()
-  base = Base(base_words)
-  copies = texts.map(text => text.words().list())
-  var collations = List<Collation>()
-  for words in copies { collations.push(base.collate(words)) }
-  gather(collations).map(reading => {
+  base = manuscript.parse(base_text)
+  gather(texts.map(text => collation.of_text(base, text))).map(reading => {
     variant = reading.variant
-    (variant.start, variant.end, variant.reading.join(" "), reading.witnesses)
+    (variant.start, variant.end, variant.reading, reading.witnesses)
   })
 }
 

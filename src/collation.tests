@@ -1,11 +1,10 @@
 import random
 import ./full_table
+import ./plain
+import ./samples
 
 fn variants_of(base: Str, witness: Str) -> List<(Int, Int, Text)> {
-  base_words = base.words().list()
-  witness_words = witness.words().list()
-  variants = Base(base_words).collate(witness_words).variants
-  variants.map(variant => (variant.start, variant.end, variant.reading.join(" ")))
+  of_text(manuscript.parse(base), witness).variants.map(at => (at.start, at.end, at.reading))
 }
 
 test variants_of {
@@ -39,10 +38,11 @@ test "gaps are joined only if both are long and few words are between them" {
 }
 
 fn expect_exact_distance(base: [Str], witness: [Str]) {
-  collation = Base(base).collate(witness)
+  collation = of_text(manuscript.parse(base.join(" ")), witness.join(" "))
   expect collation.distance == full_table.distance(base, witness)
-  expect collation.distance
-    == collation.variants.sum(at => full_table.distance(base[at.start..at.end], at.reading))
+  expect collation.distance == collation.variants.sum(
+    at => full_table.distance(base[at.start..at.end], at.reading.words().list())
+  )
 }
 
 test "joined variants still account for the distance exactly" (seed: u32) {
@@ -67,14 +67,36 @@ test "the distance is the full table's, and the variants account for all of it" 
   expect_exact_distance(base_words.map(word => word.name), witness_words.map(word => word.name))
 }
 
+// Whether the variants are in order, and applying them to the base gives exactly the copy's words.
+fn reproduces(base: [Text], variants: [(Int, Int, Text)], witness: [Text]) -> Bool {
+  var words = List<Text>(), done = 0
+  for (start, end, reading) in variants {
+    if not (done <= start <= end <= base.size) { return false }
+    words.extend(base[done..start])
+    for word in reading.words() { words.push(word) }
+    done = end
+  }
+
+  words + base[done..] == witness
+}
+
 test "the check refuses variants that are wrong, missing, out of order or out of range" {
-  base: List<Str> = ["a", "b", "c"]
-  witness: List<Str> = ["x", "b"]
-  first = Variant { start: 0, end: 1, reading: witness[..1] }
-  second = Variant { start: 2, end: 3, reading: [] }
-  expect reproduces(base, [first, second], witness)
-  expect not reproduces(base, [Variant { ..first, reading: witness[1..] }, second], witness)
-  expect not reproduces(base, [first], witness)
-  expect not reproduces(base, [second, first], witness)
-  expect not reproduces(base, [first, Variant { ..second, end: 4 }], witness)
+  base: List<Text> = ["a", "b", "c"]
+  witness: List<Text> = ["x", "b"]
+  expect reproduces(base, [(0, 1, "x"), (2, 3, "")], witness)
+  expect not reproduces(base, [(0, 1, "b"), (2, 3, "")], witness)
+  expect not reproduces(base, [(0, 1, "x")], witness)
+  expect not reproduces(base, [(2, 3, ""), (0, 1, "x")], witness)
+  expect not reproduces(base, [(0, 1, "x"), (2, 4, "")], witness)
+}
+
+test "a copy's variants reproduce it, and are the plain version's" (seed: u32) {
+  texts = samples.tradition(seed, 900, 1)
+  variants = variants_of(texts[0], texts[1])
+  expect reproduces(plain.parse(texts[0]).0, variants, plain.parse(texts[1]).0)
+
+  found = of_text(manuscript.parse(texts[0]), texts[1])
+  model = plain.collate(texts[0], texts[1])
+  expect (found.word_count, found.distance) == (model.word_count, model.distance)
+  expect variants == model.variants.map(at => (at.start, at.end, at.reading))
 }

@@ -17,10 +17,11 @@ pub inline fn space_size(text: [u8], at: Int) -> Size? {
   if c.is_space() { size } else { none }
 }
 
-// A bit for each of 32 bytes, which is set for a space.
-pub inline fn spaces(text: [u8], at: Int) -> u32 {
+// The size of the word that starts here, in a blanked text that has 32 bytes or more from there on.
+pub inline fn word_size(text: [u8], at: Int) -> Int {
   row = text[at..at + 32]
-  masks.bitmask_x32(k => row[k] == ' ')
+  spaces = masks.bitmask_x32(k => row[k] == ' ')
+  if spaces != 0 { spaces.trailing_zeros() } else { text[at..].find_or_end(' ') }
 }
 
 // Whether two stretches of `size` bytes are equal. Each text has 32 bytes or more from there on.

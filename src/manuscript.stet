@@ -82,9 +82,7 @@ simd fn number_words(text: [u8], edit lexicon: Lexicon, edit ids: [WordId]) {
     var starts = word_starts(text[at..at + 64], edit carry)
     while starts != 0 {
       start = at + masks.first_set_bit(starts)
-      var size = letters.spaces(text, start).trailing_zeros()
-      if size == 32 { size = text[start..].find_or_end(' ') }
-      ids[count] = lexicon.add(text, start, size)
+      ids[count] = lexicon.add(text, start, letters.word_size(text, start))
       count += 1
       starts = masks.clear_first_set_bit(starts)
     }

@@ -2,7 +2,7 @@
 import parallel
 import unicode
 import ./apparatus { Reading }
-import ./collation { Base, Collation, Variant }
+import ./collation { Collation, Variant }
 import ./manuscript { Manuscript }
 
 pub data Source { name: Text, text: Text }
@@ -14,9 +14,7 @@ const lemma_end_words = 3
 pub fn write(base_source: Source, copies: [Source]) -> Text {
   saga = manuscript.parse(base_source.text)
   base_words = saga.words()
-  base = Base(base_words)
-  witnesses = parallel.map(copies, source => unicode.words(source.text.trim_prefix("\u{feff}")))
-  collations = parallel.map(witnesses, witness => base.collate(witness))
+  collations = parallel.map(copies, source => collation.of_text(saga, source.text))
   names = copies.map(source => label(source.name))
 
   words = counted(saga.ids.size, "word")
@@ -92,7 +90,7 @@ fn describe(reading: Reading, names: [Text]) -> Text {
   witnesses = reading.witnesses.map(index => names[index]).join(" ")
   if variant.reading.is_empty() { return "omitted {witnesses}" }
 
-  words = quote(variant.reading.join(" "))
+  words = quote(variant.reading)
   if variant.start == variant.end { "added {words} {witnesses}" } else { "{words} {witnesses}" }
 }
 

@@ -1,4 +1,5 @@
-import ./collation { Base }
+import ./collation
+import ./manuscript
 
 fn slipped(slip: Slip, text: Str) -> Text {
   var rng = random.new(1), written = List<Text>()
@@ -38,11 +39,8 @@ test "copies differ by a few percent, and a family shares its mistakes" {
   passages = saga.compose(edit rng, 5000)
   make_copies(edit rng, passages, 4, (_, written) => texts.push(saga.to_text(written)))
 
-  base_text = saga.to_text(passages)
-  base_words = base_text.words().list()
-  base = Base(base_words)
-  copies = texts.map(text => text.words().list())
-  collations = copies.map(words => base.collate(words))
+  base = manuscript.parse(saga.to_text(passages))
+  collations = texts.map(text => collation.of_text(base, text))
   expect collations.all(collation => 100 <= collation.distance <= 450)
 
   in_common = collations.map(other => other.variants.count(at => collations[0].variants.has(at)))
