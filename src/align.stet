@@ -4,9 +4,10 @@
 // traced back up, a stretch at a time, by sweeping again from the checkpoint above to the cell that
 // the path has reached. That cell's cost is known, so these bands are very narrow. Only the strip
 // being traced is ever held whole.
+import masks
 import ./band { Cell, Row, Table, strip_blocks, strip_rows }
 import ./lexicon { WordId }
-import ./myers { Block, block_rows }
+import ./myers { Block, Deltas, block_rows }
 
 // What the first band allows beyond the difference in length, which every alignment has to pay.
 const first_slack = 64
@@ -34,14 +35,58 @@ pub fn align(
 ) -> Alignment {
   require max_checkpoints >= 2
 
+  var (distance, path) = if max(base.size, witness.size) <= block_rows {
+    trace_block(base, witness)
+  } else {
+    trace_band(base, witness, max_checkpoints)
+  }
+
+  path.finish(base, witness, lead)
+  if path.cell.cost != 0 { panic("the path's edits don't add up to the distance") }
+
+  path.differences.reverse()
+  Alignment { distance, differences: take path.differences }
+}
+
+// Returns the distance, and a path as far back as the table's edge. Here the whole table is
+// narrower than the first band, and each column is one block.
+simd fn trace_block(base: [WordId], witness: [WordId]) -> (Int, Trail) {
+  require base.size <= block_rows
+
+  var rows = [lexicon.not_in_base; block_rows], blocks = List<Block>()
+  rows[..base.size].copy_from(base)
+  blocks.reserve_exact(witness.size)
+
+  // Any rows below the base's have no effect on those above them.
+  var vertical = Deltas { plus: ~u64(0), minus: 0 }
+  for word in witness {
+    matches = masks.bitmask_x64(k => rows[k] == word)
+    block = myers.advance(vertical, matches, Deltas { plus: 1, minus: 0 })
+    vertical = block.vertical
+    blocks.push(block)
+  }
+
+  in_base = if base.is_empty() { 0 } else { ~u64(0) >> (block_rows - base.size) }
+  rise = (vertical.plus & in_base).count_ones() - (vertical.minus & in_base).count_ones()
+  var path = Trail {
+    cell: Cell { row: base.size, column: witness.size, cost: witness.size + rise },
+  }
+
+  while path.cell.row > 0 and path.cell.column > 0 {
+    (row, column) = (path.cell.row - 1, path.cell.column - 1)
+    path.go_back(choose_move(blocks[column], row, base[row] == witness[column], path.last_move))
+  }
+
+  (witness.size + rise, path)
+}
+
+// The same, for a table of any size.
+fn trace_band(base: [WordId], witness: [WordId], max_checkpoints: Int) -> (Int, Trail) {
   var table = Table(base, witness)
   best = widen(edit table, max_checkpoints)
   var path = Trail { cell: best.end }
   trace(edit table, best.checkpoints, max_checkpoints, edit path)
-  path.finish(base, witness, lead)
-  if path.cell.cost != 0 { panic("the path's edits don't add up to the distance") }
-
-  Alignment { distance: best.end.cost, differences: path.differences.reversed() }
+  (best.end.cost, path)
 }
 
 // `end` is the goal's cell at its true cost. The first checkpoint is where the sweep began.

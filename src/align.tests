@@ -35,6 +35,9 @@ fn expect_full_table_result(base: [WordId], witness: [WordId]) {
   alignment = align(base, witness)
   expect (alignment.distance, bounds(alignment)) == full_table.alignment(base, witness)
   expect align(base, witness, max_checkpoints: 2) == alignment
+  if base.size <= block_rows {
+    expect trace_block(base, witness) == trace_band(base, witness, 2)
+  }
 }
 
 test "kitten is three edits from sitting" {
@@ -74,7 +77,7 @@ test "leaving out a common start changes nothing" (seed: u32) {
 test "unrelated texts agree with the full table, at the edges of blocks and strips" {
   var rng = random.new(1)
   for base_size in [0, 1, 63, 64, 65, 255, 256, 257, 512, 513] {
-    for witness_size in [0, 1, 64, 257, 600] {
+    for witness_size in [0, 1, 64, 65, 257, 600] {
       base = random_words(edit rng, base_size, 6)
       expect_full_table_result(base, random_words(edit rng, witness_size, 6))
     }

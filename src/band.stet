@@ -26,13 +26,15 @@ pub type Row {
 pub type Table {
   pub readonly base: [WordId],
   pub readonly witness: [WordId],
-  // For each word, the rows of the current strip that have it. It's all zeros between strips.
+  // For each word of the current strip, the rows that have it. Entry 0 is for all other words.
   matches: List<[u64; strip_blocks]>,
+  entries: List<u16>,  // each word's entry in `matches`. Both lists are all zeros between strips
 }
 
 pub fn Table.new(base: [WordId], witness: [WordId]) -> Table {
   id_count = Int(max(base.max() else 0, witness.max() else 0)) + 1
-  Table { base, witness, matches: List.filled(id_count, [u64(0); strip_blocks]) }
+  matches = List.filled(strip_rows + 1, [u64(0); strip_blocks])
+  Table { base, witness, matches, entries: List.filled(id_count, u16(0)) }
 }
 
 pub fn Table.top_row(self) -> Row {
@@ -85,16 +87,17 @@ pub inline fn Table.descend(edit self, edit row: Row, goal: Cell, visit: fn(Bloc
 
   // Nothing is known left of the band, so each cell of its first column is reached from above.
   var verticals = [Deltas { plus: 0, minus: 0 }; strip_blocks]
+  for offset, word in words { @entries[word] = u16(offset + 1) }
   for offset, word in words {
     position = strip_rows - height + offset
     bit = u64(1) << (position % block_rows)
-    @matches[word][position / block_rows] |= bit
+    @matches[@entries[word]][position / block_rows] |= bit
     verticals[position / block_rows].plus |= bit
   }
 
   columns = @witness[row.first_column..row.first_column + row.steps.size]
   for at, edit step in row.steps {
-    matches = @matches[columns[at]]
+    matches = @matches[@entries[columns[at]]]
     var carry = Deltas { plus: u64(step > 0), minus: u64(step < 0) }
     for k in 0..strip_blocks {
       block = myers.advance(verticals[k], matches[k], carry)
@@ -106,7 +109,8 @@ pub inline fn Table.descend(edit self, edit row: Row, goal: Cell, visit: fn(Bloc
     step = i8(carry.plus) - i8(carry.minus)
   }
 
-  for word in words { @matches[word] = [0; strip_blocks] }
+  for word in words { @entries[word] = 0 }
+  @matches.fill([0; strip_blocks])
   row.index += height
   row.first_cost += height
   row.last_cost = row.first_cost + row.steps.sum(step => Int(step))
