@@ -20,6 +20,13 @@ pub fn Span.size(self) -> Int { @end - @start }
 // A place where the copy has these words for those of the base. Either may be empty.
 pub data Difference { base: Span, witness: Span }
 
+pub fn Difference.shifted(self, rows: Int, columns: Int) -> Difference {
+  Difference {
+    base: Span { start: @base.start + rows, end: @base.end + rows },
+    witness: Span { start: @witness.start + columns, end: @witness.end + columns },
+  }
+}
+
 // The differences are in order, with at least one word between each and the next.
 pub data Alignment { distance: Int, differences: List<Difference> }
 

@@ -1,6 +1,7 @@
 // Turns the draft of a copy into its variants.
 import ./align { Difference, Span }
-import ./draft { Draft }
+import ./anchors
+import ./draft { Draft, Slip }
 import ./letters
 import ./lexicon { WordId, not_in_base }
 import ./manuscript { Manuscript }
@@ -16,20 +17,85 @@ pub fn of_text(base: Manuscript, text: Str) -> Collation {
 }
 
 pub fn collate(base: Manuscript, rough: Draft) -> Collation {
-  var window = Window {}
-  window.load(base, rough, 1, rough.slips.size - 1)
-  alignment = align.align(base.ids[window.start..window.end], window.ids, base.ids[..window.start])
-  variants = join_long_gaps(alignment.differences).map(difference => {
-    window.spell(base, rough, difference.witness)
-    Variant {
-      start: window.start + difference.base.start,
-      end: window.start + difference.base.end,
-      reading: window.reading.utf8_lossy(),
-    }
-  })
+  var is_anchor = anchors.find(base.survey, rough.slips)
 
-  word_count = base.ids.size - (window.end - window.start) + window.ids.size
-  Collation { word_count, distance: alignment.distance, variants }
+  // The alignment doesn't depend on the anchors, so a second try always succeeds.
+  align_between_anchors(base, rough, edit is_anchor)
+    else align_between_anchors(base, rough, edit is_anchor)
+    else panic("the gaps to be joined have no anchor between them")
+}
+
+// Gaps can only be joined inside one window. If some have anchors between them, this drops those
+// and returns none.
+simd fn align_between_anchors(
+  base: Manuscript,
+  rough: Draft,
+  edit is_anchor: [Bool],
+) -> Collation? {
+  var variants = List<Variant>(), window = Window {}, distance = 0, extra_words = 0
+  var first = 1, last_long: (Difference, Int)? = none, is_joined = true
+  for run in 1..is_anchor.size {
+    if not is_anchor[run] { continue }
+
+    slip = rough.slips[run]
+    if run == first and is_its_own_variant(base, rough, slip) {
+      words = rough.text[rough.slips[run - 1].text_end..slip.text_end]
+      reading = words.first_items(max(words.size - 1, 0)).utf8_lossy()
+      variants.push(Variant { start: slip.start, end: slip.end, reading })
+      distance += slip.cost()
+      extra_words += slip.word_count - (slip.end - slip.start)
+    } else {
+      window.load(base, rough, first, run + 1)
+      (start, end) = (window.start, window.end)
+      alignment = align.align(base.ids[start..end], window.ids, base.ids[..start])
+      for difference in alignment.differences {
+        if not is_long(difference) { continue }
+
+        gap = difference.shifted(start, start + extra_words)
+        if last_long is some((earlier, anchor)) and anchor < first and are_close(earlier, gap) {
+          is_anchor[anchor..first].fill(false)
+          is_joined = false
+        }
+
+        last_long = (gap, run)
+      }
+
+      for difference in join_long_gaps(alignment.differences) {
+        window.spell(base, rough, difference.witness)
+        place = difference.shifted(start, 0).base
+        variants.push(Variant {
+          start: place.start,
+          end: place.end,
+          reading: window.reading.utf8_lossy(),
+        })
+      }
+
+      distance += alignment.distance
+      extra_words += window.ids.size - (end - start)
+    }
+
+    first = run + 1
+  }
+
+  if not is_joined { return none }
+  Collation { word_count: base.ids.size + extra_words, distance, variants }
+}
+
+// Whether a slip that's alone between two anchors is just what aligning it would give. A gap can't
+// be made cheaper, and nor can one or two changed words if they differ at both ends. And a tie can
+// only move it if both texts have the same word before the next run.
+inline fn is_its_own_variant(base: Manuscript, rough: Draft, slip: Slip) -> Bool {
+  rows = slip.end - slip.start
+  if (slip.cost() > 2) | (rows * slip.word_count == 2) | (slip.start == 0) { return false }
+
+  // Only the last eight bytes of a word are compared, counting the spaces around it.
+  last = base.ids[slip.end - 1]
+  (at, size) = base.lexicon.place(last)
+  changes =
+    base.lexicon.spellings.load_le64(at + size - 7) ^ rough.text.load_le64(slip.text_end - 8)
+  is_new_word = changes >> (8 * max(6 - size, 0)) != 0
+  is_omission = slip.word_count == 0
+  (is_omission & (last != base.ids[slip.start - 1])) | ((not is_omission) & is_new_word)
 }
 
 // The copy's words for the base's from `start` up to but not including `end`.
@@ -90,9 +156,9 @@ const long_gap = 20
 fn join_long_gaps(differences: [Difference]) -> List<Difference> {
   var joined = List<Difference>(), last_long: Int? = none
   for difference in differences {
-    if (difference.base.size() - difference.witness.size()).abs() < long_gap {
+    if not is_long(difference) {
       joined.push(difference)
-    } else if last_long is some(at) and words_between(joined[at], difference) < long_gap {
+    } else if last_long is some(at) and are_close(joined[at], difference) {
       joined.truncate(at + 1)
       joined[at].base.end = difference.base.end
       joined[at].witness.end = difference.witness.end
@@ -105,7 +171,11 @@ fn join_long_gaps(differences: [Difference]) -> List<Difference> {
   joined
 }
 
-// In whichever text has fewer.
-fn words_between(first: Difference, second: Difference) -> Int {
-  min(second.base.start - first.base.end, second.witness.start - first.witness.end)
+fn is_long(difference: Difference) -> Bool {
+  (difference.base.size() - difference.witness.size()).abs() >= long_gap
+}
+
+// The words between them are counted in whichever text has fewer.
+fn are_close(first: Difference, second: Difference) -> Bool {
+  min(second.base.start - first.base.end, second.witness.start - first.witness.end) < long_gap
 }

@@ -2,6 +2,7 @@
 import masks
 import ./letters
 import ./lexicon { Lexicon, WordId }
+import ./survey { Survey }
 
 // How many bytes follow the last space of a manuscript's text, so that vectors can run past it.
 const padding = 128
@@ -12,6 +13,7 @@ pub type Manuscript {
   pub readonly text: List<u8>,
   pub readonly ids: List<WordId>,
   pub readonly lexicon: Lexicon,
+  pub readonly survey: Survey,
   // The index of each passage's first word, in rising order.
   pub readonly passage_starts: List<Int>,
 }
@@ -33,7 +35,8 @@ pub fn parse(take source: Text) -> Manuscript {
 
   var lexicon = Lexicon(word_count / 16), ids = List.filled(word_count, u32(0))
   number_words(text, edit lexicon, edit ids)
-  Manuscript { text, ids, lexicon, passage_starts }
+  survey = Survey(ids)
+  Manuscript { text, ids, lexicon, survey, passage_starts }
 }
 
 // Returns the number of words, and where the passages start.
