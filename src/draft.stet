@@ -75,8 +75,9 @@ type Drafter {
   slips: List<Slip> = [Slip { start: 0, end: 0, word_count: 0, text_end: margin }],
   text: List<u8> = List.filled(margin, u8(' ')),
   text_end: Int = margin,
-  row: Int = 0,      // the base's next word
-  base_at: Int = 0,  // where that starts in the base's text, or a space before it
+  row: Int = 0,              // the base's next word
+  base_at: Int = 0,          // where that starts in the base's text, or a space before it
+  ahead: List<WordId> = [],  // the words that `recover` has read
 }
 
 // A piece has white space at 0 and just before `end`, and then a margin of stops.
@@ -222,48 +223,79 @@ inline fn first_two(bits: u64) -> [Int; 3] {
   [0, masks.first_set_bit(rises), masks.first_set_bit(masks.clear_first_set_bit(rises))]
 }
 
-// How many words of each text are searched for the end of an unusual slip.
-const search_words = 16
+// How many words of each text are searched for the end of a short slip.
+const near_words = 16
+
+// How many words of the copy are searched for a landmark, before they're all taken as added.
+const far_words = 256
+
+// A landmark is believed if this many words agree up to it.
+const min_landmark_words = 12
 
 // Gets past an unusual slip or space, word by word, and returns where to go on from.
 simd fn Drafter.recover(edit self, base: Manuscript, piece: [u8], start: Int, end: Int) -> Int {
-  rows = base.ids[@row..].first_items(search_words)
-  var at = start, count = 0, last_id = lexicon.not_in_base, last_at = start
-  while count < search_words and next_word(piece, edit at, end) is some(word_at) {
+  near = base.ids[@row..].first_items(near_words)
+  @ahead.clear()
+
+  var at = start
+  while @ahead.size < far_words and next_word(piece, edit at, end) is some(word_at) {
     id = base.lexicon.find(piece, word_at, at - word_at)
-    if count == 0 and rows.first() == id {
+    if @ahead.is_empty() and near.first() == id {
       @skip_rows(base.text, 1)
       return at
     }
 
-    // The slip ends where two words in a row agree.
-    for skipped in 0..rows.size - 1 {
-      if (rows[skipped] == last_id) & (rows[skipped + 1] == id) {
-        @add_slip(base.text, skipped, piece, start, last_at)
-        return last_at
+    // A short slip ends where two words in a row agree.
+    if 0 < @ahead.size <= near_words {
+      last_id = @ahead[@ahead.size - 1]
+      for rows in 0..near.size - 1 {
+        if (near[rows] == last_id) & (near[rows + 1] == id) {
+          return @add_slip(base.text, rows, piece, start, @ahead.size - 1)
+        }
       }
     }
 
-    (count, last_id, last_at) = (count + 1, id, word_at)
+    @ahead.push(id)
+    if @ahead.size >= min_landmark_words and @slip_to_landmark(base) is some((rows, words)) {
+      // After a long gap, the words before the landmark probably agree too, apart from a few slips.
+      if rows - words > near_words { return @add_slip(base.text, rows - words, piece, start, 0) }
+      return @add_slip(base.text, rows, piece, start, words)
+    }
   }
 
-  if count > 0 { @add_slip(base.text, 0, piece, start, at) }
-  at
+  if @ahead.is_empty() { at } else { @add_slip(base.text, 0, piece, start, @ahead.size) }
 }
 
-// Notes that the copy has the words from `start` to `end` for the base's next `rows`.
-inline fn Drafter.add_slip(edit self, base: [u8], rows: Int, piece: [u8], start: Int, end: Int) {
-  var at = start, word_count = 0
-  while next_word(piece, edit at, end) is some(word_at) {
+// If the words that have been read ahead end at a landmark, returns how many words of the base and
+// of the copy come before those that agree.
+inline fn Drafter.slip_to_landmark(self, base: Manuscript) -> (Int, Int)? {
+  passed = base.ids[@row..max(base.survey.landmark(@ahead), @row)]
+  agreed = passed.common_suffix(@ahead).size
+  if agreed >= min_landmark_words { (passed.size - agreed, @ahead.size - agreed) } else { none }
+}
+
+// Notes that the copy has the words from `start` on for the base's next `rows`, and returns where
+// they end.
+inline fn Drafter.add_slip(
+  edit self,
+  base: [u8],
+  rows: Int,
+  piece: [u8],
+  start: Int,
+  word_count: Int,
+) -> Int {
+  var at = start
+  for _ in 0..word_count {
+    word_at = next_word(piece, edit at, piece.size) else panic("these words have been read once")
     text_at = @text_end
     @text_end += at - word_at + 1
     @text[text_at..@text_end - 1].copy_from(piece[word_at..at])
     @text[@text_end - 1] = ' '
-    word_count += 1
   }
 
   @slips.push(Slip { start: @row, end: @row + rows, word_count, text_end: @text_end })
   @skip_rows(base, rows)
+  at
 }
 
 inline fn Drafter.skip_rows(edit self, base: [u8], rows: Int) {

@@ -22,6 +22,18 @@ test slips_of {
   line, "Ketil rode"                             => [(2, 10, "")]
 }
 
+fn numbers(start: Int, end: Int) -> Text {
+  List.filled_by(end - start, at => "{start + at}").join(" ")
+}
+
+test "a draft finds its place again after a long gap or addition" {
+  base = numbers(0, 2000)
+  expect slips_of(base, "{numbers(0, 100)} {numbers(900, 905)} x {numbers(906, 2000)}")
+    == [(100, 900, ""), (905, 906, "x ")]
+  expect slips_of(base, "{numbers(0, 100)} {numbers(3000, 3040)} {numbers(130, 2000)}")
+    == [(100, 130, "{numbers(3000, 3040)} ")]
+}
+
 test "a draft gives back the copy's words, wherever its pieces are cut" (seed: u32, cut: u8) {
   texts = samples.tradition(seed, 600, 2)
   base = manuscript.parse(texts[0])

@@ -11,12 +11,14 @@ pub type Survey {
   seed_size: Int,  // in words
   seeds: Marks,    // the last word of each
   loners: Marks,
+  // a hash table of where some of the seeds end, with no check for collisions
+  landmarks: List<Int>,
 }
 
 pub fn Survey.new(ids: [WordId]) -> Survey {
   ((seed_size, seeds), loners) =
     parallel.both_complete(() => choose_seeds(ids), () => find_loners(ids))
-  Survey { seed_size, seeds, loners }
+  Survey { seed_size, seeds, loners, landmarks: choose_landmarks(ids, seed_size, seeds) }
 }
 
 // How many seeds lie wholly between these two places.
@@ -25,6 +27,11 @@ pub inline fn Survey.seed_count(self, start: Int, end: Int) -> Int {
 }
 
 pub inline fn Survey.loner_count(self, start: Int, end: Int) -> Int { @loners.count(start, end) }
+
+// Guesses where in the base these words end, by their last few. The caller has to check.
+pub inline fn Survey.landmark(self, words: [WordId]) -> Int {
+  @landmarks[landmark_slot(words.last_items(@seed_size), @seed_size, @landmarks.size)]
+}
 
 // A set of the base's words, in groups of 64. There's always a group for the end of the base.
 type Marks { groups: List<Group> = [], total: Int = 0 }
@@ -99,6 +106,26 @@ simd fn find_seeds(ids: [WordId], size: Int) -> Marks {
 inline fn spot(hash: u64, entry_count: Size) -> (Int, u64) {
   mixed = scramble(hash ^ (hash >> 32))
   (Int(mixed.mul_high(u64(entry_count))), u64(1) << Int((mixed >> 27) & 31))
+}
+
+// One seed in each 32 words is enough to find the place again soon after a gap.
+fn choose_landmarks(ids: [WordId], size: Int, seeds: Marks) -> List<Int> {
+  var landmarks = List.filled(4 * seeds.groups.size, 0)
+  for index, group in seeds.groups {
+    for half in [0, 32] {
+      if group.bits >> half == 0 { continue }
+      end = 64 * index + half + masks.first_set_bit(group.bits >> half) + 1
+      landmarks[landmark_slot(ids[end - size..end], size, landmarks.size)] = end
+    }
+  }
+
+  landmarks
+}
+
+inline fn landmark_slot(phrase: [WordId], size: Int, slot_count: Size) -> Int {
+  var hash: u64 = 0
+  for word in phrase { hash = roll(hash, word, size) }
+  spot(hash, slot_count).0
 }
 
 // The words near each end of the base aren't looked at, and don't count as loners.
