@@ -6,47 +6,94 @@
 // misses, as the base has that phrase nowhere else. So a run is an anchor if every detour around it
 // would pass more seeds than slips.
 import ./draft { Slip }
+import ./manuscript { Manuscript }
 import ./survey { Survey, loner_reach }
+import ./wide_gaps
+
+// Each gap that's treated as wide may take a pass over its window, so only the widest few are.
+const max_wide_gaps = 16
 
 // Run k lies between slips k and k + 1. Every path starts in the first run and ends in the last, so
-// those always count.
-pub simd fn find(base: Survey, slips: [Slip]) -> List<Bool> {
+// those always count. A gap is wide if the copy is shorter there by `wide_gap` words.
+pub simd fn find(base: Manuscript, slips: [Slip], wide_gap: Int = 128) -> List<Bool> {
   var is_anchor = List.filled(slips.size - 1, true)
-  tolls =
-    List.filled_by(is_anchor.size, run => base.seed_count(slips[run].end, slips[run + 1].start))
-  weigh_detours(slips, tolls, edit is_anchor)
-  weigh_short_detours(base, slips, edit is_anchor)
+  costs = slips.map(slip => slip.cost())
+  tolls = List.filled_by(
+    is_anchor.size,
+    run => base.survey.seed_count(slips[run].end, slips[run + 1].start),
+  )
+  weigh_detours(costs, tolls, edit is_anchor)
+
+  var done = 0
+  while slips[done + 1..].find_where(slip => slip.shortfall() >= wide_gap) is some(ahead) {
+    gap = done + 1 + ahead
+    first = is_anchor[..gap].find_last(true) else panic("the first run is an anchor")
+    done = gap + (is_anchor[gap..].find(true) else panic("the last run is an anchor"))
+    weigh_wide_gaps(
+      base,
+      slips[first..=done + 1],
+      tolls[first..=done],
+      wide_gap,
+      edit is_anchor[first..=done],
+    )
+  }
+
+  weigh_short_detours(base.survey, slips, costs, edit is_anchor)
   is_anchor
 }
 
 // Decides each run but the first and last. A detour pays a run's toll if it misses that run.
-inline fn weigh_detours(slips: [Slip], tolls: [Int], edit is_anchor: [Bool]) {
+inline fn weigh_detours(costs: [Int], tolls: [Int], edit is_anchor: [Bool]) {
   // The most that a detour can have saved by the time that it comes to each run.
   var savings = List.filled(tolls.size, 0), saved = 0
   for run in 1..tolls.size {
-    saved = slips[run].cost() + max(saved - tolls[run - 1], 0)
+    saved = costs[run] + max(saved - tolls[run - 1], 0)
     savings[run] = saved
   }
 
   saved = 0
   for run in reverse 1..tolls.size - 1 {
-    saved = slips[run + 1].cost() + max(saved - tolls[run + 1], 0)
+    saved = costs[run + 1] + max(saved - tolls[run + 1], 0)
     is_anchor[run] = tolls[run] > savings[run] + saved
+  }
+}
+
+// Decides the runs between two anchors again. No detour around one that's out of a wide gap's reach
+// also passes that gap, so its cost can be left out.
+fn weigh_wide_gaps(
+  base: Manuscript,
+  slips: [Slip],
+  tolls: [Int],
+  wide_gap: Int,
+  edit is_anchor: [Bool],
+) {
+  var gaps = List<Int>(), costs = slips.map(slip => slip.cost())
+  for gap in 1..slips.size - 1 {
+    if slips[gap].shortfall() >= wide_gap { gaps.push(gap) }
+  }
+
+  gaps.sort_by(gap => -slips[gap].shortfall())
+  gaps.truncate(max_wide_gaps)
+  for gap in gaps { costs[gap] = 0 }
+  weigh_detours(costs, tolls, edit is_anchor)
+  for gap in gaps {
+    (start, end) = wide_gaps.reach(base, slips, gap)
+    is_anchor[start..end].fill(false)
   }
 }
 
 // A detour stays between two anchors, and strays from the draft by no more words than the slips
 // there cost. If that's few, it can't match a loner in a run that it misses, and most words are.
-inline fn weigh_short_detours(base: Survey, slips: [Slip], edit is_anchor: [Bool]) {
+inline fn weigh_short_detours(base: Survey, slips: [Slip], costs: [Int], edit is_anchor: [Bool]) {
   var costs_ahead = List.filled(is_anchor.size, 0), cost = 0
   for run in reverse 0..is_anchor.size - 1 {
-    cost = slips[run + 1].cost() + cost * Int(not is_anchor[run + 1])
+    cost = costs[run + 1] + cost * Int(not is_anchor[run + 1])
     costs_ahead[run] = cost
   }
 
   cost = 0
   for run in 1..is_anchor.size {
-    cost = slips[run].cost() + cost * Int(not is_anchor[run - 1])
+    cost = costs[run] + cost * Int(not is_anchor[run - 1])
     budget = cost + costs_ahead[run]
     toll = base.loner_count(slips[run].end, slips[run + 1].start)
     is_anchor[run] |= (budget <= loner_reach) & (toll > budget)

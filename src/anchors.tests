@@ -27,8 +27,8 @@ test "no cheapest path misses an anchor" (seed: u32) {
   (words, witness) = (plain.parse(texts[0]).0, plain.parse(texts[1]).0)
   distance = full_table.distance(words, witness)
   var offset = 0
-  for run, is_anchor in find(base.survey, slips) {
-    offset += slips[run].end - slips[run].start - slips[run].word_count
+  for run, is_anchor in find(base, slips, wide_gap: [1, 10, 128][seed % 3]) {
+    offset += slips[run].shortfall()
     if is_anchor and 0 < run < slips.size - 2 {
       columns = (slips[run].end - offset, slips[run + 1].start - offset)
       expect distance_avoiding(words, witness, columns, offset) > distance
@@ -36,10 +36,14 @@ test "no cheapest path misses an anchor" (seed: u32) {
   }
 }
 
-test "most runs of an ordinary copy are anchors" {
+// Copy 4 skips a passage, and copy 6 is a fragment. The runs within reach of a gap can't be
+// anchors.
+test "most runs of a copy are anchors, even if it has wide gaps" {
   var texts = List<Text>()
-  load.tradition(1, 20_000, 1, (_, text) => texts.push(text))
+  load.tradition(1, 20_000, 6, (_, text) => texts.push(text))
   base = manuscript.parse(texts[0])
-  slips = (draft.of_bytes(base, texts[1]) else panic("it's UTF-8")).slips
-  expect find(base.survey, slips).count(is_anchor => is_anchor) > slips.size * 3 / 4
+  for (number, gap_count) in [(1, 0), (4, 1), (6, 2)] {
+    slips = (draft.of_bytes(base, texts[number]) else panic("it's UTF-8")).slips
+    expect find(base, slips).count(is_anchor => is_anchor) > slips.size * 3 / 4 - 10 * gap_count
+  }
 }

@@ -17,7 +17,7 @@ pub fn of_text(base: Manuscript, text: Str) -> Collation {
 }
 
 pub fn collate(base: Manuscript, rough: Draft) -> Collation {
-  var is_anchor = anchors.find(base.survey, rough.slips)
+  var is_anchor = anchors.find(base, rough.slips)
 
   // The alignment doesn't depend on the anchors, so a second try always succeeds.
   align_between_anchors(base, rough, edit is_anchor)
@@ -43,7 +43,7 @@ simd fn align_between_anchors(
       reading = words.first_items(max(words.size - 1, 0)).utf8_lossy()
       variants.push(Variant { start: slip.start, end: slip.end, reading })
       distance += slip.cost()
-      extra_words += slip.word_count - (slip.end - slip.start)
+      extra_words -= slip.shortfall()
     } else {
       window.load(base, rough, first, run + 1)
       (start, end) = (window.start, window.end)

@@ -14,6 +14,9 @@ pub data Slip { start: Int, end: Int, word_count: Int, text_end: Int }
 
 pub inline fn Slip.cost(self) -> Int { max(@end - @start, @word_count) }
 
+// How many more words the base has here than the copy.
+pub inline fn Slip.shortfall(self) -> Int { @end - @start - @word_count }
+
 pub type Draft {
   // An empty slip marks each end of the base. Run k lies between slips k and k + 1, and may be
   // empty.

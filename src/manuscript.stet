@@ -35,7 +35,7 @@ pub fn parse(take source: Text) -> Manuscript {
 
   var lexicon = Lexicon(word_count / 16), ids = List.filled(word_count, u32(0))
   number_words(text, edit lexicon, edit ids)
-  survey = Survey(ids)
+  survey = Survey(ids, lexicon.id_count())
   Manuscript { text, ids, lexicon, survey, passage_starts }
 }
 

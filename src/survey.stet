@@ -2,6 +2,7 @@
 import masks
 import parallel
 import ./lexicon { WordId, scramble }
+import ./rare_words { RareWords }
 
 // A loner is a word that doesn't come again within this many words, in either direction.
 pub const loner_reach = 16
@@ -13,12 +14,17 @@ pub type Survey {
   loners: Marks,
   // a hash table of where some of the seeds end, with no check for collisions
   landmarks: List<Int>,
+  pub readonly rare_words: RareWords,
 }
 
-pub fn Survey.new(ids: [WordId]) -> Survey {
-  ((seed_size, seeds), loners) =
-    parallel.both_complete(() => choose_seeds(ids), () => find_loners(ids))
-  Survey { seed_size, seeds, loners, landmarks: choose_landmarks(ids, seed_size, seeds) }
+pub fn Survey.new(ids: [WordId], id_count: Size) -> Survey {
+  ((seed_size, seeds), (loners, rare_words)) = parallel.both_complete(
+    () => choose_seeds(ids),
+    () => (find_loners(ids), RareWords(ids, id_count)),
+  )
+
+  landmarks = choose_landmarks(ids, seed_size, seeds)
+  Survey { seed_size, seeds, loners, landmarks, rare_words }
 }
 
 // How many seeds lie wholly between these two places.

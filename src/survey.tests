@@ -9,7 +9,7 @@ fn any_words(seed: u32) -> List<WordId> {
 
 test "a seed comes only once, and overlaps no other" (seed: u32) {
   ids = any_words(seed)
-  survey = Survey(ids)
+  survey = Survey(ids, 3001)
   size = survey.seed_size
   var phrases = Map<List<WordId>, Int>(), last_end = 0
   for end in size..=ids.size { phrases.increment(ids[end - size..end]) }
@@ -24,7 +24,7 @@ test "a seed comes only once, and overlaps no other" (seed: u32) {
 
 test "a loner has no twin near it, and away from the ends every such word is one" (seed: u32) {
   ids = any_words(seed)
-  survey = Survey(ids)
+  survey = Survey(ids, 3001)
   for at, word in ids {
     near = ids[max(at - loner_reach, 0)..min(at + loner_reach + 1, ids.size)]
     is_alone = near.count(other => other == word) == 1
@@ -35,8 +35,8 @@ test "a loner has no twin near it, and away from the ends every such word is one
 
 test "a varied text is full of short seeds, and a monotonous one gets longer ones" {
   var rng = random.new(1)
-  varied = Survey(List.filled_by(3000, _ => u32(rng.between(1, 1000))))
+  varied = Survey(List.filled_by(3000, _ => u32(rng.between(1, 1000))), 1001)
   expect varied.seed_size == 3 and varied.seed_count(0, 3000) > 800
-  monotonous = Survey(List.filled_by(3000, _ => u32(rng.between(1, 3))))
+  monotonous = Survey(List.filled_by(3000, _ => u32(rng.between(1, 3))), 4)
   expect monotonous.seed_size == 12 and monotonous.seed_count(0, 3000) > 200
 }
