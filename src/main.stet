@@ -2,7 +2,9 @@
 import cli
 import io
 import random
-import ./report { Source }
+import ./copies
+import ./manuscript
+import ./report
 import ./saga
 import ./scribes
 
@@ -40,13 +42,11 @@ fn print_report(base_file: cli.File, copy_files: [cli.File]) {
   claim never uses files except [files.read]
 
   has_distinct_stems = are_distinct(copy_files.map(file => stem(file.text())))
-  base = Source { name: stem(base_file.text()), text: io.read_text(base_file.path()) }
-  copies = copy_files.map(file => Source {
-    name: if has_distinct_stems { stem(file.text()) } else { file.text() },
-    text: io.read_text(file.path()),
-  })
-
-  io.with_stdout(add => add(report.write(base, copies)))
+  names: List<Text> =
+    copy_files.map(file => if has_distinct_stems { stem(file.text()) } else { file.text() })
+  base = manuscript.parse(io.read_text(base_file.path()))
+  collations = copies.collate_all(base, copy_files.map(file => file.path()))
+  io.with_stdout(add => add(report.write(stem(base_file.text()), base, names, collations)))
 }
 
 fn invent(options: Invent) {
@@ -68,7 +68,7 @@ fn invent(options: Invent) {
 
 fn run(command: Command) {
   match command {
-    :report(base, copies) => print_report(base, copies)
+    :report(base, files) => print_report(base, files)
     :invent(options) => invent(options)
   }
 }

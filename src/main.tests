@@ -53,6 +53,14 @@ test "a manuscript that can't be read is named" with scenarios {
   })
 }
 
+test "of several copies that can't be read, the first is named" with scenarios {
+  with_tool(() => {
+    write_file("latin.txt", concat(["word ".repeat(20_000), [0xfe]]))
+    expect run_command("report base.txt base.txt latin.txt lost.txt")
+      == refusal(`"latin.txt": it isn't UTF-8 text`)
+  })
+}
+
 test "an invented saga can be collated" with scenarios {
   with_tool(() => {
     expect run_command("invent --out saga --words 300 --copies 2") == CommandResult {}

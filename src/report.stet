@@ -1,25 +1,24 @@
 // Lays out the report: a summary of the copies, and then their readings by passage.
-import parallel
 import unicode
 import ./apparatus { Reading }
 import ./collation { Collation, Variant }
 import ./manuscript { Manuscript }
 
-pub data Source { name: Text, text: Text }
-
 // Longer quotations from the base are cut down to their ends. A copy's words never are.
 const max_lemma_words = 10
 const lemma_end_words = 3
 
-pub fn write(base_source: Source, copies: [Source]) -> Text {
-  saga = manuscript.parse(base_source.text)
+pub fn write(
+  base_name: Str,
+  saga: Manuscript,
+  copy_names: [Text],
+  collations: [Collation],
+) -> Text {
   base_words = saga.words()
-  collations = parallel.map(copies, source => collation.of_text(saga, source.text))
-  names = copies.map(source => label(source.name))
-
+  names = copy_names.map(name => label(name))
   words = counted(saga.ids.size, "word")
   passages = counted(saga.passage_count(), "passage")
-  var out = "Base: {label(base_source.name)}, {words} in {passages}\n\n"
+  var out = "Base: {label(base_name)}, {words} in {passages}\n\n"
   out.add(summary(names, collations))
 
   readings = apparatus.gather(collations)

@@ -4,8 +4,9 @@ import ./plain
 import ./samples
 
 fn report_on(base: Str, copies: [Str]) -> Text {
-  sources = List.filled_by(copies.size, at => Source { name: "C{at}", text: copies[at] })
-  write(Source { name: "base", text: base }, sources)
+  saga = manuscript.parse(base)
+  names = List.filled_by(copies.size, at => "C{at}")
+  write("base", saga, names, copies.map(text => collation.of_text(saga, text)))
 }
 
 fn entries(base: Str, copies: [Str]) -> List<Text> {

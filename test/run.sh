@@ -7,4 +7,7 @@ printf 'Ketil rowed north.\n' > A.txt
 "$PROGRAM" report base.txt A.txt > out
 grep -qx '  1.2  *"rode"] "rowed" A' out
 
+# A copy may come through a pipe.
+cat A.txt | "$PROGRAM" report base.txt /dev/stdin | grep -qx '  1.2  *"rode"] "rowed" stdin'
+
 "$PROGRAM" --help | grep -q usage
