@@ -1,61 +1,99 @@
 // Gathers the variants of all the copies, so that each is listed once with the copies that share
-// it.
-import ./collation { Collation, Variant }
+// it. That's done for a section of the base at a time.
+import ./collation { Collation }
+import ./letters
+import ./lexicon
+import ./variants { section_words }
 
-// `witnesses` are positions in the list of copies, in rising order.
-pub data Reading { variant: Variant, witnesses: List<Int> }
+pub type Section {
+  // They're in the order of the base. Those of one place go by the first copy that has them.
+  pub readonly readings: List<Reading>,
+  links: List<Link>,
+}
 
-// The readings are in the order of the base. Those of one place go by the first copy that has them.
-pub fn gather(copies: [Collation]) -> List<Reading> {
-  // Every copy that's named for a reading has it.
-  tested claim every reading in result {
-    every index in reading.witnesses { has_variant(copies, index, reading.variant) }
+// `record` starts with the variant's record. Its witnesses are a chain of links, in rising order.
+pub type Reading { pub readonly record: [u8], first_link: u32, last_link: u32 }
+
+// `witness` is a position in the list of copies. The last link's `next` is 0.
+data Link { witness: u32, next: u32 }
+
+pub inline fn Section.each_witness(self, reading: Reading, visit: fn(Int)) {
+  var link = @links[reading.first_link]
+  loop {
+    visit(Int(link.witness))
+    if link.next == 0 { return }
+    link = @links[link.next]
   }
+}
 
-  // Every variant of every copy is listed, with that copy's name.
-  tested claim every index in 0..copies.size {
-    every variant in copies[index].variants {
-      any reading in result { reading.variant == variant and reading.witnesses.has(index) }
+pub simd fn gather(copies: [Collation], section: Int) -> Section {
+  from copies
+
+  // A hash table of one more than each reading's position. It always has a free slot.
+  byte_count = copies.sum(found => found.variants.section(section).1)
+  var slots = List.filled(byte_count / variants.min_record_size + 1, u32(0))
+  var readings = List<Reading>(), links = List<Link>()
+  for index, found in copies {
+    (records, size) = found.variants.section(section)
+    var at = 0
+    while at < size {
+      record = records[at..]
+      record_size = variants.header(record).text_end
+      var slot = Int(lexicon.hash(record, 0, record_size).mul_high(u64(slots.size)))
+      while slots[slot] != 0
+          and not letters.is_start_of(record, record_size, readings[slots[slot] - 1].record) {
+        slot = if slot + 1 == slots.size { 0 } else { slot + 1 }
+      }
+
+      link = u32(links.size)
+      links.push(Link { witness: u32(index), next: 0 })
+      if slots[slot] == 0 {
+        readings.push(Reading { record, first_link: link, last_link: link })
+        slots[slot] = u32(readings.size)
+      } else {
+        links[replace(edit readings[slots[slot] - 1].last_link, link)].next = link
+      }
+
+      at += record_size
     }
   }
 
-  // No variant is listed twice.
-  tested claim every i in 0..result.size {
-    every j in 0..i { result[i].variant != result[j].variant }
+  Section { readings: by_place(readings), links }
+}
+
+// Variants of up to this many base words have a bucket of their own, and longer ones share the
+// next.
+const short_rows = 2
+
+inline fn bucket(reading: Reading) -> Int {
+  header = variants.header(reading.record)
+  header.offset * (short_rows + 2) + min(header.rows, short_rows + 1)
+}
+
+// A stable counting sort, by start and then end.
+fn by_place(readings: [Reading]) -> List<Reading> {
+  from readings
+
+  var ends = [u32(0); section_words * (short_rows + 2) + 1], shared_buckets = List<Int>()
+  for reading in readings {
+    at = bucket(reading)
+    ends[at + 1] += 1
+    if (at % (short_rows + 2) > short_rows) & (ends[at + 1] == 2) { shared_buckets.push(at) }
   }
 
-  var readings = find_witnesses(copies).map((variant, witnesses) => Reading { variant, witnesses })
-  readings.sort_by(reading => (reading.variant.start, reading.variant.end))
-  readings
-}
+  for at in 1..ends.size { ends[at] += ends[at - 1] }
 
-fn find_witnesses(copies: [Collation]) -> Map<Variant, List<Int>> {
-  // A copy is named for a variant if it has that variant, and only then.
-  tested claim every variant: Variant, index: Int {
-    is_named(result, variant, index) == has_variant(copies, index, variant)
+  // Each bucket's entry moves from its start to its end as it's filled.
+  var sorted = copy readings
+  for reading in readings {
+    edit end = ends[bucket(reading)]
+    sorted[end] = reading
+    end += 1
   }
 
-  var witnesses = Map<Variant, List<Int>>()
-  for index, collation in copies { add_witness(edit witnesses, collation.variants, index) }
-
-  witnesses
-}
-
-fn add_witness(edit witnesses: Map<Variant, List<Int>>, variants: [Variant], index: Int) {
-  for at, variant in variants {
-    invariant every other: Variant, named: Int {
-      is_named(witnesses, other, named)
-        == (is_named(old witnesses, other, named) or (named == index and variants[..at].has(other)))
-    }
-
-    witnesses.get_or_insert(variant, []).push(index)
+  for at in shared_buckets {
+    sorted[ends[at - 1]..ends[at]].sort_by(reading => variants.header(reading.record).rows)
   }
-}
 
-spec fn is_named(witnesses: Map<Variant, List<Int>>, variant: Variant, index: Int) -> Bool {
-  witnesses.get(variant) is some(named) and named.has(index)
-}
-
-spec fn has_variant(copies: [Collation], index: Int, variant: Variant) -> Bool {
-  0 <= index < copies.size and copies[index].variants.has(variant)
+  sorted
 }

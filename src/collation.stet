@@ -5,12 +5,10 @@ import ./draft { Draft, Slip }
 import ./letters
 import ./lexicon { WordId, not_in_base }
 import ./manuscript { Manuscript }
-
-// The copy has `reading` for the base's words from `start` up to but not including `end`.
-pub data Variant { start: Int, end: Int, reading: Text }
+import ./variants { Variants }
 
 // The variants are in the order of the base.
-pub data Collation { word_count: Int, distance: Int, variants: List<Variant> }
+pub data Collation { word_count: Int, distance: Int, variants: Variants }
 
 pub fn of_text(base: Manuscript, text: Str) -> Collation {
   collate(base, draft.of_bytes(base, text) else panic("a Str is UTF-8"))
@@ -32,16 +30,16 @@ simd fn align_between_anchors(
   rough: Draft,
   edit is_anchor: [Bool],
 ) -> Collation? {
-  var variants = List<Variant>(), window = Window {}, distance = 0, extra_words = 0
+  var found = Variants(rough.text.size + variants.min_record_size * rough.slips.size)
+  var window = Window {}, distance = 0, extra_words = 0
   var first = 1, last_long: (Difference, Int)? = none, is_joined = true
   for run in 1..is_anchor.size {
     if not is_anchor[run] { continue }
 
     slip = rough.slips[run]
     if run == first and is_its_own_variant(base, rough, slip) {
-      words = rough.text[rough.slips[run - 1].text_end..slip.text_end]
-      reading = words.first_items(max(words.size - 1, 0)).utf8_lossy()
-      variants.push(Variant { start: slip.start, end: slip.end, reading })
+      at = rough.slips[run - 1].text_end
+      found.push(slip.start, slip.end, rough.text[at..], max(slip.text_end - at - 1, 0))
       distance += slip.cost()
       extra_words -= slip.shortfall()
     } else {
@@ -63,11 +61,7 @@ simd fn align_between_anchors(
       for difference in join_long_gaps(alignment.differences) {
         window.spell(base, rough, difference.witness)
         place = difference.shifted(start, 0).base
-        variants.push(Variant {
-          start: place.start,
-          end: place.end,
-          reading: window.reading.utf8_lossy(),
-        })
+        found.push(place.start, place.end, window.reading, window.reading.size)
       }
 
       distance += alignment.distance
@@ -78,7 +72,8 @@ simd fn align_between_anchors(
   }
 
   if not is_joined { return none }
-  Collation { word_count: base.ids.size + extra_words, distance, variants }
+  found.trim()
+  Collation { word_count: base.ids.size + extra_words, distance, variants: found }
 }
 
 // Whether a slip that's alone between two anchors is just what aligning it would give. A gap can't

@@ -4,7 +4,7 @@ import ./plain
 import ./samples
 
 fn variants_of(base: Str, witness: Str) -> List<(Int, Int, Text)> {
-  of_text(manuscript.parse(base), witness).variants.map(at => (at.start, at.end, at.reading))
+  of_text(manuscript.parse(base), witness).variants.list().map(at => (at.start, at.end, at.reading))
 }
 
 test variants_of {
@@ -40,9 +40,8 @@ test "gaps are joined only if both are long and few words are between them" {
 fn expect_exact_distance(base: [Str], witness: [Str]) {
   collation = of_text(manuscript.parse(base.join(" ")), witness.join(" "))
   expect collation.distance == full_table.distance(base, witness)
-  expect collation.distance == collation.variants.sum(
-    at => full_table.distance(base[at.start..at.end], at.reading.words().list())
-  )
+  expect collation.distance == collation.variants.list()
+    .sum(at => full_table.distance(base[at.start..at.end], at.reading.words().list()))
 }
 
 test "joined variants still account for the distance exactly" (seed: u32) {

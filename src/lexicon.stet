@@ -3,9 +3,7 @@
 // A word is passed as a place in some text, which goes on for at least `padding` bytes from the
 // word's start. That lets it be hashed and compared with no branch on its size.
 import hint
-import ./letters
-
-pub const padding = 32
+import ./letters { padding }
 
 // Equal words have the same id. Ids index lists, so they count up from 1.
 pub type WordId = u32
@@ -79,7 +77,10 @@ inline fn Lexicon.slot_of(self, text: [u8], at: Int, size: Int) -> Int {
   var slot = Int(hash(text, at, size).mul_high(u64(@slots.size)))
   while @slots[slot] != not_in_base {
     (known_at, known_size) = @place(@slots[slot])
-    if known_size == size and letters.are_equal(text, at, @spellings, known_at, size) { break }
+    if known_size == size and letters.is_start_of(text[at..], size, @spellings[known_at..]) {
+      break
+    }
+
     slot = (slot + 1) & (@slots.size - 1)
   }
 
@@ -90,7 +91,7 @@ inline fn Lexicon.slot_of(self, text: [u8], at: Int, size: Int) -> Int {
 pub inline fn scramble(value: u64) -> u64 { value *% 0x9e37_79b9_7f4a_7c15 }
 
 // The first and the last eight bytes cover most words.
-inline fn hash(text: [u8], at: Int, size: Int) -> u64 {
+pub inline fn hash(text: [u8], at: Int, size: Int) -> u64 {
   excess = 8 * max(8 - size, 0)
   var mixed = scramble(text.load_le64(at) <<% excess)
   for middle in at + 8..at + size - 8 by 8 {

@@ -1,8 +1,11 @@
 // Lays out the report: a summary of the copies, and then their readings by passage.
 import unicode
-import ./apparatus { Reading }
-import ./collation { Collation, Variant }
+import ./apparatus
+import ./collation { Collation }
 import ./manuscript { Manuscript }
+import ./variants { Variant, section_words }
+
+data Reading { variant: Variant, witnesses: List<Int> }
 
 // Longer quotations from the base are cut down to their ends. A copy's words never are.
 const max_lemma_words = 10
@@ -21,7 +24,16 @@ pub fn write(
   var out = "Base: {label(base_name)}, {words} in {passages}\n\n"
   out.add(summary(names, collations))
 
-  readings = apparatus.gather(collations)
+  var readings = List<Reading>()
+  for number in 0..=saga.ids.size / section_words {
+    section = apparatus.gather(collations, number)
+    for reading in section.readings {
+      var witnesses = List<Int>()
+      section.each_witness(reading, index => witnesses.push(index))
+      readings.push(Reading { variant: variants.unpack(number, reading.record), witnesses })
+    }
+  }
+
   if readings.is_empty() { out.add("\nEvery copy agrees with the base.\n") }
   for group in readings.chunks_by(reading => passage_of(saga, reading.variant)) {
     passage = passage_of(saga, group[0].variant)
@@ -37,7 +49,7 @@ pub fn write(
 fn summary(names: [Text], collations: [Collation]) -> Text {
   var rows: List<List<Text>> = [["Copy", "Words", "Distance", "Variants"]]
   for index, collation in collations {
-    counts = [collation.word_count, collation.distance, collation.variants.size]
+    counts = [collation.word_count, collation.distance, collation.variants.count]
     var row: List<Text> = [names[index]]
     for count in counts { row.push(count.with_commas()) }
     rows.push(row)

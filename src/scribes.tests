@@ -43,6 +43,7 @@ test "copies differ by a few percent, and a family shares its mistakes" {
   collations = texts.map(text => collation.of_text(base, text))
   expect collations.all(collation => 100 <= collation.distance <= 450)
 
-  in_common = collations.map(other => other.variants.count(at => collations[0].variants.has(at)))
+  lists = collations.map(found => found.variants.list())
+  in_common = lists.map(other => other.count(at => lists[0].has(at)))
   expect in_common[1] > 30 and in_common[2] > 30 and in_common[3] < 5
 }
