@@ -1,3 +1,4 @@
+import unicode
 import ./plain
 import ./samples
 
@@ -37,7 +38,7 @@ test "a draft finds its place again after a long gap or addition" {
 test "a draft gives back the copy's words, wherever its pieces are cut" (seed: u32, cut: u8) {
   texts = samples.tradition(seed, 600, 2)
   base = manuscript.parse(texts[0])
-  base_words = base.words()
+  base_words = unicode.words(texts[0].trim_prefix("\u{feff}"))
   for text in texts[1..] {
     draft = of_bytes(base, text, Int(cut) + 3) else panic("it's UTF-8")
     var words = List<Str>()

@@ -46,7 +46,7 @@ fn print_report(base_file: cli.File, copy_files: [cli.File]) {
     copy_files.map(file => if has_distinct_stems { stem(file.text()) } else { file.text() })
   base = manuscript.parse(io.read_text(base_file.path()))
   collations = copies.collate_all(base, copy_files.map(file => file.path()))
-  io.with_stdout(add => add(report.write(stem(base_file.text()), base, names, collations)))
+  io.with_stdout(_ => report.print(stem(base_file.text()), base, names, collations))
 }
 
 fn invent(options: Invent) {

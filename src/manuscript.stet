@@ -15,11 +15,8 @@ pub type Manuscript {
   pub readonly lexicon: Lexicon,
   pub readonly survey: Survey,
   // The index of each passage's first word, in rising order.
-  pub readonly passage_starts: List<Int>,
+  passage_starts: List<Int>,
 }
-
-// Where a word stands. Both numbers count from 1.
-pub data Location { passage: Int, word: Int }
 
 // White space separates words, and a blank line separates passages.
 pub fn parse(take source: Text) -> Manuscript {
@@ -92,15 +89,19 @@ simd fn number_words(text: [u8], edit lexicon: Lexicon, edit ids: [WordId]) {
   }
 }
 
-pub fn Manuscript.words(self) -> List<Str> {
-  @ids.map(id => @lexicon.spelling(id).utf8() else panic("a word is whole characters"))
-}
-
 pub fn Manuscript.passage_count(self) -> Int { @passage_starts.size }
 
-pub fn Manuscript.locate(self, index: Int) -> Location {
-  require 0 <= index < @ids.size
+// The passage that has a word, which is `earliest` or a later one. Passages are numbered from 1,
+// and word -1 is in passage 0.
+pub inline fn Manuscript.passage_of(self, index: Int, earliest: Int) -> Int {
+  if @passage_starts.get(earliest + 1) is some(next) and index >= next {
+    earliest + @passage_starts[earliest..].partition_point(start => start <= index)
+  } else {
+    earliest + Int(index >= @passage_bounds(earliest).1)
+  }
+}
 
-  passage = @passage_starts.partition_point(start => start <= index)
-  Location { passage, word: index - @passage_starts[passage - 1] + 1 }
+// A passage's first word, and the one after its last.
+pub inline fn Manuscript.passage_bounds(self, passage: Int) -> (Int, Int) {
+  (@passage_starts.get(passage - 1) else -1, @passage_starts.get(passage) else @ids.size)
 }

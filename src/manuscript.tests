@@ -1,20 +1,31 @@
 import ./plain
 import ./samples
 
+fn words_of(saga: Manuscript) -> List<Text> {
+  saga.ids.map(id => saga.lexicon.spelling(id).utf8_lossy())
+}
+
+fn words_in(text: Str) -> List<Text> { words_of(parse(text)) }
+
+// A word's passage, and its number there.
+fn locate(saga: Manuscript, index: Int) -> (Int, Int) {
+  passage = saga.passage_of(index, 0)
+  (passage, index - saga.passage_bounds(passage).0 + 1)
+}
+
 test "any white space separates words, and nothing else does" {
-  expect parse("Þá  rode\tKetil,\r\nnorth\u{a0}again.").words()
+  expect words_in("Þá  rode\tKetil,\r\nnorth\u{a0}again.")
     == ["Þá", "rode", "Ketil,", "north", "again."]
 }
 
 test "a byte-order mark isn't part of the first word" {
-  expect parse("\u{feff}Ketil rode").words() == ["Ketil", "rode"]
+  expect words_in("\u{feff}Ketil rode") == ["Ketil", "rode"]
 }
 
 test "blank lines separate passages, and no passage is empty" {
   saga = parse("\n\na b\nc\r\n \t\r\n\nd e\n\n")
   expect saga.passage_count() == 2
-  expect List.filled_by(5, index => saga.locate(index)).map(at => (at.passage, at.word))
-    == [(1, 1), (1, 2), (1, 3), (2, 1), (2, 2)]
+  expect List.filled_by(5, index => locate(saga, index)) == [(1, 1), (1, 2), (1, 3), (2, 1), (2, 2)]
 }
 
 test "a blank manuscript has no words and no passages" {
@@ -26,7 +37,7 @@ test "the words and their places are the plain version's" (seed: u32) {
   text = samples.tradition(seed, 400, 0)[0]
   (words, places) = plain.parse(text)
   saga = parse(text)
-  expect saga.words().join(" ") == words.join(" ")
+  expect words_of(saga) == words
   expect saga.passage_count() == (places.last()?.0 else 0)
-  for index, (passage, word) in places { expect saga.locate(index) == Location { passage, word } }
+  for index, place in places { expect locate(saga, index) == place }
 }

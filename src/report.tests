@@ -1,3 +1,4 @@
+import system { FakeStdout }
 import /test/reader
 import ./full_table
 import ./plain
@@ -6,7 +7,12 @@ import ./samples
 fn report_on(base: Str, copies: [Str]) -> Text {
   saga = manuscript.parse(base)
   names = List.filled_by(copies.size, at => "C{at}")
-  write("base", saga, names, copies.map(text => collation.of_text(saga, text)))
+  var out = FakeStdout.new()
+  with Stdout = edit out {
+    print("base", saga, names, copies.map(text => collation.of_text(saga, text)))
+  }
+
+  out.out.utf8() else panic("the report is UTF-8")
 }
 
 fn entries(base: Str, copies: [Str]) -> List<Text> {
@@ -87,6 +93,22 @@ test "the report is the plain version's" (seed: u32) {
   texts = samples.tradition(seed, 400, 4)
   copies = texts[1..].map(text => text[..])
   expect report_on(texts[0], copies) == plain.report(texts[0], copies)
+}
+
+test "a passage that spans sections has one heading" {
+  words = List.filled_by(2100, at => if at % 700 == 699 { "{at}\n\n" } else { "{at} " }).join("")
+  witness = words.replace(" 1020 ", " x ").replace(" 1030 ", " ").replace(" 2047 ", " 2047 y ")
+  expect report_on(words, [witness]).ends_with("""
+    3
+
+    Passage 2
+      2.321           "1020"] "x" C0
+      2.331           "1030"] omitted C0
+
+    Passage 3
+      after 3.648     "2047"] added "y" C0
+
+    """)
 }
 
 test quote {

@@ -23,7 +23,8 @@ test "the text reads back as the same words and passages" {
   passages = composed(1, 1000)
   text = to_text(passages)
   saga = manuscript.parse(text)
-  expect saga.words().join(" ") == passages.map(passage => passage.join(" ")).join(" ")
+  words = saga.ids.map(id => saga.lexicon.spelling(id).utf8_lossy())
+  expect words == passages.flatten()
   expect saga.passage_count() == passages.size
   expect text.lines().all(line => line.size <= line_width)
 }

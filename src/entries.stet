@@ -1,0 +1,130 @@
+// Writes the report's entries for one section of the base, with their passages' headings.
+import ./apparatus { Section }
+import ./manuscript { Manuscript }
+import ./pen { Pen, mark }
+import ./variants { section_words }
+
+// Longer quotations from the base are cut down to their ends. A copy's words never are.
+const max_lemma_words = 10
+const lemma_end_words = 3
+
+// The column that a lemma starts in, unless its place is too long.
+const lemma_column = 18
+
+const indent = mark("  ")
+const space = mark(" ")
+const line_end = mark("\n")
+const passage_word = mark("Passage ")
+const after = mark("after ")
+const point = mark(".")
+const dash = mark("-")
+const quote = mark(`"`)
+const close_lemma = mark(`"] `)
+const next_reading = mark("; ")
+const reading_openers = [mark(`"`), mark(`added "`), mark("omitted")]
+
+// A copy's name with a space before it, which is the first `size` bytes of some padded text.
+pub data Label { text: Text, size: Int }
+
+// The text starts with the heading of `first_passage`, even if the section before ended in that.
+pub data Page { text: List<u8>, heading_size: Int, first_passage: Int, last_passage: Int }
+
+// Returns none if the section has no readings.
+pub simd fn write(saga: Manuscript, labels: [Label], number: Int, section: Section) -> Page? {
+  if section.readings.is_empty() { return none }
+
+  var out = Pen(48 * section.readings.size), heading_size = 0, first_passage = 0
+  var passage = -1, passage_start = 0, passage_end = 0, last_start = -1, last_end = -1
+  for reading in section.readings {
+    header = variants.header(reading.record)
+    start = number * section_words + header.offset
+    end = start + header.rows
+    if (start == last_start) & (end == last_end) {
+      out.put(next_reading)
+    } else {
+      out.put_if(passage >= 0, line_end)
+      (last_start, last_end) = (start, end)
+
+      // An addition goes with the word before it, and is in passage 0 if there's none.
+      first = min(start, end - 1)
+      if first >= passage_end or passage < 0 {
+        passage = saga.passage_of(first, max(passage, 0))
+        (passage_start, passage_end) = saga.passage_bounds(passage)
+        add_heading(edit out, passage)
+        if heading_size == 0 { (heading_size, first_passage) = (out.size, passage) }
+      }
+
+      line_start = out.size
+      out.put(indent)
+      if end == 0 {
+        out.add("start")
+        out.pad_to(line_start + lemma_column)
+      } else {
+        out.put_if(start == end, after)
+        add_address(edit out, passage, first - passage_start)
+        if end - start > 1 {
+          out.put(dash)
+          if end <= passage_end {
+            add_address(edit out, passage, end - 1 - passage_start)
+          } else {
+            last_passage = saga.passage_of(end - 1, passage)
+            add_address(edit out, last_passage, end - 1 - saga.passage_bounds(last_passage).0)
+          }
+        }
+
+        out.pad_to(max(line_start + lemma_column, out.size + 1))
+        add_lemma(edit out, saga, first, end)
+      }
+    }
+
+    size = header.text_end - header.text_start
+    out.put(reading_openers[Int(start == end) + 2 * Int(size == 0)])
+    out.add_escaped(reading.record[header.text_start..], size)
+    out.put_if(size > 0, quote)
+    section.each_witness(reading, index => out.add_start(labels[index].text, labels[index].size))
+  }
+
+  out.put(line_end)
+  Page { text: out.into_bytes(), heading_size, first_passage, last_passage: passage }
+}
+
+inline fn add_heading(edit out: Pen, passage: Int) {
+  out.put(line_end)
+  if passage == 0 {
+    out.add("Before the first passage")
+  } else {
+    out.put(passage_word)
+    out.add_number(passage)
+  }
+
+  out.put(line_end)
+}
+
+// A passage's words are numbered from 1.
+inline fn add_address(edit out: Pen, passage: Int, words_before: Int) {
+  out.add_number(passage)
+  out.put(point)
+  out.add_number(words_before + 1)
+}
+
+// The base's words for an entry, closed by the editors' bracket.
+inline fn add_lemma(edit out: Pen, saga: Manuscript, start: Int, end: Int) {
+  out.put(quote)
+  if end - start <= max_lemma_words {
+    add_words(edit out, saga, start, end)
+    out.put(close_lemma)
+  } else {
+    add_words(edit out, saga, start, start + lemma_end_words)
+    out.add(`" … "`)
+    add_words(edit out, saga, end - lemma_end_words, end)
+    out.add("\" ({(end - start).with_commas()} words)] ")
+  }
+}
+
+inline fn add_words(edit out: Pen, saga: Manuscript, start: Int, end: Int) {
+  for index in start..end {
+    (at, size) = saga.lexicon.place(saga.ids[index])
+    out.put_if(index > start, space)
+    out.add_escaped(saga.lexicon.spellings[at..], size)
+  }
+}
