@@ -40,30 +40,35 @@ pub fn read<E>(
 ) -> Draft? {
   require piece_size >= 3
 
-  var drafter = Drafter {}, buffer = List.filled(1 + piece_size + margin, u8(' ')), offset = 0
+  var drafter = Drafter {}, buffer = List.filled(piece_size + 2 * margin, u8(' ')), offset = 0
   loop {
-    room = buffer.size - 1 - margin
-    size = read_at(offset, edit buffer[1..1 + room])
-    if offset == 0 and buffer[1..1 + size].starts_with("\u{feff}") { buffer[1..4].fill(' ') }
-    buffer[1 + size] = ' '
+    room = buffer.size - 2 * margin
+    size = read_at(offset, edit buffer[margin..margin + room])
+    if offset == 0 and buffer[margin..margin + size].starts_with("\u{feff}") {
+      buffer[margin..margin + 3].fill(' ')
+    }
 
     // A word that's cut off is read again with the next piece.
     is_last = size < room
-    end = if is_last { size + 1 } else { last_space(buffer[..=size]) }
-    if end == 0 {
+    buffer[margin + size..margin + size + 64].fill(' ')
+    blank(edit buffer[margin..margin + size + 64])
+    last_space =
+      buffer[..margin + size + Int(is_last)].find_last(' ') else panic("the margin is blank")
+    end = last_space + 1
+    if end == margin {
       buffer.grow_by(room, ' ')
       continue
     }
 
-    buffer[end + 1..end + margin].fill(stop)
-    drafter.add(base, buffer[..end + margin], end + 1)
+    buffer[end..end + 96].fill(stop)
+    drafter.add(base, buffer[..end + 96], end)
     if is_last { return drafter.finish(base) }
-    offset += end
+    offset += end - margin
   }
 }
 
-fn last_space(text: [u8]) -> Int {
-  text.find_last_where(byte => letters.blank(byte) == ' ') else panic("it starts with one")
+simd fn blank(edit text: [u8]) {
+  letters.blank(edit text, (_, _) => {})
 }
 
 pub fn of_bytes(base: Manuscript, bytes: [u8], piece_size: Size = 1 << 16) -> Draft? {
@@ -83,10 +88,11 @@ type Drafter {
   ahead: List<WordId> = [],  // the words that `recover` has read
 }
 
-// A piece has white space at 0 and just before `end`, and then a margin of stops.
+// A piece has been blanked. It starts with a margin of spaces, has one just before `end`, and then
+// stops.
 fn Drafter.add(edit self, base: Manuscript, piece: [u8], end: Int) {
   @text.grow_to(@text_end + piece.size, ' ')
-  var at = @follow(base.text, piece, 1, end)
+  var at = @follow(base.text, piece, margin, end)
   while at < end {
     at = @follow(base.text, piece, @recover(base, piece, at, end), end)
   }
@@ -118,105 +124,93 @@ const min_agreement = 4
 // Goes along the piece for as long as it has only the usual slips. Returns where it stopped, which
 // is `end` or the start of a word.
 simd fn Drafter.follow(edit self, base: [u8], piece: [u8], start: Int, end: Int) -> Int {
-  var at = start, base_at = @base_at, row = @row, text_end = @text_end, is_on_track = true
-  while is_on_track {
+  var at = start, base_at = @base_at, row = @row, text_end = @text_end
+  loop {
     while base[base_at] == ' ' { base_at += 1 }
-    while letters.blank(piece[at]) == ' ' { at += 1 }
+    while piece[at] == ' ' { at += 1 }
     if at == end { break }
 
-    loop {
-      run = measure_run(base, base_at, piece, at)
-      (base_stop, piece_stop) = (base_at + run.size, at + run.size)
-      is_between_words = letters.blank(piece[piece_stop - 1]) == ' '
-      is_spacing = (base[base_stop] == ' ') | (letters.blank(piece[piece_stop]) == ' ')
-      if is_between_words & (is_spacing | (piece_stop == end)) {
-        row += run.word_count - Int(base[base_stop] != ' ')
-        (base_at, at) = (base_stop, piece_stop)
-        break
-      }
+    (size, word_count) = measure_run(base[base_at..], piece[at..])
+    base_at += size
+    at += size
+    row += word_count
 
-      row += run.word_count - 1
-      base_at += run.last_word
-      at += run.last_word
-      guess = guess_slip(base, base_at, piece, at, edit @text[text_end..text_end + 64]) else {
-        is_on_track = false
-        break
-      }
+    // Back up to the start of the word that differs, unless only the spacing does.
+    before = piece[at - 64..at]
+    word_part = masks.bitmask_x64(k => before[k] == ' ').leading_zeros()
+    is_spacing = (base[base_at] == ' ') | (piece[at] == ' ') | (at == end)
+    if (word_part == 0) & is_spacing { continue }
 
-      text_end += guess.text_size
-      @slips.push(Slip { start: row, end: row + guess.rows, word_count: guess.words, text_end })
-      row += guess.rows
-      base_at += guess.base_size
-      at += guess.piece_size
-    }
+    back = if word_part < 64 { word_part } else { at - 1 - (piece[..at].find_last(' ') else 0) }
+    base_at -= back
+    at -= back
+    row -= Int(back > 0)
+
+    guess = guess_slip(base[base_at..base_at + 96], piece[at..at + 96]) else break
+    @text[text_end..text_end + 64].copy_from(piece[at..at + 64])
+    text_end += guess.text_size
+    @slips.push(Slip { start: row, end: row + guess.rows, word_count: guess.words, text_end })
+    row += guess.rows
+    base_at += guess.base_size
+    at += guess.piece_size
   }
 
   (@base_at, @row, @text_end) = (base_at, row, text_end)
   at
 }
 
-// `size` bytes agree. Up to and including the next, `word_count` of the base's words start, and the
-// last of them at `last_word`.
-data Run { size: Int, word_count: Int, last_word: Int }
-
-// Both texts are at the start of a word.
-inline fn measure_run(base: [u8], base_at: Int, piece: [u8], at: Int) -> Run {
-  var size = 0, word_count = 0, last_word = 0, carry: u64 = 1
-  loop {
-    base_row = base[base_at + size..base_at + size + 64]
-    row = piece[at + size..at + size + 64]
-    unequal = masks.bitmask_x64(k => letters.blank(row[k]) != base_row[k])
-    starts = manuscript.word_starts(base_row, edit carry) & (unequal ^ (unequal -% 1))
-    word_count += starts.count_ones()
-    last_word = if starts == 0 { last_word } else { size + starts.bit_width() - 1 }
+// Both texts are at the start of a word. Returns how many bytes agree, and how many words start
+// among those.
+inline fn measure_run(base: [u8], piece: [u8]) -> (Int, Int) {
+  var word_count = 0, carry: u64 = 1
+  for at in 0..min(base.size, piece.size) - 63 by 64 {
+    var row = [u8(0); 64]
+    for k in 0..64 { row[k] = base[at + k] }
+    base.prefetch(at + 1024)
+    unequal = masks.bitmask_x64(k => row[k] != piece[at + k])
+    starts = letters.word_starts(row, edit carry)
     if unequal != 0 {
-      return Run { size: size + unequal.trailing_zeros(), word_count, last_word }
+      size = unequal.trailing_zeros()
+      return (at + size, word_count + (starts & ((u64(1) << size) - 1)).count_ones())
     }
 
-    size += 64
+    word_count += starts.count_ones()
   }
+
+  panic("a piece's stops match nothing")
 }
 
 // A slip's size in words, and in bytes of each text.
 data Guess { rows: Int, words: Int, base_size: Int, piece_size: Int, text_size: Int }
 
-// Chooses the usual slip after which the most bytes agree, and starts `text` with its words.
-inline fn guess_slip(base: [u8], base_at: Int, piece: [u8], at: Int, edit text: [u8]) -> Guess? {
-  require text.size == 64
+// Chooses the usual slip after which the most bytes agree.
+inline fn guess_slip(base: [u8], piece: [u8]) -> Guess? {
+  require base.size == 96, piece.size == 96
 
-  (base_row, row) = (base[base_at..base_at + 96], piece[at..at + 96])
-  for k in 0..64 { text[k] = letters.blank(row[k]) }
-  spaces = masks.bitmask_x64(k => letters.blank(row[k]) == ' ')
-  base_sizes = first_two(masks.bitmask_x64(k => base_row[k] != ' '))
+  spaces = masks.bitmask_x64(k => piece[k] == ' ')
+  base_sizes = first_two(masks.bitmask_x64(k => base[k] != ' '))
   piece_sizes = first_two(~spaces)
-  space_starts = first_two(spaces)
-  text_sizes = [0, space_starts[1] + 1, space_starts[2] + 1]
+  if max(base_sizes[2], piece_sizes[2]) == 64 { return none }
 
   // Each guess is packed in a number, so that the best is chosen with no branch.
   var best = 0
   for rank, (rows, words) in usual_slips {
     (base_size, piece_size) = (base_sizes[rows], piece_sizes[words])
-    unequal = masks.bitmask_x32(k => letters.blank(row[piece_size + k]) != base_row[base_size + k])
-    sizes = (text_sizes[words] << 16) | (piece_size << 8) | base_size
-    best = max(
-      best,
-      (unequal.trailing_zeros() << 40) | (((rank << 8) | (rows << 2) | words) << 24) | sizes,
-    )
+    agreed = masks.bitmask_x32(k => piece[piece_size + k] != base[base_size + k]).trailing_zeros()
+    kind = (rank << 4) | (rows << 2) | words
+    best = max(best, (agreed << 24) | (kind << 16) | (piece_size << 8) | base_size)
   }
 
-  guess = Guess {
-    rows: (best >> 26) & 3,
-    words: (best >> 24) & 3,
-    base_size: best & 0xff,
-    piece_size: (best >> 8) & 0xff,
-    text_size: (best >> 16) & 0xff,
+  (words, piece_size) = ((best >> 16) & 3, (best >> 8) & 63)
+
+  // The draft's text has one space after each word, so only the last may have more in the piece.
+  letters_in_slip = ~spaces & ((u64(1) << piece_size) - 1)
+  text_size = letters_in_slip.bit_width() + min(words, 1)
+  if (best >> 24 < min_agreement) | (letters_in_slip.count_ones() + words != text_size) {
+    return none
   }
 
-  first_suspect = masks.bitmask_x64(k => letters.may_start_wide_space(row[k])).trailing_zeros()
-  is_evenly_spaced = (guess.words < 2) | (piece_sizes[1] == text_sizes[1])
-  is_in_view = max(base_sizes[2], piece_sizes[2]) < 64
-  is_plain = is_evenly_spaced & is_in_view & (first_suspect >= guess.text_size)
-  if is_plain & (best >> 40 >= min_agreement) { guess } else { none }
+  Guess { rows: (best >> 18) & 3, words, base_size: best & 63, piece_size, text_size }
 }
 
 // Returns 0, and the first two bits that are set and follow one that isn't. It's 64 for a missing
@@ -235,7 +229,7 @@ const far_words = 256
 // A landmark is believed if this many words agree up to it.
 const min_landmark_words = 12
 
-// Gets past an unusual slip or space, word by word, and returns where to go on from.
+// Gets past an unusual slip, word by word, and returns where to go on from.
 simd fn Drafter.recover(edit self, base: Manuscript, piece: [u8], start: Int, end: Int) -> Int {
   near = base.ids[@row..].first_items(near_words)
   @ahead.clear()
@@ -243,10 +237,6 @@ simd fn Drafter.recover(edit self, base: Manuscript, piece: [u8], start: Int, en
   var at = start
   while @ahead.size < far_words and next_word(piece, edit at, end) is some(word_at) {
     id = base.lexicon.find(piece, word_at, at - word_at)
-    if @ahead.is_empty() and near.first() == id {
-      @skip_rows(base.text, 1)
-      return at
-    }
 
     // A short slip ends where two words in a row agree.
     if 0 < @ahead.size <= near_words {
@@ -266,7 +256,7 @@ simd fn Drafter.recover(edit self, base: Manuscript, piece: [u8], start: Int, en
     }
   }
 
-  if @ahead.is_empty() { at } else { @add_slip(base.text, 0, piece, start, @ahead.size) }
+  @add_slip(base.text, 0, piece, start, @ahead.size)
 }
 
 // If the words that have been read ahead end at a landmark, returns how many words of the base and
@@ -304,7 +294,7 @@ inline fn Drafter.add_slip(
 inline fn Drafter.skip_rows(edit self, base: [u8], rows: Int) {
   var left = rows, carry: u64 = 1
   loop {
-    var starts = manuscript.word_starts(base[@base_at..@base_at + 64], edit carry)
+    var starts = letters.word_starts(base[@base_at..@base_at + 64], edit carry)
     if starts.count_ones() > left {
       for _ in 0..left { starts = masks.clear_first_set_bit(starts) }
       @base_at += masks.first_set_bit(starts)
@@ -319,18 +309,8 @@ inline fn Drafter.skip_rows(edit self, base: [u8], rows: Int) {
 
 // Returns where the next word before `end` starts, and moves `at` to where it ends.
 inline fn next_word(piece: [u8], edit at: Int, end: Int) -> Int? {
-  while at < end and letters.space_size(piece, at) is some(size) { at += size }
+  while piece[at] == ' ' { at += 1 }
   if at >= end { return none }
 
-  start = at
-  loop {
-    row = piece[at..at + 32]
-    suspects = masks.bitmask_x32(k => {
-      (letters.blank(row[k]) == ' ') | letters.may_start_wide_space(row[k])
-    })
-
-    at += suspects.trailing_zeros()
-    if letters.space_size(piece, at) is not none { return start }
-    at += 1
-  }
+  replace(edit at, at + letters.word_size(piece, at))
 }

@@ -4,20 +4,42 @@ import masks
 // Some text is padded if this many bytes can be read from its start, however short it is.
 pub const padding = 32
 
-// Turns ASCII's white space into a space.
-pub inline fn blank(byte: u8) -> u8 {
-  if byte -% '\t' <= '\r' - '\t' { ' ' } else { byte }
+// Turns every byte of white space in some rows of 64 bytes into a space, one row at a time. `visit`
+// gets each row when it's done, and a bit for each line feed that it had.
+pub inline fn blank(edit text: [u8], visit: fn([u8], u64)) {
+  for at in 0..text.size - 63 by 64 {
+    var row = [u8(0); 64]
+    for k in 0..64 { row[k] = text[at + k] }
+    for k in 0..64 {
+      text[at + k] = if is_ascii_space(row[k]) { ' ' } else { row[k] }
+    }
+
+    var suspects = masks.bitmask_x64(k => may_start_wide_space(row[k]))
+    while suspects != 0 {
+      start = at + masks.first_set_bit(suspects)
+      if text.decode_char(start) is some((c, size)) and c.is_space() {
+        text[start..start + size].fill(' ')
+      }
+
+      suspects = masks.clear_first_set_bit(suspects)
+    }
+
+    visit(text[at..at + 64], masks.bitmask_x64(k => row[k] == '\n'))
+  }
 }
 
-// Whether this could be the first byte of a space that isn't in ASCII.
-pub inline fn may_start_wide_space(byte: u8) -> Bool { (byte == 0xc2) | (byte -% 0xe1 < 3) }
+// This leaves out the space itself.
+inline fn is_ascii_space(byte: u8) -> Bool { byte -% '\t' <= '\r' - '\t' }
 
-// The size of the white space character that starts here, if one does.
-pub inline fn space_size(text: [u8], at: Int) -> Size? {
-  if blank(text[at]) == ' ' { return 1 }
-  if not may_start_wide_space(text[at]) { return none }
-  (c, size) = try text.decode_char(at)
-  if c.is_space() { size } else { none }
+// Whether this could be the first byte of a space that isn't in ASCII.
+inline fn may_start_wide_space(byte: u8) -> Bool { (byte == 0xc2) | (byte -% 0xe1 < 3) }
+
+// A bit for each of 64 blanked bytes. `carry` is 1 if a space comes before them, and is updated.
+pub inline fn word_starts(row: [u8], edit carry: u64) -> u64 {
+  require row.size == 64
+
+  spaces = masks.bitmask_x64(k => row[k] == ' ')
+  ~spaces & ((spaces <<% 1) | replace(edit carry, spaces >> 63))
 }
 
 // The size of the word that starts here, in a text that's blanked and padded.
@@ -48,7 +70,7 @@ test "the tests for white space miss none, and take nothing else in ASCII" {
   for code in 0..0x1_0000 {
     c = Char.of(u32(code)) else continue
     if code < 128 {
-      expect (blank(u8(code)) == ' ') == c.is_space()
+      expect (c == ' ' or is_ascii_space(u8(code))) == c.is_space()
     } else if c.is_space() {
       expect may_start_wide_space("{c}"[0])
     }

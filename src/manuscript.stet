@@ -39,18 +39,9 @@ pub fn parse(take source: Text) -> Manuscript {
 // Returns the number of words, and where the passages start.
 simd fn blank_spaces(edit text: [u8]) -> (Int, List<Int>) {
   var passage_starts: List<Int> = [0], word_count = 0, words_at_line_start = 0, carry: u64 = 1
-  for at in 0..text.size by 64 {
-    var suspects = masks.bitmask_x64(k => letters.may_start_wide_space(text[at + k]))
-    while suspects != 0 {
-      start = at + masks.first_set_bit(suspects)
-      if letters.space_size(text, start) is some(size) { text[start..start + size].fill(' ') }
-      suspects = masks.clear_first_set_bit(suspects)
-    }
-
-    edit row = text[at..at + 64]
-    var line_ends = masks.bitmask_x64(k => row[k] == '\n')
-    for k in 0..64 { row[k] = letters.blank(row[k]) }
-    starts = word_starts(row, edit carry)
+  letters.blank(edit text, (row, line_feeds) => {
+    starts = letters.word_starts(row, edit carry)
+    var line_ends = line_feeds
     while line_ends != 0 {
       words = word_count + (starts & (line_ends ^ (line_ends - 1))).count_ones()
       if words == words_at_line_start and passage_starts.last() != words {
@@ -62,24 +53,16 @@ simd fn blank_spaces(edit text: [u8]) -> (Int, List<Int>) {
     }
 
     word_count += starts.count_ones()
-  }
+  })
 
   if passage_starts.last() == word_count { passage_starts.pop() }
   (word_count, passage_starts)
 }
 
-// A bit for each of 64 blanked bytes. `carry` is 1 if a space comes before them, and is updated.
-pub inline fn word_starts(row: [u8], edit carry: u64) -> u64 {
-  require row.size == 64
-
-  spaces = masks.bitmask_x64(k => row[k] == ' ')
-  ~spaces & ((spaces <<% 1) | replace(edit carry, spaces >> 63))
-}
-
 simd fn number_words(text: [u8], edit lexicon: Lexicon, edit ids: [WordId]) {
   var count = 0, carry: u64 = 1
   for at in 0..text.size - padding by 64 {
-    var starts = word_starts(text[at..at + 64], edit carry)
+    var starts = letters.word_starts(text[at..at + 64], edit carry)
     while starts != 0 {
       start = at + masks.first_set_bit(starts)
       ids[count] = lexicon.add(text, start, letters.word_size(text, start))
