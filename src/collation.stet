@@ -1,7 +1,7 @@
 // Turns the draft of a copy into its variants.
 import ./align { Difference, Span }
 import ./anchors
-import ./draft { Draft, Slip }
+import ./draft { Draft }
 import ./letters
 import ./lexicon { WordId, not_in_base }
 import ./manuscript { Manuscript }
@@ -37,7 +37,7 @@ simd fn align_between_anchors(
     if not is_anchor[run] { continue }
 
     slip = rough.slips[run]
-    if run == first and is_its_own_variant(base, rough, slip) {
+    if (run == first) & slip.is_settled {
       at = rough.slips[run - 1].text_end
       found.push(slip.start, slip.end, rough.text[at..], max(slip.text_end - at - 1, 0))
       distance += slip.cost()
@@ -74,23 +74,6 @@ simd fn align_between_anchors(
   if not is_joined { return none }
   found.trim()
   Collation { word_count: base.ids.size + extra_words, distance, variants: found }
-}
-
-// Whether a slip that's alone between two anchors is just what aligning it would give. A gap can't
-// be made cheaper, and nor can one or two changed words if they differ at both ends. And a tie can
-// only move it if both texts have the same word before the next run.
-inline fn is_its_own_variant(base: Manuscript, rough: Draft, slip: Slip) -> Bool {
-  rows = slip.end - slip.start
-  if (slip.cost() > 2) | (rows * slip.word_count == 2) | (slip.start == 0) { return false }
-
-  // Only the last eight bytes of a word are compared, counting the spaces around it.
-  last = base.ids[slip.end - 1]
-  (at, size) = base.lexicon.place(last)
-  changes =
-    base.lexicon.spellings.load_le64(at + size - 7) ^ rough.text.load_le64(slip.text_end - 8)
-  is_new_word = changes >> (8 * max(6 - size, 0)) != 0
-  is_omission = slip.word_count == 0
-  (is_omission & (last != base.ids[slip.start - 1])) | ((not is_omission) & is_new_word)
 }
 
 // The copy's words for the base's from `start` up to but not including `end`.

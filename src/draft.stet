@@ -3,14 +3,17 @@
 // That's a true account of the copy, but only a guess at the cheapest one. It saves splitting most
 // of the copy into words, since a run is found by comparing bytes.
 import masks
-import ./letters
+import ./letters { spaces }
 import ./lexicon { WordId }
 import ./manuscript { Manuscript }
 
 // The copy has `word_count` words for the base's from `start` up to but not including `end`. If
 // both have some, their first words differ. The copy's are in the draft's text, from the last
 // slip's `text_end` up to this one's.
-pub data Slip { start: Int, end: Int, word_count: Int, text_end: Int }
+//
+// A settled slip is just what aligning it alone would give. That's so of a usual one if the texts
+// differ in the word before the next run, since then it can't be made cheaper, and no tie moves it.
+pub data Slip { start: Int, end: Int, word_count: u16, text_end: Int, is_settled: Bool = false }
 
 pub inline fn Slip.cost(self) -> Int { max(@end - @start, @word_count) }
 
@@ -135,24 +138,40 @@ simd fn Drafter.follow(edit self, base: [u8], piece: [u8], start: Int, end: Int)
     at += size
     row += word_count
 
+    // The next words are found from here, and not from the start of this one, to save waiting for
+    // that.
+    base_ahead = first_two(~spaces(base, base_at))
+    piece_ahead = first_two(~spaces(piece, at))
+
     // Back up to the start of the word that differs, unless only the spacing does.
-    before = piece[at - 64..at]
-    word_part = masks.bitmask_x64(k => before[k] == ' ').leading_zeros()
+    word_part = spaces(piece, at - 32).leading_zeros()
     is_spacing = (base[base_at] == ' ') | (piece[at] == ' ') | (at == end)
     if (word_part == 0) & is_spacing { continue }
 
-    back = if word_part < 64 { word_part } else { at - 1 - (piece[..at].find_last(' ') else 0) }
+    back = if word_part < 32 { word_part } else { at - 1 - (piece[..at].find_last(' ') else 0) }
     base_at -= back
     at -= back
     row -= Int(back > 0)
+    if max(word_part, max(base_ahead.1, piece_ahead.1)) == 32 { break }
 
-    guess = guess_slip(base[base_at..base_at + 96], piece[at..at + 96]) else break
+    base_sizes = [0, word_part + base_ahead.0, word_part + base_ahead.1]
+    piece_sizes = [0, word_part + piece_ahead.0, word_part + piece_ahead.1]
+    guess = guess_slip(base[base_at..base_at + 96], base_sizes, piece[at..at + 96], piece_sizes)
+      else break
     @text[text_end..text_end + 64].copy_from(piece[at..at + 64])
     text_end += guess.text_size
-    @slips.push(Slip { start: row, end: row + guess.rows, word_count: guess.words, text_end })
-    row += guess.rows
     base_at += guess.base_size
     at += guess.piece_size
+    is_settled = base_at >= 32 and end_in_different_words(base, base_at, piece, at)
+    @slips.push(Slip {
+      start: row,
+      end: row + guess.rows,
+      word_count: u16(guess.words),
+      text_end,
+      is_settled,
+    })
+
+    row += guess.rows
   }
 
   (@base_at, @row, @text_end) = (base_at, row, text_end)
@@ -183,14 +202,15 @@ inline fn measure_run(base: [u8], piece: [u8]) -> (Int, Int) {
 // A slip's size in words, and in bytes of each text.
 data Guess { rows: Int, words: Int, base_size: Int, piece_size: Int, text_size: Int }
 
-// Chooses the usual slip after which the most bytes agree.
-inline fn guess_slip(base: [u8], piece: [u8]) -> Guess? {
+// Chooses the usual slip after which the most bytes agree. It's given the size of each text's first
+// none, one and two words, with their spaces.
+inline fn guess_slip(
+  base: [u8],
+  base_sizes: [Int; 3],
+  piece: [u8],
+  piece_sizes: [Int; 3],
+) -> Guess? {
   require base.size == 96, piece.size == 96
-
-  spaces = masks.bitmask_x64(k => piece[k] == ' ')
-  base_sizes = first_two(masks.bitmask_x64(k => base[k] != ' '))
-  piece_sizes = first_two(~spaces)
-  if max(base_sizes[2], piece_sizes[2]) == 64 { return none }
 
   // Each guess is packed in a number, so that the best is chosen with no branch.
   var best = 0
@@ -204,7 +224,7 @@ inline fn guess_slip(base: [u8], piece: [u8]) -> Guess? {
   (words, piece_size) = ((best >> 16) & 3, (best >> 8) & 63)
 
   // The draft's text has one space after each word, so only the last may have more in the piece.
-  letters_in_slip = ~spaces & ((u64(1) << piece_size) - 1)
+  letters_in_slip = masks.bitmask_x64(k => piece[k] != ' ') & ((u64(1) << piece_size) - 1)
   text_size = letters_in_slip.bit_width() + min(words, 1)
   if (best >> 24 < min_agreement) | (letters_in_slip.count_ones() + words != text_size) {
     return none
@@ -213,11 +233,20 @@ inline fn guess_slip(base: [u8], piece: [u8]) -> Guess? {
   Guess { rows: (best >> 18) & 3, words, base_size: best & 63, piece_size, text_size }
 }
 
-// Returns 0, and the first two bits that are set and follow one that isn't. It's 64 for a missing
-// one.
-inline fn first_two(bits: u64) -> [Int; 3] {
+// Whether it's plain from the 32 bytes before each place that the last words there differ.
+inline fn end_in_different_words(base: [u8], base_at: Int, piece: [u8], at: Int) -> Bool {
+  (base_row, row) = (base[base_at - 32..base_at], piece[at - 32..at])
+  agreed = masks.bitmask_x32(k => row[k] != base_row[k]).leading_zeros()
+  base_spaces = spaces(base_row, 0)
+  has_same_spacing = (~base_spaces).leading_zeros() == (~spaces(row, 0)).leading_zeros()
+  word_and_spacing = (base_spaces & (~base_spaces >> 1)).leading_zeros()
+  has_same_spacing & (agreed <= min(word_and_spacing, 31))
+}
+
+// The first two bits that are set and follow one that isn't. It's 32 for a missing one.
+inline fn first_two(bits: u32) -> (Int, Int) {
   rises = bits & (~bits <<% 1)
-  [0, masks.first_set_bit(rises), masks.first_set_bit(masks.clear_first_set_bit(rises))]
+  (rises.trailing_zeros(), (rises & (rises -% 1)).trailing_zeros())
 }
 
 // How many words of each text are searched for the end of a short slip.
@@ -286,7 +315,13 @@ inline fn Drafter.add_slip(
     @text[@text_end - 1] = ' '
   }
 
-  @slips.push(Slip { start: @row, end: @row + rows, word_count, text_end: @text_end })
+  @slips.push(Slip {
+    start: @row,
+    end: @row + rows,
+    word_count: u16(word_count),
+    text_end: @text_end,
+  })
+
   @skip_rows(base, rows)
   at
 }

@@ -50,6 +50,7 @@ test "a draft gives back the copy's words, wherever its pieces are cut" (seed: u
       expect added.is_empty() or added.first() != base_words[slip.start..slip.end].first()
       words.extend(base_words[last.end..slip.start])
       words.extend(added)
+      if slip.is_settled { expect words.last() != base_words[..slip.end].last() }
     }
 
     expect words.join(" ") == plain.parse(text).0.join(" ")

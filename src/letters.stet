@@ -38,15 +38,20 @@ inline fn may_start_wide_space(byte: u8) -> Bool { (byte == 0xc2) | (byte -% 0xe
 pub inline fn word_starts(row: [u8], edit carry: u64) -> u64 {
   require row.size == 64
 
-  spaces = masks.bitmask_x64(k => row[k] == ' ')
-  ~spaces & ((spaces <<% 1) | replace(edit carry, spaces >> 63))
+  gaps = masks.bitmask_x64(k => row[k] == ' ')
+  ~gaps & ((gaps <<% 1) | replace(edit carry, gaps >> 63))
+}
+
+// A bit for each of 32 bytes, which is set for a space.
+pub inline fn spaces(text: [u8], at: Int) -> u32 {
+  row = text[at..at + 32]
+  masks.bitmask_x32(k => row[k] == ' ')
 }
 
 // The size of the word that starts here, in a text that's blanked and padded.
 pub inline fn word_size(text: [u8], at: Int) -> Int {
-  row = text[at..at + 32]
-  spaces = masks.bitmask_x32(k => row[k] == ' ')
-  if spaces != 0 { spaces.trailing_zeros() } else { text[at..].find_or_end(' ') }
+  found = spaces(text, at)
+  if found != 0 { found.trailing_zeros() } else { text[at..].find_or_end(' ') }
 }
 
 // Whether `other` starts with the first `size` bytes of `text`. Both are padded.
