@@ -1,5 +1,6 @@
 // Writes the report's entries for one section of the base, with their passages' headings.
 import ./apparatus { Section }
+import ./letters
 import ./manuscript { Manuscript }
 import ./pen { Pen, mark }
 import ./variants { section_words }
@@ -123,8 +124,8 @@ inline fn add_lemma(edit out: Pen, saga: Manuscript, start: Int, end: Int) {
 
 inline fn add_words(edit out: Pen, saga: Manuscript, start: Int, end: Int) {
   for index in start..end {
-    (at, size) = saga.lexicon.place(saga.ids[index])
+    text = saga.lexicon.text_from(saga.ids[index])
     out.put_if(index > start, space)
-    out.add_escaped(saga.lexicon.spellings[at..], size)
+    out.add_escaped(text, letters.word_size(text, 0))
   }
 }

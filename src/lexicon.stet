@@ -1,43 +1,43 @@
 // Gives each different word of the base a number.
 //
-// A word is passed as a place in some text, which goes on for at least `padding` bytes from the
-// word's start. That lets it be hashed and compared with no branch on its size.
+// A word is passed as a place in some padded text, where a space follows it. That lets it be hashed
+// and compared with no branch on its size.
 import hint
 import ./letters { padding }
 
-// Equal words have the same id. Ids index lists, so they count up from 1.
+// Equal words have the same id. It's the first of the word's cells in the list of spellings, so ids
+// are small enough to index other lists, and a spelling is found with no table between.
 pub type WordId = u32
+
+const cell_size = 16
 
 // A copy's words are never compared with each other, so all that the base lacks can share an id.
 pub const not_in_base: WordId = 0
 
 pub type Lexicon {
-  // The words in the order of their ids, with a space after each, and padding at both ends.
-  pub readonly spellings: List<u8>,
-  starts: List<Int>,    // where each id's spelling starts, and then where the next one's will
+  spellings: List<u8>,  // spaces fill out each word's last cell, and padding follows the last word
   slots: List<WordId>,  // a hash table that's at most half full, and whose size is a power of two
+  word_count: Int = 0,
 }
 
-// The table starts with room for about `expected` words.
+// The table starts with room for at least `expected` words.
 pub fn Lexicon.new(expected: Size) -> Lexicon {
-  Lexicon {
-    spellings: List.filled(2 * padding, u8(' ')),
-    starts: [padding - 1, padding],
-    slots: List.filled(4 << u64(expected).bit_width(), not_in_base),
-  }
+  var spellings = List.filled(cell_size + padding, u8(' '))
+  spellings.reserve(cell_size * expected)
+  Lexicon { spellings, slots: List.filled(2 << u64(expected).bit_width(), not_in_base) }
 }
 
 // One more than the highest id.
-pub fn Lexicon.id_count(self) -> Int { @starts.size - 1 }
+pub fn Lexicon.id_count(self) -> Size { (@spellings.size - padding) / cell_size }
 
-// Where a word's spelling starts, and its size.
-pub inline fn Lexicon.place(self, id: WordId) -> (Int, Int) {
-  (@starts[id], @starts[Int(id) + 1] - @starts[id] - 1)
-}
+pub fn Lexicon.is_utf8(self) -> Bool { @spellings.utf8() is not none }
+
+// Padded text that starts with the word and a space.
+pub inline fn Lexicon.text_from(self, id: WordId) -> [u8] { @spellings[Int(id) * cell_size..] }
 
 pub inline fn Lexicon.spelling(self, id: WordId) -> [u8] {
-  (at, size) = @place(id)
-  @spellings[at..at + size]
+  text = @text_from(id)
+  text[..letters.word_size(text, 0)]
 }
 
 pub inline fn Lexicon.find(self, text: [u8], at: Int, size: Int) -> WordId {
@@ -51,36 +51,50 @@ pub inline fn Lexicon.add(edit self, text: [u8], at: Int, size: Int) -> WordId {
   if id != not_in_base { id } else { @insert(slot, text[at..at + size]) }
 }
 
+// Adds all of another lexicon's words, and returns the id that each of its ids has here.
+pub simd fn Lexicon.add_all(edit self, other: Lexicon) -> List<WordId> {
+  var ids = List.filled(other.id_count(), not_in_base)
+  other.each_word((id, size) => { ids[id] = @add(other.text_from(id), 0, size) })
+  ids
+}
+
+inline fn Lexicon.each_word(self, visit: fn(WordId, Int)) {
+  var id = 1
+  while id < @id_count() {
+    size = @spelling(u32(id)).size
+    visit(u32(id), size)
+    id += size / cell_size + 1
+  }
+}
+
 fn Lexicon.insert(edit self, slot: Int, word: [u8]) -> WordId {
   hint.no_inline()
   id = u32(@id_count())
-  start = @starts[id]
-  @spellings.grow_by(word.size + 1, ' ')
+  start = Int(id) * cell_size
+  for _ in 0..=word.size / cell_size { @spellings.extend([u8(' '); cell_size]) }
   @spellings[start..start + word.size].copy_from(word)
-  @starts.push(start + word.size + 1)
   @slots[slot] = id
-  if 2 * @id_count() > @slots.size { @grow() }
+  @word_count += 1
+  if 2 * @word_count > @slots.size { @grow() }
   id
 }
 
 simd fn Lexicon.grow(edit self) {
-  @slots = List.filled(2 * @slots.size, not_in_base)
-  for id in 1..@id_count() {
-    (at, size) = @place(u32(id))
-    slot = @slot_of(@spellings, at, size)
-    @slots[slot] = u32(id)
-  }
+  var slots = List.filled(2 * @slots.size, not_in_base)
+  @each_word((id, size) => {
+    var slot = Int(hash(@text_from(id), 0, size).mul_high(u64(slots.size)))
+    while slots[slot] != not_in_base { slot = (slot + 1) & (slots.size - 1) }
+    slots[slot] = id
+  })
+
+  @slots = slots
 }
 
 // The slot that has the word, or else the free one where it belongs.
 inline fn Lexicon.slot_of(self, text: [u8], at: Int, size: Int) -> Int {
   var slot = Int(hash(text, at, size).mul_high(u64(@slots.size)))
   while @slots[slot] != not_in_base {
-    (known_at, known_size) = @place(@slots[slot])
-    if known_size == size and letters.is_start_of(text[at..], size, @spellings[known_at..]) {
-      break
-    }
-
+    if letters.is_start_of(text[at..], size + 1, @text_from(@slots[slot])) { break }
     slot = (slot + 1) & (@slots.size - 1)
   }
 

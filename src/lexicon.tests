@@ -1,15 +1,26 @@
 import random
 
+fn any_word(edit rng: random.Rng) -> List<u8> {
+  List.filled_by(rng.between(1, 70), _ => if rng.chance(0.03) { u8(1) } else { u8(0) })
+}
+
+fn padded(word: [u8]) -> List<u8> { concat([word, " ", "x".repeat(padding)]) }
+
 test "words have the same id just if they're equal, however long they are" (seed: u32) {
   var rng = random.new(seed), lexicon = Lexicon(0), model = Map<List<u8>, WordId>()
-  text = List.filled_by(300, _ => if rng.chance(0.03) { u8(1) } else { u8(0) })
   for _ in 0..300 {
-    (at, size) = (rng.below(200), rng.between(1, 70))
-    word = text[at..at + size]
-    expect lexicon.find(text, at, size) == (model.get(word) else not_in_base)
+    word = any_word(edit rng)
+    expect lexicon.find(padded(word), 0, word.size) == (model.get(word) else not_in_base)
 
-    next_id = u32(model.size + 1)
-    id = lexicon.add(text, at, size)
-    expect id == model.get_or_insert(word, next_id) and lexicon.spelling(id) == word
+    id = lexicon.add(padded(word), 0, word.size)
+    expect id == model.get_or_insert(word, id) and lexicon.spelling(id) == word
+    expect not_in_base < id < lexicon.id_count()
+  }
+
+  var merged = Lexicon(0)
+  known = merged.add(padded([0]), 0, 1)
+  ids = merged.add_all(lexicon)
+  for word, id in model {
+    expect merged.spelling(ids[id]) == word and (ids[id] == known) == (word == [0])
   }
 }

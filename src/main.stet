@@ -44,7 +44,8 @@ fn print_report(base_file: cli.File, copy_files: [cli.File]) {
   has_distinct_stems = are_distinct(copy_files.map(file => stem(file.text())))
   names: List<Text> =
     copy_files.map(file => if has_distinct_stems { stem(file.text()) } else { file.text() })
-  base = manuscript.parse(io.read_text(base_file.path()))
+  base =
+    manuscript.of_bytes(io.read(base_file.path())) else fail io.error(base_file.path(), :not_utf8)
   collations = copies.collate_all(base, copy_files.map(file => file.path()))
   io.with_stdout(_ => report.print(stem(base_file.text()), base, names, collations))
 }

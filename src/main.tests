@@ -50,6 +50,7 @@ test "a manuscript that can't be read is named" with scenarios {
     write_file("latin.txt", [0xfe, 0xe1])
     expect run_command("report lost.txt base.txt") == refusal(`"lost.txt": no such file or folder`)
     expect run_command("report base.txt latin.txt") == refusal(`"latin.txt": it isn't UTF-8 text`)
+    expect run_command("report latin.txt base.txt") == refusal(`"latin.txt": it isn't UTF-8 text`)
   })
 }
 

@@ -1,5 +1,6 @@
 // The base as the collator sees it: a series of words, in passages.
 import masks
+import parallel
 import ./letters
 import ./lexicon { Lexicon, WordId }
 import ./survey { Survey }
@@ -18,28 +19,39 @@ pub type Manuscript {
   passage_starts: List<Int>,
 }
 
-// White space separates words, and a blank line separates passages.
-pub fn parse(take source: Text) -> Manuscript {
-  has_mark = source.starts_with("\u{feff}")
-  var text = source.into_bytes()
-  if has_mark { text[..3].fill(' ') }
+// A long text's words are numbered in this many parts at once. Joining them is serial, so more
+// parts would be slower.
+const max_parts = 4
+
+pub fn parse(source: Str) -> Manuscript { of_bytes(copy source.bytes) else panic("a Str is UTF-8") }
+
+// White space separates words, and a blank line separates passages. Returns none if the text isn't
+// UTF-8. No part is made smaller than `min_part_size` bytes, which doesn't affect the words.
+pub fn of_bytes(take text: List<u8>, min_part_size: Int = 1 << 17) -> Manuscript? {
+  if text.starts_with("\u{feff}") { text[..3].fill(' ') }
 
   size = (text.size + 1).round_up(64)
   text.reserve_exact(size + padding - text.size)
   text.grow_to(size, ' ')
-  (word_count, passage_starts) = blank_spaces(edit text)
+  part_size = max(size.ceil_div(max_parts), min_part_size).round_up(64)
+  (part_bounds, passage_starts) = blank_spaces(edit text, part_size)
   text.grow_by(padding, '\n')
 
-  var lexicon = Lexicon(word_count / 16), ids = List.filled(word_count, u32(0))
-  number_words(text, edit lexicon, edit ids)
+  (ids, lexicon) = number_words(text, part_size, part_bounds)
+  if not lexicon.is_utf8() { return none }
+
   survey = Survey(ids, lexicon.id_count())
   Manuscript { text, ids, lexicon, survey, passage_starts }
 }
 
-// Returns the number of words, and where the passages start.
-simd fn blank_spaces(edit text: [u8]) -> (Int, List<Int>) {
+// Returns how many words start before each part and in all, and where the passages start.
+simd fn blank_spaces(edit text: [u8], part_size: Int) -> (List<Int>, List<Int>) {
+  var part_bounds = List<Int>(), at = 0
   var passage_starts: List<Int> = [0], word_count = 0, words_at_line_start = 0, carry: u64 = 1
   letters.blank(edit text, (row, line_feeds) => {
+    if at == part_bounds.size * part_size { part_bounds.push(word_count) }
+    at += row.size
+
     starts = letters.word_starts(row, edit carry)
     var line_ends = line_feeds
     while line_ends != 0 {
@@ -56,20 +68,50 @@ simd fn blank_spaces(edit text: [u8]) -> (Int, List<Int>) {
   })
 
   if passage_starts.last() == word_count { passage_starts.pop() }
-  (word_count, passage_starts)
+  part_bounds.push(word_count)
+  (part_bounds, passage_starts)
 }
 
-simd fn number_words(text: [u8], edit lexicon: Lexicon, edit ids: [WordId]) {
-  var count = 0, carry: u64 = 1
-  for at in 0..text.size - padding by 64 {
+// Each part gets a lexicon of its own, and the later ones are then added to the first.
+fn number_words(text: [u8], part_size: Int, part_bounds: [Int]) -> (List<WordId>, Lexicon) {
+  word_count = part_bounds[part_bounds.size - 1]
+  var ids = List.filled(word_count, u32(0))
+  var lexicons = parallel.map_parts(edit ids, part_bounds, (part, edit part_ids) => {
+    number_part(
+      text,
+      part * part_size,
+      if part == 0 { word_count / 8 } else { part_ids.size / 4 },
+      edit part_ids,
+    )
+  })
+
+  var lexicon = lexicons.remove(0)
+  new_ids = lexicons.map(later => lexicon.add_all(later))
+  parallel.parts(edit ids, part_bounds[1..], (part, edit part_ids) => {
+    table = new_ids[part]
+    for edit id in part_ids { id = table[id] }
+  })
+
+  (ids, lexicon)
+}
+
+// Numbers as many words as `ids` has room for, from a row's start.
+simd fn number_part(text: [u8], start: Int, expected: Int, edit ids: [WordId]) -> Lexicon {
+  var lexicon = Lexicon(expected), count = 0, at = start
+  var carry = u64(start == 0 or text[start - 1] == ' ')
+  while count < ids.size {
     var starts = letters.word_starts(text[at..at + 64], edit carry)
     while starts != 0 {
-      start = at + masks.first_set_bit(starts)
-      ids[count] = lexicon.add(text, start, letters.word_size(text, start))
+      word_at = at + masks.first_set_bit(starts)
+      ids[count] = lexicon.add(text, word_at, letters.word_size(text, word_at))
       count += 1
       starts = masks.clear_first_set_bit(starts)
     }
+
+    at += 64
   }
+
+  lexicon
 }
 
 pub fn Manuscript.passage_count(self) -> Int { @passage_starts.size }

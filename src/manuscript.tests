@@ -36,8 +36,15 @@ test "a blank manuscript has no words and no passages" {
 test "the words and their places are the plain version's" (seed: u32) {
   text = samples.tradition(seed, 400, 0)[0]
   (words, places) = plain.parse(text)
-  saga = parse(text)
+  saga = of_bytes(copy text.bytes, min_part_size: 1) else panic("it's UTF-8")
+  expect Set.of(saga.ids).size == Set.of(words).size
   expect words_of(saga) == words
   expect saga.passage_count() == (places.last()?.0 else 0)
   for index, place in places { expect locate(saga, index) == place }
+}
+
+test "a base is refused just if it isn't UTF-8" (seed: u32, place: u16, byte: u8) {
+  var bytes = copy samples.tradition(seed, 60, 0)[0].bytes
+  bytes.insert(Int(place) % (bytes.size + 1), [byte, 0xc2, 0xe2, 0xa0][seed % 4])
+  expect (of_bytes(bytes, min_part_size: 1) is none) == (bytes.utf8() is none)
 }
