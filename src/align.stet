@@ -8,6 +8,7 @@ import masks
 import ./band { Cell, Row, Table, strip_blocks, strip_rows }
 import ./lexicon { WordId }
 import ./myers { Block, Deltas, block_rows }
+import ./thin { Thin }
 
 // What the first band allows beyond the difference in length, which every alignment has to pay.
 const first_slack = 64
@@ -42,8 +43,13 @@ pub fn align(
 ) -> Alignment {
   require max_checkpoints >= 2
 
-  var (distance, path) = if max(base.size, witness.size) <= block_rows {
+  var (distance, path) = if min(base.size, witness.size) == 0 {
+    size = base.size + witness.size
+    (size, Trail { cell: Cell { row: base.size, column: witness.size, cost: size } })
+  } else if max(base.size, witness.size) <= block_rows {
     trace_block(base, witness)
+  } else if witness.size <= thin.max_columns {
+    trace_thin(base, witness)
   } else {
     trace_band(base, witness, max_checkpoints)
   }
@@ -85,6 +91,25 @@ simd fn trace_block(base: [WordId], witness: [WordId]) -> (Int, Trail) {
   }
 
   (witness.size + rise, path)
+}
+
+// The same, for a short copy of a base of any size.
+fn trace_thin(base: [WordId], witness: [WordId]) -> (Int, Trail) {
+  table = Thin(base, witness)
+  distance = table.distance()
+  var path = Trail { cell: Cell { row: base.size, column: witness.size, cost: distance } }
+  while path.cell.row > 0 and path.cell.column > 0 {
+    Cell { row, column, .. } = path.cell
+    if path.last_move is :deletion and table.last_change(row) < row {
+      path.go_back(:deletion, row - table.last_change(row))
+    } else {
+      is_match = base[row - 1] == witness[column - 1]
+      bit = (column - 1) % block_rows
+      path.go_back(choose_move(table.block(row, column), bit, is_match, path.last_move))
+    }
+  }
+
+  (distance, path)
 }
 
 // The same, for a table of any size.
@@ -134,12 +159,12 @@ table Move     | rows: Int | columns: Int | cost: Int {
 // A cheapest path, from the table's last cell back as far as `cell`.
 type Trail { cell: Cell, last_move: Move = :agreement, differences: List<Difference> = [] }
 
-fn Trail.go_back(edit self, move: Move) {
+fn Trail.go_back(edit self, move: Move, count: Int = 1) {
   here = @cell
   @cell = Cell {
-    row: here.row - move.rows,
-    column: here.column - move.columns,
-    cost: here.cost - move.cost,
+    row: here.row - count * move.rows,
+    column: here.column - count * move.columns,
+    cost: here.cost - count * move.cost,
   }
 
   if move is not :agreement {
@@ -164,7 +189,7 @@ fn Trail.finish(edit self, base: [WordId], witness: [WordId], lead: [WordId]) {
     can_agree = @last_move != gap
       and min(@cell.row, @cell.column) > -lead.size
       and word_at(lead, base, @cell.row - 1) == word_at(lead, witness, @cell.column - 1)
-    @go_back(if can_agree { :agreement } else { gap })
+    if can_agree { @go_back(:agreement) } else { @go_back(gap, (@cell.row - @cell.column).abs()) }
   }
 }
 

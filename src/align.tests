@@ -35,9 +35,11 @@ fn expect_full_table_result(base: [WordId], witness: [WordId]) {
   alignment = align(base, witness)
   expect (alignment.distance, bounds(alignment)) == full_table.alignment(base, witness)
   expect align(base, witness, max_checkpoints: 2) == alignment
-  if base.size <= block_rows {
-    expect trace_block(base, witness) == trace_band(base, witness, 2)
-  }
+
+  // Each way of tracing is tried on all the tables that it can take.
+  by_band = trace_band(base, witness, 2)
+  if base.size <= block_rows { expect trace_block(base, witness) == by_band }
+  if witness.size <= thin.max_columns { expect trace_thin(base, witness) == by_band }
 }
 
 test "kitten is three edits from sitting" {
@@ -60,6 +62,19 @@ test "long texts with gaps and additions agree with the full table" (seed: u32) 
   expect_full_table_result(base, witness)
 }
 
+test "a fragment of a tall base agrees with the full table" (seed: u32) {
+  var rng = random.new(seed)
+  vocabulary = [3, 40, 1000][rng.below(3)]
+  base = random_words(edit rng, 1500, vocabulary)
+  start = rng.below(1200)
+  var witness = copy base[start..start + rng.between(1, 256)]
+  for _ in 0..rng.below(20) {
+    witness[rng.below(witness.size)] = u32(rng.below(vocabulary))
+  }
+
+  expect_full_table_result(base, witness)
+}
+
 test "leaving out a common start changes nothing" (seed: u32) {
   var rng = random.new(seed)
   for _ in 0..20 {
@@ -77,7 +92,7 @@ test "leaving out a common start changes nothing" (seed: u32) {
 test "unrelated texts agree with the full table, at the edges of blocks and strips" {
   var rng = random.new(1)
   for base_size in [0, 1, 63, 64, 65, 255, 256, 257, 512, 513] {
-    for witness_size in [0, 1, 64, 65, 257, 600] {
+    for witness_size in [0, 1, 64, 65, 256, 257, 600] {
       base = random_words(edit rng, base_size, 6)
       expect_full_table_result(base, random_words(edit rng, witness_size, 6))
     }
