@@ -39,7 +39,7 @@ pub simd fn gather(copies: [Collation], section: Int) -> Section {
     while at < size {
       record = records[at..]
       record_size = variants.header(record).text_end
-      var slot = Int(lexicon.hash(record, 0, record_size).mul_high(u64(slots.size)))
+      var slot = lexicon.home_slot(record, 0, record_size, slots.size)
       while slots[slot] != 0
           and not letters.is_start_of(record, record_size, readings[slots[slot] - 1].record) {
         slot = if slot + 1 == slots.size { 0 } else { slot + 1 }

@@ -1,10 +1,11 @@
 // Turns the draft of a copy into its variants.
-import ./align { Difference, Span }
+import ./align { Alignment, Difference, Span }
 import ./anchors
 import ./draft { Draft }
 import ./letters
 import ./lexicon { WordId, not_in_base }
 import ./manuscript { Manuscript }
+import ./pen { Pen }
 import ./variants { Variants }
 
 // The variants are in the order of the base.
@@ -16,11 +17,34 @@ pub fn of_text(base: Manuscript, text: Str) -> Collation {
 
 pub fn collate(base: Manuscript, rough: Draft) -> Collation {
   var is_anchor = anchors.find(base, rough.slips)
+  prefetch_windows(base, rough, is_anchor)
 
   // The alignment doesn't depend on the anchors, so a second try always succeeds.
   align_between_anchors(base, rough, edit is_anchor)
     else align_between_anchors(base, rough, edit is_anchor)
     else panic("the gaps to be joined have no anchor between them")
+}
+
+// Reading the copy has pushed most of the lexicon out of the cache. So this loads what the windows
+// will need all at once, which is much quicker than waiting for each word in turn.
+simd fn prefetch_windows(base: Manuscript, rough: Draft, is_anchor: [Bool]) {
+  var unsettled = List.filled(is_anchor.size, 0), count = 0, slots = List<Int>()
+  for run in 1..is_anchor.size {
+    unsettled[count] = run
+    count += Int(not (is_anchor[run - 1] & is_anchor[run] & rough.slips[run].is_settled))
+  }
+
+  // A slip's first two words are nearly always all that it has.
+  for index in unsettled[..count] {
+    base.ids.prefetch(rough.slips[index].start)
+    at = rough.slips[index - 1].text_end
+    size = letters.spaces(rough.text, at).trailing_zeros()
+    next_size = letters.spaces(rough.text, at + size + 1).trailing_zeros()
+    slots.push(base.lexicon.prefetch_slot(rough.text, at, max(size, 1)))
+    slots.push(base.lexicon.prefetch_slot(rough.text, at + size + 1, max(next_size, 1)))
+  }
+
+  for slot in slots { base.lexicon.prefetch_spelling(slot) }
 }
 
 // Gaps can only be joined inside one window. If some have anchors between them, this drops those
@@ -45,8 +69,9 @@ simd fn align_between_anchors(
     } else {
       window.load(base, rough, first, run + 1)
       (start, end) = (window.start, window.end)
-      alignment = align.align(base.ids[start..end], window.ids, base.ids[..start])
-      for difference in alignment.differences {
+      var Alignment { distance: cost, differences } =
+        align.align(base.ids[start..end], window.ids, base.ids[..start])
+      for difference in differences {
         if not is_long(difference) { continue }
 
         gap = difference.shifted(start, start + extra_words)
@@ -58,13 +83,14 @@ simd fn align_between_anchors(
         last_long = (gap, run)
       }
 
-      for difference in join_long_gaps(alignment.differences) {
+      if cost >= 2 * long_gap { differences = join_long_gaps(differences) }
+      for difference in differences {
         window.spell(base, rough, difference.witness)
         place = difference.shifted(start, 0).base
-        found.push(place.start, place.end, window.reading, window.reading.size)
+        found.push(place.start, place.end, window.reading.padded(), max(window.reading.size - 1, 0))
       }
 
-      distance += alignment.distance
+      distance += cost
       extra_words += window.ids.size - (end - start)
     }
 
@@ -83,7 +109,7 @@ type Window {
   ids: List<WordId> = [],
   strangers: List<Span> = [],  // where the draft has each word that the base lacks
   strangers_spelled: Int = 0,
-  reading: List<u8> = [],
+  reading: Pen = Pen(0),  // with a space after each word
 }
 
 // Covers the draft's slips from `first` up to but not including `last`, and the runs between them.
@@ -110,17 +136,17 @@ simd fn Window.load(edit self, base: Manuscript, rough: Draft, first: Int, last:
 
 // Sets `reading`. Call this on each difference in turn. Between them they have every stranger,
 // since none can agree.
-fn Window.spell(edit self, base: Manuscript, rough: Draft, words: Span) {
+inline fn Window.spell(edit self, base: Manuscript, rough: Draft, words: Span) {
   @reading.clear()
   for place in words.start..words.end {
-    if place > words.start { @reading.push(' ') }
     id = align.word_at(base.ids[..@start], @ids, place)
     if id == not_in_base {
       stranger = @strangers[@strangers_spelled]
-      @reading.extend(rough.text[stranger.start..stranger.end])
+      @reading.add_start(rough.text[stranger.start..], stranger.size() + 1)
       @strangers_spelled += 1
     } else {
-      @reading.extend(base.lexicon.spelling(id))
+      text = base.lexicon.text_from(id)
+      @reading.add_start(text, letters.word_size(text, 0) + 1)
     }
   }
 }

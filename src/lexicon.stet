@@ -44,6 +44,17 @@ pub inline fn Lexicon.find(self, text: [u8], at: Int, size: Int) -> WordId {
   @slots[@slot_of(text, at, size)]
 }
 
+// Starts to load a word's slot, and returns it for `prefetch_spelling`.
+pub inline fn Lexicon.prefetch_slot(self, text: [u8], at: Int, size: Int) -> Int {
+  slot = home_slot(text, at, size, @slots.size)
+  @slots.prefetch(slot)
+  slot
+}
+
+pub inline fn Lexicon.prefetch_spelling(self, slot: Int) { @prefetch(@slots[slot]) }
+
+pub inline fn Lexicon.prefetch(self, id: WordId) { @spellings.prefetch(Int(id) * cell_size) }
+
 // Returns the word's id, which is a new one if the word is.
 pub inline fn Lexicon.add(edit self, text: [u8], at: Int, size: Int) -> WordId {
   slot = @slot_of(text, at, size)
@@ -82,7 +93,7 @@ fn Lexicon.insert(edit self, slot: Int, word: [u8]) -> WordId {
 simd fn Lexicon.grow(edit self) {
   var slots = List.filled(2 * @slots.size, not_in_base)
   @each_word((id, size) => {
-    var slot = Int(hash(@text_from(id), 0, size).mul_high(u64(slots.size)))
+    var slot = home_slot(@text_from(id), 0, size, slots.size)
     while slots[slot] != not_in_base { slot = (slot + 1) & (slots.size - 1) }
     slots[slot] = id
   })
@@ -92,7 +103,7 @@ simd fn Lexicon.grow(edit self) {
 
 // The slot that has the word, or else the free one where it belongs.
 inline fn Lexicon.slot_of(self, text: [u8], at: Int, size: Int) -> Int {
-  var slot = Int(hash(text, at, size).mul_high(u64(@slots.size)))
+  var slot = home_slot(text, at, size, @slots.size)
   while @slots[slot] != not_in_base {
     if letters.is_start_of(text[at..], size + 1, @text_from(@slots[slot])) { break }
     slot = (slot + 1) & (@slots.size - 1)
@@ -104,13 +115,14 @@ inline fn Lexicon.slot_of(self, text: [u8], at: Int, size: Int) -> Int {
 // The highest bits are the best mixed.
 pub inline fn scramble(value: u64) -> u64 { value *% 0x9e37_79b9_7f4a_7c15 }
 
-// The first and the last eight bytes cover most words.
-pub inline fn hash(text: [u8], at: Int, size: Int) -> u64 {
+// Hashes some bytes of a padded text. The first and the last eight cover most words.
+pub inline fn home_slot(text: [u8], at: Int, size: Int, slot_count: Size) -> Int {
   excess = 8 * max(8 - size, 0)
   var mixed = scramble(text.load_le64(at) <<% excess)
   for middle in at + 8..at + size - 8 by 8 {
     mixed = scramble(mixed.rotate_left(29) ^ text.load_le64(middle))
   }
 
-  scramble(mixed.rotate_left(29) ^ (text.load_le64(at + max(size - 8, 0)) <<% excess))
+  mixed = scramble(mixed.rotate_left(29) ^ (text.load_le64(at + max(size - 8, 0)) <<% excess))
+  Int(mixed.mul_high(u64(slot_count)))
 }

@@ -14,6 +14,11 @@ pub fn Pen.into_bytes(take self) -> List<u8> {
   bytes
 }
 
+// What's been written, and perhaps more.
+pub inline fn Pen.padded(self) -> [u8] { @bytes }
+
+pub inline fn Pen.clear(edit self) { @size = 0 }
+
 // Returns room for `size` more bytes, and padding.
 inline fn Pen.room(edit self, size: Int) -> edit [u8] {
   if @size + size + padding > @bytes.size {
