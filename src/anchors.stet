@@ -85,17 +85,19 @@ fn weigh_wide_gaps(
 // A detour stays between two anchors, and strays from the draft by no more words than the slips
 // there cost. If that's few, it can't match a loner in a run that it misses, and most words are.
 inline fn weigh_short_detours(base: Survey, slips: [Slip], costs: [Int], edit is_anchor: [Bool]) {
-  var costs_ahead = List.filled(is_anchor.size, 0), cost = 0
-  for run in reverse 0..is_anchor.size - 1 {
-    cost = costs[run + 1] + cost * Int(not is_anchor[run + 1])
-    costs_ahead[run] = cost
+  // Each run that isn't an anchor, and what the slips cost between it and the anchor before it.
+  var loose = List.filled(is_anchor.size, (0, 0)), count = 0, cost = 0
+  for run in 1..is_anchor.size {
+    cost += costs[run]
+    loose[count] = (run, cost)
+    count += Int(not is_anchor[run])
+    cost *= Int(not is_anchor[run])
   }
 
-  cost = 0
-  for run in 1..is_anchor.size {
-    cost = costs[run] + cost * Int(not is_anchor[run - 1])
-    budget = cost + costs_ahead[run]
+  var ahead = 0
+  for (run, behind) in reverse loose[..count] {
+    ahead = costs[run + 1] + ahead * Int(not is_anchor[run + 1])
     toll = base.loner_count(slips[run].end, slips[run + 1].start)
-    is_anchor[run] |= (budget <= loner_reach) & (toll > budget)
+    is_anchor[run] = (behind + ahead <= loner_reach) & (toll > behind + ahead)
   }
 }

@@ -29,10 +29,18 @@ pub inline fn Section.each_witness(self, reading: Reading, visit: fn(Int)) {
 pub simd fn gather(copies: [Collation], section: Int) -> Section {
   from copies
 
+  var byte_count = 0
+  for found in copies {
+    (records, size) = found.variants.section(section)
+    for at in 0..size by 64 { records.prefetch(at) }
+    byte_count += size
+  }
+
   // A hash table of one more than each reading's position. It always has a free slot.
-  byte_count = copies.sum(found => found.variants.section(section).1)
   var slots = List.filled(byte_count / variants.min_record_size + 1, u32(0))
   var readings = List<Reading>(), links = List<Link>()
+  readings.reserve(byte_count / 10)
+  links.reserve(byte_count / 8)
   for index, found in copies {
     (records, size) = found.variants.section(section)
     var at = 0

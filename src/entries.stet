@@ -34,6 +34,10 @@ pub data Page { text: List<u8>, heading_size: Int, first_passage: Int, last_pass
 pub simd fn write(saga: Manuscript, labels: [Label], number: Int, section: Section) -> Page? {
   if section.readings.is_empty() { return none }
 
+  for id in saga.ids[number * section_words..].first_items(section_words) {
+    saga.lexicon.prefetch(id)
+  }
+
   var out = Pen(48 * section.readings.size), heading_size = 0, first_passage = 0
   var passage = -1, passage_start = 0, passage_end = 0, last_start = -1, last_end = -1
   for reading in section.readings {

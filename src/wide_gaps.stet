@@ -50,16 +50,20 @@ fn Side.most_runs(self, floor: Int) -> Int {
 simd fn Side.explore(edit self, base: Manuscript, slips: [Slip], floor: Int) {
   rare = base.survey.rare_words
   (top, bottom) = (slips[0].end, slips[slips.size - 1].start)
-  var saved = @savings[@savings.size - 1], rows = List<Int>(), ends = @series_ends.take()
+  var saved = @savings[@savings.size - 1], words = List<(Int, [Int])>(), ends = @series_ends.take()
   while 0 < @run < slips.size - 2 and saved + @unspent >= floor {
-    rows.clear()
-    rare.each_between(slips[@run].end, slips[@run + 1].start, row => rows.push(row))
-    if @step < 0 { rows.reverse() }
-
-    longest = ends.size
-    for row in rows {
-      // The furthest place goes first, so that no series has one word twice.
+    // The lookups miss the cache, so they're all started before any is used.
+    words.clear()
+    rare.each_between(slips[@run].end, slips[@run + 1].start, row => {
       places = rare.places_of(base.ids[row])
+      places.prefetch(0)
+      words.push((row, places))
+    })
+
+    if @step < 0 { words.reverse() }
+    longest = ends.size
+    for (row, places) in words {
+      // The furthest place goes first, so that no series has one word twice.
       for k in 0..places.size {
         place = places[if @step > 0 { k } else { places.size - 1 - k }]
         if (place != row) & (top <= place) & (place < bottom) {
@@ -69,7 +73,7 @@ simd fn Side.explore(edit self, base: Manuscript, slips: [Slip], floor: Int) {
     }
 
     passed = price(slips[max(@run, @run + @step)])
-    saved += passed - rows.size + (ends.size - longest)
+    saved += passed - words.size + (ends.size - longest)
     @savings.push(saved)
     @unspent -= passed
     @run += @step
