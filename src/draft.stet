@@ -43,7 +43,12 @@ pub fn read<E>(
 ) -> Draft? {
   require piece_size >= 3
 
-  var drafter = Drafter {}, buffer = List.filled(piece_size + 2 * margin, u8(' ')), offset = 0
+  // Room that isn't used costs nothing, while each size that a list grows through stays in memory.
+  var drafter = Drafter {}
+  drafter.slips.reserve(base.ids.size / 16)
+  drafter.text.reserve(base.text.size / 8)
+
+  var buffer = List.filled(piece_size + 2 * margin, u8(' ')), offset = 0
   loop {
     room = buffer.size - 2 * margin
     size = read_at(offset, edit buffer[margin..margin + room])

@@ -44,9 +44,10 @@ fn print_report(base_file: cli.File, copy_files: [cli.File]) {
   has_distinct_stems = are_distinct(copy_files.map(file => stem(file.text())))
   names: List<Text> =
     copy_files.map(file => if has_distinct_stems { stem(file.text()) } else { file.text() })
-  base =
+  var base =
     manuscript.of_bytes(io.read(base_file.path())) else fail io.error(base_file.path(), :not_utf8)
   collations = copies.collate_all(base, copy_files.map(file => file.path()))
+  base.end_collating()
   io.with_stdout(_ => report.print(stem(base_file.text()), base, names, collations))
 }
 
@@ -59,7 +60,7 @@ fn invent(options: Invent) {
   if not io.list_names(folder).is_empty() { fail io.error(folder, :not_empty) }
 
   var rng = random.new(options.seed)
-  base = saga.compose(edit rng, options.words)
+  var base = saga.compose(edit rng, options.words)
   io.save_new("{folder}/base.txt", saga.to_text(base))
   io.make_folders("{folder}/copies")
   scribes.make_copies(edit rng, base, options.copies, (name, passages) => {

@@ -114,6 +114,12 @@ simd fn number_part(text: [u8], start: Int, expected: Int, edit ids: [WordId]) -
   lexicon
 }
 
+// Frees what only collating needs, so that the report can use its memory.
+pub fn Manuscript.end_collating(edit self) {
+  @text = []
+  @survey = Survey([], 0)
+}
+
 pub fn Manuscript.passage_count(self) -> Int { @passage_starts.size }
 
 // The passage that has a word, which is `earliest` or a later one. Passages are numbered from 1,
