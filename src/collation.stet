@@ -54,52 +54,74 @@ simd fn align_between_anchors(
   rough: Draft,
   edit is_anchor: [Bool],
 ) -> Collation? {
-  var found = Variants(rough.text.size + variants.min_record_size * rough.slips.size)
-  var window = Window {}, distance = 0, extra_words = 0
-  var first = 1, last_long: (Difference, Int)? = none, is_joined = true
+  capacity = rough.text.size + variants.min_record_size * rough.slips.size
+  var found = Collation { word_count: base.ids.size, distance: 0, variants: Variants(capacity) }
+  var window = Window {}, first = 1, last_long: (Difference, Int)? = none, is_joined = true
   for run in 1..is_anchor.size {
     if not is_anchor[run] { continue }
 
-    slip = rough.slips[run]
-    if (run == first) & slip.is_settled {
-      at = rough.slips[run - 1].text_end
-      found.push(slip.start, slip.end, rough.text[at..], max(slip.text_end - at - 1, 0))
-      distance += slip.cost()
-      extra_words -= slip.shortfall()
+    if (run == first) & rough.slips[run].is_settled {
+      found.add_settled(rough, run)
     } else {
       window.load(base, rough, first, run + 1)
-      (start, end) = (window.start, window.end)
-      var Alignment { distance: cost, differences } =
-        align.align(base.ids[start..end], window.ids, base.ids[..start])
-      for difference in differences {
-        if not is_long(difference) { continue }
-
-        gap = difference.shifted(start, start + extra_words)
+      found.add_window(base, rough, edit window, gap => {
         if last_long is some((earlier, anchor)) and anchor < first and are_close(earlier, gap) {
           is_anchor[anchor..first].fill(false)
           is_joined = false
         }
 
         last_long = (gap, run)
-      }
-
-      if cost >= 2 * long_gap { differences = join_long_gaps(differences) }
-      for difference in differences {
-        window.spell(base, rough, difference.witness)
-        place = difference.shifted(start, 0).base
-        found.push(place.start, place.end, window.reading.padded(), max(window.reading.size - 1, 0))
-      }
-
-      distance += cost
-      extra_words += window.ids.size - (end - start)
+      })
     }
 
     first = run + 1
   }
 
-  if not is_joined { return none }
-  found.trim()
-  Collation { word_count: base.ids.size + extra_words, distance, variants: found }
+  found.variants.trim()
+  if is_joined { found } else { none }
+}
+
+inline fn Collation.add_settled(edit self, rough: Draft, index: Int) {
+  (slip, at) = (rough.slips[index], rough.slips[index - 1].text_end)
+  @variants.push(slip.start, slip.end, rough.text[at..], max(slip.text_end - at - 1, 0))
+  @distance += slip.cost()
+  @word_count -= slip.shortfall()
+}
+
+// Passes `note_long` each long gap, with its place in the whole base and copy.
+inline fn Collation.add_window(
+  edit self,
+  base: Manuscript,
+  rough: Draft,
+  edit window: Window,
+  note_long: fn(Difference),
+) {
+  (start, end) = (window.start, window.end)
+  var Alignment { distance, differences } =
+    align.align(base.ids[start..end], window.ids, base.ids[..start])
+  if distance >= long_gap {
+    for difference in differences {
+      if is_long(difference) {
+        note_long(difference.shifted(start, start + @word_count - base.ids.size))
+      }
+    }
+
+    differences = join_long_gaps(differences)
+  }
+
+  for difference in differences {
+    window.spell(base, rough, difference.witness)
+    Span { start: from, end: to } = difference.base
+    @variants.push(
+      start + from,
+      start + to,
+      window.reading.padded(),
+      max(window.reading.size - 1, 0),
+    )
+  }
+
+  @distance += distance
+  @word_count += window.ids.size - (end - start)
 }
 
 // The copy's words for the base's from `start` up to but not including `end`.

@@ -29,6 +29,14 @@ test "a skipped passage is one variant, though a word that's added beside it mat
     == [(10, 90, "40 45")]
 }
 
+test "gaps are joined even if every cheapest path has the words between them" {
+  (base, witness) = (numbers(0, 900), "{numbers(0, 100)} {numbers(400, 419)} {numbers(800, 900)}")
+  saga = manuscript.parse(base)
+  rough = draft.of_bytes(saga, witness) else panic("it's UTF-8")
+  expect anchors.find(saga, rough.slips).all(is_anchor => is_anchor) and rough.slips.size == 4
+  expect variants_of(base, witness) == [(100, 800, numbers(400, 419))]
+}
+
 test "gaps are joined only if both are long and few words are between them" {
   base = numbers(0, 100)
   expect variants_of(base, numbers(20, 39)) == [(0, 100, numbers(20, 39))]

@@ -1,7 +1,7 @@
 // Writes the report's entries for one section of the base, with their passages' headings.
 import ./apparatus { Section }
 import ./letters
-import ./manuscript { Manuscript }
+import ./manuscript { Manuscript, Passage }
 import ./pen { Pen, mark }
 import ./variants { section_words }
 
@@ -39,7 +39,7 @@ pub simd fn write(saga: Manuscript, labels: [Label], number: Int, section: Secti
   }
 
   var out = Pen(48 * section.readings.size), heading_size = 0, first_passage = 0
-  var passage = -1, passage_start = 0, passage_end = 0, last_start = -1, last_end = -1
+  var passage = saga.passage(0), last_start = -1, last_end = -1
   for reading in section.readings {
     header = variants.header(reading.record)
     start = number * section_words + header.offset
@@ -47,39 +47,19 @@ pub simd fn write(saga: Manuscript, labels: [Label], number: Int, section: Secti
     if (start == last_start) & (end == last_end) {
       out.put(next_reading)
     } else {
-      out.put_if(passage >= 0, line_end)
-      (last_start, last_end) = (start, end)
-
       // An addition goes with the word before it, and is in passage 0 if there's none.
-      first = min(start, end - 1)
-      if first >= passage_end or passage < 0 {
-        passage = saga.passage_of(first, max(passage, 0))
-        (passage_start, passage_end) = saga.passage_bounds(passage)
-        add_heading(edit out, passage)
-        if heading_size == 0 { (heading_size, first_passage) = (out.size, passage) }
+      first_word = min(start, end - 1)
+      is_first = out.size == 0
+      out.put_if(not is_first, line_end)
+      if is_first or first_word >= passage.end {
+        passage = saga.passage_of(first_word, passage)
+        add_heading(edit out, passage.number)
+        if is_first { (heading_size, first_passage) = (out.size, passage.number) }
       }
 
-      line_start = out.size
-      out.put(indent)
-      if end == 0 {
-        out.add("start")
-        out.pad_to(line_start + lemma_column)
-      } else {
-        out.put_if(start == end, after)
-        add_address(edit out, passage, first - passage_start)
-        if end - start > 1 {
-          out.put(dash)
-          if end <= passage_end {
-            add_address(edit out, passage, end - 1 - passage_start)
-          } else {
-            last_passage = saga.passage_of(end - 1, passage)
-            add_address(edit out, last_passage, end - 1 - saga.passage_bounds(last_passage).0)
-          }
-        }
-
-        out.pad_to(max(line_start + lemma_column, out.size + 1))
-        add_lemma(edit out, saga, first, end)
-      }
+      add_place(edit out, saga, passage, start, end)
+      if end > 0 { add_lemma(edit out, saga, first_word, end) }
+      (last_start, last_end) = (start, end)
     }
 
     size = header.text_end - header.text_start
@@ -90,7 +70,7 @@ pub simd fn write(saga: Manuscript, labels: [Label], number: Int, section: Secti
   }
 
   out.put(line_end)
-  Page { text: out.into_bytes(), heading_size, first_passage, last_passage: passage }
+  Page { text: out.into_bytes(), heading_size, first_passage, last_passage: passage.number }
 }
 
 inline fn add_heading(edit out: Pen, passage: Int) {
@@ -105,11 +85,29 @@ inline fn add_heading(edit out: Pen, passage: Int) {
   out.put(line_end)
 }
 
+// Starts an entry's line, as far as its lemma. The place starts in `passage`.
+inline fn add_place(edit out: Pen, saga: Manuscript, passage: Passage, start: Int, end: Int) {
+  line_start = out.size
+  out.put(indent)
+  if end == 0 {
+    out.add("start")
+  } else {
+    out.put_if(start == end, after)
+    add_address(edit out, passage, min(start, end - 1))
+    if end - start > 1 {
+      out.put(dash)
+      add_address(edit out, saga.passage_of(end - 1, passage), end - 1)
+    }
+  }
+
+  out.pad_to(max(line_start + lemma_column, out.size + 1))
+}
+
 // A passage's words are numbered from 1.
-inline fn add_address(edit out: Pen, passage: Int, words_before: Int) {
-  out.add_number(passage)
+inline fn add_address(edit out: Pen, passage: Passage, index: Int) {
+  out.add_number(passage.number)
   out.put(point)
-  out.add_number(words_before + 1)
+  out.add_number(index - passage.start + 1)
 }
 
 // The base's words for an entry, closed by the editors' bracket.

@@ -2,7 +2,6 @@
 //
 // A word is passed as a place in some padded text, where a space follows it. That lets it be hashed
 // and compared with no branch on its size.
-import hint
 import ./letters { padding }
 
 // Equal words have the same id. It's the first of the word's cells in the list of spellings, so ids
@@ -79,7 +78,6 @@ inline fn Lexicon.each_word(self, visit: fn(WordId, Int)) {
 }
 
 fn Lexicon.insert(edit self, slot: Int, word: [u8]) -> WordId {
-  hint.no_inline()
   id = u32(@id_count())
   start = Int(id) * cell_size
   for _ in 0..=word.size / cell_size { @spellings.extend([u8(' '); cell_size]) }

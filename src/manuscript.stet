@@ -122,17 +122,21 @@ pub fn Manuscript.end_collating(edit self) {
 
 pub fn Manuscript.passage_count(self) -> Int { @passage_starts.size }
 
-// The passage that has a word, which is `earliest` or a later one. Passages are numbered from 1,
-// and word -1 is in passage 0.
-pub inline fn Manuscript.passage_of(self, index: Int, earliest: Int) -> Int {
-  if @passage_starts.get(earliest + 1) is some(next) and index >= next {
-    earliest + @passage_starts[earliest..].partition_point(start => start <= index)
-  } else {
-    earliest + Int(index >= @passage_bounds(earliest).1)
-  }
+// Passages are numbered from 1. Number 0 comes before the text, and has just word -1.
+pub data Passage { number: Int, start: Int, end: Int }
+
+pub inline fn Manuscript.passage(self, number: Int) -> Passage {
+  start = @passage_starts.get(number - 1) else -1
+  Passage { number, start, end: @passage_starts.get(number) else @ids.size }
 }
 
-// A passage's first word, and the one after its last.
-pub inline fn Manuscript.passage_bounds(self, passage: Int) -> (Int, Int) {
-  (@passage_starts.get(passage - 1) else -1, @passage_starts.get(passage) else @ids.size)
+// The passage that has a word. It's `earliest` or a later one, and usually one of the first two.
+pub inline fn Manuscript.passage_of(self, index: Int, earliest: Passage) -> Passage {
+  if index < earliest.end { return earliest }
+  next = @passage(earliest.number + 1)
+  if index < next.end {
+    next
+  } else {
+    @passage(@passage_starts.partition_point(start => start <= index))
+  }
 }

@@ -9,8 +9,8 @@ fn words_in(text: Str) -> List<Text> { words_of(parse(text)) }
 
 // A word's passage, and its number there.
 fn locate(saga: Manuscript, index: Int) -> (Int, Int) {
-  passage = saga.passage_of(index, 0)
-  (passage, index - saga.passage_bounds(passage).0 + 1)
+  passage = saga.passage_of(index, saga.passage(0))
+  (passage.number, index - passage.start + 1)
 }
 
 test "any white space separates words, and nothing else does" {

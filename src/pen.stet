@@ -1,6 +1,5 @@
 // Writes text into a buffer. Short pieces are written a whole vector at a time, with no branch on
 // their size, and the excess is then written over. Call these from a `simd fn`.
-import hint
 import masks
 import ./letters { padding }
 
@@ -21,16 +20,12 @@ pub inline fn Pen.clear(edit self) { @size = 0 }
 
 // Returns room for `size` more bytes, and padding.
 inline fn Pen.room(edit self, size: Int) -> edit [u8] {
-  if @size + size + padding > @bytes.size {
-    hint.cold_path()
-    @bytes = grown(@bytes.take(), @size + size + padding)
-  }
+  if @size + size + padding > @bytes.size { @bytes = grown(@bytes.take(), @size + size + padding) }
 
   @bytes[@size..@size + size + padding]
 }
 
 fn grown(take bytes: List<u8>, size: Int) -> List<u8> {
-  hint.no_inline()
   bytes.grow_to(size + size / 2, 0)
   bytes
 }

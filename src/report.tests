@@ -58,6 +58,11 @@ test "a long lemma is cut short, and a long reading is whole" {
     == [`1.1-1.11 "a b c" … "i j k" (11 words)] "1 2 3 4 5 6 7 8 9 10 11" C0`]
 }
 
+test "a word is escaped whether only the base has it, or only a copy" {
+  expect entries(`a "b`, ["a c"]) == [`1.2 "\"b"] "c" C0`]
+  expect entries("a b", ["a b", `a c\`]) == [`1.2 "b"] "c\\" C1`]
+}
+
 test "the base or a copy may be empty" {
   expect entries("", ["a b", ""]) == [`start added "a b" C0`]
   expect entries("a b", [""]) == [`1.1-1.2 "a b"] omitted C0`]

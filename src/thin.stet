@@ -2,7 +2,6 @@
 //
 // Here the bits run along a row, so Myers's step sees the table on its side. After the first few
 // rows, nearly every one is just the row above plus 1. Those are passed over, and aren't kept.
-import arrays
 import ./band { strip_blocks, strip_rows }
 import ./lexicon { WordId }
 import ./myers { Block, Deltas, block_rows }
@@ -37,7 +36,7 @@ pub simd fn Thin.new(base: [WordId], witness: [WordId]) -> Thin {
     columns[column / block_rows] |= bit
   }
 
-  var steps = arrays.map(columns, bits => Deltas { plus: bits, minus: 0 })
+  var steps = [Deltas { plus: ~u64(0), minus: 0 }; strip_blocks]
   var table = Thin { base, matches, entries, rows: [Row { index: 0, steps }], columns }
   var index = 0
   while index < base.size {
