@@ -60,9 +60,7 @@ pub fn read<E>(
     is_last = size < room
     buffer[margin + size..margin + size + 64].fill(' ')
     blank(edit buffer[margin..margin + size + 64])
-    last_space =
-      buffer[..margin + size + Int(is_last)].find_last(' ') else panic("the margin is blank")
-    end = last_space + 1
+    end = after_last_space(buffer[..margin + size + Int(is_last)])
     if end == margin {
       buffer.grow_by(room, ' ')
       continue
@@ -73,6 +71,10 @@ pub fn read<E>(
     if is_last { return drafter.finish(base) }
     offset += end - margin
   }
+}
+
+fn after_last_space(piece: [u8]) -> Int {
+  1 + (piece.find_last(' ') else panic("a piece starts with spaces"))
 }
 
 simd fn blank(edit text: [u8]) {
@@ -153,7 +155,7 @@ simd fn Drafter.follow(edit self, base: [u8], piece: [u8], start: Int, end: Int)
     is_spacing = (base[base_at] == ' ') | (piece[at] == ' ') | (at == end)
     if (word_part == 0) & is_spacing { continue }
 
-    back = if word_part < 32 { word_part } else { at - 1 - (piece[..at].find_last(' ') else 0) }
+    back = if word_part < 32 { word_part } else { at - after_last_space(piece[..at]) }
     base_at -= back
     at -= back
     row -= Int(back > 0)
