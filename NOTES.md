@@ -4,6 +4,9 @@
 - The spec doesn't say what a passage is. Here it's a paragraph of the base.
 - The spec doesn't say when two words are the same. Here they have to be spelled exactly alike, with
   the same capitals and punctuation, since a copy has to be reproduced exactly.
+- The spec asks for Myers's method in a band that widens. I took that to allow a band of one diagonal
+  wherever every cheapest path is certain to be on it, so Myers's step only runs between such places,
+  and not at all for a lone slip of a word or two. The results are the same.
 
 ## Rules that must always hold
 1. A copy's distance is the one that the slow, full table gives, even when its scribe skipped a long
@@ -27,4 +30,5 @@
   even at the start of a passage. A copy's own line and paragraph breaks are ignored.
 - If two copies' files have the same name, all the copies are known by their paths. Naming one path
   twice is refused, but the base may be among the copies.
+- If several files can't be read, the first on the command line is named, and nothing is printed.
 - If `invent` is interrupted, it leaves whole files but not all of them. Run it in a fresh folder.

@@ -37,32 +37,52 @@ copy that isn't named agrees with the base there, unless another entry of its ow
 Inside quotes, `"` and `\` follow a backslash, and a control character is written like `\u{1b}`.
 
 ## How it works
-- src/myers.stet works out 64 cells of the edit-distance table in a few word operations.
+- src/manuscript.stet numbers the base's words, and src/survey.stet finds its distinctive places.
+- src/draft.stet compares a copy's bytes with the base's, and guesses at the slips between the runs
+  that agree.
+- src/anchors.stet and src/wide_gaps.stet find the runs that every cheapest path has to follow. The
+  band is one diagonal wide along those, and only the windows between them are left to align. A lone
+  slip of a word or two needs no table.
+- src/myers.stet works out 64 cells of a window's edit-distance table in a few word operations.
 - src/band.stet chains four of those into a strip of 256 rows, and runs it across just the cells
-  from which the last corner could still be reached within a limit.
+  from which the last corner could still be reached within a limit. src/thin.stet does the same for
+  a window that's too narrow to need a band.
 - src/align.stet widens that limit until a path fits, and traces the path back from a few saved rows.
-- src/collation.stet, src/apparatus.stet and src/report.stet turn the paths into the report.
+- src/collation.stet, src/apparatus.stet, src/entries.stet and src/report.stet turn the paths into
+  the report.
 
-On four cores, the dozen copies above take 0.1 s and 24 MB, and a dozen unrelated texts of that size
-0.7 s and 31 MB. Time grows with the length times the distance, but memory only with the length: two
-unrelated texts of a million words take a minute and 88 MB.
+These were measured on four cores.
+
+| Texts | Time | Memory |
+|-|-|-|
+| The dozen copies above | 9 ms | 6 MB |
+| 72 copies of 200,000 words, with slips, skipped passages and fragments | 36 ms | 15 MB |
+| A dozen texts of 50,000 words, unrelated to the base | 0.6 s | 17 MB |
+| Two unrelated texts of a million words | 47 s | 58 MB |
+
+Where a copy has anchors, time grows with its length. There are few near a long addition, near a
+long gap in a text that has no rare words, or in an unrelated text. There time grows with the length
+times the distance, but memory still only with the length.
 
 ## What's proved, checked and tested
 **Proved**
 - One bit-parallel step gives each of its 64 cells what the slow table's rule gives it, and hands the
   right carry to the next machine word.
-- Gathering the copies' variants loses none, lists none twice, and credits each to exactly the copies
-  that have it.
 - `report` only reads files. `invent` only writes by calls that make a folder or a new file, and so
   replaces nothing.
 
-**Checked on every run.** Applying a copy's variants to the base gives exactly its words, and its
-path's edits add up to its distance. If either failed, the program would stop and print no report.
+**Checked on every run.** In each window that's aligned, the path's edits add up to the distance. If
+they didn't, the program would stop and print no report.
 
 **Only tested**
-- That the band and the trace find the full table's distance and break ties as NOTES.md says. They're
-  compared with a plain table on every short pair, and on generated pairs with long gaps. The
-  distance is also compared at 50,000 words, for copies that skip 2,000 and 25,000 of them.
-- Splitting words and passages, and printing. A separate reader rebuilds every copy from the printed
-  report, both for awkward words and at full size.
-- The invented saga, and the time at full size. Memory was measured by hand.
+- That the distance is the full table's, and that ties are broken as NOTES.md says. Windows are
+  compared with a plain table on every short pair, and whole copies on generated pairs with long gaps.
+  The distance is also compared at 50,000 words, for copies that skip 2,000 and 25,000 of them.
+- That no cheapest path misses an anchor, on generated texts that are built to tempt one.
+- That applying a copy's variants to the base gives exactly its words.
+- That gathering the variants loses none, lists none twice, and credits each to exactly the copies
+  that have it.
+- Splitting words and passages, and printing. The report is compared with a plain version's on
+  generated texts, and for the 72 copies with the one that aligning each copy whole gave. A separate
+  reader rebuilds every copy from the printed report, both for awkward words and at 50,000 words.
+- The invented saga, and a loose limit on the time at full size. The table above was measured by hand.

@@ -1,4 +1,4 @@
-// Turns the draft of a copy into its variants.
+// Turns the draft of a copy into its variants, by aligning each window between two anchors.
 import ./align { Alignment, Difference, Span }
 import ./anchors
 import ./draft { Draft }
