@@ -1,4 +1,5 @@
 // These tests run the real main on a simulated machine.
+import sim
 import server/scenarios { CommandResult, read_file, run_command, start_command, write_file }
 
 fn with_tool(scene: fn()) {
@@ -59,6 +60,39 @@ test "of several copies that can't be read, the first is named" with scenarios {
     write_file("latin.txt", concat(["word ".repeat(20_000), [0xfe]]))
     expect run_command("report base.txt base.txt latin.txt lost.txt")
       == refusal(`"latin.txt": it isn't UTF-8 text`)
+  })
+}
+
+// The two halves are read in different pieces.
+fn halves(first: Str, second: Str) -> Text {
+  "Ketil {first} north to the hall.{" ".repeat(70_000)}There he met the {second} king."
+}
+
+test "a copy that changes while it's read is never a mix of its versions" with scenarios {
+  with_tool(() => {
+    before = halves("rowed", "grey")
+    after: Text = each(halves("raced", "dead"), halves("ran", "very old"), "Ketil")
+    reports = [after, before].map(text => {
+      write_file("A.txt", text)
+      run_command("report base.txt A.txt")
+    })
+
+    var seen = Set<Int>()
+    for operation in 1..=20 {
+      write_file("A.txt", before)
+      (result, change) = sim.pause_at_file_operation(
+        operation,
+        1m,
+        () => run_command("report base.txt A.txt"),
+        _ => write_file("A.txt", after),
+      )
+
+      expect result.exit_code == 0 and reports.has(result)
+      seen.add(Int(result == reports[0]))
+      if operation == 20 { expect change is none }  // So the copy changed before each operation.
+    }
+
+    expect seen.size == 2
   })
 }
 
