@@ -1,0 +1,52 @@
+// Measures the peak memory of the built program, $PROGRAM, on a dozen copies of fifty thousand
+// words.
+//
+// Linux counts this script's own peak for its child too, so the script has to stay small.
+import exec
+import io
+import unix
+
+// At a bit for each cell, the full table of one copy would take 312 MB, or 156 MB for half a copy.
+const max_bytes = 80_000_000
+
+fn expect_small(program: Setting, kind: Str, paths: [Path]) {
+  :started(child) = exec.start("{program} report saga/base.txt {exec.any_argument(paths)}")
+    else panic("the program didn't start")
+  _ = Exec.wait_without_reaping(child)
+  :ok(_, _, child_peak) = Exec.resource_usage(child) else panic("the child's peak isn't known")
+  :ok(_, _, own_peak) = Process.resource_usage() else panic("the script's peak isn't known")
+  if exec.wait_for_end(child) is not :exited(0) { panic("the report on {kind} failed") }
+
+  peak = child_peak else own_peak
+  if peak > max_bytes { panic("the report on {kind} took {peak} bytes") }
+}
+
+// Makes a dozen copies from the words of the ones in a folder.
+fn recopy(folder: Path, kind: Str, rewrite: fn([Str]) -> Text) -> List<Path> {
+  io.make_folders("./{kind}")
+  io.list_names(folder).map(name => {
+    path: Path = "./{kind}/{name}"
+    io.save(path, rewrite(io.read_text("{folder}/{name}").words().list()), durable: false)
+    path
+  })
+}
+
+fn main() {
+  program = Env.get("PROGRAM") else panic("PROGRAM isn't set")
+  _ = exec.output("{program} invent --out saga --words 50000 --copies 12")
+  _ = exec.output("{program} invent --out other --words 50000 --copies 12 --seed 2")
+
+  expect_small(program, "close copies", recopy("saga/copies", "close", words => words.join(" ")))
+
+  // These have few anchors or none, so their windows are as large as they can be.
+  halves = recopy("saga/copies", "halves", words => (words[..10_000] + words[35_000..]).join(" "))
+  expect_small(program, "copies that skip half", halves)
+
+  swapped = recopy("saga/copies", "swapped", words => (words[25_000..] + words[..25_000]).join(" "))
+  expect_small(program, "copies whose halves are swapped", swapped)
+  expect_small(
+    program,
+    "unrelated texts",
+    recopy("other/copies", "unrelated", words => words.join(" ")),
+  )
+}
