@@ -6,10 +6,24 @@ import ./letters
 import ./lexicon { WordId, not_in_base }
 import ./manuscript { Manuscript }
 import ./pen { Pen }
-import ./variants { Variants }
+import ./variants { Change, Variants }
 
-// The variants are in the order of the base.
-pub data Collation { word_count: Int, distance: Int, variants: Variants }
+pub type Collation {
+  pub readonly word_count: Int,
+  pub readonly distance: Int = 0,
+  pub readonly variants: Variants,
+  last_end: Int = -1,  // where the last variant ends
+}
+  // The variants are in the order of the base, with at least one word between each and the next.
+  // That's checked as each is added.
+  claim are_apart(@variants.changes)
+  claim every change in @variants.changes { change.start <= change.end <= @last_end }
+
+pub spec fn are_apart(changes: [Change]) -> Bool {
+  every j in 0..changes.size {
+    every i in 0..j { changes[i].end < changes[j].start }
+  }
+}
 
 pub fn of_text(base: Manuscript, text: Str) -> Collation {
   collate(base, draft.of_bytes(base, text) else panic("a Str is UTF-8"))
@@ -55,7 +69,7 @@ simd fn align_between_anchors(
   edit is_anchor: [Bool],
 ) -> Collation? {
   capacity = rough.text.size + variants.min_record_size * rough.slips.size
-  var found = Collation { word_count: base.ids.size, distance: 0, variants: Variants(capacity) }
+  var found = Collation { word_count: base.ids.size, variants: Variants(capacity) }
   var window = Window {}, first = 1, last_long: (Difference, Int)? = none, is_joined = true
   for run in 1..is_anchor.size {
     if not is_anchor[run] { continue }
@@ -81,9 +95,19 @@ simd fn align_between_anchors(
   if is_joined { found } else { none }
 }
 
+// The reading is the first `size` bytes of `text`.
+inline fn Collation.add(edit self, start: Int, end: Int, text: [u8], size: Int) {
+  if start <= @last_end {
+    panic("two variants meet, so an anchor between them is false")
+  }
+
+  @variants.push(start, end, text, size)
+  @last_end = end
+}
+
 inline fn Collation.add_settled(edit self, rough: Draft, index: Int) {
   (slip, at) = (rough.slips[index], rough.slips[index - 1].text_end)
-  @variants.push(slip.start, slip.end, rough.text[at..], max(slip.text_end - at - 1, 0))
+  @add(slip.start, slip.end, rough.text[at..], max(slip.text_end - at - 1, 0))
   @distance += slip.cost()
   @word_count -= slip.shortfall()
 }
@@ -112,12 +136,7 @@ inline fn Collation.add_window(
   for difference in differences {
     window.spell(base, rough, difference.witness)
     Span { start: from, end: to } = difference.base
-    @variants.push(
-      start + from,
-      start + to,
-      window.reading.padded(),
-      max(window.reading.size - 1, 0),
-    )
+    @add(start + from, start + to, window.reading.padded(), max(window.reading.size - 1, 0))
   }
 
   @distance += distance

@@ -56,6 +56,10 @@ pub inline fn word_size(text: [u8], at: Int) -> Int {
 
 // Whether `other` starts with the first `size` bytes of `text`. Both are padded.
 pub inline fn is_start_of(text: [u8], size: Int, other: [u8]) -> Bool {
+  claim if size >= 0 {
+    size <= text.size and result == (size <= other.size and other[..size] == text[..size])
+  }
+
   if size > padding { return other.starts_with(text[..size]) }
 
   (row, other_row) = (text[..padding], other[..padding])
@@ -64,6 +68,10 @@ pub inline fn is_start_of(text: [u8], size: Int, other: [u8]) -> Bool {
 
 // Copies the first `size` bytes of `text`, and perhaps some more, to a padded place.
 pub inline fn copy_start(text: [u8], size: Int, edit to: [u8]) {
+  claim if size >= 0 {
+    size <= to.size and size <= text.size and to[..size] == text[..size]
+  }
+
   if (size <= padding) & (text.size >= padding) {
     to[..padding].copy_from(text[..padding])
   } else {
