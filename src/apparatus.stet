@@ -1,8 +1,8 @@
 // Gathers the variants of all the copies, so that each is listed once with the copies that share
 // it. That's done for a section of the base at a time.
 import ./collation { Collation }
+import ./hashing
 import ./letters
-import ./lexicon
 import ./variants { section_words }
 
 pub type Section {
@@ -47,7 +47,7 @@ pub simd fn gather(copies: [Collation], section: Int) -> Section {
     while at < size {
       record = records[at..]
       record_size = variants.header(record).text_end
-      var slot = lexicon.home_slot(record, 0, record_size, slots.size)
+      var slot = hashing.home_slot(record, 0, record_size, slots.size)
       while slots[slot] != 0
           and not letters.is_start_of(record, record_size, readings[slots[slot] - 1].record) {
         slot = if slot + 1 == slots.size { 0 } else { slot + 1 }

@@ -2,6 +2,7 @@
 //
 // A word is passed as a place in some padded text, where a space follows it. That lets it be hashed
 // and compared with no branch on its size.
+import ./hashing { home_slot }
 import ./letters { padding }
 
 // Equal words have the same id. It's the first of the word's cells in the list of spellings, so ids
@@ -108,19 +109,4 @@ inline fn Lexicon.slot_of(self, text: [u8], at: Int, size: Int) -> Int {
   }
 
   slot
-}
-
-// The highest bits are the best mixed.
-pub inline fn scramble(value: u64) -> u64 { value *% 0x9e37_79b9_7f4a_7c15 }
-
-// Hashes some bytes of a padded text. The first and the last eight cover most words.
-pub inline fn home_slot(text: [u8], at: Int, size: Int, slot_count: Size) -> Int {
-  excess = 8 * max(8 - size, 0)
-  var mixed = scramble(text.load_le64(at) <<% excess)
-  for middle in at + 8..at + size - 8 by 8 {
-    mixed = scramble(mixed.rotate_left(29) ^ text.load_le64(middle))
-  }
-
-  mixed = scramble(mixed.rotate_left(29) ^ (text.load_le64(at + max(size - 8, 0)) <<% excess))
-  Int(mixed.mul_high(u64(slot_count)))
 }

@@ -1,7 +1,8 @@
 // Finds the places in the base that can't be mistaken for any other.
 import masks
 import parallel
-import ./lexicon { WordId, scramble }
+import ./hashing { scramble }
+import ./lexicon { WordId }
 import ./rare_words { RareWords }
 
 // A loner is a word that doesn't come again within this many words, in either direction.
