@@ -6,10 +6,8 @@ fn gather_all(base: manuscript.Manuscript, copies: [Collation]) -> List<(Variant
   var listed = List<(Variant, List<Int>)>()
   for number in 0..=base.ids.size / section_words {
     section = gather(copies, number)
-    for reading in section.readings {
-      var witnesses = List<Int>()
-      section.each_witness(reading, index => witnesses.push(index))
-      listed.push((variants.unpack(number, reading.record), witnesses))
+    for position, reading in section.readings {
+      listed.push((variants.unpack(number, reading.record), section.witnesses(position)))
     }
   }
 
