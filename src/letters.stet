@@ -1,5 +1,8 @@
 // Tests on the bytes of UTF-8 text, a vector at a time. Call them from a `simd fn`.
+part proofs/letters
+
 import masks
+import ./words { blanked, is_letters, is_white, wide_space_size }
 
 // Some text is padded if this many bytes can be read from its start, however short it is.
 pub const padding = 32
@@ -7,7 +10,13 @@ pub const padding = 32
 // Turns every byte of white space in some rows of 64 bytes into a space, one row at a time. `visit`
 // gets each row when it's done, and a bit for each line feed that it had.
 pub inline fn blank(edit text: [u8], visit: fn([u8], u64)) {
+  claim text.size == (old text).size
+  claim every at in 0..text.size / 64 * 64 { text[at] == blanked(old text)[at] }
+
   for at in 0..text.size - 63 by 64 {
+    invariant text.size == (old text).size and at % 64 == 0
+    invariant is_blanked_to(old text, text, at, at)
+
     var row = [u8(0); 64]
     for k in 0..64 { row[k] = text[at + k] }
     for k in 0..64 {
@@ -15,16 +24,40 @@ pub inline fn blank(edit text: [u8], visit: fn([u8], u64)) {
     }
 
     var suspects = masks.bitmask_x64(k => may_start_wide_space(row[k]))
+    spec var done = at
     while suspects != 0 {
-      start = at + masks.first_set_bit(suspects)
-      if text.decode_char(start) is some((c, size)) and c.is_space() {
-        text[start..start + size].fill(' ')
+      invariant at <= done <= at + 64 and is_blanked_to(old text, text, at + 64, done)
+      invariant every k in 0..64 {
+        has_bit(suspects, k) == (at + k >= done and may_start_wide_space((old text)[at + k]))
       }
 
+      start = at + masks.first_set_bit(suspects)
+      spec unfilled = text
+      proof passes_plain_bytes(old text, text, at + 64, done, start)
+      blank_wide_space(edit text, start)
+      proof passes_suspect(old text, unfilled, text, at + 64, start)
       suspects = masks.clear_first_set_bit(suspects)
+      spec done = start + 1
     }
 
+    proof passes_plain_bytes(old text, text, at + 64, done, at + 64)
     visit(text[at..at + 64], masks.bitmask_x64(k => row[k] == '\n'))
+  }
+}
+
+inline fn blank_wide_space(edit text: [u8], start: Int) {
+  proved require 0 <= start < text.size and may_start_wide_space(text[start])
+  claim text.size == (old text).size
+  claim every at in 0..text.size {
+    text[at]
+      == if start <= at < start + wide_space_size(old text, start) { ' ' } else { (old text)[at] }
+  }
+
+  if text.decode_char(start) is some((c, size)) and c.is_space() {
+    prove size == wide_space_size(text, start)
+    text[start..start + size].fill(' ')
+  } else {
+    prove wide_space_size(text, start) == 0
   }
 }
 
@@ -37,6 +70,14 @@ inline fn may_start_wide_space(byte: u8) -> Bool { (byte == 0xc2) | (byte -% 0xe
 // A bit for each of 64 blanked bytes. `carry` is 1 if a space comes before them, and is updated.
 pub inline fn word_starts(row: [u8], edit carry: u64) -> u64 {
   require row.size == 64
+  claim if old carry <= 1 {
+    every k in 0..64 {
+      has_bit(result, k)
+        == (row[k] != ' ' and if k == 0 { old carry == 1 } else { row[k - 1] == ' ' })
+    }
+  }
+
+  claim carry == u64(row[63] == ' ')
 
   gaps = masks.bitmask_x64(k => row[k] == ' ')
   ~gaps & ((gaps <<% 1) | replace(edit carry, gaps >> 63))
@@ -44,12 +85,17 @@ pub inline fn word_starts(row: [u8], edit carry: u64) -> u64 {
 
 // A bit for each of 32 bytes, which is set for a space.
 pub inline fn spaces(text: [u8], at: Int) -> u32 {
+  claim 0 <= at <= text.size - 32
+    and every k in 0..32 { has_bit32(result, k) == (text[at + k] == ' ') }
+
   row = text[at..at + 32]
   masks.bitmask_x32(k => row[k] == ' ')
 }
 
 // The size of the word that starts here, in a text that's blanked and padded.
 pub inline fn word_size(text: [u8], at: Int) -> Int {
+  claim is_letters(text, at, at + result) and (at + result == text.size or text[at + result] == ' ')
+
   found = spaces(text, at)
   if found != 0 { found.trailing_zeros() } else { text[at..].find_or_end(' ') }
 }
