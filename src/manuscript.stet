@@ -1,9 +1,13 @@
 // The base as the collator sees it: a series of words, in passages.
+part proofs/manuscript
+
 import masks
 import parallel
+import ./bits
 import ./letters
 import ./lexicon { Lexicon, WordId }
 import ./survey { Survey }
+import ./words { blanked, marks_starts, starts_before, unmarked }
 
 // How many bytes follow the last space of a manuscript's text, so that vectors can run past it.
 const padding = 128
@@ -17,6 +21,25 @@ pub type Manuscript {
   pub readonly survey: Survey,
   // The index of each passage's first word, in rising order.
   passage_starts: List<Int>,
+  pub readonly words: ProofOnly<List<List<u8>>>,
+}
+  // The ids spell the words, and so does the text until collating ends.
+  claim @ids.size == @words.size and are_numbered(@lexicon, @ids, @words, 0)
+  claim @text.is_empty() or is_text_of(@text, @words)
+
+// Whether these are the ids of the words from `first` on.
+pub spec fn are_numbered(lexicon: Lexicon, ids: [WordId], all: [List<u8>], first: Int) -> Bool {
+  0 <= first <= all.size - ids.size and every k in 0..ids.size {
+    lexicon.has(ids[k]) and lexicon.words[ids[k]] == all[first + k]
+  }
+}
+
+pub spec fn is_text_of(text: [u8], all: [List<u8>]) -> Bool {
+  end = text.size - padding
+  end > 0
+    and text[end - 1] == ' '
+    and words.is_letters(text, end, text.size)
+    and words.words_in(text[..end]) == all
 }
 
 // A long text's words are numbered in this many parts at once. Joining them is serial, so more
@@ -28,31 +51,60 @@ pub fn parse(source: Str) -> Manuscript { of_bytes(copy source.bytes) else panic
 // White space separates words, and a blank line separates passages. Returns none if the text isn't
 // UTF-8. No part is made smaller than `min_part_size` bytes, which doesn't affect the words.
 pub fn of_bytes(take text: List<u8>, min_part_size: Int = 1 << 17) -> Manuscript? {
+  claim if result is some(base) {
+    base.words == words.words_of(text) and not base.text.is_empty()
+  }
+
+  spec file = text
   if text.starts_with("\u{feff}") { text[..3].fill(' ') }
+  prove text == unmarked(file)
 
   size = (text.size + 1).round_up(64)
   text.reserve_exact(size + padding - text.size)
   text.grow_to(size, ' ')
   part_size = max(size.ceil_div(max_parts), min_part_size).round_up(64)
+  spec filled = text
   (part_bounds, passage_starts) = blank_spaces(edit text, part_size)
+  proof words.spaces_after_add_nothing(unmarked(file), filled, text)
+  spec unpadded = text
   text.grow_by(padding, '\n')
 
-  (ids, lexicon) = number_words(text, part_size, part_bounds)
+  prove text[..size] == unpadded
+  prove every at in 0..=size { starts_before(text, at) == starts_before(unpadded, at) } by {
+    words.starts_are_local(text, unpadded, at)
+  }
+
+  proof words.counts_words(text, size)
+  (ids, lexicon) = number_words(text, part_size, part_bounds, proof_only(words.words_of(file)))
   if not lexicon.is_utf8() { return none }
 
   survey = Survey(ids, lexicon.id_count())
-  Manuscript { text, ids, lexicon, survey, passage_starts }
+  Manuscript { text, ids, lexicon, survey, passage_starts, words: proof_only(words.words_of(file)) }
 }
 
 // Returns how many words start before each part and in all, and where the passages start.
 simd fn blank_spaces(edit text: [u8], part_size: Int) -> (List<Int>, List<Int>) {
+  proved require text.size % 64 == 0 and part_size > 0 and part_size % 64 == 0
+  claim text == blanked(old text) and are_part_bounds(result.0, text, text.size, part_size)
+
+  spec done = blanked(text)
   var part_bounds = List<Int>(), at = 0
   var passage_starts: List<Int> = [0], word_count = 0, words_at_line_start = 0, carry: u64 = 1
   letters.blank(edit text, (row, line_feeds) => {
+    invariant at % 64 == 0 and word_count == starts_before(done, at)
+    invariant 0 <= at <= done.size and carry == u64(at == 0 or done[at - 1] == ' ')
+    invariant at == 0 or part_bounds.size > 0
+    invariant every part, bound in part_bounds {
+      part * part_size < at and bound == starts_before(done, part * part_size)
+    }
+
+    prove row == done[at..at + 64]
     if at == part_bounds.size * part_size { part_bounds.push(word_count) }
     at += row.size
 
     starts = letters.word_starts(row, edit carry)
+    proof words.counts_starts(starts, done, at - 64, 64)
+    proof bits.counts_ones(starts, 64)
     var line_ends = line_feeds
     while line_ends != 0 {
       words = word_count + (starts & (line_ends ^ (line_ends - 1))).count_ones()
@@ -73,7 +125,18 @@ simd fn blank_spaces(edit text: [u8], part_size: Int) -> (List<Int>, List<Int>) 
 }
 
 // Each part gets a lexicon of its own, and the later ones are then added to the first.
-fn number_words(text: [u8], part_size: Int, part_bounds: [Int]) -> (List<WordId>, Lexicon) {
+fn number_words(
+  text: [u8],
+  part_size: Int,
+  part_bounds: [Int],
+  all: ProofOnly<List<List<u8>>>,
+) -> (List<WordId>, Lexicon) {
+  proved require is_text_of(text, all)
+    and are_part_bounds(part_bounds, text, text.size - padding, part_size)
+  proved require part_size > 0
+  claim result.0.size == all.size and are_numbered(result.1, result.0, all, 0)
+
+  proof words.counts_words(text, text.size - padding)
   word_count = part_bounds[part_bounds.size - 1]
   var ids = List.filled(word_count, u32(0))
   var lexicons = parallel.map_parts(edit ids, part_bounds, (part, edit part_ids) => {
@@ -82,32 +145,89 @@ fn number_words(text: [u8], part_size: Int, part_bounds: [Int]) -> (List<WordId>
       part * part_size,
       if part == 0 { word_count / 8 } else { part_ids.size / 4 },
       edit part_ids,
+      all,
     )
   })
 
+  prove every part in 0..lexicons.size {
+    every k in part_bounds[part]..part_bounds[part + 1] {
+      lexicons[part].has(ids[k]) and lexicons[part].words[ids[k]] == all[k]
+    }
+  }
+
   var lexicon = lexicons.remove(0)
-  new_ids = lexicons.map(later => lexicon.add_all(later))
+  spec first = lexicon
+  spec local_ids = ids
+  var new_ids = List<List<WordId>>()
+  for done, later in lexicons {
+    invariant lexicon.extends(first) and new_ids.size == done
+    invariant every part in 0..done { lexicon.translates(lexicons[part], new_ids[part]) }
+
+    new_ids.push(lexicon.add_all(later))
+  }
+
   parallel.parts(edit ids, part_bounds[1..], (part, edit part_ids) => {
-    table = new_ids[part]
-    for edit id in part_ids { id = table[id] }
+    invariant ids.size == all.size and every k in 0..part_bounds[part + 1] {
+      lexicon.has(ids[k]) and lexicon.words[ids[k]] == all[k]
+    }
+
+    invariant every k in part_bounds[part + 1]..ids.size { ids[k] == local_ids[k] }
+
+    translate(new_ids[part], edit part_ids)
   })
 
   (ids, lexicon)
 }
 
+inline fn translate(table: [WordId], edit ids: [WordId]) {
+  claim ids.size == (old ids).size and every k in 0..ids.size { table.get((old ids)[k]) == ids[k] }
+
+  for edit id in ids { id = table[id] }
+}
+
 // Numbers as many words as `ids` has room for, from a row's start.
-simd fn number_part(text: [u8], start: Int, expected: Int, edit ids: [WordId]) -> Lexicon {
+simd fn number_part(
+  text: [u8],
+  start: Int,
+  expected: Int,
+  edit ids: [WordId],
+  all: ProofOnly<List<List<u8>>>,
+) -> Lexicon {
+  spec first = starts_before(text, start)
+  proved require is_text_of(text, all) and start >= 0 and first + ids.size <= all.size
+  claim ids.size == (old ids).size and are_numbered(result, ids, all, first)
+
   var lexicon = Lexicon(expected), count = 0, at = start
   var carry = u64(start == 0 or text[start - 1] == ' ')
   while count < ids.size {
+    invariant 0 <= at <= text.size and carry == u64(at == 0 or text[at - 1] == ' ')
+    invariant 0 <= count <= ids.size and first + count == starts_before(text, at)
+    invariant are_numbered(lexicon, ids[..count], all, first)
+
     var starts = letters.word_starts(text[at..at + 64], edit carry)
+    spec var done = at
     while starts != 0 {
+      invariant at <= done <= at + 64
+        and 0 <= count <= ids.size
+        and first + count == starts_before(text, done)
+      invariant every k in 0..64 {
+        has_bit(starts, k) == (at + k >= done and words.starts_word(text, at + k))
+      }
+
+      invariant are_numbered(lexicon, ids[..count], all, first)
+
       word_at = at + masks.first_set_bit(starts)
-      ids[count] = lexicon.add(text, word_at, letters.word_size(text, word_at))
+      size = letters.word_size(text, word_at)
+      edit id = ids[count]
+      proof words.no_starts(text, done, word_at)
+      proof finds_word(text, all, word_at, size)
+      id = lexicon.add(text, word_at, size)
       count += 1
       starts = masks.clear_first_set_bit(starts)
+      spec done = word_at + 1
     }
 
+    proof words.no_starts(text, done, at + 64)
     at += 64
   }
 

@@ -213,3 +213,17 @@ pub proof fn counts_starts(mask: u64, text: [u8], at: Int, count: Int) {
   require marks_starts(mask, text, at), at >= 0, 0 <= count <= 64
   claim starts_before(text, at + count) == starts_before(text, at) + ones_below(mask, count)
 }
+
+// A text is blanked with spaces after it, which changes none of its words.
+pub proof fn spaces_after_add_nothing(source: [u8], filled: [u8], text: [u8]) {
+  require source.size < text.size <= filled.size,
+    every at in 0..filled.size { filled[at] == (source.get(at) else ' ') }
+  require every at in 0..text.size { text[at] == blanked(filled)[at] }
+  claim is_spaces(text, source.size, text.size) and text[..source.size] == blanked(source)
+  claim words_in(text) == words_in(blanked(source))
+
+  prove every at in -2..text.size { wide_space_size(filled, at) == wide_space_size(source, at) }
+  prove text[..source.size] == blanked(source)
+
+  skips_spaces(text, 0, source.size, text.size)
+}
