@@ -2,10 +2,14 @@
 //
 // That's a true account of the copy, but only a guess at the cheapest one. It saves splitting most
 // of the copy into words, since a run is found by comparing bytes.
+part proofs/draft_bytes
+
 import masks
+import ./bits { ones_below }
 import ./letters { spaces }
 import ./lexicon { WordId }
 import ./manuscript { Manuscript }
+import ./words { is_letters, is_spaces, is_tidy, starts_before, starts_word, word_start }
 
 // The copy has `word_count` words for the base's from `start` up to but not including `end`. If
 // both have some, their first words differ. The copy's are in the draft's text, from the last
@@ -74,6 +78,8 @@ pub fn read<E>(
 }
 
 fn after_last_space(piece: [u8]) -> Int {
+  claim result == word_start(piece, piece.size) > 0
+
   1 + (piece.find_last(' ') else panic("a piece starts with spaces"))
 }
 
@@ -147,8 +153,8 @@ simd fn Drafter.follow(edit self, base: [u8], piece: [u8], start: Int, end: Int)
 
     // The next words are found from here, and not from the start of this one, to save waiting for
     // that.
-    base_ahead = first_two(~spaces(base, base_at))
-    piece_ahead = first_two(~spaces(piece, at))
+    base_ahead = next_two_starts(base, base_at)
+    piece_ahead = next_two_starts(piece, at)
 
     // Back up to the start of the word that differs, unless only the spacing does.
     word_part = spaces(piece, at - 32).leading_zeros()
@@ -188,8 +194,15 @@ simd fn Drafter.follow(edit self, base: [u8], piece: [u8], start: Int, end: Int)
 // Both texts are at the start of a word. Returns how many bytes agree, and how many words start
 // among those.
 inline fn measure_run(base: [u8], piece: [u8]) -> (Int, Int) {
+  claim 0 <= result.0 < min(base.size, piece.size) and base[result.0] != piece[result.0]
+  claim every at in 0..result.0 { base[at] == piece[at] }
+  claim result.1 == starts_before(base, result.0)
+
   var word_count = 0, carry: u64 = 1
   for at in 0..min(base.size, piece.size) - 63 by 64 {
+    invariant every k in 0..at { base[k] == piece[k] }
+    invariant word_count == starts_before(base, at) and carry == u64(at == 0 or base[at - 1] == ' ')
+
     var row = [u8(0); 64]
     for k in 0..64 { row[k] = base[at + k] }
     base.prefetch(at + 1024)
@@ -197,9 +210,13 @@ inline fn measure_run(base: [u8], piece: [u8]) -> (Int, Int) {
     starts = letters.word_starts(row, edit carry)
     if unequal != 0 {
       size = unequal.trailing_zeros()
+      proof words.counts_starts(starts, base, at, size)
+      proof bits.counts_ones(starts, size)
       return (at + size, word_count + (starts & ((u64(1) << size) - 1)).count_ones())
     }
 
+    proof words.counts_starts(starts, base, at, 64)
+    proof bits.counts_ones(starts, 64)
     word_count += starts.count_ones()
   }
 
@@ -218,41 +235,129 @@ inline fn guess_slip(
   piece_sizes: [Int; 3],
 ) -> Guess? {
   require base.size == 96, piece.size == 96
+  claim if result is some(guess) and are_sizes(base_sizes) and are_sizes(piece_sizes) {
+    is_usual(guess.rows, guess.words)
+      and guess.base_size == base_sizes[guess.rows]
+      and guess.piece_size == piece_sizes[guess.words]
+  }
+
+  // All that's left out of the draft's text is some spaces at the end.
+  claim if result is some(guess)
+      and are_sizes(piece_sizes)
+      and are_sizes(base_sizes)
+      and piece[0] != ' ' {
+    if guess.words == 0 or piece[guess.piece_size - 1] == ' ' {
+      is_tidy(piece, 0, guess.text_size) and is_spaces(piece, guess.text_size, guess.piece_size)
+    }
+  }
 
   // Each guess is packed in a number, so that the best is chosen with no branch.
   var best = 0
-  for rank, (rows, words) in usual_slips {
-    (base_size, piece_size) = (base_sizes[rows], piece_sizes[words])
+  for rank, (rows, word_count) in usual_slips {
+    invariant if are_sizes(base_sizes) and are_sizes(piece_sizes) {
+      best == 0 or is_packed_guess(best, base_sizes, piece_sizes)
+    }
+
+    (base_size, piece_size) = (base_sizes[rows], piece_sizes[word_count])
     agreed = masks.bitmask_x32(k => piece[piece_size + k] != base[base_size + k]).trailing_zeros()
-    kind = (rank << 4) | (rows << 2) | words
-    best = max(best, (agreed << 24) | (kind << 16) | (piece_size << 8) | base_size)
+    prove is_usual(rows, word_count) by { cases rank }
+    best = max(best, pack_guess(agreed, rank, rows, word_count, base_size, piece_size))
   }
 
-  (words, piece_size) = ((best >> 16) & 3, (best >> 8) & 63)
+  (word_count, piece_size) = ((best >> 16) & 3, (best >> 8) & 63)
 
   // The draft's text has one space after each word, so only the last may have more in the piece.
   letters_in_slip = masks.bitmask_x64(k => piece[k] != ' ') & ((u64(1) << piece_size) - 1)
-  text_size = letters_in_slip.bit_width() + min(words, 1)
-  if (best >> 24 < min_agreement) | (letters_in_slip.count_ones() + words != text_size) {
+  text_size = letters_in_slip.bit_width() + min(word_count, 1)
+  if (best >> 24 < min_agreement) | (letters_in_slip.count_ones() + word_count != text_size) {
     return none
   }
 
-  Guess { rows: (best >> 18) & 3, words, base_size: best & 63, piece_size, text_size }
+  proof if 0 < word_count <= 2
+      and piece_size > 0
+      and piece[0] != ' '
+      and piece[piece_size - 1] == ' ' {
+    few_spaces_are_tidy(piece, piece_size, letters_in_slip)
+  }
+
+  Guess { rows: (best >> 18) & 3, words: word_count, base_size: best & 63, piece_size, text_size }
+}
+
+inline fn pack_guess(
+  agreed: Int,
+  rank: Int,
+  rows: Int,
+  word_count: Int,
+  base_size: Int,
+  piece_size: Int,
+) -> Int {
+  claim if 0 <= agreed <= 64
+      and 0 <= rank < 4
+      and 0 <= rows < 4
+      and 0 <= word_count < 4
+      and 0 <= base_size < 64
+      and 0 <= piece_size < 64 {
+    result >= 0
+      and (result >> 18) & 3 == rows
+      and (result >> 16) & 3 == word_count
+      and (result >> 8) & 63 == piece_size
+      and result & 63 == base_size
+  } by bits
+
+  kind = (rank << 4) | (rows << 2) | word_count
+  (agreed << 24) | (kind << 16) | (piece_size << 8) | base_size
 }
 
 // Whether it's plain from the 32 bytes before each place that the last words there differ.
 inline fn end_in_different_words(base: [u8], base_at: Int, piece: [u8], at: Int) -> Bool {
+  claim if result { not end_alike(base, base_at, piece, at) }
+
   (base_row, row) = (base[base_at - 32..base_at], piece[at - 32..at])
   agreed = masks.bitmask_x32(k => row[k] != base_row[k]).leading_zeros()
   base_spaces = spaces(base_row, 0)
   has_same_spacing = (~base_spaces).leading_zeros() == (~spaces(row, 0)).leading_zeros()
   word_and_spacing = (base_spaces & (~base_spaces >> 1)).leading_zeros()
+  proof if end_alike(base, base_at, piece, at) {
+    (base_end, end) = (spaces_start(base, base_at), spaces_start(piece, at))
+    (base_first, first) = (word_start(base, base_end), word_start(piece, end))
+    prove (~base_spaces).leading_zeros() == min(base_at - base_end, 32) by {
+      leading_ones(base_spaces, min(base_at - base_end, 32))
+    }
+
+    prove (~spaces(row, 0)).leading_zeros() == min(at - end, 32) by {
+      leading_ones(spaces(row, 0), min(at - end, 32))
+    }
+
+    if has_same_spacing and at - end < 32 {
+      prove every k in 0..end - first { base[base_first + k] == piece[first + k] } by {
+        prove base[base_first..base_end][k] == piece[first..end][k]
+      }
+
+      prove every k in max(31 - (at - first), 0)..32 { row[k] == base_row[k] }
+      prove agreed >= min(at - first + 1, 32)
+      if at - first < 32 {
+        prove has_bit32(base_spaces & (~base_spaces >> 1), 31 - (at - first))
+      }
+
+      prove word_and_spacing <= at - first
+    }
+  }
+
   has_same_spacing & (agreed <= min(word_and_spacing, 31))
 }
 
-// The first two bits that are set and follow one that isn't. It's 32 for a missing one.
-inline fn first_two(bits: u32) -> (Int, Int) {
-  rises = bits & (~bits <<% 1)
+// How far after this byte the next two words start. It's 32 for one that's that far or further.
+inline fn next_two_starts(text: [u8], at: Int) -> (Int, Int) {
+  claim result.1 <= 32
+    and if result.1 < 32 {
+      0 < result.0 < result.1 and every k in 1..=result.1 {
+        starts_word(text, at + k) == (k == result.0 or k == result.1)
+      }
+    }
+
+  found = ~spaces(text, at)
+  rises = found & (~found <<% 1)
+  prove every k in 0..32 { has_bit32(rises, k) == (k > 0 and starts_word(text, at + k)) }
   (rises.trailing_zeros(), (rises & (rises -% 1)).trailing_zeros())
 }
 
