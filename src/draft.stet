@@ -2,14 +2,17 @@
 //
 // That's a true account of the copy, but only a guess at the cheapest one. It saves splitting most
 // of the copy into words, since a run is found by comparing bytes.
-part proofs/draft_bytes
+part proofs/draft, proofs/draft_bytes
 
 import masks
 import ./bits { ones_below }
 import ./letters { spaces }
 import ./lexicon { WordId }
 import ./manuscript { Manuscript }
-import ./words { is_letters, is_spaces, is_tidy, starts_before, starts_word, word_start }
+import ./words {
+  is_between_words, is_letters, is_spaces, is_tidy, starts_before, starts_word, word_start,
+  words_in,
+}
 
 // The copy has `word_count` words for the base's from `start` up to but not including `end`. If
 // both have some, their first words differ. The copy's are in the draft's text, from the last
@@ -17,7 +20,20 @@ import ./words { is_letters, is_spaces, is_tidy, starts_before, starts_word, wor
 //
 // A settled slip is just what aligning it alone would give. That's so of a usual one if the texts
 // differ in the word before the next run, since then it can't be made cheaper, and no tie moves it.
-pub data Slip { start: Int, end: Int, word_count: u16, text_end: Int, is_settled: Bool = false }
+pub data Slip {
+  start: Int,
+  end: Int,
+  word_count: u16,
+  text_end: Int,
+  is_settled: Bool = false,
+  words_before: ProofOnly<Count> = proof_only(Count { value: 0 }),  // in the copy
+}
+
+pub spec data Count { value: Int }
+
+pub spec fn Slip.column(self) -> Int { @words_before.value }
+
+pub spec fn Slip.column_end(self) -> Int { @column() + @word_count }
 
 pub inline fn Slip.cost(self) -> Int { max(@end - @start, @word_count) }
 
@@ -30,6 +46,58 @@ pub type Draft {
   pub readonly slips: List<Slip>,
   // The slips' words, with a space after each, and a margin at both ends.
   pub readonly text: List<u8>,
+  pub readonly base_words: ProofOnly<List<List<u8>>>,
+  pub readonly words: ProofOnly<List<List<u8>>>,  // the copy's
+}
+  // The runs and the slips are all of the base's words and all of the copy's, in order.
+  claim are_true(@base_words, @words, @slips, @text) and @slips.size >= 2
+  claim @slips[@slips.size - 1].start == @base_words.size
+    and @slips[@slips.size - 1].column() == @words.size
+  claim @slips[@slips.size - 1].end == @base_words.size and @slips[@slips.size - 1].word_count == 0
+
+pub spec fn are_true(base: [List<u8>], witness: [List<u8>], slips: [Slip], text: [u8]) -> Bool {
+  slips.size > 0
+    and slips[0].start == 0
+    and slips[0].end == 0
+    and slips[0].column() == 0
+    and slips[0].word_count == 0
+    and 0 <= slips[0].text_end <= text.size
+    and every k in 1..slips.size {
+      is_run(base, witness, slips[k - 1], slips[k])
+        and is_slip(base, witness, text, slips[k - 1].text_end, slips[k])
+    }
+}
+
+// Whether the texts agree between these two slips.
+pub spec fn is_run<T: Exact>(base: [T], witness: [T], before: Slip, after: Slip) -> Bool {
+  0 <= before.start <= before.end <= after.start <= after.end <= base.size
+    and 0 <= before.column()
+    and after.column_end() <= witness.size
+    and after.column() - before.column_end() == after.start - before.end
+    and identical(base[before.end..after.start], witness[before.column_end()..after.column()])
+}
+
+// Whether the text from `text_start` on has this slip's words.
+pub spec fn is_slip(
+  base: [List<u8>],
+  witness: [List<u8>],
+  text: [u8],
+  text_start: Int,
+  slip: Slip,
+) -> Bool {
+  0 <= slip.start <= slip.end <= base.size
+    and 0 <= slip.column()
+    and slip.column_end() <= witness.size
+    and is_tidy(text, text_start, slip.text_end)
+    and words_in(text[text_start..slip.text_end]) == witness[slip.column()..slip.column_end()]
+    and (not slip.is_settled
+      or is_lone(base[slip.start..slip.end], witness[slip.column()..slip.column_end()]))
+}
+
+// Whether a slip is a usual one, in which no word of the copy is the base's word in its place.
+pub spec fn is_lone(lemma: [List<u8>], reading: [List<u8>]) -> Bool {
+  is_usual(lemma.size, reading.size)
+    and every k in 0..min(lemma.size, reading.size) { lemma[k] != reading[k] }
 }
 
 // Room for vectors to run past the end of some text.
@@ -45,36 +113,114 @@ pub fn read<E>(
   piece_size: Size = 1 << 16,
   read_at: fn(Int, edit [u8]) -> Int fails E,
 ) -> Draft? {
-  require piece_size >= 3
+  require piece_size >= 3, not base.text.is_empty()
+  claim if succeeds and result is some(rough) { rough.base_words == base.words }
+
+  // If each read gave what a file has there, the draft has just that file's words.
+  claim every file: List<u8> {
+    if succeeds and has_read(file) and result is some(rough) { rough.words == words.words_of(file) }
+  }
 
   // Room that isn't used costs nothing, while each size that a list grows through stays in memory.
-  var drafter = Drafter {}
+  var drafter = Drafter { base_words: proof_only(base.words) }
+  proof nothing_is_drafted(base.words, drafter.slips, drafter.text)
   drafter.slips.reserve(base.ids.size / 16)
   drafter.text.reserve(base.text.size / 8)
 
   var buffer = List.filled(piece_size + 2 * margin, u8(' ')), offset = 0
   loop {
-    room = buffer.size - 2 * margin
-    size = read_at(offset, edit buffer[margin..margin + room])
-    if offset == 0 and buffer[margin..margin + size].starts_with("\u{feff}") {
-      buffer[margin..margin + 3].fill(' ')
+    invariant drafter.is_true(base.text) and drafter.base_words == base.words
+    invariant buffer.size >= 2 * margin + 3 and is_spaces(buffer, 0, margin)
+    invariant every file: List<u8> {
+      if has_read(file) { is_read_to(file, offset, drafter.words) }
     }
+
+    room = buffer.size - 2 * margin
+    size = fill(offset, edit buffer[margin..margin + room], read_at)
+    spec raw = buffer[margin..margin + size]
+    spec before = drafter.words
 
     // A word that's cut off is read again with the next piece.
     is_last = size < room
-    buffer[margin + size..margin + size + 64].fill(' ')
-    blank(edit buffer[margin..margin + size + 64])
-    end = after_last_space(buffer[..margin + size + Int(is_last)])
+    end = blank_piece(edit buffer, size, offset == 0, is_last)
+    spec found = words_in(buffer[margin..end])
+    prove every file: List<u8> {
+      if has_read(file) {
+        if is_last {
+          before + found == words.words_of(file)
+        } else {
+          is_read_to(file, offset + end - margin, before + found)
+        }
+      }
+    } by {
+      reads_piece(file, offset, before, raw, is_last, buffer[margin..end])
+    }
+
     if end == margin {
       buffer.grow_by(room, ' ')
       continue
     }
 
+    spec blanked = buffer[margin..end]
     buffer[end..end + 96].fill(stop)
+    prove buffer[..end + 96][margin..end] == blanked
     drafter.add(base, buffer[..end + 96], end)
+    prove drafter.words == before + found
     if is_last { return drafter.finish(base) }
     offset += end - margin
   }
+}
+
+// Claims can name this function's calls, and not a parameter's.
+fn fill<E>(offset: Int, edit piece: [u8], read_at: fn(Int, edit [u8]) -> Int fails E) -> Int {
+  read_at(offset, edit piece)
+}
+
+// Whether each read so far gave what this file has there.
+pub spec fn has_read(file: [u8]) -> Bool {
+  every fill(offset, piece, _) returned size {
+    0 <= offset <= file.size
+      and size == min(piece.size, file.size - offset)
+      and piece[..size] == file[offset..offset + size]
+  }
+}
+
+// Blanks the bytes that were read into a buffer, and returns where their last whole word ends.
+inline fn blank_piece(edit buffer: [u8], size: Int, is_first: Bool, is_last: Bool) -> Int {
+  proved require is_spaces(buffer, 0, margin) and 0 <= size <= buffer.size - 2 * margin
+  claim buffer.size == (old buffer).size and is_spaces(buffer, 0, margin)
+  claim margin <= result <= margin + size + 1 and buffer[result - 1] == ' '
+  claim is_cut_from((old buffer)[margin..margin + size], is_first, is_last, buffer[margin..result])
+
+  if is_first and buffer[margin..margin + size].starts_with("\u{feff}") {
+    buffer[margin..margin + 3].fill(' ')
+  }
+
+  spec source = buffer[margin..margin + size]
+  prove source
+    == if is_first {
+      words.unmarked((old buffer)[margin..margin + size])
+    } else {
+      (old buffer)[margin..margin + size]
+    }
+
+  buffer[margin + size..margin + size + 64].fill(' ')
+  spec filled = buffer[margin..margin + size + 64]
+  blank(edit buffer[margin..margin + size + 64])
+  prove buffer[margin + size] == ' ' by { prove words.is_white(filled, size) }
+  prove every at in 0..=size { buffer[margin + at] == words.blanked(filled)[at] } by {
+    if at < size { prove at < (size + 64) / 64 * 64 }
+  }
+
+  proof words.spaces_after_add_nothing(source, filled, buffer[margin..margin + size + 1])
+  end = after_last_space(buffer[..margin + size + Int(is_last)])
+  prove end >= margin by {
+    prove buffer[..margin + size + Int(is_last)][margin - 1] == ' '
+  }
+
+  prove every at in 0..size { buffer[margin + at] == words.blanked(source)[at] }
+  prove every at in end..margin + size + Int(is_last) { buffer[at] != ' ' }
+  end
 }
 
 fn after_last_space(piece: [u8]) -> Int {
@@ -84,10 +230,15 @@ fn after_last_space(piece: [u8]) -> Int {
 }
 
 simd fn blank(edit text: [u8]) {
+  claim text.size == (old text).size
+  claim every at in 0..text.size / 64 * 64 { text[at] == words.blanked(old text)[at] }
+
   letters.blank(edit text, (_, _) => {})
 }
 
 pub fn of_bytes(base: Manuscript, bytes: [u8], piece_size: Size = 1 << 16) -> Draft? {
+  claim if result is some(rough) { rough.base_words == base.words }
+
   read(base, min(piece_size, bytes.size + 3), (offset, edit buffer) => {
     part = bytes[offset..].first_items(buffer.size)
     buffer[..part.size].copy_from(part)
@@ -102,33 +253,75 @@ type Drafter {
   row: Int = 0,              // the base's next word
   base_at: Int = 0,          // where that starts in the base's text, or a space before it
   ahead: List<WordId> = [],  // the words that `recover` has read
+  base_words: ProofOnly<List<List<u8>>>,
+  words: ProofOnly<List<List<u8>>> = proof_only([]),  // the copy's, so far
 }
 
 // A piece has been blanked. It starts with a margin of spaces, has one just before `end`, and then
 // stops.
 fn Drafter.add(edit self, base: Manuscript, piece: [u8], end: Int) {
+  proved require @is_true(base.text) and is_in_piece(piece, margin, end)
+  claim @has_passed(old self, base.text, piece, margin, end)
+
   @text.grow_to(@text_end + piece.size, ' ')
+  proof text_after_is_ignored(@base_words, @words, @slips, old @text, @text, @text_end, @row)
   var at = @follow(base.text, piece, margin, end)
   while at < end {
-    at = @follow(base.text, piece, @recover(base, piece, at, end), end)
+    invariant is_in_piece(piece, at, end) and @has_passed(old self, base.text, piece, margin, at)
+
+    resumed = @recover(base, piece, at, end)
+    proof words.splits(piece, margin, at, resumed)
+    at = @follow(base.text, piece, resumed, end)
+    proof words.splits(piece, margin, resumed, at)
   }
 }
 
 fn Drafter.finish(take self, base: Manuscript) -> Draft? {
-  Drafter { slips, text, text_end, row, .. } = take self
-  var draft = Draft { slips, text }
-  size = base.ids.size
-  if row < size {
-    draft.slips.push(Slip { start: row, end: size, word_count: 0, text_end })
-  }
+  proved require @is_true(base.text) and @base_words == base.words
+  claim if result is some(rough) { rough.base_words == base.words and rough.words == @words }
 
-  draft.slips.push(Slip { start: size, end: size, word_count: 0, text_end })
-  draft.text.truncate(text_end)
-  draft.text.grow_by(margin, ' ')
+  if @row < base.ids.size { @leave_out(base.ids.size) }
+  @leave_out(base.ids.size)
+  spec untrimmed = @text
+  @text.truncate(@text_end)
+  @text.grow_by(margin, ' ')
+  proof text_after_is_ignored(@base_words, @words, @slips, untrimmed, @text, @text_end, @row)
+  proof unfold is_drafted(@base_words, @words, @slips, @text, @text_end, @row)
 
   // The rest of the copy is white space, and words of the base.
-  _ = try draft.text.utf8()
-  draft
+  _ = try @text.utf8()
+  Draft { slips: take @slips, text: take @text, base_words: @base_words, words: @words }
+}
+
+// Notes that the copy has no words for the base's next ones, up to `end`.
+fn Drafter.leave_out(edit self, end: Int) {
+  proved require is_drafted(@base_words, @words, @slips, @text, @text_end, @row)
+    and @row <= end <= @base_words.size
+  claim is_drafted(@base_words, @words, @slips, @text, @text_end, @row)
+  claim @base_words == old @base_words and @words == old @words and @row == end
+  claim @slips
+    == old @slips + [
+      Slip {
+        start: old @row,
+        end,
+        word_count: 0,
+        text_end: @text_end,
+        words_before: proof_only(Count { value: @words.size }),
+      },
+    ]
+
+  slip = Slip {
+    start: @row,
+    end,
+    word_count: 0,
+    text_end: @text_end,
+    words_before: proof_only(Count { value: @words.size }),
+  }
+
+  proof words.no_words(@text, @text_end, @text_end)
+  proof drafts_slip(@base_words, @words, @slips, @text, @text, @text_end, slip, [])
+  @slips.push(slip)
+  @row = end
 }
 
 // The usual slips, as the number of words in the base and in the copy. Later ones win a tie.
@@ -140,13 +333,36 @@ const min_agreement = 4
 // Goes along the piece for as long as it has only the usual slips. Returns where it stopped, which
 // is `end` or the start of a word.
 simd fn Drafter.follow(edit self, base: [u8], piece: [u8], start: Int, end: Int) -> Int {
+  proved require @is_true(base) and is_in_piece(piece, start, end)
+  claim is_in_piece(piece, result, end) and @has_passed(old self, base, piece, start, result)
+
   var at = start, base_at = @base_at, row = @row, text_end = @text_end
+  proof words.no_words(piece, start, start)
   loop {
-    while base[base_at] == ' ' { base_at += 1 }
-    while piece[at] == ' ' { at += 1 }
+    invariant is_drafted(@base_words, @words, @slips, @text, text_end, row)
+      and is_at(base, base_at, row)
+    invariant start <= at
+      and is_in_piece(piece, at, end)
+      and @words == old @words + words_in(piece[start..at])
+
+    spec (base_space, space) = (base_at, at)
+    base_at = skip_spaces(base, base_at)
+    at = skip_spaces(piece, at)
+    proof words.no_starts(base, base_space, base_at)
+    proof words.skips_spaces(piece, start, space, at)
+    prove at <= end and piece[at - 1] == ' '
     if at == end { break }
 
     (size, word_count) = measure_run(base[base_at..], piece[at..])
+
+    // The run's whole words end here.
+    spec run_end = word_start(piece, at + size)
+    spec run_size = starts_before(base, base_at + run_end - at) - row
+    proof finds_run(base, @base_words, base_at, piece, at, size)
+    proof drafts_run(@base_words, @words, @slips, @text, text_end, row, run_size)
+    proof words.splits(piece, start, at, run_end)
+    @words = proof_only(@words + @base_words[row..row + run_size])
+    spec (base_run_end, run_row) = (base_at + run_end - at, row + run_size)
     base_at += size
     at += size
     row += word_count
@@ -158,36 +374,68 @@ simd fn Drafter.follow(edit self, base: [u8], piece: [u8], start: Int, end: Int)
 
     // Back up to the start of the word that differs, unless only the spacing does.
     word_part = spaces(piece, at - 32).leading_zeros()
+    prove word_part == min(at - run_end, 32) by {
+      leading_zeros(spaces(piece, at - 32), min(at - run_end, 32))
+    }
+
     is_spacing = (base[base_at] == ' ') | (piece[at] == ' ') | (at == end)
     if (word_part == 0) & is_spacing { continue }
 
     back = if word_part < 32 { word_part } else { at - after_last_space(piece[..at]) }
+    prove back == at - run_end
     base_at -= back
     at -= back
     row -= Int(back > 0)
+    prove at == run_end and base_at == base_run_end and row == run_row
     if max(word_part, max(base_ahead.1, piece_ahead.1)) == 32 { break }
 
     base_sizes = [0, word_part + base_ahead.0, word_part + base_ahead.1]
     piece_sizes = [0, word_part + piece_ahead.0, word_part + piece_ahead.1]
+    prove are_next_words(base, base_at, base_sizes) and are_next_words(piece, at, piece_sizes)
+    prove differ_at(base, base_at, piece, at, word_part)
     guess = guess_slip(base[base_at..base_at + 96], base_sizes, piece[at..at + 96], piece_sizes)
       else break
+    spec (text_before, text_start) = (@text, text_end)
+    spec added = words_in(piece[at..at + guess.piece_size])
     @text[text_end..text_end + 64].copy_from(piece[at..at + 64])
+    proof finds_slip(
+      base, @base_words, base_at, base_sizes, piece, at, piece_sizes, word_part, guess.rows,
+      guess.words,
+    )
+    proof copies_slip(piece, at, guess.text_size, guess.piece_size, @text, text_end)
+    proof words.splits(piece, start, at, at + guess.piece_size)
     text_end += guess.text_size
     base_at += guess.base_size
     at += guess.piece_size
-    is_settled = base_at >= 32 and end_in_different_words(base, base_at, piece, at)
-    @slips.push(Slip {
+    slip = Slip {
       start: row,
       end: row + guess.rows,
       word_count: u16(guess.words),
       text_end,
-      is_settled,
-    })
+      is_settled: base_at >= 32 and end_in_different_words(base, base_at, piece, at),
+      words_before: proof_only(Count { value: @words.size }),
+    }
 
+    proof drafts_slip(@base_words, @words, @slips, text_before, @text, text_start, slip, added)
+    @slips.push(slip)
+    @words = proof_only(@words + added)
     row += guess.rows
   }
 
   (@base_at, @row, @text_end) = (base_at, row, text_end)
+  at
+}
+
+inline fn skip_spaces(text: [u8], start: Int) -> Int {
+  claim is_spaces(text, start, result) and result < text.size and text[result] != ' '
+
+  var at = start
+  while text[at] == ' ' {
+    invariant start <= at and (at == start or is_spaces(text, start, at))
+
+    at += 1
+  }
+
   at
 }
 
@@ -372,6 +620,9 @@ const min_landmark_words = 12
 
 // Gets past an unusual slip, word by word, and returns where to go on from.
 simd fn Drafter.recover(edit self, base: Manuscript, piece: [u8], start: Int, end: Int) -> Int {
+  proved require @is_true(base.text) and is_in_piece(piece, start, end)
+  claim is_in_piece(piece, result, end) and @has_passed(old self, base.text, piece, start, result)
+
   near = base.ids[@row..].first_items(near_words)
   @ahead.clear()
 
@@ -384,7 +635,7 @@ simd fn Drafter.recover(edit self, base: Manuscript, piece: [u8], start: Int, en
       last_id = @ahead[@ahead.size - 1]
       for rows in 0..near.size - 1 {
         if (near[rows] == last_id) & (near[rows + 1] == id) {
-          return @add_slip(base.text, rows, piece, start, @ahead.size - 1)
+          return @add_slip(base.text, rows, piece, start, end, @ahead.size - 1)
         }
       }
     }
@@ -392,12 +643,15 @@ simd fn Drafter.recover(edit self, base: Manuscript, piece: [u8], start: Int, en
     @ahead.push(id)
     if @ahead.size >= min_landmark_words and @slip_to_landmark(base) is some((rows, words)) {
       // After a long gap, the words before the landmark probably agree too, apart from a few slips.
-      if rows - words > near_words { return @add_slip(base.text, rows - words, piece, start, 0) }
-      return @add_slip(base.text, rows, piece, start, words)
+      if rows - words > near_words {
+        return @add_slip(base.text, rows - words, piece, start, end, 0)
+      }
+
+      return @add_slip(base.text, rows, piece, start, end, words)
     }
   }
 
-  @add_slip(base.text, 0, piece, start, @ahead.size)
+  @add_slip(base.text, 0, piece, start, end, @ahead.size)
 }
 
 // If the words that have been read ahead end at a landmark, returns how many words of the base and
@@ -413,50 +667,119 @@ inline fn Drafter.slip_to_landmark(self, base: Manuscript) -> (Int, Int)? {
 inline fn Drafter.add_slip(
   edit self,
   base: [u8],
-  rows: Int,
+  rows: Size,
   piece: [u8],
   start: Int,
+  end: Int,
   word_count: Int,
 ) -> Int {
+  proved require @is_true(base) and is_in_piece(piece, start, end)
+  claim is_in_piece(piece, result, end) and @has_passed(old self, base, piece, start, result)
+
   var at = start
-  for _ in 0..word_count {
-    word_at = next_word(piece, edit at, piece.size) else panic("these words have been read once")
+  proof words.no_words(piece, start, start)
+  proof words.no_words(@text, @text_end, @text_end)
+  for done in 0..word_count {
+    invariant start <= at
+      and is_in_piece(piece, at, end)
+      and words_in(piece[start..at]).size == done
+    invariant is_tidy(@text, old @text_end, @text_end)
+      and @text[..old @text_end] == (old @text)[..old @text_end]
+    invariant words_in(@text[old @text_end..@text_end]) == words_in(piece[start..at])
+
+    spec (text_before, space) = (@text, at)
+    word_at = next_word(piece, edit at, end) else panic("these words have been read once")
+    proof words.skips_spaces(piece, start, space, word_at)
+    proof words.passes_word(piece, start, word_at, at)
     text_at = @text_end
     @text_end += at - word_at + 1
     @text[text_at..@text_end - 1].copy_from(piece[word_at..at])
     @text[@text_end - 1] = ' '
+    proof words.writes_word(text_before, @text, old @text_end, text_at, piece[word_at..at])
   }
 
-  @slips.push(Slip {
+  slip = Slip {
     start: @row,
     end: @row + rows,
     word_count: u16(word_count),
     text_end: @text_end,
-  })
+    words_before: proof_only(Count { value: @words.size }),
+  }
 
-  @skip_rows(base, rows)
+  @base_at = skip_words(base, @base_at, rows)
+  @row += rows
+  proof finds_words(base, @base_words, @base_at, @base_at)
+  proof drafts_slip(
+    @base_words,
+    @words,
+    @slips,
+    old @text,
+    @text,
+    old @text_end,
+    slip,
+    words_in(piece[start..at]),
+  )
+  @slips.push(slip)
+  @words = proof_only(@words + words_in(piece[start..at]))
   at
 }
 
-inline fn Drafter.skip_rows(edit self, base: [u8], rows: Int) {
-  var left = rows, carry: u64 = 1
+// Returns where the word after the next `count` starts. The padding counts as one.
+inline fn skip_words(base: [u8], start: Int, count: Size) -> Int {
+  proved require is_after_space(base, start)
+  claim starts_word(base, result)
+    and starts_before(base, result) == starts_before(base, start) + count
+
+  var at = start, left = Int(count), carry: u64 = 1
   loop {
-    var starts = letters.word_starts(base[@base_at..@base_at + 64], edit carry)
+    invariant 0 <= at <= base.size and carry == u64(at == 0 or base[at - 1] == ' ')
+    invariant left >= 0 and starts_before(base, at) + left == starts_before(base, start) + count
+
+    starts = letters.word_starts(base[at..at + 64], edit carry)
+    proof bits.counts_ones(starts, 64)
     if starts.count_ones() > left {
-      for _ in 0..left { starts = masks.clear_first_set_bit(starts) }
-      @base_at += masks.first_set_bit(starts)
-      @row += rows
-      return
+      found = nth_set_bit(starts, left)
+      proof words.counts_starts(starts, base, at, found)
+      return at + found
     }
 
+    proof words.counts_starts(starts, base, at, 64)
     left -= starts.count_ones()
-    @base_at += 64
+    at += 64
   }
+}
+
+// The position of the set bit that has `count` others below it.
+inline fn nth_set_bit(mask: u64, count: Int) -> Int {
+  proved require 0 <= count < ones_below(mask, 64)
+  claim has_bit(mask, result) and ones_below(mask, result) == count
+
+  var rest = mask
+  spec var done = 0
+  for cleared in 0..count {
+    invariant 0 <= done <= 64 and ones_below(mask, done) == cleared
+    invariant every k in 0..64 { has_bit(rest, k) == (k >= done and has_bit(mask, k)) }
+
+    proof none_are_set(mask, done, masks.first_set_bit(rest))
+    spec done = masks.first_set_bit(rest) + 1
+    rest = masks.clear_first_set_bit(rest)
+  }
+
+  proof none_are_set(mask, done, masks.first_set_bit(rest))
+  masks.first_set_bit(rest)
 }
 
 // Returns where the next word before `end` starts, and moves `at` to where it ends.
 inline fn next_word(piece: [u8], edit at: Int, end: Int) -> Int? {
-  while piece[at] == ' ' { at += 1 }
+  claim if result is some(start) {
+    start < end
+      and is_spaces(piece, old at, start)
+      and start < at
+      and is_letters(piece, start, at)
+      and (at == piece.size or piece[at] == ' ')
+  }
+
+  at = skip_spaces(piece, at)
   if at >= end { return none }
 
   replace(edit at, at + letters.word_size(piece, at))

@@ -34,8 +34,10 @@ pub spec fn are_numbered(lexicon: Lexicon, ids: [WordId], all: [List<u8>], first
   }
 }
 
+pub spec fn text_end(text: [u8]) -> Int { text.size - padding }
+
 pub spec fn is_text_of(text: [u8], all: [List<u8>]) -> Bool {
-  end = text.size - padding
+  end = text_end(text)
   end > 0
     and text[end - 1] == ' '
     and words.is_letters(text, end, text.size)

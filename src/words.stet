@@ -227,3 +227,19 @@ pub proof fn spaces_after_add_nothing(source: [u8], filled: [u8], text: [u8]) {
 
   skips_spaces(text, 0, source.size, text.size)
 }
+
+pub proof fn writes_word(before: [u8], after: [u8], start: Int, at: Int, word: [u8]) {
+  end = at + word.size + 1
+
+  require is_tidy(before, start, at), is_word(word), end <= after.size, after[end - 1] == ' '
+  require every k in 0..at { after[k] == before[k] }
+  require after[at..end - 1] == word
+
+  claim is_tidy(after, start, end)
+    and words_in(after[start..end]) == words_in(before[start..at]) + [word]
+
+  prove after[start..at] == before[start..at]
+  prove every k in at..end - 1 { after[k] == word[k - at] }
+  passes_word(after, start, at, end - 1)
+  skips_spaces(after, start, end - 1, end)
+}

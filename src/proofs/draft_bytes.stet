@@ -63,8 +63,175 @@ spec fn end_alike(base: [u8], base_at: Int, piece: [u8], at: Int) -> Bool {
   base_first > 0 and first > 0 and base[base_first..base_end] == piece[first..end]
 }
 
+proof fn leading_zeros(mask: u32, count: Int) {
+  require 0 <= count <= 32, every k in 32 - count..32 { not has_bit32(mask, k) }
+  require count == 32 or has_bit32(mask, 31 - count)
+  claim mask.leading_zeros() == count
+}
+
 proof fn leading_ones(mask: u32, count: Int) {
   require 0 <= count <= 32, every k in 32 - count..32 { has_bit32(mask, k) }
   require count == 32 or not has_bit32(mask, 31 - count)
   claim (~mask).leading_zeros() == count
+}
+
+spec fn is_after_space(text: [u8], at: Int) -> Bool {
+  0 <= at <= text.size and (at == 0 or text[at - 1] == ' ')
+}
+
+proof fn finds_words(base: [u8], all: [List<u8>], start: Int, end: Int) {
+  require manuscript.is_text_of(base, all),
+    is_after_space(base, start),
+    is_after_space(base, end),
+    start <= end
+
+  (first, last) = (starts_before(base, start), starts_before(base, end))
+  claim first <= last <= all.size and words_in(base[start..end]) == all[first..last]
+
+  words.counts_words(base, start)
+  words.counts_words(base, end)
+  words.splits(base, 0, start, end)
+  words.splits(base, 0, end, manuscript.text_end(base))
+}
+
+proof fn starts_shift(text: [u8], start: Int, count: Int) {
+  require is_after_space(text, start), 0 <= count <= text.size - start
+  claim starts_before(text[start..], count)
+    == starts_before(text, start + count) - starts_before(text, start)
+}
+
+// The bytes that agree are whole words of the base, and then perhaps the start of one more.
+proof fn finds_run(base: [u8], all: [List<u8>], base_at: Int, piece: [u8], at: Int, size: Int) {
+  require manuscript.is_text_of(base, all),
+    is_after_space(base, base_at),
+    is_after_space(piece, at),
+    at > 0
+  require 0 <= size < min(base.size - base_at, piece.size - at)
+  require every k in 0..size { base[base_at..][k] == piece[at..][k] }
+
+  end = word_start(piece, at + size)
+  base_end = base_at + end - at
+  (first, last) = (starts_before(base, base_at), starts_before(base, base_end))
+  claim at <= end and is_after_space(base, base_end) and first <= last <= all.size
+  claim words_in(piece[at..end]) == all[first..last]
+  claim starts_before(base[base_at..], size) == last - first + Int(end < at + size)
+  claim is_letters(base, base_end, base_at + size)
+    and base[base_end..base_at + size] == piece[end..at + size]
+
+  prove every k in at..at + size { piece[k] == base[base_at + k - at] } by {
+    prove base[base_at..][k - at] == piece[at..][k - at]
+  }
+
+  prove every k in base_at..base_at + size { base[k] == piece[at + k - base_at] }
+  prove at <= end
+  prove piece[at..end] == base[base_at..base_end]
+  finds_words(base, all, base_at, base_end)
+  starts_shift(base, base_at, size)
+  if end < at + size { words.no_starts(base, base_end + 1, base_at + size) }
+}
+
+// Whether a word starts at this place, and the next two start these distances after it.
+spec fn are_next_words(text: [u8], at: Int, sizes: [Int; 3]) -> Bool {
+  are_sizes(sizes) and every k in at..=at + sizes[2] {
+    starts_word(text, k) == (k == at or k == at + sizes[1] or k == at + sizes[2])
+  }
+}
+
+// Whether the words at these places differ just after their first `size` letters.
+spec fn differ_at(base: [u8], base_at: Int, piece: [u8], at: Int, size: Int) -> Bool {
+  is_letters(base, base_at, base_at + size)
+    and is_letters(piece, at, at + size)
+    and base_at + size < base.size
+    and at + size < piece.size
+    and base[base_at + size] != piece[at + size]
+}
+
+// Between one word's start and the next, there's just that word.
+proof fn finds_one_word(text: [u8], start: Int, next: Int) {
+  require start < next,
+    starts_word(text, start),
+    starts_word(text, next),
+    every k in start + 1..next { not starts_word(text, k) }
+
+  end = spaces_start(text, next)
+  claim start < end < next
+    and word_start(text, end) == start
+    and words_in(text[start..next]) == [text[start..end]]
+
+  prove start < end < next
+  prove starts_word(text, word_start(text, end))
+  prove word_start(text, end) == start
+  words.skips_spaces(text, start, end, next)
+  words.one_word(text, start, end)
+}
+
+proof fn finds_slip(
+  base: [u8],
+  all: [List<u8>],
+  base_at: Int,
+  base_sizes: [Int; 3],
+  piece: [u8],
+  at: Int,
+  piece_sizes: [Int; 3],
+  agreed: Int,
+  rows: Int,
+  word_count: Int,
+) {
+  require manuscript.is_text_of(base, all),
+    is_usual(rows, word_count),
+    differ_at(base, base_at, piece, at, agreed)
+  require are_next_words(base, base_at, base_sizes), are_next_words(piece, at, piece_sizes)
+
+  (row, base_end, end) =
+    (starts_before(base, base_at), base_at + base_sizes[rows], at + piece_sizes[word_count])
+  claim starts_word(base, base_end) and starts_word(piece, end)
+  claim starts_before(base, base_end) == row + rows <= all.size
+    and words_in(piece[at..end]).size == word_count
+  claim end_alike(base, base_end, piece, end)
+    or is_lone(all[row..row + rows], words_in(piece[at..end]))
+
+  (base_second, second) = (base_at + base_sizes[1], at + piece_sizes[1])
+  prove starts_word(base, base_at)
+    and starts_word(base, base_second)
+    and starts_word(base, base_at + base_sizes[2])
+  prove starts_word(piece, at)
+    and starts_word(piece, second)
+    and starts_word(piece, at + piece_sizes[2])
+  finds_words(base, all, base_at, base_end)
+  finds_one_word(base, base_at, base_second)
+  finds_one_word(piece, at, second)
+  (base_word, word) =
+    (base[base_at..spaces_start(base, base_second)], piece[at..spaces_start(piece, second)])
+  prove base_word != word by {
+    prove base[base_at + base_word.size] == ' ' and piece[at + word.size] == ' '
+    if base_word == word and agreed < word.size { prove base_word[agreed] == word[agreed] }
+  }
+
+  if rows == 2 {
+    finds_one_word(base, base_second, base_end)
+    finds_one_word(piece, second, end)
+    words.splits(base, base_at, base_second, base_end)
+    words.splits(piece, at, second, end)
+  } else {
+    words.no_words(base, base_at, base_at)
+    words.no_words(piece, at, at)
+  }
+}
+
+proof fn copies_slip(piece: [u8], at: Int, text_size: Int, size: Int, text: [u8], start: Int) {
+  require 0 <= at <= piece.size - 96,
+    0 <= start <= text.size - 64,
+    size < 64,
+    text[start..start + 64] == piece[at..at + 64]
+  require is_tidy(piece[at..at + 96], 0, text_size), is_spaces(piece[at..at + 96], text_size, size)
+  claim is_tidy(text, start, start + text_size)
+    and words_in(text[start..start + text_size]) == words_in(piece[at..at + size])
+
+  row = piece[at..at + 96]
+  prove every k in start..start + 64 { text[k] == row[k - start] } by {
+    prove text[start..start + 64][k - start] == piece[at..at + 64][k - start]
+  }
+
+  words.skips_spaces(row, 0, text_size, size)
+  prove text[start..start + text_size] == row[..text_size] and piece[at..at + size] == row[..size]
 }
