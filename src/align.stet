@@ -4,6 +4,8 @@
 // traced back up, a stretch at a time, by sweeping again from the checkpoint above to the cell that
 // the path has reached. That cell's cost is known, so these bands are very narrow. Only the strip
 // being traced is ever held whole.
+part proofs/trail
+
 import masks
 import ./band { Cell, Row, Table, strip_blocks, strip_rows }
 import ./lexicon { WordId }
@@ -31,6 +33,65 @@ pub fn Difference.shifted(self, rows: Int, columns: Int) -> Difference {
 // The differences are in order, with at least one word between each and the next.
 pub data Alignment { distance: Int, differences: List<Difference> }
 
+// Whether the differences are in order, and the texts agree everywhere else. Their places are
+// counted from `origin`.
+pub spec fn is_alignment(
+  base: [WordId],
+  witness: [WordId],
+  origin: Int,
+  differences: [Difference],
+) -> Bool {
+  are_in_step(base, witness, origin, differences)
+    and agree(base, witness, resumes(origin, differences, differences.size), Corner {
+      row: base.size,
+      column: witness.size,
+    })
+}
+
+// The same, as far as the last difference.
+pub spec fn are_in_step(
+  base: [WordId],
+  witness: [WordId],
+  origin: Int,
+  differences: [Difference],
+) -> Bool {
+  every k in 0..differences.size {
+    differences[k].is_forward()
+      and agree(base, witness, resumes(origin, differences, k), differences[k].first(origin))
+  }
+}
+
+pub spec data Corner { row: Int, column: Int }
+
+pub spec fn Difference.first(self, origin: Int) -> Corner {
+  Corner { row: origin + @base.start, column: origin + @witness.start }
+}
+
+pub spec fn Difference.last(self, origin: Int) -> Corner {
+  Corner { row: origin + @base.end, column: origin + @witness.end }
+}
+
+pub spec fn Difference.is_forward(self) -> Bool {
+  @base.start <= @base.end and @witness.start <= @witness.end
+}
+
+// Where the first `count` differences end.
+pub spec fn resumes(origin: Int, differences: [Difference], count: Int) -> Corner {
+  if 0 < count <= differences.size {
+    differences[count - 1].last(origin)
+  } else {
+    Corner { row: 0, column: 0 }
+  }
+}
+
+pub spec fn agree(base: [WordId], witness: [WordId], start: Corner, end: Corner) -> Bool {
+  0 <= start.row <= end.row <= base.size
+    and 0 <= start.column
+    and end.column <= witness.size
+    and end.row - start.row == end.column - start.column
+    and every row in start.row..end.row { base[row] == witness[row - start.row + start.column] }
+}
+
 // Aligns two texts that both start with the words of `lead`, which `base` and `witness` leave out.
 // Places are counted from the end of the lead, so a gap that's best put inside it is negative.
 //
@@ -42,6 +103,7 @@ pub fn align(
   max_checkpoints: Int = 32,
 ) -> Alignment {
   require max_checkpoints >= 2
+  claim is_alignment(lead + base, lead + witness, lead.size, result.differences)
 
   var (distance, path) = if min(base.size, witness.size) == 0 {
     size = base.size + witness.size
@@ -54,10 +116,15 @@ pub fn align(
     trace_band(base, witness, max_checkpoints)
   }
 
+  if min(path.cell.row, path.cell.column) != 0 { panic("the path stops short of the table's edge") }
+
+  proof lead_changes_nothing(path, base, witness, lead)
   path.finish(base, witness, lead)
   if path.cell.cost != 0 { panic("the path's edits don't add up to the distance") }
 
+  spec whole = path
   path.differences.reverse()
+  proof trail_is_alignment(whole, base, witness, lead, path.differences)
   Alignment { distance, differences: take path.differences }
 }
 
@@ -65,6 +132,7 @@ pub fn align(
 // narrower than the first band, and each column is one block.
 simd fn trace_block(base: [WordId], witness: [WordId]) -> (Int, Trail) {
   require base.size <= block_rows
+  claim result.1.is_true(unled(base, witness))
 
   var rows = [lexicon.not_in_base; block_rows], blocks = List<Block>()
   rows[..base.size].copy_from(base)
@@ -86,6 +154,8 @@ simd fn trace_block(base: [WordId], witness: [WordId]) -> (Int, Trail) {
   }
 
   while path.cell.row > 0 and path.cell.column > 0 {
+    invariant path.is_true(unled(base, witness))
+
     (row, column) = (path.cell.row - 1, path.cell.column - 1)
     path.go_back(choose_move(blocks[column], row, base[row] == witness[column], path.last_move))
   }
@@ -95,10 +165,14 @@ simd fn trace_block(base: [WordId], witness: [WordId]) -> (Int, Trail) {
 
 // The same, for a short copy of a base of any size.
 fn trace_thin(base: [WordId], witness: [WordId]) -> (Int, Trail) {
+  claim result.1.is_true(unled(base, witness))
+
   table = Thin(base, witness)
   distance = table.distance()
   var path = Trail { cell: Cell { row: base.size, column: witness.size, cost: distance } }
   while path.cell.row > 0 and path.cell.column > 0 {
+    invariant path.is_true(unled(base, witness))
+
     Cell { row, column, .. } = path.cell
     if path.last_move is :deletion and table.last_change(row) < row {
       path.go_back(:deletion, row - table.last_change(row))
@@ -114,9 +188,11 @@ fn trace_thin(base: [WordId], witness: [WordId]) -> (Int, Trail) {
 
 // The same, for a table of any size.
 fn trace_band(base: [WordId], witness: [WordId], max_checkpoints: Int) -> (Int, Trail) {
+  claim result.1.is_true(unled(base, witness))
+
   var table = Table(base, witness)
   best = widen(edit table, max_checkpoints)
-  var path = Trail { cell: best.end }
+  var path = Trail { cell: Cell { row: base.size, column: witness.size, cost: best.end.cost } }
   trace(edit table, best.checkpoints, max_checkpoints, edit path)
   (best.end.cost, path)
 }
@@ -126,6 +202,8 @@ data Sweep { end: Cell, checkpoints: List<Row> }
 
 // Returns none if the goal's cell costs more than the goal allows.
 fn sweep(edit table: Table, start: Row, goal: Cell, max_checkpoints: Int) -> Sweep? {
+  claim table.base == old table.base and table.witness == old table.witness
+
   spacing = (goal.row - start.index).ceil_div(strip_rows * max_checkpoints)
   var row = copy start, checkpoints = List<Row>(), strips_done = 0
   while row.narrow(goal) {
@@ -140,6 +218,8 @@ fn sweep(edit table: Table, start: Row, goal: Cell, max_checkpoints: Int) -> Swe
 
 // Widens the band until a path fits its limit. A cheaper path would fit too, so it's the best.
 fn widen(edit table: Table, max_checkpoints: Int) -> Sweep {
+  claim table.base == old table.base and table.witness == old table.witness
+
   var slack = first_slack
   loop {
     limit = (table.base.size - table.witness.size).abs() + slack
@@ -160,6 +240,12 @@ table Move     | rows: Int | columns: Int | cost: Int {
 type Trail { cell: Cell, last_move: Move = :agreement, differences: List<Difference> = [] }
 
 fn Trail.go_back(edit self, move: Move, count: Int = 1) {
+  claim @cell.row == old @cell.row - count * move.rows
+    and @cell.column == old @cell.column - count * move.columns
+  claim every texts: Texts {
+    if (old self).is_true(texts) and (old self).allows(texts, move, count) { @is_true(texts) }
+  }
+
   here = @cell
   @cell = Cell {
     row: here.row - count * move.rows,
@@ -184,8 +270,18 @@ fn Trail.go_back(edit self, move: Move, count: Int = 1) {
 // From the table's top row or first column, all that's left is one gap. Unless the path is in that
 // gap already, it first pairs off as many equal words as it can, which moves the gap into the lead.
 fn Trail.finish(edit self, base: [WordId], witness: [WordId], lead: [WordId]) {
+  proved require @is_true(led(base, witness, lead)) and min(@cell.row, @cell.column) == 0
+  claim @is_true(led(base, witness, lead)) and @cell.row == @cell.column <= 0
+
   gap: Move = if @cell.row > 0 { :deletion } else { :insertion }
   while @cell.row != @cell.column {
+    invariant @is_true(led(base, witness, lead))
+    invariant if gap is :deletion {
+      @cell.column <= min(@cell.row, 0)
+    } else {
+      @cell.row <= min(@cell.column, 0)
+    }
+
     can_agree = @last_move != gap
       and min(@cell.row, @cell.column) > -lead.size
       and word_at(lead, base, @cell.row - 1) == word_at(lead, witness, @cell.column - 1)
@@ -194,12 +290,21 @@ fn Trail.finish(edit self, base: [WordId], witness: [WordId], lead: [WordId]) {
 }
 
 pub inline fn word_at(lead: [WordId], text: [WordId], place: Int) -> WordId {
+  claim (lead + text).get(lead.size + place) == result
+
   if place < 0 { lead[lead.size + place] } else { text[place] }
 }
 
 // Takes the path back up to the first of these checkpoints, or to the table's first column.
 fn trace(edit table: Table, checkpoints: [Row], max_checkpoints: Int, edit path: Trail) {
+  proved require path.is_true(unled(table.base, table.witness))
+  claim table.base == old table.base and table.witness == old table.witness
+  claim path.is_true(unled(table.base, table.witness))
+
   for checkpoint in reverse checkpoints {
+    invariant table.base == old table.base and table.witness == old table.witness
+    invariant path.is_true(unled(table.base, table.witness))
+
     if path.cell.column == 0 { return }
     if path.cell.row - checkpoint.index <= strip_rows {
       trace_strip(edit table, checkpoint, edit path)
@@ -213,12 +318,18 @@ fn trace(edit table: Table, checkpoints: [Row], max_checkpoints: Int, edit path:
 
 // Takes the path from the bottom of a strip to the row above it, or to the first column.
 fn trace_strip(edit table: Table, top: Row, edit path: Trail) {
+  proved require path.is_true(unled(table.base, table.witness))
+  claim table.base == old table.base and table.witness == old table.witness
+  claim path.is_true(unled(table.base, table.witness))
+
   bottom = path.cell.row
   var row = copy top, blocks = List<Block>()
   if not row.narrow(path.cell) { panic("a cheapest path crosses every checkpoint") }
   table.descend(edit row, path.cell, block => blocks.push(block))
 
   while path.cell.row > top.index and path.cell.column > 0 {
+    invariant path.is_true(unled(table.base, table.witness))
+
     column = path.cell.column - row.first_column
     if column == 0 {
       path.go_back(:deletion)
@@ -235,6 +346,8 @@ fn trace_strip(edit table: Table, top: Row, edit path: Trail) {
 // Breaks ties between the cheapest ways into a cell. A gap goes on for as long as it can, or the
 // words before a skipped passage would pair off with chance matches inside it.
 fn choose_move(block: Block, row: Int, is_match: Bool, last_move: Move) -> Move {
+  claim result is not :agreement or is_match
+
   bit = u64(1) << row
   can_delete = block.vertical.plus & bit != 0
   can_insert = block.horizontal.plus & bit != 0

@@ -15,7 +15,7 @@ pub data Cell { row: Int, column: Int, cost: Int }
 
 // The part of one row that's in the band.
 pub type Row {
-  pub readonly index: Int,
+  pub readonly index: Size,
   pub readonly first_column: Int,
   first_cost: Int,
   last_cost: Int,

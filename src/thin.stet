@@ -11,7 +11,7 @@ pub const max_columns = strip_rows
 type Bits = [u64; strip_blocks]
 
 // Each cell of row `index` minus the one to its left.
-data Row { index: Int, steps: [Deltas; strip_blocks] }
+data Row { index: Size, steps: [Deltas; strip_blocks] }
 
 pub type Thin {
   base: [WordId],
@@ -81,7 +81,7 @@ pub fn Thin.distance(self) -> Int {
 }
 
 // The last row up to this one that may be anything but the one above it plus 1.
-pub fn Thin.last_change(self, row: Int) -> Int { @kept_row(row).index }
+pub fn Thin.last_change(self, row: Int) -> Size { @kept_row(row).index }
 
 fn Thin.kept_row(self, row: Int) -> Row {
   @rows[@rows.partition_point(kept => kept.index <= row) - 1]
