@@ -1,5 +1,7 @@
 // Turns the draft of a copy into its variants, by aligning each window between two anchors.
-import ./align { Alignment, Difference, Span }
+part proofs/collation
+
+import ./align { Alignment, Corner, Difference, Span, agree, are_in_step, is_alignment, resumes }
 import ./anchors
 import ./draft { Draft }
 import ./letters
@@ -7,6 +9,7 @@ import ./lexicon { WordId, not_in_base }
 import ./manuscript { Manuscript }
 import ./pen { Pen }
 import ./variants { Change, Variants }
+import ./words { is_tidy, is_word_at, words_in }
 
 pub type Collation {
   pub readonly word_count: Int,
@@ -18,6 +21,8 @@ pub type Collation {
   // That's checked as each is added.
   claim are_apart(@variants.changes)
   claim every change in @variants.changes { change.start <= change.end <= @last_end }
+  claim every change in @variants.changes { is_neat(change.reading) }
+  claim @last_end == (@variants.changes.last()?.end else -1)
 
 pub spec fn are_apart(changes: [Change]) -> Bool {
   every j in 0..changes.size {
@@ -29,7 +34,31 @@ pub fn of_text(base: Manuscript, text: Str) -> Collation {
   collate(base, draft.of_bytes(base, text) else panic("a Str is UTF-8"))
 }
 
+// Whether applying the variants to the base gives exactly the copy's words.
+pub spec fn reproduces(base: [List<u8>], changes: [Change], witness: [List<u8>]) -> Bool {
+  applied(base, changes, base.size) == witness
+}
+
+// The base up to `end`, with each variant's reading in place of its own words. It's none if the
+// variants are out of order or out of range.
+pub spec fn applied(base: [List<u8>], changes: [Change], end: Int) -> [List<u8>]? {
+  last = changes.last() else return if 0 <= end <= base.size { base[..end] } else { none }
+  if not (0 <= last.start <= last.end <= end <= base.size) { return none }
+
+  before = try applied(base, changes[..changes.size - 1], last.start)
+  before + words_in(last.reading) + base[last.end..end]
+}
+
+// Whether a reading has just one space between its words, so that equal words give equal bytes.
+pub spec fn is_neat(reading: [u8]) -> Bool {
+  reading.is_empty() or is_tidy(reading + [' '], 0, reading.size + 1)
+}
+
 pub fn collate(base: Manuscript, rough: Draft) -> Collation {
+  proved require rough.base_words == base.words
+  claim reproduces(base.words, result.variants.changes, rough.words)
+  claim result.word_count == rough.words.size
+
   var is_anchor = anchors.find(base, rough.slips)
   prefetch_windows(base, rough, is_anchor)
 
@@ -68,15 +97,27 @@ simd fn align_between_anchors(
   rough: Draft,
   edit is_anchor: [Bool],
 ) -> Collation? {
+  proved require rough.base_words == base.words
+  claim if result is some(found) {
+    reproduces(base.words, found.variants.changes, rough.words)
+      and found.word_count == rough.words.size
+  }
+
   capacity = rough.text.size + variants.min_record_size * rough.slips.size
   var found = Collation { word_count: base.ids.size, variants: Variants(capacity) }
   var window = Window {}, first = 1, last_long: (Difference, Int)? = none, is_joined = true
   for run in 1..is_anchor.size {
+    invariant is_anchor.size == (old is_anchor).size
+      and 1 <= first <= run
+      and first <= rough.slips.size
+    invariant found.has_passed(rough, first - 1)
+
     if not is_anchor[run] { continue }
 
     if (run == first) & rough.slips[run].is_settled {
       found.add_settled(rough, run)
     } else {
+      proof passes_run(found, rough, first)
       window.load(base, rough, first, run + 1)
       found.add_window(base, rough, edit window, gap => {
         if last_long is some((earlier, anchor)) and anchor < first and are_close(earlier, gap) {
@@ -91,12 +132,20 @@ simd fn align_between_anchors(
     first = run + 1
   }
 
+  if first != rough.slips.size - 1 { panic("the last run is an anchor") }
+
+  proof passes_run(found, rough, first)
   found.variants.trim()
   if is_joined { found } else { none }
 }
 
 // The reading is the first `size` bytes of `text`.
 inline fn Collation.add(edit self, start: Int, end: Int, text: [u8], size: Int) {
+  proved require 0 <= size <= text.size and is_neat(text[..size])
+  claim @variants.changes == old @variants.changes + [Change { start, end, reading: text[..size] }]
+  claim old @last_end < start <= end == @last_end and start >= 0
+  claim @distance == old @distance and @word_count == old @word_count
+
   if start <= @last_end {
     panic("two variants meet, so an anchor between them is false")
   }
@@ -106,8 +155,19 @@ inline fn Collation.add(edit self, start: Int, end: Int, text: [u8], size: Int) 
 }
 
 inline fn Collation.add_settled(edit self, rough: Draft, index: Int) {
+  proved require 0 < index < rough.slips.size and @has_passed(rough, index - 1)
+  claim @has_passed(rough, index)
+
   (slip, at) = (rough.slips[index], rough.slips[index - 1].text_end)
-  @add(slip.start, slip.end, rough.text[at..], max(slip.text_end - at - 1, 0))
+  size = max(slip.text_end - at - 1, 0)
+  proof passes_run(self, rough, index)
+  proof drops_last_space(rough.text, at, slip.text_end, rough.text[at..][..size])
+  @add(slip.start, slip.end, rough.text[at..], size)
+  proof applies_one_more(
+    rough.base_words,
+    old @variants.changes,
+    @variants.changes[@variants.changes.size - 1],
+  )
   @distance += slip.cost()
   @word_count -= slip.shortfall()
 }
@@ -120,9 +180,17 @@ inline fn Collation.add_window(
   edit window: Window,
   note_long: fn(Difference),
 ) {
+  proved require window.is_loaded(base, rough.text) and window.strangers_spelled == 0
+  proved require applied(base.words, @variants.changes, window.start) is not none
+  claim applied(base.words, old @variants.changes, old window.start) is some(before)
+    and applied(base.words, @variants.changes, old window.end) == before + old window.words
+  claim @word_count
+    == old @word_count + (old window.words).size - (old window.end - old window.start)
+
   (start, end) = (window.start, window.end)
   var Alignment { distance, differences } =
     align.align(base.ids[start..end], window.ids, base.ids[..start])
+  spec texts = align.led(base.ids[start..end], window.ids, base.ids[..start])
   if distance >= long_gap {
     for difference in differences {
       if is_long(difference) {
@@ -131,16 +199,70 @@ inline fn Collation.add_window(
     }
 
     differences = join_long_gaps(differences)
+    prove is_alignment(texts.base, texts.witness, texts.origin, differences)
   }
 
-  for difference in differences {
-    window.spell(base, rough, difference.witness)
-    Span { start: from, end: to } = difference.base
-    @add(start + from, start + to, window.reading.padded(), max(window.reading.size - 1, 0))
-  }
-
+  prove base.ids[..start] + base.ids[start..end] == base.ids[..end]
+  @add_differences(base, rough.text, edit window, differences)
   @distance += distance
   @word_count += window.ids.size - (end - start)
+}
+
+inline fn Collation.add_differences(
+  edit self,
+  base: Manuscript,
+  text: [u8],
+  edit window: Window,
+  differences: [Difference],
+) {
+  proved require window.is_loaded(base, text) and window.strangers_spelled == 0
+  proved require is_alignment(
+    base.ids[..window.end],
+    window.led_ids(base),
+    window.start,
+    differences,
+  )
+  proved require applied(base.words, @variants.changes, window.start) is not none
+  claim applied(base.words, old @variants.changes, old window.start) is some(before)
+    and applied(base.words, @variants.changes, old window.end) == before + old window.words
+  claim @word_count == old @word_count and @distance == old @distance and window.is_like(old window)
+
+  spec earlier = @variants.changes
+  spec entry = Corner { row: max(@last_end, 0), column: max(@last_end, 0) }
+  spec var here = entry
+  proof enters_window(base, window, text, earlier, here)
+  for done, difference in differences {
+    invariant window.is_like(old window)
+      and @word_count == old @word_count
+      and @distance == old @distance
+    invariant here == if done == 0 { entry } else { resumes(window.start, differences, done) }
+    invariant here.row == max(@last_end, 0)
+      and window.strangers_spelled == window.strangers_before(here.column - window.start)
+    invariant has_crossed(base, old window, earlier, @variants.changes, here)
+
+    spec (first, last) = (difference.first(window.start), difference.last(window.start))
+    spec changes = @variants.changes
+    proof runs_have_no_strangers(
+      base,
+      old window,
+      text,
+      resumes(window.start, differences, done),
+      first,
+    )
+    window.spell(base, text, difference.witness)
+    Span { start: from, end: to } = difference.base
+    reading = window.reading.padded()
+    size = max(window.reading.size - 1, 0)
+    proof drops_last_space(reading[..window.reading.size], 0, window.reading.size, reading[..size])
+    @add(window.start + from, window.start + to, reading, size)
+    proof crosses_run(base, old window, text, earlier, changes, here, first)
+    proof crosses_difference(base, old window, earlier, changes, first, last, reading[..size])
+    spec here = last
+  }
+
+  spec corner = Corner { row: window.end, column: window.start + window.ids.size }
+  proof crosses_run(base, old window, text, earlier, @variants.changes, here, corner)
+  proof leaves_window(base, old window, earlier, @variants.changes)
 }
 
 // The copy's words for the base's from `start` up to but not including `end`.
@@ -151,10 +273,18 @@ type Window {
   strangers: List<Span> = [],  // where the draft has each word that the base lacks
   strangers_spelled: Int = 0,
   reading: Pen = Pen(0),  // with a space after each word
+  words: ProofOnly<List<List<u8>>> = proof_only([]),
 }
 
 // Covers the draft's slips from `first` up to but not including `last`, and the runs between them.
 simd fn Window.load(edit self, base: Manuscript, rough: Draft, first: Int, last: Int) {
+  proved require rough.base_words == base.words and 0 < first < last <= rough.slips.size
+  claim @is_loaded(base, rough.text) and @strangers_spelled == 0
+  claim @start == rough.slips[first].start and @end == rough.slips[last - 1].end
+  claim rough.slips[first].column() <= rough.slips[last - 1].column_end()
+    and @words == rough.words[rough.slips[first].column()..rough.slips[last - 1].column_end()]
+
+  @words = proof_only([])
   @ids.clear()
   @strangers.clear()
   @strangers_spelled = 0
@@ -162,33 +292,94 @@ simd fn Window.load(edit self, base: Manuscript, rough: Draft, first: Int, last:
   @end = @start
 
   var at = rough.slips[first - 1].text_end
-  for slip in rough.slips[first..last] {
-    @ids.extend(base.ids[@end..slip.start])
+  spec column = rough.slips[first].column()
+  for index in first..last {
+    invariant at == rough.slips[index - 1].text_end and @is_loaded(base, rough.text)
+    invariant @end == if index == first { @start } else { rough.slips[index - 1].end }
+    invariant column + @words.size
+      == if index == first { column } else { rough.slips[index - 1].column_end() }
+    invariant column + @words.size <= rough.words.size
+      and @words == rough.words[column..column + @words.size]
+
+    slip = rough.slips[index]
+    prove draft.is_run(base.words, rough.words, rough.slips[index - 1], slip)
+    prove draft.is_slip(base.words, rough.words, rough.text, at, slip)
+    @add_run(base, rough.text, slip.start)
+    prove @words == rough.words[column..slip.column()]
+    @add_words(base, rough.text, at, slip.text_end)
     @end = slip.end
-    while at < slip.text_end {
-      size = letters.word_size(rough.text, at)
-      id = base.lexicon.find(rough.text, at, size)
-      if id == not_in_base { @strangers.push(Span { start: at, end: at + size }) }
-      @ids.push(id)
-      at += size + 1
-    }
+    at = slip.text_end
+  }
+}
+
+// Adds the base's words from `@end` up to this one.
+inline fn Window.add_run(edit self, base: Manuscript, text: [u8], end: Int) {
+  proved require @is_loaded(base, text) and @end <= end <= base.words.size
+  claim @is_loaded(base, text) and @words == old @words + base.words[@end..end]
+  claim @start == old @start and @end == old @end and @strangers_spelled == old @strangers_spelled
+
+  @ids.extend(base.ids[@end..end])
+  @words = proof_only(@words + base.words[@end..end])
+  proof loads_run(base, old self, self, text, end)
+}
+
+// Adds the words in this part of a draft's text.
+inline fn Window.add_words(edit self, base: Manuscript, text: [u8], start: Int, end: Int) {
+  proved require @is_loaded(base, text) and is_tidy(text, start, end)
+  claim @is_loaded(base, text) and @words == old @words + words_in(text[start..end])
+  claim @start == old @start and @end == old @end and @strangers_spelled == old @strangers_spelled
+
+  var at = start
+  proof words.no_words(text, start, start)
+  while at < end {
+    invariant start <= at <= end and (at == start or text[at - 1] == ' ')
+    invariant @is_loaded(base, text) and @words == old @words + words_in(text[start..at])
+
+    spec before = self
+    size = letters.word_size(text, at)
+    prove is_word_at(text, at, size) and at + size < end
+    id = base.lexicon.find(text, at, size)
+    if id == not_in_base { @strangers.push(Span { start: at, end: at + size }) }
+    @ids.push(id)
+    @words = proof_only(@words + [text[at..at + size]])
+    proof loads_word(base, before, self, text, at, size)
+    proof words.passes_word(text, start, at, at + size)
+    proof words.skips_spaces(text, start, at + size, at + size + 1)
+    at += size + 1
   }
 }
 
 // Sets `reading`. Call this on each difference in turn. Between them they have every stranger,
 // since none can agree.
-inline fn Window.spell(edit self, base: Manuscript, rough: Draft, words: Span) {
+inline fn Window.spell(edit self, base: Manuscript, text: [u8], places: Span) {
+  proved require @is_loaded(base, text) and @strangers_spelled == @strangers_before(places.start)
+  proved require -@start <= places.start <= places.end <= @ids.size
+  claim @is_like(old self) and @strangers_spelled == @strangers_before(places.end)
+  claim (old self).is_spelled(base, @reading, places.start, places.end)
+
   @reading.clear()
-  for place in words.start..words.end {
+  proof words.no_words([], 0, 0)
+  for place in places.start..places.end {
+    invariant @is_like(old self) and @strangers_spelled == (old self).strangers_before(place)
+    invariant (old self).is_spelled(base, @reading, places.start, place)
+
+    spec before = @reading
+    spec word = @led_words(base)[@start + place]
+    proof finds_spelling(base, old self, text, place)
     id = align.word_at(base.ids[..@start], @ids, place)
     if id == not_in_base {
       stranger = @strangers[@strangers_spelled]
-      @reading.add_start(rough.text[stranger.start..], stranger.size() + 1)
+      prove text[stranger.start..][..stranger.size() + 1] == word + [' ']
+      @reading.add_start(text[stranger.start..], stranger.size() + 1)
       @strangers_spelled += 1
     } else {
-      text = base.lexicon.text_from(id)
-      @reading.add_start(text, letters.word_size(text, 0) + 1)
+      spelling = base.lexicon.text_from(id)
+      size = letters.word_size(spelling, 0)
+      prove size == word.size and spelling[..size + 1] == word + [' ']
+      @reading.add_start(spelling, size + 1)
     }
+
+    proof spells_word(base, old self, before, @reading, places.start, place)
   }
 }
 
@@ -199,8 +390,29 @@ const long_gap = 20
 // around the slip with chance matches inside that passage. That breaks one gap into several, and
 // has the copy vouch for lines that it lacks. So long gaps with few words between them are joined.
 fn join_long_gaps(differences: [Difference]) -> List<Difference> {
+  claim every texts: align.Texts {
+    align.Texts { base, witness, origin } = texts
+    if is_alignment(base, witness, origin, differences) {
+      is_alignment(base, witness, origin, result)
+    }
+  }
+
   var joined = List<Difference>(), last_long: Int? = none
-  for difference in differences {
+  for done, difference in differences {
+    invariant every texts: align.Texts {
+      resumes(texts.origin, joined, joined.size) == resumes(texts.origin, differences, done)
+    }
+
+    invariant every texts: align.Texts {
+      align.Texts { base, witness, origin } = texts
+      if are_in_step(base, witness, origin, differences) {
+        are_in_step(base, witness, origin, joined) and every earlier in joined {
+          earlier.first(origin).row <= resumes(origin, differences, done).row
+            and earlier.first(origin).column <= resumes(origin, differences, done).column
+        }
+      }
+    }
+
     if not is_long(difference) {
       joined.push(difference)
     } else if last_long is some(at) and are_close(joined[at], difference) {

@@ -14,7 +14,17 @@ pub fn Pen.into_bytes(take self) -> List<u8> {
 }
 
 // What's been written, and perhaps more.
-pub inline fn Pen.padded(self) -> [u8] { @bytes }
+pub inline fn Pen.padded(self) -> [u8] {
+  claim if @written() is some(text) {
+    text.size == @size <= result.size and result[..@size] == text
+  }
+
+  @bytes
+}
+
+pub spec fn Pen.written(self) -> [u8]? {
+  if 0 <= @size <= @bytes.size { @bytes[..@size] } else { none }
+}
 
 pub inline fn Pen.clear(edit self) { @size = 0 }
 
@@ -50,6 +60,10 @@ pub inline fn Pen.add(edit self, text: [u8]) { @add_start(text, text.size) }
 
 // Adds the first `size` bytes of `text`. That's quickest if it's padded.
 pub inline fn Pen.add_start(edit self, text: [u8], size: Int) {
+  claim if size >= 0 and (old self).written() is some(before) {
+    size <= text.size and @written() == before + text[..size]
+  }
+
   letters.copy_start(text, size, edit @room(size))
   @size += size
 }

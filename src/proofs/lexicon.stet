@@ -119,3 +119,10 @@ proof fn words_compare(text: [u8], size: Int, other: [u8], other_size: Int) {
     if other_size < size { prove other[other_size] == text[other_size] }
   }
 }
+
+pub proof fn has_only_words(lexicon: Lexicon, id: Int) {
+  require lexicon.has(id)
+  claim is_word(lexicon.words[id])
+
+  prove is_spelled(lexicon.spellings, lexicon.words, id)
+}

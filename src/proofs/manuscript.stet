@@ -25,3 +25,11 @@ proof fn finds_word(text: [u8], all: [List<u8>], at: Int, size: Int) {
   words.passes_word(text, 0, at, at + size)
   words.splits(text, 0, at + size, end)
 }
+
+pub proof fn word_has_its_id(base: Manuscript, row: Int) {
+  require 0 <= row < base.ids.size
+  claim base.ids[row] == base.lexicon.id_of(base.words[row])
+    and base.ids[row] != lexicon.not_in_base
+
+  prove base.lexicon.has(base.ids[row]) and base.lexicon.words[base.ids[row]] == base.words[row]
+}

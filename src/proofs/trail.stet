@@ -2,11 +2,11 @@
 part of align
 
 // A trail's places are counted from `origin`.
-spec data Texts { base: List<WordId>, witness: List<WordId>, origin: Int }
+pub spec data Texts { base: List<WordId>, witness: List<WordId>, origin: Int }
 
 spec fn unled(base: [WordId], witness: [WordId]) -> Texts { Texts { base, witness, origin: 0 } }
 
-spec fn led(base: [WordId], witness: [WordId], lead: [WordId]) -> Texts {
+pub spec fn led(base: [WordId], witness: [WordId], lead: [WordId]) -> Texts {
   Texts { base: lead + base, witness: lead + witness, origin: lead.size }
 }
 

@@ -1,0 +1,326 @@
+// Why the variants of each settled slip and each window carry on from those before them.
+part of collation
+
+// Whether the variants so far reproduce the copy up to the end of this slip.
+spec fn Collation.has_passed(self, rough: Draft, index: Int) -> Bool {
+  rough.slips.get(index) is some(slip)
+    and 0 <= slip.column_end() <= rough.words.size
+    and applied(rough.base_words, @variants.changes, slip.end) == rough.words[..slip.column_end()]
+    and @word_count == rough.base_words.size + slip.column_end() - slip.end
+}
+
+// After the last variant, the base's own words follow.
+proof fn applies_further(base: [List<u8>], changes: [Change], start: Int, end: Int) {
+  require (changes.last()?.end else 0) <= start <= end <= base.size, start >= 0
+  claim (applied(base, changes, start) is none) == (applied(base, changes, end) is none)
+  claim if applied(base, changes, start) is some(before) {
+    applied(base, changes, end) == before + base[start..end]
+  }
+}
+
+proof fn applies_one_more(base: [List<u8>], changes: [Change], change: Change) {
+  require change.start <= change.end <= base.size
+  claim if applied(base, changes, change.start) is some(before) {
+    applied(base, changes + [change], change.end) == before + words_in(change.reading)
+  }
+}
+
+proof fn passes_run(found: Collation, rough: Draft, index: Int) {
+  require 0 < index < rough.slips.size, found.has_passed(rough, index - 1)
+
+  (before, slip) = (rough.slips[index - 1], rough.slips[index])
+  claim applied(rough.base_words, found.variants.changes, slip.start)
+    == rough.words[..slip.column()]
+  claim found.word_count == rough.base_words.size + slip.column() - slip.start
+
+  prove draft.is_run(rough.base_words, rough.words, before, slip)
+  applies_further(rough.base_words, found.variants.changes, before.end, slip.start)
+}
+
+proof fn drops_last_space(text: [u8], start: Int, end: Int, reading: [u8]) {
+  require is_tidy(text, start, end), reading == text[start..max(end - 1, start)]
+  claim is_neat(reading) and words_in(reading) == words_in(text[start..end])
+
+  if start < end { words.skips_spaces(text, start, end - 1, end) }
+}
+
+// A gap may be put before its window, where the copy has the base's words.
+spec fn Window.led_ids(self, base: Manuscript) -> [WordId] {
+  base.ids[..@start.clamp(0, base.ids.size)] + @ids
+}
+
+spec fn Window.led_words(self, base: Manuscript) -> [List<u8>] {
+  base.words[..@start.clamp(0, base.ids.size)] + @words
+}
+
+spec fn count_strangers(ids: [WordId], end: Int) -> Int {
+  claim result >= 0
+
+  if end <= 0 {
+    0
+  } else {
+    count_strangers(ids, end - 1) + Int(ids.get(end - 1) == not_in_base)
+  }
+}
+
+spec fn Window.strangers_before(self, place: Int) -> Int { count_strangers(@ids, place) }
+
+proof fn later_ids_are_ignored(ids: [WordId], more: [WordId], end: Int) {
+  require end <= ids.size <= more.size, every k in 0..ids.size { more[k] == ids[k] }
+  claim count_strangers(more, end) == count_strangers(ids, end)
+}
+
+proof fn no_strangers(ids: [WordId], start: Int, end: Int) {
+  require start <= end, every k in start..end { ids.get(k) != not_in_base }
+  decreases end - start
+  claim count_strangers(ids, end) == count_strangers(ids, start)
+
+  if start < end { no_strangers(ids, start, end - 1) }
+}
+
+spec fn spans_word(text: [u8], span: Span, word: [u8]) -> Bool {
+  is_word_at(text, span.start, span.end - span.start) and text[span.start..span.end] == word
+}
+
+// Whether it has each word's id, and where the text has each stranger.
+spec fn Window.is_loaded(self, base: Manuscript, text: [u8]) -> Bool {
+  0 <= @start <= @end <= base.ids.size
+    and @ids.size == @words.size
+    and @strangers.size == @strangers_before(@ids.size)
+    and every k in 0..@ids.size {
+      @ids[k] == base.lexicon.id_of(@words[k])
+        and (@ids[k] != not_in_base
+          or @strangers.get(@strangers_before(k)) is some(span)
+            and spans_word(text, span, @words[k]))
+    }
+}
+
+spec fn Window.is_like(self, other: Window) -> Bool {
+  @start == other.start
+    and @end == other.end
+    and @ids == other.ids
+    and @strangers == other.strangers
+    and @words == other.words
+}
+
+proof fn loads_run(base: Manuscript, before: Window, after: Window, text: [u8], end: Int) {
+  require before.is_loaded(base, text), before.end <= end <= base.words.size
+  require after.start == before.start, after.end == before.end, after.strangers == before.strangers
+  require after.ids == before.ids + base.ids[before.end..end],
+    after.words == before.words + base.words[before.end..end]
+  claim after.is_loaded(base, text)
+
+  prove every k in 0..=before.ids.size {
+    after.strangers_before(k) == before.strangers_before(k)
+  } by {
+    later_ids_are_ignored(before.ids, after.ids, k)
+  }
+
+  prove every k in before.ids.size..after.ids.size {
+    after.ids[k] != not_in_base and after.ids[k] == base.lexicon.id_of(after.words[k])
+  } by {
+    manuscript.word_has_its_id(base, before.end + k - before.ids.size)
+  }
+
+  no_strangers(after.ids, before.ids.size, after.ids.size)
+}
+
+proof fn loads_word(
+  base: Manuscript,
+  before: Window,
+  after: Window,
+  text: [u8],
+  at: Int,
+  size: Int,
+) {
+  require before.is_loaded(base, text),
+    is_word_at(text, at, size),
+    after.start == before.start,
+    after.end == before.end
+
+  id = base.lexicon.id_of(text[at..at + size])
+
+  require after.ids == before.ids + [id], after.words == before.words + [text[at..at + size]]
+  require after.strangers.size == before.strangers.size + Int(id == not_in_base)
+  require every k in 0..after.strangers.size {
+    if k < before.strangers.size {
+      after.strangers[k] == before.strangers[k]
+    } else {
+      after.strangers[k].start == at and after.strangers[k].end == at + size
+    }
+  }
+
+  claim after.is_loaded(base, text)
+
+  prove every k in 0..=before.ids.size {
+    after.strangers_before(k) == before.strangers_before(k)
+  } by {
+    later_ids_are_ignored(before.ids, after.ids, k)
+  }
+}
+
+proof fn finds_spelling(base: Manuscript, window: Window, text: [u8], place: Int) {
+  require window.is_loaded(base, text), -window.start <= place < window.ids.size
+
+  (id, word) =
+    (window.led_ids(base)[window.start + place], window.led_words(base)[window.start + place])
+  claim words.is_word(word)
+    and window.strangers_before(place + 1)
+      == window.strangers_before(place) + Int(id == not_in_base)
+  claim if id == not_in_base {
+    window.strangers.get(window.strangers_before(place)) is some(span)
+      and spans_word(text, span, word)
+  } else {
+    base.lexicon.has(id) and base.lexicon.words[id] == word
+  }
+
+  if place >= 0 {
+    prove id == window.ids[place] and word == window.words[place]
+  }
+
+  if id != not_in_base { lexicon.has_only_words(base.lexicon, id) }
+}
+
+// Whether the pen has the words between these places, with a space after each.
+spec fn Window.is_spelled(self, base: Manuscript, reading: Pen, start: Int, end: Int) -> Bool {
+  0 <= @start + start <= @start + end <= @led_words(base).size
+    and reading.written() is some(text)
+    and is_tidy(text, 0, text.size)
+    and words_in(text) == @led_words(base)[@start + start..@start + end]
+}
+
+proof fn spells_word(
+  base: Manuscript,
+  window: Window,
+  before: Pen,
+  after: Pen,
+  start: Int,
+  place: Int,
+) {
+  require window.is_spelled(base, before, start, place),
+    window.start + place < window.led_words(base).size
+
+  (word, text) = (window.led_words(base)[window.start + place], before.written() else [])
+
+  require words.is_word(word), after.written() == text + (word + [' '])
+
+  claim window.is_spelled(base, after, start, place + 1)
+
+  more = text + (word + [' '])
+  words.writes_word(text, more, 0, text.size, word)
+  prove more[0..more.size] == more and text[0..text.size] == text
+}
+
+// Whether the variants reproduce the copy as far as this corner of the window's table. The earlier
+// ones were there before the window, and the copy has the base's words from their end to its start.
+spec fn has_crossed(
+  base: Manuscript,
+  window: Window,
+  earlier: [Change],
+  changes: [Change],
+  here: Corner,
+) -> Bool {
+  resumed = earlier.last()?.end else 0
+  0 <= resumed <= here.column <= window.led_words(base).size
+    and resumed <= window.start
+    and applied(base.words, earlier, resumed) is some(before)
+    and applied(base.words, changes, here.row)
+      == before + window.led_words(base)[resumed..here.column]
+}
+
+proof fn enters_window(
+  base: Manuscript,
+  window: Window,
+  text: [u8],
+  earlier: [Change],
+  here: Corner,
+) {
+  require window.is_loaded(base, text), applied(base.words, earlier, window.start) is not none
+  require here.row == here.column == (earlier.last()?.end else 0)
+  claim has_crossed(base, window, earlier, earlier, here)
+
+  applies_further(base.words, earlier, here.row, window.start)
+}
+
+proof fn runs_have_no_strangers(
+  base: Manuscript,
+  window: Window,
+  text: [u8],
+  start: Corner,
+  end: Corner,
+) {
+  require window.is_loaded(base, text),
+    agree(base.ids[..window.end], window.led_ids(base), start, end)
+  claim window.strangers_before(end.column - window.start)
+    == window.strangers_before(start.column - window.start)
+
+  prove every k in start.column - window.start..end.column - window.start {
+    window.ids.get(k) != not_in_base
+  } by {
+    prove base.ids[..window.end][k + window.start - start.column + start.row]
+      == window.led_ids(base)[k + window.start]
+  }
+
+  no_strangers(window.ids, start.column - window.start, end.column - window.start)
+}
+
+proof fn crosses_run(
+  base: Manuscript,
+  window: Window,
+  text: [u8],
+  earlier: [Change],
+  changes: [Change],
+  start: Corner,
+  end: Corner,
+) {
+  require window.is_loaded(base, text), has_crossed(base, window, earlier, changes, start)
+  require agree(base.ids[..window.end], window.led_ids(base), start, end)
+  claim has_crossed(base, window, earlier, changes, end)
+
+  prove every row in start.row..end.row {
+    base.words[row] == window.led_words(base)[row - start.row + start.column]
+  } by {
+    prove base.ids[..window.end][row] == window.led_ids(base)[row - start.row + start.column]
+    finds_spelling(base, window, text, row - start.row + start.column - window.start)
+  }
+
+  prove base.words[start.row..end.row] == window.led_words(base)[start.column..end.column]
+
+  applies_further(base.words, changes, start.row, end.row)
+}
+
+proof fn crosses_difference(
+  base: Manuscript,
+  window: Window,
+  earlier: [Change],
+  changes: [Change],
+  start: Corner,
+  end: Corner,
+  reading: [u8],
+) {
+  require has_crossed(base, window, earlier, changes, start),
+    start.row <= end.row <= base.words.size
+  require start.column <= end.column <= window.led_words(base).size,
+    words_in(reading) == window.led_words(base)[start.column..end.column]
+
+  change = Change { start: start.row, end: end.row, reading }
+  claim has_crossed(base, window, earlier, changes + [change], end)
+
+  applies_one_more(base.words, changes, change)
+}
+
+proof fn leaves_window(base: Manuscript, window: Window, earlier: [Change], changes: [Change]) {
+  require 0 <= window.start <= base.words.size
+  require has_crossed(base, window, earlier, changes, Corner {
+    row: window.end,
+    column: window.start + window.words.size,
+  })
+
+  claim applied(base.words, earlier, window.start) is some(before)
+    and applied(base.words, changes, window.end) == before + window.words
+
+  resumed = earlier.last()?.end else 0
+  applies_further(base.words, earlier, resumed, window.start)
+  prove window.led_words(base)[resumed..window.start + window.words.size]
+    == base.words[resumed..window.start] + window.words
+}
