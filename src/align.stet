@@ -7,7 +7,10 @@
 part proofs/trail
 
 import masks
+import ./bits
 import ./band { Cell, Row, Table, strip_blocks, strip_rows }
+import ./levenshtein
+import ./grid
 import ./lexicon { WordId }
 import ./myers { Block, Deltas, block_rows }
 import ./thin { Thin }
@@ -132,6 +135,7 @@ pub fn align(
 // narrower than the first band, and each column is one block.
 simd fn trace_block(base: [WordId], witness: [WordId]) -> (Int, Trail) {
   require base.size <= block_rows
+  claim result.0 == levenshtein.distance(base, witness)
   claim result.1.is_true(unled(base, witness))
 
   var rows = [lexicon.not_in_base; block_rows], blocks = List<Block>()
@@ -140,14 +144,21 @@ simd fn trace_block(base: [WordId], witness: [WordId]) -> (Int, Trail) {
 
   // Any rows below the base's have no effect on those above them.
   var vertical = Deltas { plus: ~u64(0), minus: 0 }
-  for word in witness {
+  spec costs = grid.whole(base, witness)
+  for done, word in witness {
+    invariant costs.has_steps(vertical, 0, done)
+
     matches = masks.bitmask_x64(k => rows[k] == word)
     block = myers.advance(vertical, matches, Deltas { plus: 1, minus: 0 })
+    proof grid.advances(costs, 0, done, vertical, matches, Deltas { plus: 1, minus: 0 }, block)
     vertical = block.vertical
     blocks.push(block)
   }
 
   in_base = if base.is_empty() { 0 } else { ~u64(0) >> (block_rows - base.size) }
+  prove in_base == bits.low_bits(base.size)
+  proof grid.adds_up(costs, vertical, 0, witness.size, base.size)
+  proof grid.whole_is_the_table(base, witness, base.size, witness.size)
   rise = (vertical.plus & in_base).count_ones() - (vertical.minus & in_base).count_ones()
   var path = Trail {
     cell: Cell { row: base.size, column: witness.size, cost: witness.size + rise },

@@ -50,16 +50,18 @@ pub inline fn Block.carry(self) -> Deltas {
   Deltas { plus: @horizontal.plus >> 63, minus: @horizontal.minus >> 63 }
 }
 
-spec fn is_sound(deltas: Deltas) -> Bool { deltas.plus & deltas.minus == 0 }
+pub spec fn is_sound(deltas: Deltas) -> Bool { deltas.plus & deltas.minus == 0 }
 
 spec fn bit(bits: u64, row: Int) -> Int {
   if (bits >> row) & 1 == 1 { 1 } else { 0 }
 }
 
-spec fn delta(deltas: Deltas, row: Int) -> Int { bit(deltas.plus, row) - bit(deltas.minus, row) }
+pub spec fn delta(deltas: Deltas, row: Int) -> Int {
+  bit(deltas.plus, row) - bit(deltas.minus, row)
+}
 
 // The textbook rule for one cell, with costs counted from the cell above and to its left.
-spec fn follows_the_table(
+pub spec fn follows_the_table(
   left: Deltas,
   matches: u64,
   carry: Deltas,
