@@ -178,6 +178,8 @@ simd fn trace_block(base: [WordId], witness: [WordId]) -> (Int, Trail) {
 fn trace_thin(base: [WordId], witness: [WordId]) -> (Int, Trail) {
   claim result.1.is_true(unled(base, witness))
 
+  claim result.0 == levenshtein.distance(base, witness)
+
   table = Thin(base, witness)
   distance = table.distance()
   var path = Trail { cell: Cell { row: base.size, column: witness.size, cost: distance } }

@@ -3,6 +3,10 @@
 // The band is set by a goal, which is a cell and the most that it may cost. It has the cells that
 // could be on a path that meets the goal. Every cost found is that of a real path, so it's never
 // too low, and it's exact on each cheapest path to the goal, since those never leave the band.
+import ./bits
+
+part proofs/marks
+
 import ./lexicon { WordId }
 import ./myers { Block, Deltas, block_rows }
 
@@ -30,6 +34,7 @@ pub type Table {
   matches: List<[u64; strip_blocks]>,
   entries: List<u16>,  // each word's entry in `matches`. Both lists are all zeros between strips
 }
+  claim are_clear(@entries, @matches)
 
 pub fn Table.new(base: [WordId], witness: [WordId]) -> Table {
   id_count = Int(max(base.max() else 0, witness.max() else 0)) + 1
@@ -44,6 +49,48 @@ pub fn Table.top_row(self) -> Row {
 
 pub fn Row.last_cell(self) -> Cell {
   Cell { row: @index, column: @first_column + @steps.size, cost: @last_cost }
+}
+
+// Gives each of these words an entry in `matches`, with a bit for each place that has it. Places
+// are counted from `first`. Returns a bit for every place.
+pub inline fn mark(
+  words: [WordId],
+  first: Int,
+  edit entries: [u16],
+  edit matches: [[u64; strip_blocks]],
+) -> [u64; strip_blocks] {
+  proved require are_clear(entries, matches) and 0 <= first <= strip_rows - words.size
+  claim entries.size == (old entries).size and matches.size == (old matches).size
+  claim every word in words { word < entries.size }
+  claim are_entered(words, entries, words.size)
+    and are_marked(words, first, entries, matches, words.size)
+  claim are_places(result, first, first + words.size)
+
+  var places = [u64(0); strip_blocks]
+  for offset, word in words {
+    invariant are_entered(words, entries, offset)
+
+    entries[word] = u16(offset + 1)
+  }
+
+  for offset, word in words {
+    invariant are_marked(words, first, entries, matches, offset)
+      and are_places(places, first, first + offset)
+
+    place = first + offset
+    set_bit(edit matches[entries[word]], place)
+    set_bit(edit places, place)
+  }
+
+  places
+}
+
+inline fn set_bit(edit bits: [u64; strip_blocks], place: Int) {
+  proved require 0 <= place < strip_rows
+  claim every at in 0..strip_rows { is_set(bits, at) == (is_set(old bits, at) or at == place) }
+
+  proof set_bit_if(bits[place / block_rows], place % block_rows, true)
+  bits[place / block_rows] |= u64(1) << (place % block_rows)
 }
 
 // What a path through this cell has to spare, if it then only pays for the gap that it can't avoid.
@@ -87,12 +134,8 @@ pub inline fn Table.descend(edit self, edit row: Row, goal: Cell, visit: fn(Bloc
 
   // Nothing is known left of the band, so each cell of its first column is reached from above.
   var verticals = [Deltas { plus: 0, minus: 0 }; strip_blocks]
-  for offset, word in words { @entries[word] = u16(offset + 1) }
-  for offset, word in words {
-    position = strip_rows - height + offset
-    bit = u64(1) << (position % block_rows)
-    @matches[@entries[word]][position / block_rows] |= bit
-    verticals[position / block_rows].plus |= bit
+  for k, plus in mark(words, strip_rows - height, edit @entries, edit @matches) {
+    verticals[k].plus = plus
   }
 
   columns = @witness[row.first_column..row.first_column + row.steps.size]
@@ -109,7 +152,14 @@ pub inline fn Table.descend(edit self, edit row: Row, goal: Cell, visit: fn(Bloc
     step = i8(carry.plus) - i8(carry.minus)
   }
 
-  for word in words { @entries[word] = 0 }
+  for done, word in words {
+    invariant every id in 0..@entries.size {
+      @entries[id] == 0 or @entries[id] > done and words.get(@entries[id] - 1) == id
+    }
+
+    @entries[word] = 0
+  }
+
   @matches.fill([0; strip_blocks])
   row.index += height
   row.first_cost += height

@@ -29,3 +29,8 @@ pub proof fn counts_ones(mask: u64, count: Int) {
     one_more_bit(mask, count - 1)
   }
 }
+
+pub proof fn are_low_bits(mask: u64, count: Int) {
+  require 0 <= count <= 64, every k in 0..64 { has_bit(mask, k) == (k < count) }
+  claim mask == low_bits(count) by bits
+}
