@@ -106,6 +106,7 @@ pub fn align(
   max_checkpoints: Int = 32,
 ) -> Alignment {
   require max_checkpoints >= 2
+  claim result.distance == levenshtein.distance(base, witness)
   claim is_alignment(lead + base, lead + witness, lead.size, result.differences)
 
   var (distance, path) = if min(base.size, witness.size) == 0 {
@@ -177,7 +178,6 @@ simd fn trace_block(base: [WordId], witness: [WordId]) -> (Int, Trail) {
 // The same, for a short copy of a base of any size.
 fn trace_thin(base: [WordId], witness: [WordId]) -> (Int, Trail) {
   claim result.1.is_true(unled(base, witness))
-
   claim result.0 == levenshtein.distance(base, witness)
 
   table = Thin(base, witness)
@@ -202,6 +202,7 @@ fn trace_thin(base: [WordId], witness: [WordId]) -> (Int, Trail) {
 // The same, for a table of any size.
 fn trace_band(base: [WordId], witness: [WordId], max_checkpoints: Int) -> (Int, Trail) {
   claim result.1.is_true(unled(base, witness))
+  claim result.0 == levenshtein.distance(base, witness)
 
   var table = Table(base, witness)
   best = widen(edit table, max_checkpoints)
@@ -216,25 +217,42 @@ data Sweep { end: Cell, checkpoints: List<Row> }
 // Returns none if the goal's cell costs more than the goal allows.
 fn sweep(edit table: Table, start: Row, goal: Cell, max_checkpoints: Int) -> Sweep? {
   claim table.base == old table.base and table.witness == old table.witness
+  claim if result is some(found)
+      and band.is_corner(goal, table.base, table.witness)
+      and start.is_true(table.base, table.witness, goal.cost) {
+    found.end.cost == levenshtein.distance(table.base, table.witness)
+  }
 
+  spec is_whole = band.is_corner(goal, table.base, table.witness)
+    and start.is_true(table.base, table.witness, goal.cost)
   spacing = (goal.row - start.index).ceil_div(strip_rows * max_checkpoints)
   var row = copy start, checkpoints = List<Row>(), strips_done = 0
-  while row.narrow(goal) {
+  loop {
+    invariant table.base == old table.base and table.witness == old table.witness
+    invariant if is_whole { row.is_true(table.base, table.witness, goal.cost) }
+
+    spec wide = row
+    if not row.narrow(goal) { return none }
+    proof if is_whole {
+      band.narrowing_loses_nothing(wide, row, table.base, table.witness, goal)
+    }
+
     if row.index == goal.row { return Sweep { end: row.last_cell(), checkpoints } }
     if strips_done % spacing == 0 { checkpoints.push(row) }
     table.descend(edit row, goal, _ => {})
     strips_done += 1
   }
-
-  none
 }
 
 // Widens the band until a path fits its limit. A cheaper path would fit too, so it's the best.
 fn widen(edit table: Table, max_checkpoints: Int) -> Sweep {
   claim table.base == old table.base and table.witness == old table.witness
+  claim result.end.cost == levenshtein.distance(table.base, table.witness)
 
   var slack = first_slack
   loop {
+    invariant table.base == old table.base and table.witness == old table.witness
+
     limit = (table.base.size - table.witness.size).abs() + slack
     goal = Cell { row: table.base.size, column: table.witness.size, cost: limit }
     if sweep(edit table, table.top_row(), goal, max_checkpoints) is some(best) { return best }
