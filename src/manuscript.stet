@@ -25,7 +25,7 @@ pub type Manuscript {
 }
   // The ids spell the words, and so does the text until collating ends.
   claim @ids.size == @words.size and are_numbered(@lexicon, @ids, @words, 0)
-  claim @text.is_empty() or is_text_of(@text, @words)
+  claim @text.is_empty() or is_text_of(@text, @words) and @survey.ids == @ids
 
 // Whether these are the ids of the words from `first` on.
 pub spec fn are_numbered(lexicon: Lexicon, ids: [WordId], all: [List<u8>], first: Int) -> Bool {

@@ -1,6 +1,9 @@
 // Finds the places in the base that can't be mistaken for any other.
+part proofs/survey
+
 import masks
 import parallel
+import ./bits { low_bits, ones_below }
 import ./hashing { scramble }
 import ./lexicon { WordId }
 import ./rare_words { RareWords }
@@ -10,30 +13,55 @@ pub const loner_reach = 16
 
 // A seed is a phrase that comes only once in the base. Seeds don't overlap.
 pub type Survey {
-  seed_size: Int,  // in words
-  seeds: Marks,    // the last word of each
+  pub readonly seed_size: Int,  // in words
+  seeds: Marks,                 // the last word of each
   loners: Marks,
   // a hash table of where some of the seeds end, with no check for collisions
   landmarks: List<Int>,
   pub readonly rare_words: RareWords,
+  pub readonly ids: ProofOnly<List<WordId>>,
+}
+  claim @seed_size >= 2 and are_seeds(@ids, @seed_size, @seeds) and @seeds.covers(@ids)
+  claim are_loners(@ids, @loners) and @loners.covers(@ids)
+
+// Whether the phrase that ends with this word comes only there.
+pub spec fn is_unique(ids: [WordId], size: Int, last: Int) -> Bool {
+  0 <= size <= last + 1 <= ids.size and every other in size - 1..ids.size {
+    other == last or ids[other + 1 - size..other + 1] != ids[last + 1 - size..last + 1]
+  }
+}
+
+pub spec fn is_alone(ids: [WordId], at: Int) -> Bool {
+  loner_reach <= at < ids.size - loner_reach
+    and every other in at - loner_reach..=at + loner_reach { other == at or ids[other] != ids[at] }
 }
 
 pub fn Survey.new(ids: [WordId], id_count: Size) -> Survey {
+  claim result.ids == ids
+
   ((seed_size, seeds), (loners, rare_words)) = parallel.both_complete(
     () => choose_seeds(ids),
     () => (find_loners(ids), RareWords(ids, id_count)),
   )
 
   landmarks = choose_landmarks(ids, seed_size, seeds)
-  Survey { seed_size, seeds, loners, landmarks, rare_words }
+  Survey { seed_size, seeds, loners, landmarks, rare_words, ids: proof_only(ids) }
 }
 
 // How many seeds lie wholly between these two places.
 pub inline fn Survey.seed_count(self, start: Int, end: Int) -> Int {
+  claim if 0 <= start <= end <= @ids.size {
+    result == @seeds_before(end) - @seeds_before(min(start + @seed_size - 1, end))
+  }
+
   @seeds.count(min(start + @seed_size - 1, end), end)
 }
 
-pub inline fn Survey.loner_count(self, start: Int, end: Int) -> Int { @loners.count(start, end) }
+pub inline fn Survey.loner_count(self, start: Int, end: Int) -> Int {
+  claim if 0 <= start <= end <= @ids.size { result == @loners_before(end) - @loners_before(start) }
+
+  @loners.count(start, end)
+}
 
 // Guesses where in the base these words end, by their last few. The caller has to check.
 pub inline fn Survey.landmark(self, words: [WordId]) -> Int {
@@ -42,23 +70,38 @@ pub inline fn Survey.landmark(self, words: [WordId]) -> Int {
 
 // A set of the base's words, in groups of 64. There's always a group for the end of the base.
 type Marks { groups: List<Group> = [], total: Int = 0 }
+  claim every k in 0..@groups.size {
+    @groups[k].total_before + ones_below(@groups[k].bits, 64)
+      == (@groups.get(k + 1)?.total_before else @total)
+  }
 
 data Group { bits: u64, total_before: Int }
 
-inline fn Marks.push(edit self, bits: u64) {
-  @groups.push(Group { bits, total_before: @total })
-  @total += bits.count_ones()
+inline fn Marks.push(edit self, mask: u64) {
+  claim @groups.size == (old @groups).size + 1
+  claim every at in 0..64 * @groups.size {
+    @has(at) == ((old self).has(at) or has_bit(mask, at - 64 * (old @groups).size))
+  }
+
+  proof bits.counts_ones(mask, 64)
+  @groups.push(Group { bits: mask, total_before: @total })
+  @total += mask.count_ones()
 }
 
 inline fn Marks.count(self, start: Int, end: Int) -> Int { @rank(end) - @rank(start) }
 
 inline fn Marks.rank(self, index: Int) -> Int {
+  claim result == @before(index)
+
   group = @groups[index >> 6]
+  proof bits.counts_ones(group.bits, index & 63)
   group.total_before + (group.bits & ((u64(1) << (index & 63)) - 1)).count_ones()
 }
 
 // Short seeds are best, but a text of stock phrases has only long ones.
 fn choose_seeds(ids: [WordId]) -> (Int, Marks) {
+  claim result.0 >= 2 and are_seeds(ids, result.0, result.1) and result.1.covers(ids)
+
   var size = 3, seeds = find_seeds(ids, size)
   for longer_size in [6, 12] {
     if seeds.total * longer_size >= ids.size { break }
@@ -77,28 +120,57 @@ inline fn roll(hash: u64, word: WordId, size: Int) -> u64 {
 // Phrases are counted by their hashes, so a collision loses a seed, but never makes a false one.
 simd fn find_seeds(ids: [WordId], size: Int) -> Marks {
   require 2 <= size <= 64
+  claim are_seeds(ids, size, result) and result.covers(ids)
 
   // In each entry, the low half has a bit for a hash that's been seen, and the high half for one
   // that's been seen again.
   var seen = List.filled(ids.size / 6 + 1, u64(0)), hash: u64 = 0
-  for word in ids {
+  for done, word in ids {
+    invariant hash == hash_of(ids, size, done) and are_counted(ids, size, seen, done)
+
     hash = roll(hash, word, size)
-    (entry, bit) = spot(hash, seen.size)
-    seen[entry] |= bit | ((seen[entry] & bit) <<% 32)
+    spec before = seen
+    note_hash(edit seen, hash)
+    proof counts_one_more(ids, size, before, seen, done)
   }
 
   var seeds = Marks {}, next_end = size - 1
   hash = 0
   for start in 0..=ids.size by 64 {
+    invariant hash == hash_of(ids, size, start) and start == 64 * seeds.groups.size
+    invariant are_seeds(ids, size, seeds) and next_end >= 0 and start + next_end >= size - 1
+    invariant every last in 0..start { not seeds.has(last) or last + size <= start + next_end }
+
     var unique: u64 = 0, chosen: u64 = 0
     for k, word in ids[start..].first_items(64) {
+      invariant hash == hash_of(ids, size, start + k)
+      invariant every lane in 0..64 {
+        not has_bit(unique, lane) or start + lane < size - 1 or is_unique(ids, size, start + lane)
+      }
+
       hash = roll(hash, word, size)
-      (entry, bit) = spot(hash, seen.size)
-      unique |= u64((seen[entry] >> 32) & bit == 0) << k
+      is_once = not is_repeated(seen, hash)
+      proof if is_once and start + k >= size - 1 {
+        one_hash_is_one_phrase(ids, size, seen, start + k)
+      }
+
+      proof bits.sets_bit(unique, k, is_once)
+      unique |= u64(is_once) << k
     }
 
+    spec first_end = next_end
     while next_end < 64 and unique >> next_end != 0 {
+      invariant next_end >= first_end
+      invariant every lane in 0..64 {
+        not has_bit(chosen, lane)
+          or has_bit(unique, lane)
+            and first_end <= lane <= next_end - size
+            and every earlier in 0..lane { not has_bit(chosen, earlier) or earlier + size <= lane }
+      }
+
       end = next_end + masks.first_set_bit(unique >> next_end)
+      prove has_bit(unique, end)
+      proof bits.sets_bit(chosen, end, true)
       chosen |= u64(1) << end
       next_end = end + size
     }
@@ -110,9 +182,26 @@ simd fn find_seeds(ids: [WordId], size: Int) -> Marks {
   seeds
 }
 
-inline fn spot(hash: u64, entry_count: Size) -> (Int, u64) {
+inline fn note_hash(edit seen: [u64], hash: u64) {
+  claim seen.size == (old seen).size and has_noted(old seen, seen, hash)
+
+  (entry, lane) = spot(hash, seen.size)
+  bit = u64(1) << lane
+  proof notes_bit(seen.get(entry) else 0, lane)
+  seen[entry] |= bit | ((seen[entry] & bit) <<% 32)
+}
+
+inline fn is_repeated(seen: [u64], hash: u64) -> Bool {
+  claim result == is_seen(seen, hash, 32)
+
+  (entry, lane) = spot(hash, seen.size)
+  (seen[entry] >> 32) & (u64(1) << lane) != 0
+}
+
+// An entry, and a bit of its low half.
+inline fn spot(hash: u64, entry_count: Size) -> (Int, Int) {
   mixed = scramble(hash ^ (hash >> 32))
-  (Int(mixed.mul_high(u64(entry_count))), u64(1) << Int((mixed >> 27) & 31))
+  (Int(mixed.mul_high(u64(entry_count))), Int((mixed >> 27) & 31))
 }
 
 // One seed in each 32 words is enough to find the place again soon after a gap.
@@ -137,8 +226,14 @@ inline fn landmark_slot(phrase: [WordId], size: Int, slot_count: Size) -> Int {
 
 // The words near each end of the base aren't looked at, and don't count as loners.
 simd fn find_loners(ids: [WordId]) -> Marks {
+  claim are_loners(ids, result) and result.covers(ids)
+
   var loners = Marks {}, spill: u64 = ~u64(0) >> (64 - loner_reach)
   for start in 0..=ids.size by 64 {
+    invariant start == 64 * loners.groups.size and are_loners(ids, loners)
+    invariant start + 64 + loner_reach > ids.size
+      or has_twins_before(ids, spill, start, loner_reach)
+
     if start + 64 + loner_reach > ids.size {
       loners.push(0)
       continue
@@ -146,12 +241,18 @@ simd fn find_loners(ids: [WordId]) -> Marks {
 
     row = ids[start..start + 64 + loner_reach]
     var repeated = replace(edit spill, 0)
-    for distance in 1..=loner_reach {
+    for distance in 1..loner_reach + 1 {
+      invariant has_twins_before(ids, repeated, start, loner_reach)
+      invariant has_twins_within(ids, repeated, start, distance - 1)
+        and has_twins_before(ids, spill, start + 64, distance - 1)
+
       pairs = masks.bitmask_x64(k => row[k] == row[k + distance])
+      proof notes_twins(ids, repeated, spill, pairs, start, distance)
       repeated |= pairs | (pairs <<% distance)
       spill |= pairs >> (64 - distance)
     }
 
+    proof others_are_alone(ids, repeated, start)
     loners.push(~repeated)
   }
 

@@ -1,0 +1,263 @@
+// Why each seed comes only once in the base, and no loner has a twin near it.
+part of survey
+
+spec fn Marks.has(self, at: Int) -> Bool {
+  0 <= at < 64 * @groups.size and has_bit(@groups[at / 64].bits, at % 64)
+}
+
+spec fn Marks.before(self, at: Int) -> Int {
+  if 0 <= at < 64 * @groups.size {
+    @groups[at / 64].total_before + ones_below(@groups[at / 64].bits, at % 64)
+  } else {
+    0
+  }
+}
+
+spec fn Marks.covers(self, ids: [WordId]) -> Bool { ids.size < 64 * @groups.size }
+
+spec fn are_seeds(ids: [WordId], size: Int, seeds: Marks) -> Bool {
+  every last in 0..64 * seeds.groups.size {
+    not seeds.has(last)
+      or is_unique(ids, size, last)
+        and every earlier in 0..last { not seeds.has(earlier) or earlier + size <= last }
+  }
+}
+
+spec fn are_loners(ids: [WordId], loners: Marks) -> Bool {
+  every at in 0..64 * loners.groups.size { not loners.has(at) or is_alone(ids, at) }
+}
+
+// How many seeds end before this word.
+pub spec fn Survey.seeds_before(self, at: Int) -> Int {
+  opaque
+
+  @seeds.before(at)
+}
+
+pub spec fn Survey.loners_before(self, at: Int) -> Int {
+  opaque
+
+  @loners.before(at)
+}
+
+proof fn counts_marks(marks: Marks, at: Int) {
+  require 0 <= at, at + 1 < 64 * marks.groups.size
+  claim marks.before(at + 1) == marks.before(at) + Int(marks.has(at))
+
+  cases at % 64 == 63
+}
+
+// A word that adds to the count of seeds ends a phrase that's unique, and that overlaps no other
+// seed.
+pub proof fn counts_seeds(survey: Survey, last: Int) {
+  require 0 <= last < survey.ids.size
+
+  (count, size) = (survey.seeds_before(last), survey.seed_size)
+  claim survey.seeds_before(last + 1) == count
+    or survey.seeds_before(last + 1) == count + 1
+      and is_unique(survey.ids, size, last)
+      and every at in last + 1 - size..=last { survey.seeds_before(at) == count }
+
+  counts_marks(survey.seeds, last)
+  if survey.seeds.has(last) {
+    prove is_unique(survey.ids, size, last)
+    prove every at in last + 1 - size..=last {
+      survey.seeds.before(at) == survey.seeds.before(last)
+    } by {
+      no_marks(survey.seeds, at, last)
+    }
+  }
+}
+
+proof fn no_marks(marks: Marks, start: Int, end: Int) {
+  require 0 <= start <= end < 64 * marks.groups.size, every at in start..end { not marks.has(at) }
+  decreases end
+  claim marks.before(start) == marks.before(end)
+
+  if start < end {
+    no_marks(marks, start, end - 1)
+    counts_marks(marks, end - 1)
+  }
+}
+
+pub proof fn counts_loners(survey: Survey, at: Int) {
+  require 0 <= at < survey.ids.size
+
+  count = survey.loners_before(at)
+  claim survey.loners_before(at + 1) == count
+    or survey.loners_before(at + 1) == count + 1 and is_alone(survey.ids, at)
+
+  counts_marks(survey.loners, at)
+}
+
+spec fn hash_of(ids: [WordId], size: Int, count: Int) -> u64 {
+  if count <= 0 or not (2 <= size <= 64) {
+    0
+  } else {
+    roll(hash_of(ids, size, count - 1), ids.get(count - 1) else 0, size)
+  }
+}
+
+proof fn shift_hides_bits(first: u64, second: u64, added: u64, known: Int, shift: Int) {
+  require 0 <= known <= 64, 1 <= shift <= 32, (first ^ second) & low_bits(known) == 0
+  claim (((first <<% shift) +% added) ^ ((second <<% shift) +% added)) & low_bits(known + shift)
+      == 0 by {
+    cases shift
+  }
+}
+
+// Each word that two phrases share makes more of their hashes' bits agree.
+proof fn hashes_agree(ids: [WordId], size: Int, first: Int, second: Int, count: Int) {
+  require 2 <= size <= 64,
+    0 <= count,
+    0 <= first <= ids.size - count,
+    0 <= second <= ids.size - count
+  require every k in 0..count { ids[first + k] == ids[second + k] }
+
+  shift = 64.ceil_div(size)
+  claim (hash_of(ids, size, first + count) ^ hash_of(ids, size, second + count))
+      & low_bits(min(count * shift, 64))
+    == 0
+
+  if count > 0 {
+    hashes_agree(ids, size, first, second, count - 1)
+    prove 1 <= shift <= 32
+    (a, b, known) = (
+      hash_of(ids, size, first + count - 1),
+      hash_of(ids, size, second + count - 1),
+      min((count - 1) * shift, 64),
+    )
+    prove ids[first + count - 1] == ids[second + count - 1]
+    shift_hides_bits(a, b, scramble(u64(ids[first + count - 1])), known, shift)
+    prove low_bits(known + shift) == low_bits(min(count * shift, 64))
+  }
+}
+
+// With `half` at 0 the hash has been seen, and at 32 it's been seen again.
+spec fn is_seen(seen: [u64], hash: u64, half: Int) -> Bool {
+  seen.size <= 1 << 48
+    and seen.get(spot(hash, seen.size).0) is some(entry)
+    and has_bit(entry, spot(hash, seen.size).1 + half)
+}
+
+spec fn has_noted(before: [u64], after: [u64], hash: u64) -> Bool {
+  after.size == before.size
+    and is_seen(after, hash, 0)
+    and (not is_seen(before, hash, 0) or is_seen(after, hash, 32))
+    and every entry in 0..after.size {
+      every k in 0..64 { not has_bit(before[entry], k) or has_bit(after[entry], k) }
+    }
+}
+
+proof fn notes_bit(entry: u64, lane: Int) {
+  require 0 <= lane < 32
+
+  bit = u64(1) <<% lane
+  noted = entry | (bit | ((entry & bit) <<% 32))
+  claim has_bit(noted, lane) and (not has_bit(entry, lane) or has_bit(noted, lane + 32)) by bits
+  claim every k in 0..64 { not has_bit(entry, k) or has_bit(noted, k) } by bits
+}
+
+spec fn are_counted(ids: [WordId], size: Int, seen: [u64], count: Int) -> Bool {
+  every j in 1..=count {
+    is_seen(seen, hash_of(ids, size, j), 0) and every i in 1..j {
+      hash_of(ids, size, i) != hash_of(ids, size, j) or is_seen(seen, hash_of(ids, size, j), 32)
+    }
+  }
+}
+
+proof fn counts_one_more(ids: [WordId], size: Int, before: [u64], after: [u64], count: Int) {
+  require are_counted(ids, size, before, count),
+    count >= 0,
+    has_noted(before, after, hash_of(ids, size, count + 1))
+  claim are_counted(ids, size, after, count + 1)
+}
+
+proof fn one_hash_is_one_phrase(ids: [WordId], size: Int, seen: [u64], last: Int) {
+  require 2 <= size <= 64, size - 1 <= last < ids.size, are_counted(ids, size, seen, ids.size)
+  require not is_seen(seen, hash_of(ids, size, last + 1), 32)
+  claim is_unique(ids, size, last)
+
+  prove size * 64.ceil_div(size) >= 64
+  prove every other in size - 1..ids.size {
+    other == last or ids[other + 1 - size..other + 1] != ids[last + 1 - size..last + 1]
+  } by {
+    prove every k in 0..size { ids[other + 1 - size + k] == ids[last + 1 - size + k] } by {
+      prove ids[other + 1 - size..other + 1][k] == ids[last + 1 - size..last + 1][k]
+    }
+
+    hashes_agree(ids, size, other + 1 - size, last + 1 - size, size)
+    prove hash_of(ids, size, other + 1) == hash_of(ids, size, last + 1)
+    cases other < last
+  }
+}
+
+// Whether the mask has each word from `start` on whose twin is before `start` and within reach, or
+// would be before the base.
+spec fn has_twins_before(ids: [WordId], mask: u64, start: Int, reach: Int) -> Bool {
+  every at in start..start + loner_reach {
+    has_bit(mask, at - start)
+      or every other in at - reach..start { 0 <= other and at < ids.size and ids[other] != ids[at] }
+  }
+}
+
+// The same, for twins from `start` on.
+spec fn has_twins_within(ids: [WordId], mask: u64, start: Int, reach: Int) -> Bool {
+  0 <= start <= ids.size - 64 - reach and every at in start..start + 64 {
+    has_bit(mask, at - start)
+      or every other in max(at - reach, start)..=at + reach { other == at or ids[other] != ids[at] }
+  }
+}
+
+proof fn moves_pairs(repeated: u64, spill: u64, pairs: u64, distance: Int, k: Int) {
+  require 1 <= distance <= loner_reach, 0 <= k < 64
+  claim has_bit(repeated | (pairs | (pairs <<% distance)), k)
+    == (has_bit(repeated, k) or has_bit(pairs, k) or has_bit(pairs, k - distance)) by bits
+  claim has_bit(spill | (pairs >> (64 - distance)), k)
+    == (has_bit(spill, k) or has_bit(pairs, k + 64 - distance)) by bits
+}
+
+proof fn notes_twins(
+  ids: [WordId],
+  repeated: u64,
+  spill: u64,
+  pairs: u64,
+  start: Int,
+  distance: Int,
+) {
+  require 1 <= distance <= loner_reach, 0 <= start <= ids.size - 64 - loner_reach
+  require every at in start..start + 64 {
+    has_bit(pairs, at - start) == (ids[at] == ids[at + distance])
+  }
+
+  require has_twins_before(ids, repeated, start, loner_reach),
+    has_twins_within(ids, repeated, start, distance - 1)
+  require has_twins_before(ids, spill, start + 64, distance - 1)
+
+  (more, spilled) = (repeated | (pairs | (pairs <<% distance)), spill | (pairs >> (64 - distance)))
+  claim has_twins_before(ids, more, start, loner_reach)
+    and has_twins_within(ids, more, start, distance)
+  claim has_twins_before(ids, spilled, start + 64, distance)
+
+  prove every k in 0..64 {
+    has_bit(more, k) == (has_bit(repeated, k) or has_bit(pairs, k) or has_bit(pairs, k - distance))
+      and has_bit(spilled, k) == (has_bit(spill, k) or has_bit(pairs, k + 64 - distance))
+  } by {
+    moves_pairs(repeated, spill, pairs, distance, k)
+  }
+
+  prove every at in start + distance..start + 64 + distance {
+    has_bit(pairs, at - distance - start) == (ids[at - distance] == ids[at])
+  }
+}
+
+proof fn others_are_alone(ids: [WordId], repeated: u64, start: Int) {
+  require has_twins_before(ids, repeated, start, loner_reach),
+    has_twins_within(ids, repeated, start, loner_reach)
+  claim every at in start..start + 64 { not has_bit(~repeated, at - start) or is_alone(ids, at) }
+
+  prove every k in 0..64 { has_bit(~repeated, k) == not has_bit(repeated, k) }
+  prove every at in start..start + 64 { has_bit(repeated, at - start) or is_alone(ids, at) } by {
+    if at < loner_reach { prove at - loner_reach < 0 <= start }
+  }
+}
