@@ -1,5 +1,9 @@
 // Lists every place in the base of each of its rarest words.
+part proofs/rare_words
+
 import masks
+import ./bits
+import ./counting { below, seen }
 import ./lexicon { WordId }
 
 // The rarest words are taken until they're this share of the text, or come more often than this.
@@ -10,35 +14,101 @@ pub type RareWords {
   marks: List<u64>,   // a bit for each word of the base
   starts: List<Int>,  // each id's part of `places` starts here, and ends where the next id's starts
   places: List<Int>,
+  pub readonly ids: ProofOnly<List<WordId>>,
 }
+  claim every row in 0..@ids.size {
+    if is_marked(@marks, row) {
+      every twin in 0..@ids.size {
+        @ids[twin] != @ids[row] or is_listed(@starts, @places, @ids[row], twin)
+      }
+    }
+  }
+
+pub spec fn RareWords.has(self, row: Int) -> Bool { is_marked(@marks, row) }
 
 pub simd fn RareWords.new(ids: [WordId], id_count: Size) -> RareWords {
+  claim result.ids == ids
+
+  spec all = ids.map(word => Int(word))
   var starts = List.filled(id_count + 1, 0)
-  for word in ids { starts[word] += 1 }
+  for done, word in ids {
+    invariant every id in 0..starts.size { starts[id] == seen(all, id, done) }
+    invariant every row in 0..done { ids[row] < starts.size }
+
+    starts[word] += 1
+  }
 
   limit = count_limit(starts, ids.size)
   is_rare = starts.map(count => count <= limit)
+  spec keys = ids.map(word => if is_rare.get(word) == true { Int(word) } else { -1 })
   var total = 0
-  for edit count in starts {
+  for done, edit count in starts {
+    invariant total == below(keys, done) and starts.size == is_rare.size
+    invariant every id in 0..starts.size {
+      starts[id] == if id < done { below(keys, id + 1) } else { seen(all, id, ids.size) }
+    }
+
+    proof counts_only_rare(all, keys, done, is_rare[done], ids.size)
     total += count * Int(count <= limit)
     count = total
   }
 
-  var marks = List<u64>(), places = List.filled(total, 0)
-  for group in ids.chunks(64) {
-    var bits: u64 = 0
-    for k, word in group { bits |= u64(is_rare[word]) << k }
-    marks.push(bits)
+  var marks = List<u64>()
+  for first in 0..ids.size by 64 {
+    invariant first == 64 * marks.size
+      and every row in 0..first { is_marked(marks, row) == (row < ids.size and keys[row] >= 0) }
+
+    var mask: u64 = 0
+    for k, word in ids[first..].first_items(64) {
+      invariant every lane in 0..64 {
+        has_bit(mask, lane) == (lane < k and keys[first + lane] >= 0)
+      }
+
+      proof bits.sets_bit(mask, k, is_rare[word])
+      mask |= u64(is_rare[word]) << k
+    }
+
+    marks.push(mask)
   }
 
-  // Each part is filled from its end, which leaves `starts` at its start.
-  each_mark(marks, 0, ids.size, place => {
+  places = list_places(ids, marks, total, edit starts, proof_only(Keys { values: keys }))
+  RareWords { marks, starts, places, ids: proof_only(ids) }
+}
+
+// Each part is filled from its end, which leaves `starts` at its start.
+inline fn list_places(
+  ids: [WordId],
+  marks: [u64],
+  total: Int,
+  edit starts: [Int],
+  keys: ProofOnly<Keys>,
+) -> List<Int> {
+  proved require keys.values.size == ids.size and are_placed(keys.values, starts, [], 0)
+  proved require every row in 0..ids.size {
+    keys.values[row] == if is_marked(marks, row) { Int(ids[row]) } else { -1 }
+  }
+
+  claim every row in 0..ids.size {
+    not is_marked(marks, row) or is_listed(starts, result, ids[row], row)
+  }
+
+  var places = List.filled(total, 0), place = next_mark(marks, 0, ids.size)
+  proof passes_common_words(keys.values, starts, places, 0, place)
+  while place < ids.size {
+    invariant 0 <= place <= ids.size and (place == ids.size or is_marked(marks, place))
+    invariant are_placed(keys.values, starts, places, place)
+
+    spec (old_starts, old_places, done) = (starts, places, place + 1)
     edit start = starts[ids[place]]
     start -= 1
     places[start] = place
-  })
+    proof places_one_more(keys.values, old_starts, old_places, starts, places, place)
+    place = next_mark(marks, place + 1, ids.size)
+    proof passes_common_words(keys.values, starts, places, done, place)
+  }
 
-  RareWords { marks, starts, places }
+  proof all_are_listed(keys.values, starts, places)
+  places
 }
 
 fn count_limit(counts: [Int], word_count: Int) -> Int {
@@ -57,24 +127,39 @@ fn count_limit(counts: [Int], word_count: Int) -> Int {
 
 // Passes `visit` the place of each rare word from `start` up to but not including `end`, in order.
 pub inline fn RareWords.each_between(self, start: Int, end: Int, visit: fn(Int)) {
-  each_mark(@marks, start, end, visit)
+  var place = next_mark(@marks, start, end)
+  while place < end {
+    visit(place)
+    place = next_mark(@marks, place + 1, end)
+  }
 }
 
 // The places of a rare word, from the last to the first.
 pub inline fn RareWords.places_of(self, word: WordId) -> [Int] {
+  claim every row in 0..@ids.size {
+    if @has(row) and @ids[row] == word {
+      every twin in 0..@ids.size { @ids[twin] != word or result.has(twin) }
+    }
+  }
+
   @places[@starts[word]..@starts[Int(word) + 1]]
 }
 
-inline fn each_mark(marks: [u64], start: Int, end: Int, visit: fn(Int)) {
+// The first place from `start` on that's marked, or `end` if there's none before that.
+inline fn next_mark(marks: [u64], start: Int, end: Int) -> Int {
+  claim min(start, end) <= result <= end and (result == end or is_marked(marks, result))
+  claim every row in start..result { not is_marked(marks, row) }
+
   var at = start
   while at < end {
-    size = min(64 - (at & 63), end - at)
-    var bits = (marks[at >> 6] >> (at & 63)) & (~u64(0) >> (64 - size))
-    while bits != 0 {
-      visit(at + masks.first_set_bit(bits))
-      bits = masks.clear_first_set_bit(bits)
-    }
+    invariant start <= at and every row in start..at { not is_marked(marks, row) }
 
-    at += size
+    left = marks[at >> 6] >> (at & 63)
+    proof takes_bits(marks[at >> 6], at & 63)
+    prove every row in at..at + 64 - (at & 63) { is_marked(marks, row) == has_bit(left, row - at) }
+    if left != 0 { return min(at + masks.first_set_bit(left), end) }
+    at += 64 - (at & 63)
   }
+
+  end
 }

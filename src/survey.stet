@@ -23,6 +23,7 @@ pub type Survey {
 }
   claim @seed_size >= 2 and are_seeds(@ids, @seed_size, @seeds) and @seeds.covers(@ids)
   claim are_loners(@ids, @loners) and @loners.covers(@ids)
+  claim @rare_words.ids == @ids
 
 // Whether the phrase that ends with this word comes only there.
 pub spec fn is_unique(ids: [WordId], size: Int, last: Int) -> Bool {
