@@ -54,7 +54,7 @@ test "no cheapest path misses an anchor" (seed: u32) {
   texts = samples.tradition(seed, 200, 1)
   base = manuscript.parse(texts[0])
   slips = (draft.of_bytes(base, texts[1]) else panic("it's UTF-8")).slips
-  is_anchor = find(base, slips, wide_gap: [1, 10, 128][seed % 3])
+  is_anchor = find(base, slips, samples.any_route(), wide_gap: [1, 10, 128][seed % 3])
   expect_anchors_on_every_path(plain.parse(texts[0]).0, plain.parse(texts[1]).0, slips, is_anchor)
 }
 
@@ -102,7 +102,7 @@ test "no cheapest path misses an anchor, even where a detour is nearly as cheap"
     // A base has no loners near its end, so more words follow, which both texts have.
     ending = List.filled_by(80, at => 100 + at)
     base = manuscript.parse((words + ending).map(word => "{word}").join(" "))
-    is_anchor = find(base, slips, wide_gap: [1, 3, 128][rng.below(3)])
+    is_anchor = find(base, slips, samples.any_route(), wide_gap: [1, 3, 128][rng.below(3)])
     expect_anchors_on_every_path(words, witness, slips, is_anchor)
   }
 }
@@ -116,7 +116,7 @@ test "no cheapest path around a gap goes past its reach" (seed: u32) {
     for gap in 1..slips.size - 1 {
       if slips[gap].shortfall() <= 0 { continue }
 
-      (start, end) = wide_gaps.reach(base, slips, gap)
+      (start, end) = wide_gaps.reach(base, slips, gap, samples.any_route())
       if start > 1 {
         expect distance_avoiding(words, witness, slips, start - 1, gap - 1) > distance
       }
@@ -136,6 +136,7 @@ test "most runs of a copy are anchors, even if it has wide gaps" {
   base = manuscript.parse(texts[0])
   for (number, gap_count) in [(1, 0), (4, 1), (6, 2)] {
     slips = (draft.of_bytes(base, texts[number]) else panic("it's UTF-8")).slips
-    expect find(base, slips).count(is_anchor => is_anchor) > slips.size * 3 / 4 - 10 * gap_count
+    expect find(base, slips, samples.any_route()).count(is_anchor => is_anchor)
+      > slips.size * 3 / 4 - 10 * gap_count
   }
 }

@@ -5,9 +5,11 @@ import ./align { Alignment, Corner, Difference, Span, agree, are_in_step, is_ali
 import ./anchors
 import ./draft { Draft }
 import ./letters
+import ./levenshtein
 import ./lexicon { WordId, not_in_base }
 import ./manuscript { Manuscript }
 import ./pen { Pen }
+import ./routes { Route }
 import ./variants { Change, Variants }
 import ./words { is_tidy, is_word_at, words_in }
 
@@ -55,16 +57,22 @@ pub spec fn is_neat(reading: [u8]) -> Bool {
 }
 
 pub fn collate(base: Manuscript, rough: Draft) -> Collation {
+  require not base.text.is_empty()
   proved require rough.base_words == base.words
   claim reproduces(base.words, result.variants.changes, rough.words)
   claim result.word_count == rough.words.size
 
-  var is_anchor = anchors.find(base, rough.slips)
+  // The distance is the slow, full table's.
+  claim result.distance == levenshtein.distance(base.words, rough.words)
+
+  route: ProofOnly<Route> = proof_only(routes.cheapest(base.ids, ids_of(base, rough.words)))
+  proof route_spans_draft(base, rough, route)
+  var is_anchor = anchors.find(base, rough.slips, route)
   prefetch_windows(base, rough, is_anchor)
 
   // The alignment doesn't depend on the anchors, so a second try always succeeds.
-  align_between_anchors(base, rough, edit is_anchor)
-    else align_between_anchors(base, rough, edit is_anchor)
+  align_between_anchors(base, rough, edit is_anchor, route)
+    else align_between_anchors(base, rough, edit is_anchor, route)
     else panic("the gaps to be joined have no anchor between them")
 }
 
@@ -96,7 +104,14 @@ simd fn align_between_anchors(
   base: Manuscript,
   rough: Draft,
   edit is_anchor: [Bool],
+  route: ProofOnly<Route>,
 ) -> Collation? {
+  proved require is_route_of(base, rough, route) and anchors.are_met(route, rough.slips, is_anchor)
+  claim anchors.are_met(route, rough.slips, is_anchor)
+  claim if result is some(found) {
+    found.distance == route.cost(base.words.size, rough.words.size)
+  }
+
   proved require rough.base_words == base.words
   claim if result is some(found) {
     reproduces(base.words, found.variants.changes, rough.words)
@@ -111,14 +126,19 @@ simd fn align_between_anchors(
       and 1 <= first <= run
       and first <= rough.slips.size
     invariant found.has_passed(rough, first - 1)
+    invariant anchors.are_met(route, rough.slips, is_anchor) and route.meets(rough.slips, first - 1)
+    invariant found.distance == route.cost_after(rough.slips[first - 1])
 
     if not is_anchor[run] { continue }
 
+    proof routes.window_is_exact(route, rough.slips, first - 1, run)
     if (run == first) & rough.slips[run].is_settled {
+      proof settled_slip_is_cheapest(base, rough, route, run)
       found.add_settled(rough, run)
     } else {
       proof passes_run(found, rough, first)
       window.load(base, rough, first, run + 1)
+      prove window.ids == route.witness[rough.slips[first].column()..rough.slips[run].column_end()]
       found.add_window(base, rough, edit window, gap => {
         if last_long is some((earlier, anchor)) and anchor < first and are_close(earlier, gap) {
           is_anchor[anchor..first].fill(false)
@@ -135,6 +155,7 @@ simd fn align_between_anchors(
   if first != rough.slips.size - 1 { panic("the last run is an anchor") }
 
   proof passes_run(found, rough, first)
+  proof routes.in_run(route, rough.slips[first - 1], rough.slips[first], rough.words.size)
   found.variants.trim()
   if is_joined { found } else { none }
 }
@@ -157,6 +178,7 @@ inline fn Collation.add(edit self, start: Int, end: Int, text: [u8], size: Int) 
 inline fn Collation.add_settled(edit self, rough: Draft, index: Int) {
   proved require 0 < index < rough.slips.size and @has_passed(rough, index - 1)
   claim @has_passed(rough, index)
+    and @distance == old @distance + routes.cost_of(rough.slips[index])
 
   (slip, at) = (rough.slips[index], rough.slips[index - 1].text_end)
   size = max(slip.text_end - at - 1, 0)
@@ -186,6 +208,9 @@ inline fn Collation.add_window(
     and applied(base.words, @variants.changes, old window.end) == before + old window.words
   claim @word_count
     == old @word_count + (old window.words).size - (old window.end - old window.start)
+  claim @distance
+    == old @distance
+      + levenshtein.distance(base.ids[old window.start..old window.end], old window.ids)
 
   (start, end) = (window.start, window.end)
   var Alignment { distance, differences } =

@@ -33,7 +33,8 @@ test "gaps are joined even if every cheapest path has the words between them" {
   (base, witness) = (numbers(0, 900), "{numbers(0, 100)} {numbers(400, 419)} {numbers(800, 900)}")
   saga = manuscript.parse(base)
   rough = draft.of_bytes(saga, witness) else panic("it's UTF-8")
-  expect anchors.find(saga, rough.slips).all(is_anchor => is_anchor) and rough.slips.size == 4
+  expect anchors.find(saga, rough.slips, samples.any_route()).all(is_anchor => is_anchor)
+    and rough.slips.size == 4
   expect variants_of(base, witness) == [(100, 800, numbers(400, 419))]
 }
 

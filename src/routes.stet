@@ -1,6 +1,7 @@
 // A cheapest path through the slow table, and how it lies beside a draft, for proofs.
 import ./draft { Slip, is_run }
 import ./levenshtein { between, cell, is_match }
+import ./manuscript { Manuscript }
 
 // The row at which a path arrives in each column, and the row from which it leaves.
 spec data Turns { arrives: List<Int>, leaves: List<Int> }
@@ -61,6 +62,11 @@ pub spec fn cheapest(base: [u32], witness: [u32]) -> Route {
   Route { base, witness, turns: turns_to(base, witness, base.size, witness.size) }
 }
 
+// Whether the route is for this base, which still has its survey.
+pub spec fn is_surveyed(base: Manuscript, route: Route) -> Bool {
+  route.base == base.ids and base.survey.ids == base.ids
+}
+
 pub spec fn Route.cost(self, row: Int, column: Int) -> Int { cell(@base, @witness, row, column) }
 
 pub spec fn Route.arrives(self, column: Int) -> Int { @turns.arrives.get(column) else 0 }
@@ -75,6 +81,10 @@ pub spec fn Route.passes(self, row: Int, column: Int) -> Bool {
 pub spec fn Route.entry_cost(self, column: Int) -> Int { @cost(@arrives(column), column) }
 
 pub spec fn Route.exit_cost(self, column: Int) -> Int { @cost(@leaves(column), column) }
+
+pub proof fn ends_are_passed(route: Route) {
+  claim route.passes(0, 0) and route.passes(route.base.size, route.witness.size)
+}
 
 pub proof fn in_column(route: Route, row: Int, column: Int) {
   require route.passes(row, column)
@@ -326,4 +336,9 @@ pub spec fn Route.next_met(self, slips: [Slip], run: Int) -> Int {
   } else {
     @next_met(slips, run + 1)
   }
+}
+
+pub proof fn column_is_passed(route: Route, column: Int) {
+  require 0 <= column <= route.witness.size
+  claim 0 <= route.arrives(column) <= route.leaves(column) <= route.base.size
 }

@@ -1,6 +1,10 @@
 // Generates a base and its copies, with all that real ones seldom have.
 import random { Rng }
 import /test/load { Vocabulary }
+import ./routes { Route }
+
+// Only proofs look at a route, so any will do for a test.
+pub fn any_route() -> ProofOnly<Route> { proof_only(routes.cheapest([], [])) }
 
 const odd_spaces: List<Str> = [
   "\n",

@@ -324,3 +324,86 @@ proof fn leaves_window(base: Manuscript, window: Window, earlier: [Change], chan
   prove window.led_words(base)[resumed..window.start + window.words.size]
     == base.words[resumed..window.start] + window.words
 }
+
+spec fn ids_of(base: Manuscript, witness: [List<u8>]) -> [WordId] {
+  witness.map(word => base.lexicon.id_of(word))
+}
+
+spec fn is_route_of(base: Manuscript, rough: Draft, route: Route) -> Bool {
+  route.base == base.ids
+    and route.spans(rough.slips)
+    and route.witness.size == rough.words.size
+    and every column in 0..rough.words.size {
+      route.witness[column] == base.lexicon.id_of(rough.words[column])
+    }
+}
+
+proof fn ids_match_as_words_do(base: Manuscript, row: Int, word: [u8]) {
+  require 0 <= row < base.ids.size
+  claim (base.ids[row] == base.lexicon.id_of(word)) == (base.words[row] == word)
+
+  manuscript.word_has_its_id(base, row)
+}
+
+proof fn route_spans_draft(base: Manuscript, rough: Draft, route: Route) {
+  require rough.base_words == base.words,
+    route.base == base.ids,
+    route.witness == ids_of(base, rough.words)
+  claim is_route_of(base, rough, route)
+  claim route.cost(base.words.size, rough.words.size)
+    == levenshtein.distance(base.words, rough.words)
+
+  prove every row in 0..base.ids.size {
+    every column in 0..rough.words.size {
+      (base.ids[row] == route.witness[column]) == (base.words[row] == rough.words[column])
+    }
+  } by {
+    ids_match_as_words_do(base, row, rough.words[column])
+  }
+
+  levenshtein.cells_agree(
+    base.ids, route.witness, base.words, rough.words, base.words.size, rough.words.size,
+  )
+  prove every k in 1..rough.slips.size {
+    draft.is_run(route.base, route.witness, rough.slips[k - 1], rough.slips[k])
+  } by {
+    (before, after) = (rough.slips[k - 1], rough.slips[k])
+    prove draft.is_run(base.words, rough.words, before, after)
+    prove every offset in 0..after.start - before.end {
+      base.ids[before.end + offset] == route.witness[before.column_end() + offset]
+    } by {
+      prove base.words[before.end..after.start][offset]
+        == rough.words[before.column_end()..after.column()][offset]
+    }
+  }
+
+  last = rough.slips.size - 1
+  routes.ends_are_passed(route)
+  prove draft.is_run(route.base, route.witness, rough.slips[0], rough.slips[1])
+    and routes.row_after(rough.slips[0], 0) == 0
+  prove draft.is_run(route.base, route.witness, rough.slips[last - 1], rough.slips[last])
+  prove routes.row_after(rough.slips[last - 1], rough.words.size) == base.ids.size
+}
+
+proof fn settled_slip_is_cheapest(base: Manuscript, rough: Draft, route: Route, index: Int) {
+  require is_route_of(base, rough, route),
+    rough.base_words == base.words,
+    0 < index < rough.slips.size,
+    rough.slips[index].is_settled
+
+  slip = rough.slips[index]
+  claim levenshtein.distance(
+    route.base[slip.start..slip.end],
+    route.witness[slip.column()..slip.column_end()],
+  ) == routes.cost_of(slip)
+
+  (lemma, reading) =
+    (route.base[slip.start..slip.end], route.witness[slip.column()..slip.column_end()])
+  prove draft.is_slip(base.words, rough.words, rough.text, rough.slips[index - 1].text_end, slip)
+  prove every k in 0..min(lemma.size, reading.size) { lemma[k] != reading[k] } by {
+    prove base.words[slip.start..slip.end][k] != rough.words[slip.column()..slip.column_end()][k]
+    ids_match_as_words_do(base, slip.start + k, rough.words[slip.column() + k])
+  }
+
+  unfold levenshtein.cell(lemma, reading, lemma.size, reading.size) 4
+}
