@@ -33,7 +33,16 @@ pub spec fn are_apart(changes: [Change]) -> Bool {
 }
 
 pub fn of_text(base: Manuscript, text: Str) -> Collation {
+  claim result.is_of(base.words, words.words_of(text.bytes))
+
   collate(base, draft.of_bytes(base, text) else panic("a Str is UTF-8"))
+}
+
+// Whether its distance is the slow, full table's, and its variants reproduce the copy.
+pub spec fn Collation.is_of(self, base: [List<u8>], witness: [List<u8>]) -> Bool {
+  @distance == levenshtein.distance(base, witness)
+    and reproduces(base, @variants.changes, witness)
+    and @word_count == witness.size
 }
 
 // Whether applying the variants to the base gives exactly the copy's words.
@@ -59,11 +68,7 @@ pub spec fn is_neat(reading: [u8]) -> Bool {
 pub fn collate(base: Manuscript, rough: Draft) -> Collation {
   require not base.text.is_empty()
   proved require rough.base_words == base.words
-  claim reproduces(base.words, result.variants.changes, rough.words)
-  claim result.word_count == rough.words.size
-
-  // The distance is the slow, full table's.
-  claim result.distance == levenshtein.distance(base.words, rough.words)
+  claim result.is_of(base.words, rough.words)
 
   route: ProofOnly<Route> = proof_only(routes.cheapest(base.ids, ids_of(base, rough.words)))
   proof route_spans_draft(base, rough, route)

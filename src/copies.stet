@@ -4,6 +4,7 @@ import io
 import ./collation { Collation }
 import ./draft { Draft }
 import ./manuscript { Manuscript }
+import ./words { words_of }
 
 // A failure is kept as a value until its turn, so that it's always the first bad file that's named.
 type Outcome = collated(Collation) | failed(io.Error)
@@ -13,7 +14,7 @@ pub fn collate_all(base: Manuscript, paths: [Path]) -> List<Collation> {
     paths,
     :in_order,
     List<Collation>(),
-    path => Outcome.collated(collation.collate(base, read(base, path))) catch e { :failed(e) },
+    path => Outcome.collated(collate_file(base, path)) catch e { :failed(e) },
     (edit collations, take outcome) => match take outcome {
       :collated(found) => collations.push(found)
       :failed(e) => fail e
@@ -21,22 +22,59 @@ pub fn collate_all(base: Manuscript, paths: [Path]) -> List<Collation> {
   )
 }
 
-// A pipe can only be read whole, and so is a file that changes under us.
-fn read(base: Manuscript, path: Path) -> Draft {
-  file = io.open(path)
-  rough = if file.stat().kind is :file {
-    read_pieces(base, file) catch io.Error { reason: :changed, .. } { read_whole(base, file) }
-  } else {
-    read_whole(base, file)
+fn collate_file(base: Manuscript, path: Path) -> Collation {
+  claim never uses files except [files.read]
+
+  // Rules 1 and 2, from the bytes of a file that doesn't change.
+  claim every contents: List<u8> {
+    if succeeds and io.holds(path.display(), contents) {
+      result.is_of(base.words, words_of(contents))
+    }
   }
 
-  rough else fail file.error(:not_utf8)
+  file = io.open(path)
+  collation.collate(base, read(base, file) else fail file.error(:not_utf8))
+}
+
+// A pipe can only be read whole, and so is a file that changes under us.
+fn read(base: Manuscript, file: io.File) -> Draft? {
+  claim if succeeds and result is some(rough) { is_draft_of(base, file.name, rough) }
+
+  if file.stat().kind is not :file { return read_whole(base, file) }
+
+  file.fail_if_changed(() => read_pieces(base, file)) catch io.Error { reason: :changed, .. } {
+    read_whole(base, file)
+  }
+}
+
+spec fn is_draft_of(base: Manuscript, name: Str, rough: Draft) -> Bool {
+  rough.base_words == base.words and every contents: List<u8> {
+    if io.holds(name, contents) { rough.words == words_of(contents) }
+  }
 }
 
 fn read_pieces(base: Manuscript, file: io.File) -> Draft? {
-  file.fail_if_changed(
-    () => draft.read(base, read_at: (at, edit piece) => file.read_at(at, edit piece))
-  )
+  claim if succeeds and result is some(rough) { is_draft_of(base, file.name, rough) }
+
+  var reader = draft.Reader(base)
+  loop {
+    invariant reader.is_for(base)
+    invariant every contents: List<u8> {
+      if io.holds(file.name, contents) { reader.has_read(contents) }
+    }
+
+    offset = reader.offset
+    size = file.read_at(offset, edit reader.room())
+    prove every contents: List<u8> {
+      if io.holds(file.name, contents) { reader.has_piece_of(contents, size) }
+    }
+
+    if reader.add(base, size) { return reader.finish(base) }
+  }
 }
 
-fn read_whole(base: Manuscript, file: io.File) -> Draft? { draft.of_bytes(base, file.read_all()) }
+fn read_whole(base: Manuscript, file: io.File) -> Draft? {
+  claim if succeeds and result is some(rough) { is_draft_of(base, file.name, rough) }
+
+  draft.of_bytes(base, file.read_all())
+}

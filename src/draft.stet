@@ -2,7 +2,7 @@
 //
 // That's a true account of the copy, but only a guess at the cheapest one. It saves splitting most
 // of the copy into words, since a run is found by comparing bytes.
-part proofs/draft, proofs/draft_bytes
+part draft_pieces, proofs/draft, proofs/draft_bytes
 
 import masks
 import ./bits { ones_below }
@@ -105,146 +105,6 @@ const margin = 128
 
 // This follows each piece of a copy. It isn't UTF-8, so it matches nothing in the base.
 const stop: u8 = 0xff
-
-// `read_at` fills a buffer from an offset in the copy, and returns how many bytes there were. It
-// only falls short at the end. Returns none if the copy isn't UTF-8.
-pub fn read<E>(
-  base: Manuscript,
-  piece_size: Size = 1 << 16,
-  read_at: fn(Int, edit [u8]) -> Int fails E,
-) -> Draft? {
-  require piece_size >= 3, not base.text.is_empty()
-  claim if succeeds and result is some(rough) { rough.base_words == base.words }
-
-  // If each read gave what a file has there, the draft has just that file's words.
-  claim every file: List<u8> {
-    if succeeds and has_read(file) and result is some(rough) { rough.words == words.words_of(file) }
-  }
-
-  // Room that isn't used costs nothing, while each size that a list grows through stays in memory.
-  var drafter = Drafter { base_words: proof_only(base.words) }
-  proof nothing_is_drafted(base.words, drafter.slips, drafter.text)
-  drafter.slips.reserve(base.ids.size / 16)
-  drafter.text.reserve(base.text.size / 8)
-
-  var buffer = List.filled(piece_size + 2 * margin, u8(' ')), offset = 0
-  loop {
-    invariant drafter.is_true(base.text) and drafter.base_words == base.words
-    invariant buffer.size >= 2 * margin + 3 and is_spaces(buffer, 0, margin)
-    invariant every file: List<u8> {
-      if has_read(file) { is_read_to(file, offset, drafter.words) }
-    }
-
-    room = buffer.size - 2 * margin
-    size = fill(offset, edit buffer[margin..margin + room], read_at)
-    spec raw = buffer[margin..margin + size]
-    spec before = drafter.words
-
-    // A word that's cut off is read again with the next piece.
-    is_last = size < room
-    end = blank_piece(edit buffer, size, offset == 0, is_last)
-    spec found = words_in(buffer[margin..end])
-    prove every file: List<u8> {
-      if has_read(file) {
-        if is_last {
-          before + found == words.words_of(file)
-        } else {
-          is_read_to(file, offset + end - margin, before + found)
-        }
-      }
-    } by {
-      reads_piece(file, offset, before, raw, is_last, buffer[margin..end])
-    }
-
-    if end == margin {
-      buffer.grow_by(room, ' ')
-      continue
-    }
-
-    spec blanked = buffer[margin..end]
-    buffer[end..end + 96].fill(stop)
-    prove buffer[..end + 96][margin..end] == blanked
-    drafter.add(base, buffer[..end + 96], end)
-    prove drafter.words == before + found
-    if is_last { return drafter.finish(base) }
-    offset += end - margin
-  }
-}
-
-// Claims can name this function's calls, and not a parameter's.
-fn fill<E>(offset: Int, edit piece: [u8], read_at: fn(Int, edit [u8]) -> Int fails E) -> Int {
-  read_at(offset, edit piece)
-}
-
-// Whether each read so far gave what this file has there.
-pub spec fn has_read(file: [u8]) -> Bool {
-  every fill(offset, piece, _) returned size {
-    0 <= offset <= file.size
-      and size == min(piece.size, file.size - offset)
-      and piece[..size] == file[offset..offset + size]
-  }
-}
-
-// Blanks the bytes that were read into a buffer, and returns where their last whole word ends.
-inline fn blank_piece(edit buffer: [u8], size: Int, is_first: Bool, is_last: Bool) -> Int {
-  proved require is_spaces(buffer, 0, margin) and 0 <= size <= buffer.size - 2 * margin
-  claim buffer.size == (old buffer).size and is_spaces(buffer, 0, margin)
-  claim margin <= result <= margin + size + 1 and buffer[result - 1] == ' '
-  claim is_cut_from((old buffer)[margin..margin + size], is_first, is_last, buffer[margin..result])
-
-  if is_first and buffer[margin..margin + size].starts_with("\u{feff}") {
-    buffer[margin..margin + 3].fill(' ')
-  }
-
-  spec source = buffer[margin..margin + size]
-  prove source
-    == if is_first {
-      words.unmarked((old buffer)[margin..margin + size])
-    } else {
-      (old buffer)[margin..margin + size]
-    }
-
-  buffer[margin + size..margin + size + 64].fill(' ')
-  spec filled = buffer[margin..margin + size + 64]
-  blank(edit buffer[margin..margin + size + 64])
-  prove buffer[margin + size] == ' ' by { prove words.is_white(filled, size) }
-  prove every at in 0..=size { buffer[margin + at] == words.blanked(filled)[at] } by {
-    if at < size { prove at < (size + 64) / 64 * 64 }
-  }
-
-  proof words.spaces_after_add_nothing(source, filled, buffer[margin..margin + size + 1])
-  end = after_last_space(buffer[..margin + size + Int(is_last)])
-  prove end >= margin by {
-    prove buffer[..margin + size + Int(is_last)][margin - 1] == ' '
-  }
-
-  prove every at in 0..size { buffer[margin + at] == words.blanked(source)[at] }
-  prove every at in end..margin + size + Int(is_last) { buffer[at] != ' ' }
-  end
-}
-
-fn after_last_space(piece: [u8]) -> Int {
-  claim result == word_start(piece, piece.size) > 0
-
-  1 + (piece.find_last(' ') else panic("a piece starts with spaces"))
-}
-
-simd fn blank(edit text: [u8]) {
-  claim text.size == (old text).size
-  claim every at in 0..text.size / 64 * 64 { text[at] == words.blanked(old text)[at] }
-
-  letters.blank(edit text, (_, _) => {})
-}
-
-pub fn of_bytes(base: Manuscript, bytes: [u8], piece_size: Size = 1 << 16) -> Draft? {
-  claim if result is some(rough) { rough.base_words == base.words }
-
-  read(base, min(piece_size, bytes.size + 3), (offset, edit buffer) => {
-    part = bytes[offset..].first_items(buffer.size)
-    buffer[..part.size].copy_from(part)
-    part.size
-  })
-}
 
 type Drafter {
   slips: List<Slip> = [Slip { start: 0, end: 0, word_count: 0, text_end: margin }],

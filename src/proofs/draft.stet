@@ -253,3 +253,9 @@ proof fn blanks_piece(text: [u8], offset: Int, source: [u8], size: Int) {
     words.is_white(source, at) == words.is_white(text, offset + at)
   }
 }
+
+proof fn every_file_starts_empty() {
+  claim every file: List<u8> { is_read_to(file, 0, []) } by {
+    words.no_words(words.blanked(words.unmarked(file)), 0, 0)
+  }
+}
