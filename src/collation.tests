@@ -1,4 +1,6 @@
 import random
+import sim
+import tasks
 import ./full_table
 import ./plain
 import ./samples
@@ -36,6 +38,23 @@ test "gaps are joined even if every cheapest path has the words between them" {
   expect anchors.find(saga, rough.slips, samples.any_route()).all(is_anchor => is_anchor)
     and rough.slips.size == 4
   expect variants_of(base, witness) == [(100, 800, numbers(400, 419))]
+}
+
+// Takes every run of the draft for an anchor.
+fn trusting_count(base: Str, witness: Str) -> Int? {
+  saga = manuscript.parse(base)
+  rough = draft.of_bytes(saga, witness) else panic("it's UTF-8")
+  var is_anchor = List.filled(rough.slips.size - 1, true)
+  align_between_anchors(saga, rough, edit is_anchor, samples.any_route())?.variants.count
+}
+
+test "a false anchor that lets two variants meet stops the program" {
+  sim.allow_panics(1)
+  expect trusting_count("a g h a b c d e f", "x g h b c d e f") == 2
+  expect tasks.isolated(
+    () => trusting_count("a a a a b c d e f", "x a a b c d e f")
+  ) fails tasks.StopReport { .. }
+  expect variants_of("a a a a b c d e f", "x a a b c d e f") == [(0, 2, "x")]
 }
 
 test "gaps are joined only if both are long and few words are between them" {

@@ -10,6 +10,16 @@ import ./words { words_of }
 type Outcome = collated(Collation) | failed(io.Error)
 
 pub fn collate_all(base: Manuscript, paths: [Path]) -> List<Collation> {
+  // Each path gets the collation of its own file, with this base.
+  claim if succeeds { result.size == paths.size }
+  claim if succeeds {
+    every k, found in result {
+      any collate_file(used, path) returned made {
+        identical(used, base) and identical(path, paths[k]) and identical(made, found)
+      }
+    }
+  }
+
   cores.fold(
     paths,
     :in_order,

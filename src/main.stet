@@ -7,6 +7,7 @@ import ./manuscript
 import ./report
 import ./saga
 import ./scribes
+import ./words
 
 // Lists the places where copies of a saga differ from a base text.
 data Options { command: Command }
@@ -40,6 +41,16 @@ fn are_distinct(names: [Str]) -> Bool { Set.of(names).size == names.size }
 
 fn print_report(base_file: cli.File, copy_files: [cli.File]) {
   claim never uses files except [files.read]
+
+  // What's printed is the collations of the copies with the words of the base's file.
+  claim before report.print(_, printed_base, _, printed) {
+    any copies.collate_all(used, _) returned made {
+      identical(made, printed) and used.words == printed_base.words
+    }
+      and any io.read(from, _) returned bytes {
+        from == base_file.path() and printed_base.words == words.words_of(bytes)
+      }
+  }
 
   has_distinct_stems = are_distinct(copy_files.map(file => stem(file.text())))
   names: List<Text> =

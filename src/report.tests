@@ -1,3 +1,4 @@
+import random
 import system { FakeStdout }
 import /test/reader
 import ./full_table
@@ -114,6 +115,27 @@ test "a passage that spans sections has one heading" {
       after 3.648     "2047"] added "y" C0
 
     """)
+}
+
+// The base ends on the edge of a section or beside it, and so may a passage.
+test "entries at the edge of a section are the plain version's" (seed: u32) {
+  var rng = random.new(seed)
+  words = List.filled_by(section_words + [-1, 0, 1, 6][rng.below(4)], at => "{at}")
+  near_edge = section_words - 5
+  var base = "", copies = List.filled(3, "{words[..near_edge].join(" ")} ")
+  for at, word in words {
+    base.add(if at >= near_edge and rng.chance(0.4) { "{word}\n\n" } else { "{word} " })
+  }
+
+  for edit text in copies {
+    for word in words[near_edge..] {
+      choices: List<Text> = ["{word} ", "{word} ", "", "x ", "{word} y "]
+      text.add(choices[rng.below(choices.size)])
+    }
+  }
+
+  texts = copies.map(text => text[..])
+  expect report_on(base, texts) == plain.report(base, texts)
 }
 
 test quote {
