@@ -45,6 +45,14 @@ pub spec fn Collation.is_of(self, base: [List<u8>], witness: [List<u8>]) -> Bool
     and @word_count == witness.size
 }
 
+// A copy that differs from the base never passes for one that agrees with it.
+pub proof fn no_difference_is_hidden(found: Collation, base: [List<u8>], witness: [List<u8>]) {
+  require found.is_of(base, witness), witness != base
+  claim found.distance > 0 and found.variants.count > 0
+
+  levenshtein.only_equal_texts_are_free(base, witness, base.size, witness.size)
+}
+
 // Whether applying the variants to the base gives exactly the copy's words.
 pub spec fn reproduces(base: [List<u8>], changes: [Change], witness: [List<u8>]) -> Bool {
   applied(base, changes, base.size) == witness

@@ -181,3 +181,18 @@ pub proof fn drops_first_word(
     drops_first_word(base, witness, top, left, row, column - 1)
   }
 }
+
+pub proof fn only_equal_texts_are_free<T: Exact>(base: [T], witness: [T], row: Int, column: Int) {
+  require row >= 0, column >= 0
+  decreases row + column
+  claim cell(base, witness, row, column) > 0
+    or cell(base, witness, row, column) == 0
+      and row == column
+      and every k in 0..row { is_match(base, witness, k, k) }
+
+  if row > 0 and column > 0 {
+    only_equal_texts_are_free(base, witness, row - 1, column - 1)
+    only_equal_texts_are_free(base, witness, row - 1, column)
+    only_equal_texts_are_free(base, witness, row, column - 1)
+  }
+}
