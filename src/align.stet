@@ -122,13 +122,10 @@ pub fn align(
 
   if min(path.cell.row, path.cell.column) != 0 { panic("the path stops short of the table's edge") }
 
-  proof lead_changes_nothing(path, base, witness, lead)
   path.finish(base, witness, lead)
   if path.cell.cost != 0 { panic("the path's edits don't add up to the distance") }
 
-  spec whole = path
   path.differences.reverse()
-  proof trail_is_alignment(whole, base, witness, lead, path.differences)
   Alignment { distance, differences: take path.differences }
 }
 
@@ -166,8 +163,6 @@ simd fn trace_block(base: [WordId], witness: [WordId]) -> (Int, Trail) {
   }
 
   while path.cell.row > 0 and path.cell.column > 0 {
-    invariant path.is_true(unled(base, witness))
-
     (row, column) = (path.cell.row - 1, path.cell.column - 1)
     path.go_back(choose_move(blocks[column], row, base[row] == witness[column], path.last_move))
   }
@@ -184,8 +179,6 @@ fn trace_thin(base: [WordId], witness: [WordId]) -> (Int, Trail) {
   distance = table.distance()
   var path = Trail { cell: Cell { row: base.size, column: witness.size, cost: distance } }
   while path.cell.row > 0 and path.cell.column > 0 {
-    invariant path.is_true(unled(base, witness))
-
     Cell { row, column, .. } = path.cell
     if path.last_move is :deletion and table.last_change(row) < row {
       path.go_back(:deletion, row - table.last_change(row))
@@ -228,7 +221,7 @@ fn sweep(edit table: Table, start: Row, goal: Cell, max_checkpoints: Int) -> Swe
   spacing = (goal.row - start.index).ceil_div(strip_rows * max_checkpoints)
   var row = copy start, checkpoints = List<Row>(), strips_done = 0
   loop {
-    invariant table.base == old table.base and table.witness == old table.witness
+    // The row has every cell that a path within the limit could pass, at its true cost.
     invariant if is_whole { row.is_true(table.base, table.witness, goal.cost) }
 
     spec wide = row
@@ -251,8 +244,6 @@ fn widen(edit table: Table, max_checkpoints: Int) -> Sweep {
 
   var slack = first_slack
   loop {
-    invariant table.base == old table.base and table.witness == old table.witness
-
     limit = (table.base.size - table.witness.size).abs() + slack
     goal = Cell { row: table.base.size, column: table.witness.size, cost: limit }
     if sweep(edit table, table.top_row(), goal, max_checkpoints) is some(best) { return best }
@@ -306,7 +297,6 @@ fn Trail.finish(edit self, base: [WordId], witness: [WordId], lead: [WordId]) {
 
   gap: Move = if @cell.row > 0 { :deletion } else { :insertion }
   while @cell.row != @cell.column {
-    invariant @is_true(led(base, witness, lead))
     invariant if gap is :deletion {
       @cell.column <= min(@cell.row, 0)
     } else {
@@ -333,9 +323,6 @@ fn trace(edit table: Table, checkpoints: [Row], max_checkpoints: Int, edit path:
   claim path.is_true(unled(table.base, table.witness))
 
   for checkpoint in reverse checkpoints {
-    invariant table.base == old table.base and table.witness == old table.witness
-    invariant path.is_true(unled(table.base, table.witness))
-
     if path.cell.column == 0 { return }
     if path.cell.row - checkpoint.index <= strip_rows {
       trace_strip(edit table, checkpoint, edit path)
@@ -359,8 +346,6 @@ fn trace_strip(edit table: Table, top: Row, edit path: Trail) {
   table.descend(edit row, path.cell, block => blocks.push(block))
 
   while path.cell.row > top.index and path.cell.column > 0 {
-    invariant path.is_true(unled(table.base, table.witness))
-
     column = path.cell.column - row.first_column
     if column == 0 {
       path.go_back(:deletion)

@@ -49,9 +49,6 @@ pub simd fn find(
     gap = done + 1 + ahead
     first = is_anchor[..gap].find_last(true) else panic("the first run is an anchor")
     done = gap + (is_anchor[gap..].find(true) else panic("the last run is an anchor"))
-    prove every run in first..=done {
-      route.meets(slips[first..=done + 1], run - first) == route.meets(slips, run)
-    }
 
     weigh_wide_gaps(
       base,
@@ -119,18 +116,12 @@ fn weigh_wide_gaps(
 
   var gaps = List<Int>(), costs = slips.map(slip => slip.cost())
   for gap in 1..slips.size - 1 {
-    invariant every found in gaps { 0 < found < slips.size - 1 }
-
     if slips[gap].shortfall() >= wide_gap { gaps.push(gap) }
   }
 
   gaps.sort_by(gap => -slips[gap].shortfall())
   gaps.truncate(max_wide_gaps)
-  for done, gap in gaps {
-    invariant are_costs(slips, costs, gaps[..done])
-
-    costs[gap] = 0
-  }
+  for gap in gaps { costs[gap] = 0 }
 
   weigh_detours(costs, tolls, edit is_anchor)
   for done, gap in gaps {
@@ -185,7 +176,6 @@ inline fn weigh_short_detours(
       and (done == count or ahead >= detours.cost_ahead(route, slips, loose[done].0))
 
     ahead = costs[run + 1] + ahead * Int(not is_anchor[run + 1])
-    prove 0 < run < slips.size - 2 and behind >= detours.cost_behind(route, slips, run)
     prove ahead >= detours.cost_ahead(route, slips, run)
     proof detours.short_detour_pays(route, base, slips, run)
     toll = base.loner_count(slips[run].end, slips[run + 1].start)

@@ -103,7 +103,6 @@ pub simd fn gather(copies: [Collation], section: Size) -> Section {
   tally.readings.reserve(byte_count / 10)
   tally.links.reserve(byte_count / 8)
   for index, found in copies {
-    invariant tally.section == section and tally.last_witness < index
     invariant every change: Change, witness: Int {
       is_named(tally.readings, change, witness)
         == (witness < index
@@ -114,7 +113,6 @@ pub simd fn gather(copies: [Collation], section: Size) -> Section {
     tally.add_copy(found, section, index)
   }
 
-  proof named_ones_have_it(copies, section, tally.readings)
   readings = by_place(tally.readings)
   proof sorting_keeps_readings(tally, readings)
   Section { readings, links: take tally.links }
@@ -182,13 +180,9 @@ inline fn Tally.add_copy(edit self, found: Collation, section: Size, index: Int)
   spec offsets = found.variants.offsets_in(section)
   spec var done = 0
   var at = 0
-  prove every j in 0..changes.size {
-    every i in 0..j { changes[i] != changes[j] }
-  }
 
   while at < size {
     invariant 0 <= done <= changes.size and at == offsets[done]
-    invariant @section == section and @last_witness <= index
     invariant every change: Change, witness: Int {
       is_named(@readings, change, witness)
         == (is_named(old @readings, change, witness)
@@ -196,16 +190,8 @@ inline fn Tally.add_copy(edit self, found: Collation, section: Size, index: Int)
     }
 
     record = records[at..]
-    proof variants.record_is_local(records, at, record, 0, changes[done])
-    prove not is_named(old @readings, changes[done], index)
-    prove not changes[..done].has(changes[done])
     at += @add(record, index, proof_only(changes[done]))
-    prove changes[..done + 1] == changes[..done] + [changes[done]]
     spec done += 1
-  }
-
-  prove done == changes.size by {
-    if done < changes.size { prove offsets[done] < offsets[done + 1] <= size }
   }
 }
 
@@ -238,7 +224,6 @@ inline fn Tally.add(edit self, record: [u8], index: Int, change: ProofOnly<Chang
     @readings.push(reading)
     @slots[slot] = u32(@readings.size)
     @places = proof_only(@places + [slot])
-    proof new_reading(old self, @readings[@readings.size - 1], slot, index)
   } else {
     edit reading = @readings[@slots[slot] - 1]
     @links[replace(edit reading.last_link, link)].next = link
@@ -267,8 +252,6 @@ inline fn Tally.slot_of(self, record: [u8], size: Int, change: ProofOnly<Change>
   prove every reading in @readings {
     (size <= reading.record.size and reading.record[..size] == record[..size])
       == (reading.change == change)
-  } by {
-    variants.records_compare(record, change, reading.record, reading.change)
   }
 
   while @slots[slot] != 0
@@ -283,9 +266,7 @@ inline fn Tally.slot_of(self, record: [u8], size: Int, change: ProofOnly<Change>
   }
 
   prove every i in 0..@readings.size { @slots[slot] != 0 or @readings[i].change != change } by {
-    prove key(@readings[i]) == record[..size]
     prove not is_passed(home, @places[i], slot)
-    prove is_passed(home, slot, @places[i])
   }
 
   slot
@@ -300,7 +281,6 @@ inline fn bucket(reading: Reading) -> Int {
   claim result == bucket_of(reading)
 
   header = variants.header(reading.record)
-  proof variants.record_reads_back(reading.record, reading.change, header)
   header.offset * (short_rows + 2) + min(header.rows, short_rows + 1)
 }
 
@@ -308,7 +288,6 @@ inline fn Reading.rows(self) -> Int {
   claim result == rows_of(self)
 
   header = variants.header(@record)
-  proof variants.record_reads_back(@record, @change, header)
   header.rows
 }
 
@@ -353,7 +332,6 @@ fn by_place(readings: [Reading]) -> List<Reading> {
 
   for at in 1..ends.size {
     invariant every key in 0..at { ends[key] == below(keys, key) }
-    invariant every key in at - 1..bucket_count { ends[key + 1] == seen(keys, key, keys.size) }
 
     ends[at] += ends[at - 1]
   }
@@ -361,9 +339,7 @@ fn by_place(readings: [Reading]) -> List<Reading> {
   // Each bucket's entry moves from its start to its end as it's filled.
   var sorted = copy readings
   for done, reading in readings {
-    invariant sorted.size == readings.size
     invariant every key in 0..bucket_count { ends[key] == below(keys, key) + seen(keys, key, done) }
-    invariant every i in 0..done { sorted.get(sorted_place(keys, i)) == readings[i] }
 
     prove every i in 0..done { sorted_place(keys, i) != sorted_place(keys, done) } by {
       counting.places_rise(keys, i, done)
@@ -377,7 +353,6 @@ fn by_place(readings: [Reading]) -> List<Reading> {
 
   proof buckets_are_filled(readings, keys, sorted)
   for done, at in shared_buckets {
-    invariant have_same_items(sorted, readings) and is_bucketed(keys, sorted)
     invariant every key in shared_buckets[..done] { is_sorted_within(sorted, key) }
 
     spec before = sorted

@@ -106,7 +106,6 @@ inline fn set_bit(edit bits: [u64; strip_blocks], place: Int) {
   proved require 0 <= place < strip_rows
   claim every at in 0..strip_rows { is_set(bits, at) == (is_set(old bits, at) or at == place) }
 
-  proof set_bit_if(bits[place / block_rows], place % block_rows, true)
   bits[place / block_rows] |= u64(1) << (place % block_rows)
 }
 

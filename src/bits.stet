@@ -34,10 +34,3 @@ pub proof fn are_low_bits(mask: u64, count: Int) {
   require 0 <= count <= 64, every k in 0..64 { has_bit(mask, k) == (k < count) }
   claim mask == low_bits(count) by bits
 }
-
-pub proof fn sets_bit(mask: u64, k: Int, is_set: Bool) {
-  require 0 <= k < 64
-  claim every other in 0..64 {
-    has_bit(mask | (u64(is_set) <<% k), other) == (has_bit(mask, other) or is_set and other == k)
-  } by bits
-}

@@ -135,9 +135,6 @@ simd fn align_between_anchors(
   var found = Collation { word_count: base.ids.size, variants: Variants(capacity) }
   var window = Window {}, first = 1, last_long: (Difference, Int)? = none, is_joined = true
   for run in 1..is_anchor.size {
-    invariant is_anchor.size == (old is_anchor).size
-      and 1 <= first <= run
-      and first <= rough.slips.size
     invariant found.has_passed(rough, first - 1)
     invariant anchors.are_met(route, rough.slips, is_anchor) and route.meets(rough.slips, first - 1)
     invariant found.distance == route.cost_after(rough.slips[first - 1])
@@ -195,14 +192,8 @@ inline fn Collation.add_settled(edit self, rough: Draft, index: Int) {
 
   (slip, at) = (rough.slips[index], rough.slips[index - 1].text_end)
   size = max(slip.text_end - at - 1, 0)
-  proof passes_run(self, rough, index)
   proof drops_last_space(rough.text, at, slip.text_end, rough.text[at..][..size])
   @add(slip.start, slip.end, rough.text[at..], size)
-  proof applies_one_more(
-    rough.base_words,
-    old @variants.changes,
-    @variants.changes[@variants.changes.size - 1],
-  )
   @distance += slip.cost()
   @word_count -= slip.shortfall()
 }
@@ -228,7 +219,6 @@ inline fn Collation.add_window(
   (start, end) = (window.start, window.end)
   var Alignment { distance, differences } =
     align.align(base.ids[start..end], window.ids, base.ids[..start])
-  spec texts = align.led(base.ids[start..end], window.ids, base.ids[..start])
   if distance >= long_gap {
     for difference in differences {
       if is_long(difference) {
@@ -237,10 +227,8 @@ inline fn Collation.add_window(
     }
 
     differences = join_long_gaps(differences)
-    prove is_alignment(texts.base, texts.witness, texts.origin, differences)
   }
 
-  prove base.ids[..start] + base.ids[start..end] == base.ids[..end]
   @add_differences(base, rough.text, edit window, differences)
   @distance += distance
   @word_count += window.ids.size - (end - start)
@@ -270,9 +258,6 @@ inline fn Collation.add_differences(
   spec var here = entry
   proof enters_window(base, window, text, earlier, here)
   for done, difference in differences {
-    invariant window.is_like(old window)
-      and @word_count == old @word_count
-      and @distance == old @distance
     invariant here == if done == 0 { entry } else { resumes(window.start, differences, done) }
     invariant here.row == max(@last_end, 0)
       and window.strangers_spelled == window.strangers_before(here.column - window.start)
@@ -294,7 +279,6 @@ inline fn Collation.add_differences(
     proof drops_last_space(reading[..window.reading.size], 0, window.reading.size, reading[..size])
     @add(window.start + from, window.start + to, reading, size)
     proof crosses_run(base, old window, text, earlier, changes, here, first)
-    proof crosses_difference(base, old window, earlier, changes, first, last, reading[..size])
     spec here = last
   }
 
@@ -340,10 +324,8 @@ simd fn Window.load(edit self, base: Manuscript, rough: Draft, first: Int, last:
       and @words == rough.words[column..column + @words.size]
 
     slip = rough.slips[index]
-    prove draft.is_run(base.words, rough.words, rough.slips[index - 1], slip)
     prove draft.is_slip(base.words, rough.words, rough.text, at, slip)
     @add_run(base, rough.text, slip.start)
-    prove @words == rough.words[column..slip.column()]
     @add_words(base, rough.text, at, slip.text_end)
     @end = slip.end
     at = slip.text_end
@@ -358,7 +340,6 @@ inline fn Window.add_run(edit self, base: Manuscript, text: [u8], end: Int) {
 
   @ids.extend(base.ids[@end..end])
   @words = proof_only(@words + base.words[@end..end])
-  proof loads_run(base, old self, self, text, end)
 }
 
 // Adds the words in this part of a draft's text.
@@ -368,19 +349,14 @@ inline fn Window.add_words(edit self, base: Manuscript, text: [u8], start: Int, 
   claim @start == old @start and @end == old @end and @strangers_spelled == old @strangers_spelled
 
   var at = start
-  proof words.no_words(text, start, start)
   while at < end {
     invariant start <= at <= end and (at == start or text[at - 1] == ' ')
-    invariant @is_loaded(base, text) and @words == old @words + words_in(text[start..at])
 
-    spec before = self
     size = letters.word_size(text, at)
-    prove is_word_at(text, at, size) and at + size < end
     id = base.lexicon.find(text, at, size)
     if id == not_in_base { @strangers.push(Span { start: at, end: at + size }) }
     @ids.push(id)
     @words = proof_only(@words + [text[at..at + size]])
-    proof loads_word(base, before, self, text, at, size)
     proof words.passes_word(text, start, at, at + size)
     proof words.skips_spaces(text, start, at + size, at + size + 1)
     at += size + 1
@@ -396,24 +372,21 @@ inline fn Window.spell(edit self, base: Manuscript, text: [u8], places: Span) {
   claim (old self).is_spelled(base, @reading, places.start, places.end)
 
   @reading.clear()
-  proof words.no_words([], 0, 0)
   for place in places.start..places.end {
     invariant @is_like(old self) and @strangers_spelled == (old self).strangers_before(place)
+
+    // The pen has the copy's own words so far, whether the lexicon or the draft spelled them.
     invariant (old self).is_spelled(base, @reading, places.start, place)
 
     spec before = @reading
-    spec word = @led_words(base)[@start + place]
-    proof finds_spelling(base, old self, text, place)
     id = align.word_at(base.ids[..@start], @ids, place)
     if id == not_in_base {
       stranger = @strangers[@strangers_spelled]
-      prove text[stranger.start..][..stranger.size() + 1] == word + [' ']
       @reading.add_start(text[stranger.start..], stranger.size() + 1)
       @strangers_spelled += 1
     } else {
       spelling = base.lexicon.text_from(id)
       size = letters.word_size(spelling, 0)
-      prove size == word.size and spelling[..size + 1] == word + [' ']
       @reading.add_start(spelling, size + 1)
     }
 

@@ -68,16 +68,12 @@ fn read_pieces(base: Manuscript, file: io.File) -> Draft? {
 
   var reader = draft.Reader(base)
   loop {
-    invariant reader.is_for(base)
     invariant every contents: List<u8> {
       if io.holds(file.name, contents) { reader.has_read(contents) }
     }
 
     offset = reader.offset
     size = file.read_at(offset, edit reader.room())
-    prove every contents: List<u8> {
-      if io.holds(file.name, contents) { reader.has_piece_of(contents, size) }
-    }
 
     if reader.add(base, size) { return reader.finish(base) }
   }

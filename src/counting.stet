@@ -27,10 +27,6 @@ pub spec fn sources(keys: [Int]) -> [Int] {
     .map(place => range_list(0, keys.size).find_where(i => sorted_place(keys, i) == place) else 0)
 }
 
-pub proof fn seen_rises(keys: [Int], key: Int, fewer: Int, more: Int) {
-  claim if fewer <= more { seen(keys, key, fewer) <= seen(keys, key, more) }
-}
-
 pub proof fn below_rises(keys: [Int], low: Int, high: Int) {
   claim if low <= high { below(keys, low) <= below(keys, high) }
 }
@@ -38,8 +34,6 @@ pub proof fn below_rises(keys: [Int], low: Int, high: Int) {
 pub proof fn place_is_in_its_part(keys: [Int], index: Int) {
   require 0 <= index < keys.size, keys[index] >= 0
   claim below(keys, keys[index]) <= sorted_place(keys, index) < below(keys, keys[index] + 1)
-
-  seen_rises(keys, keys[index], index + 1, keys.size)
 }
 
 pub proof fn places_rise(keys: [Int], i: Int, j: Int) {
@@ -47,10 +41,6 @@ pub proof fn places_rise(keys: [Int], i: Int, j: Int) {
   claim if keys[i] < keys[j] or keys[i] == keys[j] and i < j {
     sorted_place(keys, i) < sorted_place(keys, j)
   }
-
-  place_is_in_its_part(keys, i)
-  below_rises(keys, keys[i] + 1, keys[j])
-  seen_rises(keys, keys[i], i + 1, j)
 }
 
 spec fn seen_below(keys: [Int], key: Int, count: Int) -> Int {
@@ -80,10 +70,6 @@ proof fn few_are_seen(keys: [Int], key: Int, count: Int) {
   }
 }
 
-proof fn all_are_seen(keys: [Int], key: Int) {
-  claim below(keys, key) == seen_below(keys, key, keys.size)
-}
-
 pub proof fn places_are_filled(keys: [Int]) {
   require every key in keys { key >= 0 }
   claim sources(keys).size == keys.size
@@ -94,17 +80,8 @@ pub proof fn places_are_filled(keys: [Int]) {
   indexes = range_list(0, keys.size)
   prove every i in indexes { 0 <= sorted_place(keys, i) < keys.size } by {
     place_is_in_its_part(keys, i)
-    all_are_seen(keys, keys[i] + 1)
     few_are_seen(keys, keys[i] + 1, keys.size)
   }
 
-  prove every j in 0..keys.size {
-    every i in 0..j { sorted_place(keys, i) != sorted_place(keys, j) }
-  } by {
-    places_rise(keys, i, j)
-    places_rise(keys, j, i)
-  }
-
   pigeonhole_in_range(indexes, i => sorted_place(keys, i), 0, keys.size)
-  unfold sources(keys)
 }

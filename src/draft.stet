@@ -124,11 +124,8 @@ fn Drafter.add(edit self, base: Manuscript, piece: [u8], end: Int) {
   claim @has_passed(old self, base.text, piece, margin, end)
 
   @text.grow_to(@text_end + piece.size, ' ')
-  proof text_after_is_ignored(@base_words, @words, @slips, old @text, @text, @text_end, @row)
   var at = @follow(base.text, piece, margin, end)
   while at < end {
-    invariant is_in_piece(piece, at, end) and @has_passed(old self, base.text, piece, margin, at)
-
     resumed = @recover(base, piece, at, end)
     proof words.splits(piece, margin, at, resumed)
     at = @follow(base.text, piece, resumed, end)
@@ -146,7 +143,6 @@ fn Drafter.finish(take self, base: Manuscript) -> Draft? {
   @text.truncate(@text_end)
   @text.grow_by(margin, ' ')
   proof text_after_is_ignored(@base_words, @words, @slips, untrimmed, @text, @text_end, @row)
-  proof unfold is_drafted(@base_words, @words, @slips, @text, @text_end, @row)
 
   // The rest of the copy is white space, and words of the base.
   _ = try @text.utf8()
@@ -178,8 +174,6 @@ fn Drafter.leave_out(edit self, end: Int) {
     words_before: proof_only(Count { value: @words.size }),
   }
 
-  proof words.no_words(@text, @text_end, @text_end)
-  proof drafts_slip(@base_words, @words, @slips, @text, @text, @text_end, slip, [])
   @slips.push(slip)
   @row = end
 }
@@ -197,7 +191,6 @@ simd fn Drafter.follow(edit self, base: [u8], piece: [u8], start: Int, end: Int)
   claim is_in_piece(piece, result, end) and @has_passed(old self, base, piece, start, result)
 
   var at = start, base_at = @base_at, row = @row, text_end = @text_end
-  proof words.no_words(piece, start, start)
   loop {
     invariant is_drafted(@base_words, @words, @slips, @text, text_end, row)
       and is_at(base, base_at, row)
@@ -210,7 +203,6 @@ simd fn Drafter.follow(edit self, base: [u8], piece: [u8], start: Int, end: Int)
     at = skip_spaces(piece, at)
     proof words.no_starts(base, base_space, base_at)
     proof words.skips_spaces(piece, start, space, at)
-    prove at <= end and piece[at - 1] == ' '
     if at == end { break }
 
     (size, word_count) = measure_run(base[base_at..], piece[at..])
@@ -242,7 +234,6 @@ simd fn Drafter.follow(edit self, base: [u8], piece: [u8], start: Int, end: Int)
     if (word_part == 0) & is_spacing { continue }
 
     back = if word_part < 32 { word_part } else { at - after_last_space(piece[..at]) }
-    prove back == at - run_end
     base_at -= back
     at -= back
     row -= Int(back > 0)
@@ -251,8 +242,6 @@ simd fn Drafter.follow(edit self, base: [u8], piece: [u8], start: Int, end: Int)
 
     base_sizes = [0, word_part + base_ahead.0, word_part + base_ahead.1]
     piece_sizes = [0, word_part + piece_ahead.0, word_part + piece_ahead.1]
-    prove are_next_words(base, base_at, base_sizes) and are_next_words(piece, at, piece_sizes)
-    prove differ_at(base, base_at, piece, at, word_part)
     guess = guess_slip(base[base_at..base_at + 96], base_sizes, piece[at..at + 96], piece_sizes)
       else break
     spec (text_before, text_start) = (@text, text_end)
@@ -324,7 +313,6 @@ inline fn measure_run(base: [u8], piece: [u8]) -> (Int, Int) {
     }
 
     proof words.counts_starts(starts, base, at, 64)
-    proof bits.counts_ones(starts, 64)
     word_count += starts.count_ones()
   }
 
@@ -368,7 +356,6 @@ inline fn guess_slip(
 
     (base_size, piece_size) = (base_sizes[rows], piece_sizes[word_count])
     agreed = masks.bitmask_x32(k => piece[piece_size + k] != base[base_size + k]).trailing_zeros()
-    prove is_usual(rows, word_count) by { cases rank }
     best = max(best, pack_guess(agreed, rank, rows, word_count, base_size, piece_size))
   }
 
@@ -437,9 +424,7 @@ inline fn end_in_different_words(base: [u8], base_at: Int, piece: [u8], at: Int)
     }
 
     if has_same_spacing and at - end < 32 {
-      prove every k in 0..end - first { base[base_first + k] == piece[first + k] } by {
-        prove base[base_first..base_end][k] == piece[first..end][k]
-      }
+      prove every k in 0..end - first { base[base_first + k] == piece[first + k] }
 
       prove every k in max(31 - (at - first), 0)..32 { row[k] == base_row[k] }
       prove agreed >= min(at - first + 1, 32)
@@ -537,15 +522,10 @@ inline fn Drafter.add_slip(
   claim is_in_piece(piece, result, end) and @has_passed(old self, base, piece, start, result)
 
   var at = start
-  proof words.no_words(piece, start, start)
-  proof words.no_words(@text, @text_end, @text_end)
   for done in 0..word_count {
     invariant start <= at
       and is_in_piece(piece, at, end)
       and words_in(piece[start..at]).size == done
-    invariant is_tidy(@text, old @text_end, @text_end)
-      and @text[..old @text_end] == (old @text)[..old @text_end]
-    invariant words_in(@text[old @text_end..@text_end]) == words_in(piece[start..at])
 
     spec (text_before, space) = (@text, at)
     word_at = next_word(piece, edit at, end) else panic("these words have been read once")
@@ -593,7 +573,6 @@ inline fn skip_words(base: [u8], start: Int, count: Size) -> Int {
   var at = start, left = Int(count), carry: u64 = 1
   loop {
     invariant 0 <= at <= base.size and carry == u64(at == 0 or base[at - 1] == ' ')
-    invariant left >= 0 and starts_before(base, at) + left == starts_before(base, start) + count
 
     starts = letters.word_starts(base[at..at + 64], edit carry)
     proof bits.counts_ones(starts, 64)

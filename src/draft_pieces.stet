@@ -11,8 +11,6 @@ pub fn Reader.new(base: Manuscript, piece_size: Size = 1 << 16) -> Reader {
 
   // Room that isn't used costs nothing, while each size that a list grows through stays in memory.
   var drafter = Drafter { base_words: proof_only(base.words) }
-  proof nothing_is_drafted(base.words, drafter.slips, drafter.text)
-  proof every_file_starts_empty()
   drafter.slips.reserve(base.ids.size / 16)
   drafter.text.reserve(base.text.size / 8)
   Reader { drafter, buffer: List.filled(piece_size + 2 * margin, u8(' ')) }
@@ -50,13 +48,11 @@ pub fn Reader.add(edit self, base: Manuscript, size: Int) -> Bool {
   }
 
   if end == margin {
-    proof words.no_words(@buffer, margin, margin)
     @buffer.grow_by(room, ' ')
     return false
   }
 
   @buffer[end..end + 96].fill(stop)
-  prove @buffer[..end + 96][margin..end] == blanked
   @drafter.add(base, @buffer[..end + 96], end)
   @offset += end - margin
   is_last
@@ -102,7 +98,6 @@ pub fn of_bytes(base: Manuscript, bytes: [u8], piece_size: Size = 1 << 16) -> Dr
     edit room = reader.room()
     size = min(room.size, rest.size)
     room[..size].copy_from(rest[..size])
-    prove reader.has_piece_of(bytes, size)
     if reader.add(base, size) { return reader.finish(base) }
   }
 }
@@ -119,20 +114,10 @@ inline fn blank_piece(edit buffer: [u8], size: Int, is_first: Bool, is_last: Boo
   }
 
   spec source = buffer[margin..margin + size]
-  prove source
-    == if is_first {
-      words.unmarked((old buffer)[margin..margin + size])
-    } else {
-      (old buffer)[margin..margin + size]
-    }
 
   buffer[margin + size..margin + size + 64].fill(' ')
   spec filled = buffer[margin..margin + size + 64]
   blank(edit buffer[margin..margin + size + 64])
-  prove buffer[margin + size] == ' ' by { prove words.is_white(filled, size) }
-  prove every at in 0..=size { buffer[margin + at] == words.blanked(filled)[at] } by {
-    if at < size { prove at < (size + 64) / 64 * 64 }
-  }
 
   proof words.spaces_after_add_nothing(source, filled, buffer[margin..margin + size + 1])
   end = after_last_space(buffer[..margin + size + Int(is_last)])
@@ -140,8 +125,6 @@ inline fn blank_piece(edit buffer: [u8], size: Int, is_first: Bool, is_last: Boo
     prove buffer[..margin + size + Int(is_last)][margin - 1] == ' '
   }
 
-  prove every at in 0..size { buffer[margin + at] == words.blanked(source)[at] }
-  prove every at in end..margin + size + Int(is_last) { buffer[at] != ' ' }
   end
 }
 

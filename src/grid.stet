@@ -65,44 +65,12 @@ pub proof fn advances(
   claim grid.has_steps(block.vertical, k, column + 1)
     and grid.has_carry(block.carry(), k + 1, column)
 
-  prove every row in 0..64 { myers.follows_the_table(left, matches, carry, block, row) }
   prove every row in 64 * k..min(64 * k + 64, grid.height()) {
     delta(block.horizontal, row - 64 * k)
         == grid.cost(row + 1, column + 1) - grid.cost(row + 1, column)
       and delta(block.vertical, row - 64 * k)
         == grid.cost(row + 1, column + 1) - grid.cost(row, column + 1)
-  } by {
-    advances_to(grid, k, column, left, matches, carry, block, row)
   }
-}
-
-proof fn advances_to(
-  grid: Grid,
-  k: Int,
-  column: Int,
-  left: Deltas,
-  matches: u64,
-  carry: Deltas,
-  block: Block,
-  row: Int,
-) {
-  require k >= 0, column >= 0, 64 * k <= row < min(64 * k + 64, grid.height())
-  require every bit in 0..64 { myers.follows_the_table(left, matches, carry, block, bit) }
-  require grid.has_steps(left, k, column),
-    grid.has_matches(matches, k, column),
-    grid.has_carry(carry, k, column)
-  decreases row
-  claim delta(block.horizontal, row - 64 * k)
-    == grid.cost(row + 1, column + 1) - grid.cost(row + 1, column)
-  claim delta(block.vertical, row - 64 * k)
-    == grid.cost(row + 1, column + 1) - grid.cost(row, column + 1)
-
-  if row > 64 * k {
-    advances_to(grid, k, column, left, matches, carry, block, row - 1)
-  }
-
-  prove myers.follows_the_table(left, matches, carry, block, row - 64 * k)
-  prove has_bit(matches, row - 64 * k) == grid.is_match(row, column)
 }
 
 // Counting a block's bits adds up its first `count` differences.

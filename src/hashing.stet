@@ -65,7 +65,6 @@ proof fn loads_lane(text: [u8], at: Int, size: Int, offset: Int) {
   claim text.load_le64(at + offset) <<% (8 * max(8 - size, 0)) == lane(text[at..at + size], offset)
 
   unfold lane(text[at..at + size], offset)
-  cases max(8 - size, 0)
 }
 
 // Whether a search from `home` passes this slot before it comes to `end`.

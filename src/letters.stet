@@ -2,7 +2,7 @@
 part proofs/letters
 
 import masks
-import ./words { blanked, is_letters, is_white, wide_space_size }
+import ./words { blanked, is_letters, wide_space_size }
 
 // Some text is padded if this many bytes can be read from its start, however short it is.
 pub const padding = 32
@@ -54,11 +54,8 @@ inline fn blank_wide_space(edit text: [u8], start: Int) {
   }
 
   if text.decode_char(start) is some((c, size)) and c.is_space() {
-    prove size == wide_space_size(text, start)
     text[start..start + size].fill(' ')
-  } else {
-    prove wide_space_size(text, start) == 0
-  }
+  } else {}
 }
 
 // This leaves out the space itself.

@@ -56,7 +56,6 @@ pub proof fn costs_at_most(
 
   if row > top or column > left {
     (above, before) = (max(row - 1, top), max(column - 1, left))
-    neighbors(base, witness, above, before)
     costs_at_most(base, witness, top, left, above, before)
   }
 }
@@ -152,8 +151,6 @@ pub proof fn no_shortcut(base: [u32], witness: [u32], top: Int, left: Int, row: 
     no_shortcut(base, witness, top, left, row - 1, column - 1)
     no_shortcut(base, witness, top, left, row - 1, column)
     no_shortcut(base, witness, top, left, row, column - 1)
-  } else {
-    costs_at_most(base, witness, top, left, row, column)
   }
 }
 

@@ -117,10 +117,6 @@ pub simd fn Lexicon.add_all(edit self, other: Lexicon) -> List<WordId> {
   var ids = List.filled(other.id_count(), not_in_base), id = 1
   while id < other.id_count() {
     invariant id >= 1 and (id >= other.words.size or other.has(id))
-    invariant @extends(old self) and ids.size == other.words.size
-    invariant every done in 0..id {
-      if other.has(done) { @has(ids[done]) and @words[ids[done]] == other.words[done] }
-    }
 
     size = other.spelling(u32(id)).size
     ids[id] = @add(other.text_from(u32(id)), 0, size)
@@ -148,9 +144,6 @@ fn Lexicon.insert(edit self, slot: Int, word: [u8]) -> WordId {
   start = Int(id) * cell_size
   for added in 0..cell_count(word.size) {
     invariant @spellings.size == (old @spellings).size + added * cell_size
-    invariant every at in 0..@spellings.size {
-      @spellings[at] == ((old @spellings).get(at) else ' ')
-    }
 
     @spellings.extend([u8(' '); cell_size])
   }
@@ -212,14 +205,9 @@ inline fn Lexicon.slot_of(self, text: [u8], at: Int, size: Int) -> Int {
   while @slots[slot] != not_in_base {
     invariant if is_word_at(text, at, size) { @has_missed(text[at..at + size], slot) }
 
-    proof if is_word_at(text, at, size) {
-      words_compare(text[at..], size, @text_from(@slots[slot]), @words[@slots[slot]].size)
-    }
-
     if letters.is_start_of(text[at..], size + 1, @text_from(@slots[slot])) { break }
     slot = next_slot(slot, @slots.size)
   }
 
-  proof if is_word_at(text, at, size) { search_ends(self, text[at..at + size], slot) }
   slot
 }

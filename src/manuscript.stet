@@ -7,7 +7,7 @@ import ./bits
 import ./letters
 import ./lexicon { Lexicon, WordId }
 import ./survey { Survey }
-import ./words { blanked, marks_starts, starts_before, unmarked }
+import ./words { blanked, starts_before, unmarked }
 
 // How many bytes follow the last space of a manuscript's text, so that vectors can run past it.
 const padding = 128
@@ -59,7 +59,6 @@ pub fn of_bytes(take text: List<u8>, min_part_size: Int = 1 << 17) -> Manuscript
 
   spec file = text
   if text.starts_with("\u{feff}") { text[..3].fill(' ') }
-  prove text == unmarked(file)
 
   size = (text.size + 1).round_up(64)
   text.reserve_exact(size + padding - text.size)
@@ -68,15 +67,8 @@ pub fn of_bytes(take text: List<u8>, min_part_size: Int = 1 << 17) -> Manuscript
   spec filled = text
   (part_bounds, passage_starts) = blank_spaces(edit text, part_size)
   proof words.spaces_after_add_nothing(unmarked(file), filled, text)
-  spec unpadded = text
   text.grow_by(padding, '\n')
 
-  prove text[..size] == unpadded
-  prove every at in 0..=size { starts_before(text, at) == starts_before(unpadded, at) } by {
-    words.starts_are_local(text, unpadded, at)
-  }
-
-  proof words.counts_words(text, size)
   (ids, lexicon) = number_words(text, part_size, part_bounds, proof_only(words.words_of(file)))
   if not lexicon.is_utf8() { return none }
 
@@ -215,8 +207,6 @@ simd fn number_part(
       invariant every k in 0..64 {
         has_bit(starts, k) == (at + k >= done and words.starts_word(text, at + k))
       }
-
-      invariant are_numbered(lexicon, ids[..count], all, first)
 
       word_at = at + masks.first_set_bit(starts)
       size = letters.word_size(text, word_at)

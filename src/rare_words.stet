@@ -2,7 +2,6 @@
 part proofs/rare_words
 
 import masks
-import ./bits
 import ./counting { below, seen }
 import ./lexicon { WordId }
 
@@ -32,7 +31,6 @@ pub simd fn RareWords.new(ids: [WordId], id_count: Size) -> RareWords {
   spec all = ids.map(word => Int(word))
   var starts = List.filled(id_count + 1, 0)
   for done, word in ids {
-    invariant every id in 0..starts.size { starts[id] == seen(all, id, done) }
     invariant every row in 0..done { ids[row] < starts.size }
 
     starts[word] += 1
@@ -64,7 +62,6 @@ pub simd fn RareWords.new(ids: [WordId], id_count: Size) -> RareWords {
         has_bit(mask, lane) == (lane < k and keys[first + lane] >= 0)
       }
 
-      proof bits.sets_bit(mask, k, is_rare[word])
       mask |= u64(is_rare[word]) << k
     }
 
@@ -93,9 +90,7 @@ inline fn list_places(
   }
 
   var places = List.filled(total, 0), place = next_mark(marks, 0, ids.size)
-  proof passes_common_words(keys.values, starts, places, 0, place)
   while place < ids.size {
-    invariant 0 <= place <= ids.size and (place == ids.size or is_marked(marks, place))
     invariant are_placed(keys.values, starts, places, place)
 
     spec (old_starts, old_places, done) = (starts, places, place + 1)
@@ -107,7 +102,6 @@ inline fn list_places(
     proof passes_common_words(keys.values, starts, places, done, place)
   }
 
-  proof all_are_listed(keys.values, starts, places)
   places
 }
 
@@ -152,11 +146,7 @@ inline fn next_mark(marks: [u64], start: Int, end: Int) -> Int {
 
   var at = start
   while at < end {
-    invariant start <= at and every row in start..at { not is_marked(marks, row) }
-
     left = marks[at >> 6] >> (at & 63)
-    proof takes_bits(marks[at >> 6], at & 63)
-    prove every row in at..at + 64 - (at & 63) { is_marked(marks, row) == has_bit(left, row - at) }
     if left != 0 { return min(at + masks.first_set_bit(left), end) }
     at += 64 - (at & 63)
   }

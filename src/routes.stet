@@ -82,15 +82,10 @@ pub spec fn Route.entry_cost(self, column: Int) -> Int { @cost(@arrives(column),
 
 pub spec fn Route.exit_cost(self, column: Int) -> Int { @cost(@leaves(column), column) }
 
-pub proof fn ends_are_passed(route: Route) {
-  claim route.passes(0, 0) and route.passes(route.base.size, route.witness.size)
-}
-
 pub proof fn in_column(route: Route, row: Int, column: Int) {
   require route.passes(row, column)
   claim route.cost(row, column) == route.entry_cost(column) + row - route.arrives(column)
 
-  levenshtein.costs_at_most(route.base, route.witness, route.arrives(column), column, row, column)
   levenshtein.costs_at_most(route.base, route.witness, row, column, route.leaves(column), column)
 }
 
@@ -106,13 +101,9 @@ pub proof fn along(route: Route, top: Int, left: Int, row: Int, column: Int) {
   claim top <= row and paid >= ((row - top) - (column - left)).abs()
   claim paid >= between(route.base, route.witness, top, left, row, column)
 
-  if left == column {
-    in_column(route, top, left)
-    in_column(route, row, column)
-  } else if row > route.arrives(column) {
+  if left == column {} else if row > route.arrives(column) {
     along(route, top, left, row - 1, column)
     in_column(route, row - 1, column)
-    in_column(route, row, column)
   } else {
     along(route, top, left, route.leaves(column - 1), column - 1)
   }
@@ -180,12 +171,6 @@ pub proof fn in_run(route: Route, before: Slip, after: Slip, column: Int) {
   claim column == after.column()
     or is_match(route.base, route.witness, row_after(before, column), column)
 
-  if column < after.column() {
-    offset = column - before.column_end()
-    prove route.base[before.end..after.start][offset]
-      == route.witness[before.column_end()..after.column()][offset]
-  }
-
   if column > before.column_end() {
     in_run(route, before, after, column - 1)
     levenshtein.neighbors(route.base, route.witness, row_after(before, column - 1), column - 1)
@@ -206,7 +191,6 @@ pub proof fn draft_is_a_path(route: Route, slips: [Slip], first: Int, last: Int)
 
   if first < last {
     (before, slip) = (slips[last - 1], slips[last])
-    prove is_run(route.base, route.witness, before, slip)
     draft_is_a_path(route, slips, first, last - 1)
     in_run(route, before, slip, slip.column())
     levenshtein.costs_at_most(
@@ -235,7 +219,6 @@ pub proof fn window_is_exact(route: Route, slips: [Slip], first: Int, last: Int)
 
   (base, witness, left, right) =
     (route.base, route.witness, route.meeting(before, opening), route.meeting(closing, after))
-  prove is_run(base, witness, before, opening) and is_run(base, witness, closing, after)
   draft_is_a_path(route, slips, first, last)
   in_run(route, before, opening, left)
   in_run(route, before, opening, opening.column())
@@ -336,9 +319,4 @@ pub spec fn Route.next_met(self, slips: [Slip], run: Int) -> Int {
   } else {
     @next_met(slips, run + 1)
   }
-}
-
-pub proof fn column_is_passed(route: Route, column: Int) {
-  require 0 <= column <= route.witness.size
-  claim 0 <= route.arrives(column) <= route.leaves(column) <= route.base.size
 }

@@ -130,9 +130,7 @@ simd fn find_seeds(ids: [WordId], size: Int) -> Marks {
     invariant hash == hash_of(ids, size, done) and are_counted(ids, size, seen, done)
 
     hash = roll(hash, word, size)
-    spec before = seen
     note_hash(edit seen, hash)
-    proof counts_one_more(ids, size, before, seen, done)
   }
 
   var seeds = Marks {}, next_end = size - 1
@@ -155,7 +153,6 @@ simd fn find_seeds(ids: [WordId], size: Int) -> Marks {
         one_hash_is_one_phrase(ids, size, seen, start + k)
       }
 
-      proof bits.sets_bit(unique, k, is_once)
       unique |= u64(is_once) << k
     }
 
@@ -170,8 +167,6 @@ simd fn find_seeds(ids: [WordId], size: Int) -> Marks {
       }
 
       end = next_end + masks.first_set_bit(unique >> next_end)
-      prove has_bit(unique, end)
-      proof bits.sets_bit(chosen, end, true)
       chosen |= u64(1) << end
       next_end = end + size
     }
@@ -188,7 +183,6 @@ inline fn note_hash(edit seen: [u64], hash: u64) {
 
   (entry, lane) = spot(hash, seen.size)
   bit = u64(1) << lane
-  proof notes_bit(seen.get(entry) else 0, lane)
   seen[entry] |= bit | ((seen[entry] & bit) <<% 32)
 }
 
@@ -243,12 +237,10 @@ simd fn find_loners(ids: [WordId]) -> Marks {
     row = ids[start..start + 64 + loner_reach]
     var repeated = replace(edit spill, 0)
     for distance in 1..loner_reach + 1 {
-      invariant has_twins_before(ids, repeated, start, loner_reach)
       invariant has_twins_within(ids, repeated, start, distance - 1)
         and has_twins_before(ids, spill, start + 64, distance - 1)
 
       pairs = masks.bitmask_x64(k => row[k] == row[k + distance])
-      proof notes_twins(ids, repeated, spill, pairs, start, distance)
       repeated |= pairs | (pairs <<% distance)
       spill |= pairs >> (64 - distance)
     }

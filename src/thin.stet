@@ -38,7 +38,6 @@ pub simd fn Thin.new(base: [WordId], witness: [WordId]) -> Thin {
   var entries = List.filled(Int(witness.max() else 0) + 2, u16(0))
   var matches = List.filled(witness.size + 1, [u64(0); strip_blocks])
   columns = band.mark(witness, 0, edit entries, edit matches)
-  prove has_words(witness, entries, matches)
 
   var steps = [Deltas { plus: ~u64(0), minus: 0 }; strip_blocks]
   var rows: List<Row> = [Row { index: 0, steps }], index = 0
@@ -63,12 +62,9 @@ pub simd fn Thin.new(base: [WordId], witness: [WordId]) -> Thin {
       level[k] &= ~steps[k].minus
     }
 
-    prove every k in 0..strip_blocks {
-      rises[k] == steps[k].plus and level[k] == columns[k] & ~steps[k].minus
-    }
-
     if not overlap(rises, columns) {
       while index < base.size {
+        // A row that's passed over has the same steps as the last one that was kept.
         invariant 0 <= index <= base.size and is_row(base, witness, steps, index)
 
         found = matches_of(entries, matches, base[index])
@@ -98,10 +94,6 @@ inline fn next_row(
 
   var carry = Deltas { plus: 1, minus: 0 }
   for k in 0..strip_blocks {
-    invariant costs.has_carry(carry, k, index)
-      and every done in 0..k { costs.has_steps(steps[done], done, index + 1) }
-    invariant every later in k..strip_blocks { steps[later] == (old steps)[later] }
-
     block = myers.advance(steps[k], found[k], carry)
     proof grid.advances(costs, k, index, steps[k], found[k], carry, block)
     (steps[k], carry) = (block.vertical, block.carry())

@@ -49,10 +49,8 @@ proof fn pays_for_seeds(route: Route, base: Survey, before: Slip, after: Slip, c
 
   pays_for_seeds(route, base, before, after, column - 1)
   survey.counts_seeds(base, row - 1)
-  prove route.exit_cost(column) >= route.entry_cost(column) >= route.exit_cost(column - 1)
   if column - start >= size and base.seeds_before(row) > base.seeds_before(row - 1) {
     pays_for_seeds(route, base, before, after, column - size)
-    prove count == seeds_in(base, before.end, row - size) + 1
     seed_is_not_free(route, before, after, column - size, size)
   }
 }
@@ -71,14 +69,9 @@ proof fn seed_is_not_free(route: Route, before: Slip, after: Slip, column: Int, 
   if route.entry_cost(column + size) <= route.exit_cost(column) {
     free_stretch_agrees(route, column, size)
     other = route.leaves(column)
-    prove every k in 0..size { route.base[row + k] == route.base[other + k] } by {
-      routes.in_run(route, before, after, column + k)
-    }
 
     last = other + size - 1
     prove route.base[last + 1 - size..last + 1] == route.base[row..row + size]
-    prove last == row + size - 1
-    prove route.passes(row, column)
   }
 }
 
@@ -95,14 +88,12 @@ proof fn pays_for_runs(route: Route, base: Survey, slips: [Slip], first: Int, en
   claim toll == 0 or route.entry_cost(slips[end].column()) >= route.cost_after(slips[first]) + toll
 
   (before, after) = (slips[end - 1], slips[end])
-  prove is_run(route.base, route.witness, before, after)
   if end == first + 1 {
     left = route.meeting(before, after)
     routes.in_run(route, before, after, left)
     routes.along(route, row_after(before, left), left, route.leaves(after.column()), after.column())
   } else {
     pays_for_runs(route, base, slips, first, end - 1)
-    prove not route.meets(slips, end - 1)
     pays_for_seeds(route, base, before, after, after.column())
     costs_rise(route, before.column(), before.column_end())
   }
@@ -112,9 +103,6 @@ proof fn costs_rise(route: Route, left: Int, right: Int) {
   require 0 <= left <= right <= route.witness.size
   claim route.entry_cost(left) <= route.entry_cost(right)
     and route.exit_cost(left) <= route.exit_cost(right)
-
-  routes.along(route, route.arrives(left), left, route.arrives(right), right)
-  routes.along(route, route.leaves(left), left, route.leaves(right), right)
 }
 
 // A detour passes no more seeds than the slips that it passes cost.
@@ -130,7 +118,6 @@ pub proof fn detour_pays(route: Route, base: Survey, slips: [Slip], first: Int, 
 
   (before, after) = (slips[last], slips[last + 1])
   right = route.meeting(before, after)
-  prove is_run(route.base, route.witness, before, after)
   pays_for_runs(route, base, slips, first, last)
   routes.draft_is_a_path(route, slips, first, last)
   routes.in_run(route, before, after, right)
@@ -172,9 +159,6 @@ proof fn pays_for_loners(route: Route, base: Survey, before: Slip, after: Slip, 
     pays_for_loners(route, base, before, after, column - 1)
     survey.counts_loners(base, row - 1)
     routes.in_run(route, before, after, column - 1)
-    prove not route.passes(row - 1, column - 1)
-    prove route.leaves(column - 1) != row - 1
-      and (route.leaves(column - 1) - (row - 1)).abs() <= loner_reach
   }
 }
 
@@ -194,7 +178,6 @@ pub proof fn short_detour_pays(route: Route, base: Survey, slips: [Slip], run: I
   (left, right) =
     (route.meeting(slips[first], slips[first + 1]), route.meeting(slips[last], slips[last + 1]))
   (top, bottom) = (row_after(slips[first], left), row_after(slips[last], right))
-  prove is_run(route.base, route.witness, before, after)
   routes.draft_is_a_path(route, slips, first, run)
   routes.draft_is_a_path(route, slips, run, last)
   routes.in_run(route, slips[first], slips[first + 1], left)

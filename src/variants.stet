@@ -50,10 +50,6 @@ pub inline fn Variants.push(edit self, start: Int, end: Int, text: [u8], size: I
   spec change = Change { start, end, reading: text[..size] }
   spec before = @bytes
   while @section_starts.size <= start >> offset_bits {
-    invariant @firsts.size == @section_starts.size >= (old @section_starts).size
-    invariant (@section_starts.size - 1) * section_words <= start
-    invariant are_filed(@section_starts, @firsts, @offsets, @changes)
-
     @section_starts.push(@size)
     @firsts = proof_only(@firsts + [@count])
   }
@@ -93,10 +89,7 @@ inline fn write_record(
     at += 16
   }
 
-  prove has_header(bytes, first, change)
-  spec headed = bytes
   letters.copy_start(text, size, edit bytes[at..])
-  proof header_is_local(headed, first, bytes, first, change)
   at + size
 }
 
@@ -106,7 +99,6 @@ pub fn Variants.trim(edit self) {
 
   @bytes.truncate(@size + letters.padding)
   @bytes.shrink_to_fit()
-  proof records_stay(old @bytes, @bytes, @offsets, @changes)
   @section_starts.shrink_to_fit()
 }
 

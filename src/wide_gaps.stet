@@ -49,11 +49,7 @@ fn total_price(slips: [Slip], start: Int, end: Int) -> Int {
   claim result == prices_of(slips, end) - prices_of(slips, start)
 
   var total = 0
-  for done, slip in slips[start..end] {
-    invariant total == prices_of(slips, start + done) - prices_of(slips, start)
-
-    total += price(slip)
-  }
+  for slip in slips[start..end] { total += price(slip) }
 
   total
 }

@@ -96,22 +96,11 @@ pub proof fn no_words(text: [u8], start: Int, end: Int) {
   decreases end - start
   claim words_in(text[start..end]).size == 0
 
-  if start == end {
-    parts_one(text[start..end], ' ')
-    unfold words_in(text[start..end])
-  } else {
+  if start == end {} else {
     no_words(text, start, start)
     no_words(text, start + 1, end)
     splits_at_space(text, start, start, end)
   }
-}
-
-pub proof fn one_word(text: [u8], start: Int, end: Int) {
-  require is_letters(text, start, end), start < end
-  claim words_in(text[start..end]) == [text[start..end]]
-
-  parts_one(text[start..end], ' ')
-  unfold words_in(text[start..end])
 }
 
 proof fn splits_at_space(text: [u8], start: Int, at: Int, end: Int) {
@@ -121,11 +110,6 @@ proof fn splits_at_space(text: [u8], start: Int, at: Int, end: Int) {
   claim words_in(text[start..end]) == words_in(before) + words_in(after)
 
   prove text[start..end] == before + [' '] + after
-  parts_join(before, ' ', after)
-  filter_join(before.parts(' '), after.parts(' '), part => part.size > 0)
-  unfold words_in(text[start..end])
-  unfold words_in(before)
-  unfold words_in(after)
 }
 
 pub proof fn splits(text: [u8], start: Int, at: Int, end: Int) {
@@ -133,11 +117,9 @@ pub proof fn splits(text: [u8], start: Int, at: Int, end: Int) {
     at == start or at == end or is_between_words(text, at)
   claim words_in(text[start..end]) == words_in(text[start..at]) + words_in(text[at..end])
 
-  no_words(text, at, at)
   if start < at < end {
     if text[at] == ' ' {
       splits_at_space(text, start, at, end)
-      splits_at_space(text, at, at, end)
     } else {
       splits_at_space(text, start, at - 1, end)
       splits_at_space(text, start, at - 1, at)
@@ -160,7 +142,6 @@ pub proof fn passes_word(text: [u8], start: Int, at: Int, end: Int) {
   claim words_in(text[start..end]) == words_in(text[start..at]) + [text[at..end]]
 
   splits(text, start, at, end)
-  one_word(text, at, end)
 }
 
 // Where the letters that run up to `end` start.
@@ -175,10 +156,7 @@ pub proof fn counts_words(text: [u8], end: Int) {
   require 0 <= end <= text.size
   claim words_in(text[..end]).size == starts_before(text, end)
 
-  if end == 0 {
-    no_words(text, 0, 0)
-    return
-  }
+  if end == 0 { return }
 
   counts_words(text, end - 1)
   start = word_start(text, end)
@@ -190,18 +168,9 @@ pub proof fn counts_words(text: [u8], end: Int) {
   }
 }
 
-pub proof fn starts_rise(text: [u8], start: Int, end: Int) {
-  claim if start <= end { starts_before(text, start) <= starts_before(text, end) }
-}
-
 pub proof fn no_starts(text: [u8], start: Int, end: Int) {
   require start <= end, every at in start..end { not starts_word(text, at) }
   claim starts_before(text, end) == starts_before(text, start)
-}
-
-pub proof fn starts_are_local(text: [u8], other: [u8], end: Int) {
-  require 0 <= end <= min(text.size, other.size), every at in 0..end { text[at] == other[at] }
-  claim starts_before(text, end) == starts_before(other, end)
 }
 
 // Whether a mask has a bit for each word that starts in the 64 bytes from here.
@@ -222,9 +191,6 @@ pub proof fn spaces_after_add_nothing(source: [u8], filled: [u8], text: [u8]) {
   claim is_spaces(text, source.size, text.size) and text[..source.size] == blanked(source)
   claim words_in(text) == words_in(blanked(source))
 
-  prove every at in -2..text.size { wide_space_size(filled, at) == wide_space_size(source, at) }
-  prove text[..source.size] == blanked(source)
-
   skips_spaces(text, 0, source.size, text.size)
 }
 
@@ -238,8 +204,6 @@ pub proof fn writes_word(before: [u8], after: [u8], start: Int, at: Int, word: [
   claim is_tidy(after, start, end)
     and words_in(after[start..end]) == words_in(before[start..at]) + [word]
 
-  prove after[start..at] == before[start..at]
-  prove every k in at..end - 1 { after[k] == word[k - at] }
   passes_word(after, start, at, end - 1)
   skips_spaces(after, start, end - 1, end)
 }

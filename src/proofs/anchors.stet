@@ -76,13 +76,10 @@ proof fn outweighed_run_is_met(
 
   (first, last) = (route.last_met(slips, run), route.next_met(slips, run))
   prove first < run < last
-  prove every k in first + 1..=last { is_bypassed(route, slips, k, run) } by {
-    prove route.last_met(slips, k - 1) == first and route.next_met(slips, k) == last
-  }
+  prove every k in first + 1..=last { is_bypassed(route, slips, k, run) }
 
   gain_is_true(base, slips, costs, tolls, first, last)
   detours.detour_pays(route, base, slips, first, last)
-  prove gain(costs, tolls, first, last) < 0
 }
 
 // Whether these are the runs before `end` that aren't anchors, in order, each with at least what

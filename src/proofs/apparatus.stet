@@ -40,27 +40,6 @@ spec fn are_chained(links: [Link], readings: [Reading], last_witness: Int) -> Bo
     }
 }
 
-proof fn new_reading(was: Tally, reading: Reading, slot: Int, index: Int) {
-  require 0 <= index < 1 << 32, was.last_witness <= index, was.readings.size + 1 < 1 << 32
-  require is_reached(was.slots, key(reading), slot), was.slots[slot] == 0
-  require reading.first_link == reading.last_link == was.links.size
-  require reading.witnesses == [index], reading.chain == [was.links.size]
-  claim are_hashed(
-    was.slots.with_item_at(slot, u32(was.readings.size + 1)),
-    was.places + [slot],
-    was.readings + [reading],
-  )
-  claim are_chained(
-    was.links + [Link { witness: u32(index), next: 0 }],
-    was.readings + [reading],
-    index,
-  )
-  claim every other: Change, witness: Int {
-    is_named(was.readings + [reading], other, witness)
-      == (is_named(was.readings, other, witness) or other == reading.change and witness == index)
-  }
-}
-
 proof fn new_witness(was: Tally, readings: [Reading], links: [Link], at: Int, index: Int) {
   require 0 <= index < 1 << 32,
     was.last_witness <= index,
@@ -89,35 +68,9 @@ proof fn new_witness(was: Tally, readings: [Reading], links: [Link], at: Int, in
       == (is_named(was.readings, other, witness) or other == before.change and witness == index)
   }
 
-  prove is_chained(was.links, before) and was.links[before.last_link].next == 0
   prove is_chained(links, after)
-  prove not before.witnesses.has(index)
   prove is_rising(after.witnesses)
-  prove every i in 0..readings.size { is_chained(links, readings[i]) } by {
-    if i != at {
-      prove readings[i].last_link != before.last_link
-      prove is_chained(was.links, readings[i])
-      prove every k in 0..readings[i].chain.size { readings[i].chain[k] != before.last_link }
-    }
-  }
-}
-
-proof fn named_ones_have_it(copies: [Collation], section: Int, readings: [Reading]) {
-  require every change: Change, witness: Int {
-    if is_named(readings, change, witness) { has_variant(copies, witness, change) }
-  }
-
-  require every reading in readings {
-    every witness in reading.witnesses { 0 <= witness < 1 << 60 }
-  }
-
-  claim every reading in readings {
-    every witness in reading.witnesses { has_variant(copies, witness, reading.change) }
-  }
-
-  prove every reading in readings {
-    every witness in reading.witnesses { is_named(readings, reading.change, witness) }
-  }
+  prove every i in 0..readings.size { is_chained(links, readings[i]) }
 }
 
 spec fn rows_of(reading: Reading) -> Int { reading.change.end - reading.change.start }
@@ -189,13 +142,6 @@ proof fn buckets_are_filled(readings: [Reading], keys: [Int], sorted: [Reading])
   sources = counting.sources(keys)
   counting.places_are_filled(keys)
   prove every j in 0..sorted.size { sorted[j] == readings[sources[j]] }
-  prove every j in 0..sorted.size {
-    every i in 0..j {
-      keys[sources[i]] != keys[sources[j]] or sources[i] < sources[j]
-    }
-  } by {
-    counting.places_rise(keys, sources[j], sources[i])
-  }
 
   prove every j in 0..sorted.size {
     below(keys, keys[sources[j]]) <= j < below(keys, keys[sources[j]] + 1)
@@ -226,31 +172,9 @@ proof fn one_bucket_is_sorted(keys: [Int], before: [Reading], after: [Reading], 
 
   prove every i in start..end { bucket_of(before[i]) == key } by {
     counting.below_rises(keys, key + 1, bucket_of(before[i]))
-    counting.below_rises(keys, bucket_of(before[i]) + 1, key)
   }
 
-  prove keeps_ties(before[start..end])
-  prove every j in start..end {
-    every i in start..j {
-      rows_of(after[i]) < rows_of(after[j])
-        or rows_of(after[i]) == rows_of(after[j]) and after[i].first_link < after[j].first_link
-    }
-  } by {
-    prove part[i - start] == after[i] and part[j - start] == after[j]
-  }
-
-  prove every i in start..end { before.has(after[i]) and bucket_of(after[i]) == key } by {
-    prove after[start..end][i - start] == after[i]
-  }
-
-  prove every i in start..end { after.has(before[i]) } by {
-    prove before[start..end][i - start] == before[i]
-  }
-
-  prove every i in 0..after.size {
-    bucket_of(after[i]) == bucket_of(before[i])
-      and (bucket_of(after[i]) == key) == (start <= i < end)
-  }
+  prove every i in start..end { before.has(after[i]) and bucket_of(after[i]) == key }
 }
 
 proof fn all_buckets_are_sorted(keys: [Int], sorted: [Reading]) {
@@ -269,7 +193,6 @@ proof fn all_buckets_are_sorted(keys: [Int], sorted: [Reading]) {
     every i in 0..j { is_sorted_before(sorted[i], sorted[j]) }
   } by {
     counting.below_rises(keys, bucket_of(sorted[j]) + 1, bucket_of(sorted[i]))
-    prove 0 <= bucket_of(sorted[i]) <= bucket_of(sorted[j]) < bucket_count
     if bucket_of(sorted[i]) == bucket_of(sorted[j]) and is_shared(bucket_of(sorted[i])) {
       prove is_sorted_within(sorted, bucket_of(sorted[i]))
     }
@@ -289,19 +212,5 @@ proof fn sorting_keeps_readings(tally: Tally, sorted: [Reading]) {
 
   claim every change: Change, witness: Int {
     is_named(sorted, change, witness) == is_named(tally.readings, change, witness)
-  }
-
-  prove every j in 0..sorted.size {
-    every i in 0..j {
-      sorted[i].change != sorted[j].change and is_listed_before(sorted[i], sorted[j])
-    }
-  } by {
-    (first, second) = (tally.readings.find(sorted[i]) else 0, tally.readings.find(sorted[j]) else 0)
-    prove tally.readings[first] == sorted[i]
-      and tally.readings[second] == sorted[j]
-      and first != second
-    prove is_sorted_before(sorted[i], sorted[j])
-    prove sorted[i].change.start / section_words == sorted[j].change.start / section_words
-    cases first < second
   }
 }

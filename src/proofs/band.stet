@@ -86,8 +86,6 @@ pub proof fn narrowing_loses_nothing(
 
   if row.index == base.size {
     levenshtein.costs_at_most(base, witness, base.size, row.last_column(), base.size, witness.size)
-    prove is_fair(base, witness, goal.cost, base.size, row.last_column(), row.last_cost)
-    prove is_in_band(base, witness, goal.cost, base.size, witness.size)
   }
 }
 
@@ -140,8 +138,6 @@ proof fn strip_has_side(
 
   prove every row in 0..strip_rows {
     myers.delta(verticals[row / 64], row % 64) == strip.cost(row + 1, 0) - strip.cost(row, 0)
-  } by {
-    prove is_set(places, row) == (row >= strip.pad)
   }
 }
 
@@ -159,8 +155,6 @@ proof fn strip_has_matches(
 
   found = matches[entries[strip.across[column]]]
   claim every k in 0..strip_blocks { strip.has_matches(found[k], k, column) }
-
-  prove every row in 0..strip_rows { is_set(found, row) == strip.is_match(row, column) }
 }
 
 proof fn steps_add_up(costs: Costs, first: Int, steps: [i8]) {
@@ -219,15 +213,6 @@ proof fn strip_is_fair(
 
   if down == 0 {
     levenshtein.costs_at_most(base, witness, row, min(column, top.last_column()), row, column)
-    prove strip.cost(0, across) == top.extended_cost(column)
-    prove is_fair(
-      base,
-      witness,
-      limit,
-      row,
-      min(column, top.last_column()),
-      top.costs.at(min(column, top.last_column())),
-    )
     return
   }
 
@@ -235,10 +220,6 @@ proof fn strip_is_fair(
   if across > 0 {
     strip_is_fair(top, base, witness, limit, strip, down - 1, across - 1)
     strip_is_fair(top, base, witness, limit, strip, down, across - 1)
-    if down > strip.pad {
-      prove strip.is_match(down - 1, across - 1)
-        == levenshtein.is_match(base, witness, row - 1, column - 1)
-    }
   } else if down > strip.pad and column > 0 {
     // No cell to the left is in the band.
     if is_in_band(base, witness, limit, row, column - 1) {

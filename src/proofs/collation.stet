@@ -9,22 +9,6 @@ spec fn Collation.has_passed(self, rough: Draft, index: Int) -> Bool {
     and @word_count == rough.base_words.size + slip.column_end() - slip.end
 }
 
-// After the last variant, the base's own words follow.
-proof fn applies_further(base: [List<u8>], changes: [Change], start: Int, end: Int) {
-  require (changes.last()?.end else 0) <= start <= end <= base.size, start >= 0
-  claim (applied(base, changes, start) is none) == (applied(base, changes, end) is none)
-  claim if applied(base, changes, start) is some(before) {
-    applied(base, changes, end) == before + base[start..end]
-  }
-}
-
-proof fn applies_one_more(base: [List<u8>], changes: [Change], change: Change) {
-  require change.start <= change.end <= base.size
-  claim if applied(base, changes, change.start) is some(before) {
-    applied(base, changes + [change], change.end) == before + words_in(change.reading)
-  }
-}
-
 proof fn passes_run(found: Collation, rough: Draft, index: Int) {
   require 0 < index < rough.slips.size, found.has_passed(rough, index - 1)
 
@@ -34,7 +18,6 @@ proof fn passes_run(found: Collation, rough: Draft, index: Int) {
   claim found.word_count == rough.base_words.size + slip.column() - slip.start
 
   prove draft.is_run(rough.base_words, rough.words, before, slip)
-  applies_further(rough.base_words, found.variants.changes, before.end, slip.start)
 }
 
 proof fn drops_last_space(text: [u8], start: Int, end: Int, reading: [u8]) {
@@ -65,19 +48,6 @@ spec fn count_strangers(ids: [WordId], end: Int) -> Int {
 
 spec fn Window.strangers_before(self, place: Int) -> Int { count_strangers(@ids, place) }
 
-proof fn later_ids_are_ignored(ids: [WordId], more: [WordId], end: Int) {
-  require end <= ids.size <= more.size, every k in 0..ids.size { more[k] == ids[k] }
-  claim count_strangers(more, end) == count_strangers(ids, end)
-}
-
-proof fn no_strangers(ids: [WordId], start: Int, end: Int) {
-  require start <= end, every k in start..end { ids.get(k) != not_in_base }
-  decreases end - start
-  claim count_strangers(ids, end) == count_strangers(ids, start)
-
-  if start < end { no_strangers(ids, start, end - 1) }
-}
-
 spec fn spans_word(text: [u8], span: Span, word: [u8]) -> Bool {
   is_word_at(text, span.start, span.end - span.start) and text[span.start..span.end] == word
 }
@@ -101,84 +71,6 @@ spec fn Window.is_like(self, other: Window) -> Bool {
     and @ids == other.ids
     and @strangers == other.strangers
     and @words == other.words
-}
-
-proof fn loads_run(base: Manuscript, before: Window, after: Window, text: [u8], end: Int) {
-  require before.is_loaded(base, text), before.end <= end <= base.words.size
-  require after.start == before.start, after.end == before.end, after.strangers == before.strangers
-  require after.ids == before.ids + base.ids[before.end..end],
-    after.words == before.words + base.words[before.end..end]
-  claim after.is_loaded(base, text)
-
-  prove every k in 0..=before.ids.size {
-    after.strangers_before(k) == before.strangers_before(k)
-  } by {
-    later_ids_are_ignored(before.ids, after.ids, k)
-  }
-
-  prove every k in before.ids.size..after.ids.size {
-    after.ids[k] != not_in_base and after.ids[k] == base.lexicon.id_of(after.words[k])
-  } by {
-    manuscript.word_has_its_id(base, before.end + k - before.ids.size)
-  }
-
-  no_strangers(after.ids, before.ids.size, after.ids.size)
-}
-
-proof fn loads_word(
-  base: Manuscript,
-  before: Window,
-  after: Window,
-  text: [u8],
-  at: Int,
-  size: Int,
-) {
-  require before.is_loaded(base, text),
-    is_word_at(text, at, size),
-    after.start == before.start,
-    after.end == before.end
-
-  id = base.lexicon.id_of(text[at..at + size])
-
-  require after.ids == before.ids + [id], after.words == before.words + [text[at..at + size]]
-  require after.strangers.size == before.strangers.size + Int(id == not_in_base)
-  require every k in 0..after.strangers.size {
-    if k < before.strangers.size {
-      after.strangers[k] == before.strangers[k]
-    } else {
-      after.strangers[k].start == at and after.strangers[k].end == at + size
-    }
-  }
-
-  claim after.is_loaded(base, text)
-
-  prove every k in 0..=before.ids.size {
-    after.strangers_before(k) == before.strangers_before(k)
-  } by {
-    later_ids_are_ignored(before.ids, after.ids, k)
-  }
-}
-
-proof fn finds_spelling(base: Manuscript, window: Window, text: [u8], place: Int) {
-  require window.is_loaded(base, text), -window.start <= place < window.ids.size
-
-  (id, word) =
-    (window.led_ids(base)[window.start + place], window.led_words(base)[window.start + place])
-  claim words.is_word(word)
-    and window.strangers_before(place + 1)
-      == window.strangers_before(place) + Int(id == not_in_base)
-  claim if id == not_in_base {
-    window.strangers.get(window.strangers_before(place)) is some(span)
-      and spans_word(text, span, word)
-  } else {
-    base.lexicon.has(id) and base.lexicon.words[id] == word
-  }
-
-  if place >= 0 {
-    prove id == window.ids[place] and word == window.words[place]
-  }
-
-  if id != not_in_base { lexicon.has_only_words(base.lexicon, id) }
 }
 
 // Whether the pen has the words between these places, with a space after each.
@@ -208,7 +100,6 @@ proof fn spells_word(
 
   more = text + (word + [' '])
   words.writes_word(text, more, 0, text.size, word)
-  prove more[0..more.size] == more and text[0..text.size] == text
 }
 
 // Whether the variants reproduce the copy as far as this corner of the window's table. The earlier
@@ -238,8 +129,6 @@ proof fn enters_window(
   require window.is_loaded(base, text), applied(base.words, earlier, window.start) is not none
   require here.row == here.column == (earlier.last()?.end else 0)
   claim has_crossed(base, window, earlier, earlier, here)
-
-  applies_further(base.words, earlier, here.row, window.start)
 }
 
 proof fn runs_have_no_strangers(
@@ -256,12 +145,7 @@ proof fn runs_have_no_strangers(
 
   prove every k in start.column - window.start..end.column - window.start {
     window.ids.get(k) != not_in_base
-  } by {
-    prove base.ids[..window.end][k + window.start - start.column + start.row]
-      == window.led_ids(base)[k + window.start]
   }
-
-  no_strangers(window.ids, start.column - window.start, end.column - window.start)
 }
 
 proof fn crosses_run(
@@ -276,37 +160,6 @@ proof fn crosses_run(
   require window.is_loaded(base, text), has_crossed(base, window, earlier, changes, start)
   require agree(base.ids[..window.end], window.led_ids(base), start, end)
   claim has_crossed(base, window, earlier, changes, end)
-
-  prove every row in start.row..end.row {
-    base.words[row] == window.led_words(base)[row - start.row + start.column]
-  } by {
-    prove base.ids[..window.end][row] == window.led_ids(base)[row - start.row + start.column]
-    finds_spelling(base, window, text, row - start.row + start.column - window.start)
-  }
-
-  prove base.words[start.row..end.row] == window.led_words(base)[start.column..end.column]
-
-  applies_further(base.words, changes, start.row, end.row)
-}
-
-proof fn crosses_difference(
-  base: Manuscript,
-  window: Window,
-  earlier: [Change],
-  changes: [Change],
-  start: Corner,
-  end: Corner,
-  reading: [u8],
-) {
-  require has_crossed(base, window, earlier, changes, start),
-    start.row <= end.row <= base.words.size
-  require start.column <= end.column <= window.led_words(base).size,
-    words_in(reading) == window.led_words(base)[start.column..end.column]
-
-  change = Change { start: start.row, end: end.row, reading }
-  claim has_crossed(base, window, earlier, changes + [change], end)
-
-  applies_one_more(base.words, changes, change)
 }
 
 proof fn leaves_window(base: Manuscript, window: Window, earlier: [Change], changes: [Change]) {
@@ -318,11 +171,6 @@ proof fn leaves_window(base: Manuscript, window: Window, earlier: [Change], chan
 
   claim applied(base.words, earlier, window.start) is some(before)
     and applied(base.words, changes, window.end) == before + window.words
-
-  resumed = earlier.last()?.end else 0
-  applies_further(base.words, earlier, resumed, window.start)
-  prove window.led_words(base)[resumed..window.start + window.words.size]
-    == base.words[resumed..window.start] + window.words
 }
 
 spec fn ids_of(base: Manuscript, witness: [List<u8>]) -> [WordId] {
@@ -341,8 +189,6 @@ spec fn is_route_of(base: Manuscript, rough: Draft, route: Route) -> Bool {
 proof fn ids_match_as_words_do(base: Manuscript, row: Int, word: [u8]) {
   require 0 <= row < base.ids.size
   claim (base.ids[row] == base.lexicon.id_of(word)) == (base.words[row] == word)
-
-  manuscript.word_has_its_id(base, row)
 }
 
 proof fn route_spans_draft(base: Manuscript, rough: Draft, route: Route) {
@@ -353,14 +199,6 @@ proof fn route_spans_draft(base: Manuscript, rough: Draft, route: Route) {
   claim route.cost(base.words.size, rough.words.size)
     == levenshtein.distance(base.words, rough.words)
 
-  prove every row in 0..base.ids.size {
-    every column in 0..rough.words.size {
-      (base.ids[row] == route.witness[column]) == (base.words[row] == rough.words[column])
-    }
-  } by {
-    ids_match_as_words_do(base, row, rough.words[column])
-  }
-
   levenshtein.cells_agree(
     base.ids, route.witness, base.words, rough.words, base.words.size, rough.words.size,
   )
@@ -369,20 +207,7 @@ proof fn route_spans_draft(base: Manuscript, rough: Draft, route: Route) {
   } by {
     (before, after) = (rough.slips[k - 1], rough.slips[k])
     prove draft.is_run(base.words, rough.words, before, after)
-    prove every offset in 0..after.start - before.end {
-      base.ids[before.end + offset] == route.witness[before.column_end() + offset]
-    } by {
-      prove base.words[before.end..after.start][offset]
-        == rough.words[before.column_end()..after.column()][offset]
-    }
   }
-
-  last = rough.slips.size - 1
-  routes.ends_are_passed(route)
-  prove draft.is_run(route.base, route.witness, rough.slips[0], rough.slips[1])
-    and routes.row_after(rough.slips[0], 0) == 0
-  prove draft.is_run(route.base, route.witness, rough.slips[last - 1], rough.slips[last])
-  prove routes.row_after(rough.slips[last - 1], rough.words.size) == base.ids.size
 }
 
 proof fn settled_slip_is_cheapest(base: Manuscript, rough: Draft, route: Route, index: Int) {
@@ -401,7 +226,6 @@ proof fn settled_slip_is_cheapest(base: Manuscript, rough: Draft, route: Route, 
     (route.base[slip.start..slip.end], route.witness[slip.column()..slip.column_end()])
   prove draft.is_slip(base.words, rough.words, rough.text, rough.slips[index - 1].text_end, slip)
   prove every k in 0..min(lemma.size, reading.size) { lemma[k] != reading[k] } by {
-    prove base.words[slip.start..slip.end][k] != rough.words[slip.column()..slip.column_end()][k]
     ids_match_as_words_do(base, slip.start + k, rough.words[slip.column() + k])
   }
 

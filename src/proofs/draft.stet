@@ -59,13 +59,6 @@ spec fn Drafter.has_passed(
     and @words == before.words + words_in(piece[start..end])
 }
 
-proof fn nothing_is_drafted(base: [List<u8>], slips: [Slip], text: [u8]) {
-  require slips == [Slip { start: 0, end: 0, word_count: 0, text_end: margin }], text.size == margin
-  claim is_drafted(base, [], slips, text, margin, 0)
-
-  unfold is_drafted(base, [], slips, text, margin, 0)
-}
-
 proof fn text_ends_rise(base: [List<u8>], witness: [List<u8>], slips: [Slip], text: [u8], k: Int) {
   require are_true(base, witness, slips, text), 0 <= k < slips.size
   decreases slips.size - k
@@ -87,42 +80,7 @@ proof fn text_after_is_ignored(
   require every at in 0..text_end { after[at] == before[at] }
   claim is_drafted(base, witness, slips, after, text_end, row)
 
-  unfold is_drafted(base, witness, slips, before, text_end, row)
   text_ends_rise(base, witness, slips, before, 0)
-  prove every k in 1..slips.size {
-    is_slip(base, witness, after, slips[k - 1].text_end, slips[k])
-  } by {
-    text_ends_rise(base, witness, slips, before, k)
-    prove is_slip(base, witness, before, slips[k - 1].text_end, slips[k])
-    prove after[slips[k - 1].text_end..slips[k].text_end]
-      == before[slips[k - 1].text_end..slips[k].text_end]
-  }
-
-  unfold is_drafted(base, witness, slips, after, text_end, row)
-}
-
-proof fn later_words_are_ignored(
-  base: [List<u8>],
-  witness: [List<u8>],
-  slips: [Slip],
-  text: [u8],
-  added: [List<u8>],
-) {
-  require are_true(base, witness, slips, text)
-  claim are_true(base, witness + added, slips, text)
-
-  more = witness + added
-  prove every k in 1..slips.size {
-    is_run(base, more, slips[k - 1], slips[k])
-      and is_slip(base, more, text, slips[k - 1].text_end, slips[k])
-  } by {
-    prove is_run(base, witness, slips[k - 1], slips[k])
-      and is_slip(base, witness, text, slips[k - 1].text_end, slips[k])
-    prove more[slips[k - 1].column_end()..slips[k].column()]
-      == witness[slips[k - 1].column_end()..slips[k].column()]
-    prove more[slips[k].column()..slips[k].column_end()]
-      == witness[slips[k].column()..slips[k].column_end()]
-  }
 }
 
 proof fn drafts_run(
@@ -136,10 +94,6 @@ proof fn drafts_run(
 ) {
   require is_drafted(base, witness, slips, text, text_end, row), 0 <= size <= base.size - row
   claim is_drafted(base, witness + base[row..row + size], slips, text, text_end, row + size)
-
-  unfold is_drafted(base, witness, slips, text, text_end, row)
-  later_words_are_ignored(base, witness, slips, text, base[row..row + size])
-  unfold is_drafted(base, witness + base[row..row + size], slips, text, text_end, row + size)
 }
 
 proof fn drafts_slip(
@@ -163,13 +117,6 @@ proof fn drafts_slip(
   claim is_drafted(base, witness + added, slips + [slip], after, slip.text_end, slip.end)
 
   text_after_is_ignored(base, witness, slips, before, after, text_start, slip.start)
-  unfold is_drafted(base, witness, slips, after, text_start, slip.start)
-  later_words_are_ignored(base, witness, slips, after, added)
-  prove (witness + added)[slip.column()..slip.column_end()] == added
-  prove is_run(base, witness + added, slips[slips.size - 1], slip)
-  prove is_slip(base, witness + added, after, text_start, slip)
-  prove are_true(base, witness + added, slips + [slip], after)
-  unfold is_drafted(base, witness + added, slips + [slip], after, slip.text_end, slip.end)
 }
 
 // Whether a piece has the words of the bytes that were read: all of them at the file's end, and
@@ -218,10 +165,6 @@ proof fn reads_piece(
   prove source == text[offset..offset + raw.size]
   blanks_piece(text, offset, source, size)
   words.splits(words.blanked(text), 0, offset, offset + size)
-  if not is_last and offset == 0 and text != file {
-    prove words.is_white(source, 2)
-    prove words.blanked(source)[2] == ' '
-  }
 }
 
 proof fn blanks_piece(text: [u8], offset: Int, source: [u8], size: Int) {
@@ -238,24 +181,4 @@ proof fn blanks_piece(text: [u8], offset: Int, source: [u8], size: Int) {
   claim whole[..size] == words.blanked(text)[offset..offset + size]
   claim words.wide_space_size(text, offset + size - 1) == 0
     and words.wide_space_size(text, offset + size - 2) <= 2
-
-  prove every at in 0..source.size { source[at] == text[offset + at] }
-  if size > 0 and offset + size < text.size {
-    prove words.is_white(source, size - 1)
-    if size < source.size { prove not words.is_white(source, size) }
-  }
-
-  prove every at in 0..size {
-    words.wide_space_size(source, at) == words.wide_space_size(text, offset + at)
-  }
-
-  prove every at in 0..size {
-    words.is_white(source, at) == words.is_white(text, offset + at)
-  }
-}
-
-proof fn every_file_starts_empty() {
-  claim every file: List<u8> { is_read_to(file, 0, []) } by {
-    words.no_words(words.blanked(words.unmarked(file)), 0, 0)
-  }
 }

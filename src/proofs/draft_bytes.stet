@@ -15,11 +15,6 @@ spec fn is_packed_guess(best: Int, base_sizes: [Int; 3], piece_sizes: [Int; 3]) 
     and (best >> 8) & 63 == piece_sizes[word_count]
 }
 
-proof fn two_are_clear(mask: u64, at: Int, count: Int) {
-  require 0 < at, not has_bit(mask, at - 1), not has_bit(mask, at)
-  claim ones_below(mask, count) <= max(count, 0) - Int(count >= at) - Int(count > at)
-}
-
 proof fn none_are_set(mask: u64, start: Int, end: Int) {
   require 0 <= start <= end, every k in start..end { not has_bit(mask, k) }
   claim ones_below(mask, end) == ones_below(mask, start)
@@ -38,12 +33,8 @@ proof fn few_spaces_are_tidy(piece: [u8], size: Int, mask: u64) {
 
   prove has_bit(mask, 0)
   prove width > 0 and has_bit(mask, width - 1)
-  prove every k in width..64 { not has_bit(mask, k) }
   bits.counts_ones(mask, 64)
   none_are_set(mask, width, 64)
-  prove every at in 1..width { has_bit(mask, at - 1) or has_bit(mask, at) } by {
-    two_are_clear(mask, at, width)
-  }
 }
 
 // Where the spaces that run up to `end` start.
@@ -89,15 +80,8 @@ proof fn finds_words(base: [u8], all: [List<u8>], start: Int, end: Int) {
   claim first <= last <= all.size and words_in(base[start..end]) == all[first..last]
 
   words.counts_words(base, start)
-  words.counts_words(base, end)
   words.splits(base, 0, start, end)
   words.splits(base, 0, end, manuscript.text_end(base))
-}
-
-proof fn starts_shift(text: [u8], start: Int, count: Int) {
-  require is_after_space(text, start), 0 <= count <= text.size - start
-  claim starts_before(text[start..], count)
-    == starts_before(text, start + count) - starts_before(text, start)
 }
 
 // The bytes that agree are whole words of the base, and then perhaps the start of one more.
@@ -118,16 +102,7 @@ proof fn finds_run(base: [u8], all: [List<u8>], base_at: Int, piece: [u8], at: I
   claim is_letters(base, base_end, base_at + size)
     and base[base_end..base_at + size] == piece[end..at + size]
 
-  prove every k in at..at + size { piece[k] == base[base_at + k - at] } by {
-    prove base[base_at..][k - at] == piece[at..][k - at]
-  }
-
-  prove every k in base_at..base_at + size { base[k] == piece[at + k - base_at] }
-  prove at <= end
-  prove piece[at..end] == base[base_at..base_end]
   finds_words(base, all, base_at, base_end)
-  starts_shift(base, base_at, size)
-  if end < at + size { words.no_starts(base, base_end + 1, base_at + size) }
 }
 
 // Whether a word starts at this place, and the next two start these distances after it.
@@ -158,11 +133,8 @@ proof fn finds_one_word(text: [u8], start: Int, next: Int) {
     and word_start(text, end) == start
     and words_in(text[start..next]) == [text[start..end]]
 
-  prove start < end < next
   prove starts_word(text, word_start(text, end))
-  prove word_start(text, end) == start
   words.skips_spaces(text, start, end, next)
-  words.one_word(text, start, end)
 }
 
 proof fn finds_slip(
@@ -191,30 +163,15 @@ proof fn finds_slip(
     or is_lone(all[row..row + rows], words_in(piece[at..end]))
 
   (base_second, second) = (base_at + base_sizes[1], at + piece_sizes[1])
-  prove starts_word(base, base_at)
-    and starts_word(base, base_second)
-    and starts_word(base, base_at + base_sizes[2])
-  prove starts_word(piece, at)
-    and starts_word(piece, second)
-    and starts_word(piece, at + piece_sizes[2])
   finds_words(base, all, base_at, base_end)
   finds_one_word(base, base_at, base_second)
   finds_one_word(piece, at, second)
-  (base_word, word) =
-    (base[base_at..spaces_start(base, base_second)], piece[at..spaces_start(piece, second)])
-  prove base_word != word by {
-    prove base[base_at + base_word.size] == ' ' and piece[at + word.size] == ' '
-    if base_word == word and agreed < word.size { prove base_word[agreed] == word[agreed] }
-  }
 
   if rows == 2 {
     finds_one_word(base, base_second, base_end)
     finds_one_word(piece, second, end)
     words.splits(base, base_at, base_second, base_end)
     words.splits(piece, at, second, end)
-  } else {
-    words.no_words(base, base_at, base_at)
-    words.no_words(piece, at, at)
   }
 }
 
@@ -228,10 +185,6 @@ proof fn copies_slip(piece: [u8], at: Int, text_size: Int, size: Int, text: [u8]
     and words_in(text[start..start + text_size]) == words_in(piece[at..at + size])
 
   row = piece[at..at + 96]
-  prove every k in start..start + 64 { text[k] == row[k - start] } by {
-    prove text[start..start + 64][k - start] == piece[at..at + 64][k - start]
-  }
 
   words.skips_spaces(row, 0, text_size, size)
-  prove text[start..start + text_size] == row[..text_size] and piece[at..at + size] == row[..size]
 }

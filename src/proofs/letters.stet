@@ -17,8 +17,6 @@ proof fn passes_plain_bytes(source: [u8], text: [u8], ascii_end: Int, start: Int
   require 0 <= start <= end <= source.size, is_blanked_to(source, text, ascii_end, start)
   require every at in start..end { not may_start_wide_space(source[at]) }
   claim is_blanked_to(source, text, ascii_end, end)
-
-  prove every at in start..end { wide_space_size(source, at) == 0 }
 }
 
 proof fn passes_suspect(source: [u8], before: [u8], after: [u8], ascii_end: Int, start: Int) {
@@ -31,7 +29,4 @@ proof fn passes_suspect(source: [u8], before: [u8], after: [u8], ascii_end: Int,
   }
 
   claim is_blanked_to(source, after, ascii_end, start + 1)
-
-  prove before[start] == source[start]
-  prove wide_space_size(before, start) == wide_space_size(source, start)
 }

@@ -63,15 +63,6 @@ proof fn one_more_spelling(before: [u8], after: [u8], all: [List<u8>], word: [u8
   }
 
   claim are_spelled(after, with_word(all, word))
-
-  prove after[start..start + word.size] == word
-  prove is_spelled(after, with_word(all, word), all.size)
-  prove every id in 0..all.size {
-    all[id].is_empty() or is_spelled(after, with_word(all, word), id)
-  } by {
-    prove is_spelled(before, all, id)
-    prove after[id * cell_size..id * cell_size + all[id].size] == all[id]
-  }
 }
 
 proof fn one_more_slot(slots: [WordId], places: [Int], all: [List<u8>], word: [u8], slot: Int) {
@@ -92,37 +83,4 @@ spec fn Lexicon.has_missed(self, word: [u8], end: Int) -> Bool {
   is_reached(@slots, word, end) and every slot in 0..@slots.size {
     if is_passed(home_of(word, @slots.size), slot, end) { @words[@slots[slot]] != word }
   }
-}
-
-proof fn search_ends(lexicon: Lexicon, word: [u8], slot: Int) {
-  require lexicon.has_missed(word, slot), word.size > 0
-  require lexicon.slots[slot] == not_in_base or lexicon.words[lexicon.slots[slot]] == word
-  claim lexicon.slots[slot] == lexicon.id_of(word)
-
-  id = lexicon.id_of(word)
-  if id != not_in_base {
-    prove is_reached(lexicon.slots, word, lexicon.places[id])
-      and lexicon.slots[lexicon.places[id]] == id
-    prove not is_passed(home_of(word, lexicon.slots.size), lexicon.places[id], slot)
-    prove lexicon.slots[slot] != not_in_base
-  }
-}
-
-// Comparing the space after a word too shows that the other word is no longer.
-proof fn words_compare(text: [u8], size: Int, other: [u8], other_size: Int) {
-  require is_word_at(text, 0, size), is_word_at(other, 0, other_size)
-  claim (size < other.size and other[..size + 1] == text[..size + 1])
-    == (other[..other_size] == text[..size])
-
-  if size < other.size and other[..size + 1] == text[..size + 1] {
-    prove other[size] == text[size]
-    if other_size < size { prove other[other_size] == text[other_size] }
-  }
-}
-
-pub proof fn has_only_words(lexicon: Lexicon, id: Int) {
-  require lexicon.has(id)
-  claim is_word(lexicon.words[id])
-
-  prove is_spelled(lexicon.spellings, lexicon.words, id)
 }

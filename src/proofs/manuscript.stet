@@ -19,17 +19,6 @@ proof fn finds_word(text: [u8], all: [List<u8>], at: Int, size: Int) {
 
   end = text.size - padding
   words.counts_words(text, end)
-  words.starts_rise(text, end, at)
-  prove at + size < end
-  words.counts_words(text, at)
   words.passes_word(text, 0, at, at + size)
   words.splits(text, 0, at + size, end)
-}
-
-pub proof fn word_has_its_id(base: Manuscript, row: Int) {
-  require 0 <= row < base.ids.size
-  claim base.ids[row] == base.lexicon.id_of(base.words[row])
-    and base.ids[row] != lexicon.not_in_base
-
-  prove base.lexicon.has(base.ids[row]) and base.lexicon.words[base.ids[row]] == base.words[row]
 }

@@ -49,9 +49,5 @@ pub proof fn places_are_low_bits(places: [u64; strip_blocks], count: Int, k: Int
   require are_places(places, 0, count), 0 <= k < strip_blocks
   claim places[k] == bits.low_bits((count - 64 * k).clamp(0, 64))
 
-  prove every bit in 0..64 { has_bit(places[k], bit) == (bit < count - 64 * k) } by {
-    prove is_set(places, 64 * k + bit) == (64 * k + bit < count)
-  }
-
   bits.are_low_bits(places[k], (count - 64 * k).clamp(0, 64))
 }

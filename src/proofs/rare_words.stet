@@ -14,11 +14,6 @@ spec fn is_listed(starts: [Int], places: [Int], word: Int, place: Int) -> Bool {
       or any at in starts[word]..starts[word + 1] { places.get(at) == place })
 }
 
-proof fn takes_bits(mask: u64, first: Int) {
-  require 0 <= first < 64
-  claim every k in 0..64 { has_bit(mask >> first, k) == has_bit(mask, first + k) } by bits
-}
-
 proof fn counts_only_rare(all: [Int], keys: [Int], id: Int, is_rare: Bool, count: Int) {
   require keys.size == all.size,
     every row in 0..keys.size { (keys[row] == id) == (is_rare and all[row] == id) }
@@ -47,13 +42,6 @@ proof fn passes_common_words(keys: [Int], starts: [Int], places: [Int], start: I
   if start < end { passes_common_words(keys, starts, places, start, end - 1) }
 }
 
-proof fn is_in_its_part(keys: [Int], row: Int) {
-  require 0 <= row < keys.size, keys[row] >= 0
-  claim below(keys, keys[row]) <= place_of(keys, row) < below(keys, keys[row] + 1)
-
-  counting.seen_rises(keys, keys[row], row + 1, keys.size)
-}
-
 proof fn places_one_more(
   keys: [Int],
   starts: [Int],
@@ -74,23 +62,5 @@ proof fn places_one_more(
 
   prove every earlier in 0..row {
     keys[earlier] < 0 or place_of(keys, earlier) != place_of(keys, row)
-  } by {
-    is_in_its_part(keys, earlier)
-    is_in_its_part(keys, row)
-    counting.below_rises(keys, keys[earlier] + 1, keys[row])
-    counting.below_rises(keys, keys[row] + 1, keys[earlier])
-    counting.seen_rises(keys, keys[row], earlier + 1, row)
-  }
-}
-
-proof fn all_are_listed(keys: [Int], starts: [Int], places: [Int]) {
-  require are_placed(keys, starts, places, keys.size)
-  claim every row in 0..keys.size { keys[row] < 0 or is_listed(starts, places, keys[row], row) }
-
-  prove every row in 0..keys.size {
-    keys[row] < 0 or is_listed(starts, places, keys[row], row)
-  } by {
-    is_in_its_part(keys, row)
-    prove places.get(place_of(keys, row)) == row
   }
 }

@@ -43,8 +43,6 @@ pub spec fn Survey.loners_before(self, at: Int) -> Int {
 proof fn counts_marks(marks: Marks, at: Int) {
   require 0 <= at, at + 1 < 64 * marks.groups.size
   claim marks.before(at + 1) == marks.before(at) + Int(marks.has(at))
-
-  cases at % 64 == 63
 }
 
 // A word that adds to the count of seeds ends a phrase that's unique, and that overlaps no other
@@ -60,23 +58,9 @@ pub proof fn counts_seeds(survey: Survey, last: Int) {
 
   counts_marks(survey.seeds, last)
   if survey.seeds.has(last) {
-    prove is_unique(survey.ids, size, last)
     prove every at in last + 1 - size..=last {
       survey.seeds.before(at) == survey.seeds.before(last)
-    } by {
-      no_marks(survey.seeds, at, last)
     }
-  }
-}
-
-proof fn no_marks(marks: Marks, start: Int, end: Int) {
-  require 0 <= start <= end < 64 * marks.groups.size, every at in start..end { not marks.has(at) }
-  decreases end
-  claim marks.before(start) == marks.before(end)
-
-  if start < end {
-    no_marks(marks, start, end - 1)
-    counts_marks(marks, end - 1)
   }
 }
 
@@ -86,8 +70,6 @@ pub proof fn counts_loners(survey: Survey, at: Int) {
   count = survey.loners_before(at)
   claim survey.loners_before(at + 1) == count
     or survey.loners_before(at + 1) == count + 1 and is_alone(survey.ids, at)
-
-  counts_marks(survey.loners, at)
 }
 
 spec fn hash_of(ids: [WordId], size: Int, count: Int) -> u64 {
@@ -121,7 +103,6 @@ proof fn hashes_agree(ids: [WordId], size: Int, first: Int, second: Int, count: 
 
   if count > 0 {
     hashes_agree(ids, size, first, second, count - 1)
-    prove 1 <= shift <= 32
     (a, b, known) = (
       hash_of(ids, size, first + count - 1),
       hash_of(ids, size, second + count - 1),
@@ -149,28 +130,12 @@ spec fn has_noted(before: [u64], after: [u64], hash: u64) -> Bool {
     }
 }
 
-proof fn notes_bit(entry: u64, lane: Int) {
-  require 0 <= lane < 32
-
-  bit = u64(1) <<% lane
-  noted = entry | (bit | ((entry & bit) <<% 32))
-  claim has_bit(noted, lane) and (not has_bit(entry, lane) or has_bit(noted, lane + 32)) by bits
-  claim every k in 0..64 { not has_bit(entry, k) or has_bit(noted, k) } by bits
-}
-
 spec fn are_counted(ids: [WordId], size: Int, seen: [u64], count: Int) -> Bool {
   every j in 1..=count {
     is_seen(seen, hash_of(ids, size, j), 0) and every i in 1..j {
       hash_of(ids, size, i) != hash_of(ids, size, j) or is_seen(seen, hash_of(ids, size, j), 32)
     }
   }
-}
-
-proof fn counts_one_more(ids: [WordId], size: Int, before: [u64], after: [u64], count: Int) {
-  require are_counted(ids, size, before, count),
-    count >= 0,
-    has_noted(before, after, hash_of(ids, size, count + 1))
-  claim are_counted(ids, size, after, count + 1)
 }
 
 proof fn one_hash_is_one_phrase(ids: [WordId], size: Int, seen: [u64], last: Int) {
@@ -182,13 +147,8 @@ proof fn one_hash_is_one_phrase(ids: [WordId], size: Int, seen: [u64], last: Int
   prove every other in size - 1..ids.size {
     other == last or ids[other + 1 - size..other + 1] != ids[last + 1 - size..last + 1]
   } by {
-    prove every k in 0..size { ids[other + 1 - size + k] == ids[last + 1 - size + k] } by {
-      prove ids[other + 1 - size..other + 1][k] == ids[last + 1 - size..last + 1][k]
-    }
-
     hashes_agree(ids, size, other + 1 - size, last + 1 - size, size)
     prove hash_of(ids, size, other + 1) == hash_of(ids, size, last + 1)
-    cases other < last
   }
 }
 
@@ -209,55 +169,8 @@ spec fn has_twins_within(ids: [WordId], mask: u64, start: Int, reach: Int) -> Bo
   }
 }
 
-proof fn moves_pairs(repeated: u64, spill: u64, pairs: u64, distance: Int, k: Int) {
-  require 1 <= distance <= loner_reach, 0 <= k < 64
-  claim has_bit(repeated | (pairs | (pairs <<% distance)), k)
-    == (has_bit(repeated, k) or has_bit(pairs, k) or has_bit(pairs, k - distance)) by bits
-  claim has_bit(spill | (pairs >> (64 - distance)), k)
-    == (has_bit(spill, k) or has_bit(pairs, k + 64 - distance)) by bits
-}
-
-proof fn notes_twins(
-  ids: [WordId],
-  repeated: u64,
-  spill: u64,
-  pairs: u64,
-  start: Int,
-  distance: Int,
-) {
-  require 1 <= distance <= loner_reach, 0 <= start <= ids.size - 64 - loner_reach
-  require every at in start..start + 64 {
-    has_bit(pairs, at - start) == (ids[at] == ids[at + distance])
-  }
-
-  require has_twins_before(ids, repeated, start, loner_reach),
-    has_twins_within(ids, repeated, start, distance - 1)
-  require has_twins_before(ids, spill, start + 64, distance - 1)
-
-  (more, spilled) = (repeated | (pairs | (pairs <<% distance)), spill | (pairs >> (64 - distance)))
-  claim has_twins_before(ids, more, start, loner_reach)
-    and has_twins_within(ids, more, start, distance)
-  claim has_twins_before(ids, spilled, start + 64, distance)
-
-  prove every k in 0..64 {
-    has_bit(more, k) == (has_bit(repeated, k) or has_bit(pairs, k) or has_bit(pairs, k - distance))
-      and has_bit(spilled, k) == (has_bit(spill, k) or has_bit(pairs, k + 64 - distance))
-  } by {
-    moves_pairs(repeated, spill, pairs, distance, k)
-  }
-
-  prove every at in start + distance..start + 64 + distance {
-    has_bit(pairs, at - distance - start) == (ids[at - distance] == ids[at])
-  }
-}
-
 proof fn others_are_alone(ids: [WordId], repeated: u64, start: Int) {
   require has_twins_before(ids, repeated, start, loner_reach),
     has_twins_within(ids, repeated, start, loner_reach)
   claim every at in start..start + 64 { not has_bit(~repeated, at - start) or is_alone(ids, at) }
-
-  prove every k in 0..64 { has_bit(~repeated, k) == not has_bit(repeated, k) }
-  prove every at in start..start + 64 { has_bit(repeated, at - start) or is_alone(ids, at) } by {
-    if at < loner_reach { prove at - loner_reach < 0 <= start }
-  }
 }

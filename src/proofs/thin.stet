@@ -30,10 +30,6 @@ proof fn finds_matches(
 
   found = matches[entries[min(Int(base[index]), entries.size - 1)]]
   claim every k in 0..strip_blocks { grid.whole(witness, base).has_matches(found[k], k, index) }
-
-  prove every place in 0..witness.size {
-    band.is_set(found, place) == (witness[place] == base[index])
-  }
 }
 
 proof fn row_is_passed_over(
@@ -62,23 +58,13 @@ proof fn row_is_passed_over(
     step = costs.cost(place + 1, index) - costs.cost(place, index)
     step == -1 or step == 0 and not costs.is_match(place, index)
   } by {
-    (k, bit) = (place / 64, place % 64)
+    k = place / 64
     prove band.is_set(columns, place)
       and costs.has_steps(steps[k], k, index)
       and costs.has_matches(found[k], k, index)
-    falls_or_misses(steps[k], columns[k], found[k], bit)
   }
 
   prove every place in 0..=witness.size {
     costs.cost(place, index + 1) == costs.cost(place, index) + 1
   }
-}
-
-proof fn falls_or_misses(steps: Deltas, columns: u64, found: u64, bit: Int) {
-  require 0 <= bit < 64,
-    has_bit(columns, bit),
-    steps.plus & columns == 0,
-    found & (columns & ~steps.minus) == 0
-  claim myers.delta(steps, bit) == -1
-    or myers.delta(steps, bit) == 0 and not has_bit(found, bit) by bits
 }

@@ -41,29 +41,3 @@ spec fn Trail.allows(self, texts: Texts, move: Move, count: Int) -> Bool {
     :insertion => count <= column
   }
 }
-
-proof fn lead_changes_nothing(path: Trail, base: [WordId], witness: [WordId], lead: [WordId]) {
-  require path.is_true(unled(base, witness))
-  claim path.is_true(led(base, witness, lead))
-}
-
-proof fn trail_is_alignment(
-  path: Trail,
-  base: [WordId],
-  witness: [WordId],
-  lead: [WordId],
-  differences: [Difference],
-) {
-  require path.is_true(led(base, witness, lead)), path.cell.row == path.cell.column <= 0
-  require differences == path.differences.reversed()
-  claim is_alignment(lead + base, lead + witness, lead.size, differences)
-
-  size = differences.size
-  prove every k in 0..size { differences[k] == path.differences[size - 1 - k] }
-  prove agree(
-    lead + base,
-    lead + witness,
-    Corner { row: 0, column: 0 },
-    path.reached(led(base, witness, lead), size),
-  )
-}

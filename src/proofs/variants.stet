@@ -61,45 +61,6 @@ spec fn are_filed(starts: [Int], firsts: [Int], offsets: [Int], changes: [Change
     }
 }
 
-proof fn header_is_local(bytes: [u8], at: Int, other: [u8], other_at: Int, change: Change) {
-  require has_header(bytes, at, change), 0 <= other_at <= other.size - header_size(change)
-  require other[other_at..other_at + header_size(change)] == bytes[at..at + header_size(change)]
-  claim has_header(other, other_at, change)
-
-  prove every k in 0..header_size(change) { other[other_at + k] == bytes[at + k] }
-
-  if not is_short(change) {
-    prove other[other_at + 3..other_at + 11] == bytes[at + 3..at + 11]
-    prove other[other_at + 11..other_at + 19] == bytes[at + 11..at + 19]
-  }
-}
-
-pub proof fn record_is_local(bytes: [u8], at: Int, other: [u8], other_at: Int, change: Change) {
-  require is_record(bytes, at, change), 0 <= other_at <= other.size - record_size(change)
-  require other[other_at..other_at + record_size(change)] == bytes[at..at + record_size(change)]
-  claim is_record(other, other_at, change)
-
-  unfold is_record(bytes, at, change)
-  header_is_local(bytes, at, other, other_at, change)
-  unfold is_record(other, other_at, change)
-}
-
-proof fn records_stay(before: [u8], after: [u8], offsets: [Int], changes: [Change]) {
-  require offsets.size > 0
-
-  size = offsets[offsets.size - 1]
-
-  require are_packed(before, size, offsets, changes),
-    0 <= size <= after.size,
-    after[..size] == before[..size]
-
-  claim are_packed(after, size, offsets, changes)
-
-  prove every k in 0..changes.size { is_record(after, offsets[k], changes[k]) } by {
-    record_is_local(before, offsets[k], after, offsets[k], changes[k])
-  }
-}
-
 proof fn one_more_record(
   before: [u8],
   after: [u8],
@@ -121,8 +82,6 @@ proof fn one_more_record(
     offsets + [size + record_size(change)],
     changes + [change],
   )
-
-  records_stay(before, after, offsets, changes)
 }
 
 proof fn offsets_rise(bytes: [u8], size: Int, offsets: [Int], changes: [Change], i: Int, j: Int) {
@@ -151,25 +110,12 @@ proof fn section_is_packed(all: Variants, section: Int) {
       all.changes_in(section),
     )
 
-  prove first <= last by {
-    if last < first { prove all.changes[last].start >= 0 }
-  }
-
-  offsets_rise(all.bytes, all.size, all.offsets, all.changes, first, last)
   start = all.offsets[first]
   prove every k in first..last {
     is_record(all.bytes[start..], all.offsets[k] - start, all.changes[k])
       and all.offsets[k + 1] <= all.offsets[last]
   } by {
-    offsets_rise(all.bytes, all.size, all.offsets, all.changes, first, k)
     offsets_rise(all.bytes, all.size, all.offsets, all.changes, k + 1, last)
-    record_is_local(
-      all.bytes,
-      all.offsets[k],
-      all.bytes[start..],
-      all.offsets[k] - start,
-      all.changes[k],
-    )
   }
 }
 
@@ -179,8 +125,6 @@ pub proof fn record_reads_back(record: [u8], change: Change, found: Header) {
   claim found.offset == change.start % section_words and found.rows == change.end - change.start
   claim found.text_start == header_size(change) and found.text_end == record_size(change)
   claim record[header_size(change)..record_size(change)] == change.reading
-
-  unfold is_record(record, 0, change)
 }
 
 // Two records of one section have the same bytes just if they're of the same variant.
@@ -190,19 +134,4 @@ pub proof fn records_compare(record: [u8], change: Change, other: [u8], other_ch
 
   size = record_size(change)
   claim (size <= other.size and other[..size] == record[..size]) == (change == other_change)
-
-  unfold is_record(record, 0, change)
-  unfold is_record(other, 0, other_change)
-  if change == other_change {
-    if not is_short(change) {
-      little_endian_same(record[3..11], other[3..11])
-      little_endian_same(record[11..19], other[11..19])
-    }
-
-    prove other[..header_size(change)] == record[..header_size(change)]
-    prove other[..size] == record[..size]
-  } else if size <= other.size and other[..size] == record[..size] {
-    record_is_local(record, 0, other, 0, change)
-    unfold is_record(other, 0, change)
-  }
 }

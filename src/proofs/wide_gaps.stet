@@ -23,8 +23,6 @@ proof fn route_moves_on(route: Route, left: Int, right: Int) {
   claim price_to(route, left) <= price_to(route, right)
     and route.arrives(left) <= route.arrives(right)
 
-  routes.column_is_passed(route, left)
-  routes.column_is_passed(route, right)
   routes.along(route, route.arrives(left), left, route.arrives(right), right)
 }
 
@@ -181,16 +179,13 @@ proof fn passes_rare_word(
   prove is_run(route.base, route.witness, slips[side.run], slips[side.run + 1])
     and not route.meets(slips, side.run)
   passes_words(route, side, before, need, start, end - side.step)
-  route_moves_on(route, column, column + 1)
   length = max(need - side.paid(route, end - side.step), 0)
-  prove has_series(after, length, side.frontier(route, end))
   if price_to(route, column + 1) == price_to(route, column) {
     place = route.leaves(column)
     free_word_is_a_twin(route, slips, side.run, column)
     prove places.has(place)
     prove has_match(after, before, place * side.step)
     prove has_series(before, length, place * side.step)
-    prove length < after.size and after[length] <= place * side.step
   }
 }
 
@@ -208,13 +203,6 @@ proof fn free_word_is_a_twin(route: Route, slips: [Slip], run: Int, column: Int)
   claim place != row and route.base[place] == route.base[row]
 
   (left, right) = (route.meeting(slips[0], slips[1]), route.meeting(slips[last], slips[last + 1]))
-  prove is_run(route.base, route.witness, slips[run], slips[run + 1])
-  prove is_run(route.base, route.witness, slips[0], slips[1])
-    and is_run(route.base, route.witness, slips[last], slips[last + 1])
-  routes.column_is_passed(route, column)
-  routes.column_is_passed(route, column + 1)
-  routes.in_run(route, slips[run], slips[run + 1], column)
-  prove not route.passes(row, column)
   routes.draft_is_a_path(route, slips, 0, run)
   routes.draft_is_a_path(route, slips, run, last)
   routes.along(route, row_after(slips[0], left), left, place, column)
@@ -224,9 +212,6 @@ proof fn free_word_is_a_twin(route: Route, slips: [Slip], run: Int, column: Int)
 proof fn edges_are_in_order(route: Route, slips: [Slip], side: Side, first: Int, last: Int) {
   require route.fits(slips), 0 <= first <= last < slips.size - 1
   claim price_to(route, side.edge(slips, first)) <= price_to(route, side.edge(slips, last))
-
-  prove is_run(route.base, route.witness, slips[first], slips[first + 1])
-    and is_run(route.base, route.witness, slips[last], slips[last + 1])
 
   routes.draft_is_a_path(route, slips, first, last)
   route_moves_on(route, side.edge(slips, first), side.edge(slips, last))
@@ -244,7 +229,6 @@ proof fn rest_saves_little(route: Route, slips: [Slip], side: Side, ends: [Int])
   if side.runs_done() < side.runs_missed(route, slips) {
     edges_are_in_order(route, slips, side, min(side.run, met), max(side.run, met))
     prices_rise(slips, 1, met + 1)
-    prices_rise(slips, met + 1, slips.size - 1)
   }
 }
 
@@ -256,10 +240,7 @@ proof fn prices_are_costs(route: Route, slips: [Slip], first: Int, last: Int) {
       - costs_of(slips, first + 1)
       - (row_after(slips[last], 0) - row_after(slips[first], 0))
 
-  if first < last {
-    prove is_run(route.base, route.witness, slips[last - 1], slips[last])
-    prices_are_costs(route, slips, first, last - 1)
-  }
+  if first < last { prices_are_costs(route, slips, first, last - 1) }
 }
 
 // A cheapest path around the gap pays no more than the draft does.
@@ -278,16 +259,12 @@ proof fn detour_saves(route: Route, slips: [Slip], before: Side, after: Side) {
 
   (left, right) =
     (route.meeting(slips[first], slips[first + 1]), route.meeting(slips[last], slips[last + 1]))
-  prove route.meets(slips, first) and route.meets(slips, last)
-  prove is_run(route.base, route.witness, slips[first], slips[first + 1])
-    and is_run(route.base, route.witness, slips[last], slips[last + 1])
   prove is_run(route.base, route.witness, slips[gap], slips[gap + 1])
   routes.draft_is_a_path(route, slips, first, last)
   prices_are_costs(route, slips, first, last)
   routes.in_run(route, slips[first], slips[first + 1], left)
   routes.in_run(route, slips[last], slips[last + 1], right)
   routes.in_column(route, row_after(slips[first], left), left)
-  routes.in_column(route, row_after(slips[last], right), right)
   route_moves_on(route, left, slips[first + 1].column())
   route_moves_on(route, slips[gap].column(), slips[gap].column_end())
   route_moves_on(route, slips[last].column_end(), right)
