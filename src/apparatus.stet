@@ -176,6 +176,7 @@ inline fn Tally.add_copy(edit self, found: Collation, section: Size, index: Int)
   }
 
   (records, size) = found.variants.section(section)
+  proof variants.sections_lose_nothing(found.variants, section)
   spec changes = found.variants.changes_in(section)
   spec offsets = found.variants.offsets_in(section)
   spec var done = 0
@@ -207,7 +208,6 @@ inline fn Tally.add(edit self, record: [u8], index: Int, change: ProofOnly<Chang
   }
 
   size = variants.header(record).text_end
-  proof variants.record_reads_back(record, change, variants.header(record))
   slot = @slot_of(record, size, change)
   link = u32(@links.size)
   @links.push(Link { witness: u32(index), next: 0 })

@@ -105,13 +105,6 @@ pub fn Variants.trim(edit self) {
 // Returns the bytes from a section's first record on, and how many of them its records take.
 pub inline fn Variants.section(self, section: Size) -> ([u8], Int) {
   claim are_packed(result.0, result.1, @offsets_in(section), @changes_in(section))
-  claim every change in @changes_in(section) {
-    @changes.has(change) and change.start / section_words == section
-  }
-
-  claim every change in @changes {
-    if change.start / section_words == section { @changes_in(section).has(change) }
-  }
 
   proof section_is_packed(self, section)
   start = @section_starts.get(section) else @size
@@ -124,7 +117,16 @@ pub inline fn Variants.section(self, section: Size) -> ([u8], Int) {
 pub data Header { offset: Int, rows: Int, text_start: Int, text_end: Int }
 
 pub inline fn header(record: [u8]) -> Header {
-  claim 0 <= result.offset < section_words and result.rows >= 0
+  // A record reads back as the variant that it was written for.
+  claim every change: Change {
+    if is_record(record, 0, change) {
+      result.offset == change.start % section_words
+        and result.rows == change.end - change.start
+        and result.text_start == header_size(change)
+        and result.text_end == record_size(change)
+        and record[result.text_start..result.text_end] == change.reading
+    }
+  }
 
   bits = Int(record.load_le32(0))
   (offset, rows) = (bits & (section_words - 1), (bits >> offset_bits) & long_rows)
@@ -170,6 +172,15 @@ pub spec fn Variants.first_in(self, section: Int) -> Int {
 
 pub spec fn Variants.changes_in(self, section: Int) -> [Change] {
   @changes[@first_in(section)..max(@first_in(section), @first_in(section + 1))]
+}
+
+pub proof fn sections_lose_nothing(all: Variants, section: Size) {
+  claim every change: Change {
+    all.changes_in(section).has(change)
+      == (all.changes.has(change) and change.start / section_words == section)
+  }
+
+  section_is_packed(all, section)
 }
 
 pub spec fn Variants.offsets_in(self, section: Int) -> [Int] {

@@ -119,14 +119,6 @@ proof fn section_is_packed(all: Variants, section: Int) {
   }
 }
 
-// A record reads back as the variant that it was written for.
-pub proof fn record_reads_back(record: [u8], change: Change, found: Header) {
-  require is_record(record, 0, change), found == header(record)
-  claim found.offset == change.start % section_words and found.rows == change.end - change.start
-  claim found.text_start == header_size(change) and found.text_end == record_size(change)
-  claim record[header_size(change)..record_size(change)] == change.reading
-}
-
 // Two records of one section have the same bytes just if they're of the same variant.
 pub proof fn records_compare(record: [u8], change: Change, other: [u8], other_change: Change) {
   require is_record(record, 0, change), is_record(other, 0, other_change)
