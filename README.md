@@ -50,6 +50,8 @@ Inside quotes, `"` and `\` follow a backslash, and a control character is writte
 - src/align.stet widens that limit until a path fits, and traces the path back from a few saved rows.
 - src/collation.stet, src/apparatus.stet, src/entries.stet and src/report.stet turn the paths into
   the report.
+- src/proofs/ has the modules' lemmas. src/words.stet, levenshtein.stet, grid.stet, routes.stet,
+  tolls.stet, counting.stet and bits.stet are only for proofs too, and none of that is compiled.
 
 These were measured on four cores.
 
@@ -65,24 +67,50 @@ long gap in a text that has no rare words, or in an unrelated text. There time g
 times the distance, but memory still only with the length.
 
 ## What's proved, checked and tested
-**Proved**
-- One bit-parallel step gives each of its 64 cells what the slow table's rule gives it, and hands the
-  right carry to the next machine word.
+**Proved**, of the tuned code itself, for every run that gets as far as printing a report
+- A copy's distance is the one that the slow, full table gives for the words of the two files. That
+  covers the seeds, loners, wide gaps and anchors, the settled slips, and all three ways of aligning
+  a window, down to Myers's step and the band's widening.
+- Applying a copy's variants to the base gives exactly the copy's words, and its word count is right.
+  That reaches from the bytes of the files, through the draft, the settled slips, the windows and
+  their traces, to the packed records, each of which reads back as its variant.
+- So a copy that differs from the base always gets a distance above 0, and a variant.
+- Gathering a section lists each of its variants once, with all the copies that have it and no
+  others. A reading names at least one copy, and none twice. Readings go by where they start, then by
+  where they end, and then by their first copy, so those of one place come together.
 - `report` only reads files. `invent` only writes by calls that make a folder or a new file, and so
   replaces nothing.
 
-**Checked on every run.** In each window that's aligned, the path's edits add up to the distance. If
-they didn't, the program would stop and print no report.
+The claims to read are on `collate_file` in src/copies.stet, `gather` in src/apparatus.stet and
+`print_report` in src/main.stet. They rest on the definitions of a file's words in src/words.stet,
+of the slow table in src/levenshtein.stet, and of applying variants in src/collation.stet.
+
+**Where the proofs stop**
+- They end at the collations and the gathered readings. Turning those into text is only tested.
+- They suppose that a copy's file doesn't change while it's read.
+- They don't say that a run ends, or that it passes the checks below. Code that refused every copy
+  would satisfy them, so it's the tests that show that a report comes out.
+
+**Checked on every run.** If one of these failed, the program would stop and print no report.
+- Each of a copy's variants starts at least a word after the one before it ends. The proofs that the
+  variants reproduce the copy, and that no reading names it twice, rely on this check.
+- Each window's path reaches the edge of its table, and the last window reaches the end of the copy.
+  The proofs rely on those too.
+- In each window that's aligned, the path's edits add up to the distance. This check, and no proof,
+  is why the variants are those of a cheapest alignment.
 
 **Only tested**
-- That the distance is the full table's, and that ties are broken as NOTES.md says. Windows are
-  compared with a plain table on every short pair, and whole copies on generated pairs with long gaps.
-  The distance is also compared at 50,000 words, for copies that skip 2,000 and 25,000 of them.
-- That no cheapest path misses an anchor, on generated texts that are built to tempt one.
-- That applying a copy's variants to the base gives exactly its words.
-- That gathering the variants loses none, lists none twice, and credits each to exactly the copies
-  that have it.
-- Splitting words and passages, and printing. The report is compared with a plain version's on
-  generated texts, and for the 72 copies with the one that aligning each copy whole gave. A separate
-  reader rebuilds every copy from the printed report, both for awkward words and at 50,000 words.
-- The invented saga, and a loose limit on the time at full size. The table above was measured by hand.
+- Printing: the summary, the passages and their headings, the places, the escapes, the copies' names,
+  and that every section is printed. The report is compared with a plain version's on generated
+  texts and at the edge of a section, and for the 72 copies with the one that aligning each copy whole
+  gave. A separate reader rebuilds every copy from the printed report, both for awkward words and at
+  50,000 words.
+- That ties are broken, and long gaps joined, as NOTES.md says. Windows are compared with a plain
+  table on every short pair, and whole copies on generated pairs with long gaps.
+- That a file is refused just if it isn't UTF-8.
+- That a copy which changes while it's read is collated as it was or as it is, and never as a mix.
+  The test changes it before each file operation in turn.
+- Time and memory at full size. A dozen copies of 50,000 words have to take under 20 s, and under
+  80 MB whether they're close to the base, skip half of it, have its halves swapped or are unrelated.
+  The table above was measured by hand.
+- The invented saga.
