@@ -107,10 +107,13 @@ of the slow table in src/levenshtein.stet, and of applying variants in src/colla
   50,000 words.
 - That ties are broken, and long gaps joined, as NOTES.md says. Windows are compared with a plain
   table on every short pair, and whole copies on generated pairs with long gaps.
+- That the check on variants that meet never stops a good run. For that, a cheapest path has to match
+  a whole word of each anchor, and the proof only shows that it touches one. It's tested on generated
+  texts that are built to tempt a false anchor.
 - That a file is refused just if it isn't UTF-8.
 - That a copy which changes while it's read is collated as it was or as it is, and never as a mix.
   The test changes it before each file operation in turn.
-- Time and memory at full size. A dozen copies of 50,000 words have to take under 20 s, and under
-  80 MB whether they're close to the base, skip half of it, have its halves swapped or are unrelated.
-  The table above was measured by hand.
+- Time and memory at full size. A dozen mixed copies of 50,000 words have to take under 20 s. A dozen
+  have to take under 80 MB, whether they're close to the base, skip half of it, have its halves
+  swapped or are unrelated. The table above was measured by hand.
 - The invented saga.
