@@ -30,6 +30,8 @@
   even at the start of a passage. A copy's own line and paragraph breaks are ignored.
 - If two copies' files have the same name, all the copies are known by their paths. Naming one path
   twice is refused, but the base may be among the copies.
+- A pipe can only be read once, so one that's named twice is refused, whatever its names, and even if
+  one of them is the base.
 - A copy whose size or modification time changes while it's read is read again from its start.
 - If several files can't be read, the first on the command line is named, and nothing is printed.
 - If `invent` is interrupted, it leaves whole files but not all of them. Run it in a fresh folder.

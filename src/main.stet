@@ -7,6 +7,7 @@ import ./manuscript
 import ./report
 import ./saga
 import ./scribes
+import ./sources
 import ./words
 
 // Lists the places where copies of a saga differ from a base text.
@@ -52,12 +53,17 @@ fn print_report(base_file: cli.File, copy_files: [cli.File]) {
       }
   }
 
+  copy_paths = copy_files.map(file => file.path())
+  if sources.repeats_pipe([base_file.path()] + copy_paths) {
+    fail cli.invalid("collate", "a pipe is named twice, but can only be read once")
+  }
+
   has_distinct_stems = are_distinct(copy_files.map(file => stem(file.text())))
   names: List<Text> =
     copy_files.map(file => if has_distinct_stems { stem(file.text()) } else { file.text() })
   var base =
     manuscript.of_bytes(io.read(base_file.path())) else fail io.error(base_file.path(), :not_utf8)
-  collations = copies.collate_all(base, copy_files.map(file => file.path()))
+  collations = copies.collate_all(base, copy_paths)
   base.end_collating()
   io.with_stdout(_ => report.print(stem(base_file.text()), base, names, collations))
 }
@@ -88,6 +94,12 @@ fn run(command: Command) {
 
 fn main() -> u8 {
   options = cli.read<Options>("collate") catch e { return cli.report(e) }
-  run(options.command) catch e { return io.report(1, "collate: {e}") }
+  run(options.command) catch e {
+    return match e {
+      cli.Error(mistake) => cli.report(mistake)
+      io.Error(failure) => io.report(1, "collate: {failure}")
+    }
+  }
+
   0
 }

@@ -15,6 +15,5 @@ cat A.txt | "$PROGRAM" report base.txt /dev/stdin | grep -qx '  1.2  *"rode"] "r
 # A pipe can't be both the base and a copy, since nothing would be left of it for the copy.
 code=0
 cat base.txt | "$PROGRAM" report /dev/stdin /dev/stdin A.txt > out || code=$?
-cat out
 [ "$code" = 2 ]
 [ ! -s out ]
