@@ -1,6 +1,12 @@
 // These tests run the real main on a simulated machine.
+import file_details
 import sim
-import server/scenarios { CommandResult, read_file, run_command, start_command, write_file }
+import system { Disk, Fs }
+import tasks
+import unix { FileControl, FileInfo }
+import server/scenarios {
+  CommandResult, main_host, read_file, run_command, start_command, write_file,
+}
 
 fn with_tool(scene: fn()) {
   base = "Ketil rode north to the hall.\n\nThere he met the old king.\n"
@@ -93,6 +99,32 @@ test "a copy that changes while it's read is never a mix of its versions" with s
     }
 
     expect seen.size == 2
+  })
+}
+
+// Some tools put a file's modification time back after they've edited it.
+fn write_keeping_time(name: Str, text: Str) {
+  main_host().edit_disk(disk => {
+    with Fs, Disk, FileInfo, FileControl = edit disk {
+      had = file_details.metadata("./{name}", true) else panic("the file is there")
+      Fs.write_file(name, text)
+      file_details.set_times("./{name}", had.modified, had.accessed)
+    }
+  })
+}
+
+test "a copy that's edited to the same size and time isn't a mix of its versions" with scenarios {
+  with_tool(() => {
+    write_file("A.txt", halves("rowed", "grey"))
+    (result, _) = sim.pause_at_file_operation(
+      each(1..=20),
+      1m,
+      () => run_command("report base.txt A.txt"),
+      _ => write_keeping_time("A.txt", halves("raced", "dead")),
+    )
+
+    expect result.exit_code == 0
+    expect result.stdout.contains("rowed") == result.stdout.contains("grey")
   })
 }
 
