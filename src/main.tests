@@ -74,34 +74,6 @@ fn halves(first: Str, second: Str) -> Text {
   "Ketil {first} north to the hall.{" ".repeat(70_000)}There he met the {second} king."
 }
 
-test "a copy that changes while it's read is never a mix of its versions" with scenarios {
-  with_tool(() => {
-    before = halves("rowed", "grey")
-    after: Text = each(halves("raced", "dead"), halves("ran", "very old"), "Ketil")
-    reports = [after, before].map(text => {
-      write_file("A.txt", text)
-      run_command("report base.txt A.txt")
-    })
-
-    var seen = Set<Int>()
-    for operation in 1..=20 {
-      write_file("A.txt", before)
-      (result, change) = sim.pause_at_file_operation(
-        operation,
-        1m,
-        () => run_command("report base.txt A.txt"),
-        _ => write_file("A.txt", after),
-      )
-
-      expect result.exit_code == 0 and reports.has(result)
-      seen.add(Int(result == reports[0]))
-      if operation == 20 { expect change is none }  // So the copy changed before each operation.
-    }
-
-    expect seen.size == 2
-  })
-}
-
 // Some tools put a file's modification time back after they've edited it.
 fn write_keeping_time(name: Str, text: Str) {
   main_host().edit_disk(disk => {
@@ -110,6 +82,36 @@ fn write_keeping_time(name: Str, text: Str) {
       Fs.write_file(name, text)
       file_details.set_times("./{name}", had.modified, had.accessed)
     }
+  })
+}
+
+test "a manuscript that changes while it's read is never a mix of its versions" with scenarios {
+  with_tool(() => {
+    write_file("A.txt", "Ketil sailed north.")
+    (name, keeps_time) = (each("base.txt", "A.txt"), each(false, true))
+    before = halves("rowed", "grey")
+    after: Text = each(halves("raced", "dead"), halves("ran", "very old"), "Ketil")
+    reports = [after, before].map(text => {
+      write_file(name, text)
+      run_command("report base.txt A.txt")
+    })
+
+    var seen = Set<Int>()
+    for operation in 1..=20 {
+      write_file(name, before)
+      (result, change) = sim.pause_at_file_operation(
+        operation,
+        1m,
+        () => run_command("report base.txt A.txt"),
+        _ => if keeps_time { write_keeping_time(name, after) } else { write_file(name, after) },
+      )
+
+      expect result.exit_code == 0 and reports.has(result)
+      seen.add(Int(result == reports[0]))
+      if operation == 20 { expect change is none }  // So the file changed before each operation.
+    }
+
+    expect seen.size == 2
   })
 }
 
