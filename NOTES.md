@@ -32,6 +32,7 @@
   twice is refused, but the base may be among the copies.
 - A pipe can only be read once, so one that's named twice is refused, whatever its names, and even if
   one of them is the base.
-- A copy whose size or modification time changes while it's read is read again from its start.
+- A base or a copy that changes while it's read is read again from its start. If it changes during
+  ten reads in a row, it counts as a file that can't be read.
 - If several files can't be read, the first on the command line is named, and nothing is printed.
 - If `invent` is interrupted, it leaves whole files but not all of them. Run it in a fresh folder.

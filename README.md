@@ -81,13 +81,14 @@ times the distance, but memory still only with the length.
 - `report` only reads files. `invent` only writes by calls that make a folder or a new file, and so
   replaces nothing.
 
-The claims to read are on `collate_file` in src/copies.stet, `gather` in src/apparatus.stet and
-`print_report` in src/main.stet. They rest on the definitions of a file's words in src/words.stet,
-of the slow table in src/levenshtein.stet, and of applying variants in src/collation.stet.
+The claims to read are on `collate_file` in src/copies.stet, `gather` in src/apparatus.stet, and
+`read_base` and `print_report` in src/main.stet. They rest on the definitions of a file's words in
+src/words.stet, of the slow table in src/levenshtein.stet, and of applying variants in
+src/collation.stet.
 
 **Where the proofs stop**
 - They end at the collations and the gathered readings. Turning those into text is only tested.
-- They suppose that a copy's file doesn't change while it's read.
+- They suppose that a file doesn't change while it's read.
 - They don't say that a run ends, or that it passes the checks below. Code that refused every copy
   would satisfy them, so it's the tests that show that a report comes out.
 
@@ -111,8 +112,10 @@ of the slow table in src/levenshtein.stet, and of applying variants in src/colla
   a whole word of each anchor, and the proof only shows that it touches one. It's tested on generated
   texts that are built to tempt a false anchor.
 - That a file is refused just if it isn't UTF-8.
-- That a copy which changes while it's read is collated as it was or as it is, and never as a mix.
-  The test changes it before each file operation in turn.
+- That a base or a copy which is edited while it's read is read again, so that its versions aren't
+  mixed. The test edits it before each file operation in turn. An edit is noticed by the file's size
+  and times, so one that's within a tick of the disk's clock can be missed. A file that's half saved
+  can pass for a fragment.
 - Time and memory at full size. A dozen mixed copies of 50,000 words have to take under 20 s. A dozen
   have to take under 80 MB, whether they're close to the base, skip half of it, have its halves
   swapped or are unrelated. The table above was measured by hand.

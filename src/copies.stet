@@ -4,6 +4,7 @@ import io
 import ./collation { Collation }
 import ./draft { Draft }
 import ./manuscript { Manuscript }
+import ./sources
 import ./words { words_of }
 
 // A failure is kept as a value until its turn, so that it's always the first bad file that's named.
@@ -46,15 +47,13 @@ fn collate_file(base: Manuscript, path: Path) -> Collation {
   collation.collate(base, read(base, file) else fail file.error(:not_utf8))
 }
 
-// A pipe can only be read whole, and so is a file that changes under us.
+// A pipe can only be read whole.
 fn read(base: Manuscript, file: io.File) -> Draft? {
   claim if succeeds and result is some(rough) { is_draft_of(base, file.name, rough) }
 
   if file.stat().kind is not :file { return read_whole(base, file) }
 
-  file.fail_if_changed(() => read_pieces(base, file)) catch io.Error { reason: :changed, .. } {
-    read_whole(base, file)
-  }
+  sources.read_steadily(file, () => read_pieces(base, file))
 }
 
 spec fn is_draft_of(base: Manuscript, name: Str, rough: Draft) -> Bool {

@@ -3,7 +3,7 @@ import cli
 import io
 import random
 import ./copies
-import ./manuscript
+import ./manuscript { Manuscript }
 import ./report
 import ./saga
 import ./scribes
@@ -40,6 +40,19 @@ fn stem(path: Str) -> Str {
 
 fn are_distinct(names: [Str]) -> Bool { Set.of(names).size == names.size }
 
+fn read_base(path: Path) -> Manuscript {
+  // Its words are those of a whole read of this file.
+  claim if succeeds {
+    any io.File.read_all(file, _) returned bytes {
+      file.name == path.display() and result.words == words.words_of(bytes)
+    }
+  }
+
+  file = io.open(path)
+  bytes = sources.read_steadily(file, () => file.read_all())
+  manuscript.of_bytes(bytes) else fail file.error(:not_utf8)
+}
+
 fn print_report(base_file: cli.File, copy_files: [cli.File]) {
   claim never uses files except [files.read]
 
@@ -48,8 +61,8 @@ fn print_report(base_file: cli.File, copy_files: [cli.File]) {
     any copies.collate_all(used, _) returned made {
       identical(made, printed) and used.words == printed_base.words
     }
-      and any io.read(from, _) returned bytes {
-        from == base_file.path() and printed_base.words == words.words_of(bytes)
+      and any read_base(from) returned read {
+        from == base_file.path() and printed_base.words == read.words
       }
   }
 
@@ -61,8 +74,7 @@ fn print_report(base_file: cli.File, copy_files: [cli.File]) {
   has_distinct_stems = are_distinct(copy_files.map(file => stem(file.text())))
   names: List<Text> =
     copy_files.map(file => if has_distinct_stems { stem(file.text()) } else { file.text() })
-  var base =
-    manuscript.of_bytes(io.read(base_file.path())) else fail io.error(base_file.path(), :not_utf8)
+  var base = read_base(base_file.path())
   collations = copies.collate_all(base, copy_paths)
   base.end_collating()
   io.with_stdout(_ => report.print(stem(base_file.text()), base, names, collations))

@@ -1,5 +1,32 @@
 // Sees to it that what's read from a manuscript's file is that manuscript's text.
+import file_details
 import io
+import system { FileTime }
+
+// One save can change a file several times, but a file that never settles has no text to collate.
+const max_reads = 10
+
+// Returns what `read` made of the file at a time when it wasn't changing.
+pub inline fn read_steadily<T>(file: io.File, read: fn() -> T fails io.Error) -> T {
+  for _ in 0..max_reads {
+    before = version(file)
+    found = read()
+    if version(file) == before { return found }
+  }
+
+  fail file.error(:changed)
+}
+
+// A tool can put `modified` back after an edit, but not `changed`.
+data Version { size: Int, modified: FileTime, changed: FileTime }
+
+// A pipe has none, since what's been written to it can't be edited.
+fn version(file: io.File) -> Version? {
+  found = file_details.metadata_of(file)
+  if found.kind is not :file { return none }
+
+  Version { size: found.size, modified: found.modified, changed: found.changed }
+}
 
 // Reading a pipe uses it up, so under a second name it would seem to be empty, or never end.
 pub fn repeats_pipe(paths: [Path]) -> Bool {
