@@ -1,9 +1,21 @@
 # Notes
 
 ## Open questions
-- The spec doesn't say what a passage is. Here it's a paragraph of the base.
+- The spec doesn't say what a passage is. Here it's a paragraph of the base. Only a line feed ends a
+  line, so a base whose lines end in a bare carriage return, or whose paragraphs end in U+2029, is
+  all one passage. Should those count too?
 - The spec doesn't say when two words are the same. Here they have to be spelled exactly alike, with
-  the same capitals and punctuation, since a copy has to be reproduced exactly.
+  the same capitals and punctuation, since a copy has to be reproduced exactly. So two words can look
+  alike in the report and still be a variant, if one has a soft hyphen, a zero-width space or an
+  accent that's encoded another way. Should the report show those as escapes?
+- The spec asks for the cheapest alignment of the whole texts. For a fragment that has slips, that
+  pairs its words with chance matches in the part that it lacks. A leaf of 100 words can then be
+  listed as one reading for 20,000 words of the base, and its own slips aren't shown. Should a
+  fragment be aligned with just its own part of the base?
+- The spec doesn't say when two copies share a reading. Here two that skip the same passage get
+  separate entries if one also changes the word before it. Should the shared part be listed for both?
+- One file that's given under two names, such as `A.txt` and `./A.txt` or a link, counts as two
+  copies that share every reading. Should that be refused, as one path given twice is?
 - The spec asks for Myers's method in a band that widens. I took that to allow a band of one diagonal
   wherever every cheapest path is certain to be on it, so Myers's step only runs between such places,
   and not at all for a lone slip of a word or two. The results are the same.

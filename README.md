@@ -37,6 +37,7 @@ copy that isn't named agrees with the base there, unless another entry of its ow
 Inside quotes, `"` and `\` follow a backslash, and a control character is written like `\u{1b}`.
 
 ## How it works
+- src/sources.stet guards against a file that changes while it's read, and a pipe that's read twice.
 - src/manuscript.stet numbers the base's words, and src/survey.stet finds its distinctive places.
 - src/draft.stet compares a copy's bytes with the base's, and guesses at the slips between the runs
   that agree.
@@ -63,8 +64,9 @@ These were measured on four cores.
 | Two unrelated texts of a million words | 47 s | 58 MB |
 
 Where a copy has anchors, time grows with its length. There are few near a long addition, near a
-long gap in a text that has no rare words, or in an unrelated text. There time grows with the length
-times the distance, but memory still only with the length.
+long gap in a text that has no rare words, or in a text that's unrelated or much changed. There time
+grows with the length times the distance, but memory still only with the length. A copy that skips
+400,000 words of an invented saga of a million takes 40 s.
 
 ## What's proved, checked and tested
 **Proved**, of the tuned code itself, for every run that gets as far as printing a report
@@ -88,6 +90,8 @@ src/collation.stet.
 
 **Where the proofs stop**
 - They end at the collations and the gathered readings. Turning those into text is only tested.
+- They don't say that the variants are as small as they could be. One variant that replaced the whole
+  text would satisfy them.
 - They suppose that a file doesn't change while it's read.
 - They don't say that a run ends, or that it passes the checks below. Code that refused every copy
   would satisfy them, so it's the tests that show that a report comes out.
@@ -97,8 +101,8 @@ src/collation.stet.
   variants reproduce the copy, and that no reading names it twice, rely on this check.
 - Each window's path reaches the edge of its table, and the last window reaches the end of the copy.
   The proofs rely on those too.
-- In each window that's aligned, the path's edits add up to the distance. This check, and no proof,
-  is why the variants are those of a cheapest alignment.
+- In each window that's aligned, the path's edits add up to the distance. So the path is a cheapest
+  one. That the variants cover no more than its edits is only tested.
 
 **Only tested**
 - Printing: the summary, the passages and their headings, the places, the escapes, the copies' names,
@@ -111,7 +115,7 @@ src/collation.stet.
 - That the check on variants that meet never stops a good run. For that, a cheapest path has to match
   a whole word of each anchor, and the proof only shows that it touches one. It's tested on generated
   texts that are built to tempt a false anchor.
-- That a file is refused just if it isn't UTF-8.
+- That a file is refused just if it isn't UTF-8, and a pipe just if it's named twice.
 - That a base or a copy which is edited while it's read is read again, so that its versions aren't
   mixed. The test edits it before each file operation in turn. An edit is noticed by the file's size
   and times, so one that's within a tick of the disk's clock can be missed. A file that's half saved
