@@ -1,24 +1,14 @@
 # Notes
 
 ## Open questions
-- The spec doesn't say what a passage is. Here it's a paragraph of the base. Only a line feed ends a
-  line, so a base whose lines end in a bare carriage return, or whose paragraphs end in U+2029, is
-  all one passage. Should those count too?
-- The spec doesn't say when two words are the same. Here they have to be spelled exactly alike, with
-  the same capitals and punctuation, since a copy has to be reproduced exactly. So two words can look
-  alike in the report and still be a variant, if one has a soft hyphen, a zero-width space or an
-  accent that's encoded another way. Should the report show those as escapes?
+- Only a line feed ends a line, so a base whose lines end in a bare carriage return, or whose
+  paragraphs end in U+2029, is all one passage. Should those count too?
+- Two words can look alike in the report and still be a variant, if one has a soft hyphen, a
+  zero-width space or an accent that's encoded another way. Should the report show those as escapes?
 - The spec asks for the cheapest alignment of the whole texts. For a fragment that has slips, that
   pairs its words with chance matches in the part that it lacks. A leaf of 100 words can then be
   listed as one reading for 20,000 words of the base, and its own slips aren't shown. Should a
   fragment be aligned with just its own part of the base?
-- The spec doesn't say when two copies share a reading. Here two that skip the same passage get
-  separate entries if one also changes the word before it. Should the shared part be listed for both?
-- One file that's given under two names, such as `A.txt` and `./A.txt` or a link, counts as two
-  copies that share every reading. Should that be refused, as one path given twice is?
-- The spec asks for Myers's method in a band that widens. I took that to allow a band of one diagonal
-  wherever every cheapest path is certain to be on it, so Myers's step only runs between such places,
-  and not at all for a lone slip of a word or two. The results are the same.
 
 ## Rules that must always hold
 1. A copy's distance is the one that the slow, full table gives, even when its scribe skipped a long
@@ -30,18 +20,23 @@
 5. None of my manuscripts is ever changed or overwritten.
 
 ## Other rules
+- A passage is a paragraph of the base. Words match only if they're spelled exactly alike, with the
+  same capitals and punctuation.
+- The band may be one diagonal wide wherever every cheapest path is certain to be on it.
 - Changing, leaving out or adding a word each costs 1. Two words that are swapped cost 2.
 - Ties are broken from the end of the text backward. A gap goes on for as long as that's as cheap as
   anything else. Otherwise two words are paired if they can be, and a word of the base is left out
   before one of the copy is added. So of a doubled word, the first is the added one.
 - Neighboring words that differ make one variant. Copies share a reading only if all of it is the
-  same, so one that also changes the next word gets an entry of its own.
+  same, so one that also changes the next word gets an entry of its own, even beside a skipped
+  passage.
 - Gaps of 20 words or more that have fewer than 20 words between them also make one variant, whose
   reading is those stray words. A cheapest alignment often breaks up a skipped passage in that way.
 - A variant is listed under the passage where it starts. An addition goes with the word before it,
   even at the start of a passage. A copy's own line and paragraph breaks are ignored.
 - If two copies' files have the same name, all the copies are known by their paths. Naming one path
-  twice is refused, but the base may be among the copies.
+  twice is refused, but the base may be among the copies. One file under two names, such as `A.txt`
+  and `./A.txt`, counts as two copies.
 - A pipe can only be read once, so one that's named twice is refused, whatever its names, and even if
   one of them is the base.
 - A base or a copy that changes while it's read is read again from its start. If it changes during
