@@ -48,3 +48,8 @@ test "a base is refused just if it isn't UTF-8" (seed: u32, place: u16, byte: u8
   bytes.insert(Int(place) % (bytes.size + 1), [byte, 0xc2, 0xe2, 0xa0][seed % 4])
   expect (of_bytes(bytes, min_part_size: 1) is none) == (bytes.utf8() is none)
 }
+
+test "two carriage returns make a blank line, and U+2029 ends a passage" {
+  saga = parse(each("a b c\r\rd e f", "a b c\u{2029}d e f"))
+  expect saga.passage_count() == 2 and locate(saga, 3) == (2, 1)
+}
