@@ -130,6 +130,43 @@ test "a copy that's edited to the same size and time isn't a mix of its versions
   })
 }
 
+// Writes base.txt and the copies, and reports on them all.
+fn report_on(base: Str, copies: [(Str, Str)]) -> CommandResult {
+  write_file("base.txt", base)
+  for (name, text) in copies { write_file(name, text) }
+  run_command("report base.txt {copies.map(((name, _)) => name).join(" ")}")
+}
+
+test "a line ends at a line feed, a carriage return or both" with scenarios {
+  with_tool(() => {
+    base = "a b\rc\r\rd e\r\nf\r\n\r\ng h\u{2029}i j\r \rk l\u{2028}\u{2028}m\r"
+    expect report_on(base, [("A.txt", "a b C d e F g H i J k l M\n")]) == CommandResult {
+      stdout: """
+        Base: base, 13 words in 5 passages
+
+        Copy  Words  Distance  Variants
+        A        13         5         5
+
+        Passage 1
+          1.3             "c"] "C" A
+
+        Passage 2
+          2.3             "f"] "F" A
+
+        Passage 3
+          3.2             "h"] "H" A
+
+        Passage 4
+          4.2             "j"] "J" A
+
+        Passage 5
+          5.3             "m"] "M" A
+
+        """,
+    }
+  })
+}
+
 test "an invented saga can be collated" with scenarios {
   with_tool(() => {
     expect run_command("invent --out saga --words 300 --copies 2") == CommandResult {}

@@ -53,3 +53,22 @@ test "two carriage returns make a blank line, and U+2029 ends a passage" {
   saga = parse(each("a b c\r\rd e f", "a b c\u{2029}d e f"))
   expect saga.passage_count() == 2 and locate(saga, 3) == (2, 1)
 }
+
+// The text is read in rows of 64 bytes, so the white space is tried at each place near a row's end.
+test "every mix of white space ends a passage just where the plain version does" {
+  var kinds: List<Text> = ["", "\r\n"]
+  for code in 0..0x1_0000 {
+    if Char.of(u32(code)) is some(c) and c.is_space() { kinds.push("{c}") }
+  }
+
+  for ends in kinds.flat_map(kind => ["", "\r", "\n", " "].map(other => [kind, other])) {
+    for middle in kinds {
+      for at in 57..=64 {
+        spaces = [ends[0], middle, ends[1]]
+        text = "{"a".repeat(at)}{spaces.join("")}b{spaces.reversed().join("")}c"
+        (saga, places) = (parse(text), plain.parse(text).1)
+        expect List.filled_by(saga.ids.size, index => locate(saga, index)) == places
+      }
+    }
+  }
+}

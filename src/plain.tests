@@ -10,7 +10,7 @@ pub data Collation { word_count: Int, distance: Int, variants: List<Variant> }
 // Returns the words, and the passage that each is in and its number there.
 pub fn parse(text: Str) -> (List<Text>, List<(Int, Int)>) {
   var words = List<Text>(), places = List<(Int, Int)>(), passage = 0, number = 0
-  for line in text.lines() {
+  for line in text.replace("\r\n", "\n").replace("\r", "\n").replace("\u{2029}", "\n\n").lines() {
     if unicode.words(line).is_empty() { number = 0 }
     for word in unicode.words(line) {
       if number == 0 { passage += 1 }

@@ -12,6 +12,10 @@ const odd_spaces: List<Str> = [
   "\t",
   "\r\n",
   "\r\n \r\n",
+  "\r",
+  "\n\r",
+  "\u{2028}",
+  "\u{2029}",
   "\u{b}",
   "\u{85}",
   "\u{a0}",
