@@ -1,8 +1,6 @@
 # Notes
 
 ## Open questions
-- Only a line feed ends a line, so a base whose lines end in a bare carriage return, or whose
-  paragraphs end in U+2029, is all one passage. Should those count too?
 - Two words can look alike in the report and still be a variant, if one has a soft hyphen, a
   zero-width space or an accent that's encoded another way. Should the report show those as escapes?
 - The spec asks for the cheapest alignment of the whole texts. For a fragment that has slips, that
@@ -22,6 +20,8 @@
 ## Other rules
 - A passage is a paragraph of the base. Words match only if they're spelled exactly alike, with the
   same capitals and punctuation.
+- A line ends at a line feed, a carriage return, or a carriage return and a line feed together, which
+  count once. U+2029 ends a passage by itself. All other white space only separates words.
 - The band may be one diagonal wide wherever every cheapest path is certain to be on it.
 - Changing, leaving out or adding a word each costs 1. Two words that are swapped cost 2.
 - Ties are broken from the end of the text backward. A gap goes on for as long as that's as cheap as

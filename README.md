@@ -10,8 +10,8 @@ scribes' mistakes, to give you something to collate.
 
 `invent` writes a saga of 50,000 words and a dozen copies, in a new or empty folder. `--words`,
 `--copies` and `--seed` change that. `report` takes any UTF-8 files. White space separates words, and
-a blank line in the base starts a new passage. The exit code is 1 if a file can't be read or written,
-and 2 for a wrong command line.
+a blank line or U+2029 in the base starts a new passage. The exit code is 1 if a file can't be read or
+written, and 2 for a wrong command line.
 
 ## Reading the report
 These lines are from the report above.

@@ -7,12 +7,17 @@ import ./words { blanked, is_letters, wide_space_size }
 // Some text is padded if this many bytes can be read from its start, however short it is.
 pub const padding = 32
 
+// A bit for each byte of a row that ended a line, and for each that started a U+2029. A carriage
+// return and a line feed together have just the first's bit.
+pub data Breaks { line_ends: u64, paragraph_ends: u64 }
+
 // Turns every byte of white space in some rows of 64 bytes into a space, one row at a time. `visit`
-// gets each row when it's done, and a bit for each line feed that it had.
-pub inline fn blank(edit text: [u8], visit: fn([u8], u64)) {
+// gets each row when it's done, and the breaks that it had.
+pub inline fn blank(edit text: [u8], visit: fn([u8], Breaks)) {
   claim text.size == (old text).size
   claim every at in 0..text.size / 64 * 64 { text[at] == blanked(old text)[at] }
 
+  var carry: u64 = 0  // 1 if the row before ended in a carriage return
   for at in 0..text.size - 63 by 64 {
     invariant text.size == (old text).size and at % 64 == 0
     invariant is_blanked_to(old text, text, at, at)
@@ -23,7 +28,7 @@ pub inline fn blank(edit text: [u8], visit: fn([u8], u64)) {
       text[at + k] = if is_ascii_space(row[k]) { ' ' } else { row[k] }
     }
 
-    var suspects = masks.bitmask_x64(k => may_start_wide_space(row[k]))
+    var suspects = masks.bitmask_x64(k => may_start_wide_space(row[k])), paragraph_ends: u64 = 0
     spec var done = at
     while suspects != 0 {
       invariant at <= done <= at + 64 and is_blanked_to(old text, text, at + 64, done)
@@ -32,6 +37,7 @@ pub inline fn blank(edit text: [u8], visit: fn([u8], u64)) {
       }
 
       start = at + masks.first_set_bit(suspects)
+      if text[start..].starts_with("\u{2029}") { paragraph_ends |= u64(1) << (start - at) }
       spec unfilled = text
       proof passes_plain_bytes(old text, text, at + 64, done, start)
       blank_wide_space(edit text, start)
@@ -41,7 +47,10 @@ pub inline fn blank(edit text: [u8], visit: fn([u8], u64)) {
     }
 
     proof passes_plain_bytes(old text, text, at + 64, done, at + 64)
-    visit(text[at..at + 64], masks.bitmask_x64(k => row[k] == '\n'))
+    returns = masks.bitmask_x64(k => row[k] == '\r')
+    after_returns = (returns <<% 1) | replace(edit carry, returns >> 63)
+    line_ends = returns | (masks.bitmask_x64(k => row[k] == '\n') & ~after_returns)
+    visit(text[at..at + 64], Breaks { line_ends, paragraph_ends })
   }
 }
 

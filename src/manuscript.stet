@@ -50,8 +50,9 @@ const max_parts = 4
 
 pub fn parse(source: Str) -> Manuscript { of_bytes(copy source.bytes) else panic("a Str is UTF-8") }
 
-// White space separates words, and a blank line separates passages. Returns none if the text isn't
-// UTF-8. No part is made smaller than `min_part_size` bytes, which doesn't affect the words.
+// White space separates words, and a blank line or U+2029 separates passages. Returns none if the
+// text isn't UTF-8. No part is made smaller than `min_part_size` bytes, which doesn't affect the
+// words.
 pub fn of_bytes(take text: List<u8>, min_part_size: Int = 1 << 17) -> Manuscript? {
   claim if result is some(base) {
     base.words == words.words_of(text) and not base.text.is_empty()
@@ -84,7 +85,7 @@ simd fn blank_spaces(edit text: [u8], part_size: Int) -> (List<Int>, List<Int>) 
   spec done = blanked(text)
   var part_bounds = List<Int>(), at = 0
   var passage_starts: List<Int> = [0], word_count = 0, words_at_line_start = 0, carry: u64 = 1
-  letters.blank(edit text, (row, line_feeds) => {
+  letters.blank(edit text, (row, breaks) => {
     invariant at % 64 == 0 and word_count == starts_before(done, at)
     invariant 0 <= at <= done.size and carry == u64(at == 0 or done[at - 1] == ' ')
     invariant at == 0 or part_bounds.size > 0
@@ -99,15 +100,15 @@ simd fn blank_spaces(edit text: [u8], part_size: Int) -> (List<Int>, List<Int>) 
     starts = letters.word_starts(row, edit carry)
     proof words.counts_starts(starts, done, at - 64, 64)
     proof bits.counts_ones(starts, 64)
-    var line_ends = line_feeds
-    while line_ends != 0 {
-      words = word_count + (starts & (line_ends ^ (line_ends - 1))).count_ones()
-      if words == words_at_line_start and passage_starts.last() != words {
-        passage_starts.push(words)
-      }
+    var ends = breaks.line_ends | breaks.paragraph_ends
+    while ends != 0 {
+      so_far = ends ^ (ends - 1)
+      words = word_count + (starts & so_far).count_ones()
+      ends_passage = words == words_at_line_start or breaks.paragraph_ends & ends & so_far != 0
+      if ends_passage and passage_starts.last() != words { passage_starts.push(words) }
 
       words_at_line_start = words
-      line_ends = masks.clear_first_set_bit(line_ends)
+      ends = masks.clear_first_set_bit(ends)
     }
 
     word_count += starts.count_ones()
