@@ -1,8 +1,9 @@
 # Notes
 
 ## Open questions
-- Two words can look alike in the report and still be a variant, if one has a soft hyphen, a
-  zero-width space or an accent that's encoded another way. Should the report show those as escapes?
+- Invisible characters are shown inside quotes, but a copy's name that's all letters isn't quoted.
+  Four invisible characters count as letters (the Hangul fillers, such as U+3164), so they stay
+  hidden in such a name. Should that name be quoted too?
 - The spec asks for the cheapest alignment of the whole texts. For a fragment that has slips, that
   pairs its words with chance matches in the part that it lacks. A leaf of 100 words can then be
   listed as one reading for 20,000 words of the base, and its own slips aren't shown. Should a

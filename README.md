@@ -34,7 +34,9 @@ A copy is known by its file's name. Its distance is the fewest words that must b
 or added to turn the base into it. `1.14` is the fourteenth word of the base's first passage. The
 base's words come before the bracket, and each reading after it, with the copies that have it. A
 copy that isn't named agrees with the base there, unless another entry of its own covers the place.
-Inside quotes, `"` and `\` follow a backslash, and a control character is written like `\u{1b}`.
+Inside quotes, `"` and `\` follow a backslash, and a control character is written like `\u{1b}`. So is
+an invisible one, which is any that Unicode calls default ignorable: `"Ke\u{ad}til"` has a soft
+hyphen. Accents are printed as they are, so two words can look alike if theirs are encoded differently.
 
 ## How it works
 - src/sources.stet guards against a file that changes while it's read, and a pipe that's read twice.

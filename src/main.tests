@@ -167,6 +167,31 @@ test "a line ends at a line feed, a carriage return or both" with scenarios {
   })
 }
 
+test "invisible characters are shown, and accents are left as they are" with scenarios {
+  with_tool(() => {
+    expect report_on("Ketil rode to\u{200b} the h\u{f6}ll\n", [
+      ("A.txt", "\u{feff}Ke\u{ad}til rode to the h\u{f6}ll\n"),
+      ("B.txt", "Ketil \u{feff}rode to\u{200b} the ho\u{308}ll\n"),
+    ])
+      == CommandResult {
+        stdout: """
+          Base: base, 5 words in 1 passage
+
+          Copy  Words  Distance  Variants
+          A         5         2         2
+          B         5         2         2
+
+          Passage 1
+            1.1             "Ketil"] "Ke\\u\{ad}til" A
+            1.2             "rode"] "\\u\{feff}rode" B
+            1.3             "to\\u\{200b}"] "to" A
+            1.5             "h\u{f6}ll"] "ho\u{308}ll" B
+
+          """,
+      }
+  })
+}
+
 test "an invented saga can be collated" with scenarios {
   with_tool(() => {
     expect run_command("invent --out saga --words 300 --copies 2") == CommandResult {}

@@ -1,6 +1,7 @@
 // Writes text into a buffer. Short pieces are written a whole vector at a time, with no branch on
 // their size, and the excess is then written over. Call these from a `simd fn`.
 import masks
+import unicode
 import ./letters { padding }
 
 pub type Pen { bytes: List<u8>, pub readonly size: Int = 0 }
@@ -103,24 +104,29 @@ pub inline fn Pen.add_escaped(edit self, text: [u8], size: Int) {
 // Whether this could be the first byte of a character that `escape` changes.
 inline fn may_need_escape(byte: u8) -> Bool {
   is_ascii_sign = (byte < ' ') | (byte == '"') | (byte == '\\') | (byte == 0x7f)
-  is_ascii_sign | (byte | 0x20 == 0xe2) | (byte == 0xd8) | (byte == 0xf4)
+  is_two_byte_lead = (byte == 0xc2) | (byte == 0xcd) | (byte == 0xd8)
+  is_longer_lead = (byte -% 0xe1 < 3) | (byte -% 0xef < 6)
+  is_ascii_sign | is_two_byte_lead | is_longer_lead
 }
 
-// The escapes keep any word from being taken for the layout, or from steering a terminal.
+// The escapes keep any word from being taken for the layout or for another word, and from steering
+// a terminal.
 pub fn escape(text: Str) -> Text {
   var out = ""
   for c in text.chars {
     if c is '"' | '\\' { out.push('\\') }
-    if c.is_unsafe_to_print() { out.add("\\u\{{Int(c).hex(1)}}") } else { out.push_char(c) }
+    if is_written_as_code(c) { out.add("\\u\{{Int(c).hex(1)}}") } else { out.push_char(c) }
   }
 
   out
 }
 
+fn is_written_as_code(c: Char) -> Bool { c.is_unsafe_to_print() or unicode.is_default_ignorable(c) }
+
 test "the quick test misses no character that has an escape" {
   for code in 0..0x11_0000 {
     c = Char.of(u32(code)) else continue
-    if c is '"' | '\\' or c.is_unsafe_to_print() { expect may_need_escape("{c}"[0]) }
+    if c is '"' | '\\' or is_written_as_code(c) { expect may_need_escape("{c}"[0]) }
   }
 }
 

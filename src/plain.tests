@@ -121,7 +121,8 @@ fn quote(text: Str) -> Text {
   var out = "\""
   for c in text.chars {
     if c is '"' | '\\' { out.push('\\') }
-    if c.is_unsafe_to_print() { out.add("\\u\{{Int(c).hex(1)}}") } else { out.push_char(c) }
+    is_hidden = c.is_unsafe_to_print() or unicode.is_default_ignorable(c)
+    if is_hidden { out.add("\\u\{{Int(c).hex(1)}}") } else { out.push_char(c) }
   }
 
   out + "\""

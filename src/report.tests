@@ -1,5 +1,6 @@
 import random
 import system { FakeStdout }
+import unicode
 import /test/reader
 import ./full_table
 import ./plain
@@ -64,6 +65,16 @@ test "a word is escaped whether only the base has it, or only a copy" {
   expect entries("a b", ["a b", `a c\`]) == [`1.2 "b"] "c\\" C1`]
 }
 
+test "every invisible character is shown, in the base's words and in a copy's" {
+  for code in 0..0x11_0000 {
+    c = Char.of(u32(code)) else continue
+    if not unicode.is_default_ignorable(c) { continue }
+
+    shown = "\\u\{{code.hex(1)}}"
+    expect entries("a{c}", ["b{c}"]) == ["1.1 \"a{shown}\"] \"b{shown}\" C0"]
+  }
+}
+
 test "the base or a copy may be empty" {
   expect entries("", ["a b", ""]) == [`start added "a b" C0`]
   expect entries("a b", [""]) == [`1.1-1.2 "a b"] omitted C0`]
@@ -78,6 +89,7 @@ table Word  | text: Str {
   semicolon | ";"
   backslash | `\u{1b}\`
   control   | "\u{1b}"
+  invisible | "\u{200b}"
 }
 
 test "the printed report reproduces every copy, and gives its true distance" (
@@ -139,9 +151,11 @@ test "entries at the edge of a section are the plain version's" (seed: u32) {
 }
 
 test quote {
-  "Þórr"      => `"Þórr"`
-  `say "a\b"` => `"say \"a\\b\""`
-  "\u{1b}[2J" => `"\u{1b}[2J"`
+  "Þórr"        => `"Þórr"`
+  `say "a\b"`   => `"say \"a\\b\""`
+  "\u{1b}[2J"   => `"\u{1b}[2J"`
+  "Ke\u{ad}til" => `"Ke\u{ad}til"`
+  "ho\u{308}ll" => "\"ho\u{308}ll\""
 }
 
 test label {

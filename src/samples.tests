@@ -33,6 +33,11 @@ const odd_letters: List<Str> = [
   "\u{7f}",
   "\u{9f}",
   "«",
+  "\u{ad}",
+  "\u{308}",
+  "\u{34f}",
+  "\u{3164}",
+  "\u{e0100}",
   "\u{61c}",
   "ᚠ",
   "’",
