@@ -192,6 +192,172 @@ test "invisible characters are shown, and accents are left as they are" with sce
   })
 }
 
+const opening = "There was a man named Ketil who lived at Ness by the sea. "
+  + "He had two sons and a daughter, and all of them were promising."
+
+const ride =
+  "One autumn Ketil rode west to the assembly with twelve men and took a sword from his father."
+
+const winter = "Snow fell early in that year, so the roads were hard going. "
+  + "Nobody came back before Yule, and then there was little news to tell at home."
+
+const short_saga = "{opening}\n\n{ride}\n\n{winter}\n"
+
+test "a fragment's slip is listed, and its gaps are shared like any others" with scenarios {
+  with_tool(() => {
+    expect report_on(short_saga, [
+      ("F.txt", "{ride.replace("twelve", "ten")}\n"),
+      ("A.txt", "{ride}\n\n{winter}\n"),
+    ])
+      == CommandResult {
+        stdout: """
+          Base: base, 71 words in 3 passages
+
+          Copy  Words  Distance  Variants
+          F        18        54         3
+          A        45        26         1
+
+          Passage 1
+            1.1-1.26        "There was a" … "them were promising." (26 words)] omitted F A
+
+          Passage 2
+            2.10            "twelve"] "ten" F
+
+          Passage 3
+            3.1-3.27        "Snow fell early" … "tell at home." (27 words)] omitted F
+
+          """,
+      }
+  })
+}
+
+test "eight words in a row split a gap, and seven don't" with scenarios {
+  with_tool(() => {
+    expect report_on(short_saga, [
+      ("seven.txt", "One autumn Ketil rode west to the\n"),
+      ("eight.txt", "One autumn Ketil rode west to the assembly\n"),
+    ])
+      == CommandResult {
+        stdout: """
+          Base: base, 71 words in 3 passages
+
+          Copy   Words  Distance  Variants
+          seven      7        64         1
+          eight      8        63         2
+
+          Passage 1
+            1.1-1.26        "There was a" … "them were promising." (26 words)] omitted eight
+            1.1-3.27        "There was a" … "tell at home." (71 words)] "One autumn Ketil rode west to the" seven
+
+          Passage 2
+            2.9-3.27        "with twelve men" … "tell at home." (37 words)] omitted eight
+
+          """,
+      }
+  })
+}
+
+fn filler(letter: Str, count: Int) -> Text {
+  List.filled_by(count, at => "{letter}{at + 1}").join(" ")
+}
+
+test "a formula that recurs is put where it leaves the smallest gap on one side" with scenarios {
+  with_tool(() => {
+    exit = "and now he is out of the saga"
+    lull = "nothing more happened there during that long winter"
+    base = "{filler("a", 25)}\n\n{exit}\n\nb1\n\n{lull}\n\n{filler("c", 10)}\n\n{lull}\n\n"
+      + "{filler("d", 5)}\n\n{exit}\n\n{filler("e", 21)}\n"
+    expect report_on(base, [("F.txt", "{exit}\n"), ("G.txt", "{lull}\n")]) == CommandResult {
+      stdout: """
+        Base: base, 94 words in 9 passages
+
+        Copy  Words  Distance  Variants
+        F         8        86         2
+        G         8        86         2
+
+        Passage 1
+          1.1-3.1         "a1 a2 a3" … "the saga b1" (34 words)] omitted G
+          1.1-7.5         "a1 a2 a3" … "d3 d4 d5" (65 words)] omitted F
+
+        Passage 5
+          5.1-9.21        "c1 c2 c3" … "e19 e20 e21" (52 words)] omitted G
+
+        Passage 9
+          9.1-9.21        "e1 e2 e3" … "e19 e20 e21" (21 words)] omitted F
+
+        """,
+    }
+  })
+}
+
+test "a long addition is split too, if the base is the fragment" with scenarios {
+  with_tool(() => {
+    expect report_on("{ride}\n", [("A.txt", short_saga.replace("twelve", "ten"))])
+      == CommandResult {
+        stdout: """
+          Base: base, 18 words in 1 passage
+
+          Copy  Words  Distance  Variants
+          A        71        54         3
+
+          Before the first passage
+            start           added "There was a man named Ketil who lived at Ness by the sea. He had two sons and a daughter, and all of them were promising." A
+
+          Passage 1
+            1.10            "twelve"] "ten" A
+            after 1.18      "father."] added "Snow fell early in that year, so the roads were hard going. Nobody came back before Yule, and then there was little news to tell at home." A
+
+          """,
+      }
+  })
+}
+
+test "one file may be two copies, and only a whole reading is shared" with scenarios {
+  with_tool(() => {
+    text = "{opening}\n\n{ride}\n"
+    expect report_on(short_saga, [
+      ("A.txt", text),
+      ("./A.txt", text),
+      ("B.txt", text.replace("father", "uncle")),
+    ])
+      == CommandResult {
+        stdout: """
+          Base: base, 71 words in 3 passages
+
+          Copy     Words  Distance  Variants
+          A.txt       44        27         1
+          ./A.txt     44        27         1
+          B.txt       44        28         1
+
+          Passage 2
+            2.18-3.27       "father. Snow fell" … "tell at home." (28 words)] "uncle." B.txt
+
+          Passage 3
+            3.1-3.27        "Snow fell early" … "tell at home." (27 words)] omitted A.txt ./A.txt
+
+          """,
+      }
+  })
+}
+
+test "a leaf of the invented saga has its slip listed" with scenarios {
+  with_tool(() => {
+    _ = run_command("invent --out saga --copies 1")
+    base = read_file("saga/base.txt") else panic("it was invented")
+    var leaf = base.split_text("\n\n").list()[99].words().list()
+    expect leaf.size == 40 and leaf[9] == "a"
+    leaf[9] = "the"
+
+    entries = report_on(base, [("X.txt", leaf.join(" "))]).stdout
+      .lines()
+      .filter(line => line.starts_with("  "))
+    expect entries.size == 3
+    expect entries[0].starts_with("  1.1-99.33 ") and entries[0].ends_with("] omitted X")
+    expect entries[1] == `  100.10          "a"] "the" X`
+    expect entries[2].starts_with("  101.1-1196.44 ") and entries[2].ends_with("] omitted X")
+  })
+}
+
 test "an invented saga can be collated" with scenarios {
   with_tool(() => {
     expect run_command("invent --out saga --words 300 --copies 2") == CommandResult {}
