@@ -38,11 +38,29 @@ pub fn of_text(base: Manuscript, text: Str) -> Collation {
   collate(base, draft.of_bytes(base, text) else panic("a Str is UTF-8"))
 }
 
-// Whether its distance is the slow, full table's, and its variants reproduce the copy.
+// Whether its distance is the slow, full table's, and its variants reproduce the copy and swallow
+// no run of the base.
 pub spec fn Collation.is_of(self, base: [List<u8>], witness: [List<u8>]) -> Bool {
   @distance == levenshtein.distance(base, witness)
     and reproduces(base, @variants.changes, witness)
     and @word_count == witness.size
+    and swallow_nothing(base, @variants.changes)
+}
+
+pub spec fn swallow_nothing(base: [List<u8>], changes: [Change]) -> Bool {
+  every change in changes {
+    0 <= change.start <= change.end <= base.size
+      and not swallows_run(base[change.start..change.end], words_in(change.reading))
+  }
+}
+
+// Whether a variant is a long gap that has 8 words in a row in both its base words and its reading.
+pub spec fn swallows_run<T: Exact>(lemma: [T], reading: [T]) -> Bool {
+  (lemma.size - reading.size).abs() >= 20 and any row in 0..lemma.size - 7 {
+    any column in 0..reading.size - 7 {
+      identical(lemma[row..row + 8], reading[column..column + 8])
+    }
+  }
 }
 
 // A copy that differs from the base never passes for one that agrees with it.

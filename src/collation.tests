@@ -117,13 +117,33 @@ test "the check refuses variants that are wrong, missing, out of order or out of
   expect not reproduces(base, [(0, 1, "x"), (2, 4, "")], witness)
 }
 
-test "a copy's variants reproduce it, and are the plain version's" (seed: u32) {
-  texts = samples.tradition(seed, 900, 1)
-  variants = variants_of(texts[0], texts[1])
-  expect reproduces(plain.parse(texts[0]).0, variants, plain.parse(texts[1]).0)
+fn expect_plain_version(base: Str, witness: Str) {
+  variants = variants_of(base, witness)
+  expect reproduces(plain.parse(base).0, variants, plain.parse(witness).0)
 
-  found = of_text(manuscript.parse(texts[0]), texts[1])
-  model = plain.collate(texts[0], texts[1])
+  found = of_text(manuscript.parse(base), witness)
+  model = plain.collate(base, witness)
   expect (found.word_count, found.distance) == (model.word_count, model.distance)
   expect variants == model.variants.map(at => (at.start, at.end, at.reading))
+}
+
+test "a copy's variants reproduce it, and are the plain version's" (seed: u32) {
+  texts = samples.tradition(seed, 900, 1)
+  expect_plain_version(texts[0], texts[1])
+}
+
+test "so do the variants of excerpts, and of a copy whose base is excerpts" (seed: u32) {
+  (base, witness) = samples.excerpts(seed)
+  expect_plain_version(base, witness)
+}
+
+test "no long gap has 8 words in a row in both its base words and its reading" (seed: u32) {
+  (base, witness) = samples.excerpts(seed)
+  base_words = base.words().list()
+  for (start, end, reading) in variants_of(base, witness) {
+    (lemma, added) = (" {base_words[start..end].join(" ")} ", reading.words().list())
+    if (end - start - added.size).abs() < 20 { continue }
+
+    for at in 0..added.size - 7 { expect not lemma.contains(" {added[at..at + 8].join(" ")} ") }
+  }
 }

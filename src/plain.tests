@@ -28,20 +28,66 @@ pub fn collate(base_text: Str, witness_text: Str) -> Collation {
   (witness, _) = parse(witness_text)
   var ids = Map<Text, Int>()
   for at, word in base + witness { ids[word] = at }
-  (distance, differences) =
-    full_table.alignment(base.map(word => ids[word]), witness.map(word => ids[word]))
+  (base_ids, witness_ids) = (base.map(word => ids[word]), witness.map(word => ids[word]))
+  variants = afresh(base_ids, witness_ids, (0, base.size, 0, witness.size))
+    .map(((start, end, first, last)) => {
+      Variant { start, end, reading: witness[first..last].join(" ") }
+    })
 
-  variants = join_long_gaps(differences).map(((start, end, first, last)) => {
-    Variant { start, end, reading: witness[first..last].join(" ") }
-  })
-
+  distance = full_table.distance(base_ids, witness_ids)
   Collation { word_count: witness.size, distance, variants }
 }
 
-fn join_long_gaps(differences: [(Int, Int, Int, Int)]) -> List<(Int, Int, Int, Int)> {
-  var joined = List<(Int, Int, Int, Int)>(), last_long: Int? = none
+// A place is where a stretch starts and ends in the base, and then in the copy.
+type Place = (Int, Int, Int, Int)
+
+fn gap_of(place: Place) -> Int { ((place.1 - place.0) - (place.3 - place.2)).abs() }
+
+fn afresh(base: [Int], witness: [Int], place: Place) -> List<Place> {
+  (start, end, first, last) = place
+  differences = full_table.alignment(base[start..end], witness[first..last]).1
+    .map(at => (start + at.0, start + at.1, first + at.2, first + at.3))
+  join_long_gaps(differences).flat_map(variant => split(base, witness, variant) else [variant])
+}
+
+// Returns none unless it's a long gap with a run of 8 words.
+fn split(base: [Int], witness: [Int], place: Place) -> List<Place>? {
+  if gap_of(place) < 20 { return none }
+
+  (before, after) = try sides_of_run(base, witness, place, 8)
+  [before, after].flat_map(side => split(base, witness, side) else afresh(base, witness, side))
+}
+
+// Tries a run from every pair of words. Returns none if all are shorter than `min_size`.
+pub fn sides_of_run<T: Equal>(
+  base: [T],
+  witness: [T],
+  place: Place,
+  min_size: Int,
+) -> (Place, Place)? {
+  (start, end, first, last) = place
+  var choices = List<(Place, Place)>(), longest = min_size
+  for row in start..end {
+    for column in first..last {
+      var size = 0
+      while row + size < end and column + size < last and base[row + size] == witness[column + size] {
+        size += 1
+      }
+
+      if size > longest { (choices, longest) = ([], size) }
+      if size == longest {
+        choices.push(((start, row, first, column), (row + size, end, column + size, last)))
+      }
+    }
+  }
+
+  choices.min_by(((before, after)) => (min(gap_of(before), gap_of(after)), before.1, before.3))
+}
+
+fn join_long_gaps(differences: [Place]) -> List<Place> {
+  var joined = List<Place>(), last_long: Int? = none
   for (start, end, first, last) in differences {
-    if ((end - start) - (last - first)).abs() < 20 {
+    if gap_of((start, end, first, last)) < 20 {
       joined.push((start, end, first, last))
     } else if last_long is some(at) and min(start - joined[at].1, first - joined[at].3) < 20 {
       joined.truncate(at + 1)

@@ -92,6 +92,30 @@ pub fn miscopy(edit rng: Rng, vocabulary: Vocabulary, exemplar: [Int]) -> List<I
   words
 }
 
+// Returns a text that's full of formulas, and some short pieces of it with slips. They're mostly in
+// order, and may have other words between them. Either text may come first, as the base.
+pub fn excerpts(seed: Int) -> (Text, Text) {
+  var rng = random.new(seed), whole = List<Int>(), pieces = List<Int>(), at = 0
+  vocabulary = Vocabulary([2, 5, 30, 300, 3000][rng.below(5)])
+  formulas = List.filled_by(3, _ => vocabulary.compose(edit rng, rng.between(6, 12)))
+  for _ in 0..rng.between(3, 20) {
+    whole.extend(formulas[rng.below(formulas.size)])
+    whole.extend(vocabulary.compose(edit rng, rng.below(25)))
+  }
+
+  slip_chance = [0.0, 0.03, 0.1][rng.below(3)]
+  while at < whole.size {
+    piece = whole[at..].first_items([0, 7, 8, 9, 19, 30][rng.below(6)])
+    pieces.extend(vocabulary.transcribe(edit rng, piece, slip_chance))
+    if rng.chance(0.15) { pieces.extend(vocabulary.compose(edit rng, rng.below(45))) }
+    if rng.chance(0.15) { pieces.extend(formulas[rng.below(formulas.size)]) }
+    at += piece.size + [1, 19, 20, 21, 60, 150][rng.below(6)]
+  }
+
+  texts = (vocabulary.to_text(whole), vocabulary.to_text(pieces))
+  if rng.chance(0.7) { texts } else { (texts.1, texts.0) }
+}
+
 // Adds new words, or repeats some that are there already.
 fn add_stretch(edit rng: Rng, vocabulary: Vocabulary, edit words: List<Int>) {
   size = rng.between(0, words.size / 3)
