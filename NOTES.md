@@ -4,19 +4,16 @@
 - Invisible characters are shown inside quotes, but a copy's name that's all letters isn't quoted.
   Four invisible characters count as letters (the Hangul fillers, such as U+3164), so they stay
   hidden in such a name. Should that name be quoted too?
-- The spec asks for the cheapest alignment of the whole texts. For a fragment that has slips, that
-  pairs its words with chance matches in the part that it lacks. A leaf of 100 words can then be
-  listed as one reading for 20,000 words of the base, and its own slips aren't shown. Should a
-  fragment be aligned with just its own part of the base?
 
 ## Rules that must always hold
 1. A copy's distance is the one that the slow, full table gives, even when its scribe skipped a long
    passage.
 2. Applying a copy's listed variants to the base gives that copy's words exactly.
 3. A reading is listed once, under its passage, and names all the copies that have it and no others.
-4. A dozen copies of a fifty-thousand-word saga collate in seconds, and the full table is never held
-   in memory.
+4. A dozen copies of a fifty-thousand-word saga, fragments among them, collate in seconds, and the
+   full table is never held in memory.
 5. None of my manuscripts is ever changed or overwritten.
+6. No listed long gap has 8 words in a row that are in both its base words and its reading.
 
 ## Other rules
 - A passage is a paragraph of the base. Words match only if they're spelled exactly alike, with the
@@ -31,8 +28,16 @@
 - Neighboring words that differ make one variant. Copies share a reading only if all of it is the
   same, so one that also changes the next word gets an entry of its own, even beside a skipped
   passage.
-- Gaps of 20 words or more that have fewer than 20 words between them also make one variant, whose
-  reading is those stray words. A cheapest alignment often breaks up a skipped passage in that way.
+- A long gap is a variant whose base words and reading differ in number by 20 or more, either way.
+  Those that have fewer than 20 words between them are joined into one variant, whose reading has
+  those stray words. A cheapest alignment often breaks up a skipped passage in that way.
+- After that, a long gap is split around the longest run of words that both texts have in it, if that
+  has 8 or more. Of equally long runs, it's the one that leaves the smallest gap on either one of its
+  sides, then the first in the base, and then the first in the copy. A side's gap is the difference
+  between its numbers of base and copy words.
+- A side that's a long gap with such a run is split in the same way. Any other is collated afresh by
+  all the rules, as if it were the whole of both texts, and isn't joined to anything outside it.
+- The distance is that of the whole texts, even where the variants add up to more.
 - A variant is listed under the passage where it starts. An addition goes with the word before it,
   even at the start of a passage. A copy's own line and paragraph breaks are ignored.
 - If two copies' files have the same name, all the copies are known by their paths. Naming one path

@@ -38,6 +38,15 @@ Inside quotes, `"` and `\` follow a backslash, and a control character is writte
 an invisible one, which is any that Unicode calls default ignorable: `"Ke\u{ad}til"` has a soft
 hyphen. Accents are printed as they are, so two words can look alike if theirs are encoded differently.
 
+A fragment, or a copy that skips or adds a long passage, has a long gap: a variant whose base words
+and reading differ in number by 20 or more. Wherever both have the same 8 words in a row, the copy is
+taken to agree with the base, and the gap is split there. So a leaf is listed as two omissions, with
+its own slips between them. That has two limits:
+- Fewer than 8 words in a row can stay inside a gap's reading, though the base has them too.
+- A formula that recurs can be put in the wrong place.
+
+The distance is still that of the whole texts, so a copy's variants may add up to more.
+
 ## How it works
 - src/sources.stet guards against a file that changes while it's read, and a pipe that's read twice.
 - src/manuscript.stet numbers the base's words, and src/survey.stet finds its distinctive places.
@@ -51,6 +60,8 @@ hyphen. Accents are printed as they are, so two words can look alike if theirs a
   from which the last corner could still be reached within a limit. src/thin.stet does the same for
   a window that's too narrow to need a band.
 - src/align.stet widens that limit until a path fits, and traces the path back from a few saved rows.
+- src/long_gaps.stet joins a path's long gaps, and splits them around the runs that src/runs.stet
+  finds.
 - src/collation.stet, src/apparatus.stet, src/entries.stet and src/report.stet turn the paths into
   the report.
 - src/proofs/ has the modules' lemmas. src/words.stet, levenshtein.stet, grid.stet, routes.stet,

@@ -7,6 +7,7 @@ import ./draft { Draft }
 import ./letters
 import ./levenshtein
 import ./lexicon { WordId, not_in_base }
+import ./long_gaps { are_close, is_long, long_gap }
 import ./manuscript { Manuscript }
 import ./pen { Pen }
 import ./routes { Route }
@@ -244,7 +245,7 @@ inline fn Collation.add_window(
       }
     }
 
-    differences = join_long_gaps(differences)
+    differences = long_gaps.revise(base.ids[start..end], window.ids, base.ids[..start], differences)
   }
 
   @add_differences(base, rough.text, edit window, differences)
@@ -410,58 +411,4 @@ inline fn Window.spell(edit self, base: Manuscript, text: [u8], places: Span) {
 
     proof spells_word(base, old self, before, @reading, places.start, place)
   }
-}
-
-// A gap is long if the base and the copy differ in length there by this many words.
-const long_gap = 20
-
-// If a scribe slipped just beside a passage that he skipped, it's often cheapest to pair the words
-// around the slip with chance matches inside that passage. That breaks one gap into several, and
-// has the copy vouch for lines that it lacks. So long gaps with few words between them are joined.
-fn join_long_gaps(differences: [Difference]) -> List<Difference> {
-  claim every texts: align.Texts {
-    align.Texts { base, witness, origin } = texts
-    if is_alignment(base, witness, origin, differences) {
-      is_alignment(base, witness, origin, result)
-    }
-  }
-
-  var joined = List<Difference>(), last_long: Int? = none
-  for done, difference in differences {
-    invariant every texts: align.Texts {
-      resumes(texts.origin, joined, joined.size) == resumes(texts.origin, differences, done)
-    }
-
-    invariant every texts: align.Texts {
-      align.Texts { base, witness, origin } = texts
-      if are_in_step(base, witness, origin, differences) {
-        are_in_step(base, witness, origin, joined) and every earlier in joined {
-          earlier.first(origin).row <= resumes(origin, differences, done).row
-            and earlier.first(origin).column <= resumes(origin, differences, done).column
-        }
-      }
-    }
-
-    if not is_long(difference) {
-      joined.push(difference)
-    } else if last_long is some(at) and are_close(joined[at], difference) {
-      joined.truncate(at + 1)
-      joined[at].base.end = difference.base.end
-      joined[at].witness.end = difference.witness.end
-    } else {
-      last_long = joined.size
-      joined.push(difference)
-    }
-  }
-
-  joined
-}
-
-fn is_long(difference: Difference) -> Bool {
-  (difference.base.size() - difference.witness.size()).abs() >= long_gap
-}
-
-// The words between them are counted in whichever text has fewer.
-fn are_close(first: Difference, second: Difference) -> Bool {
-  min(second.base.start - first.base.end, second.witness.start - first.witness.end) < long_gap
 }

@@ -37,7 +37,10 @@ test "gaps are joined even if every cheapest path has the words between them" {
   rough = draft.of_bytes(saga, witness) else panic("it's UTF-8")
   expect anchors.find(saga, rough.slips, samples.any_route()).all(is_anchor => is_anchor)
     and rough.slips.size == 4
-  expect variants_of(base, witness) == [(100, 800, numbers(400, 419))]
+
+  // They're only split again after the anchor between them has been dropped.
+  expect trusting_count(base, witness) is none
+  expect variants_of(base, witness) == [(100, 400, ""), (419, 800, "")]
 }
 
 // Takes every run of the draft for an anchor.
@@ -57,12 +60,32 @@ test "a false anchor that lets two variants meet stops the program" {
   expect variants_of("a a a a b c d e f", "x a a b c d e f") == [(0, 2, "x")]
 }
 
+// Every seventh is changed, so no gap is split around these.
+fn miscopied(start: Int, end: Int) -> Text {
+  List.filled_by(end - start, at => if at % 7 == 6 { "x" } else { "{start + at}" }).join(" ")
+}
+
 test "gaps are joined only if both are long and few words are between them" {
   base = numbers(0, 100)
-  expect variants_of(base, numbers(20, 39)) == [(0, 100, numbers(20, 39))]
-  expect variants_of(numbers(20, 39), base) == [(0, 19, base)]
+  expect variants_of(base, miscopied(20, 39)) == [(0, 100, miscopied(20, 39))]
+  expect variants_of(miscopied(20, 39), base) == [(0, 19, base)]
+  expect variants_of(base, miscopied(20, 40))
+    == [(0, 20, ""), (26, 27, "x"), (33, 34, "x"), (40, 100, "")]
   expect variants_of(base, numbers(20, 40)) == [(0, 20, ""), (40, 100, "")]
   expect variants_of(base, numbers(19, 21)) == [(0, 19, ""), (21, 100, "")]
+}
+
+test "joined gaps are split again around a run, whichever text has them" {
+  base = numbers(0, 100)
+  expect variants_of(base, numbers(20, 39)) == [(0, 20, ""), (39, 100, "")]
+  expect variants_of(numbers(20, 39), base) == [(0, 0, numbers(0, 20)), (19, 19, numbers(39, 100))]
+}
+
+test "a gap is split at its longest run, though the variants then add up to more" {
+  islands = "{numbers(400, 419)} {numbers(500, 519)}"
+  witness = "{numbers(0, 100)} {islands} {numbers(200, 220)} {numbers(800, 900)}"
+  expect variants_of(numbers(0, 900), witness) == [(100, 200, islands), (220, 800, "")]
+  expect of_text(manuscript.parse(numbers(0, 900)), witness).distance == 700 - 38
 }
 
 fn expect_exact_distance(base: [Str], witness: [Str]) {
@@ -87,11 +110,16 @@ test "joined variants still account for the distance exactly" (seed: u32) {
 
 type Word = and_then | ketil | rode | north | home
 
-test "the distance is the full table's, and the variants account for all of it" (
+test "the distance is the full table's, and variants that aren't split account for all of it" (
   base_words: List<Word>,
   witness_words: List<Word>,
 ) {
-  expect_exact_distance(base_words.map(word => word.name), witness_words.map(word => word.name))
+  (base, witness) = (base_words.map(word => word.name), witness_words.map(word => word.name))
+  if plain.splits_a_gap(base, witness) {
+    expect_plain_version(base.join(" "), witness.join(" "))
+  } else {
+    expect_exact_distance(base, witness)
+  }
 }
 
 // Whether the variants are in order, and applying them to the base gives exactly the copy's words.

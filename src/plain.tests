@@ -50,6 +50,11 @@ fn afresh(base: [Int], witness: [Int], place: Place) -> List<Place> {
   join_long_gaps(differences).flat_map(variant => split(base, witness, variant) else [variant])
 }
 
+pub fn splits_a_gap<T: Equal>(base: [T], witness: [T]) -> Bool {
+  join_long_gaps(full_table.alignment(base, witness).1)
+    .any(variant => gap_of(variant) >= 20 and sides_of_run(base, witness, variant, 8) is not none)
+}
+
 // Returns none unless it's a long gap with a run of 8 words.
 fn split(base: [Int], witness: [Int], place: Place) -> List<Place>? {
   if gap_of(place) < 20 { return none }
@@ -70,7 +75,9 @@ pub fn sides_of_run<T: Equal>(
   for row in start..end {
     for column in first..last {
       var size = 0
-      while row + size < end and column + size < last and base[row + size] == witness[column + size] {
+      while row + size < end
+          and column + size < last
+          and base[row + size] == witness[column + size] {
         size += 1
       }
 

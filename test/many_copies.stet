@@ -5,8 +5,8 @@ import io
 import sha256
 import ./load
 
-// The hash of the report from before any tuning, when each copy was aligned whole.
-const expected = "dd7218cefe5ea346df3609669d6aabd331a4af2d7950787622d333adc234c70b"
+// The hash of the report that comes of aligning each copy whole, and then splitting its long gaps.
+const expected = "86d17c938c547960118bf0202e420adb01492b88ad28aa8ed411a969adb379d4"
 
 fn main() {
   program = Env.get("PROGRAM") else panic("PROGRAM isn't set")
