@@ -44,6 +44,13 @@ fn main() {
 
   swapped = recopy("saga/copies", "swapped", words => (words[25_000..] + words[..25_000]).join(" "))
   expect_small(program, "copies whose halves are swapped", swapped)
+
+  // Each of these is one long gap, which is searched for its runs.
+  excerpts = recopy("saga/copies", "excerpts", words => {
+    words.chunks(28).map(chunk => chunk.first_items(8).join(" ")).join(" ")
+  })
+
+  expect_small(program, "copies that are excerpts", excerpts)
   expect_small(
     program,
     "unrelated texts",
