@@ -73,6 +73,7 @@ These were measured on four cores.
 |-|-|-|
 | The dozen copies above | 9 ms | 6 MB |
 | 72 copies of 200,000 words, with slips, skipped passages and fragments | 36 ms | 15 MB |
+| A dozen copies that keep 8 of every 28 words, of 50,000 | 0.4 s | 21 MB |
 | A dozen texts of 50,000 words, unrelated to the base | 0.6 s | 17 MB |
 | Two unrelated texts of a million words | 47 s | 58 MB |
 
@@ -87,9 +88,11 @@ grows with the length times the distance, but memory still only with the length.
   covers the seeds, loners, wide gaps and anchors, the settled slips, and all three ways of aligning
   a window, down to Myers's step and the band's widening.
 - Applying a copy's variants to the base gives exactly the copy's words, and its word count is right.
-  That reaches from the bytes of the files, through the draft, the settled slips, the windows and
-  their traces, to the packed records, each of which reads back as its variant.
+  That reaches from the bytes of the files, through the draft, the settled slips, the windows, their
+  traces and their split gaps, to the packed records, each of which reads back as its variant.
 - So a copy that differs from the base always gets a distance above 0, and a variant.
+- No long gap among a copy's variants has 8 words in a row that are in both its base words and its
+  reading.
 - Gathering a section lists each of its variants once, with all the copies that have it and no
   others. A reading names at least one copy, and none twice. Readings go by where they start, then by
   where they end, and then by their first copy, so those of one place come together.
@@ -98,13 +101,13 @@ grows with the length times the distance, but memory still only with the length.
 
 The claims to read are on `collate_file` in src/copies.stet, `gather` in src/apparatus.stet, and
 `read_base` and `print_report` in src/main.stet. They rest on the definitions of a file's words in
-src/words.stet, of the slow table in src/levenshtein.stet, and of applying variants in
-src/collation.stet.
+src/words.stet, of the slow table in src/levenshtein.stet, and of applying variants and
+swallowing a run in src/collation.stet.
 
 **Where the proofs stop**
 - They end at the collations and the gathered readings. Turning those into text is only tested.
 - They don't say that the variants are as small as they could be. One variant that replaced the whole
-  text would satisfy them.
+  text would satisfy them, if it weren't a long gap with such a run.
 - They suppose that a file doesn't change while it's read.
 - They don't say that a run ends, or that it passes the checks below. Code that refused every copy
   would satisfy them, so it's the tests that show that a report comes out.
@@ -115,16 +118,17 @@ src/collation.stet.
 - Each window's path reaches the edge of its table, and the last window reaches the end of the copy.
   The proofs rely on those too.
 - In each window that's aligned, the path's edits add up to the distance. So the path is a cheapest
-  one. That the variants cover no more than its edits is only tested.
+  one. That the variants cover no more than its edits, unless a gap is split, is only tested.
 
 **Only tested**
 - Printing: the summary, the passages and their headings, the places, the escapes, the copies' names,
   and that every section is printed. The report is compared with a plain version's on generated
-  texts and at the edge of a section, and for the 72 copies with the one that aligning each copy whole
-  gave. A separate reader rebuilds every copy from the printed report, both for awkward words and at
-  50,000 words.
-- That ties are broken, and long gaps joined, as NOTES.md says. Windows are compared with a plain
-  table on every short pair, and whole copies on generated pairs with long gaps.
+  texts and at the edge of a section, and for the 72 copies with a saved hash. A separate reader
+  rebuilds every copy from the printed report, both for awkward words and at 50,000 words. Every
+  invisible character is tried, and every kind of white space between two passages.
+- That ties are broken, and long gaps joined and split, as NOTES.md says. That includes which run a
+  gap is split at, and how its sides are collated. Windows are compared with a plain table on every
+  short pair, and whole copies on generated pairs with long gaps, excerpts and recurring formulas.
 - That the check on variants that meet never stops a good run. For that, a cheapest path has to match
   a whole word of each anchor, and the proof only shows that it touches one. It's tested on generated
   texts that are built to tempt a false anchor.
@@ -133,7 +137,7 @@ src/collation.stet.
   mixed. The test edits it before each file operation in turn. An edit is noticed by the file's size
   and times, so one that's within a tick of the disk's clock can be missed. A file that's half saved
   can pass for a fragment.
-- Time and memory at full size. A dozen mixed copies of 50,000 words have to take under 20 s. A dozen
-  have to take under 80 MB, whether they're close to the base, skip half of it, have its halves
-  swapped or are unrelated. The table above was measured by hand.
+- Time and memory at full size. A dozen mixed copies of 50,000 words have to take under 20 s, and so
+  do a dozen fragments. A dozen have to take under 80 MB, whether they're close to the base, skip half
+  of it, are excerpts, have its halves swapped or are unrelated. The table above was measured by hand.
 - The invented saga.

@@ -7,10 +7,11 @@ import ./draft { Draft }
 import ./letters
 import ./levenshtein
 import ./lexicon { WordId, not_in_base }
-import ./long_gaps { are_close, is_long, long_gap }
+import ./long_gaps { are_close, is_long, is_revised }
 import ./manuscript { Manuscript }
 import ./pen { Pen }
 import ./routes { Route }
+import ./runs
 import ./variants { Change, Variants }
 import ./words { is_tidy, is_word_at, words_in }
 
@@ -49,6 +50,8 @@ pub spec fn Collation.is_of(self, base: [List<u8>], witness: [List<u8>]) -> Bool
 }
 
 pub spec fn swallow_nothing(base: [List<u8>], changes: [Change]) -> Bool {
+  opaque
+
   every change in changes {
     0 <= change.start <= change.end <= base.size
       and not swallows_run(base[change.start..change.end], words_in(change.reading))
@@ -56,11 +59,11 @@ pub spec fn swallow_nothing(base: [List<u8>], changes: [Change]) -> Bool {
 }
 
 // Whether a variant is a long gap that has 8 words in a row in both its base words and its reading.
-pub spec fn swallows_run<T: Exact>(lemma: [T], reading: [T]) -> Bool {
+pub spec fn swallows_run(lemma: [List<u8>], reading: [List<u8>]) -> Bool {
+  opaque
+
   (lemma.size - reading.size).abs() >= 20 and any row in 0..lemma.size - 7 {
-    any column in 0..reading.size - 7 {
-      identical(lemma[row..row + 8], reading[column..column + 8])
-    }
+    any column in 0..reading.size - 7 { lemma[row..row + 8] == reading[column..column + 8] }
   }
 }
 
@@ -148,6 +151,7 @@ simd fn align_between_anchors(
   claim if result is some(found) {
     reproduces(base.words, found.variants.changes, rough.words)
       and found.word_count == rough.words.size
+      and swallow_nothing(base.words, found.variants.changes)
   }
 
   capacity = rough.text.size + variants.min_record_size * rough.slips.size
@@ -155,6 +159,7 @@ simd fn align_between_anchors(
   var window = Window {}, first = 1, last_long: (Difference, Int)? = none, is_joined = true
   for run in 1..is_anchor.size {
     invariant found.has_passed(rough, first - 1)
+      and swallow_nothing(base.words, found.variants.changes)
     invariant anchors.are_met(route, rough.slips, is_anchor) and route.meets(rough.slips, first - 1)
     invariant found.distance == route.cost_after(rough.slips[first - 1])
 
@@ -208,6 +213,9 @@ inline fn Collation.add_settled(edit self, rough: Draft, index: Int) {
   proved require 0 < index < rough.slips.size and @has_passed(rough, index - 1)
   claim @has_passed(rough, index)
     and @distance == old @distance + routes.cost_of(rough.slips[index])
+  proved require rough.slips[index].is_settled
+    and swallow_nothing(rough.base_words, @variants.changes)
+  claim swallow_nothing(rough.base_words, @variants.changes)
 
   (slip, at) = (rough.slips[index], rough.slips[index - 1].text_end)
   size = max(slip.text_end - at - 1, 0)
@@ -234,11 +242,13 @@ inline fn Collation.add_window(
   claim @distance
     == old @distance
       + levenshtein.distance(base.ids[old window.start..old window.end], old window.ids)
+  proved require swallow_nothing(base.words, @variants.changes)
+  claim swallow_nothing(base.words, @variants.changes)
 
   (start, end) = (window.start, window.end)
   var Alignment { distance, differences } =
     align.align(base.ids[start..end], window.ids, base.ids[..start])
-  if distance >= long_gap {
+  if differences.any(difference => is_long(difference)) {
     for difference in differences {
       if is_long(difference) {
         note_long(difference.shifted(start, start + @word_count - base.ids.size))
@@ -261,16 +271,13 @@ inline fn Collation.add_differences(
   differences: [Difference],
 ) {
   proved require window.is_loaded(base, text) and window.strangers_spelled == 0
-  proved require is_alignment(
-    base.ids[..window.end],
-    window.led_ids(base),
-    window.start,
-    differences,
-  )
+  proved require is_revised(base.ids[..window.end], window.led_ids(base), window.start, differences)
   proved require applied(base.words, @variants.changes, window.start) is not none
   claim applied(base.words, old @variants.changes, old window.start) is some(before)
     and applied(base.words, @variants.changes, old window.end) == before + old window.words
   claim @word_count == old @word_count and @distance == old @distance and window.is_like(old window)
+  proved require swallow_nothing(base.words, @variants.changes)
+  claim swallow_nothing(base.words, @variants.changes)
 
   spec earlier = @variants.changes
   spec entry = Corner { row: max(@last_end, 0), column: max(@last_end, 0) }
@@ -281,6 +288,7 @@ inline fn Collation.add_differences(
     invariant here.row == max(@last_end, 0)
       and window.strangers_spelled == window.strangers_before(here.column - window.start)
     invariant has_crossed(base, old window, earlier, @variants.changes, here)
+    invariant swallow_nothing(base.words, @variants.changes)
 
     spec (first, last) = (difference.first(window.start), difference.last(window.start))
     spec changes = @variants.changes
@@ -298,6 +306,7 @@ inline fn Collation.add_differences(
     proof drops_last_space(reading[..window.reading.size], 0, window.reading.size, reading[..size])
     @add(window.start + from, window.start + to, reading, size)
     proof crosses_run(base, old window, text, earlier, changes, here, first)
+    proof swallows_no_words(base, old window, text, first, last)
     spec here = last
   }
 

@@ -1,11 +1,13 @@
 // Revises a cheapest alignment where it has long gaps. That pairs words with chance matches inside
 // them, so the gaps are joined, and then split around the runs where the copy really agrees.
-import ./align { Difference, Span, are_in_step, is_alignment, resumes }
+part proofs/long_gaps
+
+import ./align { Corner, Difference, Span, agree, are_in_step, is_alignment, resumes }
 import ./lexicon { WordId }
-import ./runs
+import ./runs { have_no_run }
 
 // A gap is long if the base and the copy differ in length there by this many words.
-pub const long_gap = 20
+const long_gap = 20
 
 // A long gap is split around a run of at least this many words that both texts have.
 const min_run = 8
@@ -17,12 +19,36 @@ pub fn revise(
   lead: [WordId],
   differences: [Difference],
 ) -> List<Difference> {
+  spec texts = align.led(base, witness, lead)
+  proved require is_alignment(texts.base, texts.witness, texts.origin, differences)
+  claim is_revised(texts.base, texts.witness, texts.origin, result)
+
+  joined = join(differences)
   var revised = List<Difference>()
-  for difference in join(differences) {
+  for done, difference in joined {
+    invariant is_revised_to(
+      texts.base,
+      texts.witness,
+      texts.origin,
+      revised,
+      resumes(texts.origin, joined, done),
+    )
+
     if is_long(difference)
         and split(words(lead, base, difference.base), words(lead, witness, difference.witness))
           is some(parts) {
+      spec before = revised
       add_parts(edit revised, difference, parts)
+      proof parts_fit(
+        texts.base,
+        texts.witness,
+        texts.origin,
+        before,
+        resumes(texts.origin, joined, done),
+        difference,
+        parts,
+        revised,
+      )
     } else {
       revised.push(difference)
     }
@@ -32,11 +58,20 @@ pub fn revise(
 }
 
 fn words(lead: [WordId], text: [WordId], span: Span) -> List<WordId> {
+  proved require -lead.size <= span.start <= span.end <= text.size
+  claim result == (lead + text)[lead.size + span.start..lead.size + span.end]
+
   List.filled_by(span.size(), at => align.word_at(lead, text, span.start + at))
 }
 
 // The parts' places are counted from the start of the whole.
 fn add_parts(edit differences: List<Difference>, whole: Difference, parts: [Difference]) {
+  claim differences.size == (old differences).size + parts.size
+  claim every k in 0..(old differences).size { differences[k] == (old differences)[k] }
+  claim every k in 0..parts.size {
+    is_moved(parts[k], whole, differences[(old differences).size + k])
+  }
+
   for part in parts {
     differences.push(part.shifted(whole.base.start, whole.witness.start))
   }
@@ -45,17 +80,31 @@ fn add_parts(edit differences: List<Difference>, whole: Difference, parts: [Diff
 // Returns the differences that take the place of a variant with these words, or none if it stays
 // whole.
 fn split(lemma: [WordId], reading: [WordId]) -> List<Difference>? {
+  claim if result is some(found) {
+    is_revised(lemma, reading, 0, found)
+  } else {
+    may_stay_whole(lemma, reading)
+  }
+
+  sides = try sides_of_longest_runs(lemma, reading)
   var parts = List<Difference>()
-  for side in try sides_of_longest_runs(lemma, reading) {
+  for done, side in sides {
+    invariant is_revised_to(lemma, reading, 0, parts, resumes(0, sides, done))
+
     base = lemma[side.base.start..side.base.end]
     witness = reading[side.witness.start..side.witness.end]
-    add_parts(edit parts, side, split(base, witness) else collate_afresh(base, witness))
+    found = split(base, witness) else collate_afresh(base, witness)
+    spec before = parts
+    add_parts(edit parts, side, found)
+    proof parts_fit(lemma, reading, 0, before, resumes(0, sides, done), side, found, parts)
   }
 
   parts
 }
 
 fn collate_afresh(base: [WordId], witness: [WordId]) -> List<Difference> {
+  claim is_revised(base, witness, 0, result)
+
   revise(base, witness, [], align.align(base, witness).differences)
 }
 
@@ -63,6 +112,12 @@ fn collate_afresh(base: [WordId], witness: [WordId]) -> List<Difference> {
 // same size. A copy that's made of excerpts may have thousands, which share one search in this way.
 // Returns none if the gap isn't long, or its runs are too short.
 fn sides_of_longest_runs(lemma: [WordId], reading: [WordId]) -> List<Difference>? {
+  claim if result is some(found) {
+    is_alignment(lemma, reading, 0, found)
+  } else {
+    may_stay_whole(lemma, reading)
+  }
+
   whole = Difference {
     base: Span { start: 0, end: lemma.size },
     witness: Span { start: 0, end: reading.size },
@@ -73,6 +128,8 @@ fn sides_of_longest_runs(lemma: [WordId], reading: [WordId]) -> List<Difference>
   longest = try runs.longest(lemma, reading, min_run)
   var sides: List<Difference> = [whole], done = 0
   while done < sides.size {
+    invariant done >= 0 and is_alignment(lemma, reading, 0, sides)
+
     if is_long(sides[done]) and longest.sides(sides[done]) is some((before, after)) {
       sides[done] = before
       sides.insert(done + 1, after)

@@ -162,6 +162,37 @@ proof fn crosses_run(
   claim has_crossed(base, window, earlier, changes, end)
 }
 
+// Equal words have equal ids, so a run of words would be a run of ids.
+proof fn swallows_no_words(
+  base: Manuscript,
+  window: Window,
+  text: [u8],
+  first: Corner,
+  last: Corner,
+) {
+  require window.is_loaded(base, text)
+  require long_gaps.has_no_run_to_split(base.ids[..window.end], window.led_ids(base), first, last)
+
+  (lemma, reading) =
+    (base.words[first.row..last.row], window.led_words(base)[first.column..last.column])
+  claim not swallows_run(lemma, reading)
+
+  (lemma_ids, reading_ids) =
+    (base.ids[..window.end][first.row..last.row], window.led_ids(base)[first.column..last.column])
+  prove every row in 0..lemma.size { lemma_ids[row] == base.lexicon.id_of(lemma[row]) }
+  prove every column in 0..reading.size {
+    reading_ids[column] == base.lexicon.id_of(reading[column])
+  }
+
+  prove every row in 0..lemma.size - 7 {
+    every column in 0..reading.size - 7 {
+      if lemma[row..row + 8] == reading[column..column + 8] {
+        runs.is_run(lemma_ids, reading_ids, row, column, 8)
+      }
+    }
+  }
+}
+
 proof fn leaves_window(base: Manuscript, window: Window, earlier: [Change], changes: [Change]) {
   require 0 <= window.start <= base.words.size
   require has_crossed(base, window, earlier, changes, Corner {
