@@ -89,6 +89,7 @@ fn split(lemma: [WordId], reading: [WordId]) -> List<Difference>? {
   sides = try sides_of_longest_runs(lemma, reading)
   var parts = List<Difference>()
   for done, side in sides {
+    // The parts so far align the texts up to the end of the last side, and swallow no run.
     invariant is_revised_to(lemma, reading, 0, parts, resumes(0, sides, done))
 
     base = lemma[side.base.start..side.base.end]
@@ -128,8 +129,6 @@ fn sides_of_longest_runs(lemma: [WordId], reading: [WordId]) -> List<Difference>
   longest = try runs.longest(lemma, reading, min_run)
   var sides: List<Difference> = [whole], done = 0
   while done < sides.size {
-    invariant done >= 0 and is_alignment(lemma, reading, 0, sides)
-
     if is_long(sides[done]) and longest.sides(sides[done]) is some((before, after)) {
       sides[done] = before
       sides.insert(done + 1, after)

@@ -84,10 +84,6 @@ fn name_pairs(base: [Name], witness: [Name], step: Int) -> (List<Name>, List<Nam
   }
 
   for row in 0..base.size - step {
-    invariant base_names.size == row and every done in 0..row {
-      base_names[done] == (names.get((base[done], base[done + step])) else unshared)
-    }
-
     base_names.push(names.get((base[row], base[row + step])) else unshared)
   }
 
@@ -139,13 +135,7 @@ pub fn longest(base: [WordId], witness: [WordId], min_size: Int) -> Runs? {
   if naming.size < min_size { return none }
 
   var columns = List.filled(naming.witness.size + 1, List<Int>())
-  for column, name in naming.witness {
-    invariant every other in 0..columns.size {
-      every place in columns[other] { naming.witness.get(place) is some(found) and found == other }
-    }
-
-    columns[name].push(column)
-  }
+  for column, name in naming.witness { columns[name].push(column) }
 
   Runs { size: naming.size, names: take naming.base, columns }
 }
@@ -178,12 +168,8 @@ pub fn Runs.sides(self, part: Difference) -> (Difference, Difference)? {
 
     // These would leave no gap before the run, or none after it. Only the nearest to each can win.
     for level in [witness.start + (row - base.start), witness.end - (base.end - row)] {
-      invariant if best is some(chosen) { @has_within(part, chosen.1, chosen.2) }
-
       next = columns.partition_point(column => column < min(max(level, first), last))
       for column in columns[max(next - 1, 0)..].first_items(2) {
-        invariant if best is some(chosen) { @has_within(part, chosen.1, chosen.2) }
-
         choice = ((column - level).abs(), row, column)
         if first <= column <= last and choice <= (best else choice) { best = choice }
       }

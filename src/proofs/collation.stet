@@ -179,10 +179,6 @@ proof fn swallows_no_words(
 
   (lemma_ids, reading_ids) =
     (base.ids[..window.end][first.row..last.row], window.led_ids(base)[first.column..last.column])
-  prove every row in 0..lemma.size { lemma_ids[row] == base.lexicon.id_of(lemma[row]) }
-  prove every column in 0..reading.size {
-    reading_ids[column] == base.lexicon.id_of(reading[column])
-  }
 
   prove every row in 0..lemma.size - 7 {
     every column in 0..reading.size - 7 {

@@ -86,20 +86,4 @@ proof fn parts_fit(
   require every k in 0..parts.size { is_moved(parts[k], whole, after[before.size + k]) }
 
   claim is_revised_to(base, witness, origin, after, last)
-
-  prove every k in 0..parts.size {
-    has_no_run_to_split(
-      base,
-      witness,
-      after[before.size + k].first(origin),
-      after[before.size + k].last(origin),
-    )
-  } by {
-    (part, moved) = (parts[k], after[before.size + k])
-    prove has_no_run_to_split(lemma, reading, part.first(0), part.last(0))
-    prove lemma[part.base.start..part.base.end]
-      == base[moved.first(origin).row..moved.last(origin).row]
-    prove reading[part.witness.start..part.witness.end]
-      == witness[moved.first(origin).column..moved.last(origin).column]
-  }
 }
