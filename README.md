@@ -72,7 +72,7 @@ These were measured on four cores.
 | Texts | Time | Memory |
 |-|-|-|
 | The dozen copies above | 9 ms | 6 MB |
-| 72 copies of 200,000 words, with slips, skipped passages and fragments | 36 ms | 15 MB |
+| 72 copies of 200,000 words, with slips, skipped passages and fragments | 53 ms | 19 MB |
 | A dozen copies that keep 8 of every 28 words, of 50,000 | 0.4 s | 21 MB |
 | A dozen texts of 50,000 words, unrelated to the base | 0.6 s | 17 MB |
 | Two unrelated texts of a million words | 47 s | 58 MB |
@@ -80,7 +80,8 @@ These were measured on four cores.
 Where a copy has anchors, time grows with its length. There are few near a long addition, near a
 long gap in a text that has no rare words, or in a text that's unrelated or much changed. There time
 grows with the length times the distance, but memory still only with the length. A copy that skips
-400,000 words of an invented saga of a million takes 40 s.
+400,000 words of an invented saga of a million takes 40 s. Splitting a gap can take its length times
+the number of its runs, so a copy that keeps 8 of every 28 words of a million takes a minute.
 
 ## What's proved, checked and tested
 **Proved**, of the tuned code itself, for every run that gets as far as printing a report
