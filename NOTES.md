@@ -1,9 +1,9 @@
 # Notes
 
 ## Open questions
-- Invisible characters are shown inside quotes, but a copy's name that's all letters isn't quoted.
-  Four invisible characters count as letters (the Hangul fillers, such as U+3164), so they stay
-  hidden in such a name. Should that name be quoted too?
+- The spelling file has "line ends and white space as in the base", where U+2029 ends a passage but
+  isn't called a line end. Here it ends one line, or two rules would silently run together. Is that
+  right?
 
 ## Rules that must always hold
 1. A copy's distance is the one that the slow, full table gives, even when its scribe skipped a long
@@ -14,10 +14,14 @@
    full table is never held in memory.
 5. None of my manuscripts is ever changed or overwritten.
 6. No listed long gap has 8 words in a row that are in both its base words and its reading.
+7. With `--loose` or `--spelling`, rules 1, 2, 3 and 6 hold of the words' regular forms, without the
+   marks. Rule 4 holds with 500 spelling lines, and each copy spelled its own way.
+8. With either option, changing a copy's spelling or marks while keeping its regular forms never
+   changes its distance, its variants' places, or who shares them.
 
 ## Other rules
-- A passage is a paragraph of the base. Words match only if they're spelled exactly alike, with the
-  same capitals and punctuation.
+- A passage is a paragraph of the base. Without `--loose` or `--spelling`, words match only if
+  they're spelled exactly alike, with the same capitals and punctuation.
 - A line ends at a line feed, a carriage return, or a carriage return and a line feed together, which
   count once. U+2029 ends a passage by itself. All other white space only separates words.
 - The band may be one diagonal wide wherever every cheapest path is certain to be on it.
@@ -43,9 +47,26 @@
 - If two copies' files have the same name, all the copies are known by their paths. Naming one path
   twice is refused, but the base may be among the copies. One file under two names, such as `A.txt`
   and `./A.txt`, counts as two copies.
+- A file's name is always quoted if it has an invisible character.
 - A pipe can only be read once, so one that's named twice is refused, whatever its names, and even if
-  one of them is the base.
-- A base or a copy that changes while it's read is read again from its start. If it changes during
-  ten reads in a row, it counts as a file that can't be read.
+  one of them is the base or the spelling file.
+- A base, a copy or a spelling file that changes while it's read is read again from its start. If it
+  changes during ten reads in a row, it counts as a file that can't be read.
 - If several files can't be read, the first on the command line is named, and nothing is printed.
+  The spelling file counts as the first, wherever it stands.
 - If `invent` is interrupted, it leaves whole files but not all of them. Run it in a fresh folder.
+
+## With `--loose` or `--spelling`
+- Words match if their regular forms do. A word whose form is empty is a mark. Ties and long gaps go
+  by the forms alone, so marks don't count toward a gap's 20 words or a run's 8.
+- Marks count in places and in every printed number of words. So they're among the ten words that a
+  lemma may have before it's cut short, and among the three at each of its ends.
+- A variant's base words, and its reading, have the marks between their words but none outside. An
+  addition follows the last base word before it that isn't a mark, or is at `start`.
+- Copies share a reading if its regular forms are the same. Each spelling of it is given once, as the
+  manuscripts have it, in order of first copy.
+- A form isn't composed again after its letters are replaced or its punctuation is dropped.
+- In the spelling file, `letters` and `words` are in small letters, a byte-order mark at the start is
+  ignored, and a `#` after a line's first word is a spelling. One line may repeat a spelling.
+- If several of its lines are at fault, the first with a wrong shape or wrong letters is named, and
+  otherwise the first `words` line.
