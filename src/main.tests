@@ -192,6 +192,30 @@ test "invisible characters are shown, and accents are left as they are" with sce
   })
 }
 
+test "a name with an invisible letter is quoted, and capitals and stops count" with scenarios {
+  with_tool(() => {
+    expect report_on("Ketil rode west · and slept.\n", [
+      ("A.txt", "ketil rode west and slept.\n"),
+      ("B\u{3164}.txt", "Ketil rode west · and slept\n"),
+    ])
+      == CommandResult {
+        stdout: """
+          Base: base, 6 words in 1 passage
+
+          Copy         Words  Distance  Variants
+          A                5         2         2
+          "B\\u\{3164}"      6         1         1
+
+          Passage 1
+            1.1             "Ketil"] "ketil" A
+            1.4             "·"] omitted A
+            1.6             "slept."] "slept" "B\\u\{3164}"
+
+          """,
+      }
+  })
+}
+
 const opening = "There was a man named Ketil who lived at Ness by the sea. "
   + "He had two sons and a daughter, and all of them were promising."
 

@@ -52,10 +52,11 @@ fn counted(count: Int, noun: Str) -> Text {
   "{count.with_commas()} {noun}{if count == 1 { "" } else { "s" }}"
 }
 
-// A name is quoted if it could be taken for several, or for part of the layout.
+// A name is quoted if it could be taken for several, for another, or for part of the layout.
 fn label(name: Str) -> Text {
   is_plain = name.char_list().all(c => {
-    unicode.is_letter(c) or c.is_digit() or c is '.' | '-' | '_' | '/'
+    is_visible_letter = unicode.is_letter(c) and not unicode.is_default_ignorable(c)
+    is_visible_letter or c.is_digit() or c is '.' | '-' | '_' | '/'
   })
 
   if is_plain and not name.is_empty() { name } else { quote(name) }

@@ -65,13 +65,14 @@ test "a word is escaped whether only the base has it, or only a copy" {
   expect entries("a b", ["a b", `a c\`]) == [`1.2 "b"] "c\\" C1`]
 }
 
-test "every invisible character is shown, in the base's words and in a copy's" {
+test "every invisible character is shown, in the base's words, in a copy's and in a name" {
   for code in 0..0x11_0000 {
     c = Char.of(u32(code)) else continue
     if not unicode.is_default_ignorable(c) { continue }
 
     shown = "\\u\{{code.hex(1)}}"
     expect entries("a{c}", ["b{c}"]) == ["1.1 \"a{shown}\"] \"b{shown}\" C0"]
+    expect label("B{c}") == "\"B{shown}\""
   }
 }
 
