@@ -1,4 +1,5 @@
-// The base as the collator sees it: a series of words, in passages.
+// The base as the collator sees it: a series of words, in passages. With `--loose`, each copy is
+// read in the same way.
 part proofs/manuscript
 
 import masks
@@ -231,6 +232,10 @@ simd fn number_part(
 pub fn Manuscript.end_collating(edit self) {
   @text = []
   @survey = Survey([], 0)
+}
+
+pub simd fn Manuscript.word(self, index: Int) -> Str {
+  @lexicon.spelling(@ids[index]).utf8() else panic("words are UTF-8")
 }
 
 pub fn Manuscript.passage_count(self) -> Int { @passage_starts.size }
