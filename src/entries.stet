@@ -1,9 +1,10 @@
 // Writes the report's entries for one section of the base, with their passages' headings.
-import ./apparatus { Section }
+import ./apparatus { Reading, Section }
 import ./letters
+import ./loose { Wording }
 import ./manuscript { Manuscript, Passage }
 import ./pen { Pen, mark }
-import ./variants { section_words }
+import ./variants { Header, section_words }
 
 // Longer quotations from the base are cut down to their ends. A copy's words never are.
 const max_lemma_words = 10
@@ -22,6 +23,7 @@ const dash = mark("-")
 const quote = mark(`"`)
 const close_lemma = mark(`"] `)
 const next_reading = mark("; ")
+const next_spelling = mark(` = "`)
 const reading_openers = [mark(`"`), mark(`added "`), mark("omitted")]
 
 // A copy's name with a space before it, which is the first `size` bytes of some padded text.
@@ -38,12 +40,67 @@ pub simd fn write(saga: Manuscript, labels: [Label], number: Int, section: Secti
     saga.lexicon.prefetch(id)
   }
 
+  lay_out(
+    saga,
+    number,
+    section,
+    (start, end) => (start, end),
+    (edit out, reading, header) => {
+      size = header.text_end - header.text_start
+      out.put(opener(header))
+      out.add_escaped(reading.record[header.text_start..], size)
+      out.put_if(size > 0, quote)
+      section.each_witness(reading, index => add_label(edit out, labels[index]))
+    },
+  )
+}
+
+// Like `write`, for a section of the base's regular text.
+pub simd fn write_loose(
+  base: loose.Base,
+  wordings: [Wording],
+  labels: [Label],
+  number: Int,
+  section: Section,
+) -> Page? {
+  if section.readings.is_empty() { return none }
+
+  lay_out(
+    base.written,
+    number,
+    section,
+    (start, end) => base.written_place(start, end),
+    (edit out, reading, header) => {
+      out.put(opener(header))
+      if header.text_end == header.text_start {
+        section.each_witness(reading, index => add_label(edit out, labels[index]))
+      } else {
+        start = number * section_words + header.offset
+        var spellings = Map<Text, List<Int>>()
+        section.each_witness(reading, index => {
+          spellings.get_or_insert(wordings[index].reading_at(start), []).push(index)
+        })
+
+        add_spellings(edit out, labels, spellings)
+      }
+    },
+  )
+}
+
+// `place_of` says where a variant is in `saga`, and `add_reading` writes a reading with its copies.
+inline fn lay_out(
+  saga: Manuscript,
+  number: Int,
+  section: Section,
+  place_of: fn(Int, Int) -> (Int, Int),
+  add_reading: fn(edit Pen, Reading, Header),
+) -> Page {
   var out = Pen(48 * section.readings.size), heading_size = 0, first_passage = 0
   var passage = saga.passage(0), last_start = -1, last_end = -1
   for reading in section.readings {
     header = variants.header(reading.record)
-    start = number * section_words + header.offset
-    end = start + header.rows
+    row = number * section_words + header.offset
+    (start, end) = place_of(row, row + header.rows)
     if (start == last_start) & (end == last_end) {
       out.put(next_reading)
     } else {
@@ -62,15 +119,30 @@ pub simd fn write(saga: Manuscript, labels: [Label], number: Int, section: Secti
       (last_start, last_end) = (start, end)
     }
 
-    size = header.text_end - header.text_start
-    out.put(reading_openers[Int(start == end) + 2 * Int(size == 0)])
-    out.add_escaped(reading.record[header.text_start..], size)
-    out.put_if(size > 0, quote)
-    section.each_witness(reading, index => out.add_start(labels[index].text, labels[index].size))
+    add_reading(edit out, reading, header)
   }
 
   out.put(line_end)
   Page { text: out.into_bytes(), heading_size, first_passage, last_passage: passage.number }
+}
+
+// A reading starts with this, which has its first quote unless it's an omission.
+inline fn opener(header: Header) -> pen.Mark {
+  reading_openers[Int(header.rows == 0) + 2 * Int(header.text_end == header.text_start)]
+}
+
+inline fn add_label(edit out: Pen, label: Label) { out.add_start(label.text, label.size) }
+
+// Writes each spelling of a reading with its copies, after the first one's opening quote.
+inline fn add_spellings(edit out: Pen, labels: [Label], spellings: Map<Text, List<Int>>) {
+  var is_first = true
+  for text, witnesses in spellings {
+    out.put_if(not is_first, next_spelling)
+    out.add(pen.escape(text))
+    out.put(quote)
+    for index in witnesses { add_label(edit out, labels[index]) }
+    is_first = false
+  }
 }
 
 inline fn add_heading(edit out: Pen, passage: Int) {

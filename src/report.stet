@@ -1,20 +1,53 @@
 // Lays out the report: a summary of the copies, and then their readings by passage.
 import cores
 import unicode
-import ./apparatus
+import ./apparatus { Section }
 import ./collation { Collation }
-import ./entries { Label }
+import ./entries { Label, Page }
 import ./letters
+import ./loose { Wording }
 import ./manuscript { Manuscript }
 import ./pen
 import ./variants { section_words }
 
-// Prints the report a section at a time, while other cores work on the next few.
 pub fn print(base_name: Str, saga: Manuscript, copy_names: [Text], collations: [Collation]) {
   names = copy_names.map(name => label(name))
+  word_counts = collations.map(found => found.word_count)
+  Stdout.write("{title(base_name, saga)}\n\n{summary(names, word_counts, collations)}")
+  print_entries(names, collations, saga.ids.size, (labels, number, section) => {
+    entries.write(saga, labels, number, section)
+  })
+}
+
+pub fn print_loose(
+  base_name: Str,
+  base: loose.Base,
+  copy_names: [Text],
+  collations: [Collation],
+  wordings: [Wording],
+) {
+  names = copy_names.map(name => label(name))
+  word_counts = wordings.map(wording => wording.word_count)
+  Stdout.write("{title(base_name, base.written)}\nIgnoring capitals and punctuation\n\n")
+  Stdout.write(summary(names, word_counts, collations))
+  print_entries(names, collations, base.regular.ids.size, (labels, number, section) => {
+    entries.write_loose(base, wordings, labels, number, section)
+  })
+}
+
+fn title(base_name: Str, saga: Manuscript) -> Text {
   words = counted(saga.ids.size, "word")
-  passages = counted(saga.passage_count(), "passage")
-  Stdout.write("Base: {label(base_name)}, {words} in {passages}\n\n{summary(names, collations)}")
+  "Base: {label(base_name)}, {words} in {counted(saga.passage_count(), "passage")}"
+}
+
+// Prints a section at a time, while other cores work on the next few. `row_count` is how many of
+// the base's words were aligned.
+inline fn print_entries(
+  names: [Text],
+  collations: [Collation],
+  row_count: Int,
+  write: concurrent fn([Label], Int, Section) -> Page?,
+) {
   if collations.all(found => found.variants.count == 0) {
     Stdout.write("\nEvery copy agrees with the base.\n")
     return
@@ -23,10 +56,10 @@ pub fn print(base_name: Str, saga: Manuscript, copy_names: [Text], collations: [
   labels =
     names.map(name => Label { text: " {name}{" ".repeat(letters.padding)}", size: name.size + 1 })
   _ = cores.fold(
-    List.filled_by(saga.ids.size / section_words + 1, number => number),
+    List.filled_by(row_count / section_words + 1, number => number),
     :in_order,
     -1,
-    number => entries.write(saga, labels, number, apparatus.gather(collations, number)),
+    number => write(labels, number, apparatus.gather(collations, number)),
     (edit last_passage, take written) => if written is some(page) {
       Stdout.write(
         page.text[if page.first_passage == last_passage { page.heading_size } else { 0 }..]
@@ -36,10 +69,10 @@ pub fn print(base_name: Str, saga: Manuscript, copy_names: [Text], collations: [
   )
 }
 
-fn summary(names: [Text], collations: [Collation]) -> Text {
+fn summary(names: [Text], word_counts: [Int], collations: [Collation]) -> Text {
   var rows: List<List<Text>> = [["Copy", "Words", "Distance", "Variants"]]
   for index, collation in collations {
-    counts = [collation.word_count, collation.distance, collation.variants.count]
+    counts = [word_counts[index], collation.distance, collation.variants.count]
     var row: List<Text> = [names[index]]
     for count in counts { row.push(count.with_commas()) }
     rows.push(row)

@@ -5,6 +5,7 @@ import /test/reader
 import ./full_table
 import ./plain
 import ./samples
+import ./spelling { Spelling }
 
 fn report_on(base: Str, copies: [Str]) -> Text {
   saga = manuscript.parse(base)
@@ -149,6 +150,49 @@ test "entries at the edge of a section are the plain version's" (seed: u32) {
 
   texts = copies.map(text => text[..])
   expect report_on(base, texts) == plain.report(base, texts)
+}
+
+fn loose_report_on(base_text: Str, copies: [Str]) -> Text {
+  base = loose.Base(Spelling(), manuscript.parse(base_text))
+  found = copies.map(text => loose.collate(base, manuscript.parse(text)))
+  names = List.filled_by(copies.size, at => "C{at}")
+  var out = FakeStdout.new()
+  with Stdout = edit out {
+    print_loose("base", base, names, found.map(pair => pair.0), found.map(pair => pair.1))
+  }
+
+  out.out.utf8() else panic("the report is UTF-8")
+}
+
+test "every kind of loose entry" {
+  expect loose_report_on("¶ Ketil rode west ·\n\nThere he slept.", [
+    "Now ketil rode \"East\" there he slept",
+    "NOW, Ketil rode north. There · he",
+    "Now Ketil rode ea\u{ad}st there he",
+  ]) == """
+    Base: base, 8 words in 2 passages
+    Ignoring capitals and punctuation
+
+    Copy  Words  Distance  Variants
+    C0        7         2         2
+    C1        7         3         3
+    C2        6         3         3
+
+    Before the first passage
+      start           added "Now" C0 C2 = "NOW," C1
+
+    Passage 1
+      1.4             "west"] "\\"East\\"" C0 = "ea\\u\{ad}st" C2; "north." C1
+
+    Passage 2
+      2.3             "slept."] omitted C1 C2
+
+    """
+}
+
+test "marks count toward cutting a lemma short, and in its ends" {
+  expect loose_report_on("· a · b c d e f g h · i ·", [""])
+    .ends_with(`"a · b" … "h · i" (11 words)] omitted C0` + "\n")
 }
 
 test quote {
