@@ -1,14 +1,16 @@
-// Reads and collates the copies, one on each core and a piece at a time.
+// Reads and collates the copies, one on each core. That's done a piece at a time, unless they're
+// collated loosely.
 import cores
 import io
 import ./collation { Collation }
 import ./draft { Draft }
+import ./loose { Wording }
 import ./manuscript { Manuscript }
 import ./sources
 import ./words { words_of }
 
 // A failure is kept as a value until its turn, so that it's always the first bad file that's named.
-type Outcome = collated(Collation) | failed(io.Error)
+type Outcome<T> = collated(T) | failed(io.Error)
 
 pub fn collate_all(base: Manuscript, paths: [Path]) -> List<Collation> {
   // Each path gets the collation of its own file, with this base.
@@ -21,11 +23,23 @@ pub fn collate_all(base: Manuscript, paths: [Path]) -> List<Collation> {
     }
   }
 
+  map_in_order(paths, path => collate_file(base, path))
+}
+
+pub fn collate_all_loosely(base: loose.Base, paths: [Path]) -> (List<Collation>, List<Wording>) {
+  found = map_in_order(paths, path => loose.collate(base, sources.read_manuscript(path)))
+  (found.map(pair => pair.0), found.map(pair => pair.1))
+}
+
+inline fn map_in_order<T: Copy + Owned>(
+  paths: [Path],
+  collate: concurrent fn(Path) -> T fails io.Error,
+) -> List<T> {
   cores.fold(
     paths,
     :in_order,
-    List<Collation>(),
-    path => Outcome.collated(collate_file(base, path)) catch e { :failed(e) },
+    List<T>(),
+    path => Outcome.collated(collate(path)) catch e { :failed(e) },
     (edit collations, take outcome) => match take outcome {
       :collated(found) => collations.push(found)
       :failed(e) => fail e

@@ -3,22 +3,27 @@ import cli
 import io
 import random
 import ./copies
-import ./manuscript { Manuscript }
+import ./loose
 import ./report
 import ./saga
 import ./scribes
 import ./sources
-import ./words
+import ./spelling { Spelling }
 
 // Lists the places where copies of a saga differ from a base text.
 data Options { command: Command }
 
 type Command =
-  | report(base: cli.File, copies: Copies)  // align each copy with the base, and list the variants
-  | invent(Invent)                          // make up a saga, and its scribes' copies
+  // align each copy with the base, and list the variants
+  | report(base: cli.File, copies: Copies, Report)
+  | invent(Invent)  // make up a saga, and its scribes' copies
 
 type Copies = List<cli.File>
   where it.size > 0, are_distinct(it.map(file => file.text())), "a copy is named twice"
+
+data Report {
+  loose: Bool,  // look past capitals and punctuation
+}
 
 data Invent {
   out: cli.File,          // a new or empty folder, for base.txt and copies/
@@ -30,6 +35,7 @@ data Invent {
 type Count = Int where it >= 1
 
 Options is cli.Cli { command as "COMMAND" }
+Report is cli.Cli
 Invent is cli.Cli { out as "--out FOLDER" }
 
 // The file's name, without its folder or its extension.
@@ -40,20 +46,7 @@ fn stem(path: Str) -> Str {
 
 fn are_distinct(names: [Str]) -> Bool { Set.of(names).size == names.size }
 
-fn read_base(path: Path) -> Manuscript {
-  // Its words are those of a whole read of this file.
-  claim if succeeds {
-    any io.File.read_all(file, _) returned bytes {
-      file.name == path.display() and result.words == words.words_of(bytes)
-    }
-  }
-
-  file = io.open(path)
-  bytes = sources.read_steadily(file, () => file.read_all())
-  manuscript.of_bytes(bytes) else fail file.error(:not_utf8)
-}
-
-fn print_report(base_file: cli.File, copy_files: [cli.File]) {
+fn print_report(base_file: cli.File, copy_files: [cli.File], options: Report) {
   claim never uses files except [files.read]
 
   // What's printed is the collations of the copies with the words of the base's file.
@@ -61,7 +54,7 @@ fn print_report(base_file: cli.File, copy_files: [cli.File]) {
     any copies.collate_all(used, _) returned made {
       identical(made, printed) and used.words == printed_base.words
     }
-      and any read_base(from) returned read {
+      and any sources.read_manuscript(from) returned read {
         from == base_file.path() and printed_base.words == read.words
       }
   }
@@ -74,10 +67,17 @@ fn print_report(base_file: cli.File, copy_files: [cli.File]) {
   has_distinct_stems = are_distinct(copy_files.map(file => stem(file.text())))
   names: List<Text> =
     copy_files.map(file => if has_distinct_stems { stem(file.text()) } else { file.text() })
-  var base = read_base(base_file.path())
-  collations = copies.collate_all(base, copy_paths)
-  base.end_collating()
-  io.with_stdout(_ => report.print(stem(base_file.text()), base, names, collations))
+  base_name = stem(base_file.text())
+  if options.loose {
+    base = loose.Base(Spelling(), sources.read_manuscript(base_file.path()))
+    (collations, wordings) = copies.collate_all_loosely(base, copy_paths)
+    io.with_stdout(_ => report.print_loose(base_name, base, names, collations, wordings))
+  } else {
+    var base = sources.read_manuscript(base_file.path())
+    collations = copies.collate_all(base, copy_paths)
+    base.end_collating()
+    io.with_stdout(_ => report.print(base_name, base, names, collations))
+  }
 }
 
 fn invent(options: Invent) {
@@ -99,7 +99,7 @@ fn invent(options: Invent) {
 
 fn run(command: Command) {
   match command {
-    :report(base, files) => print_report(base, files)
+    :report(base, files, options) => print_report(base, files, options)
     :invent(options) => invent(options)
   }
 }

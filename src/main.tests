@@ -55,16 +55,20 @@ test "there has to be a copy, and none may be named twice" with scenarios {
 test "a manuscript that can't be read is named" with scenarios {
   with_tool(() => {
     write_file("latin.txt", [0xfe, 0xe1])
-    expect run_command("report lost.txt base.txt") == refusal(`"lost.txt": no such file or folder`)
-    expect run_command("report base.txt latin.txt") == refusal(`"latin.txt": it isn't UTF-8 text`)
-    expect run_command("report latin.txt base.txt") == refusal(`"latin.txt": it isn't UTF-8 text`)
+    command = each("report", "report --loose")
+    expect run_command("{command} lost.txt base.txt")
+      == refusal(`"lost.txt": no such file or folder`)
+    expect run_command("{command} base.txt latin.txt")
+      == refusal(`"latin.txt": it isn't UTF-8 text`)
+    expect run_command("{command} latin.txt base.txt")
+      == refusal(`"latin.txt": it isn't UTF-8 text`)
   })
 }
 
 test "of several copies that can't be read, the first is named" with scenarios {
   with_tool(() => {
     write_file("latin.txt", concat(["word ".repeat(20_000), [0xfe]]))
-    expect run_command("report base.txt base.txt latin.txt lost.txt")
+    expect run_command("report {each("", "--loose")} base.txt base.txt latin.txt lost.txt")
       == refusal(`"latin.txt": it isn't UTF-8 text`)
   })
 }
@@ -88,12 +92,13 @@ fn write_keeping_time(name: Str, text: Str) {
 test "a manuscript that changes while it's read is never a mix of its versions" with scenarios {
   with_tool(() => {
     write_file("A.txt", "Ketil sailed north.")
+    command = "report {each("", "--loose")} base.txt A.txt"
     (name, keeps_time) = (each("base.txt", "A.txt"), each(false, true))
     before = halves("rowed", "grey")
     after: Text = each(halves("raced", "dead"), halves("ran", "very old"), "Ketil")
     reports = [after, before].map(text => {
       write_file(name, text)
-      run_command("report base.txt A.txt")
+      run_command(command)
     })
 
     var seen = Set<Int>()
@@ -102,7 +107,7 @@ test "a manuscript that changes while it's read is never a mix of its versions" 
       (result, change) = sim.pause_at_file_operation(
         operation,
         1m,
-        () => run_command("report base.txt A.txt"),
+        () => run_command(command),
         _ => if keeps_time { write_keeping_time(name, after) } else { write_file(name, after) },
       )
 
@@ -131,10 +136,10 @@ test "a copy that's edited to the same size and time isn't a mix of its versions
 }
 
 // Writes base.txt and the copies, and reports on them all.
-fn report_on(base: Str, copies: [(Str, Str)]) -> CommandResult {
+fn report_on(base: Str, copies: [(Str, Str)], options: Str = "") -> CommandResult {
   write_file("base.txt", base)
   for (name, text) in copies { write_file(name, text) }
-  run_command("report base.txt {copies.map(((name, _)) => name).join(" ")}")
+  run_command("report {options} base.txt {copies.map(((name, _)) => name).join(" ")}")
 }
 
 test "a line ends at a line feed, a carriage return or both" with scenarios {
@@ -379,6 +384,98 @@ test "a leaf of the invented saga has its slip listed" with scenarios {
     expect entries[0].starts_with("  1.1-99.33 ") and entries[0].ends_with("] omitted X")
     expect entries[1] == `  100.10          "a"] "the" X`
     expect entries[2].starts_with("  101.1-1196.44 ") and entries[2].ends_with("] omitted X")
+  })
+}
+
+test "--loose looks past capitals and punctuation, and gives each spelling of a reading"
+    with scenarios {
+  with_tool(() => {
+    base = "Ketil rode west, to the höll.\n\n\"Strasse,\" he said; and he went home.\n"
+    copies: List<(Str, Str)> = [
+      ("A.txt", "ketil rode North to the ho\u{308}ll straße he said and then he went home\n"),
+      ("B.txt", "KE\u{ad}TIL rode east. To the höll! Strasse he said, and Then, he went\n"),
+      ("C.txt", "Ketil rode north, to the holl. Strasse he said and then he went\n"),
+      ("D.txt", "Ketil rode North to the höll Strasse he said and so he went ho-me\n"),
+    ]
+
+    expect report_on(base, copies, "--loose") == CommandResult {
+      stdout: """
+        Base: base, 13 words in 2 passages
+        Ignoring capitals and punctuation
+
+        Copy  Words  Distance  Variants
+        A        14         2         2
+        B        13         3         3
+        C        13         4         4
+        D        14         2         2
+
+        Passage 1
+          1.3             "west,"] "North" A D = "north," C; "east." B
+          1.6             "höll."] "holl." C
+
+        Passage 2
+          after 2.4       "and"] added "then" A C = "Then," B; added "so" D
+          2.7             "home."] omitted B C
+
+        """,
+    }
+  })
+}
+
+test "marks count in places and numbers of words, and play no part in aligning" with scenarios {
+  with_tool(() => {
+    base = "¶ Ketil rode west · and there · he slept ·\n\n* * *\n\n¶ Then he woke ·\n"
+    copies: List<(Str, Str)> = [
+      ("A.txt", "Now — Ketil rode west and there he slept · long · Then he woke\n"),
+      ("B.txt", "Ketil rode · east · but here · he slept then he woke\n"),
+      ("C.txt", "Ketil rode east but here he slept ... he woke\n"),
+      ("D.txt", "· · ·\n"),
+    ]
+
+    expect report_on(base, copies, "--loose") == CommandResult {
+      stdout: """
+        Base: base, 19 words in 3 passages
+        Ignoring capitals and punctuation
+
+        Copy  Words  Distance  Variants
+        A        15         2         2
+        B        13         3         1
+        C        10         4         2
+        D         3        10         1
+
+        Before the first passage
+          start           added "Now" A
+
+        Passage 1
+          1.2-3.4         "Ketil rode west" … "Then he woke" (17 words)] omitted D
+          1.4-1.7         "west · and there"] "east · but here" B = "east but here" C
+          after 1.10      "slept"] added "long" A
+
+        Passage 3
+          3.2             "Then"] omitted C
+
+        """,
+    }
+  })
+}
+
+test "a copy with the base's regular forms agrees with it" with scenarios {
+  with_tool(() => {
+    base = "Ketil rode west.\n"
+    copies: List<(Str, Str)> = [("A.txt", "ketil · rode, WEST\n")]
+
+    expect report_on(base, copies, "--loose") == CommandResult {
+      stdout: """
+        Base: base, 3 words in 1 passage
+        Ignoring capitals and punctuation
+
+        Copy  Words  Distance  Variants
+        A         4         0         0
+
+        Every copy agrees with the base.
+
+        """,
+    }
   })
 }
 

@@ -2,9 +2,24 @@
 import file_details
 import io
 import system { FileTime }
+import ./manuscript { Manuscript }
+import ./words
 
 // One save can change a file several times, but a file that never settles has no text to collate.
 const max_reads = 10
+
+pub fn read_manuscript(path: Path) -> Manuscript {
+  // Its words are those of a whole read of this file.
+  claim if succeeds {
+    any io.File.read_all(file, _) returned bytes {
+      file.name == path.display() and result.words == words.words_of(bytes)
+    }
+  }
+
+  file = io.open(path)
+  bytes = read_steadily(file, () => file.read_all())
+  manuscript.of_bytes(bytes) else fail file.error(:not_utf8)
+}
 
 // Returns what `read` made of the file at a time when it wasn't changing.
 pub inline fn read_steadily<T>(file: io.File, read: fn() -> T fails io.Error) -> T {
