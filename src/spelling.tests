@@ -26,3 +26,51 @@ test "no character's form has white space or a byte-order mark" {
     expect loose_form("{c}").char_list().all(part => not part.is_space() and part != '\u{feff}')
   }
 }
+
+fn form_by(file: Str, word: Str) -> Text { parse(file).regular_form(word) }
+
+test "letters are replaced after folding, and before punctuation is dropped" {
+  expect form_by("letters TH Þ ð", "þ-Ð") == "thth"
+  expect form_by("letters ok ⁊ &", "⁊,") == "ok"
+  expect form_by("letters l ll", "l-l") == "ll"
+  expect form_by("letters o O\u{308}", "H\u{d6}LL") == "holl"
+  expect form_by("letters - x", "x") == ""
+}
+
+test "a line's first spelling matches too, and what's put in isn't replaced again" {
+  expect form_by("letters th þ\nletters d t", "þthat") == "ththad"
+}
+
+test "a words line goes through the letters wherever they stand, and is only for whole words" {
+  file = "words Þórr, Tor\nwords ok og\nletters th þ\nletters d t"
+  expect form_by(file, each("«Dor»", "tor", "THÓRR")) == "thórr"
+  expect form_by(file, "skog") == "skog"
+}
+
+test "blank lines, comments and a byte-order mark are skipped" {
+  expect form_by("\u{feff}letters\ta\u{a0}b #\n \n  #letters a c\n#", "bc#") == "aca"
+}
+
+test "a spelling may be twice on one line, or on a line of each kind" {
+  expect form_by("letters k c C k\nwords c K x", "x") == "k"
+}
+
+fn fault_of(file: Str) -> (Int, Problem)? {
+  _ = parse(file) catch e { return (e.line_number, e.problem) }
+  none
+}
+
+test fault_of {
+  ""                                     => none
+  "letters"                              => (1, :wrong_shape)
+  "\nwords ok"                           => (2, :wrong_shape)
+  "Letters a b"                          => (1, :wrong_shape)
+  "#\r\n\r\u{2028}\n\u{2029}th þ"        => (5, :wrong_shape)
+  "letters a \u{ad}"                     => (1, :empty_spelling)
+  "words & ok"                           => (1, :empty_spelling)
+  "words ok &\nletters ok &"             => none
+  "words ok x\nletters . x"              => (1, :empty_spelling)
+  "letters th þ\nletters TH ð"           => (2, :repeated)
+  "words a ok\nwords b oc.\nletters k c" => (2, :repeated)
+  "words ok &\nletters &"                => (2, :wrong_shape)
+}
