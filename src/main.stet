@@ -22,7 +22,8 @@ type Copies = List<cli.File>
   where it.size > 0, are_distinct(it.map(file => file.text())), "a copy is named twice"
 
 data Report {
-  loose: Bool,  // look past capitals and punctuation
+  loose: Bool,          // look past capitals and punctuation
+  spelling: cli.File?,  // look past those, and the spellings in FILE
 }
 
 data Invent {
@@ -35,7 +36,7 @@ data Invent {
 type Count = Int where it >= 1
 
 Options is cli.Cli { command as "COMMAND" }
-Report is cli.Cli
+Report is cli.Cli { spelling as "--spelling FILE" }
 Invent is cli.Cli { out as "--out FOLDER" }
 
 // The file's name, without its folder or its extension.
@@ -45,6 +46,15 @@ fn stem(path: Str) -> Str {
 }
 
 fn are_distinct(names: [Str]) -> Bool { Set.of(names).size == names.size }
+
+data BadSpellingFile { name: Text, fault: spelling.Fault }
+
+fn read_spelling(path: Path) -> Spelling {
+  file = io.open(path)
+  bytes = sources.read_steadily(file, () => file.read_all())
+  text = bytes.utf8() else fail file.error(:not_utf8)
+  spelling.parse(text) catch fault { fail BadSpellingFile { name: file.name, fault } }
+}
 
 fn print_report(base_file: cli.File, copy_files: [cli.File], options: Report) {
   claim never uses files except [files.read]
@@ -60,7 +70,9 @@ fn print_report(base_file: cli.File, copy_files: [cli.File], options: Report) {
   }
 
   copy_paths = copy_files.map(file => file.path())
-  if sources.repeats_pipe([base_file.path()] + copy_paths) {
+  var paths: List<Path> = [base_file.path()] + copy_paths
+  if options.spelling is some(file) { paths.push(file.path()) }
+  if sources.repeats_pipe(paths) {
     fail cli.invalid("collate", "a pipe is named twice, but can only be read once")
   }
 
@@ -68,10 +80,14 @@ fn print_report(base_file: cli.File, copy_files: [cli.File], options: Report) {
   names: List<Text> =
     copy_files.map(file => if has_distinct_stems { stem(file.text()) } else { file.text() })
   base_name = stem(base_file.text())
-  if options.loose {
-    base = loose.Base(Spelling(), sources.read_manuscript(base_file.path()))
+  if options.loose or options.spelling is not none {
+    rules = if options.spelling is some(file) { read_spelling(file.path()) } else { Spelling() }
+    rules_name: Text? = options.spelling.map(file => stem(file.text()))
+    base = loose.Base(rules, sources.read_manuscript(base_file.path()))
     (collations, wordings) = copies.collate_all_loosely(base, copy_paths)
-    io.with_stdout(_ => report.print_loose(base_name, base, names, collations, wordings))
+    io.with_stdout(
+      _ => report.print_loose(base_name, rules_name, base, names, collations, wordings)
+    )
   } else {
     var base = sources.read_manuscript(base_file.path())
     collations = copies.collate_all(base, copy_paths)
@@ -110,6 +126,8 @@ fn main() -> u8 {
     return match e {
       cli.Error(mistake) => cli.report(mistake)
       io.Error(failure) => io.report(1, "collate: {failure}")
+      BadSpellingFile { name, fault } =>
+        io.report(1, "collate: {name}: line {fault.line_number}: {fault.problem.message}")
     }
   }
 

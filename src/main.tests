@@ -479,6 +479,106 @@ test "a copy with the base's regular forms agrees with it" with scenarios {
   })
 }
 
+test "--spelling adds the editor's letters and words" with scenarios {
+  with_tool(() => {
+    write_file(
+      "norse.txt",
+      "# Whole words\nwords OK og\nwords Þórr Tor\n\nletters th Þ ð\r\nletters ok ⁊\rletters k c\nletters d t\nletters l ll\n",
+    )
+    base = "Þórr ok Ketill kom við skóg ok allt var gott.\n"
+    copies: List<(Str, Str)> = [
+      ("A.txt", "thórr ⁊ cetil com vith scóg og ald var godd\n"),
+      ("B.txt", "Dor oc Ketill fór við skók & alllt var gott\n"),
+      ("C.txt", "Þórr og Ketill Fór, viþ scóc ok allt war gott\n"),
+    ]
+
+    expect report_on(base, copies, "--spelling norse.txt") == CommandResult {
+      stdout: """
+        Base: base, 10 words in 1 passage
+        Ignoring capitals, punctuation and the spellings in norse
+
+        Copy  Words  Distance  Variants
+        A        10         0         0
+        B        10         4         2
+        C        10         3         3
+
+        Passage 1
+          1.4             "kom"] "fór" B = "Fór," C
+          1.6             "skóg"] "scóc" C
+          1.6-1.8         "skóg ok allt"] "skók & alllt" B
+          1.9             "var"] "war" C
+
+        """,
+    }
+  })
+}
+
+test "a long gap is split by regular forms" with scenarios {
+  with_tool(() => {
+    write_file("rules.txt", "letters th þ\n")
+    base = "There was a man named Ketil who lived at Ness by the sea. He had two sons and a daughter, and all of them were promising.\n\nOne autumn Ketil rode west to the assembly with twelve men and took a sword from his father.\n\nNothing more happened there during that long winter, but when spring came the ice broke, and every ship in the firth was made ready for sea again.\n"
+    copies: List<(Str, Str)> = [
+      (
+        "F.txt",
+        "one autumn ketil · rode west · to þe assembly wiþ ten men and took a sword from his faþer\n",
+      ),
+    ]
+
+    expect report_on(base, copies, "--spelling rules.txt") == CommandResult {
+      stdout: """
+        Base: base, 71 words in 3 passages
+        Ignoring capitals, punctuation and the spellings in rules
+
+        Copy  Words  Distance  Variants
+        F        20        54         3
+
+        Passage 1
+          1.1-1.26        "There was a" … "them were promising." (26 words)] omitted F
+
+        Passage 2
+          2.10            "twelve"] "ten" F
+
+        Passage 3
+          3.1-3.27        "Nothing more happened" … "for sea again." (27 words)] omitted F
+
+        """,
+    }
+  })
+}
+
+test "a line at fault in the spelling file is named, and there's no report" with scenarios {
+  with_tool(() => {
+    write_file("rules.txt", "letters th þ\n# and eth\nletters Þ ð\n")
+    expect report_on("Þórr\n", [("A.txt", "Thórr\n")], "--spelling rules.txt")
+      == refusal("rules.txt: line 3: a spelling is on an earlier line of the same kind")
+
+    write_file("rules.txt", "\nwords ok og &\n")
+    expect report_on("ok\n", [("A.txt", "og\n")], "--spelling rules.txt")
+      == refusal("rules.txt: line 2: a spelling comes to nothing")
+  })
+}
+
+test "the spelling file is read first, wherever it's named" with scenarios {
+  with_tool(() => {
+    command = "report lost.txt gone.txt --spelling rules.txt"
+    expect run_command(command) == refusal(`"rules.txt": no such file or folder`)
+    write_file("rules.txt", concat(["# ", [0xfe]]))
+    expect run_command(command) == refusal(`"rules.txt": it isn't UTF-8 text`)
+    write_file("rules.txt", "th þ")
+    expect run_command(command)
+      == refusal("rules.txt: line 1: expected letters or words, and then two or more spellings")
+  })
+}
+
+test "the spelling file is named as the base is, and may be empty or go with --loose"
+    with scenarios {
+  with_tool(() => {
+    write_file("old/a;b.txt", "")
+    output = run_command("report --loose --spelling old/a;b.txt base.txt base.txt").stdout
+    expect output.lines()[1] == `Ignoring capitals, punctuation and the spellings in "a;b"`
+  })
+}
+
 test "an invented saga can be collated" with scenarios {
   with_tool(() => {
     expect run_command("invent --out saga --words 300 --copies 2") == CommandResult {}

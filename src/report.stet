@@ -19,8 +19,10 @@ pub fn print(base_name: Str, saga: Manuscript, copy_names: [Text], collations: [
   })
 }
 
+// `rules_name` is the spelling file's, if there is one.
 pub fn print_loose(
   base_name: Str,
+  rules_name: Text?,
   base: loose.Base,
   copy_names: [Text],
   collations: [Collation],
@@ -28,7 +30,13 @@ pub fn print_loose(
 ) {
   names = copy_names.map(name => label(name))
   word_counts = wordings.map(wording => wording.word_count)
-  Stdout.write("{title(base_name, base.written)}\nIgnoring capitals and punctuation\n\n")
+  ignored: Text = if rules_name is some(name) {
+    "capitals, punctuation and the spellings in {label(name)}"
+  } else {
+    "capitals and punctuation"
+  }
+
+  Stdout.write("{title(base_name, base.written)}\nIgnoring {ignored}\n\n")
   Stdout.write(summary(names, word_counts, collations))
   print_entries(names, collations, base.regular.ids.size, (labels, number, section) => {
     entries.write_loose(base, wordings, labels, number, section)

@@ -158,7 +158,7 @@ fn loose_report_on(base_text: Str, copies: [Str]) -> Text {
   names = List.filled_by(copies.size, at => "C{at}")
   var out = FakeStdout.new()
   with Stdout = edit out {
-    print_loose("base", base, names, found.map(pair => pair.0), found.map(pair => pair.1))
+    print_loose("base", none, base, names, found.map(pair => pair.0), found.map(pair => pair.1))
   }
 
   out.out.utf8() else panic("the report is UTF-8")

@@ -46,3 +46,18 @@ for base in $names; do
 done
 
 [ "$failures" = 0 ]
+
+# The spelling file may be a pipe too, but not one that's also the base or a copy.
+echo 'words rode rowed' | "$PROGRAM" report --spelling /dev/stdin first.txt second.txt > out
+grep -q 'Every copy agrees' out
+
+for manuscripts in "/dev/stdin plain.txt" "plain.txt /dev/fd/0"; do
+  code=0
+  echo 'words rode rowed' | "$PROGRAM" report --spelling /dev/stdin $manuscripts > out 2> errors || code=$?
+  [ "$code" = 2 ]
+  [ ! -s out ]
+  grep -q 'a pipe is named twice' errors
+done
+
+# With --loose, a copy is read in another way.
+cat second.txt | "$PROGRAM" report --loose first.txt /dev/stdin | grep -q '"rode"] "rowed" stdin'
