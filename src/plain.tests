@@ -1,6 +1,7 @@
 // The whole report, written plainly and from the full table. It shares no code with the program.
 import unicode
 import ./full_table
+import ./plain_spelling { Rules }
 
 // The copy has `reading` for the base's words from `start` up to but not including `end`.
 pub data Variant { start: Int, end: Int, reading: Text }
@@ -24,18 +25,45 @@ pub fn parse(text: Str) -> (List<Text>, List<(Int, Int)>) {
 }
 
 pub fn collate(base_text: Str, witness_text: Str) -> Collation {
-  (base, _) = parse(base_text)
   (witness, _) = parse(witness_text)
+  (distance, places) = compare(parse(base_text).0, witness)
+  variants = places.map(((start, end, first, last)) => {
+    Variant { start, end, reading: witness[first..last].join(" ") }
+  })
+
+  Collation { word_count: witness.size, distance, variants }
+}
+
+// Returns the distance, and the variants' places.
+fn compare(base: [Text], witness: [Text]) -> (Int, List<Place>) {
   var ids = Map<Text, Int>()
   for at, word in base + witness { ids[word] = at }
   (base_ids, witness_ids) = (base.map(word => ids[word]), witness.map(word => ids[word]))
-  variants = afresh(base_ids, witness_ids, (0, base.size, 0, witness.size))
-    .map(((start, end, first, last)) => {
-      Variant { start, end, reading: witness[first..last].join(" ") }
-    })
+  places = afresh(base_ids, witness_ids, (0, base.size, 0, witness.size))
+  (full_table.distance(base_ids, witness_ids), places)
+}
 
-  distance = full_table.distance(base_ids, witness_ids)
-  Collation { word_count: witness.size, distance, variants }
+// The forms of the words that aren't marks, and where those words are. With no rules, a word is its
+// own form.
+fn regular(words: [Text], rules: Rules?) -> (List<Text>, List<Int>) {
+  var forms = List<Text>(), indexes = List<Int>()
+  for index, word in words {
+    form: Text = if rules is some(given) { given.form(word) } else { word }
+    if form != "" {
+      forms.push(form)
+      indexes.push(index)
+    }
+  }
+
+  (forms, indexes)
+}
+
+// From the first word to the last. If there are none, it's just after the word before.
+fn written_span(indexes: [Int], start: Int, end: Int) -> (Int, Int) {
+  if start < end { return (indexes[start], indexes[end - 1] + 1) }
+
+  after = if start == 0 { 0 } else { indexes[start - 1] + 1 }
+  (after, after)
 }
 
 // A place is where a stretch starts and ends in the base, and then in the copy.
@@ -108,20 +136,34 @@ fn join_long_gaps(differences: [Place]) -> List<Place> {
   joined
 }
 
-// The copies are named C0, C1 and so on.
-pub fn report(base: Str, copies: [Str]) -> Text {
+// The copies are named C0, C1 and so on, and the spelling file is named rules.
+pub fn report(base: Str, copies: [Str], rules: Rules? = none) -> Text {
   (words, places) = parse(base)
+  (base_forms, base_indexes) = regular(words, rules)
   var rows: List<List<Text>> = [["Copy", "Words", "Distance", "Variants"]]
-  var witnesses = Map<Variant, Text>()
+  var witnesses = Map<Variant, Map<Text, Text>>()  // the names for each spelling of each variant
   for index, text in copies {
-    found = collate(base, text)
-    counts: List<Int> = [found.word_count, found.distance, found.variants.size]
+    (written, _) = parse(text)
+    (forms, indexes) = regular(written, rules)
+    (distance, found) = compare(base_forms, forms)
+    counts: List<Int> = [written.size, distance, found.size]
     rows.push(["C{index}"] + counts.map(count => count.with_commas()))
-    for variant in found.variants { witnesses.get_or_insert(variant, "").add(" C{index}") }
+    for place in found {
+      (start, end) = written_span(base_indexes, place.0, place.1)
+      (first, last) = written_span(indexes, place.2, place.3)
+      variant = Variant { start, end, reading: forms[place.2..place.3].join(" ") }
+      edit spellings = witnesses.get_or_insert(variant, Map())
+      spellings.get_or_insert(written[first..last].join(" "), "").add(" C{index}")
+    }
   }
 
   passages = counted(places.last()?.0 else 0, "passage")
-  var out = "Base: base, {counted(words.size, "word")} in {passages}\n\n"
+  var out = "Base: base, {counted(words.size, "word")} in {passages}\n"
+  if rules is not none {
+    out.add("Ignoring capitals, punctuation and the spellings in rules\n")
+  }
+
+  out.add("\n")
   out.add(unicode.format_table(rows, [:left, :right, :right, :right]))
   if witnesses.is_empty() { out.add("\nEvery copy agrees with the base.\n") }
 
@@ -137,7 +179,7 @@ pub fn report(base: Str, copies: [Str]) -> Text {
 
     if title != heading { out.add("\n{title}\n") }
     heading = title
-    readings = group.map(variant => describe(variant) + witnesses[variant])
+    readings = group.map(variant => describe(variant, witnesses[variant]))
     out.add("  {place_and_lemma(words, places, start, end)}{readings.join("; ")}\n")
   }
 
@@ -161,9 +203,11 @@ fn place_and_lemma(words: [Text], places: [(Int, Int)], start: Int, end: Int) ->
   "{place.pad_end(15)} {ends} ({counted(lemma.size, "word")})] "
 }
 
-fn describe(variant: Variant) -> Text {
-  if variant.reading.is_empty() { return "omitted" }
-  "{if variant.start == variant.end { "added " } else { "" }}{quote(variant.reading)}"
+fn describe(variant: Variant, spellings: Map<Text, Text>) -> Text {
+  if variant.reading.is_empty() { return "omitted{spellings[""]}" }
+
+  quoted = spellings.map((text, names) => quote(text) + names)
+  "{if variant.start == variant.end { "added " } else { "" }}{quoted.join(" = ")}"
 }
 
 fn counted(count: Int, noun: Str) -> Text {

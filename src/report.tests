@@ -152,13 +152,22 @@ test "entries at the edge of a section are the plain version's" (seed: u32) {
   expect report_on(base, texts) == plain.report(base, texts)
 }
 
-fn loose_report_on(base_text: Str, copies: [Str]) -> Text {
-  base = loose.Base(Spelling(), manuscript.parse(base_text))
+fn loose_report_on(base_text: Str, copies: [Str], file: Text? = none) -> Text {
+  rules = if file is some(text) { spelling.parse(text) } else { Spelling() }
+  base = loose.Base(rules, manuscript.parse(base_text))
   found = copies.map(text => loose.collate(base, manuscript.parse(text)))
   names = List.filled_by(copies.size, at => "C{at}")
   var out = FakeStdout.new()
   with Stdout = edit out {
-    print_loose("base", none, base, names, found.map(pair => pair.0), found.map(pair => pair.1))
+    rules_name: Text? = if file is none { none } else { "rules" }
+    print_loose(
+      "base",
+      rules_name,
+      base,
+      names,
+      found.map(pair => pair.0),
+      found.map(pair => pair.1),
+    )
   }
 
   out.out.utf8() else panic("the report is UTF-8")
@@ -193,6 +202,30 @@ test "every kind of loose entry" {
 test "marks count toward cutting a lemma short, and in its ends" {
   expect loose_report_on("· a · b c d e f g h · i ·", [""])
     .ends_with(`"a · b" … "h · i" (11 words)] omitted C0` + "\n")
+}
+
+fn expect_plain_loose_report(seed: Int, texts: [Text]) {
+  var rng = random.new(seed)
+  respelled = texts.map(text => samples.respell(edit rng, text))
+  copies = respelled[1..].map(text => text[..])
+  expect loose_report_on(respelled[0], copies, samples.norse.file())
+    == plain.report(respelled[0], copies, samples.norse)
+}
+
+test "the loose report is the plain version's" (seed: u32) {
+  expect_plain_loose_report(seed, samples.tradition(seed, 200, 4))
+}
+
+test "a loose report on excerpts is the plain version's" (seed: u32) {
+  (base, witness) = samples.excerpts(seed)
+  expect_plain_loose_report(seed, [base, witness, witness])
+}
+
+// Sections are of regular words, so the marks move their edges.
+test "loose entries at the edge of a section are the plain version's" {
+  words = List.filled_by(section_words + each(0, 3), at => " w{at} ").join("")
+  changed = words.replace(" w1022 ", " x ").replace(" w1024 ", " ")
+  expect_plain_loose_report(1, [words, changed, words.replace(" w1023 ", " w1023 y ")])
 }
 
 test quote {

@@ -1,6 +1,8 @@
 // Generates a base and its copies, with all that real ones seldom have.
 import random { Rng }
+import unicode
 import /test/load { Vocabulary }
+import ./plain_spelling { Rules }
 import ./routes { Route }
 
 // Only proofs look at a route, so any will do for a test.
@@ -144,4 +146,36 @@ fn lay_out(edit rng: Rng, text: Str) -> Text {
   }
 
   if rng.chance(0.5) { out + "\n" } else { out }
+}
+
+pub const norse = Rules {
+  letters: [["th", "Þ", "ð"], ["ok", "⁊"], ["k", "c"], ["ae", "æ"]],
+  words: [["á", "aa"], ["En", "enn"]],
+}
+
+const marks: List<Str> = ["·", "¶", "—", "...", "\u{200b}", "* * *"]
+
+// Changes a text's spelling and its marks, but not its regular forms by the rules in `norse`. Its
+// paragraphs are new too.
+pub fn respell(edit rng: Rng, text: Str) -> Text {
+  chance = [0.05, 0.5][rng.below(2)]
+  var out = ""
+  for word in unicode.words(text) {
+    if rng.chance(chance) { out.add("{marks[rng.below(marks.size)]} ") }
+    if rng.chance(0.02) { out.add("\n\n") }
+    ways: List<Text> = [
+      unicode.upper(word),
+      unicode.nfd(word),
+      "\"{word},\"",
+      "\u{ad}{word}",
+      word.replace("þ", "th").replace("ð", "Þ"),
+      word.replace("ok", "⁊").replace("sk", "sc"),
+      if word == "en" { "Enn." } else if word == "á" { "aa" } else { word },
+    ]
+
+    out.add(if rng.chance(chance) { ways[rng.below(ways.size)] } else { word })
+    out.push(' ')
+  }
+
+  if rng.chance(chance) { out + "·" } else { out }
 }

@@ -1,3 +1,5 @@
+import ./plain_spelling { Rules }
+
 fn loose_form(word: Str) -> Text { Spelling().regular_form(word) }
 
 test loose_form {
@@ -73,4 +75,38 @@ test fault_of {
   "letters th þ\nletters TH ð"           => (2, :repeated)
   "words a ok\nwords b oc.\nletters k c" => (2, :repeated)
   "words ok &\nletters &"                => (2, :wrong_shape)
+}
+
+// There are few, so that spellings overlap.
+table Letter | text: Str {
+  a          | "a"
+  b          | "b"
+  capital    | "A"
+  accent     | "\u{301}"
+  accented   | "\u{c1}"
+  thorn      | "þ"
+  hyphen     | "-"
+  invisible  | "\u{ad}"
+}
+
+type Word = List<Letter> where 1 <= it.size <= 4
+type Line = List<Word> where 2 <= it.size <= 3
+type Lines = List<Line> where it.size <= 3
+
+fn written(word: [Letter]) -> Text { word.map(letter => letter.text).join("") }
+
+test "faults and forms are the plain version's" (letters: Lines, words: Lines, tried: List<Word>) {
+  model = Rules {
+    letters: letters.map(line => line.map(word => written(word))),
+    words: words.map(line => line.map(word => written(word))),
+  }
+
+  expect (fault_of(model.file()) is not none) == model.is_at_fault()
+  if model.is_at_fault() { return }
+
+  rules = parse(model.file())
+  spellings = (model.letters + model.words).flat_map(line => line)
+  for word in spellings + [spellings.join("")] + tried.map(word => written(word)) {
+    expect rules.regular_form(word) == model.form(word)
+  }
 }
