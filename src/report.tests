@@ -89,6 +89,8 @@ table Word  | text: Str {
   name      | "C0"
   bracket   | `"]`
   semicolon | ";"
+  equals    | "="
+  respelled | "THÓRR."
   backslash | `\u{1b}\`
   control   | "\u{1b}"
   invisible | "\u{200b}"
@@ -226,6 +228,39 @@ test "loose entries at the edge of a section are the plain version's" {
   words = List.filled_by(section_words + each(0, 3), at => " w{at} ").join("")
   changed = words.replace(" w1022 ", " x ").replace(" w1024 ", " ")
   expect_plain_loose_report(1, [words, changed, words.replace(" w1023 ", " w1023 y ")])
+}
+
+test "respelling the copies changes no distance, no place and no sharing" (seed: u32) {
+  var rng = random.new(seed)
+  texts = samples.tradition(seed, 2500, 4)
+  base = samples.respell(edit rng, texts[0])
+  respelled = texts[1..].map(text => samples.respell(edit rng, text))
+  before = loose_report_on(base, texts[1..].map(text => text[..]), samples.norse.file())
+  after = loose_report_on(base, respelled.map(text => text[..]), samples.norse.file())
+  expect reader.sharing(before) == reader.sharing(after)
+  for at in 0..respelled.size {
+    expect reader.distance(before, "C{at}") == reader.distance(after, "C{at}")
+  }
+}
+
+fn forms_of(words: [Text]) -> List<Text> {
+  words.map(word => samples.norse.form(word)).filter(form => form != "")
+}
+
+test "the loose report reproduces every copy's regular forms, and gives their true distance" (
+  base: List<List<Word>>,
+  copies: List<List<Word>>,
+) {
+  passages = base.filter(words => not words.is_empty()).map(words => words.map(word => word.text))
+  texts = copies.map(words => words.map(word => word.text).join(" "))
+  base_text = passages.map(words => words.join(" ")).join("\n\n")
+  report = loose_report_on(base_text, texts.map(text => text[..]), samples.norse.file())
+  for at, text in texts {
+    forms = forms_of(plain.parse(text).0)
+    expect forms_of(reader.restore(passages, report, "C{at}")) == forms
+    expect reader.distance(report, "C{at}")
+      == full_table.distance(forms_of(plain.parse(base_text).0), forms)
+  }
 }
 
 test quote {

@@ -17,21 +17,52 @@ pub fn restore(passages: [List<Str>], report: Str, name: Str) -> List<Text> {
 
     parts = tokens(line)
     (start, end) = place(parts, starts, heading)
-    readings_start = (parts.find(:bare("]")) else 0) + 1
-    for reading in parts[readings_start..].split_where(token => token == :bare(";")) {
-      names_start = if reading[0] == :bare("added") { 2 } else { 1 }
-      if not reading[names_start..].has(:bare(name)) { continue }
+    for spelling in readings(parts).flat_map(reading => reading) {
+      if not spelling.names.has(name) { continue }
 
       words.extend(base[done..start])
-      if reading[names_start - 1] is :quoted(text) {
-        for word in text.split(' ') { words.push(word) }
-      }
-
+      for word in spelling.text.words() { words.push(word) }
       done = end
     }
   }
 
   words + base[done..]
+}
+
+// One spelling of a reading, which is empty for an omission, and the copies that have it.
+data Spelling { text: Text, names: List<Text> }
+
+// An entry's readings, each a list of its spellings.
+fn readings(parts: [Token]) -> List<List<Spelling>> {
+  start = (parts.find(:bare("]")) else 0) + 1
+  parts[start..].split_where(token => token == :bare(";")).map(reading => {
+    reading[Int(reading[0] == :bare("added"))..]
+      .split_where(token => token == :bare("="))
+      .map(group => {
+        text: Text = if group[0] is :quoted(words) { words } else { "" }
+        Spelling { text, names: group[1..].map(token => token.text()) }
+      })
+  })
+}
+
+fn Token.text(self) -> Text {
+  match self {
+    :bare(text) | :quoted(text) => text
+  }
+}
+
+// Each reading's place and the copies that share it, however they spell it.
+pub fn sharing(report: Str) -> List<(Text, List<Text>)> {
+  var found = List<(Text, List<Text>)>()
+  for line in report.lines().filter(line => line.starts_with("  ")) {
+    parts = tokens(line)
+    address = parts[..1 + Int(parts[0] == :bare("after"))].map(token => token.text()).join(" ")
+    for reading in readings(parts) {
+      found.push((address, reading.flat_map(spelling => spelling.names).sorted()))
+    }
+  }
+
+  found
 }
 
 // The distance in a copy's row of the summary.
