@@ -5,13 +5,20 @@
 import exec
 import io
 import unix
+import ./own_spelling { Habits }
 
 // At a bit for each cell, the full table of one copy would take 312 MB, or 156 MB for half a copy.
 const max_bytes = 80_000_000
 
-fn expect_small(program: Setting, kind: Str, paths: [Path]) {
-  :started(child) = exec.start("{program} report saga/base.txt {exec.any_argument(paths)}")
-    else panic("the program didn't start")
+fn expect_small(program: Setting, kind: Str, paths: [Path], has_spelling: Bool = false) {
+  copies = exec.any_argument(paths)
+  outcome = if has_spelling {
+    exec.start("{program} report --spelling rules.txt saga/base.txt {copies}")
+  } else {
+    exec.start("{program} report saga/base.txt {copies}")
+  }
+
+  :started(child) = outcome else panic("the program didn't start")
   _ = Exec.wait_without_reaping(child)
   :ok(_, _, child_peak) = Exec.resource_usage(child) else panic("the child's peak isn't known")
   :ok(_, _, own_peak) = Process.resource_usage() else panic("the script's peak isn't known")
@@ -56,4 +63,17 @@ fn main() {
     "unrelated texts",
     recopy("other/copies", "unrelated", words => words.join(" ")),
   )
+
+  habits = Habits(io.read_text("saga/base.txt"))
+  io.save("rules.txt", habits.file(), durable: false)
+  folders: List<Path> = ["saga/copies", "halves", "other/copies"]
+  for folder in folders {
+    var scribe = -1
+    respelled = recopy(folder, "respelled", words => {
+      scribe += 1
+      habits.respell(scribe, words)
+    })
+
+    expect_small(program, "{folder}, respelled", respelled, has_spelling: true)
+  }
 }
