@@ -27,7 +27,20 @@ pub fn collate_all(base: Manuscript, paths: [Path]) -> List<Collation> {
 }
 
 pub fn collate_all_loosely(base: loose.Base, paths: [Path]) -> (List<Collation>, List<Wording>) {
-  found = map_in_order(paths, path => loose.collate(base, sources.read_manuscript(path)))
+  // Each path gets the collation and the wording of its own file, with this base.
+  claim if succeeds { result.0.size == paths.size and result.1.size == paths.size }
+  claim if succeeds {
+    every k in 0..paths.size {
+      any collate_file_loosely(used, path) returned made {
+        identical(used, base)
+          and identical(path, paths[k])
+          and identical(made.0, result.0[k])
+          and identical(made.1, result.1[k])
+      }
+    }
+  }
+
+  found = map_in_order(paths, path => collate_file_loosely(base, path))
   (found.map(pair => pair.0), found.map(pair => pair.1))
 }
 
@@ -59,6 +72,20 @@ fn collate_file(base: Manuscript, path: Path) -> Collation {
 
   file = io.open(path)
   collation.collate(base, read(base, file) else fail file.error(:not_utf8))
+}
+
+fn collate_file_loosely(base: loose.Base, path: Path) -> (Collation, Wording) {
+  claim never uses files except [files.read]
+
+  // Rules 1 and 2 for the regular forms, from the bytes of a file that doesn't change.
+  claim every contents: List<u8> {
+    if succeeds and io.holds(path.display(), contents) {
+      result.0.is_of(base.regular.words, loose.forms_of(base.rules, words_of(contents)))
+        and result.1.word_count == words_of(contents).size
+    }
+  }
+
+  loose.collate(base, sources.read_manuscript(path))
 }
 
 // A pipe can only be read whole.

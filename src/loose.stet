@@ -1,18 +1,39 @@
 // Collates by regular forms. Each manuscript is rewritten in those, without its marks, and the
 // rewritten texts are collated as any others are. What's kept here leads back to the words as they
 // were written.
+part proofs/loose
+
 import ./collation { Collation }
 import ./manuscript { Manuscript }
 import ./spelling { Spelling }
+import ./words
+
+// The regular forms of those of a text's words that aren't marks.
+pub spec fn forms_of(rules: Spelling, text: [List<u8>]) -> [List<u8>] {
+  last = text.last() else return []
+  form = form_of(rules, last)
+  forms_of(rules, text[..text.size - 1]) + if form.is_empty() { [] } else { [form] }
+}
+
+spec fn form_of(rules: Spelling, word: [u8]) -> [u8] {
+  if word.size <= 1 << 48 and word.utf8() is some(text) {
+    rules.regular_form(text).bytes
+  } else {
+    []
+  }
+}
 
 pub type Base {
-  rules: Spelling,
+  pub readonly rules: Spelling,
   pub readonly written: Manuscript,
   pub readonly regular: Manuscript,
   places: List<Int>,  // where each regular word is among the written ones
 }
+  claim @regular.words == forms_of(@rules, @written.words)
 
 pub fn Base.new(take rules: Spelling, take written: Manuscript) -> Base {
+  claim identical(result.rules, rules) and result.written.words == written.words
+
   (text, places) = rewrite(rules, written)
   Base { rules, written, regular: manuscript.parse(text), places }
 }
@@ -34,6 +55,12 @@ pub fn Wording.reading_at(self, start: Int) -> Str {
 }
 
 pub fn collate(base: Base, written: Manuscript) -> (Collation, Wording) {
+  claim result.0.is_of(
+    forms_of(base.rules, base.written.words),
+    forms_of(base.rules, written.words),
+  )
+  claim result.1.word_count == written.words.size
+
   (text, places) = rewrite(base.rules, written)
   found = collation.of_text(base.regular, text)
   (found, wording_of(written, places, found))
@@ -41,10 +68,24 @@ pub fn collate(base: Base, written: Manuscript) -> (Collation, Wording) {
 
 // Returns the regular text, and where each of its words is among the written ones.
 fn rewrite(rules: Spelling, written: Manuscript) -> (Text, List<Int>) {
+  claim result.0.bytes == spaced(forms_of(rules, written.words))
+  claim words.words_of(result.0.bytes) == forms_of(rules, written.words)
+
   var forms: List<Text?> = List.filled(written.lexicon.id_count(), none)
-  var text = "", places = List<Int>()
+  var text = " ", places = List<Int>()
   for place, id in written.ids {
-    if forms[id] is none { forms[id] = rules.regular_form(written.word(place)) }
+    invariant forms.size == written.lexicon.words.size and every known, found in forms {
+      if found is some(form) {
+        form.bytes == form_of(rules, written.lexicon.words[known]) and has_no_white(form.bytes)
+      }
+    }
+
+    invariant text.bytes == spaced(forms_of(rules, written.words[..place]))
+    invariant every form in forms_of(rules, written.words[..place]) {
+      form.size > 0 and has_no_white(form)
+    }
+
+    if forms[id] is none { forms[id] = checked_form(rules, written.word(place)) }
     if forms[id] is some(form) and not form.is_empty() {
       text.add(form)
       text.push(' ')
@@ -52,7 +93,26 @@ fn rewrite(rules: Spelling, written: Manuscript) -> (Text, List<Int>) {
     }
   }
 
+  proof reads_back(forms_of(rules, written.words))
   (text, places)
+}
+
+// White space would make several words of one form.
+fn checked_form(rules: Spelling, word: Str) -> Text {
+  claim result.bytes == form_of(rules, word.bytes) and has_no_white(result.bytes)
+
+  form = rules.regular_form(word)
+  for at in 0..form.size {
+    invariant every k in 0..at {
+      form[k] != ' ' and not ('\t' <= form[k] <= '\r') and words.wide_space_size(form.bytes, k) == 0
+    }
+
+    if form.bytes.decode_char(at) is some((c, _)) and c.is_space() {
+      panic("a regular form has white space")
+    }
+  }
+
+  form
 }
 
 fn wording_of(written: Manuscript, places: [Int], found: Collation) -> Wording {

@@ -69,6 +69,15 @@ fn print_report(base_file: cli.File, copy_files: [cli.File], options: Report) {
       }
   }
 
+  claim before report.print_loose(_, _, printed_base, _, printed, wordings) {
+    any copies.collate_all_loosely(used, _) returned made {
+      identical(made.0, printed) and identical(made.1, wordings) and identical(used, printed_base)
+    }
+      and any sources.read_manuscript(from) returned read {
+        from == base_file.path() and printed_base.written.words == read.words
+      }
+  }
+
   copy_paths = copy_files.map(file => file.path())
   var paths: List<Path> = [base_file.path()] + copy_paths
   if options.spelling is some(file) { paths.push(file.path()) }

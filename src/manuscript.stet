@@ -235,6 +235,8 @@ pub fn Manuscript.end_collating(edit self) {
 }
 
 pub simd fn Manuscript.word(self, index: Int) -> Str {
+  claim 0 <= index < @words.size and result.bytes == @words[index]
+
   @lexicon.spelling(@ids[index]).utf8() else panic("words are UTF-8")
 }
 
