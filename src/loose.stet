@@ -6,6 +6,7 @@ part proofs/loose
 import ./collation { Collation }
 import ./manuscript { Manuscript }
 import ./spelling { Spelling }
+import ./variants { Change }
 import ./words
 
 // The regular forms of those of a text's words that aren't marks.
@@ -30,6 +31,7 @@ pub type Base {
   places: List<Int>,  // where each regular word is among the written ones
 }
   claim @regular.words == forms_of(@rules, @written.words)
+  claim are_places(@rules, @written.words, @places)
 
 pub fn Base.new(take rules: Spelling, take written: Manuscript) -> Base {
   claim identical(result.rules, rules) and result.written.words == written.words
@@ -40,6 +42,17 @@ pub fn Base.new(take rules: Spelling, take written: Manuscript) -> Base {
 
 // Where a variant of the regular text starts and ends among the written words.
 pub fn Base.written_place(self, start: Int, end: Int) -> (Int, Int) {
+  // The written words there, and those before them, have just the regular text's forms.
+  claim if 0 <= start <= end <= @regular.words.size {
+    0 <= result.0 <= result.1 <= @written.words.size
+      and forms_of(@rules, @written.words[..result.0]).size == start
+      and forms_of(@rules, @written.words[result.0..result.1]) == @regular.words[start..end]
+  }
+
+  proof if 0 <= start < end <= @places.size {
+    span_has_forms(@rules, @written.words, @places, start, end)
+  }
+
   written_end = if end == 0 { 0 } else { @places[end - 1] + 1 }
   (if start == end { written_end } else { @places[start] }, written_end)
 }
@@ -54,21 +67,33 @@ pub fn Wording.reading_at(self, start: Int) -> Str {
   @readings.get(start) else panic("the copy has a reading that starts here")
 }
 
+// Whether the wording quotes some of the copy's own words for a variant, and they have its forms.
+pub spec fn Wording.spells(self, rules: Spelling, written: Manuscript, change: Change) -> Bool {
+  words.words_in(change.reading).is_empty() or any first in 0..written.words.size {
+    any last in first..written.words.size {
+      @readings.get(change.start) == written.excerpt(first, last + 1)
+        and forms_of(rules, written.words[first..last + 1]) == words.words_in(change.reading)
+    }
+  }
+}
+
 pub fn collate(base: Base, written: Manuscript) -> (Collation, Wording) {
   claim result.0.is_of(
     forms_of(base.rules, base.written.words),
     forms_of(base.rules, written.words),
   )
   claim result.1.word_count == written.words.size
+  claim every change in result.0.variants.changes { result.1.spells(base.rules, written, change) }
 
   (text, places) = rewrite(base.rules, written)
   found = collation.of_text(base.regular, text)
-  (found, wording_of(written, places, found))
+  (found, wording_of(base, written, places, found))
 }
 
 // Returns the regular text, and where each of its words is among the written ones.
 fn rewrite(rules: Spelling, written: Manuscript) -> (Text, List<Int>) {
   claim result.0.bytes == spaced(forms_of(rules, written.words))
+  claim are_places(rules, written.words, result.1)
   claim words.words_of(result.0.bytes) == forms_of(rules, written.words)
 
   var forms: List<Text?> = List.filled(written.lexicon.id_count(), none)
@@ -80,6 +105,7 @@ fn rewrite(rules: Spelling, written: Manuscript) -> (Text, List<Int>) {
       }
     }
 
+    invariant are_places(rules, written.words[..place], places)
     invariant text.bytes == spaced(forms_of(rules, written.words[..place]))
     invariant every form in forms_of(rules, written.words[..place]) {
       form.size > 0 and has_no_white(form)
@@ -115,20 +141,32 @@ fn checked_form(rules: Spelling, word: Str) -> Text {
   form
 }
 
-fn wording_of(written: Manuscript, places: [Int], found: Collation) -> Wording {
-  var readings = Map<Int, Text>()
+fn wording_of(base: Base, written: Manuscript, places: [Int], found: Collation) -> Wording {
+  spec changes = found.variants.changes
+  spec forms = forms_of(base.rules, written.words)
+  proved require are_places(base.rules, written.words, places)
+    and collation.reproduces(base.regular.words, changes, forms)
+  claim result.word_count == written.words.size
+  claim every change in changes { result.spells(base.rules, written, change) }
+
+  var wording = Wording { word_count: written.ids.size, readings: Map() }
   var surplus = 0  // how many more regular words the copy has had than the base
-  for variant in found.variants.list() {
-    size = variant.reading.words().count()
+  for done, variant in found.variants.list() {
+    invariant surplus == surplus_of(changes[..done]) and wording.word_count == written.words.size
+    invariant every change in changes[..done] { wording.spells(base.rules, written, change) }
+
+    size = variant.reading.bytes.split(' ').filter(part => part.size > 0).size
+    prove size == words.words_in(changes[done].reading).size
     if size > 0 {
       column = variant.start + surplus
+      proof finds_reading(base.regular.words, changes, base.regular.words.size, forms, done)
+      proof span_has_forms(base.rules, written.words, places, column, column + size)
       (first, last) = (places[column], places[column + size - 1])
-      readings[variant.start] =
-        List.filled_by(last - first + 1, at => written.word(first + at)).join(" ")
+      wording.readings[variant.start] = written.excerpt(first, last + 1)
     }
 
     surplus += size - (variant.end - variant.start)
   }
 
-  Wording { word_count: written.ids.size, readings }
+  wording
 }

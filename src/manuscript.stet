@@ -240,6 +240,11 @@ pub simd fn Manuscript.word(self, index: Int) -> Str {
   @lexicon.spelling(@ids[index]).utf8() else panic("words are UTF-8")
 }
 
+// The words from `start` up to but not including `end`, with a space between each and the next.
+pub fn Manuscript.excerpt(self, start: Int, end: Int) -> Text {
+  List.filled_by(end - start, at => @word(start + at)).join(" ")
+}
+
 pub fn Manuscript.passage_count(self) -> Int { @passage_starts.size }
 
 // Passages are numbered from 1. Number 0 comes before the text, and has just word -1.

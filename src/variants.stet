@@ -143,6 +143,10 @@ pub inline fn header(record: [u8]) -> Header {
   }
 }
 
+pub spec fn Variant.is_like(self, change: Change) -> Bool {
+  @start == change.start and @end == change.end and @reading.bytes == change.reading
+}
+
 pub fn unpack(section: Int, record: [u8]) -> Variant {
   found = header(record)
   start = section * section_words + found.offset
@@ -151,11 +155,24 @@ pub fn unpack(section: Int, record: [u8]) -> Variant {
 }
 
 pub fn Variants.list(self) -> List<Variant> {
+  claim result.size == @changes.size and every k, variant in result { variant.is_like(@changes[k]) }
+
   var found = List<Variant>()
   for section in 0..@section_starts.size {
+    invariant found.size == @first_in(section)
+      and every k, variant in found { variant.is_like(@changes[k]) }
+
     (records, size) = @section(section)
+    proof section_is_packed(self, section)
+    spec first = found.size
     var at = 0
     while at < size {
+      invariant first <= found.size <= @first_in(section + 1)
+        and at == @offsets_in(section)[found.size - first]
+      invariant every k, variant in found { variant.is_like(@changes[k]) }
+
+      prove found.size < @first_in(section + 1)
+        and is_record(records[at..], 0, @changes[found.size])
       found.push(unpack(section, records[at..]))
       at += header(records[at..]).text_end
     }

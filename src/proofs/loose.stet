@@ -52,3 +52,75 @@ proof fn adds_no_white(text: [u8], form: [u8]) {
     words.is_white(joined, text.size + at) == words.is_white(form, at)
   }
 }
+
+// Whether these are the places of all the words that aren't marks.
+spec fn are_places(rules: Spelling, text: [List<u8>], places: [Int]) -> Bool {
+  places.size == forms_of(rules, text).size and every k, place in places {
+    0 <= place < text.size
+      and forms_of(rules, text[..place]).size == k
+      and forms_of(rules, text[..place + 1]).size == k + 1
+  }
+}
+
+proof fn forms_split(rules: Spelling, text: [List<u8>], at: Int, end: Int) {
+  require 0 <= at <= end <= text.size
+  decreases end
+  claim forms_of(rules, text[..end]) == forms_of(rules, text[..at]) + forms_of(rules, text[at..end])
+
+  if at < end { forms_split(rules, text, at, end - 1) }
+}
+
+// The written words from one regular word to another have just the forms between those.
+proof fn span_has_forms(rules: Spelling, text: [List<u8>], places: [Int], start: Int, end: Int) {
+  require are_places(rules, text, places), 0 <= start < end <= places.size
+
+  (first, last) = (places[start], places[end - 1] + 1)
+  claim 0 <= first < last <= text.size
+    and forms_of(rules, text[first..last]) == forms_of(rules, text)[start..end]
+
+  if last <= first {
+    forms_split(rules, text, last, first)
+  } else {
+    forms_split(rules, text, first, last)
+  }
+
+  forms_split(rules, text, last, text.size)
+}
+
+// How many more words these variants' readings have than their base words.
+spec fn surplus_of(changes: [Change]) -> Int {
+  last = changes.last() else return 0
+  surplus_of(changes[..changes.size - 1])
+    + words.words_in(last.reading).size
+    - (last.end - last.start)
+}
+
+proof fn finds_reading(base: [List<u8>], changes: [Change], end: Int, witness: [List<u8>], k: Int) {
+  require collation.applied(base, changes, end) == witness, 0 <= k < changes.size
+  decreases changes.size
+
+  column = changes[k].start + surplus_of(changes[..k])
+  reading = words.words_in(changes[k].reading)
+  claim 0 <= column <= witness.size - reading.size
+    and witness[column..column + reading.size] == reading
+
+  (earlier, last) = (changes[..changes.size - 1], changes[changes.size - 1])
+  before = collation.applied(base, earlier, last.start) else []
+  if k < earlier.size {
+    finds_reading(base, earlier, last.start, before, k)
+    prove earlier[..k] == changes[..k]
+  } else {
+    counts_applied(base, earlier, last.start)
+  }
+}
+
+proof fn counts_applied(base: [List<u8>], changes: [Change], end: Int) {
+  decreases changes.size
+  claim if collation.applied(base, changes, end) is some(found) {
+    found.size == end + surplus_of(changes)
+  }
+
+  if changes.last() is some(last) {
+    counts_applied(base, changes[..changes.size - 1], last.start)
+  }
+}
