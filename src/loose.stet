@@ -30,7 +30,7 @@ pub type Base {
   pub readonly regular: Manuscript,
   places: List<Int>,  // where each regular word is among the written ones
 }
-  claim @regular.words == forms_of(@rules, @written.words)
+  claim @regular.words == forms_of(@rules, @written.words) and not @regular.text.is_empty()
   claim are_places(@rules, @written.words, @places)
 
 pub fn Base.new(take rules: Spelling, take written: Manuscript) -> Base {
@@ -84,6 +84,13 @@ pub fn collate(base: Base, written: Manuscript) -> (Collation, Wording) {
   )
   claim result.1.word_count == written.words.size
   claim every change in result.0.variants.changes { result.1.spells(base.rules, written, change) }
+
+  // The collation depends on the copy's forms alone, and so not on its spelling or its marks.
+  claim every text: Text {
+    if text.bytes == spaced(forms_of(base.rules, written.words)) {
+      identical(result.0, collation.of_text(base.regular, text))
+    }
+  }
 
   (text, places) = rewrite(base.rules, written)
   found = collation.of_text(base.regular, text)

@@ -78,6 +78,17 @@ fn print_report(base_file: cli.File, copy_files: [cli.File], options: Report) {
       }
   }
 
+  // It goes by the rules of the spelling file, if there is one.
+  claim before report.print_loose(_, _, printed_base, _, _, _) {
+    if options.spelling is some(file) {
+      any read_spelling(from) returned read {
+        from == file.path() and identical(read, printed_base.rules)
+      }
+    } else {
+      identical(printed_base.rules, Spelling())
+    }
+  }
+
   copy_paths = copy_files.map(file => file.path())
   var paths: List<Path> = [base_file.path()] + copy_paths
   if options.spelling is some(file) { paths.push(file.path()) }
