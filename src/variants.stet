@@ -169,7 +169,6 @@ pub fn Variants.list(self) -> List<Variant> {
     while at < size {
       invariant first <= found.size <= @first_in(section + 1)
         and at == @offsets_in(section)[found.size - first]
-      invariant every k, variant in found { variant.is_like(@changes[k]) }
 
       prove found.size < @first_in(section + 1)
         and is_record(records[at..], 0, @changes[found.size])

@@ -1,4 +1,5 @@
-// Why a regular text's words are the forms that it was written from.
+// Why a regular text's words are the forms that it was written from, and lead back to the written
+// words.
 part of loose
 
 // The forms, with a space at each end and between them.
@@ -22,7 +23,6 @@ proof fn reads_back(forms: [List<u8>]) {
   claim words.words_of(spaced(forms)) == forms
 
   splits_at_spaces(forms)
-  prove words.blanked(spaced(forms)) == spaced(forms)
 }
 
 proof fn splits_at_spaces(forms: [List<u8>]) {
@@ -34,23 +34,14 @@ proof fn splits_at_spaces(forms: [List<u8>]) {
     before = spaced(forms[..forms.size - 1])
     splits_at_spaces(forms[..forms.size - 1])
     adds_no_white(before, last)
-    prove text[..before.size] == before and text[before.size..text.size - 1] == last
     words.passes_word(text, 0, before.size, text.size - 1)
     words.skips_spaces(text, 0, text.size - 1, text.size)
-  } else {
-    words.no_words(text, 0, 1)
   }
 }
 
 proof fn adds_no_white(text: [u8], form: [u8]) {
-  require text.last() == ' ', has_only_spaces(text), has_no_white(form)
-  claim has_only_spaces(text + form + [' ']) and words.is_word(form + ['a'])
-
-  joined = text + form + [' ']
-  prove every at in 0..text.size { words.is_white(joined, at) == words.is_white(text, at) }
-  prove every at in 0..form.size {
-    words.is_white(joined, text.size + at) == words.is_white(form, at)
-  }
+  require text.last() == ' ', has_only_spaces(text), form.size > 0, has_no_white(form)
+  claim has_only_spaces(text + form + [' ']) and words.is_word(form)
 }
 
 // Whether these are the places of all the words that aren't marks.
@@ -108,7 +99,6 @@ proof fn finds_reading(base: [List<u8>], changes: [Change], end: Int, witness: [
   before = collation.applied(base, earlier, last.start) else []
   if k < earlier.size {
     finds_reading(base, earlier, last.start, before, k)
-    prove earlier[..k] == changes[..k]
   } else {
     counts_applied(base, earlier, last.start)
   }
