@@ -11,7 +11,7 @@ scribes' mistakes, to give you something to collate.
 `invent` writes a saga of 50,000 words and a dozen copies, in a new or empty folder. `--words`,
 `--copies` and `--seed` change that. `report` takes any UTF-8 files. White space separates words, and
 a blank line or U+2029 in the base starts a new passage. The exit code is 1 if a file can't be read or
-written, and 2 for a wrong command line.
+written, or a spelling file is at fault, and 2 for a wrong command line.
 
 ## Reading the report
 These lines are from the report above.
@@ -37,6 +37,7 @@ copy that isn't named agrees with the base there, unless another entry of its ow
 Inside quotes, `"` and `\` follow a backslash, and a control character is written like `\u{1b}`. So is
 an invisible one, which is any that Unicode calls default ignorable: `"Ke\u{ad}til"` has a soft
 hyphen. Accents are printed as they are, so two words can look alike if theirs are encoded differently.
+A name that has an invisible character is always quoted.
 
 A fragment, or a copy that skips or adds a long passage, has a long gap: a variant whose base words
 and reading differ in number by 20 or more. Wherever both have the same 8 words in a row, the copy is
@@ -47,8 +48,44 @@ its own slips between them. That has two limits:
 
 The distance is still that of the whole texts, so a copy's variants may add up to more.
 
+## Looking past capitals, punctuation and spelling
+`report --loose` compares words by their regular forms. `report --spelling FILE` does too, and adds
+your own rules, from a UTF-8 file like this:
+
+    # Old Norse
+    letters th þ ð
+    letters ok ⁊
+    words ok og
+
+A word gets its regular form in four steps.
+1. Its invisible characters are dropped. It's decomposed (NFD), case folded in full, and composed (NFC).
+2. Once, from left to right, the longest spelling that's on a `letters` line becomes that line's first.
+3. Its punctuation (Unicode's category P) is dropped.
+4. If it's now on a `words` line, it becomes that line's first.
+
+Blank lines are skipped, and so are those whose first word starts with `#`. Any other is `letters` or
+`words`, and then two or more spellings. Those on a `letters` line go through step 1, and those on a
+`words` line through steps 1 to 3, wherever the lines stand. A line is at fault if it has another
+shape, or if one of its spellings comes to nothing or is on an earlier line of the same kind. Then
+that line is named, and there's no report.
+
+Words are still quoted as their manuscripts have them. Copies share a reading if its regular forms
+are the same, and its spellings are joined by `=`:
+
+      1.3             "west,"] "North" A D = "north," C; "east." B
+
+A word whose form is empty, such as `·`, is a mark. Marks play no part in aligning, but they count in
+places and in numbers of words, so a place means the same with or without the options.
+
+There are two limits:
+- `&` and `⁊` are punctuation, and so marks, unless a `letters` line has them.
+- Words that are divided differently still differ, such as `to day` and `today`.
+
 ## How it works
 - src/sources.stet guards against a file that changes while it's read, and a pipe that's read twice.
+- With either option, src/spelling.stet and src/replacer.stet give each word its regular form.
+  src/loose.stet rewrites the texts in those, has them collated as below, and finds the written words
+  for each variant.
 - src/manuscript.stet numbers the base's words, and src/survey.stet finds its distinctive places.
 - src/draft.stet compares a copy's bytes with the base's, and guesses at the slips between the runs
   that agree.
@@ -76,6 +113,9 @@ These were measured on four cores.
 | A dozen copies that keep 8 of every 28 words, of 50,000 | 0.4 s | 21 MB |
 | A dozen texts of 50,000 words, unrelated to the base | 0.6 s | 17 MB |
 | Two unrelated texts of a million words | 47 s | 58 MB |
+| The dozen copies above, with `--loose` | 40 ms | 17 MB |
+| A dozen of 50,000 words, each spelled its own way, with 500 spelling lines | 0.2 s | 20 MB |
+| The 72 copies, with `--loose` | 0.9 s | 88 MB |
 
 Where a copy has anchors, time grows with its length. There are few near a long addition, near a
 long gap in a text that has no rare words, or in a text that's unrelated or much changed. There time
@@ -97,18 +137,26 @@ the number of its runs, so a copy that keeps 8 of every 28 words of a million ta
 - Gathering a section lists each of its variants once, with all the copies that have it and no
   others. A reading names at least one copy, and none twice. Readings go by where they start, then by
   where they end, and then by their first copy, so those of one place come together.
+- With `--loose` or `--spelling`, all of that holds of the regular forms of the files' words, without
+  the marks, though the word count includes them. A copy's distance and variants depend on its forms
+  alone, so respelling it can't change them, or who shares them.
+- With either option, the base's written words at a variant's place have just the forms that it
+  replaces. The words that are picked to be quoted for it are a stretch of the copy's own, and have
+  just its reading's forms.
 - `report` only reads files. `invent` only writes by calls that make a folder or a new file, and so
   replaces nothing.
 
-The claims to read are on `collate_file` in src/copies.stet, `gather` in src/apparatus.stet, and
-`read_base` and `print_report` in src/main.stet. They rest on the definitions of a file's words in
-src/words.stet, of the slow table in src/levenshtein.stet, and of applying variants and
+The claims to read are on `collate_file` and `collate_file_loosely` in src/copies.stet, `collate` and
+`written_place` in src/loose.stet, `gather` in src/apparatus.stet, `read_manuscript` in
+src/sources.stet, and `print_report` in src/main.stet. They rest on the definitions of a file's words
+in src/words.stet, of the slow table in src/levenshtein.stet, and of applying variants and
 swallowing a run in src/collation.stet.
 
 **Where the proofs stop**
 - They end at the collations and the gathered readings. Turning those into text is only tested.
 - They don't say that the variants are as small as they could be. One variant that replaced the whole
   text would satisfy them, if it weren't a long gap with such a run.
+- They take a word's regular form to be whatever src/spelling.stet gives it.
 - They suppose that a file doesn't change while it's read.
 - They don't say that a run ends, or that it passes the checks below. Code that refused every copy
   would satisfy them, so it's the tests that show that a report comes out.
@@ -118,6 +166,8 @@ swallowing a run in src/collation.stet.
   variants reproduce the copy, and that no reading names it twice, rely on this check.
 - Each window's path reaches the edge of its table, and the last window reaches the end of the copy.
   The proofs rely on those too.
+- No regular form has white space. The proofs about forms rely on this check, and every standard
+  character is tested against it.
 - In each window that's aligned, the path's edits add up to the distance. So the path is a cheapest
   one. That the variants cover no more than its edits, unless a gap is split, is only tested.
 
@@ -127,6 +177,11 @@ swallowing a run in src/collation.stet.
   texts and at the edge of a section, and for the 72 copies with a saved hash. A separate reader
   rebuilds every copy from the printed report, both for awkward words and at 50,000 words. Every
   invisible character is tried, and every kind of white space between two passages.
+- The four steps to a regular form, and reading the spelling file and finding its faults. They're
+  compared with a plain version on generated rules.
+- With either option, that the marks outside a variant are left out of it, which of a doubled word's
+  spellings is quoted, and how a reading's spellings are grouped and printed. The report is compared
+  with the plain version's on respelled texts, and the reader rebuilds every copy's forms from it.
 - That ties are broken, and long gaps joined and split, as NOTES.md says. That includes which run a
   gap is split at, and how its sides are collated. Windows are compared with a plain table on every
   short pair, and whole copies on generated pairs with long gaps, excerpts and recurring formulas.
@@ -139,6 +194,7 @@ swallowing a run in src/collation.stet.
   and times, so one that's within a tick of the disk's clock can be missed. A file that's half saved
   can pass for a fragment.
 - Time and memory at full size. A dozen mixed copies of 50,000 words have to take under 20 s, and so
-  do a dozen fragments. A dozen have to take under 80 MB, whether they're close to the base, skip half
-  of it, are excerpts, have its halves swapped or are unrelated. The table above was measured by hand.
+  do a dozen fragments, and a dozen that are each spelled their own way, with 500 spelling lines. A
+  dozen have to take under 80 MB, whether they're close to the base, skip half of it, are excerpts,
+  have its halves swapped, are unrelated or are respelled. The table above was measured by hand.
 - The invented saga.
