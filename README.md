@@ -166,8 +166,8 @@ swallowing a run in src/collation.stet.
   variants reproduce the copy, and that no reading names it twice, rely on this check.
 - Each window's path reaches the edge of its table, and the last window reaches the end of the copy.
   The proofs rely on those too.
-- No regular form has white space. The proofs about forms rely on this check, and every standard
-  character is tested against it.
+- No regular form has white space. The proofs about forms rely on this check. Each of Unicode's
+  characters is tested against it, apart from those for private use.
 - In each window that's aligned, the path's edits add up to the distance. So the path is a cheapest
   one. That the variants cover no more than its edits, unless a gap is split, is only tested.
 

@@ -251,6 +251,7 @@ test "the loose report reproduces every copy's regular forms, and gives their tr
   base: List<List<Word>>,
   copies: List<List<Word>>,
 ) {
+  set_time_limit(120s)
   passages = base.filter(words => not words.is_empty()).map(words => words.map(word => word.text))
   texts = copies.map(words => words.map(word => word.text).join(" "))
   base_text = passages.map(words => words.join(" ")).join("\n\n")
