@@ -1,9 +1,12 @@
 # Notes
 
 ## Open questions
-- The spelling file has "line ends and white space as in the base", where U+2029 ends a passage but
-  isn't called a line end. Here it ends one line, or two rules would silently run together. Is that
-  right?
+- The ticket says that `--out` replaces FILE without asking, but rule 5 forbids overwriting a
+  manuscript. So a FILE that's the run's base or one of its copies is refused. So is its spelling
+  file, which isn't a manuscript but can't be made again either. Is that right?
+- A manuscript that the run doesn't read can't be told from any other file, so it's replaced. That
+  happens to base.txt in `report --out base.txt A.txt B.txt`, where the report's name was forgotten.
+  Should `--out` refuse to replace a file that doesn't start like a report?
 
 ## Rules that must always hold
 1. A copy's distance is the one that the slow, full table gives, even when its scribe skipped a long
@@ -18,6 +21,9 @@
    marks. Rule 4 holds with 500 spelling lines, and each copy spelled its own way.
 8. With either option, changing a copy's spelling or marks while keeping its regular forms never
    changes its distance, its variants' places, or who shares them.
+9. After a run with `--out FILE` that succeeds, FILE has exactly the bytes that the same command would
+   print without `--out`.
+10. FILE never has just a part of a report, even if the run is interrupted.
 
 ## Other rules
 - A passage is a paragraph of the base. Without `--loose` or `--spelling`, words match only if
@@ -68,5 +74,13 @@
 - A form isn't composed again after its letters are replaced or its punctuation is dropped.
 - In the spelling file, `letters` and `words` are in small letters, a byte-order mark at the start is
   ignored, and a `#` after a line's first word is a spelling. One line may repeat a spelling.
+- U+2029 ends one line of the spelling file.
 - If several of its lines are at fault, the first with a wrong shape or wrong letters is named, and
   otherwise the first `words` line.
+
+## With `report --out FILE`
+- A FILE that's one of the run's inputs, by any name or link, can't be saved in, so the exit code is 1.
+- Nor can a pipe or a terminal, which could be left with part of a report.
+- If FILE is a symbolic link, the file that it leads to is replaced, and the link stays.
+- FILE keeps its permissions. It's refused if it or its folder is read-only.
+- A run that's killed may leave a hidden file beside FILE.
