@@ -1,9 +1,11 @@
 // The command line: this reads the files and prints the result, and the other modules do the work.
 import cli
+import file_changes { Writer }
 import io
 import random
 import ./copies
 import ./loose
+import ./output
 import ./report
 import ./saga
 import ./scribes
@@ -24,6 +26,7 @@ type Copies = List<cli.File>
 data Report {
   loose: Bool,          // look past capitals and punctuation
   spelling: cli.File?,  // look past those, and the spellings in FILE
+  out: cli.File?,       // save the report in FILE, and print nothing
 }
 
 data Invent {
@@ -36,7 +39,7 @@ data Invent {
 type Count = Int where it >= 1
 
 Options is cli.Cli { command as "COMMAND" }
-Report is cli.Cli { spelling as "--spelling FILE" }
+Report is cli.Cli { spelling as "--spelling FILE", out as "--out FILE" }
 Invent is cli.Cli { out as "--out FOLDER" }
 
 // The file's name, without its folder or its extension.
@@ -57,7 +60,13 @@ fn read_spelling(path: Path) -> Spelling {
 }
 
 fn print_report(base_file: cli.File, copy_files: [cli.File], options: Report) {
-  claim never uses files except [files.read]
+  claim never uses files except [
+    files.read,
+    file_changes.save_by_writer,
+    Writer.add,
+    Writer.sync,
+    io.sync_parent,
+  ]
 
   // What's printed is the collations of the copies with the words of the base's file.
   claim before report.print(_, printed_base, _, printed) {
@@ -96,6 +105,7 @@ fn print_report(base_file: cli.File, copy_files: [cli.File], options: Report) {
     fail cli.invalid("collate", "a pipe is named twice, but can only be read once")
   }
 
+  out_path = options.out?.path()
   has_distinct_stems = are_distinct(copy_files.map(file => stem(file.text())))
   names: List<Text> =
     copy_files.map(file => if has_distinct_stems { stem(file.text()) } else { file.text() })
@@ -105,14 +115,18 @@ fn print_report(base_file: cli.File, copy_files: [cli.File], options: Report) {
     rules_name: Text? = options.spelling.map(file => stem(file.text()))
     base = loose.Base(rules, sources.read_manuscript(base_file.path()))
     (collations, wordings) = copies.collate_all_loosely(base, copy_paths)
-    io.with_stdout(
-      _ => report.print_loose(base_name, rules_name, base, names, collations, wordings)
-    )
+    output.deliver(out_path, paths, (take out) => {
+      report.print_loose(base_name, rules_name, base, names, collations, wordings, out)
+    })
   } else {
     var base = sources.read_manuscript(base_file.path())
     collations = copies.collate_all(base, copy_paths)
     base.end_collating()
-    io.with_stdout(_ => report.print(base_name, base, names, collations))
+    output.deliver(
+      out_path,
+      paths,
+      (take out) => report.print(base_name, base, names, collations, out),
+    )
   }
 }
 
@@ -148,6 +162,8 @@ fn main() -> u8 {
       io.Error(failure) => io.report(1, "collate: {failure}")
       BadSpellingFile { name, fault } =>
         io.report(1, "collate: {name}: line {fault.line_number}: {fault.problem.message}")
+      output.IsAnInput { name } =>
+        io.report(1, "collate: {name}: it's one of the inputs, so the report can't replace it")
     }
   }
 

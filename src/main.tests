@@ -579,6 +579,81 @@ test "the spelling file is named as the base is, and may be empty or go with --l
   })
 }
 
+fn with_edition(scene: fn()) {
+  with_tool(() => {
+    write_file("base.txt", "Þórr ok Ketil rode west.\n\nThey slept there.\n")
+    write_file("A.txt", "thórr og Ketil rode north. They slept there.\n")
+    write_file("B.txt", "Þórr ok Ketil rode North they slept long there.\n")
+    write_file("rules.txt", "letters th þ\nwords ok og\n")
+    write_file("reports/latest.txt", exact_report)
+    scene()
+  })
+}
+
+const exact_report = """
+  Base: base, 8 words in 2 passages
+
+  Copy  Words  Distance  Variants
+  A         8         3         2
+  B         9         3         2
+
+  Passage 1
+    1.1-1.2         "Þórr ok"] "thórr og" A
+    1.5             "west."] "north." A
+    1.5-2.1         "west. They"] "North they" B
+
+  Passage 2
+    after 2.2       "slept"] added "long" B
+
+  """
+
+const spelled_report = """
+  Base: base, 8 words in 2 passages
+  Ignoring capitals, punctuation and the spellings in rules
+
+  Copy  Words  Distance  Variants
+  A         8         1         1
+
+  Passage 1
+    1.5             "west."] "north." A
+
+  """
+
+test "--out saves the report, and prints nothing" with scenarios {
+  with_edition(() => {
+    expect run_command("report --out saved.txt base.txt A.txt B.txt") == CommandResult {}
+    expect read_file("saved.txt") == exact_report
+  })
+}
+
+test "--out replaces all of a longer report" with scenarios {
+  with_edition(() => {
+    expect run_command("report --spelling rules.txt base.txt A.txt --out reports/latest.txt")
+      == CommandResult {}
+    expect read_file("reports/latest.txt") == spelled_report
+  })
+}
+
+test "--out never replaces an input" with scenarios {
+  with_edition(() => {
+    name = each("base.txt", "A.txt", "B.txt", "rules.txt")
+    options = if name == "rules.txt" { "--spelling rules.txt" } else { each("", "--loose") }
+    path = "{each("", "./", "reports/../")}{name}"
+    before = read_file(name)
+    expect run_command("report {options} --out {path} base.txt A.txt B.txt")
+      == refusal("{path}: it's one of the inputs, so the report can't replace it")
+    expect read_file(name) == before
+  })
+}
+
+test "U+2029 ends a line of the spelling file" with scenarios {
+  with_edition(() => {
+    write_file("rules.txt", "letters th þ\u{2029}words ok og\n")
+    expect run_command("report --spelling rules.txt base.txt A.txt")
+      == CommandResult { stdout: spelled_report }
+  })
+}
+
 test "an invented saga can be collated" with scenarios {
   with_tool(() => {
     expect run_command("invent --out saga --words 300 --copies 2") == CommandResult {}

@@ -7,14 +7,21 @@ import ./entries { Label, Page }
 import ./letters
 import ./loose { Wording }
 import ./manuscript { Manuscript }
+import ./output { Output }
 import ./pen
 import ./variants { section_words }
 
-pub fn print(base_name: Str, saga: Manuscript, copy_names: [Text], collations: [Collation]) {
+pub fn print(
+  base_name: Str,
+  saga: Manuscript,
+  copy_names: [Text],
+  collations: [Collation],
+  take out: Output,
+) -> Output {
   names = copy_names.map(name => label(name))
   word_counts = collations.map(found => found.word_count)
-  Stdout.write("{title(base_name, saga)}\n\n{summary(names, word_counts, collations)}")
-  print_entries(names, collations, saga.ids.size, (labels, number, section) => {
+  out.add("{title(base_name, saga)}\n\n{summary(names, word_counts, collations)}")
+  print_entries(out, names, collations, saga.ids.size, (labels, number, section) => {
     entries.write(saga, labels, number, section)
   })
 }
@@ -27,7 +34,8 @@ pub fn print_loose(
   copy_names: [Text],
   collations: [Collation],
   wordings: [Wording],
-) {
+  take out: Output,
+) -> Output {
   names = copy_names.map(name => label(name))
   word_counts = wordings.map(wording => wording.word_count)
   ignored: Text = if rules_name is some(name) {
@@ -36,9 +44,9 @@ pub fn print_loose(
     "capitals and punctuation"
   }
 
-  Stdout.write("{title(base_name, base.written)}\nIgnoring {ignored}\n\n")
-  Stdout.write(summary(names, word_counts, collations))
-  print_entries(names, collations, base.regular.ids.size, (labels, number, section) => {
+  out.add("{title(base_name, base.written)}\nIgnoring {ignored}\n\n")
+  out.add(summary(names, word_counts, collations))
+  print_entries(out, names, collations, base.regular.ids.size, (labels, number, section) => {
     entries.write_loose(base, wordings, labels, number, section)
   })
 }
@@ -48,33 +56,37 @@ fn title(base_name: Str, saga: Manuscript) -> Text {
   "Base: {label(base_name)}, {words} in {counted(saga.passage_count(), "passage")}"
 }
 
+type Progress { out: Output, last_passage: Int }
+
 // Prints a section at a time, while other cores work on the next few. `row_count` is how many of
 // the base's words were aligned.
 inline fn print_entries(
+  take out: Output,
   names: [Text],
   collations: [Collation],
   row_count: Int,
   write: concurrent fn([Label], Int, Section) -> Page?,
-) {
+) -> Output {
   if collations.all(found => found.variants.count == 0) {
-    Stdout.write("\nEvery copy agrees with the base.\n")
-    return
+    out.add("\nEvery copy agrees with the base.\n")
+    return out
   }
 
   labels =
     names.map(name => Label { text: " {name}{" ".repeat(letters.padding)}", size: name.size + 1 })
-  _ = cores.fold(
+  done = cores.fold(
     List.filled_by(row_count / section_words + 1, number => number),
     :in_order,
-    -1,
+    Progress { out, last_passage: -1 },
     number => write(labels, number, apparatus.gather(collations, number)),
-    (edit last_passage, take written) => if written is some(page) {
-      Stdout.write(
-        page.text[if page.first_passage == last_passage { page.heading_size } else { 0 }..]
-      )
-      last_passage = page.last_passage
+    (edit progress, take written) => if written is some(page) {
+      start = if page.first_passage == progress.last_passage { page.heading_size } else { 0 }
+      progress.out.add(page.text[start..])
+      progress.last_passage = page.last_passage
     },
   )
+
+  take done.out
 }
 
 fn summary(names: [Text], word_counts: [Int], collations: [Collation]) -> Text {

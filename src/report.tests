@@ -12,7 +12,7 @@ fn report_on(base: Str, copies: [Str]) -> Text {
   names = List.filled_by(copies.size, at => "C{at}")
   var out = FakeStdout.new()
   with Stdout = edit out {
-    print("base", saga, names, copies.map(text => collation.of_text(saga, text)))
+    _ = print("base", saga, names, copies.map(text => collation.of_text(saga, text)), :stdout)
   }
 
   out.out.utf8() else panic("the report is UTF-8")
@@ -162,13 +162,14 @@ fn loose_report_on(base_text: Str, copies: [Str], file: Text? = none) -> Text {
   var out = FakeStdout.new()
   with Stdout = edit out {
     rules_name: Text? = if file is none { none } else { "rules" }
-    print_loose(
+    _ = print_loose(
       "base",
       rules_name,
       base,
       names,
       found.map(pair => pair.0),
       found.map(pair => pair.1),
+      :stdout,
     )
   }
 

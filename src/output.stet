@@ -1,0 +1,44 @@
+// Where a report goes: to standard output, or to a file that gets all of it or none.
+import file_changes { Writer }
+import io
+
+pub type Output = stdout | file(Writer)
+pub data IsAnInput { name: Text }
+
+pub fn Output.add(edit self, bytes: [u8]) {
+  match edit self {
+    :stdout => Stdout.write(bytes)
+    :file(writer) => writer.add(bytes)
+  }
+}
+
+// Saves what `fill` adds, or prints it if there's no path. `fill` takes the Output and gives it
+// back, so that it can pass it from core to core.
+pub inline fn deliver(path: Path?, inputs: [Path], fill: fn(take Output) -> Output fails io.Error) {
+  if path is some(target) {
+    spare_inputs(target, inputs)
+    save(target, fill)
+  } else {
+    io.with_stdout(_ => { _ = fill(:stdout) })
+  }
+}
+
+// Fails if `path` leads to one of the inputs, by whatever name or link.
+fn spare_inputs(path: Path, inputs: [Path]) {
+  for input in inputs {
+    if io.is_same_file(path, input) { fail IsAnInput { name: path.display() } }
+  }
+}
+
+inline fn save(path: Path, fill: fn(take Output) -> Output fails io.Error) {
+  // A durable save can fail after it has replaced the file, as it syncs the folder. But a run that
+  // fails has to leave the old report, so the two syncs are made here.
+  file_changes.save_by_writer(path, durable: false, writer => {
+    :file(filled) = fill(:file(writer.take())) else panic("fill returns the Output that it took")
+    writer = filled
+    writer.sync()
+  })
+
+  // The report is saved by now. If this fails, a power cut can at worst bring back the old one.
+  io.sync_parent(path) catch _ {}
+}
