@@ -106,6 +106,8 @@ fn print_report(base_file: cli.File, copy_files: [cli.File], options: Report) {
   }
 
   out_path = options.out?.path()
+  if out_path is some(path) { output.check_kind(path) }
+
   has_distinct_stems = are_distinct(copy_files.map(file => stem(file.text())))
   names: List<Text> =
     copy_files.map(file => if has_distinct_stems { stem(file.text()) } else { file.text() })

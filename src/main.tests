@@ -5,7 +5,8 @@ import system { Disk, Fs }
 import tasks
 import unix { FileControl, FileInfo }
 import server/scenarios {
-  CommandResult, main_host, read_file, run_command, start_command, write_file,
+  CommandResult, check_all_or_nothing, check_concurrent, main_host, read_file, run_command,
+  start_command, write_file,
 }
 
 fn with_tool(scene: fn()) {
@@ -643,6 +644,107 @@ test "--out never replaces an input" with scenarios {
     expect run_command("report {options} --out {path} base.txt A.txt B.txt")
       == refusal("{path}: it's one of the inputs, so the report can't replace it")
     expect read_file(name) == before
+  })
+}
+
+// Every file and folder, with what's in each file.
+fn disk_contents() -> (Map<Text, List<u8>>, Map<Text, Bool>) {
+  main_host().edit_disk(disk => (copy disk.files, copy disk.folders))
+}
+
+fn expect_refused(command: Str, message: Str) {
+  before = disk_contents()
+  expect run_command(command) == refusal(message)
+  expect disk_contents() == before
+}
+
+fn make_link(name: Path, target: Path) {
+  main_host().edit_disk(disk => {
+    with Fs, Disk, FileInfo, FileControl = edit disk { file_details.make_symlink(target, name) }
+  })
+}
+
+test "--out saves what would be printed, and changes no other file" with scenarios {
+  with_edition(() => {
+    options = each("", "--loose", "--spelling rules.txt")
+    last = each("base.txt", "A.txt B.txt")
+    printed = run_command("report {options} base.txt {last}").stdout
+    var expected = disk_contents()
+    expected.0["saved.txt"] = copy printed.bytes
+    expect run_command("report {options} base.txt --out saved.txt {last}") == CommandResult {}
+    expect disk_contents() == expected
+  })
+}
+
+test "with --out, an input that's at fault is named as before, and nothing changes" with scenarios {
+  with_edition(() => {
+    command = "report --out {each("saved.txt", "reports/latest.txt")} base.txt A.txt"
+    expect_refused("{command} gone.txt", `"gone.txt": no such file or folder`)
+    write_file("rules.txt", "words ok &")
+    expect_refused(
+      "{command} --spelling rules.txt",
+      "rules.txt: line 1: a spelling comes to nothing",
+    )
+  })
+}
+
+test "a place where the report can't be saved is named, and nothing changes" with scenarios {
+  with_edition(() => {
+    make_link("link", "reports")
+    command = "report {each("", "--loose")} --out"
+    expect_refused(
+      "{command} nowhere/saved.txt base.txt A.txt",
+      `"nowhere/saved.txt": no such file or folder`,
+    )
+    for folder in ["reports", "reports/", ".", "link"] {
+      expect_refused("{command} {folder} base.txt A.txt", "\"{folder}\": it's a folder")
+    }
+  })
+}
+
+test "a disk that fills up leaves every file as it was" with scenarios {
+  with_edition(() => {
+    make_link("link", "reports/latest.txt")
+    (name, room) = (each("saved.txt", "reports/latest.txt", "link"), each(0, 100))
+    main_host().edit_disk(disk => { disk.free_bytes = room })
+    expect_refused("report --out {name} base.txt A.txt", "\"{name}\": the disk is full")
+  })
+}
+
+test "a report is saved whole or not at all, wherever the run is stopped" with scenarios {
+  with_edition(() => {
+    // A failing disk is tried below. This helper wants a run to fail if the folder can't be synced,
+    // but by then the file has been replaced, and a run that fails has to leave it as it was.
+    name = each("saved.txt", "reports/latest.txt")
+    check_all_or_nothing("report --out {name} base.txt A.txt", except: [:error])
+  })
+}
+
+test "whichever call to the disk fails, a run saves all of its report or fails and changes nothing"
+    with scenarios {
+  with_edition(() => {
+    (name, call) = (each("saved.txt", "reports/latest.txt", "B.txt"), each(0..60))
+    var expected = disk_contents()
+    main_host().edit_disk(disk => { disk.failing_calls = [call] })
+    result = run_command("report --out {name} base.txt A.txt B.txt")
+    if result == CommandResult {} and name != "B.txt" {
+      expected.0[name] = copy exact_report.bytes
+    } else {
+      expect result.exit_code == 1 and result.stdout == ""
+    }
+
+    expect disk_contents() == expected
+    if call == 59 {
+      // The run ended before this call, so each of its calls has failed in turn.
+      expect main_host().edit_disk(disk => disk.failing_calls.size) == 1
+    }
+  })
+}
+
+test "two runs may save in one file at once" with scenarios {
+  with_edition(() => {
+    command = "report --out reports/latest.txt base.txt"
+    check_concurrent("{command} A.txt", "{command} B.txt --loose")
   })
 }
 

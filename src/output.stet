@@ -12,6 +12,13 @@ pub fn Output.add(edit self, bytes: [u8]) {
   }
 }
 
+// Fails if something other than a file is there.
+pub fn check_kind(path: Path) {
+  found = io.stat(path) else return
+  if found.kind is :folder { fail io.error(path, :is_folder) }
+  if found.kind is not :file { fail io.error(path, :not_file) }
+}
+
 // Saves what `fill` adds, or prints it if there's no path. `fill` takes the Output and gives it
 // back, so that it can pass it from core to core.
 pub inline fn deliver(path: Path?, inputs: [Path], fill: fn(take Output) -> Output fails io.Error) {
@@ -37,7 +44,11 @@ inline fn save(path: Path, fill: fn(take Output) -> Output fails io.Error) {
     :file(filled) = fill(:file(writer.take())) else panic("fill returns the Output that it took")
     writer = filled
     writer.sync()
-  })
+  }) catch e {
+    // A failing disk can leave the save's hidden file. Starting another save removes it.
+    file_changes.save_by_writer(path, durable: false, _ => fail e) catch _ {}
+    fail io.error(path, e.reason)  // For a link, e names the file that it leads to.
+  }
 
   // The report is saved by now. If this fails, a power cut can at worst bring back the old one.
   io.sync_parent(path) catch _ {}

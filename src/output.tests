@@ -28,6 +28,11 @@ test "whichever change to the disk fails, a save fails just if it leaves the old
   expect io.read_text("saved.txt") == expected and io.list_names(".") == ["saved.txt"]
   if step == 0 { expect expected == "old" }
   if step == 11 { expect Fs.changes_tried - before <= step }  // So each change has failed in turn.
+
+  Fs.failing_changes = []
+  Disk.restart(each(0..10))
+  found = io.read_text("saved.txt")
+  expect found == expected or found == "old"
 }
 
 test "a power cut leaves the old file or the whole new one" {
