@@ -20,4 +20,8 @@ fn main() {
   report = exec.output("{program} report {exec.any_argument(paths)}", timeout: 60s)
   found = codec.hex(sha256.sha256(report))
   if found != expected { panic("the report has changed, and its hash is {found}") }
+
+  printed = exec.output("{program} report --out saved.txt {exec.any_argument(paths)}", timeout: 60s)
+  if not printed.is_empty() { panic("something was printed with --out") }
+  if io.read_text("saved.txt") != report { panic("the saved report isn't the printed one") }
 }
