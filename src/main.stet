@@ -59,6 +59,10 @@ fn read_spelling(path: Path) -> Spelling {
   spelling.parse(text) catch fault { fail BadSpellingFile { name: file.name, fault } }
 }
 
+spec fn is_found_apart(target: Path, input: cli.File) -> Bool {
+  any io.is_same_file(first, second) returned false { first == target and second == input.path() }
+}
+
 fn print_report(base_file: cli.File, copy_files: [cli.File], options: Report) {
   claim never uses files except [
     files.read,
@@ -67,6 +71,16 @@ fn print_report(base_file: cli.File, copy_files: [cli.File], options: Report) {
     Writer.sync,
     io.sync_parent,
   ]
+
+  // It only saves in the file that `--out` names.
+  claim before file_changes.save_by_writer(target, _, _) {
+    options.out is some(file) and target == file.path()
+  }
+
+  // Rule 5: that file has been found to be neither the base nor a copy.
+  claim before file_changes.save_by_writer(target, _, _) {
+    is_found_apart(target, base_file) and every file in copy_files { is_found_apart(target, file) }
+  }
 
   // What's printed is the collations of the copies with the words of the base's file.
   claim before report.print(_, printed_base, _, printed) {
