@@ -80,7 +80,8 @@
 
 ## With `report --out FILE`
 - A FILE that's one of the run's inputs, by any name or link, can't be saved in, so the exit code is 1.
-- Nor can a pipe or a terminal, which could be left with part of a report.
+- Nor can a pipe or a device, which could be left with part of a report.
 - If FILE is a symbolic link, the file that it leads to is replaced, and the link stays.
-- FILE keeps its permissions. It's refused if it or its folder is read-only.
-- A run that's killed may leave a hidden file beside FILE.
+- FILE keeps its permissions. It's refused if the user may not write it or its folder.
+- Once FILE has been replaced, the run succeeds, even if the disk then fails to sync its folder. A
+  power cut after such a failure can put FILE back as it was.

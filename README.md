@@ -13,6 +13,18 @@ scribes' mistakes, to give you something to collate.
 a blank line or U+2029 in the base starts a new passage. The exit code is 1 if a file can't be read or
 written, or a spelling file is at fault, and 2 for a wrong command line.
 
+## Saving the report
+`report --out FILE` saves the report in FILE, and prints nothing. It works with the other options too.
+
+    tmp/collate report --out tmp/latest.txt tmp/saga/base.txt tmp/saga/copies/*.txt
+
+FILE is replaced without asking, and all at once, so it never has just a part of a report. A run that
+fails leaves it as it was. Its folder has to exist. A run that's interrupted may leave a hidden file
+beside it.
+
+FILE can't be the base, a copy or the spelling file, by any name. But a manuscript that the run
+doesn't read is replaced like any other file, so don't leave out the name after `--out`.
+
 ## Reading the report
 These lines are from the report above.
 
@@ -101,6 +113,7 @@ There are two limits:
   finds.
 - src/collation.stet, src/apparatus.stet, src/entries.stet and src/report.stet turn the paths into
   the report.
+- src/output.stet prints it, or writes it to a hidden file that then takes FILE's place.
 - src/proofs/ has the modules' lemmas. src/words.stet, levenshtein.stet, grid.stet, routes.stet,
   tolls.stet, counting.stet and bits.stet are only for proofs too, and none of that is compiled.
 
@@ -143,8 +156,9 @@ the number of its runs, so a copy that keeps 8 of every 28 words of a million ta
 - With either option, the base's written words at a variant's place have just the forms that it
   replaces. The words that are picked to be quoted for it are a stretch of the copy's own, and have
   just its reading's forms.
-- `report` only reads files. `invent` only writes by calls that make a folder or a new file, and so
-  replaces nothing.
+- `report` saves no file but the one that `--out` names, and only once the system has said that it's
+  neither the base's file nor a copy's.
+- `invent` only writes by calls that make a folder or a new file, and so replaces nothing.
 
 The claims to read are on `collate_file` and `collate_file_loosely` in src/copies.stet, `collate` and
 `written_place` in src/loose.stet, `gather` in src/apparatus.stet, `read_manuscript` in
@@ -157,7 +171,8 @@ swallowing a run in src/collation.stet.
 - They don't say that the variants are as small as they could be. One variant that replaced the whole
   text would satisfy them, if it weren't a long gap with such a run.
 - They take a word's regular form to be whatever src/spelling.stet gives it.
-- They suppose that a file doesn't change while it's read.
+- They suppose that a file doesn't change while it's read, and that nobody moves or replaces a
+  manuscript while the report's FILE is checked and saved.
 - They don't say that a run ends, or that it passes the checks below. Code that refused every copy
   would satisfy them, so it's the tests that show that a report comes out.
 
@@ -193,6 +208,10 @@ swallowing a run in src/collation.stet.
   mixed. The test edits it before each file operation in turn. An edit is noticed by the file's size
   and times, so one that's within a tick of the disk's clock can be missed. A file that's half saved
   can pass for a fragment.
+- That `--out` saves just the bytes that would be printed, and all of them or none, and that it spares
+  the spelling file. A simulated run is killed, loses power or meets a failing disk at each file
+  operation in turn, and two runs save at once. The built program is tried with links, a write that
+  fails partway, kills, and the 72 copies.
 - Time and memory at full size. A dozen mixed copies of 50,000 words have to take under 20 s, and so
   do a dozen fragments, and a dozen that are each spelled their own way, with 500 spelling lines. A
   dozen have to take under 80 MB, whether they're close to the base, skip half of it, are excerpts,
