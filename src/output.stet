@@ -32,7 +32,9 @@ pub inline fn deliver(path: Path?, inputs: [Path], fill: fn(take Output) -> Outp
 
 // Fails if `path` leads to one of the inputs, by whatever name or link.
 fn spare_inputs(path: Path, inputs: [Path]) {
-  claim if succeeds { every input in inputs { io.is_same_file(path, input) returned false } }
+  claim if succeeds {
+    every input in inputs { io.is_same_file(path, input) returned false }
+  }
 
   for input in inputs {
     if io.is_same_file(path, input) { fail IsAnInput { name: path.display() } }
