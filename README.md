@@ -137,39 +137,38 @@ grows with the length times the distance, but memory still only with the length.
 the number of its runs, so a copy that keeps 8 of every 28 words of a million takes a minute.
 
 ## What's proved, checked and tested
-**Proved**, of the tuned code itself, for every run that gets as far as printing a report
-- A copy's distance is the one that the slow, full table gives for the words of the two files. That
-  covers the seeds, loners, wide gaps and anchors, the settled slips, and all three ways of aligning
-  a window, down to Myers's step and the band's widening.
+**Proved** of the collation that a report is made from, starting from the bytes of the files
+- A copy's distance is the one that the slow, full table gives, whatever shortcuts were taken.
 - Applying a copy's variants to the base gives exactly the copy's words, and its word count is right.
-  That reaches from the bytes of the files, through the draft, the settled slips, the windows, their
-  traces and their split gaps, to the packed records, each of which reads back as its variant.
-- So a copy that differs from the base always gets a distance above 0, and a variant.
-- No long gap among a copy's variants has 8 words in a row that are in both its base words and its
-  reading.
-- Gathering a section lists each of its variants once, with all the copies that have it and no
-  others. A reading names at least one copy, and none twice. Readings go by where they start, then by
-  where they end, and then by their first copy, so those of one place come together.
-- With `--loose` or `--spelling`, all of that holds of the regular forms of the files' words, without
-  the marks, though the word count includes them. A copy's distance and variants depend on its forms
-  alone, so respelling it can't change them, or who shares them.
-- With either option, the base's written words at a variant's place have just the forms that it
-  replaces. The words that are picked to be quoted for it are a stretch of the copy's own, and have
-  just its reading's forms.
+- So a copy whose words differ from the base's always gets a distance above 0, and a variant.
+- No long gap has 8 words in a row that are in both its own base words and its reading.
+- Each variant is listed once, with all the copies that have it and no others, and no copy twice.
+  Variants go by where they start, then by where they end, and then by their first copy.
+- With `--loose` or `--spelling`, all of that holds of the words' regular forms. Marks are left out,
+  except from the word count.
+- With either option, respelling a copy can't change its distance or its variants, as long as its
+  regular forms stay the same.
+- With either option, a variant's place leads back to the right words of the base as it's written.
+  The words that are chosen for its reading are a stretch of the copy that has the right forms.
+
+**Proved** of your files
 - `report` saves no file but the one that `--out` names, and only once the system has said that it's
-  neither the base's file nor a copy's.
-- `invent` only writes by calls that make a folder or a new file, and so replaces nothing.
+  neither the base nor a copy in that run. Your other manuscripts aren't protected.
+- `invent` only makes folders and new files, so it replaces nothing.
 
 The claims to read are on `collate_file` and `collate_file_loosely` in src/copies.stet, `collate` and
 `written_place` in src/loose.stet, `gather` in src/apparatus.stet, `read_manuscript` in
-src/sources.stet, and `print_report` in src/main.stet. They rest on the definitions of a file's words
-in src/words.stet, of the slow table in src/levenshtein.stet, and of applying variants and
-swallowing a run in src/collation.stet.
+src/sources.stet, and `print_report` and `invent` in src/main.stet. They rest on the definitions of a
+file's words in src/words.stet, of the slow table in src/levenshtein.stet, and of applying variants
+and swallowing a run in src/collation.stet.
 
 **Where the proofs stop**
-- They end at the collations and the gathered readings. Turning those into text is only tested.
-- They don't say that the variants are as small as they could be. One variant that replaced the whole
-  text would satisfy them, if it weren't a long gap with such a run.
+- Each copy's collation is proved right for the file that was read. That the files which you named as
+  copies are the ones read, and that each result goes under the right name, is only tested.
+- Turning the collations into the report's text is only tested. With either option, that includes
+  copying out a reading's words, and taking them from the right place in the copy.
+- The proofs don't say that a variant is where the scribe slipped, or is as small as it could be. So
+  words that a copy has can still be listed as omitted, and then again in another variant's reading.
 - They take a word's regular form to be whatever src/spelling.stet gives it.
 - They suppose that a file doesn't change while it's read, and that nobody moves or replaces a
   manuscript while the report's FILE is checked and saved.
@@ -188,10 +187,11 @@ swallowing a run in src/collation.stet.
 
 **Only tested**
 - Printing: the summary, the passages and their headings, the places, the escapes, the copies' names,
-  and that every section is printed. The report is compared with a plain version's on generated
-  texts and at the edge of a section, and for the 72 copies with a saved hash. A separate reader
-  rebuilds every copy from the printed report, both for awkward words and at 50,000 words. Every
-  invisible character is tried, and every kind of white space between two passages.
+  and that every section is printed. A section is the entries for 1,024 words of the base. The report
+  is compared with a plain version's on generated texts and at the edge of a section, and for the 72
+  copies with a saved hash. A separate reader rebuilds every copy from the printed report, both for
+  awkward words and at 50,000 words. Every invisible character is tried, and every kind of white
+  space between two passages.
 - The four steps to a regular form, and reading the spelling file and finding its faults. They're
   compared with a plain version on generated rules.
 - With either option, that the marks outside a variant are left out of it, which of a doubled word's
