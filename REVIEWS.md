@@ -71,3 +71,74 @@ Two more aren't named there.
   was replaced. That was seen in a trace. A power cut soon after a good run might bring back the old
   report.
 - If `--spelling` or `--out` is given twice, the first is ignored without a word.
+
+## 2027-01-07, of b92ff78
+A second look at the same code, where the first review didn't go. One more bug was found. No distance
+was wrong, and nothing panicked or was lost.
+
+### What was tried
+- Five million generated copies of up to about 6,000 words, to try to trip the checks that stop a run.
+  They had repetitive texts, crowded slips, and gaps near 20 and 128 words. For 900,000 of them, the
+  distance and every variant were compared with a separate full-table model. All agreed.
+- Leaves of 40 to 30,000 words that start and end anywhere, with no slips or with 3%, and copies with
+  up to six lost leaves. The bases were the default saga and 50,000 words of Newton's Opticks.
+- `--loose` on each character of Unicode 14 that isn't white space, and on 200,000 words with stacked
+  accents, against Python's tables. All agreed.
+- Files and folders that may not be read, written or listed. That was as root without its power to
+  ignore permissions. Each run saved the report, or was refused and left FILE as it was.
+- A base, a copy or a spelling file that's replaced over and over during 1,400 runs. No report mixed
+  two versions.
+- Odd command lines, names that aren't UTF-8, a full or non-blocking standard output, one core, named
+  pipes, a word of 60 MB, 120,000 passages, and a report as the base.
+- 36 arrangements of excerpts, refrains and reversed blocks at 50,000 words, each as the copy and as
+  the base. A dozen copies never took more than 1.1 s.
+- Not tried: a real power cut, or files that belong to another user.
+
+### Bug 3. A leaf's first word is moved to the saga's opening, which the leaf lacks
+    collate invent --out saga
+    tr -s ' \n' '\n' < saga/base.txt | sed -n 9905,9944p > L.txt
+    collate report saga/base.txt L.txt
+
+L is the 40 words from 237.41 to 238.35, with no slip, and the base has them in a row only once. They
+start "and that was his death." README.md says that a leaf is listed as two omissions, so the right
+answer is 1.1-237.40 and 238.36-1196.44. Neither of its limits applies, since no word is inside a gap's
+reading, and one "and" isn't a formula. The program exits 0 with three:
+
+      1.1-1.13        "Ingvald took land" … "skilled in law" (13 words)] omitted L
+      1.15-237.41     "open-handed, and he" … "his shield, and" (9,891 words)] omitted L
+      238.36-1196.44  "a walrus tusk." … "ruled the house." (40,088 words)] omitted L
+
+So the editor is told that L is a witness to word 1.14, and that it lacks the "and" at 237.41. Unlike
+Bug 1, this needs no slip, and with slips it's common. Of 1,000 leaves of 400 words with 3% slips, 47
+were said to have some of the default saga's first 20 words. In the Opticks, from "My Design" on, 53
+were.
+
+The same happens at the other end, though that was under 1% of leaves:
+
+    s='Ketil and his two sons took their horses and rode home.'
+    { echo "$s"; echo; seq 30; echo; echo 'So all went home.'; } > base.txt
+    echo "$s" > E.txt
+    collate report base.txt E.txt
+
+E is just passage 1, so 2.1-3.4 should be omitted. The report has 1.11-3.3, and so gives E the saga's
+last word in place of its own.
+
+These reports keep NOTES.md's rules for ties and for joining gaps. So, as with Bug 1, a mend needs one
+of those rules changed, or else another limit in README.md.
+
+### For the owner to decide
+These follow rules in NOTES.md or README.md. Each was tried, and the worst is first.
+1. **A comment at the end of a `letters` line silently becomes spellings.** With
+   `letters th þ ð # thorn and eth`, a copy that has "thorn" for "and" is said to agree, and "teeþ" is
+   listed as a variant of "teeth". A `words` line with a comment is refused, but the message is "a
+   spelling comes to nothing".
+2. **Two neighboring leaves that are bound in the wrong order give dozens of false variants.** Swap
+   words 10,001-10,400 of the default saga with the next 400. There are 34 entries, and none shows that
+   anything moved. Over 400 such swaps there were 26 to 85. The lengths match, so no gap is long, and
+   the rule of 8 words doesn't apply. README.md doesn't warn of it.
+3. **With `--loose`, a word that's transcribed as `[…]`, because it can't be read, is listed as
+   omitted.** It looks just like a word that the scribe left out.
+4. **A `letters` line can miss an accented letter.** With `letters o ǫ`, "fǫ́r" is still a variant of
+   "fór", as the form isn't composed again. Adding `letters ó ǫ́` mends it.
+5. **A shelfmark as a file's name can mislead.** `AM 132.txt` gives `"rode"] omitted "AM 132"`, where
+   the name looks like a reading. Files named `GKS.1005` and `AM.556a` are called GKS and AM.
