@@ -658,6 +658,20 @@ fn expect_refused(command: Str, message: Str) {
   expect disk_contents() == before
 }
 
+fn not_a_report(name: Str) -> Text {
+  "{name}: it doesn't start like a report, so it can't be replaced"
+}
+
+test "forgetting the report's name destroys no manuscript" with scenarios {
+  with_edition(() => {
+    expect_refused("report base.txt --out A.txt B.txt", not_a_report("A.txt"))
+    expect_refused("report --out base.txt A.txt B.txt", not_a_report("base.txt"))
+
+    write_file("old.txt", "Base: AM 132 fol.\nKetil rode east, in 2 passages\n")
+    expect_refused("report --out old.txt base.txt A.txt", not_a_report("old.txt"))
+  })
+}
+
 fn make_link(name: Path, target: Path) {
   main_host().edit_disk(disk => {
     with Fs, Disk, FileInfo, FileControl = edit disk { file_details.make_symlink(target, name) }
