@@ -82,6 +82,9 @@ fn print_report(base_file: cli.File, copy_files: [cli.File], options: Report) {
     is_found_apart(target, base_file) and every file in copy_files { is_found_apart(target, file) }
   }
 
+  // Nor is it a manuscript that this run doesn't read.
+  claim before file_changes.save_by_writer(target, _, _) { output.is_found_expendable(target) }
+
   // What's printed is the collations of the copies with the words of the base's file.
   claim before report.print(_, printed_base, _, printed) {
     any copies.collate_all(used, _) returned made {

@@ -19,6 +19,20 @@ pub fn check_kind(path: Path) {
   if found.kind is not :file { fail io.error(path, :not_file) }
 }
 
+// Whether these are the bytes of an empty file, or start as a report does.
+spec fn is_expendable(contents: [u8]) -> Bool {
+  line = contents[..contents.find_where(byte => byte == '\n') else contents.size]
+  contents.is_empty()
+    or line.starts_with("Base: ") and (line.ends_with(" passage") or line.ends_with(" passages"))
+}
+
+// Whether the system has just said that nothing is there, or what's been read of it is expendable.
+pub spec fn is_found_expendable(path: Path) -> Bool {
+  last io.stat(path) returned none or every contents: List<u8> {
+    if io.holds(path.display(), contents) { is_expendable(contents) }
+  }
+}
+
 // Saves what `fill` adds, or prints it if there's no path. `fill` takes the Output and gives it
 // back, so that it can pass it from core to core.
 pub inline fn deliver(path: Path?, inputs: [Path], fill: fn(take Output) -> Output fails io.Error) {

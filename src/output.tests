@@ -1,3 +1,4 @@
+import file_details
 import system { Disk, FakeDisk, Fs }
 import unix { FileControl, FileInfo }
 
@@ -44,4 +45,44 @@ test "a power cut leaves the old file or the whole new one" {
 
   found = io.read_text("saved.txt")
   expect found == whole or (found == "old" and step < 11)
+}
+
+// What a report's first line is made of, and some near misses.
+const starts: List<Str> = ["Base: ", "Base:", "base: ", " Base: ", "\u{feff}Base: ", "\nBase: ", ""]
+const middles: List<Str> = ["", "b, 3 words in 1", "b\r1", "b\n1", "b passage\n1", "b\u{2029}1"]
+const ends: List<Str> = [" passage", " passages", "passages", " passages.", " passages\r", ""]
+const rests: List<Str> = ["", "\n", "\n\nKetil", "\nBase: b, 3 words in 1 passage\n"]
+
+test "a file is replaced just if it's empty or starts like a report" {
+  (start, middle, end, rest) = (each(starts), each(middles), each(ends), each(rests))
+  expect_judged("{start}{middle}{end}{rest}")
+}
+
+test "a first line may have any size, and any bytes" (size: u16, byte: u8, has_rest: Bool) {
+  line =
+    concat(["Base: ", List.filled(size, byte), " passage", if byte % 3 == 0 { "." } else { "" }])
+  expect_judged(concat([line, if has_rest { "\nKetil" } else { "" }]))
+}
+
+// Tries a file by its own name, and through a link.
+fn expect_judged(contents: [u8]) {
+  line = contents.cut('\n').0
+  is_report =
+    line.starts_with("Base: ") and [" passage", " passages"].any(end => line.ends_with(end))
+  file_details.make_symlink("saved.txt", "link")
+  names: List<Path> = ["saved.txt", "link"]
+  for name in names {
+    io.save("saved.txt", contents)
+    var is_saved = true
+    deliver(name, [], (take out) => {
+      out.add("new")
+      out
+    }) catch _ {
+      is_saved = false
+    }
+
+    expect is_saved == (contents.is_empty() or is_report)
+    expect io.read("saved.txt") == if is_saved { "new".bytes } else { contents }
+    expect io.list_names(".") == ["link", "saved.txt"]
+  }
 }
