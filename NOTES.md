@@ -1,12 +1,9 @@
 # Notes
 
 ## Open questions
-- The ticket says that `--out` replaces FILE without asking, but rule 5 forbids overwriting a
-  manuscript. So a FILE that's the run's base or one of its copies is refused. So is its spelling
-  file, which isn't a manuscript but can't be made again either. Is that right?
-- A manuscript that the run doesn't read can't be told from any other file, so it's replaced. That
-  happens to base.txt in `report --out base.txt A.txt B.txt`, where the report's name was forgotten.
-  Should `--out` refuse to replace a file that doesn't start like a report?
+- A manuscript that the run doesn't read is told from a report by its first line alone. So one that's
+  empty, or starts with a line like `Base: AM 132, first passage`, would still be replaced. The ticket
+  gives that test, and also says that no manuscript is ever overwritten. Is the test enough?
 
 ## Rules that must always hold
 1. A copy's distance is the one that the slow, full table gives, even when its scribe skipped a long
@@ -15,7 +12,7 @@
 3. A reading is listed once, under its passage, and names all the copies that have it and no others.
 4. A dozen copies of a fifty-thousand-word saga, fragments among them, collate in seconds, and the
    full table is never held in memory.
-5. None of my manuscripts is ever changed or overwritten.
+5. None of my manuscripts is ever changed or overwritten, whether or not the run reads it.
 6. No listed long gap has 8 words in a row that are in both its base words and its reading.
 7. With `--loose` or `--spelling`, rules 1, 2, 3 and 6 hold of the words' regular forms, without the
    marks. Rule 4 holds with 500 spelling lines, and each copy spelled its own way.
@@ -79,8 +76,11 @@
   otherwise the first `words` line.
 
 ## With `report --out FILE`
-- A FILE that's one of the run's inputs, by any name or link, can't be saved in, so the exit code is 1.
-- Nor can a pipe or a device, which could be left with part of a report.
+- A FILE that's refused gives exit code 1. A pipe or a device is, since it could be left with part of
+  a report.
+- What's in FILE is judged just before the save, so an input that's at fault is named first.
+- If FILE has no line feed, all of it is its first line. A byte-order mark or a carriage return is
+  part of that line, so a report that an editor has saved with either is refused.
 - If FILE is a symbolic link, the file that it leads to is replaced, and the link stays.
 - FILE keeps its permissions. It's refused if the user may not write it or its folder.
 - Once FILE has been replaced, the run succeeds, even if the disk then fails to sync its folder. A

@@ -22,8 +22,10 @@ FILE is replaced without asking, and all at once, so it never has just a part of
 fails leaves it as it was. Its folder has to exist. A run that's interrupted may leave a hidden file
 beside it.
 
-FILE can't be the base, a copy or the spelling file, by any name. But a manuscript that the run
-doesn't read is replaced like any other file, so don't leave out the name after `--out`.
+A FILE that exists is only replaced if it's empty, or its first line starts with `Base: ` and ends
+with ` passage` or ` passages`, as a report's does. Any other is refused, and so is one that can't be
+read. For a link, that goes by the file that it leads to. FILE can't be the base, a copy or the
+spelling file, by any name, whatever they start with.
 
 ## Reading the report
 These lines are from the report above.
@@ -153,7 +155,9 @@ the number of its runs, so a copy that keeps 8 of every 28 words of a million ta
 
 **Proved** of your files
 - `report` saves no file but the one that `--out` names, and only once the system has said that it's
-  neither the base nor a copy in that run. Your other manuscripts aren't protected.
+  neither the base nor a copy in that run.
+- It only saves there if the system has said that no file is there, or the file is empty, or its first
+  line is like a report's.
 - `invent` only makes folders and new files, so it replaces nothing.
 
 The claims to read are on `collate_file` and `collate_file_loosely` in src/copies.stet, `collate` and

@@ -183,6 +183,8 @@ fn main() -> u8 {
         io.report(1, "collate: {name}: line {fault.line_number}: {fault.problem.message}")
       output.IsAnInput { name } =>
         io.report(1, "collate: {name}: it's one of the inputs, so the report can't replace it")
+      output.IsNotAReport { name } =>
+        io.report(1, "collate: {name}: it doesn't start like a report, so it can't be replaced")
     }
   }
 

@@ -716,6 +716,40 @@ test "a place where the report can't be saved is named, and nothing changes" wit
   })
 }
 
+test "a file that can't be read isn't replaced" with scenarios {
+  with_edition(() => {
+    make_link("link", "reports/latest.txt")
+    main_host().edit_disk(disk => {
+      with Fs, Disk, FileInfo, FileControl = edit disk {
+        file_details.chmod("reports/latest.txt", 0o200)
+      }
+    })
+
+    name = each("reports/latest.txt", "link")
+    expect_refused("report --out {name} base.txt A.txt", "\"{name}\": access is denied")
+  })
+}
+
+test "an input isn't replaced even if it's empty or starts like a report" with scenarios {
+  with_edition(() => {
+    (name, text) = each(("base.txt", exact_report), ("A.txt", exact_report), ("rules.txt", ""))
+    write_file(name, text)
+    expect_refused(
+      "report --spelling rules.txt --out {name} base.txt A.txt",
+      "{name}: it's one of the inputs, so the report can't replace it",
+    )
+  })
+}
+
+test "a report can be saved over itself, whatever its base is" with scenarios {
+  with_edition(() => {
+    base = each("b.txt", "two\nlines.txt")
+    write_file(base, each("", "Ketil", "Ketil\n\nrode"))
+    command = "report {each("", "--loose")} --out saved.txt '{base}' A.txt"
+    for _ in 0..2 { expect run_command(command) == CommandResult {} }
+  })
+}
+
 test "a disk that fills up leaves every file as it was" with scenarios {
   with_edition(() => {
     make_link("link", "reports/latest.txt")

@@ -4,6 +4,7 @@ import io
 
 pub type Output = stdout | file(Writer)
 pub data IsAnInput { name: Text }
+pub data IsNotAReport { name: Text }
 
 pub fn Output.add(edit self, bytes: [u8]) {
   match edit self {
@@ -38,6 +39,7 @@ pub spec fn is_found_expendable(path: Path) -> Bool {
 pub inline fn deliver(path: Path?, inputs: [Path], fill: fn(take Output) -> Output fails io.Error) {
   if path is some(target) {
     spare_inputs(target, inputs)
+    spare_manuscript(target)
     save(target, fill)
   } else {
     io.with_stdout(_ => { _ = fill(:stdout) })
@@ -52,6 +54,35 @@ fn spare_inputs(path: Path, inputs: [Path]) {
 
   for input in inputs {
     if io.is_same_file(path, input) { fail IsAnInput { name: path.display() } }
+  }
+}
+
+// Fails if `path` leads to a file that may be a manuscript, or to one that can't be read.
+fn spare_manuscript(path: Path) {
+  claim if succeeds { is_found_expendable(path) }
+
+  if io.stat(path) is none { return }
+
+  file = io.open(path)
+  if file.size() > 0 and not starts_like_report(file) { fail IsNotAReport { name: path.display() } }
+}
+
+// It reads no further than it has to, since the file may be large.
+fn starts_like_report(file: io.File) -> Bool {
+  if file.read_exact(0, 6) != "Base: ".bytes { return false }
+
+  var line = List<u8>(), piece = [u8(0); 4096]
+  loop {
+    invariant not line.has('\n') and every contents: List<u8> {
+      if io.holds(file.name, contents) { contents.starts_with(line) }
+    }
+
+    size = file.read_at(line.size, edit piece)
+    end = piece[..size].find_or_end('\n')
+    line.extend(piece[..end])
+    if size == 0 or end < size {
+      return line.ends_with(" passage") or line.ends_with(" passages")
+    }
   }
 }
 

@@ -30,6 +30,13 @@ ln -s saga/copies/B.txt B.txt
 expect_refused saga/copies/B.txt 'one of the inputs' B.txt
 expect_refused saga/copies/B.txt 'one of the inputs' /dev/stdin < B.txt
 expect_refused nowhere/../saga/base.txt 'no such file'
+
+# Nor is a manuscript replaced that the run doesn't read.
+ln saga/copies/C.txt C.txt
+for name in saga/copies/B.txt shelf/B.txt B.txt C.txt; do
+  expect_refused "$name" "doesn't start like a report"
+done
+
 cksum saga/base.txt saga/copies/* | cmp - sums
 
 mkfifo queue
@@ -38,7 +45,7 @@ expect_refused queue 'a pipe'
 
 # A write fails in the middle of the report.
 mkdir reports
-echo old | tee old > reports/latest.txt
+echo 'Base: old, 1 word in 1 passage' | tee old > reports/latest.txt
 (ulimit -f 200; expect_refused reports/latest.txt 'too large' saga/copies/[B-L].txt)
 cmp old reports/latest.txt
 [ "$(ls -A reports)" = latest.txt ]
