@@ -559,6 +559,38 @@ test "a line at fault in the spelling file is named, and there's no report" with
   })
 }
 
+test "a remark in the spelling file hides no variant, and makes none" with scenarios {
+  with_tool(() => {
+    write_file(
+      "rules.txt",
+      "letters th þ ð # thorn and eth\nwords ok og\t#the same word\nletters k c#h\n",
+    )
+    copies: List<(Str, Str)> = [("A.txt", "C#hetil thorn his teeþ og that\n")]
+    expect report_on("Ketil and his teeth ok þat\n", copies, "--spelling rules.txt")
+      == CommandResult {
+        stdout: """
+          Base: base, 6 words in 1 passage
+          Ignoring capitals, punctuation and the spellings in rules
+
+          Copy  Words  Distance  Variants
+          A         6         1         1
+
+          Passage 1
+            1.2             "and"] "thorn" A
+
+          """,
+      }
+  })
+}
+
+test "a remark doesn't count toward a line's two spellings" with scenarios {
+  with_tool(() => {
+    write_file("rules.txt", "words ok og\nletters th # þ\n")
+    expect report_on("þat\n", [("A.txt", "that\n")], "--spelling rules.txt")
+      == refusal("rules.txt: line 2: expected letters or words, and then two or more spellings")
+  })
+}
+
 test "the spelling file is read first, wherever it's named" with scenarios {
   with_tool(() => {
     command = "report lost.txt gone.txt --spelling rules.txt"
