@@ -87,6 +87,7 @@ table Letter | text: Str {
   thorn      | "þ"
   hyphen     | "-"
   invisible  | "\u{ad}"
+  inner_hash | "b#"
 }
 
 type Word = List<Letter> where 1 <= it.size <= 4
@@ -109,4 +110,33 @@ test "faults and forms are the plain version's" (letters: Lines, words: Lines, t
   for word in spellings + [spellings.join("")] + tried.map(word => written(word)) {
     expect rules.regular_form(word) == model.form(word)
   }
+}
+
+table Opening | text: Str {
+  spaced      | " # "
+  joined      | "\t#"
+  doubled     | "\u{a0}##\u{2028}"
+}
+
+type Kind = letters | words
+type Remark = List<Word> where it.size <= 3
+data Remarked { kind: Kind?, spellings: Remark, opening: Opening, remark: Remark }
+type RemarkedLines = List<Remarked> where it.size <= 3
+
+test "a remark on any line changes no fault and no form" (lines: RemarkedLines) {
+  var bare = "", remarked = "", tried: List<Text> = ["#"]
+  end = each("\n", "\r", "\u{2029}")
+  for line in lines {
+    (spellings, remark) =
+      (line.spellings.map(word => written(word)), line.remark.map(word => written(word)))
+    rule = "{line.kind?.name else ""} {spellings.join(" ")}"
+    bare.add("{rule}{end}")
+    remarked.add("{rule}{line.opening.text}{remark.join(" ")}{end}")
+    tried.extend(spellings + remark)
+  }
+
+  expect fault_of(remarked) == fault_of(bare)
+  if fault_of(bare) is not none { return }
+
+  for word in tried { expect form_by(remarked, word) == form_by(bare, word) }
 }
