@@ -69,8 +69,8 @@
 - Copies share a reading if its regular forms are the same. Each spelling of it is given once, as the
   manuscripts have it, in order of first copy.
 - A form isn't composed again after its letters are replaced or its punctuation is dropped.
-- In the spelling file, `letters` and `words` are in small letters, a byte-order mark at the start is
-  ignored, and a `#` after a line's first word is a spelling. One line may repeat a spelling.
+- In the spelling file, `letters` and `words` are in small letters, and a byte-order mark at the start
+  is ignored. One line may repeat a spelling.
 - U+2029 ends one line of the spelling file.
 - If several of its lines are at fault, the first with a wrong shape or wrong letters is named, and
   otherwise the first `words` line.

@@ -67,7 +67,7 @@ The distance is still that of the whole texts, so a copy's variants may add up t
 your own rules, from a UTF-8 file like this:
 
     # Old Norse
-    letters th þ ð
+    letters th þ ð  # thorn and eth
     letters ok ⁊
     words ok og
 
@@ -77,11 +77,12 @@ A word gets its regular form in four steps.
 3. Its punctuation (Unicode's category P) is dropped.
 4. If it's now on a `words` line, it becomes that line's first.
 
-Blank lines are skipped, and so are those whose first word starts with `#`. Any other is `letters` or
-`words`, and then two or more spellings. Those on a `letters` line go through step 1, and those on a
-`words` line through steps 1 to 3, wherever the lines stand. A line is at fault if it has another
-shape, or if one of its spellings comes to nothing or is on an earlier line of the same kind. Then
-that line is named, and there's no report.
+A word that starts with `#` begins a remark, which runs to the line's end. A `#` later in a word is an
+ordinary character. Apart from its remark, a line is blank, or else it's `letters` or `words`, and
+then two or more spellings. Those on a `letters` line go through step 1, and those on a `words` line
+through steps 1 to 3, wherever the lines stand. A line is at fault if it has another shape, or if one
+of its spellings comes to nothing or is on an earlier line of the same kind. Then that line is named,
+and there's no report.
 
 Words are still quoted as their manuscripts have them. Copies share a reading if its regular forms
 are the same, and its spellings are joined by `=`:

@@ -31,8 +31,8 @@ pub fn parse(file: Str) -> Spelling {
   var rules = Spelling(), letters = Set<Text>(), words_lines = List<(Int, List<Str>)>()
   lines = lines_of(file)
   for index, line in lines {
-    parts = unicode.words(line)
-    if parts.is_empty() or parts[0].starts_with("#") { continue }
+    parts = words_before_remark(line)
+    if parts.is_empty() { continue }
 
     line_number = index + 1
     match parts {
@@ -60,6 +60,12 @@ pub fn parse(file: Str) -> Spelling {
 fn lines_of(file: Str) -> List<Text> {
   text = file.trim_prefix("\u{feff}").replace("\r\n", "\n")
   unicode.split_where(text, c => c is '\n' | '\r' | '\u{2029}').map(line => "{line}")
+}
+
+fn words_before_remark(line: Str) -> List<Str> {
+  var parts = unicode.words(line)
+  if parts.find_where(part => part.starts_with("#")) is some(remark) { parts.truncate(remark) }
+  parts
 }
 
 fn check(line_number: Int, spellings: [Text], is_on_earlier_line: fn(Str) -> Bool) {

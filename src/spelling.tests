@@ -50,7 +50,7 @@ test "a words line goes through the letters wherever they stand, and is only for
 }
 
 test "blank lines, comments and a byte-order mark are skipped" {
-  expect form_by("\u{feff}letters\ta\u{a0}b #\n \n  #letters a c\n#", "bc#") == "aca"
+  expect form_by("\u{feff}letters\ta\u{a0}b #\n \n  #letters a c\n#", "bc#") == "ac"
 }
 
 test "a spelling may be twice on one line, or on a line of each kind" {
