@@ -821,6 +821,28 @@ test "whichever call to the disk fails, a run saves all of its report or fails a
   })
 }
 
+test "an option that's given twice is refused, and nothing is saved" with scenarios {
+  with_edition(() => {
+    write_file("words.txt", "words ok og\n")
+    (name, command) = each(
+      ("--spelling", "report --spelling rules.txt --spelling words.txt base.txt A.txt"),
+      ("--spelling", "report --spelling=rules.txt base.txt A.txt --out new --spelling rules.txt"),
+      ("--out", "report --out one.txt --out two.txt base.txt A.txt"),
+      ("--loose", "report --loose --out one.txt --loose base.txt A.txt"),
+      ("--out", "invent --out one --out two --words 9"),
+      ("--words", "invent --out one --words 9 --words 9"),
+      ("--copies", "invent --out one --words 9 --copies 1 --copies 2"),
+      ("--seed", "invent --out one --words 9 --seed 1 --seed=2"),
+    )
+
+    before = disk_contents()
+    result = run_command(command)
+    expect result.exit_code == 2 and result.stdout == ""
+    expect result.stderr.contains("{name} was given twice")
+    expect disk_contents() == before
+  })
+}
+
 test "two runs may save in one file at once" with scenarios {
   with_edition(() => {
     command = "report --out reports/latest.txt base.txt"
