@@ -57,6 +57,8 @@
   changes during ten reads in a row, it counts as a file that can't be read.
 - If several files can't be read, the first on the command line is named, and nothing is printed.
   The spelling file counts as the first, wherever it stands.
+- An option that's given twice is refused even if it has the same value, or none, like `--loose`. But
+  `--help` prints the help, however often it's given.
 - If `invent` is interrupted, it leaves whole files but not all of them. Run it in a fresh folder.
 
 ## With `--loose` or `--spelling`

@@ -11,7 +11,8 @@ scribes' mistakes, to give you something to collate.
 `invent` writes a saga of 50,000 words and a dozen copies, in a new or empty folder. `--words`,
 `--copies` and `--seed` change that. `report` takes any UTF-8 files. White space separates words, and
 a blank line or U+2029 in the base starts a new passage. The exit code is 1 if a file can't be read or
-written, or a spelling file is at fault, and 2 for a wrong command line.
+written, or a spelling file is at fault, and 2 for a wrong command line, such as one that gives an
+option twice.
 
 ## Saving the report
 `report --out FILE` saves the report in FILE, and prints nothing. It works with the other options too.

@@ -173,8 +173,21 @@ fn run(command: Command) {
   }
 }
 
+fn read_options() -> Options {
+  options = cli.read<Options>("collate", reject_repeats: true)
+
+  // That lets a flag be given twice. Before `--`, an argument with two dashes can only be an
+  // option.
+  args = Env.args()
+  if args[..args.find_where(arg => arg == "--") else args.size].count(arg => arg == "--loose") > 1 {
+    fail cli.invalid("collate", "--loose was given twice")
+  }
+
+  options
+}
+
 fn main() -> u8 {
-  options = cli.read<Options>("collate") catch e { return cli.report(e) }
+  options = read_options() catch e { return cli.report(e) }
   run(options.command) catch e {
     return match e {
       cli.Error(mistake) => cli.report(mistake)

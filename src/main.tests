@@ -843,6 +843,13 @@ test "an option that's given twice is refused, and nothing is saved" with scenar
   })
 }
 
+test "a file that's named like an option doesn't repeat it" with scenarios {
+  with_edition(() => {
+    write_file("--loose", "")
+    expect run_command("report --loose --out=--out -- base.txt --loose") == CommandResult {}
+  })
+}
+
 test "two runs may save in one file at once" with scenarios {
   with_edition(() => {
     command = "report --out reports/latest.txt base.txt"
