@@ -782,6 +782,19 @@ test "a report can be saved over itself, whatever its base is" with scenarios {
   })
 }
 
+test "a link into a missing folder is said to be that, and saves once the folder is there"
+    with scenarios {
+  with_edition(() => {
+    make_link("latest", "drafts/latest.txt")
+    command = "report --out latest base.txt A.txt B.txt"
+    expect_refused(command, `"latest": no such file or folder`)
+
+    write_file("drafts/other.txt", "")
+    expect run_command(command) == CommandResult {}
+    expect read_file("drafts/latest.txt") == exact_report
+  })
+}
+
 test "a disk that fills up leaves every file as it was" with scenarios {
   with_edition(() => {
     make_link("link", "reports/latest.txt")
