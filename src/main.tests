@@ -795,6 +795,23 @@ test "a link into a missing folder is said to be that, and saves once the folder
   })
 }
 
+test "a save through links ends just as one by the name that they lead to" with scenarios {
+  with_edition(() => {
+    make_link("shelf", "gone")
+    folder = each("", "reports/", "reports/../", "gone/", "gone/deeper/", "gone/../", "shelf/")
+    target: Text = "{folder}{each("new.txt", "latest.txt", "rules.txt", "rules.txt/new.txt")}"
+    make_link("first-link", system.any_path(target))
+    make_link("reports/second-link", "../first-link")
+    link = each("first-link", "reports/second-link")
+
+    linked = run_command("report --out {link} base.txt A.txt")
+    after = disk_contents()
+    direct = run_command("report --out {target} base.txt A.txt")
+    expect linked == CommandResult { ..direct, stderr: direct.stderr.replace(target, link) }
+    expect disk_contents() == after
+  })
+}
+
 test "a disk that fills up leaves every file as it was" with scenarios {
   with_edition(() => {
     make_link("link", "reports/latest.txt")

@@ -39,6 +39,14 @@ done
 
 cksum saga/base.txt saga/copies/* | cmp - sums
 
+# For a link into a missing folder, there's just the one line.
+ln -s gone/latest.txt dangling
+ln -s "$PWD/dangling" chained
+for name in dangling chained; do
+  expect_refused "$name" 'no such file'
+  echo "collate: \"$name\": no such file or folder" | cmp - errors
+done
+
 mkfifo queue
 expect_refused queue 'a pipe'
 [ -p queue ]
