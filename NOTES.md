@@ -83,7 +83,9 @@
 - What's in FILE is judged just before the save, so an input that's at fault is named first.
 - If FILE has no line feed, all of it is its first line. A byte-order mark or a carriage return is
   part of that line, so a report that an editor has saved with either is refused.
-- If FILE is a symbolic link, the file that it leads to is replaced, and the link stays.
+- If FILE is a symbolic link, the file that it leads to is replaced or made, and the link stays. If
+  that file's folder is missing, the reason is "no such file or folder", as it is without a link. It's
+  the same for another user's link to nothing in a folder such as /tmp, which is never followed.
 - FILE keeps its permissions. It's refused if the user may not write it or its folder.
 - Once FILE has been replaced, the run succeeds, even if the disk then fails to sync its folder. A
   power cut after such a failure can put FILE back as it was.

@@ -1,5 +1,6 @@
 // Where a report goes: to standard output, or to a file that gets all of it or none.
 import file_changes { Writer }
+import file_details
 import io
 
 pub type Output = stdout | file(Writer)
@@ -39,6 +40,7 @@ pub spec fn is_found_expendable(path: Path) -> Bool {
 pub inline fn deliver(path: Path?, inputs: [Path], fill: fn(take Output) -> Output fails io.Error) {
   if path is some(target) {
     spare_inputs(target, inputs)
+    check_link(target)
     spare_manuscript(target)
     save(target, fill)
   } else {
@@ -54,6 +56,17 @@ fn spare_inputs(path: Path, inputs: [Path]) {
 
   for input in inputs {
     if io.is_same_file(path, input) { fail IsAnInput { name: path.display() } }
+  }
+}
+
+// A save won't follow a link into a missing folder, but says that it's denied, and logs that the
+// link should be removed. `resolve_link` refuses the same links without that.
+fn check_link(path: Path) {
+  is_dangling = io.exists(path) and io.stat(path) is none
+  if not is_dangling { return }
+
+  _ = file_details.resolve_link(path) catch e {
+    fail io.error(path, if e.reason is :denied { :missing } else { e.reason })
   }
 }
 
