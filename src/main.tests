@@ -388,6 +388,82 @@ test "a leaf of the invented saga has its slip listed" with scenarios {
   })
 }
 
+test "a leaf of the invented saga is no witness to its opening" with scenarios {
+  with_tool(() => {
+    _ = run_command("invent --out saga --copies 1")
+    base = read_file("saga/base.txt") else panic("it was invented")
+    leaf = base.words().list()[9904..9944].join(" ")
+
+    entries = report_on(base, [("L.txt", leaf)], each("", "--loose")).stdout
+      .lines()
+      .filter(line => line.starts_with("  "))
+    expect entries.size == 2
+    expect entries[0].starts_with("  1.1-237.40 ") and entries[0].ends_with("] omitted L")
+    expect entries[1].starts_with("  238.36-1196.44 ") and entries[1].ends_with("] omitted L")
+  })
+}
+
+test "a long gap that's near the start or the end reaches it" with scenarios {
+  with_tool(() => {
+    first = "Ketil and his two sons took their horses and rode home."
+    death = "Then he fell, and that was his death, as the old men tell it."
+    base = "{first}\n\n{filler("a", 25)}\n\n{death}\n\n{filler("b", 25)}\n\nSo all went home.\n"
+    expect report_on(base, [
+      ("E.txt", "{first}\n"),
+      ("L.txt", "and that was his death, as the old men tell it.\n"),
+      ("S.txt", "and sons was his death, as the old men tell it.\n"),
+      ("O.txt", "Ketil and his {death} {filler("b", 25)} So all went home.\n"),
+    ])
+      == CommandResult {
+        stdout: """
+          Base: base, 79 words in 5 passages
+
+          Copy  Words  Distance  Variants
+          E        11        68         1
+          L        11        68         2
+          S        11        68         2
+          O        46        33         1
+
+          Passage 1
+            1.1-3.3         "Ketil and his" … "Then he fell," (39 words)] omitted L
+            1.1-3.5         "Ketil and his" … "fell, and that" (41 words)] "and sons" S
+            1.4-2.25        "two sons took" … "a23 a24 a25" (33 words)] omitted O
+
+          Passage 2
+            2.1-5.4         "a1 a2 a3" … "all went home." (68 words)] omitted E
+
+          Passage 4
+            4.1-5.4         "b1 b2 b3" … "all went home." (29 words)] omitted L S
+
+          """,
+      }
+  })
+}
+
+test "a long gap reaches back over seven words, and not over eight" with scenarios {
+  with_tool(() => {
+    expect report_on("{filler("w", 8)} {filler("a", 25)} {filler("b", 10)}\n", [
+      ("seven.txt", "w1 w2 X w4 w5 w6 w7 {filler("b", 10)}\n"),
+      ("eight.txt", "w1 w2 X w4 w5 w6 w7 w8 {filler("b", 10)}\n"),
+    ])
+      == CommandResult {
+        stdout: """
+          Base: base, 43 words in 1 passage
+
+          Copy   Words  Distance  Variants
+          seven     17        27         1
+          eight     18        26         2
+
+          Passage 1
+            1.3             "w3"] "X" eight
+            1.3-1.33        "w3 w4 w5" … "a23 a24 a25" (31 words)] "X w4 w5 w6 w7" seven
+            1.9-1.33        "a1 a2 a3" … "a23 a24 a25" (25 words)] omitted eight
+
+          """,
+      }
+  })
+}
+
 test "--loose looks past capitals and punctuation, and gives each spelling of a reading"
     with scenarios {
   with_tool(() => {
