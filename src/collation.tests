@@ -115,7 +115,7 @@ test "the distance is the full table's, and variants that aren't split account f
   witness_words: List<Word>,
 ) {
   (base, witness) = (base_words.map(word => word.name), witness_words.map(word => word.name))
-  if plain.splits_a_gap(base, witness) {
+  if plain.splits_a_gap(base.map(word => "{word}"), witness.map(word => "{word}")) {
     expect_plain_version(base.join(" "), witness.join(" "))
   } else {
     expect_exact_distance(base, witness)
@@ -165,8 +165,34 @@ test "so do the variants of excerpts, and of a copy whose base is excerpts" (see
   expect_plain_version(base, witness)
 }
 
+test "so do the variants of texts with a long gap near an edge" (seed: u32) {
+  (base, witness) = samples.near_edges(seed)
+  expect_plain_version(base, witness)
+}
+
+// Each of these words is followed by some others.
+fn scattered(edit rng: random.Rng, words: [Text]) -> List<Text> {
+  words.flat_map(word => [word] + List.filled(rng.below(15), "other"))
+}
+
+test "a leaf is two omissions, though the saga's edges have a few of its own edges' words" (
+  seed: u32,
+) {
+  var rng = random.new(seed)
+  leaf: List<Text> = List.filled_by(rng.between(22, 60), at => "{at}")
+  lost: List<Text> = List.filled(rng.between(20, 200), "lost")
+  before = scattered(edit rng, leaf.first_items(rng.below(8))) + lost
+  after = lost + scattered(edit rng, leaf.last_items(rng.below(8))) + leaf.last_items(rng.below(2))
+  saga = before + leaf + after
+
+  expect variants_of(saga.join(" "), leaf.join(" "))
+    == [(0, before.size, ""), (before.size + leaf.size, saga.size, "")]
+  expect variants_of(leaf.join(" "), saga.join(" "))
+    == [(0, 0, before.join(" ")), (leaf.size, leaf.size, after.join(" "))]
+}
+
 test "no long gap has 8 words in a row in both its base words and its reading" (seed: u32) {
-  (base, witness) = samples.excerpts(seed)
+  (base, witness) = each(samples.excerpts(seed), samples.near_edges(seed))
   base_words = base.words().list()
   for (start, end, reading) in variants_of(base, witness) {
     (lemma, added) = (" {base_words[start..end].join(" ")} ", reading.words().list())

@@ -36,11 +36,17 @@ pub fn collate(base_text: Str, witness_text: Str) -> Collation {
 
 // Returns the distance, and the variants' places.
 fn compare(base: [Text], witness: [Text]) -> (Int, List<Place>) {
+  (base_ids, witness_ids) = numbered(base, witness)
+  found = afresh(base_ids, witness_ids, (0, base.size, 0, witness.size))
+  places =
+    reach_edges(base_ids, witness_ids, found, gap => split(base_ids, witness_ids, gap) else [gap])
+  (full_table.distance(base_ids, witness_ids), places)
+}
+
+fn numbered(base: [Text], witness: [Text]) -> (List<Int>, List<Int>) {
   var ids = Map<Text, Int>()
   for at, word in base + witness { ids[word] = at }
-  (base_ids, witness_ids) = (base.map(word => ids[word]), witness.map(word => ids[word]))
-  places = afresh(base_ids, witness_ids, (0, base.size, 0, witness.size))
-  (full_table.distance(base_ids, witness_ids), places)
+  (base.map(word => ids[word]), witness.map(word => ids[word]))
 }
 
 // The forms of the words that aren't marks, and where those words are. With no rules, a word is its
@@ -78,9 +84,61 @@ fn afresh(base: [Int], witness: [Int], place: Place) -> List<Place> {
   join_long_gaps(differences).flat_map(variant => split(base, witness, variant) else [variant])
 }
 
-pub fn splits_a_gap<T: Equal>(base: [T], witness: [T]) -> Bool {
-  join_long_gaps(full_table.alignment(base, witness).1)
-    .any(variant => gap_of(variant) >= 20 and sides_of_run(base, witness, variant, 8) is not none)
+fn reach_edges(
+  base: [Int],
+  witness: [Int],
+  take places: List<Place>,
+  parts_of: fn(Place) -> List<Place>,
+) -> List<Place> {
+  if places.find_where(place => gap_of(place) >= 20) is some(at) {
+    (start, end, first, last) = places[at]
+    if start < 8 or first < 8 {
+      gap = trim_start(base, witness, trim_end(base, witness, (0, end, 0, last)))
+      places = parts_of(gap) + places[at + 1..]
+    }
+  }
+
+  if places.find_last_where(place => gap_of(place) >= 20) is some(at) {
+    (start, end, first, last) = places[at]
+    if base.size - end < 8 or witness.size - last < 8 {
+      whole = (start, base.size, first, witness.size)
+      gap = trim_end(base, witness, trim_start(base, witness, whole))
+      places = places[..at] + parts_of(gap)
+    }
+  }
+
+  places.filter(place => place.0 < place.1 or place.2 < place.3)
+}
+
+fn trim_start(base: [Int], witness: [Int], place: Place) -> Place {
+  var (start, end, first, last) = place
+  while start < end and first < last and base[start] == witness[first] {
+    (start, first) = (start + 1, first + 1)
+  }
+
+  (start, end, first, last)
+}
+
+fn trim_end(base: [Int], witness: [Int], place: Place) -> Place {
+  var (start, end, first, last) = place
+  while start < end and first < last and base[end - 1] == witness[last - 1] {
+    (end, last) = (end - 1, last - 1)
+  }
+
+  (start, end, first, last)
+}
+
+// Whether any gap is split, before or after it reaches an edge.
+pub fn splits_a_gap(base: [Text], witness: [Text]) -> Bool {
+  (base_ids, witness_ids) = numbered(base, witness)
+  joined = join_long_gaps(full_table.alignment(base_ids, witness_ids).1)
+  var is_split = joined.any(variant => split(base_ids, witness_ids, variant) is not none)
+  _ = reach_edges(base_ids, witness_ids, joined, gap => {
+    if split(base_ids, witness_ids, gap) is not none { is_split = true }
+    [gap]
+  })
+
+  is_split
 }
 
 // Returns none unless it's a long gap with a run of 8 words.

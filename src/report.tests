@@ -224,6 +224,11 @@ test "a loose report on excerpts is the plain version's" (seed: u32) {
   expect_plain_loose_report(seed, [base, witness, witness])
 }
 
+test "a loose report on gaps near the edges is the plain version's" (seed: u32) {
+  (base, witness) = samples.near_edges(seed)
+  expect_plain_loose_report(seed, [base, witness, witness])
+}
+
 // Sections are of regular words, so the marks move their edges.
 test "loose entries at the edge of a section are the plain version's" {
   words = List.filled_by(section_words + each(0, 3), at => " w{at} ").join("")

@@ -118,6 +118,31 @@ pub fn excerpts(seed: Int) -> (Text, Text) {
   if rng.chance(0.7) { texts } else { (texts.1, texts.0) }
 }
 
+// Returns two texts with a long gap or two, and few words outside those at either end. There the
+// texts have slips, short gaps and chance matches. Either may come first, as the base.
+pub fn near_edges(seed: Int) -> (Text, Text) {
+  var rng = random.new(seed), whole = List<Int>(), kept = List<Int>()
+  vocabulary = Vocabulary([2, 4, 30, 3000][rng.below(4)])
+  slip_chance = [0.0, 0.1, 0.3][rng.below(3)]
+  edge_sizes = (rng.below(11), rng.below(11))
+  for index, size in [edge_sizes.0, [0, 5, 12, 40][rng.below(4)], edge_sizes.1] {
+    if index > 0 and rng.chance(0.8) {
+      whole.extend(vocabulary.compose(edit rng, rng.between(15, 60)))
+    }
+
+    piece = vocabulary.compose(edit rng, size)
+    for word in vocabulary.transcribe(edit rng, piece, slip_chance) {
+      kept.push(word)
+      if rng.chance(0.03) { kept.extend(vocabulary.compose(edit rng, rng.below(20))) }
+    }
+
+    whole.extend(piece)
+  }
+
+  texts = (vocabulary.to_text(whole), vocabulary.to_text(kept))
+  if rng.chance(0.5) { texts } else { (texts.1, texts.0) }
+}
+
 // Adds new words, or repeats some that are there already.
 fn add_stretch(edit rng: Rng, vocabulary: Vocabulary, edit words: List<Int>) {
   size = rng.between(0, words.size / 3)
