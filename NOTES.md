@@ -43,7 +43,12 @@
   sides, then the first in the base, and then the first in the copy. A side's gap is the difference
   between its numbers of base and copy words.
 - A side that's a long gap with such a run is split in the same way. Any other is collated afresh by
-  all the rules, as if it were the whole of both texts, and isn't joined to anything outside it.
+  the rules above, as if it were the whole of both texts, and isn't joined to anything outside it.
+- Last, and just once, for the whole texts: if the base or the copy has fewer than 8 words before the
+  first long gap, that gap reaches back to the start of both, and takes in any variants there. Words
+  that agree at its end are left out of it, and after that those at its start. If it's still a long
+  gap, with a run of 8, it's split as above. Otherwise what's left, if anything, is one variant. Then
+  the same is done in mirror image, for what's now the last long gap and the end of the texts.
 - The distance is that of the whole texts, even where the variants add up to more.
 - A variant is listed under the passage where it starts. An addition goes with the word before it,
   even at the start of a passage. A copy's own line and paragraph breaks are ignored.
@@ -63,7 +68,7 @@
 
 ## With `--loose` or `--spelling`
 - Words match if their regular forms do. A word whose form is empty is a mark. Ties and long gaps go
-  by the forms alone, so marks don't count toward a gap's 20 words or a run's 8.
+  by the forms alone, so marks don't count toward a gap's 20 words, a run's 8 or an edge's 8.
 - Marks count in places and in every printed number of words. So they're among the ten words that a
   lemma may have before it's cut short, and among the three at each of its ends.
 - A variant's base words, and its reading, have the marks between their words but none outside. An

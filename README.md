@@ -57,9 +57,14 @@ A name that has an invisible character is always quoted.
 A fragment, or a copy that skips or adds a long passage, has a long gap: a variant whose base words
 and reading differ in number by 20 or more. Wherever both have the same 8 words in a row, the copy is
 taken to agree with the base, and the gap is split there. So a leaf is listed as two omissions, with
-its own slips between them. That has two limits:
+its own slips between them. If either text has fewer than 8 words before the first long gap, or after
+the last, those may be chance matches. So the gap reaches to that edge, and only the words that agree
+at its two ends are left out of it. There are four limits:
 - Fewer than 8 words in a row can stay inside a gap's reading, though the base has them too.
 - A formula that recurs can be put in the wrong place.
+- A few true words at a text's edge can land in a gap's reading.
+- Elsewhere, a chance match beside a long gap can still make words that the copy has be listed as
+  omitted.
 
 The distance is still that of the whole texts, so a copy's variants may add up to more.
 
@@ -114,7 +119,7 @@ There are two limits:
   a window that's too narrow to need a band.
 - src/align.stet widens that limit until a path fits, and traces the path back from a few saved rows.
 - src/long_gaps.stet joins a path's long gaps, and splits them around the runs that src/runs.stet
-  finds.
+  finds. src/edges.stet has the first and last of them reach the texts' edges.
 - src/collation.stet, src/apparatus.stet, src/entries.stet and src/report.stet turn the paths into
   the report.
 - src/output.stet prints it, or writes it to a hidden file that then takes FILE's place.
@@ -203,9 +208,10 @@ and swallowing a run in src/collation.stet.
 - With either option, that the marks outside a variant are left out of it, which of a doubled word's
   spellings is quoted, and how a reading's spellings are grouped and printed. The report is compared
   with the plain version's on respelled texts, and the reader rebuilds every copy's forms from it.
-- That ties are broken, and long gaps joined and split, as NOTES.md says. That includes which run a
-  gap is split at, and how its sides are collated. Windows are compared with a plain table on every
-  short pair, and whole copies on generated pairs with long gaps, excerpts and recurring formulas.
+- That ties are broken, and long gaps joined, split and taken to an edge, as NOTES.md says. That
+  includes which run a gap is split at, and how its sides are collated. Windows are compared with a
+  plain table on every short pair, and whole copies on generated pairs with long gaps, excerpts,
+  recurring formulas and chance matches at their edges.
 - That the check on variants that meet never stops a good run. For that, a cheapest path has to match
   a whole word of each anchor, and the proof only shows that it touches one. It's tested on generated
   texts that are built to tempt a false anchor.

@@ -4,6 +4,7 @@ part proofs/collation
 import ./align { Alignment, Corner, Difference, Span, agree, are_in_step, is_alignment, resumes }
 import ./anchors
 import ./draft { Draft }
+import ./edges
 import ./letters
 import ./levenshtein
 import ./lexicon { WordId, not_in_base }
@@ -19,7 +20,8 @@ pub type Collation {
   pub readonly word_count: Int,
   pub readonly distance: Int = 0,
   pub readonly variants: Variants,
-  last_end: Int = -1,  // where the last variant ends
+  last_end: Int = -1,          // where the last variant ends
+  gaps: List<edges.Gap> = [],  // the windows' long gaps, once they've been joined and split
 }
   // The variants are in the order of the base, with at least one word between each and the next.
   // That's checked as each is added.
@@ -106,9 +108,64 @@ pub fn collate(base: Manuscript, rough: Draft) -> Collation {
   prefetch_windows(base, rough, is_anchor)
 
   // The alignment doesn't depend on the anchors, so a second try always succeeds.
-  align_between_anchors(base, rough, edit is_anchor, route)
+  found = align_between_anchors(base, rough, edit is_anchor, route)
     else align_between_anchors(base, rough, edit is_anchor, route)
     else panic("the gaps to be joined have no anchor between them")
+
+  if not edges.may_move(found.gaps, found.variants.count, base.ids.size, found.word_count) {
+    return found
+  }
+
+  reach_edges(base, rough, found)
+}
+
+// A gap may reach past anchors to an edge, so this takes the whole copy as one window.
+simd fn reach_edges(base: Manuscript, rough: Draft, found: Collation) -> Collation {
+  proved require rough.base_words == base.words and found.is_of(base.words, rough.words)
+  claim result.is_of(base.words, rough.words)
+
+  var window = Window {}
+  window.load(base, rough, 0, rough.slips.size)
+  placed = differences_of(found.variants)
+  proof variants_align(base, rough.words, window.ids, found.variants.changes, placed, Corner {
+    row: base.ids.size,
+    column: rough.words.size,
+  })
+
+  differences = edges.reach(base.ids, window.ids, placed)
+
+  var revised = Collation {
+    word_count: found.word_count,
+    distance: found.distance,
+    variants: Variants(0),
+  }
+
+  revised.add_differences(base, rough.text, edit window, differences)
+  revised.variants.trim()
+  revised
+}
+
+// Where each variant is in the base and in the copy.
+fn differences_of(all: Variants) -> List<Difference> {
+  claim are_placed(all.changes, result)
+
+  var differences = List<Difference>()
+  var surplus = 0  // how many more words the copy has had than the base
+  for done, variant in all.list() {
+    invariant are_placed(all.changes[..done], differences)
+    invariant surplus == surplus_at(resumes(0, differences, done))
+
+    size = variant.word_count()
+    column = variant.start + surplus
+    differences.push(Difference {
+      base: Span { start: variant.start, end: variant.end },
+      witness: Span { start: column, end: column + size },
+    })
+
+    surplus += size - (variant.end - variant.start)
+  }
+
+  differences
 }
 
 // Reading the copy has pushed most of the lexicon out of the cache. So this loads what the windows
@@ -249,13 +306,19 @@ inline fn Collation.add_window(
   var Alignment { distance, differences } =
     align.align(base.ids[start..end], window.ids, base.ids[..start])
   if differences.any(difference => is_long(difference)) {
+    column = start + @word_count - base.ids.size
     for difference in differences {
-      if is_long(difference) {
-        note_long(difference.shifted(start, start + @word_count - base.ids.size))
-      }
+      if is_long(difference) { note_long(difference.shifted(start, column)) }
     }
 
     differences = long_gaps.revise(base.ids[start..end], window.ids, base.ids[..start], differences)
+    for at, difference in differences {
+      if not is_long(difference) { continue }
+
+      reading = long_gaps.words(base.ids[..start], window.ids, difference.witness)
+      place = difference.shifted(start, column)
+      @gaps.push(edges.Gap(base.ids, place, reading, @variants.count + at))
+    }
   }
 
   @add_differences(base, rough.text, edit window, differences)
@@ -328,7 +391,7 @@ type Window {
 
 // Covers the draft's slips from `first` up to but not including `last`, and the runs between them.
 simd fn Window.load(edit self, base: Manuscript, rough: Draft, first: Int, last: Int) {
-  proved require rough.base_words == base.words and 0 < first < last <= rough.slips.size
+  proved require rough.base_words == base.words and 0 <= first < last <= rough.slips.size
   claim @is_loaded(base, rough.text) and @strangers_spelled == 0
   claim @start == rough.slips[first].start and @end == rough.slips[last - 1].end
   claim rough.slips[first].column() <= rough.slips[last - 1].column_end()
@@ -341,10 +404,10 @@ simd fn Window.load(edit self, base: Manuscript, rough: Draft, first: Int, last:
   @start = rough.slips[first].start
   @end = @start
 
-  var at = rough.slips[first - 1].text_end
+  var at = rough.slips[max(first - 1, 0)].text_end  // The first slip is empty.
   spec column = rough.slips[first].column()
   for index in first..last {
-    invariant at == rough.slips[index - 1].text_end and @is_loaded(base, rough.text)
+    invariant at == rough.slips[max(index - 1, 0)].text_end and @is_loaded(base, rough.text)
     invariant @end == if index == first { @start } else { rough.slips[index - 1].end }
     invariant column + @words.size
       == if index == first { column } else { rough.slips[index - 1].column_end() }
@@ -352,7 +415,7 @@ simd fn Window.load(edit self, base: Manuscript, rough: Draft, first: Int, last:
       and @words == rough.words[column..column + @words.size]
 
     slip = rough.slips[index]
-    prove draft.is_slip(base.words, rough.words, rough.text, at, slip)
+    prove index == 0 or draft.is_slip(base.words, rough.words, rough.text, at, slip)
     @add_run(base, rough.text, slip.start)
     @add_words(base, rough.text, at, slip.text_end)
     @end = slip.end

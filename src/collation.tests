@@ -72,7 +72,20 @@ test "gaps are joined only if both are long and few words are between them" {
   expect variants_of(base, miscopied(20, 40))
     == [(0, 20, ""), (26, 27, "x"), (33, 34, "x"), (40, 100, "")]
   expect variants_of(base, numbers(20, 40)) == [(0, 20, ""), (40, 100, "")]
-  expect variants_of(base, numbers(19, 21)) == [(0, 19, ""), (21, 100, "")]
+  expect variants_of(base, "{numbers(0, 8)} {numbers(27, 29)}") == [(8, 27, ""), (29, 100, "")]
+}
+
+test "a long gap reaches an edge over short gaps, if either text has few words there" {
+  base = numbers(0, 100)
+  expect variants_of(base, numbers(19, 21)) == [(0, 100, "19 20")]
+  expect variants_of(base, numbers(79, 81)) == [(0, 100, "79 80")]
+  expect variants_of(numbers(19, 21), base) == [(0, 2, base)]
+}
+
+test "a gap that has reached an edge is split, if it then has a run" {
+  witness = "{numbers(30, 38)} {numbers(100, 140)}"
+  base = "x 30 31 32 33 x {numbers(0, 140)}"
+  expect variants_of(base, witness) == [(0, 36, ""), (44, 106, "")]
 }
 
 test "joined gaps are split again around a run, whichever text has them" {

@@ -34,30 +34,46 @@ pub fn revise(
       resumes(texts.origin, joined, done),
     )
 
-    if is_long(difference)
-        and split(words(lead, base, difference.base), words(lead, witness, difference.witness))
-          is some(parts) {
-      spec before = revised
-      add_parts(edit revised, difference, parts)
-      proof parts_fit(
-        texts.base,
-        texts.witness,
-        texts.origin,
-        before,
-        resumes(texts.origin, joined, done),
-        difference,
-        parts,
-        revised,
-      )
-    } else {
-      revised.push(difference)
-    }
+    add_split(edit revised, base, witness, lead, difference)
   }
 
   revised
 }
 
-fn words(lead: [WordId], text: [WordId], span: Span) -> List<WordId> {
+// Adds the difference, or its parts if it's a long gap with a run.
+pub inline fn add_split(
+  edit revised: List<Difference>,
+  base: [WordId],
+  witness: [WordId],
+  lead: [WordId],
+  difference: Difference,
+) {
+  spec texts = align.led(base, witness, lead)
+  spec here = resumes(texts.origin, old revised, (old revised).size)
+  proved require is_revised_to(texts.base, texts.witness, texts.origin, revised, here)
+  proved require is_next(texts.base, texts.witness, texts.origin, here, difference)
+  claim is_revised_to(
+    texts.base,
+    texts.witness,
+    texts.origin,
+    revised,
+    difference.last(texts.origin),
+  )
+
+  if is_long(difference)
+      and split(words(lead, base, difference.base), words(lead, witness, difference.witness))
+        is some(parts) {
+    spec before = revised
+    add_parts(edit revised, difference, parts)
+    proof parts_fit(
+      texts.base, texts.witness, texts.origin, before, here, difference, parts, revised,
+    )
+  } else {
+    revised.push(difference)
+  }
+}
+
+pub fn words(lead: [WordId], text: [WordId], span: Span) -> List<WordId> {
   proved require -lead.size <= span.start <= span.end <= text.size
   claim result == (lead + text)[lead.size + span.start..lead.size + span.end]
 

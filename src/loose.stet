@@ -162,8 +162,7 @@ fn wording_of(base: Base, written: Manuscript, places: [Int], found: Collation) 
     invariant surplus == surplus_of(changes[..done]) and wording.word_count == written.words.size
     invariant every change in changes[..done] { wording.spells(base.rules, written, change) }
 
-    size = variant.reading.bytes.split(' ').filter(part => part.size > 0).size
-    prove size == words.words_in(changes[done].reading).size
+    size = variant.word_count()
     if size > 0 {
       column = variant.start + surplus
       proof finds_reading(base.regular.words, changes, base.regular.words.size, forms, done)

@@ -6,6 +6,7 @@
 part proofs/variants
 
 import ./letters
+import ./words
 
 pub const section_words = 1 << offset_bits
 pub const min_record_size = 3
@@ -18,6 +19,13 @@ const long_header_size = min_record_size + 16
 
 // The copy has `reading` for the base's words from `start` up to but not including `end`.
 pub data Variant { start: Int, end: Int, reading: Text }
+
+// How many words its reading has.
+pub fn Variant.word_count(self) -> Int {
+  claim result == words.words_in(@reading.bytes).size
+
+  @reading.bytes.split(' ').filter(part => part.size > 0).size
+}
 
 // A variant as the proofs see it.
 pub spec data Change { start: Int, end: Int, reading: List<u8> }

@@ -5,8 +5,8 @@ import io
 import sha256
 import ./load
 
-// The hash of the report that comes of aligning each copy whole, and then splitting its long gaps.
-const expected = "86d17c938c547960118bf0202e420adb01492b88ad28aa8ed411a969adb379d4"
+// The hash of the report that comes of aligning each copy whole, and then revising its long gaps.
+const expected = "a78ffee08f2480f38b4ba90fc88dd7302fbb3ae6f419df35797cd50f35172f99"
 
 fn main() {
   program = Env.get("PROGRAM") else panic("PROGRAM isn't set")

@@ -258,3 +258,114 @@ proof fn settled_slip_is_cheapest(base: Manuscript, rough: Draft, route: Route, 
 
   unfold levenshtein.cell(lemma, reading, lemma.size, reading.size) 4
 }
+
+spec fn surplus_at(corner: Corner) -> Int { corner.column - corner.row }
+
+// Whether each difference has its variant's base words, and as many of the copy's as its reading,
+// and starts on the diagonal where the last one ended.
+spec fn are_placed(changes: [Change], differences: [Difference]) -> Bool {
+  differences.size == changes.size and every k in 0..changes.size {
+    differences[k].base.start == changes[k].start
+      and differences[k].base.end == changes[k].end
+      and differences[k].witness.end - differences[k].witness.start
+        == words_in(changes[k].reading).size
+      and surplus_at(differences[k].first(0)) == surplus_at(resumes(0, differences, k))
+  }
+}
+
+spec fn are_ids_of(base: Manuscript, witness: [List<u8>], ids: [WordId]) -> Bool {
+  ids.size == witness.size and every k in 0..ids.size { ids[k] == base.lexicon.id_of(witness[k]) }
+}
+
+// Variants that reproduce the copy as far as this corner are an alignment of its ids.
+proof fn variants_align(
+  base: Manuscript,
+  witness: [List<u8>],
+  ids: [WordId],
+  changes: [Change],
+  differences: [Difference],
+  end: Corner,
+) {
+  require are_ids_of(base, witness, ids), are_placed(changes, differences)
+  require 0 <= end.column <= witness.size,
+    applied(base.words, changes, end.row) == witness[..end.column]
+  require swallow_nothing(base.words, changes)
+  decreases changes.size
+  claim long_gaps.is_revised_to(base.ids, ids, 0, differences, end)
+
+  if changes.last() is some(change) {
+    count = changes.size - 1
+    (first, last) = (differences[count].first(0), differences[count].last(0))
+    before = applied(base.words, changes[..count], change.start) else []
+    prove witness[..end.column]
+      == before + words_in(change.reading) + base.words[change.end..end.row]
+    prove before == witness[..before.size]
+    variants_align(base, witness, ids, changes[..count], differences[..count], Corner {
+      row: change.start,
+      column: before.size,
+    })
+
+    prove first.column == before.size
+    prove witness[first.column..last.column] == words_in(change.reading)
+    ids_have_no_run(base, witness, ids, first, last)
+    ids_agree(base, witness, ids, last, end)
+  } else {
+    ids_agree(base, witness, ids, Corner { row: 0, column: 0 }, end)
+  }
+}
+
+spec fn is_stretch(base: Manuscript, witness: [List<u8>], first: Corner, last: Corner) -> Bool {
+  0 <= first.row <= last.row <= base.words.size and 0 <= first.column <= last.column <= witness.size
+}
+
+proof fn ids_agree(
+  base: Manuscript,
+  witness: [List<u8>],
+  ids: [WordId],
+  first: Corner,
+  last: Corner,
+) {
+  require are_ids_of(base, witness, ids), is_stretch(base, witness, first, last)
+  claim agree(base.ids, ids, first, last)
+    == (base.words[first.row..last.row] == witness[first.column..last.column])
+
+  prove every row in first.row..min(last.row, first.row + last.column - first.column) {
+    (base.ids[row] == ids[row - first.row + first.column])
+      == (base.words[row] == witness[row - first.row + first.column])
+  } by {
+    ids_match_as_words_do(base, row, witness[row - first.row + first.column])
+  }
+}
+
+proof fn ids_have_no_run(
+  base: Manuscript,
+  witness: [List<u8>],
+  ids: [WordId],
+  first: Corner,
+  last: Corner,
+) {
+  require are_ids_of(base, witness, ids), is_stretch(base, witness, first, last)
+
+  (lemma, reading) = (base.words[first.row..last.row], witness[first.column..last.column])
+
+  require not swallows_run(lemma, reading)
+
+  claim long_gaps.has_no_run_to_split(base.ids, ids, first, last)
+
+  (lemma_ids, reading_ids) = (base.ids[first.row..last.row], ids[first.column..last.column])
+  prove every row in 0..lemma.size - 7 {
+    every column in 0..reading.size - 7 {
+      if runs.is_run(lemma_ids, reading_ids, row, column, 8) {
+        lemma[row..row + 8] == reading[column..column + 8]
+      }
+    }
+  } by {
+    ids_agree(
+      base,
+      witness,
+      ids,
+      Corner { row: first.row + row, column: first.column + column },
+      Corner { row: first.row + row + 8, column: first.column + column + 8 },
+    )
+  }
+}

@@ -12,7 +12,7 @@ pub spec fn is_revised(
 }
 
 // The same, as far as this corner.
-spec fn is_revised_to(
+pub spec fn is_revised_to(
   base: [WordId],
   witness: [WordId],
   origin: Int,
@@ -50,7 +50,7 @@ spec fn is_moved(part: Difference, whole: Difference, moved: Difference) -> Bool
     and moved.witness.end == whole.witness.start + part.witness.end
 }
 
-spec fn is_next(
+pub spec fn is_next(
   base: [WordId],
   witness: [WordId],
   origin: Int,
