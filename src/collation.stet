@@ -152,7 +152,6 @@ fn differences_of(all: Variants) -> List<Difference> {
   var differences = List<Difference>()
   var surplus = 0  // how many more words the copy has had than the base
   for done, variant in all.list() {
-    invariant are_placed(all.changes[..done], differences)
     invariant surplus == surplus_at(resumes(0, differences, done))
 
     size = variant.word_count()

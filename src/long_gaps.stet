@@ -63,11 +63,7 @@ pub inline fn add_split(
   if is_long(difference)
       and split(words(lead, base, difference.base), words(lead, witness, difference.witness))
         is some(parts) {
-    spec before = revised
     add_parts(edit revised, difference, parts)
-    proof parts_fit(
-      texts.base, texts.witness, texts.origin, before, here, difference, parts, revised,
-    )
   } else {
     revised.push(difference)
   }

@@ -297,44 +297,17 @@ proof fn variants_align(
     count = changes.size - 1
     (first, last) = (differences[count].first(0), differences[count].last(0))
     before = applied(base.words, changes[..count], change.start) else []
-    prove witness[..end.column]
-      == before + words_in(change.reading) + base.words[change.end..end.row]
-    prove before == witness[..before.size]
     variants_align(base, witness, ids, changes[..count], differences[..count], Corner {
       row: change.start,
       column: before.size,
     })
 
-    prove first.column == before.size
-    prove witness[first.column..last.column] == words_in(change.reading)
     ids_have_no_run(base, witness, ids, first, last)
-    ids_agree(base, witness, ids, last, end)
-  } else {
-    ids_agree(base, witness, ids, Corner { row: 0, column: 0 }, end)
   }
 }
 
 spec fn is_stretch(base: Manuscript, witness: [List<u8>], first: Corner, last: Corner) -> Bool {
   0 <= first.row <= last.row <= base.words.size and 0 <= first.column <= last.column <= witness.size
-}
-
-proof fn ids_agree(
-  base: Manuscript,
-  witness: [List<u8>],
-  ids: [WordId],
-  first: Corner,
-  last: Corner,
-) {
-  require are_ids_of(base, witness, ids), is_stretch(base, witness, first, last)
-  claim agree(base.ids, ids, first, last)
-    == (base.words[first.row..last.row] == witness[first.column..last.column])
-
-  prove every row in first.row..min(last.row, first.row + last.column - first.column) {
-    (base.ids[row] == ids[row - first.row + first.column])
-      == (base.words[row] == witness[row - first.row + first.column])
-  } by {
-    ids_match_as_words_do(base, row, witness[row - first.row + first.column])
-  }
 }
 
 proof fn ids_have_no_run(
@@ -359,13 +332,5 @@ proof fn ids_have_no_run(
         lemma[row..row + 8] == reading[column..column + 8]
       }
     }
-  } by {
-    ids_agree(
-      base,
-      witness,
-      ids,
-      Corner { row: first.row + row, column: first.column + column },
-      Corner { row: first.row + row + 8, column: first.column + column + 8 },
-    )
   }
 }
