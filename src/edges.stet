@@ -18,9 +18,8 @@ pub fn reach(base: [WordId], witness: [WordId], differences: [Difference]) -> Li
 // What `may_move` needs to know of a long gap.
 pub type Gap {
   place: Difference,
-  index: Int,  // among all of the copy's variants
-  // whether no words would agree at either of its ends, even if it grew at the other
-  is_tight: Bool,
+  index: Int,      // among all of the copy's variants
+  is_tight: Bool,  // whether the texts differ just after its start, and just before its end
 }
 
 pub fn Gap.new(base: [WordId], place: Difference, reading: [WordId], index: Int) -> Gap {
