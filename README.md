@@ -170,8 +170,8 @@ the number of its runs, so a copy that keeps 8 of every 28 words of a million ta
 The claims to read are on `collate_file` and `collate_file_loosely` in src/copies.stet, `collate` and
 `written_place` in src/loose.stet, `gather` in src/apparatus.stet, `read_manuscript` in
 src/sources.stet, and `print_report` and `invent` in src/main.stet. They rest on the definitions of a
-file's words in src/words.stet, of the slow table in src/levenshtein.stet, and of applying variants
-and swallowing a run in src/collation.stet.
+file's words in src/words.stet, of the slow table in src/levenshtein.stet, of applying variants and
+swallowing a run in src/collation.stet, and of a file that may be replaced in src/output.stet.
 
 **Where the proofs stop**
 - Each copy's collation is proved right for the file that was read. That the files which you named as
@@ -181,8 +181,9 @@ and swallowing a run in src/collation.stet.
 - The proofs don't say that a variant is where the scribe slipped, or is as small as it could be. So
   words that a copy has can still be listed as omitted, and then again in another variant's reading.
 - They take a word's regular form to be whatever src/spelling.stet gives it.
-- They suppose that a file doesn't change while it's read, and that nobody moves or replaces a
+- They suppose that a file doesn't change while it's read, and that nobody moves, replaces or makes a
   manuscript while the report's FILE is checked and saved.
+- A manuscript that the run doesn't read would pass for a report if it had a report's first line.
 - They don't say that a run ends, or that it passes the checks below. Code that refused every copy
   would satisfy them, so it's the tests that show that a report comes out.
 
@@ -204,7 +205,7 @@ and swallowing a run in src/collation.stet.
   awkward words and at 50,000 words. Every invisible character is tried, and every kind of white
   space between two passages.
 - The four steps to a regular form, and reading the spelling file and finding its faults. They're
-  compared with a plain version on generated rules.
+  compared with a plain version on generated rules, and remarks are added to generated lines.
 - With either option, that the marks outside a variant are left out of it, which of a doubled word's
   spellings is quoted, and how a reading's spellings are grouped and printed. The report is compared
   with the plain version's on respelled texts, and the reader rebuilds every copy's forms from it.
@@ -224,6 +225,8 @@ and swallowing a run in src/collation.stet.
   the spelling file. A simulated run is killed, loses power or meets a failing disk at each file
   operation in turn, and two runs save at once. The built program is tried with links, a write that
   fails partway, kills, and the 72 copies.
+- That an empty file or a report is replaced, and not refused. The reason that's given for a FILE
+  that's refused, and that it's the same through a link. That no option may be given twice.
 - Time and memory at full size. A dozen mixed copies of 50,000 words have to take under 20 s, and so
   do a dozen fragments, and a dozen that are each spelled their own way, with 500 spelling lines. A
   dozen have to take under 80 MB, whether they're close to the base, skip half of it, are excerpts,
