@@ -1,10 +1,5 @@
 # Notes
 
-## Open questions
-- A manuscript that the run doesn't read is told from a report by its first line alone. So one that's
-  empty, or starts with a line like `Base: AM 132, first passage`, would still be replaced. The ticket
-  gives that test, and also says that no manuscript is ever overwritten. Is the test enough?
-
 ## Rules that must always hold
 1. A copy's distance is the one that the slow, full table gives, even when its scribe skipped a long
    passage.
@@ -12,7 +7,8 @@
 3. A reading is listed once, under its passage, and names all the copies that have it and no others.
 4. A dozen copies of a fifty-thousand-word saga, fragments among them, collate in seconds, and the
    full table is never held in memory.
-5. None of my manuscripts is ever changed or overwritten, whether or not the run reads it.
+5. None of my manuscripts is ever changed or overwritten, whether or not the run reads it. For one
+   that it doesn't read, README.md's test of FILE's first line is enough.
 6. No listed long gap has 8 words in a row that are in both its base words and its reading.
 7. With `--loose` or `--spelling`, rules 1, 2, 3 and 6 hold of the words' regular forms, without the
    marks. Rule 4 holds with 500 spelling lines, and each copy spelled its own way.

@@ -26,7 +26,8 @@ beside it.
 A FILE that exists is only replaced if it's empty, or its first line starts with `Base: ` and ends
 with ` passage` or ` passages`, as a report's does. Any other is refused, and so is one that can't be
 read. For a link, that goes by the file that it leads to. FILE can't be the base, a copy or the
-spelling file, by any name, whatever they start with.
+spelling file, by any name, whatever they start with. But a manuscript that the run doesn't read is
+replaced if it's empty, or if its first line is like `Base: AM 132, first passage`.
 
 ## Reading the report
 These lines are from the report above.
@@ -183,7 +184,6 @@ swallowing a run in src/collation.stet, and of a file that may be replaced in sr
 - They take a word's regular form to be whatever src/spelling.stet gives it.
 - They suppose that a file doesn't change while it's read, and that nobody moves, replaces or makes a
   manuscript while the report's FILE is checked and saved.
-- A manuscript that the run doesn't read would pass for a report if it had a report's first line.
 - They don't say that a run ends, or that it passes the checks below. Code that refused every copy
   would satisfy them, so it's the tests that show that a report comes out.
 
