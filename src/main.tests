@@ -79,6 +79,7 @@ test "an option that's given twice is refused, and nothing is saved" with scenar
       ("--spelling", "report --spelling=rules.txt base.txt A.txt --out new --spelling rules.txt"),
       ("--out", "report --out one.txt --out two.txt base.txt A.txt"),
       ("--loose", "report --loose --out one.txt --loose base.txt A.txt"),
+      ("--loose", "report --loose base.txt A.txt --loose"),
       ("--out", "invent --out one --out two --words 9"),
       ("--words", "invent --out one --words 9 --words 9"),
       ("--copies", "invent --out one --words 9 --copies 1 --copies 2"),

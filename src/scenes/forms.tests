@@ -128,6 +128,33 @@ test "--spelling adds the editor's letters and words" with scenarios {
   })
 }
 
+test "a letters line can miss an accented letter, and an unreadable word is a mark" with scenarios {
+  with_tool(() => {
+    write_file("rules.txt", "letters o ǫ\n")
+    copies: List<(Str, Str)> = [
+      ("A.txt", "Ketil f\u{1eb}\u{301}r til hǫfs […] haust.\n"),
+      ("B.txt", "Ketil fór til hofs haust.\n"),
+    ]
+
+    expect report_on("Ketil fór til hofs um haust.\n", copies, "--spelling rules.txt")
+      == CommandResult {
+        stdout: """
+          Base: base, 6 words in 1 passage
+          Ignoring capitals, punctuation and the spellings in rules
+
+          Copy  Words  Distance  Variants
+          A         6         2         2
+          B         5         1         1
+
+          Passage 1
+            1.2             "fór"] "f\u{1eb}\u{301}r" A
+            1.5             "um"] omitted A B
+
+          """,
+      }
+  })
+}
+
 test "a long gap is split by regular forms" with scenarios {
   with_tool(() => {
     write_file("rules.txt", "letters th þ\n")

@@ -243,3 +243,55 @@ test "a long gap reaches back over seven words, and not over eight" with scenari
       }
   })
 }
+
+test "a long addition reaches the end over seven words, and not over eight" with scenarios {
+  with_tool(() => {
+    (start, added) = (filler("b", 10), filler("a", 20))
+    expect report_on("{start} {filler("w", 8)}\n", [
+      ("seven.txt", "{start} w1 {added} w2 w3 w4 w5 X w7 w8\n"),
+      ("eight.txt", "{start} {added} w1 w2 w3 w4 w5 X w7 w8\n"),
+    ])
+      == CommandResult {
+        stdout: """
+          Base: base, 18 words in 1 passage
+
+          Copy   Words  Distance  Variants
+          seven     38        21         1
+          eight     38        21         2
+
+          Passage 1
+            after 1.10      "b10"] added "a1 a2 a3 a4 a5 a6 a7 a8 a9 a10 a11 a12 a13 a14 a15 a16 a17 a18 a19 a20" eight
+            1.12-1.16       "w2 w3 w4 w5 w6"] "a1 a2 a3 a4 a5 a6 a7 a8 a9 a10 a11 a12 a13 a14 a15 a16 a17 a18 a19 a20 w2 w3 w4 w5 X" seven
+            1.16            "w6"] "X" eight
+
+          """,
+      }
+  })
+}
+
+test "marks don't count toward the eight words at an edge" with scenarios {
+  with_tool(() => {
+    base = "¶ w1 w2 w3 · w4 w5 w6 w7 w8 {filler("a", 25)} {filler("b", 10)}\n"
+    copies: List<(Str, Str)> = [
+      ("seven.txt", "¶ W1 w2, X · w4 w5 · w6 w7 · b1 b2 b3 b4 b5 b6 b7 b8 b9 b10\n"),
+      ("eight.txt", "W1 w2, X w4 w5 w6 w7 w8 b1 b2 b3 b4 b5 b6 b7 b8 b9 b10\n"),
+    ]
+
+    expect report_on(base, copies, "--loose") == CommandResult {
+      stdout: """
+        Base: base, 45 words in 1 passage
+        Ignoring capitals and punctuation
+
+        Copy   Words  Distance  Variants
+        seven     21        27         1
+        eight     18        26         2
+
+        Passage 1
+          1.4             "w3"] "X" eight
+          1.4-1.35        "w3 · w4" … "a23 a24 a25" (32 words)] "X · w4 w5 · w6 w7" seven
+          1.11-1.35       "a1 a2 a3" … "a23 a24 a25" (25 words)] omitted eight
+
+        """,
+    }
+  })
+}

@@ -29,6 +29,34 @@ test "copies whose files have the same name are known by their paths" with scena
   })
 }
 
+test "a name ends at its last dot, and a lemma of eleven words is cut short" with scenarios {
+  with_tool(() => {
+    write_file(
+      "old/GKS.txt",
+      "Ketil said \"go\" and then his two sons rode west to the assembly.\n",
+    )
+    write_file("GKS.1005", "Ketil said go\\ and then his two sons rode west to the assembly.\n")
+    write_file("AM 132.txt", "Ketil said assembly.\n")
+    write_file("AM.556a.txt", "Ketil assembly.\n")
+    expect run_command("report old/GKS.txt GKS.1005 'AM 132.txt' AM.556a.txt") == CommandResult {
+      stdout: """
+        Base: GKS, 13 words in 1 passage
+
+        Copy      Words  Distance  Variants
+        GKS          13         1         1
+        "AM 132"      3        10         1
+        AM.556a       2        11         1
+
+        Passage 1
+          1.2-1.12        "said \\"go\\" and" … "west to the" (11 words)] omitted AM.556a
+          1.3             "\\"go\\""] "go\\\\" GKS
+          1.3-1.12        "\\"go\\" and then his two sons rode west to the"] omitted "AM 132"
+
+        """,
+    }
+  })
+}
+
 test "a line ends at a line feed, a carriage return or both" with scenarios {
   with_tool(() => {
     base = "a b\rc\r\rd e\r\nf\r\n\r\ng h\u{2029}i j\r \rk l\u{2028}\u{2028}m\r"

@@ -83,6 +83,17 @@ test "an input isn't replaced even if it's empty or starts like a report" with s
   })
 }
 
+test "a copy with a report's first line isn't replaced under another name" with scenarios {
+  with_edition(() => {
+    write_file("base.txt", "Ketil rode west.\n")
+    write_file("A.txt", "Base: AM 132, first passage\nKetil rode east.\n")
+    expect_refused(
+      "report --out ./A.txt base.txt A.txt",
+      "./A.txt: it's one of the inputs, so the report can't replace it",
+    )
+  })
+}
+
 test "forgetting the report's name destroys no manuscript" with scenarios {
   with_edition(() => {
     expect_refused("report base.txt --out A.txt B.txt", not_a_report("A.txt"))
@@ -116,6 +127,17 @@ test "with --out, an input that's at fault is named as before, and nothing chang
       "{command} --spelling rules.txt",
       "rules.txt: line 1: a spelling comes to nothing",
     )
+  })
+}
+
+test "a folder is refused before any input is read, and a manuscript after them all"
+    with scenarios {
+  with_edition(() => {
+    command = "report {each("", "--loose")} base.txt gone.txt --out"
+    expect_refused("{command} reports", `"reports": it's a folder`)
+    for name in ["base.txt", "A.txt"] {
+      expect_refused("{command} {name}", `"gone.txt": no such file or folder`)
+    }
   })
 }
 
