@@ -124,8 +124,7 @@ There are two limits:
 - src/collation.stet, src/apparatus.stet, src/entries.stet and src/report.stet turn the paths into
   the report.
 - src/output.stet prints it, or writes it to a hidden file that then takes FILE's place.
-- src/proofs/ has the modules' lemmas. src/words.stet, levenshtein.stet, grid.stet, routes.stet,
-  tolls.stet, counting.stet and bits.stet are only for proofs too, and none of that is compiled.
+- src/proofs/ has all that's only for proofs, and none of it is compiled.
 
 These were measured on four cores.
 
@@ -171,7 +170,7 @@ the number of its runs, so a copy that keeps 8 of every 28 words of a million ta
 The claims to read are on `collate_file` and `collate_file_loosely` in src/copies.stet, `collate` and
 `written_place` in src/loose.stet, `gather` in src/apparatus.stet, `read_manuscript` in
 src/sources.stet, and `print_report` and `invent` in src/main.stet. They rest on the definitions of a
-file's words in src/words.stet, of the slow table in src/levenshtein.stet, of applying variants and
+file's words in src/proofs/words.stet, of the slow table in src/proofs/levenshtein.stet, of applying variants and
 swallowing a run in src/collation.stet, and of a file that may be replaced in src/output.stet.
 
 **Where the proofs stop**

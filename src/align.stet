@@ -7,13 +7,13 @@
 part proofs/trail
 
 import masks
-import ./bits
 import ./band { Cell, Row, Table, strip_blocks, strip_rows }
-import ./levenshtein
-import ./grid
 import ./lexicon { WordId }
 import ./myers { Block, Deltas, block_rows }
 import ./thin { Thin }
+import ./proofs/bits
+import ./proofs/grid
+import ./proofs/levenshtein
 
 // What the first band allows beyond the difference in length, which every alignment has to pay.
 const first_slack = 64

@@ -9,10 +9,10 @@ part proofs/anchors
 
 import ./draft { Slip }
 import ./manuscript { Manuscript }
-import ./routes { Route, cost_of, costs_of }
 import ./survey { Survey, loner_reach }
-import ./tolls as detours
 import ./wide_gaps
+import ./proofs/routes { Route, cost_of, costs_of }
+import ./proofs/tolls as detours
 
 // Each gap that's treated as wide may take a pass over its window, so only the widest few are.
 const max_wide_gaps = 16

@@ -3,10 +3,10 @@
 part proofs/apparatus
 
 import ./collation { Collation }
-import ./counting { below, seen, sorted_place }
 import ./hashing { home_of, is_passed, is_reached }
 import ./letters
 import ./variants { Change, is_record, record_size, section_words }
+import ./proofs/counting { below, seen, sorted_place }
 
 pub type Section {
   // They're in the order of the base. Those of one place go by the first copy that has them.

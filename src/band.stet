@@ -3,14 +3,13 @@
 // The band is set by a goal, which is a cell and the most that it may cost. It has the cells that
 // could be on a path that meets the goal. Every cost found is that of a real path, so it's never
 // too low, and it's exact on each cheapest path to the goal, since those never leave the band.
-import ./bits
-
 part proofs/band, proofs/marks
 
-import ./grid { Grid }
-import ./levenshtein { cell }
 import ./lexicon { WordId }
 import ./myers { Block, Deltas, block_rows }
+import ./proofs/bits
+import ./proofs/grid { Grid }
+import ./proofs/levenshtein { cell }
 
 // The blocks of a strip stay in registers, and the processor overlaps their work.
 pub const strip_blocks = 4

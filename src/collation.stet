@@ -6,15 +6,15 @@ import ./anchors
 import ./draft { Draft }
 import ./edges
 import ./letters
-import ./levenshtein
 import ./lexicon { WordId, not_in_base }
 import ./long_gaps { are_close, is_long, is_revised }
 import ./manuscript { Manuscript }
 import ./pen { Pen }
-import ./routes { Route }
 import ./runs
 import ./variants { Change, Variants }
-import ./words { is_tidy, is_word_at, words_in }
+import ./proofs/levenshtein
+import ./proofs/routes { Route }
+import ./proofs/words { is_tidy, is_word_at, words_in }
 
 pub type Collation {
   pub readonly word_count: Int,

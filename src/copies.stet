@@ -7,7 +7,7 @@ import ./draft { Draft }
 import ./loose { Wording }
 import ./manuscript { Manuscript }
 import ./sources
-import ./words { words_of }
+import ./proofs/words { words_of }
 
 // A failure is kept as a value until its turn, so that it's always the first bad file that's named.
 type Outcome<T> = collated(T) | failed(io.Error)

@@ -5,11 +5,11 @@
 part draft_pieces, proofs/draft, proofs/draft_bytes
 
 import masks
-import ./bits { ones_below }
 import ./letters { spaces }
 import ./lexicon { WordId }
 import ./manuscript { Manuscript }
-import ./words {
+import ./proofs/bits { ones_below }
+import ./proofs/words {
   is_between_words, is_letters, is_spaces, is_tidy, starts_before, starts_word, word_start,
   words_in,
 }

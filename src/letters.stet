@@ -2,7 +2,7 @@
 part proofs/letters
 
 import masks
-import ./words { blanked, is_letters, wide_space_size }
+import ./proofs/words { blanked, is_letters, wide_space_size }
 
 // Some text is padded if this many bytes can be read from its start, however short it is.
 pub const padding = 32

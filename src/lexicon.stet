@@ -6,7 +6,7 @@ part proofs/lexicon
 
 import ./hashing { home_of, home_slot, is_passed, is_reached }
 import ./letters { padding }
-import ./words { is_word, is_word_at }
+import ./proofs/words { is_word, is_word_at }
 
 // Equal words have the same id. It's the first of the word's cells in the list of spellings, so ids
 // are small enough to index other lists, and a spelling is found with no table between.

@@ -7,7 +7,7 @@ import ./collation { Collation }
 import ./manuscript { Manuscript }
 import ./spelling { Spelling }
 import ./variants { Change }
-import ./words
+import ./proofs/words
 
 // The regular forms of those of a text's words that aren't marks.
 pub spec fn forms_of(rules: Spelling, text: [List<u8>]) -> [List<u8>] {

@@ -4,11 +4,11 @@ part proofs/manuscript
 
 import masks
 import parallel
-import ./bits
 import ./letters
 import ./lexicon { Lexicon, WordId }
 import ./survey { Survey }
-import ./words { blanked, starts_before, unmarked }
+import ./proofs/bits
+import ./proofs/words { blanked, starts_before, unmarked }
 
 // How many bytes follow the last space of a manuscript's text, so that vectors can run past it.
 const padding = 128

@@ -2,8 +2,8 @@
 part proofs/rare_words
 
 import masks
-import ./counting { below, seen }
 import ./lexicon { WordId }
+import ./proofs/counting { below, seen }
 
 // The rarest words are taken until they're this share of the text, or come more often than this.
 const share_divisor = 6

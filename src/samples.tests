@@ -3,7 +3,7 @@ import random { Rng }
 import unicode
 import /test/load { Vocabulary }
 import ./plain_spelling { Rules }
-import ./routes { Route }
+import ./proofs/routes { Route }
 
 // Only proofs look at a route, so any will do for a test.
 pub fn any_route() -> ProofOnly<Route> { proof_only(routes.cheapest([], [])) }

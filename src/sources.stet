@@ -3,7 +3,7 @@ import file_details
 import io
 import system { FileTime }
 import ./manuscript { Manuscript }
-import ./words
+import ./proofs/words
 
 // One save can change a file several times, but a file that never settles has no text to collate.
 const max_reads = 10

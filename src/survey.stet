@@ -3,10 +3,10 @@ part proofs/survey
 
 import masks
 import parallel
-import ./bits { low_bits, ones_below }
 import ./hashing { scramble }
 import ./lexicon { WordId }
 import ./rare_words { RareWords }
+import ./proofs/bits { low_bits, ones_below }
 
 // A loner is a word that doesn't come again within this many words, in either direction.
 pub const loner_reach = 16

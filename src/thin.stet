@@ -5,11 +5,11 @@
 part proofs/thin
 
 import ./band { strip_blocks, strip_rows }
-import ./bits
-import ./grid { Grid }
-import ./levenshtein
 import ./lexicon { WordId }
 import ./myers { Block, Deltas, block_rows }
+import ./proofs/bits
+import ./proofs/grid { Grid }
+import ./proofs/levenshtein
 
 pub const max_columns = strip_rows
 

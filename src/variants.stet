@@ -6,7 +6,7 @@
 part proofs/variants
 
 import ./letters
-import ./words
+import ./proofs/words
 
 pub const section_words = 1 << offset_bits
 pub const min_record_size = 3

@@ -9,7 +9,7 @@ part proofs/wide_gaps
 
 import ./draft { Slip, is_run }
 import ./manuscript { Manuscript }
-import ./routes { Route, costs_of, row_after }
+import ./proofs/routes { Route, costs_of, row_after }
 
 // Returns the first run that a cheapest path could miss on its way around slip `gap`, and the one
 // after the last. The first and last runs of these slips have to be anchors.

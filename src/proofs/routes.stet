@@ -1,7 +1,7 @@
 // A cheapest path through the slow table, and how it lies beside a draft, for proofs.
-import ./draft { Slip, is_run }
+import ../draft { Slip, is_run }
 import ./levenshtein { between, cell, is_match }
-import ./manuscript { Manuscript }
+import ../manuscript { Manuscript }
 
 // The row at which a path arrives in each column, and the row from which it leaves.
 spec data Turns { arrives: List<Int>, leaves: List<Int> }

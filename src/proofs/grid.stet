@@ -1,7 +1,7 @@
 // The costs that Myers's step works out, a block at a time, for proofs.
 import ./bits
 import ./levenshtein { cell }
-import ./myers { Block, Deltas, delta, is_sound }
+import ../myers { Block, Deltas, delta, is_sound }
 
 // A part of a table, whose cells follow the textbook rule from the costs along its top. Its first
 // `pad` rows match nothing and start level. Each other cell of its first column is reached from

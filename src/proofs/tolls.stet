@@ -1,7 +1,7 @@
 // What a cheapest path pays for the seeds and the loners of a run that it misses, for proofs.
-import ./draft { Slip, is_run }
+import ../draft { Slip, is_run }
 import ./routes { Route, costs_of, row_after }
-import ./survey { Survey, loner_reach }
+import ../survey { Survey, loner_reach }
 
 // How many seeds lie wholly between these two places.
 pub spec fn seeds_in(base: Survey, start: Int, end: Int) -> Int {
