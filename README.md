@@ -171,7 +171,7 @@ The claims to read are on `collate_file` and `collate_file_loosely` in src/copie
 `written_place` in src/loose.stet, `gather` in src/apparatus.stet, `read_manuscript` in
 src/sources.stet, and `print_report` and `invent` in src/main.stet. They rest on the definitions of a
 file's words in src/proofs/words.stet, of the slow table in src/proofs/levenshtein.stet, of applying variants and
-swallowing a run in src/collation.stet, and of a file that may be replaced in src/output.stet.
+swallowing a run in src/proofs/applying.stet, and of a file that may be replaced in src/output.stet.
 
 **Where the proofs stop**
 - Each copy's collation is proved right for the file that was read. That the files which you named as

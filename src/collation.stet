@@ -9,9 +9,10 @@ import ./letters
 import ./lexicon { WordId, not_in_base }
 import ./long_gaps { are_close, is_long, is_revised }
 import ./manuscript { Manuscript }
-import ./pen { Pen }
 import ./runs
 import ./variants { Change, Variants }
+import ./windows { Window }
+import ./proofs/applying { applied, swallow_nothing, swallows_run }
 import ./proofs/levenshtein
 import ./proofs/routes { Route }
 import ./proofs/words { is_tidy, is_word_at, words_in }
@@ -46,27 +47,9 @@ pub fn of_text(base: Manuscript, text: Str) -> Collation {
 // no run of the base.
 pub spec fn Collation.is_of(self, base: [List<u8>], witness: [List<u8>]) -> Bool {
   @distance == levenshtein.distance(base, witness)
-    and reproduces(base, @variants.changes, witness)
+    and applying.reproduces(base, @variants.changes, witness)
     and @word_count == witness.size
     and swallow_nothing(base, @variants.changes)
-}
-
-pub spec fn swallow_nothing(base: [List<u8>], changes: [Change]) -> Bool {
-  opaque
-
-  every change in changes {
-    0 <= change.start <= change.end <= base.size
-      and not swallows_run(base[change.start..change.end], words_in(change.reading))
-  }
-}
-
-// Whether a variant is a long gap that has 8 words in a row in both its base words and its reading.
-pub spec fn swallows_run(lemma: [List<u8>], reading: [List<u8>]) -> Bool {
-  opaque
-
-  (lemma.size - reading.size).abs() >= 20 and any row in 0..lemma.size - 7 {
-    any column in 0..reading.size - 7 { lemma[row..row + 8] == reading[column..column + 8] }
-  }
 }
 
 // A copy that differs from the base never passes for one that agrees with it.
@@ -75,21 +58,6 @@ pub proof fn no_difference_is_hidden(found: Collation, base: [List<u8>], witness
   claim found.distance > 0 and found.variants.count > 0
 
   levenshtein.only_equal_texts_are_free(base, witness, base.size, witness.size)
-}
-
-// Whether applying the variants to the base gives exactly the copy's words.
-pub spec fn reproduces(base: [List<u8>], changes: [Change], witness: [List<u8>]) -> Bool {
-  applied(base, changes, base.size) == witness
-}
-
-// The base up to `end`, with each variant's reading in place of its own words. It's none if the
-// variants are out of order or out of range.
-pub spec fn applied(base: [List<u8>], changes: [Change], end: Int) -> [List<u8>]? {
-  last = changes.last() else return if 0 <= end <= base.size { base[..end] } else { none }
-  if not (0 <= last.start <= last.end <= end <= base.size) { return none }
-
-  before = try applied(base, changes[..changes.size - 1], last.start)
-  before + words_in(last.reading) + base[last.end..end]
 }
 
 // Whether a reading has just one space between its words, so that equal words give equal bytes.
@@ -124,7 +92,7 @@ simd fn reach_edges(base: Manuscript, rough: Draft, found: Collation) -> Collati
   proved require rough.base_words == base.words and found.is_of(base.words, rough.words)
   claim result.is_of(base.words, rough.words)
 
-  var window = Window {}
+  var window = Window()
   window.load(base, rough, 0, rough.slips.size)
   placed = differences_of(found.variants)
   proof variants_align(base, rough.words, window.ids, found.variants.changes, placed, Corner {
@@ -205,14 +173,14 @@ simd fn align_between_anchors(
 
   proved require rough.base_words == base.words
   claim if result is some(found) {
-    reproduces(base.words, found.variants.changes, rough.words)
+    applying.reproduces(base.words, found.variants.changes, rough.words)
       and found.word_count == rough.words.size
       and swallow_nothing(base.words, found.variants.changes)
   }
 
   capacity = rough.text.size + variants.min_record_size * rough.slips.size
   var found = Collation { word_count: base.ids.size, variants: Variants(capacity) }
-  var window = Window {}, first = 1, last_long: (Difference, Int)? = none, is_joined = true
+  var window = Window(), first = 1, last_long: (Difference, Int)? = none, is_joined = true
   for run in 1..is_anchor.size {
     invariant found.has_passed(rough, first - 1)
       and swallow_nothing(base.words, found.variants.changes)
@@ -375,111 +343,4 @@ inline fn Collation.add_differences(
   spec corner = Corner { row: window.end, column: window.start + window.ids.size }
   proof crosses_run(base, old window, text, earlier, @variants.changes, here, corner)
   proof leaves_window(base, old window, earlier, @variants.changes)
-}
-
-// The copy's words for the base's from `start` up to but not including `end`.
-type Window {
-  start: Int = 0,
-  end: Int = 0,
-  ids: List<WordId> = [],
-  strangers: List<Span> = [],  // where the draft has each word that the base lacks
-  strangers_spelled: Int = 0,
-  reading: Pen = Pen(0),  // with a space after each word
-  words: ProofOnly<List<List<u8>>> = proof_only([]),
-}
-
-// Covers the draft's slips from `first` up to but not including `last`, and the runs between them.
-simd fn Window.load(edit self, base: Manuscript, rough: Draft, first: Int, last: Int) {
-  proved require rough.base_words == base.words and 0 <= first < last <= rough.slips.size
-  claim @is_loaded(base, rough.text) and @strangers_spelled == 0
-  claim @start == rough.slips[first].start and @end == rough.slips[last - 1].end
-  claim rough.slips[first].column() <= rough.slips[last - 1].column_end()
-    and @words == rough.words[rough.slips[first].column()..rough.slips[last - 1].column_end()]
-
-  @words = proof_only([])
-  @ids.clear()
-  @strangers.clear()
-  @strangers_spelled = 0
-  @start = rough.slips[first].start
-  @end = @start
-
-  var at = rough.slips[max(first - 1, 0)].text_end  // The first slip is empty.
-  spec column = rough.slips[first].column()
-  for index in first..last {
-    invariant at == rough.slips[max(index - 1, 0)].text_end and @is_loaded(base, rough.text)
-    invariant @end == if index == first { @start } else { rough.slips[index - 1].end }
-    invariant column + @words.size
-      == if index == first { column } else { rough.slips[index - 1].column_end() }
-    invariant column + @words.size <= rough.words.size
-      and @words == rough.words[column..column + @words.size]
-
-    slip = rough.slips[index]
-    prove index == 0 or draft.is_slip(base.words, rough.words, rough.text, at, slip)
-    @add_run(base, rough.text, slip.start)
-    @add_words(base, rough.text, at, slip.text_end)
-    @end = slip.end
-    at = slip.text_end
-  }
-}
-
-// Adds the base's words from `@end` up to this one.
-inline fn Window.add_run(edit self, base: Manuscript, text: [u8], end: Int) {
-  proved require @is_loaded(base, text) and @end <= end <= base.words.size
-  claim @is_loaded(base, text) and @words == old @words + base.words[@end..end]
-  claim @start == old @start and @end == old @end and @strangers_spelled == old @strangers_spelled
-
-  @ids.extend(base.ids[@end..end])
-  @words = proof_only(@words + base.words[@end..end])
-}
-
-// Adds the words in this part of a draft's text.
-inline fn Window.add_words(edit self, base: Manuscript, text: [u8], start: Int, end: Int) {
-  proved require @is_loaded(base, text) and is_tidy(text, start, end)
-  claim @is_loaded(base, text) and @words == old @words + words_in(text[start..end])
-  claim @start == old @start and @end == old @end and @strangers_spelled == old @strangers_spelled
-
-  var at = start
-  while at < end {
-    invariant start <= at <= end and (at == start or text[at - 1] == ' ')
-
-    size = letters.word_size(text, at)
-    id = base.lexicon.find(text, at, size)
-    if id == not_in_base { @strangers.push(Span { start: at, end: at + size }) }
-    @ids.push(id)
-    @words = proof_only(@words + [text[at..at + size]])
-    proof words.passes_word(text, start, at, at + size)
-    proof words.skips_spaces(text, start, at + size, at + size + 1)
-    at += size + 1
-  }
-}
-
-// Sets `reading`. Call this on each difference in turn. Between them they have every stranger,
-// since none can agree.
-inline fn Window.spell(edit self, base: Manuscript, text: [u8], places: Span) {
-  proved require @is_loaded(base, text) and @strangers_spelled == @strangers_before(places.start)
-  proved require -@start <= places.start <= places.end <= @ids.size
-  claim @is_like(old self) and @strangers_spelled == @strangers_before(places.end)
-  claim (old self).is_spelled(base, @reading, places.start, places.end)
-
-  @reading.clear()
-  for place in places.start..places.end {
-    invariant @is_like(old self) and @strangers_spelled == (old self).strangers_before(place)
-
-    // The pen has the copy's own words so far, whether the lexicon or the draft spelled them.
-    invariant (old self).is_spelled(base, @reading, places.start, place)
-
-    spec before = @reading
-    id = align.word_at(base.ids[..@start], @ids, place)
-    if id == not_in_base {
-      stranger = @strangers[@strangers_spelled]
-      @reading.add_start(text[stranger.start..], stranger.size() + 1)
-      @strangers_spelled += 1
-    } else {
-      spelling = base.lexicon.text_from(id)
-      size = letters.word_size(spelling, 0)
-      @reading.add_start(spelling, size + 1)
-    }
-
-    proof spells_word(base, old self, before, @reading, places.start, place)
-  }
 }

@@ -7,6 +7,7 @@ import ./collation { Collation }
 import ./manuscript { Manuscript }
 import ./spelling { Spelling }
 import ./variants { Change }
+import ./proofs/applying
 import ./proofs/words
 
 // The regular forms of those of a text's words that aren't marks.
@@ -152,7 +153,7 @@ fn wording_of(base: Base, written: Manuscript, places: [Int], found: Collation) 
   spec changes = found.variants.changes
   spec forms = forms_of(base.rules, written.words)
   proved require are_places(base.rules, written.words, places)
-    and collation.reproduces(base.regular.words, changes, forms)
+    and applying.reproduces(base.regular.words, changes, forms)
   claim result.word_count == written.words.size
   claim every change in changes { result.spells(base.rules, written, change) }
 

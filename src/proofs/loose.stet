@@ -87,7 +87,7 @@ spec fn surplus_of(changes: [Change]) -> Int {
 }
 
 proof fn finds_reading(base: [List<u8>], changes: [Change], end: Int, witness: [List<u8>], k: Int) {
-  require collation.applied(base, changes, end) == witness, 0 <= k < changes.size
+  require applying.applied(base, changes, end) == witness, 0 <= k < changes.size
   decreases changes.size
 
   column = changes[k].start + surplus_of(changes[..k])
@@ -96,7 +96,7 @@ proof fn finds_reading(base: [List<u8>], changes: [Change], end: Int, witness: [
     and witness[column..column + reading.size] == reading
 
   (earlier, last) = (changes[..changes.size - 1], changes[changes.size - 1])
-  before = collation.applied(base, earlier, last.start) else []
+  before = applying.applied(base, earlier, last.start) else []
   if k < earlier.size {
     finds_reading(base, earlier, last.start, before, k)
   } else {
@@ -106,7 +106,7 @@ proof fn finds_reading(base: [List<u8>], changes: [Change], end: Int, witness: [
 
 proof fn counts_applied(base: [List<u8>], changes: [Change], end: Int) {
   decreases changes.size
-  claim if collation.applied(base, changes, end) is some(found) {
+  claim if applying.applied(base, changes, end) is some(found) {
     found.size == end + surplus_of(changes)
   }
 
