@@ -92,8 +92,7 @@ simd fn reach_edges(base: Manuscript, rough: Draft, found: Collation) -> Collati
   proved require rough.base_words == base.words and found.is_of(base.words, rough.words)
   claim result.is_of(base.words, rough.words)
 
-  var window = Window()
-  window.load(base, rough, 0, rough.slips.size)
+  var window = windows.of_whole_copy(base, rough)
   placed = differences_of(found.variants)
   proof variants_align(base, rough.words, window.ids, found.variants.changes, placed, Corner {
     row: base.ids.size,

@@ -22,9 +22,19 @@ pub type Window {
 
 pub fn Window.new() -> Window { Window {} }
 
+pub simd fn of_whole_copy(base: Manuscript, rough: Draft) -> Window {
+  proved require rough.base_words == base.words
+  claim result.is_loaded(base, rough.text) and result.strangers_spelled == 0
+  claim result.start == 0 and result.end == base.words.size and result.words == rough.words
+
+  var window = Window()
+  window.add_slips(base, rough, 1, rough.slips.size)
+  window
+}
+
 // Covers the draft's slips from `first` up to but not including `last`, and the runs between them.
 pub simd fn Window.load(edit self, base: Manuscript, rough: Draft, first: Int, last: Int) {
-  proved require rough.base_words == base.words and 0 <= first < last <= rough.slips.size
+  proved require rough.base_words == base.words and 0 < first < last <= rough.slips.size
   claim @is_loaded(base, rough.text) and @strangers_spelled == 0
   claim @start == rough.slips[first].start and @end == rough.slips[last - 1].end
   claim rough.slips[first].column() <= rough.slips[last - 1].column_end()
@@ -36,11 +46,23 @@ pub simd fn Window.load(edit self, base: Manuscript, rough: Draft, first: Int, l
   @strangers_spelled = 0
   @start = rough.slips[first].start
   @end = @start
+  @add_slips(base, rough, first, last)
+}
 
-  var at = rough.slips[max(first - 1, 0)].text_end  // The first slip is empty.
-  spec column = rough.slips[first].column()
+// Fills an empty window, which starts anywhere in the run before slip `first`.
+inline fn Window.add_slips(edit self, base: Manuscript, rough: Draft, first: Int, last: Int) {
+  proved require rough.base_words == base.words and 0 < first < last <= rough.slips.size
+  proved require @is_loaded(base, rough.text) and @words.is_empty()
+  proved require rough.slips[first - 1].end <= @start <= rough.slips[first].start and @end == @start
+  spec column = rough.slips[first].column() - (rough.slips[first].start - old @start)
+  claim @is_loaded(base, rough.text) and @strangers_spelled == old @strangers_spelled
+  claim @start == old @start and @end == rough.slips[last - 1].end
+  claim 0 <= column <= rough.slips[last - 1].column_end()
+    and @words == rough.words[column..rough.slips[last - 1].column_end()]
+
+  var at = rough.slips[first - 1].text_end
   for index in first..last {
-    invariant at == rough.slips[max(index - 1, 0)].text_end and @is_loaded(base, rough.text)
+    invariant at == rough.slips[index - 1].text_end and @is_loaded(base, rough.text)
     invariant @end == if index == first { @start } else { rough.slips[index - 1].end }
     invariant column + @words.size
       == if index == first { column } else { rough.slips[index - 1].column_end() }
@@ -48,7 +70,7 @@ pub simd fn Window.load(edit self, base: Manuscript, rough: Draft, first: Int, l
       and @words == rough.words[column..column + @words.size]
 
     slip = rough.slips[index]
-    prove index == 0 or draft.is_slip(base.words, rough.words, rough.text, at, slip)
+    prove draft.is_slip(base.words, rough.words, rough.text, at, slip)
     @add_run(base, rough.text, slip.start)
     @add_words(base, rough.text, at, slip.text_end)
     @end = slip.end
