@@ -9,6 +9,7 @@ import ./letters
 import ./lexicon { WordId, not_in_base }
 import ./long_gaps { are_close, is_long, is_revised }
 import ./manuscript { Manuscript }
+import ./placing
 import ./runs
 import ./variants { Change, Variants }
 import ./windows { Window }
@@ -93,12 +94,8 @@ simd fn reach_edges(base: Manuscript, rough: Draft, found: Collation) -> Collati
   claim result.is_of(base.words, rough.words)
 
   var window = windows.of_whole_copy(base, rough)
-  placed = differences_of(found.variants)
-  proof variants_align(base, rough.words, window.ids, found.variants.changes, placed, Corner {
-    row: base.ids.size,
-    column: rough.words.size,
-  })
-
+  placed = placing.differences_of(found.variants)
+  proof variants_align(base, rough.words, window.ids, found.variants.changes, placed)
   differences = edges.reach(base.ids, window.ids, placed)
 
   var revised = Collation {
@@ -110,28 +107,6 @@ simd fn reach_edges(base: Manuscript, rough: Draft, found: Collation) -> Collati
   revised.add_differences(base, rough.text, edit window, differences)
   revised.variants.trim()
   revised
-}
-
-// Where each variant is in the base and in the copy.
-fn differences_of(all: Variants) -> List<Difference> {
-  claim are_placed(all.changes, result)
-
-  var differences = List<Difference>()
-  var surplus = 0  // how many more words the copy has had than the base
-  for done, variant in all.list() {
-    invariant surplus == surplus_at(resumes(0, differences, done))
-
-    size = variant.word_count()
-    column = variant.start + surplus
-    differences.push(Difference {
-      base: Span { start: variant.start, end: variant.end },
-      witness: Span { start: column, end: column + size },
-    })
-
-    surplus += size - (variant.end - variant.start)
-  }
-
-  differences
 }
 
 // Reading the copy has pushed most of the lexicon out of the cache. So this loads what the windows

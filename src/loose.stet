@@ -3,8 +3,10 @@
 // were written.
 part proofs/loose
 
+import ./align { Corner, Span }
 import ./collation { Collation }
 import ./manuscript { Manuscript }
+import ./placing
 import ./spelling { Spelling }
 import ./variants { Change }
 import ./proofs/applying
@@ -157,22 +159,20 @@ fn wording_of(base: Base, written: Manuscript, places: [Int], found: Collation) 
   claim result.word_count == written.words.size
   claim every change in changes { result.spells(base.rules, written, change) }
 
+  differences = placing.differences_of(found.variants)
+  spec corner = Corner { row: base.regular.words.size, column: forms.size }
+  proof placing.finds_readings(base.regular.words, forms, changes, differences, corner)
+
   var wording = Wording { word_count: written.ids.size, readings: Map() }
-  var surplus = 0  // how many more regular words the copy has had than the base
-  for done, variant in found.variants.list() {
-    invariant surplus == surplus_of(changes[..done]) and wording.word_count == written.words.size
+  for done, difference in differences {
+    invariant wording.word_count == written.words.size
     invariant every change in changes[..done] { wording.spells(base.rules, written, change) }
 
-    size = variant.word_count()
-    if size > 0 {
-      column = variant.start + surplus
-      proof finds_reading(base.regular.words, changes, base.regular.words.size, forms, done)
-      proof span_has_forms(base.rules, written.words, places, column, column + size)
-      (first, last) = (places[column], places[column + size - 1])
-      wording.readings[variant.start] = written.excerpt(first, last + 1)
+    Span { start, end } = difference.witness
+    if start < end {
+      proof span_has_forms(base.rules, written.words, places, start, end)
+      wording.readings[difference.base.start] = written.excerpt(places[start], places[end - 1] + 1)
     }
-
-    surplus += size - (variant.end - variant.start)
   }
 
   wording

@@ -184,51 +184,48 @@ proof fn settled_slip_is_cheapest(base: Manuscript, rough: Draft, route: Route, 
   unfold levenshtein.cell(lemma, reading, lemma.size, reading.size) 4
 }
 
-spec fn surplus_at(corner: Corner) -> Int { corner.column - corner.row }
-
-// Whether each difference has its variant's base words, and as many of the copy's as its reading,
-// and starts on the diagonal where the last one ended.
-spec fn are_placed(changes: [Change], differences: [Difference]) -> Bool {
-  differences.size == changes.size and every k in 0..changes.size {
-    differences[k].base.start == changes[k].start
-      and differences[k].base.end == changes[k].end
-      and differences[k].witness.end - differences[k].witness.start
-        == words_in(changes[k].reading).size
-      and surplus_at(differences[k].first(0)) == surplus_at(resumes(0, differences, k))
-  }
-}
-
 spec fn are_ids_of(base: Manuscript, witness: [List<u8>], ids: [WordId]) -> Bool {
   ids.size == witness.size and every k in 0..ids.size { ids[k] == base.lexicon.id_of(witness[k]) }
 }
 
-// Variants that reproduce the copy as far as this corner are an alignment of its ids.
+// Variants that reproduce the copy are an alignment of its ids.
 proof fn variants_align(
   base: Manuscript,
   witness: [List<u8>],
   ids: [WordId],
   changes: [Change],
   differences: [Difference],
+) {
+  require are_ids_of(base, witness, ids), placing.are_placed(changes, differences)
+  require applying.reproduces(base.words, changes, witness), swallow_nothing(base.words, changes)
+  claim is_revised(base.ids, ids, 0, differences)
+
+  end = Corner { row: base.words.size, column: witness.size }
+  placing.finds_readings(base.words, witness, changes, differences, end)
+  ids_agree(base, witness, ids, resumes(0, differences, changes.size), end)
+  prove every k in 0..changes.size {
+    agree(base.ids, ids, resumes(0, differences, k), differences[k].first(0))
+      and long_gaps.has_no_run_to_split(
+        base.ids,
+        ids,
+        differences[k].first(0),
+        differences[k].last(0),
+      )
+  } by {
+    ids_agree(base, witness, ids, resumes(0, differences, k), differences[k].first(0))
+    ids_have_no_run(base, witness, ids, differences[k].first(0), differences[k].last(0))
+  }
+}
+
+proof fn ids_agree(
+  base: Manuscript,
+  witness: [List<u8>],
+  ids: [WordId],
+  start: Corner,
   end: Corner,
 ) {
-  require are_ids_of(base, witness, ids), are_placed(changes, differences)
-  require 0 <= end.column <= witness.size,
-    applied(base.words, changes, end.row) == witness[..end.column]
-  require swallow_nothing(base.words, changes)
-  decreases changes.size
-  claim long_gaps.is_revised_to(base.ids, ids, 0, differences, end)
-
-  if changes.last() is some(change) {
-    count = changes.size - 1
-    (first, last) = (differences[count].first(0), differences[count].last(0))
-    before = applied(base.words, changes[..count], change.start) else []
-    variants_align(base, witness, ids, changes[..count], differences[..count], Corner {
-      row: change.start,
-      column: before.size,
-    })
-
-    ids_have_no_run(base, witness, ids, first, last)
-  }
+  require are_ids_of(base, witness, ids), placing.words_agree(base.words, witness, start, end)
+  claim agree(base.ids, ids, start, end)
 }
 
 spec fn is_stretch(base: Manuscript, witness: [List<u8>], first: Corner, last: Corner) -> Bool {

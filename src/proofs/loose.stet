@@ -77,40 +77,3 @@ proof fn span_has_forms(rules: Spelling, text: [List<u8>], places: [Int], start:
 
   forms_split(rules, text, last, text.size)
 }
-
-// How many more words these variants' readings have than their base words.
-spec fn surplus_of(changes: [Change]) -> Int {
-  last = changes.last() else return 0
-  surplus_of(changes[..changes.size - 1])
-    + words.words_in(last.reading).size
-    - (last.end - last.start)
-}
-
-proof fn finds_reading(base: [List<u8>], changes: [Change], end: Int, witness: [List<u8>], k: Int) {
-  require applying.applied(base, changes, end) == witness, 0 <= k < changes.size
-  decreases changes.size
-
-  column = changes[k].start + surplus_of(changes[..k])
-  reading = words.words_in(changes[k].reading)
-  claim 0 <= column <= witness.size - reading.size
-    and witness[column..column + reading.size] == reading
-
-  (earlier, last) = (changes[..changes.size - 1], changes[changes.size - 1])
-  before = applying.applied(base, earlier, last.start) else []
-  if k < earlier.size {
-    finds_reading(base, earlier, last.start, before, k)
-  } else {
-    counts_applied(base, earlier, last.start)
-  }
-}
-
-proof fn counts_applied(base: [List<u8>], changes: [Change], end: Int) {
-  decreases changes.size
-  claim if applying.applied(base, changes, end) is some(found) {
-    found.size == end + surplus_of(changes)
-  }
-
-  if changes.last() is some(last) {
-    counts_applied(base, changes[..changes.size - 1], last.start)
-  }
-}
