@@ -7,6 +7,7 @@ import ./draft { Draft }
 import ./edges
 import ./letters
 import ./lexicon { WordId, not_in_base }
+import ./listing { Listing, are_apart, is_neat }
 import ./long_gaps { are_close, is_long, is_revised }
 import ./manuscript { Manuscript }
 import ./placing
@@ -20,23 +21,12 @@ import ./proofs/words { is_tidy, is_word_at, words_in }
 
 pub type Collation {
   pub readonly word_count: Int,
-  pub readonly distance: Int = 0,
+  pub readonly distance: Int,
   pub readonly variants: Variants,
-  last_end: Int = -1,          // where the last variant ends
-  gaps: List<edges.Gap> = [],  // the windows' long gaps, once they've been joined and split
 }
-  // The variants are in the order of the base, with at least one word between each and the next.
-  // That's checked as each is added.
   claim are_apart(@variants.changes)
-  claim every change in @variants.changes { change.start <= change.end <= @last_end }
+  claim every change in @variants.changes { change.start <= change.end }
   claim every change in @variants.changes { is_neat(change.reading) }
-  claim @last_end == (@variants.changes.last()?.end else -1)
-
-pub spec fn are_apart(changes: [Change]) -> Bool {
-  every j in 0..changes.size {
-    every i in 0..j { changes[i].end < changes[j].start }
-  }
-}
 
 pub fn of_text(base: Manuscript, text: Str) -> Collation {
   claim result.is_of(base.words, words.words_of(text.bytes))
@@ -61,11 +51,6 @@ pub proof fn no_difference_is_hidden(found: Collation, base: [List<u8>], witness
   levenshtein.only_equal_texts_are_free(base, witness, base.size, witness.size)
 }
 
-// Whether a reading has just one space between its words, so that equal words give equal bytes.
-pub spec fn is_neat(reading: [u8]) -> Bool {
-  reading.is_empty() or is_tidy(reading + [' '], 0, reading.size + 1)
-}
-
 pub fn collate(base: Manuscript, rough: Draft) -> Collation {
   require not base.text.is_empty()
   proved require rough.base_words == base.words
@@ -81,33 +66,16 @@ pub fn collate(base: Manuscript, rough: Draft) -> Collation {
     else align_between_anchors(base, rough, edit is_anchor, route)
     else panic("the gaps to be joined have no anchor between them")
 
-  if not edges.may_move(found.gaps, found.variants.count, base.ids.size, found.word_count) {
-    return found
+  var Walk { word_count, distance, listed, gaps } = take found
+  if edges.may_move(gaps, listed.variants.count, base.ids.size, word_count) {
+    listed = edges.relist(base, rough, listed.variants)
   }
 
-  reach_edges(base, rough, found)
+  Collation { word_count, distance, variants: listed.finish() }
 }
 
-// A gap may reach past anchors to an edge, so this takes the whole copy as one window.
-simd fn reach_edges(base: Manuscript, rough: Draft, found: Collation) -> Collation {
-  proved require rough.base_words == base.words and found.is_of(base.words, rough.words)
-  claim result.is_of(base.words, rough.words)
-
-  var window = windows.of_whole_copy(base, rough)
-  placed = placing.differences_of(found.variants)
-  proof variants_align(base, rough.words, window.ids, found.variants.changes, placed)
-  differences = edges.reach(base.ids, window.ids, placed)
-
-  var revised = Collation {
-    word_count: found.word_count,
-    distance: found.distance,
-    variants: Variants(0),
-  }
-
-  revised.add_differences(base, rough.text, edit window, differences)
-  revised.variants.trim()
-  revised
-}
+// What's been found of a copy so far.
+data Walk { word_count: Int, distance: Int = 0, listed: Listing, gaps: List<edges.Gap> = [] }
 
 // Reading the copy has pushed most of the lexicon out of the cache. So this loads what the windows
 // will need all at once, which is much quicker than waiting for each word in turn.
@@ -138,7 +106,7 @@ simd fn align_between_anchors(
   rough: Draft,
   edit is_anchor: [Bool],
   route: ProofOnly<Route>,
-) -> Collation? {
+) -> Walk? {
   proved require is_route_of(base, rough, route) and anchors.are_met(route, rough.slips, is_anchor)
   claim anchors.are_met(route, rough.slips, is_anchor)
   claim if result is some(found) {
@@ -147,17 +115,17 @@ simd fn align_between_anchors(
 
   proved require rough.base_words == base.words
   claim if result is some(found) {
-    applying.reproduces(base.words, found.variants.changes, rough.words)
+    applying.reproduces(base.words, found.listed.variants.changes, rough.words)
       and found.word_count == rough.words.size
-      and swallow_nothing(base.words, found.variants.changes)
+      and swallow_nothing(base.words, found.listed.variants.changes)
   }
 
   capacity = rough.text.size + variants.min_record_size * rough.slips.size
-  var found = Collation { word_count: base.ids.size, variants: Variants(capacity) }
+  var found = Walk { word_count: base.ids.size, listed: Listing(capacity) }
   var window = Window(), first = 1, last_long: (Difference, Int)? = none, is_joined = true
   for run in 1..is_anchor.size {
     invariant found.has_passed(rough, first - 1)
-      and swallow_nothing(base.words, found.variants.changes)
+      and swallow_nothing(base.words, found.listed.variants.changes)
     invariant anchors.are_met(route, rough.slips, is_anchor) and route.meets(rough.slips, first - 1)
     invariant found.distance == route.cost_after(rough.slips[first - 1])
 
@@ -188,43 +156,27 @@ simd fn align_between_anchors(
 
   proof passes_run(found, rough, first)
   proof routes.in_run(route, rough.slips[first - 1], rough.slips[first], rough.words.size)
-  found.variants.trim()
   if is_joined { found } else { none }
 }
 
-// The reading is the first `size` bytes of `text`.
-inline fn Collation.add(edit self, start: Int, end: Int, text: [u8], size: Int) {
-  proved require 0 <= size <= text.size and is_neat(text[..size])
-  claim @variants.changes == old @variants.changes + [Change { start, end, reading: text[..size] }]
-  claim old @last_end < start <= end == @last_end and start >= 0
-  claim @distance == old @distance and @word_count == old @word_count
-
-  if start <= @last_end {
-    panic("two variants meet, so an anchor between them is false")
-  }
-
-  @variants.push(start, end, text, size)
-  @last_end = end
-}
-
-inline fn Collation.add_settled(edit self, rough: Draft, index: Int) {
+inline fn Walk.add_settled(edit self, rough: Draft, index: Int) {
   proved require 0 < index < rough.slips.size and @has_passed(rough, index - 1)
   claim @has_passed(rough, index)
     and @distance == old @distance + routes.cost_of(rough.slips[index])
   proved require rough.slips[index].is_settled
-    and swallow_nothing(rough.base_words, @variants.changes)
-  claim swallow_nothing(rough.base_words, @variants.changes)
+    and swallow_nothing(rough.base_words, @listed.variants.changes)
+  claim swallow_nothing(rough.base_words, @listed.variants.changes)
 
   (slip, at) = (rough.slips[index], rough.slips[index - 1].text_end)
   size = max(slip.text_end - at - 1, 0)
-  proof drops_last_space(rough.text, at, slip.text_end, rough.text[at..][..size])
-  @add(slip.start, slip.end, rough.text[at..], size)
+  proof listing.drops_last_space(rough.text, at, slip.text_end, rough.text[at..][..size])
+  @listed.add(slip.start, slip.end, rough.text[at..], size)
   @distance += slip.cost()
   @word_count -= slip.shortfall()
 }
 
 // Passes `note_long` each long gap, with its place in the whole base and copy.
-inline fn Collation.add_window(
+inline fn Walk.add_window(
   edit self,
   base: Manuscript,
   rough: Draft,
@@ -232,16 +184,16 @@ inline fn Collation.add_window(
   note_long: fn(Difference),
 ) {
   proved require window.is_loaded(base, rough.text) and window.strangers_spelled == 0
-  proved require applied(base.words, @variants.changes, window.start) is not none
-  claim applied(base.words, old @variants.changes, old window.start) is some(before)
-    and applied(base.words, @variants.changes, old window.end) == before + old window.words
+  proved require applied(base.words, @listed.variants.changes, window.start) is not none
+  claim applied(base.words, old @listed.variants.changes, old window.start) is some(before)
+    and applied(base.words, @listed.variants.changes, old window.end) == before + old window.words
   claim @word_count
     == old @word_count + (old window.words).size - (old window.end - old window.start)
   claim @distance
     == old @distance
       + levenshtein.distance(base.ids[old window.start..old window.end], old window.ids)
-  proved require swallow_nothing(base.words, @variants.changes)
-  claim swallow_nothing(base.words, @variants.changes)
+  proved require swallow_nothing(base.words, @listed.variants.changes)
+  claim swallow_nothing(base.words, @listed.variants.changes)
 
   (start, end) = (window.start, window.end)
   var Alignment { distance, differences } =
@@ -258,63 +210,11 @@ inline fn Collation.add_window(
 
       reading = long_gaps.words(base.ids[..start], window.ids, difference.witness)
       place = difference.shifted(start, column)
-      @gaps.push(edges.Gap(base.ids, place, reading, @variants.count + at))
+      @gaps.push(edges.Gap(base.ids, place, reading, @listed.variants.count + at))
     }
   }
 
-  @add_differences(base, rough.text, edit window, differences)
+  @listed.add_differences(base, rough.text, edit window, differences)
   @distance += distance
   @word_count += window.ids.size - (end - start)
-}
-
-inline fn Collation.add_differences(
-  edit self,
-  base: Manuscript,
-  text: [u8],
-  edit window: Window,
-  differences: [Difference],
-) {
-  proved require window.is_loaded(base, text) and window.strangers_spelled == 0
-  proved require is_revised(base.ids[..window.end], window.led_ids(base), window.start, differences)
-  proved require applied(base.words, @variants.changes, window.start) is not none
-  claim applied(base.words, old @variants.changes, old window.start) is some(before)
-    and applied(base.words, @variants.changes, old window.end) == before + old window.words
-  claim @word_count == old @word_count and @distance == old @distance and window.is_like(old window)
-  proved require swallow_nothing(base.words, @variants.changes)
-  claim swallow_nothing(base.words, @variants.changes)
-
-  spec earlier = @variants.changes
-  spec entry = Corner { row: max(@last_end, 0), column: max(@last_end, 0) }
-  spec var here = entry
-  proof enters_window(base, window, text, earlier, here)
-  for done, difference in differences {
-    invariant here == if done == 0 { entry } else { resumes(window.start, differences, done) }
-    invariant here.row == max(@last_end, 0)
-      and window.strangers_spelled == window.strangers_before(here.column - window.start)
-    invariant has_crossed(base, old window, earlier, @variants.changes, here)
-    invariant swallow_nothing(base.words, @variants.changes)
-
-    spec (first, last) = (difference.first(window.start), difference.last(window.start))
-    spec changes = @variants.changes
-    proof runs_have_no_strangers(
-      base,
-      old window,
-      text,
-      resumes(window.start, differences, done),
-      first,
-    )
-    window.spell(base, text, difference.witness)
-    Span { start: from, end: to } = difference.base
-    reading = window.reading.padded()
-    size = max(window.reading.size - 1, 0)
-    proof drops_last_space(reading[..window.reading.size], 0, window.reading.size, reading[..size])
-    @add(window.start + from, window.start + to, reading, size)
-    proof crosses_run(base, old window, text, earlier, changes, here, first)
-    proof swallows_no_words(base, old window, text, first, last)
-    spec here = last
-  }
-
-  spec corner = Corner { row: window.end, column: window.start + window.ids.size }
-  proof crosses_run(base, old window, text, earlier, @variants.changes, here, corner)
-  proof leaves_window(base, old window, earlier, @variants.changes)
 }

@@ -48,7 +48,7 @@ fn trusting_count(base: Str, witness: Str) -> Int? {
   saga = manuscript.parse(base)
   rough = draft.of_bytes(saga, witness) else panic("it's UTF-8")
   var is_anchor = List.filled(rough.slips.size - 1, true)
-  align_between_anchors(saga, rough, edit is_anchor, samples.any_route())?.variants.count
+  align_between_anchors(saga, rough, edit is_anchor, samples.any_route())?.listed.variants.count
 }
 
 test "a false anchor that lets two variants meet stops the program" {

@@ -1,14 +1,41 @@
 // Has the first and last long gaps reach the edges of the texts, if they stop a few words short. A
 // cheapest alignment often pairs a leaf's first word with the same word in the base's opening.
+part proofs/edges
+
 import ./align { Corner, Difference, agree, resumes }
+import ./draft { Draft }
 import ./lexicon { WordId }
+import ./listing { Listing }
 import ./long_gaps { is_long, is_revised }
+import ./manuscript { Manuscript }
+import ./placing
+import ./runs
+import ./variants { Change, Variants }
+import ./windows
+import ./proofs/applying { reproduces, swallow_nothing, swallows_run }
 
 // A gap stops short of an edge if either text has fewer than this many words in between.
 const margin = 8
 
+// Lists a copy's variants again, with its gaps taken to the edges. A gap may reach past anchors, so
+// the whole copy is one window here.
+pub simd fn relist(base: Manuscript, rough: Draft, found: Variants) -> Listing {
+  proved require rough.base_words == base.words
+  proved require reproduces(base.words, found.changes, rough.words)
+    and swallow_nothing(base.words, found.changes)
+  claim reproduces(base.words, result.variants.changes, rough.words)
+    and swallow_nothing(base.words, result.variants.changes)
+
+  var window = windows.of_whole_copy(base, rough), listed = Listing(0)
+  placed = placing.differences_of(found)
+  proof variants_align(base, rough.words, window.ids, found.changes, placed)
+  differences = reach(base.ids, window.ids, placed)
+  listed.add_differences(base, rough.text, edit window, differences)
+  listed
+}
+
 // Takes the differences of the whole texts, once their long gaps have been joined and split.
-pub fn reach(base: [WordId], witness: [WordId], differences: [Difference]) -> List<Difference> {
+fn reach(base: [WordId], witness: [WordId], differences: [Difference]) -> List<Difference> {
   proved require is_revised(base, witness, 0, differences)
   claim is_revised(base, witness, 0, result)
 
