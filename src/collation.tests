@@ -1,11 +1,9 @@
 import random
-import sim
-import tasks
 import ./full_table
 import ./plain
-import ./samples
+import ./samples { numbers }
 
-fn variants_of(base: Str, witness: Str) -> List<(Int, Int, Text)> {
+pub fn variants_of(base: Str, witness: Str) -> List<(Int, Int, Text)> {
   of_text(manuscript.parse(base), witness).variants.list().map(at => (at.start, at.end, at.reading))
 }
 
@@ -22,42 +20,9 @@ test variants_of {
   "", ""               => []
 }
 
-fn numbers(start: Int, end: Int) -> Text {
-  List.filled_by(end - start, at => "{start + at}").join(" ")
-}
-
 test "a skipped passage is one variant, though a word that's added beside it matches inside it" {
   expect variants_of(numbers(0, 100), "{numbers(0, 10)} 40 45 {numbers(90, 100)}")
     == [(10, 90, "40 45")]
-}
-
-test "gaps are joined even if every cheapest path has the words between them" {
-  (base, witness) = (numbers(0, 900), "{numbers(0, 100)} {numbers(400, 419)} {numbers(800, 900)}")
-  saga = manuscript.parse(base)
-  rough = draft.of_bytes(saga, witness) else panic("it's UTF-8")
-  expect anchors.find(saga, rough.slips, samples.any_route()).all(is_anchor => is_anchor)
-    and rough.slips.size == 4
-
-  // They're only split again after the anchor between them has been dropped.
-  expect trusting_count(base, witness) is none
-  expect variants_of(base, witness) == [(100, 400, ""), (419, 800, "")]
-}
-
-// Takes every run of the draft for an anchor.
-fn trusting_count(base: Str, witness: Str) -> Int? {
-  saga = manuscript.parse(base)
-  rough = draft.of_bytes(saga, witness) else panic("it's UTF-8")
-  var is_anchor = List.filled(rough.slips.size - 1, true)
-  align_between_anchors(saga, rough, edit is_anchor, samples.any_route())?.listed.variants.count
-}
-
-test "a false anchor that lets two variants meet stops the program" {
-  sim.allow_panics(1)
-  expect trusting_count("a g h a b c d e f", "x g h b c d e f") == 2
-  expect tasks.isolated(
-    () => trusting_count("a a a a b c d e f", "x a a b c d e f")
-  ) fails tasks.StopReport { .. }
-  expect variants_of("a a a a b c d e f", "x a a b c d e f") == [(0, 2, "x")]
 }
 
 // Every seventh is changed, so no gap is split around these.

@@ -1,6 +1,6 @@
 import unicode
 import ./plain
-import ./samples
+import ./samples { numbers }
 
 fn slips_of(base: Str, witness: Str) -> List<(Int, Int, Text)> {
   draft = of_bytes(manuscript.parse(base), witness) else panic("it's UTF-8")
@@ -21,10 +21,6 @@ test slips_of {
   line, "Ketil north\nrode to the hall of the old king" => [(1, 3, "north rode ")]
   line, "Ketil then  went\taway of the old king" => [(1, 6, "then went away ")]
   line, "Ketil rode"                             => [(2, 10, "")]
-}
-
-fn numbers(start: Int, end: Int) -> Text {
-  List.filled_by(end - start, at => "{start + at}").join(" ")
 }
 
 test "a draft finds its place again after a long gap or addition" {

@@ -11,7 +11,7 @@ import ./manuscript { Manuscript }
 import ./placing
 import ./runs
 import ./variants { Change, Variants }
-import ./windows
+import ./windows { Window }
 import ./proofs/applying { reproduces, swallow_nothing, swallows_run }
 
 // A gap stops short of an edge if either text has fewer than this many words in between.
@@ -49,7 +49,30 @@ pub type Gap {
   is_tight: Bool,  // whether the texts differ just after its start, and just before its end
 }
 
-pub fn Gap.new(base: [WordId], place: Difference, reading: [WordId], index: Int) -> Gap {
+// The long gaps among a window's revised differences. The window starts at `column` in the copy,
+// after `earlier` variants.
+pub fn gaps_in(
+  base: Manuscript,
+  window: Window,
+  differences: [Difference],
+  column: Int,
+  earlier: Int,
+) -> List<Gap> {
+  proved require 0 <= window.start <= window.end <= base.ids.size
+  proved require is_revised(base.ids[..window.end], window.led_ids(base), window.start, differences)
+
+  var gaps = List<Gap>()
+  for at, difference in differences {
+    if not is_long(difference) { continue }
+
+    reading = long_gaps.words(base.ids[..window.start], window.ids, difference.witness)
+    gaps.push(Gap(base.ids, difference.shifted(window.start, column), reading, earlier + at))
+  }
+
+  gaps
+}
+
+fn Gap.new(base: [WordId], place: Difference, reading: [WordId], index: Int) -> Gap {
   // If there's no reading, the copy has the base's words from each side of the gap.
   first = reading.first() else base.get(place.base.end)
   last = reading.last() else base.get(place.base.start - 1)

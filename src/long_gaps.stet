@@ -198,6 +198,12 @@ pub fn is_long(difference: Difference) -> Bool {
   (difference.base.size() - difference.witness.size()).abs() >= long_gap
 }
 
+// The first and last long gaps, if there are any.
+pub fn outermost(differences: [Difference]) -> (Difference, Difference)? {
+  first = try differences.first_where(difference => is_long(difference))
+  (first, try differences.last_where(difference => is_long(difference)))
+}
+
 // The words between them are counted in whichever text has fewer.
 pub fn are_close(first: Difference, second: Difference) -> Bool {
   min(second.base.start - first.base.end, second.witness.start - first.witness.end) < long_gap

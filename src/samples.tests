@@ -8,6 +8,11 @@ import ./proofs/routes { Route }
 // Only proofs look at a route, so any will do for a test.
 pub fn any_route() -> ProofOnly<Route> { proof_only(routes.cheapest([], [])) }
 
+// A text of the numbers from `start` up to but not including `end`, each after `prefix`.
+pub fn numbers(start: Int, end: Int, prefix: Str = "") -> Text {
+  List.filled_by(end - start, at => "{prefix}{start + at}").join(" ")
+}
+
 const odd_spaces: List<Str> = [
   "\n",
   "  ",

@@ -1,6 +1,7 @@
 // Reports on fragments, and on other copies that have long gaps.
 import server/scenarios { CommandResult, read_file, run_command }
 import ../main { report_on, with_tool }
+import ../samples
 
 const opening = "There was a man named Ketil who lived at Ness by the sea. "
   + "He had two sons and a daughter, and all of them were promising."
@@ -67,9 +68,7 @@ test "eight words in a row split a gap, and seven don't" with scenarios {
   })
 }
 
-fn filler(letter: Str, count: Int) -> Text {
-  List.filled_by(count, at => "{letter}{at + 1}").join(" ")
-}
+fn filler(letter: Str, count: Int) -> Text { samples.numbers(1, count + 1, letter) }
 
 test "a formula that recurs is put where it leaves the smallest gap on one side" with scenarios {
   with_tool(() => {

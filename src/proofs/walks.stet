@@ -1,5 +1,12 @@
 // Why the variants of each settled slip and each window carry on from those before them.
-part of collation
+part of walks
+
+// Whether the variants reproduce all of the copy and swallow no run, and its words are counted.
+pub spec fn Walk.has_listed(self, rough: Draft) -> Bool {
+  reproduces(rough.base_words, @listed.variants.changes, rough.words)
+    and @word_count == rough.words.size
+    and swallow_nothing(rough.base_words, @listed.variants.changes)
+}
 
 // Whether the variants so far reproduce the copy up to the end of this slip.
 spec fn Walk.has_passed(self, rough: Draft, index: Int) -> Bool {
@@ -10,13 +17,13 @@ spec fn Walk.has_passed(self, rough: Draft, index: Int) -> Bool {
     and @word_count == rough.base_words.size + slip.column_end() - slip.end
 }
 
-proof fn passes_run(found: Walk, rough: Draft, index: Int) {
-  require 0 < index < rough.slips.size, found.has_passed(rough, index - 1)
+proof fn passes_run(walk: Walk, rough: Draft, index: Int) {
+  require 0 < index < rough.slips.size, walk.has_passed(rough, index - 1)
 
   (before, slip) = (rough.slips[index - 1], rough.slips[index])
-  claim applied(rough.base_words, found.listed.variants.changes, slip.start)
+  claim applied(rough.base_words, walk.listed.variants.changes, slip.start)
     == rough.words[..slip.column()]
-  claim found.word_count == rough.base_words.size + slip.column() - slip.start
+  claim walk.word_count == rough.base_words.size + slip.column() - slip.start
 
   prove draft.is_run(rough.base_words, rough.words, before, slip)
 }
