@@ -169,7 +169,7 @@ the number of its runs, so a copy that keeps 8 of every 28 words of a million ta
 
 The claims to read are on `collate_file` and `collate_file_loosely` in src/copies.stet, `collate` and
 `written_place` in src/loose.stet, `gather` in src/apparatus.stet, `read_manuscript` in
-src/sources.stet, and `print_report` and `invent` in src/main.stet. They rest on the definitions of a
+src/sources.stet, and `make_report`, `collate_files` and `invent` in src/main.stet. They rest on the definitions of a
 file's words in src/proofs/words.stet, of the slow table in src/proofs/levenshtein.stet, of applying variants and
 swallowing a run in src/proofs/applying.stet, and of a file that may be replaced in src/output.stet.
 

@@ -5,6 +5,7 @@ import io
 import random
 import ./copies
 import ./loose
+import ./manuscript { Manuscript }
 import ./output
 import ./report
 import ./saga
@@ -63,7 +64,7 @@ spec fn is_found_apart(target: Path, input: cli.File) -> Bool {
   any io.is_same_file(first, second) returned false { first == target and second == input.path() }
 }
 
-fn print_report(base_file: cli.File, copy_files: [cli.File], options: Report) {
+fn make_report(base_file: cli.File, copy_files: [cli.File], options: Report) {
   claim never uses files except [
     files.read,
     file_changes.save_by_writer,
@@ -85,67 +86,86 @@ fn print_report(base_file: cli.File, copy_files: [cli.File], options: Report) {
   // Nor is it a manuscript that this run doesn't read.
   claim before file_changes.save_by_writer(target, _, _) { output.is_found_expendable(target) }
 
-  // What's printed is the collations of the copies with the words of the base's file.
-  claim before report.print(_, printed_base, _, printed) {
-    any copies.collate_all(used, _) returned made {
-      identical(made, printed) and used.words == printed_base.words
-    }
-      and any sources.read_manuscript(from) returned read {
-        from == base_file.path() and printed_base.words == read.words
-      }
-  }
-
-  claim before report.print_loose(_, _, printed_base, _, printed, wordings) {
-    any copies.collate_all_loosely(used, _) returned made {
-      identical(made.0, printed) and identical(made.1, wordings) and identical(used, printed_base)
-    }
-      and any sources.read_manuscript(from) returned read {
-        from == base_file.path() and printed_base.written.words == read.words
-      }
-  }
-
-  // It goes by the rules of the spelling file, if there is one.
-  claim before report.print_loose(_, _, printed_base, _, _, _) {
-    if options.spelling is some(file) {
-      any read_spelling(from) returned read {
-        from == file.path() and identical(read, printed_base.rules)
-      }
-    } else {
-      identical(printed_base.rules, Spelling())
+  // What it writes is what was found in these files, with these options.
+  claim before report.write(_, written, _) {
+    any collate_files(base, files, given) returned found {
+      identical((base, files, given, found), (base_file, copy_files, options, written))
     }
   }
 
-  copy_paths = copy_files.map(file => file.path())
-  var paths: List<Path> = [base_file.path()] + copy_paths
-  if options.spelling is some(file) { paths.push(file.path()) }
-  if sources.repeats_pipe(paths) {
+  inputs = input_paths(base_file, copy_files, options)
+  if sources.repeats_pipe(inputs) {
     fail cli.invalid("collate", "a pipe is named twice, but can only be read once")
   }
 
   out_path = options.out?.path()
   if out_path is some(path) { output.check_kind(path) }
 
+  names = names_of(base_file, copy_files, options)
+  findings = collate_files(base_file, copy_files, options)
+  output.deliver(out_path, inputs, (take out) => report.write(names, findings, out))
+}
+
+fn input_paths(base_file: cli.File, copy_files: [cli.File], options: Report) -> List<Path> {
+  var paths: List<Path> = [base_file.path()] + copy_files.map(file => file.path())
+  if options.spelling is some(file) { paths.push(file.path()) }
+  paths
+}
+
+fn names_of(base_file: cli.File, copy_files: [cli.File], options: Report) -> report.Names {
   has_distinct_stems = are_distinct(copy_files.map(file => stem(file.text())))
-  names: List<Text> =
-    copy_files.map(file => if has_distinct_stems { stem(file.text()) } else { file.text() })
-  base_name = stem(base_file.text())
+  report.Names {
+    base: stem(base_file.text()),
+    copies: copy_files.map(file => if has_distinct_stems {
+      stem(file.text())
+    } else {
+      file.text()
+    }),
+    spelling: options.spelling.map(file => stem(file.text())),
+  }
+}
+
+fn collate_files(base_file: cli.File, copy_files: [cli.File], options: Report) -> report.Findings {
+  // It returns the collations of the copies with the words of the base's file.
+  claim if succeeds and result is :exact(base, collations) {
+    is_read_from(base_file, base) and any copies.collate_all(used, _) returned made {
+      identical(made, collations) and used.words == base.words
+    }
+  }
+
+  claim if succeeds and result is :loose(base, collations, wordings) {
+    is_read_from(base_file, base.written)
+      and any copies.collate_all_loosely(used, _) returned made {
+        identical(made.0, collations) and identical(made.1, wordings) and identical(used, base)
+      }
+  }
+
+  // It goes by the rules of the spelling file, if there is one.
+  claim if succeeds and result is :loose(base, _, _) {
+    if options.spelling is some(file) {
+      any read_spelling(from) returned read { from == file.path() and identical(read, base.rules) }
+    } else {
+      identical(base.rules, Spelling())
+    }
+  }
+
+  copy_paths = copy_files.map(file => file.path())
   if options.loose or options.spelling is not none {
     rules = if options.spelling is some(file) { read_spelling(file.path()) } else { Spelling() }
-    rules_name: Text? = options.spelling.map(file => stem(file.text()))
     base = loose.Base(rules, sources.read_manuscript(base_file.path()))
     (collations, wordings) = copies.collate_all_loosely(base, copy_paths)
-    output.deliver(out_path, paths, (take out) => {
-      report.print_loose(base_name, rules_name, base, names, collations, wordings, out)
-    })
-  } else {
-    var base = sources.read_manuscript(base_file.path())
-    collations = copies.collate_all(base, copy_paths)
-    base.end_collating()
-    output.deliver(
-      out_path,
-      paths,
-      (take out) => report.print(base_name, base, names, collations, out),
-    )
+    return :loose(base, collations, wordings)
+  }
+
+  var base = sources.read_manuscript(base_file.path())
+  collations = copies.collate_all(base, copy_paths)
+  base.end_collating()
+  :exact(base, collations)
+}
+
+spec fn is_read_from(file: cli.File, base: Manuscript) -> Bool {
+  any sources.read_manuscript(from) returned read {
+    from == file.path() and base.words == read.words
   }
 }
 
@@ -168,7 +188,7 @@ fn invent(options: Invent) {
 
 fn run(command: Command) {
   match command {
-    :report(base, files, options) => print_report(base, files, options)
+    :report(base, files, options) => make_report(base, files, options)
     :invent(options) => invent(options)
   }
 }

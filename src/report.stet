@@ -11,44 +11,44 @@ import ./output { Output }
 import ./pen
 import ./variants { section_words }
 
-pub fn print(
-  base_name: Str,
-  saga: Manuscript,
-  copy_names: [Text],
-  collations: [Collation],
-  take out: Output,
-) -> Output {
-  names = copy_names.map(name => label(name))
-  word_counts = collations.map(found => found.word_count)
-  out.add("{title(base_name, saga)}\n\n{summary(names, word_counts, collations)}")
-  print_entries(out, names, collations, saga.ids.size, (labels, number, section) => {
-    entries.write(saga, labels, number, section)
-  })
+// The base and each copy's collation with it, by words as they're written or by regular forms.
+pub type Findings =
+  | exact(base: Manuscript, collations: List<Collation>)
+  | loose(base: loose.Base, collations: List<Collation>, wordings: List<Wording>)
+
+// What a report calls its files.
+pub data Names { base: Text, copies: List<Text>, spelling: Text? }
+
+pub fn write(names: Names, findings: Findings, take out: Output) -> Output {
+  copy_names = names.copies.map(name => label(name))
+  match findings {
+    :exact(base, collations) => {
+      word_counts = collations.map(found => found.word_count)
+      out.add("{title(names.base, base)}\n\n{summary(copy_names, word_counts, collations)}")
+      write_entries(out, copy_names, collations, base.ids.size, (labels, number, section) => {
+        entries.write(base, labels, number, section)
+      })
+    }
+    :loose(base, collations, wordings) => {
+      word_counts = wordings.map(wording => wording.word_count)
+      out.add("{title(names.base, base.written)}\nIgnoring {ignored(names.spelling)}\n\n")
+      out.add(summary(copy_names, word_counts, collations))
+      write_entries(
+        out,
+        copy_names,
+        collations,
+        base.regular.ids.size,
+        (labels, number, section) => {
+          entries.write_loose(base, wordings, labels, number, section)
+        },
+      )
+    }
+  }
 }
 
-// `rules_name` is the spelling file's, if there is one.
-pub fn print_loose(
-  base_name: Str,
-  rules_name: Text?,
-  base: loose.Base,
-  copy_names: [Text],
-  collations: [Collation],
-  wordings: [Wording],
-  take out: Output,
-) -> Output {
-  names = copy_names.map(name => label(name))
-  word_counts = wordings.map(wording => wording.word_count)
-  ignored: Text = if rules_name is some(name) {
-    "capitals, punctuation and the spellings in {label(name)}"
-  } else {
-    "capitals and punctuation"
-  }
-
-  out.add("{title(base_name, base.written)}\nIgnoring {ignored}\n\n")
-  out.add(summary(names, word_counts, collations))
-  print_entries(out, names, collations, base.regular.ids.size, (labels, number, section) => {
-    entries.write_loose(base, wordings, labels, number, section)
-  })
+fn ignored(spelling_name: Text?) -> Text {
+  name = spelling_name else return "capitals and punctuation"
+  "capitals, punctuation and the spellings in {label(name)}"
 }
 
 fn title(base_name: Str, saga: Manuscript) -> Text {
@@ -58,14 +58,14 @@ fn title(base_name: Str, saga: Manuscript) -> Text {
 
 type Progress { out: Output, last_passage: Int }
 
-// Prints a section at a time, while other cores work on the next few. `row_count` is how many of
+// Writes a section at a time, while other cores work on the next few. `row_count` is how many of
 // the base's words were aligned.
-inline fn print_entries(
+inline fn write_entries(
   take out: Output,
   names: [Text],
   collations: [Collation],
   row_count: Int,
-  write: concurrent fn([Label], Int, Section) -> Page?,
+  page_of: concurrent fn([Label], Int, Section) -> Page?,
 ) -> Output {
   if collations.all(found => found.variants.count == 0) {
     out.add("\nEvery copy agrees with the base.\n")
@@ -78,7 +78,7 @@ inline fn print_entries(
     List.filled_by(row_count / section_words + 1, number => number),
     :in_order,
     Progress { out, last_passage: -1 },
-    number => write(labels, number, apparatus.gather(collations, number)),
+    number => page_of(labels, number, apparatus.gather(collations, number)),
     (edit progress, take written) => if written is some(page) {
       start = if page.first_passage == progress.last_passage { page.heading_size } else { 0 }
       progress.out.add(page.text[start..])

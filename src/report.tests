@@ -7,15 +7,25 @@ import ./plain
 import ./samples
 import ./spelling { Spelling }
 
-fn report_on(base: Str, copies: [Str]) -> Text {
-  saga = manuscript.parse(base)
-  names = List.filled_by(copies.size, at => "C{at}")
+fn printed(findings: Findings, copy_count: Int, spelling: Text? = none) -> Text {
+  names = Names { base: "base", copies: List.filled_by(copy_count, at => "C{at}"), spelling }
   var out = FakeStdout.new()
-  with Stdout = edit out {
-    _ = print("base", saga, names, copies.map(text => collation.of_text(saga, text)), :stdout)
-  }
-
+  with Stdout = edit out { _ = write(names, findings, :stdout) }
   out.out.utf8() else panic("the report is UTF-8")
+}
+
+fn report_on(base_text: Str, copies: [Str]) -> Text {
+  base = manuscript.parse(base_text)
+  collations = copies.map(text => collation.of_text(base, text))
+  printed(:exact(base, collations), copies.size)
+}
+
+fn loose_report_on(base_text: Str, copies: [Str], file: Text? = none) -> Text {
+  rules = if file is some(text) { spelling.parse(text) } else { Spelling() }
+  base = loose.Base(rules, manuscript.parse(base_text))
+  found = copies.map(text => loose.collate(base, manuscript.parse(text)))
+  findings = Findings.loose(base, found.map(pair => pair.0), found.map(pair => pair.1))
+  printed(findings, copies.size, if file is none { none } else { "rules" })
 }
 
 fn entries(base: Str, copies: [Str]) -> List<Text> {
@@ -152,28 +162,6 @@ test "entries at the edge of a section are the plain version's" (seed: u32) {
 
   texts = copies.map(text => text[..])
   expect report_on(base, texts) == plain.report(base, texts)
-}
-
-fn loose_report_on(base_text: Str, copies: [Str], file: Text? = none) -> Text {
-  rules = if file is some(text) { spelling.parse(text) } else { Spelling() }
-  base = loose.Base(rules, manuscript.parse(base_text))
-  found = copies.map(text => loose.collate(base, manuscript.parse(text)))
-  names = List.filled_by(copies.size, at => "C{at}")
-  var out = FakeStdout.new()
-  with Stdout = edit out {
-    rules_name: Text? = if file is none { none } else { "rules" }
-    _ = print_loose(
-      "base",
-      rules_name,
-      base,
-      names,
-      found.map(pair => pair.0),
-      found.map(pair => pair.1),
-      :stdout,
-    )
-  }
-
-  out.out.utf8() else panic("the report is UTF-8")
 }
 
 test "every kind of loose entry" {
