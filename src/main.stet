@@ -98,12 +98,13 @@ fn make_report(base_file: cli.File, copy_files: [cli.File], options: Report) {
     fail cli.invalid("collate", "a pipe is named twice, but can only be read once")
   }
 
-  out_path = options.out?.path()
-  if out_path is some(path) { output.check_kind(path) }
-
   names = names_of(base_file, copy_files, options)
-  findings = collate_files(base_file, copy_files, options)
-  output.deliver(out_path, inputs, (take out) => report.write(names, findings, out))
+  output.deliver(
+    options.out?.path(),
+    inputs,
+    () => collate_files(base_file, copy_files, options),
+    (findings, take out) => report.write(names, findings, out),
+  )
 }
 
 fn input_paths(base_file: cli.File, copy_files: [cli.File], options: Report) -> List<Path> {

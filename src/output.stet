@@ -14,13 +14,6 @@ pub fn Output.add(edit self, bytes: [u8]) {
   }
 }
 
-// Fails if something other than a file is there.
-pub fn check_kind(path: Path) {
-  found = io.stat(path) else return
-  if found.kind is :folder { fail io.error(path, :is_folder) }
-  if found.kind is not :file { fail io.error(path, :not_file) }
-}
-
 // Whether these are the bytes of an empty file, or start as a report does.
 spec fn is_expendable(contents: [u8]) -> Bool {
   line = contents[..contents.find_where(byte => byte == '\n') else contents.size]
@@ -35,17 +28,35 @@ pub spec fn is_found_expendable(path: Path) -> Bool {
   }
 }
 
-// Saves what `fill` adds, or prints it if there's no path. `fill` takes the Output and gives it
-// back, so that it can pass it from core to core.
-pub inline fn deliver(path: Path?, inputs: [Path], fill: fn(take Output) -> Output fails io.Error) {
+// Saves what `fill` makes of `prepare`'s result, or prints it if there's no path. `fill` takes the
+// Output and gives it back, so that it can pass it from core to core.
+pub inline fn deliver<T, E>(
+  path: Path?,
+  inputs: [Path],
+  prepare: fn() -> T fails E,
+  fill: fn(T, take Output) -> Output fails io.Error,
+) {
+  // A folder or a pipe can never take a report, so it's refused before the inputs are read.
+  if path is some(target) { check_kind(target) }
+
+  contents = prepare()
   if path is some(target) {
+    // A file can change while they're read, so it's judged as late as it can be. That also lets an
+    // input that's at fault be named first.
     spare_inputs(target, inputs)
     check_link(target)
     spare_manuscript(target)
-    save(target, fill)
+    save(target, (take out) => fill(contents, out))
   } else {
-    io.with_stdout(_ => { _ = fill(:stdout) })
+    io.with_stdout(_ => { _ = fill(contents, :stdout) })
   }
+}
+
+// Fails if something other than a file is there.
+fn check_kind(path: Path) {
+  found = io.stat(path) else return
+  if found.kind is :folder { fail io.error(path, :is_folder) }
+  if found.kind is not :file { fail io.error(path, :not_file) }
 }
 
 // Fails if `path` leads to one of the inputs, by whatever name or link.

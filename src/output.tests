@@ -74,10 +74,15 @@ fn expect_judged(contents: [u8]) {
   for name in names {
     io.save("saved.txt", contents)
     var is_saved = true
-    deliver(name, [], (take out) => {
-      out.add("new")
-      out
-    }) catch _ {
+    deliver(
+      name,
+      [],
+      () => "new",
+      (text, take out) => {
+        out.add(text)
+        out
+      },
+    ) catch _ {
       is_saved = false
     }
 
