@@ -3,6 +3,7 @@ import cli
 import file_changes { Writer }
 import io
 import random
+import system
 import ./copies
 import ./loose
 import ./manuscript { Manuscript }
@@ -197,14 +198,24 @@ fn run(command: Command) {
 fn read_options() -> Options {
   options = cli.read<Options>("collate", reject_repeats: true)
 
-  // That lets a flag be given twice. Before `--`, an argument with two dashes can only be an
-  // option.
-  args = Env.args()
-  if args[..args.find_where(arg => arg == "--") else args.size].count(arg => arg == "--loose") > 1 {
-    fail cli.invalid("collate", "--loose was given twice")
+  // `reject_repeats` only covers the options that take a value, and not flags such as `--loose`.
+  if repeated_option(Env.args().map(arg => arg[..])) is some(name) {
+    fail cli.invalid("collate", "{system.unquoted_line(name)} was given twice")
   }
 
   options
+}
+
+// Takes a command line that `cli.read` has accepted. There an argument with two dashes can only be
+// an option, unless it follows `--`.
+fn repeated_option(args: [Str]) -> Text? {
+  var seen = Set<Text>()
+  for arg in args {
+    if arg == "--" { break }
+    if arg.starts_with("--") and not seen.add(arg) { return arg }
+  }
+
+  none
 }
 
 fn main() -> u8 {

@@ -101,6 +101,13 @@ test "a file that's named like an option doesn't repeat it" with scenarios {
   })
 }
 
+test repeated_option {
+  ["report", "--loose", "a", "--loose"]       => "--loose"
+  ["--any-flag", "--loose", "--any-flag"]     => "--any-flag"
+  ["--words", "9", "--seed", "9"]             => none
+  ["report", "--loose", "--", "a", "--loose"] => none
+}
+
 test "a count has to be at least 1" with scenarios {
   with_tool(() => {
     expect run_command("invent --out saga --{each("words", "copies")} 0").exit_code == 2
