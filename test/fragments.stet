@@ -2,9 +2,8 @@
 // a dozen whole copies of a base that's a fragment.
 import exec
 import io
+import ./dozen { names }
 import ./reader
-
-const names: List<Str> = ["A", "B", "C", "D", "E", "F", "G", "H", "I", "J", "K", "L"]
 
 // Leaves out `skipped` words and keeps the next `kept`, over and over.
 fn excerpts(words: [Str], skipped: Int, kept: Int) -> List<Str> {

@@ -3,9 +3,8 @@
 import exec
 import io
 import parallel
+import ./dozen { names }
 import ./reader
-
-const names: List<Str> = ["A", "B", "C", "D", "E", "F", "G", "H", "I", "J", "K", "L"]
 
 // The slow table, a cell at a time. It only keeps the latest row, or it would take gigabytes.
 fn full_table_distance(base_text: Str, witness_text: Str) -> Int {

@@ -2,10 +2,9 @@
 // words, each spelled its own way. It has to find what it finds in the same texts written plainly.
 import exec
 import io
+import ./dozen { names }
 import ./own_spelling { Habits, plainly }
 import ./reader
-
-const names: List<Str> = ["A", "B", "C", "D", "E", "F", "G", "H", "I", "J", "K", "L"]
 
 fn main() {
   program = Env.get("PROGRAM") else panic("PROGRAM isn't set")
