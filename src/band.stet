@@ -3,7 +3,7 @@
 // The band is set by a goal, which is a cell and the most that it may cost. It has the cells that
 // could be on a path that meets the goal. Every cost found is that of a real path, so it's never
 // too low, and it's exact on each cheapest path to the goal, since those never leave the band.
-part proofs/band, proofs/marks
+part proofs/band, proofs/matches
 
 import ./lexicon { WordId }
 import ./myers { Block, Deltas, block_rows }
@@ -69,7 +69,7 @@ pub fn Row.last_cell(self) -> Cell {
 
 // Gives each of these words an entry in `matches`, with a bit for each place that has it. Places
 // are counted from `first`. Returns a bit for every place.
-pub inline fn mark(
+pub inline fn enter_matches(
   words: [WordId],
   first: Int,
   edit entries: [u16],
@@ -79,7 +79,7 @@ pub inline fn mark(
   claim entries.size == (old entries).size and matches.size == (old matches).size
   claim every word in words { word < entries.size }
   claim are_entered(words, entries, words.size)
-    and are_marked(words, first, entries, matches, words.size)
+    and have_matches(words, first, entries, matches, words.size)
   claim are_places(result, first, first + words.size)
 
   var places = [u64(0); strip_blocks]
@@ -90,7 +90,7 @@ pub inline fn mark(
   }
 
   for offset, word in words {
-    invariant are_marked(words, first, entries, matches, offset)
+    invariant have_matches(words, first, entries, matches, offset)
       and are_places(places, first, first + offset)
 
     place = first + offset
@@ -172,7 +172,7 @@ pub inline fn Table.descend(edit self, edit row: Row, goal: Cell, visit: fn(Bloc
 
   // Nothing is known left of the band, so each cell of its first column is reached from above.
   var verticals = [Deltas { plus: 0, minus: 0 }; strip_blocks]
-  places = mark(words, strip_rows - height, edit @entries, edit @matches)
+  places = enter_matches(words, strip_rows - height, edit @entries, edit @matches)
   for k in 0..strip_blocks { verticals[k].plus = places[k] }
   proof strip_has_side(costs, places, verticals)
 

@@ -41,7 +41,7 @@ pub inline fn Slip.cost(self) -> Int { max(@end - @start, @word_count) }
 pub inline fn Slip.shortfall(self) -> Int { @end - @start - @word_count }
 
 pub type Draft {
-  // An empty slip marks each end of the base. Run k lies between slips k and k + 1, and may be
+  // An empty slip stands at each end of the base. Run k lies between slips k and k + 1, and may be
   // empty.
   pub readonly slips: List<Slip>,
   // The slips' words, with a space after each, and a margin at both ends.

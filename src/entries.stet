@@ -3,7 +3,7 @@ import ./apparatus { Reading, Section }
 import ./letters
 import ./loose { Wording }
 import ./manuscript { Manuscript, Passage }
-import ./pen { Pen, mark }
+import ./pen { Pen, snippet }
 import ./variants { Header, section_words }
 
 // Longer quotations from the base are cut down to their ends. A copy's words never are.
@@ -13,18 +13,18 @@ const lemma_end_words = 3
 // The column that a lemma starts in, unless its place is too long.
 const lemma_column = 18
 
-const indent = mark("  ")
-const space = mark(" ")
-const line_end = mark("\n")
-const passage_word = mark("Passage ")
-const after = mark("after ")
-const point = mark(".")
-const dash = mark("-")
-const quote = mark(`"`)
-const close_lemma = mark(`"] `)
-const next_reading = mark("; ")
-const next_spelling = mark(` = "`)
-const reading_openers = [mark(`"`), mark(`added "`), mark("omitted")]
+const indent = snippet("  ")
+const space = snippet(" ")
+const line_end = snippet("\n")
+const passage_word = snippet("Passage ")
+const after = snippet("after ")
+const point = snippet(".")
+const dash = snippet("-")
+const quote = snippet(`"`)
+const close_lemma = snippet(`"] `)
+const next_reading = snippet("; ")
+const next_spelling = snippet(` = "`)
+const reading_openers = [snippet(`"`), snippet(`added "`), snippet("omitted")]
 
 // A copy's name with a space before it, which is the first `size` bytes of some padded text.
 pub data Label { text: Text, size: Int }
@@ -127,7 +127,7 @@ inline fn lay_out(
 }
 
 // A reading starts with this, which has its first quote unless it's an omission.
-inline fn opener(header: Header) -> pen.Mark {
+inline fn opener(header: Header) -> pen.Snippet {
   reading_openers[Int(header.rows == 0) + 2 * Int(header.text_end == header.text_start)]
 }
 

@@ -8,7 +8,7 @@ import ./letters
 import ./lexicon { Lexicon, WordId }
 import ./survey { Survey }
 import ./proofs/bits
-import ./proofs/words { blanked, starts_before, unmarked }
+import ./proofs/words { blanked, starts_before, without_bom }
 
 // How many bytes follow the last space of a manuscript's text, so that vectors can run past it.
 const padding = 128
@@ -68,7 +68,7 @@ pub fn of_bytes(take text: List<u8>, min_part_size: Int = 1 << 17) -> Manuscript
   part_size = max(size.ceil_div(max_parts), min_part_size).round_up(64)
   spec filled = text
   (part_bounds, passage_starts) = blank_spaces(edit text, part_size)
-  proof words.spaces_after_add_nothing(unmarked(file), filled, text)
+  proof words.spaces_after_add_nothing(without_bom(file), filled, text)
   text.grow_by(padding, '\n')
 
   (ids, lexicon) = number_words(text, part_size, part_bounds, proof_only(words.words_of(file)))

@@ -42,17 +42,17 @@ fn grown(take bytes: List<u8>, size: Int) -> List<u8> {
 }
 
 // Up to eight bytes, with the first in the lowest bits.
-pub data Mark { bytes: u64, size: Int }
+pub data Snippet { bytes: u64, size: Int }
 
-pub fn mark(text: Str) -> Mark {
+pub fn snippet(text: Str) -> Snippet {
   require text.size <= 8
 
-  Mark { bytes: text.bytes.load_le64_padded(), size: text.size }
+  Snippet { bytes: text.bytes.load_le64_padded(), size: text.size }
 }
 
-pub inline fn Pen.put(edit self, piece: Mark) { @put_if(true, piece) }
+pub inline fn Pen.put(edit self, piece: Snippet) { @put_if(true, piece) }
 
-pub inline fn Pen.put_if(edit self, is_wanted: Bool, piece: Mark) {
+pub inline fn Pen.put_if(edit self, is_wanted: Bool, piece: Snippet) {
   @room(0).store_le64(0, piece.bytes)
   @size += piece.size * Int(is_wanted)
 }
@@ -79,11 +79,11 @@ pub inline fn Pen.pad_to(edit self, size: Int) {
 }
 
 // The digits of each number below 10,000.
-const digits: List<u32> = List.filled_by(10_000, number => u32(mark("{number}").bytes))
+const digits: List<u32> = List.filled_by(10_000, number => u32(snippet("{number}").bytes))
 
 pub inline fn Pen.add_number(edit self, number: Size) {
   if number < digits.size {
-    @put(Mark { bytes: u64(digits[number]), size: (digits[number].bit_width() + 7) >> 3 })
+    @put(Snippet { bytes: u64(digits[number]), size: (digits[number].bit_width() + 7) >> 3 })
   } else {
     @add("{number}")
   }

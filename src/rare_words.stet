@@ -10,20 +10,20 @@ const share_divisor = 6
 const max_count = 32
 
 pub type RareWords {
-  marks: List<u64>,   // a bit for each word of the base
+  rare_bits: List<u64>,  // a bit for each word of the base
   starts: List<Int>,  // each id's part of `places` starts here, and ends where the next id's starts
   places: List<Int>,
   pub readonly ids: ProofOnly<List<WordId>>,
 }
   claim every row in 0..@ids.size {
-    if is_marked(@marks, row) {
+    if has_rare_bit(@rare_bits, row) {
       every twin in 0..@ids.size {
         @ids[twin] != @ids[row] or is_listed(@starts, @places, @ids[row], twin)
       }
     }
   }
 
-pub spec fn RareWords.has(self, row: Int) -> Bool { is_marked(@marks, row) }
+pub spec fn RareWords.has(self, row: Int) -> Bool { has_rare_bit(@rare_bits, row) }
 
 pub simd fn RareWords.new(ids: [WordId], id_count: Size) -> RareWords {
   claim result.ids == ids
@@ -51,10 +51,11 @@ pub simd fn RareWords.new(ids: [WordId], id_count: Size) -> RareWords {
     count = total
   }
 
-  var marks = List<u64>()
+  var rare_bits = List<u64>()
   for first in 0..ids.size by 64 {
-    invariant first == 64 * marks.size
-      and every row in 0..first { is_marked(marks, row) == (row < ids.size and keys[row] >= 0) }
+    invariant first == 64 * rare_bits.size and every row in 0..first {
+      has_rare_bit(rare_bits, row) == (row < ids.size and keys[row] >= 0)
+    }
 
     var mask: u64 = 0
     for k, word in ids[first..].first_items(64) {
@@ -65,31 +66,31 @@ pub simd fn RareWords.new(ids: [WordId], id_count: Size) -> RareWords {
       mask |= u64(is_rare[word]) << k
     }
 
-    marks.push(mask)
+    rare_bits.push(mask)
   }
 
-  places = list_places(ids, marks, total, edit starts, proof_only(Keys { values: keys }))
-  RareWords { marks, starts, places, ids: proof_only(ids) }
+  places = list_places(ids, rare_bits, total, edit starts, proof_only(Keys { values: keys }))
+  RareWords { rare_bits, starts, places, ids: proof_only(ids) }
 }
 
 // Each part is filled from its end, which leaves `starts` at its start.
 inline fn list_places(
   ids: [WordId],
-  marks: [u64],
+  rare_bits: [u64],
   total: Int,
   edit starts: [Int],
   keys: ProofOnly<Keys>,
 ) -> List<Int> {
   proved require keys.values.size == ids.size and are_placed(keys.values, starts, [], 0)
   proved require every row in 0..ids.size {
-    keys.values[row] == if is_marked(marks, row) { Int(ids[row]) } else { -1 }
+    keys.values[row] == if has_rare_bit(rare_bits, row) { Int(ids[row]) } else { -1 }
   }
 
   claim every row in 0..ids.size {
-    not is_marked(marks, row) or is_listed(starts, result, ids[row], row)
+    not has_rare_bit(rare_bits, row) or is_listed(starts, result, ids[row], row)
   }
 
-  var places = List.filled(total, 0), place = next_mark(marks, 0, ids.size)
+  var places = List.filled(total, 0), place = next_rare(rare_bits, 0, ids.size)
   while place < ids.size {
     invariant are_placed(keys.values, starts, places, place)
 
@@ -98,7 +99,7 @@ inline fn list_places(
     start -= 1
     places[start] = place
     proof places_one_more(keys.values, old_starts, old_places, starts, places, place)
-    place = next_mark(marks, place + 1, ids.size)
+    place = next_rare(rare_bits, place + 1, ids.size)
     proof passes_common_words(keys.values, starts, places, done, place)
   }
 
@@ -121,10 +122,10 @@ fn count_limit(counts: [Int], word_count: Int) -> Int {
 
 // Passes `visit` the place of each rare word from `start` up to but not including `end`, in order.
 pub inline fn RareWords.each_between(self, start: Int, end: Int, visit: fn(Int)) {
-  var place = next_mark(@marks, start, end)
+  var place = next_rare(@rare_bits, start, end)
   while place < end {
     visit(place)
-    place = next_mark(@marks, place + 1, end)
+    place = next_rare(@rare_bits, place + 1, end)
   }
 }
 
@@ -139,14 +140,14 @@ pub inline fn RareWords.places_of(self, word: WordId) -> [Int] {
   @places[@starts[word]..@starts[Int(word) + 1]]
 }
 
-// The first place from `start` on that's marked, or `end` if there's none before that.
-inline fn next_mark(marks: [u64], start: Int, end: Int) -> Int {
-  claim min(start, end) <= result <= end and (result == end or is_marked(marks, result))
-  claim every row in start..result { not is_marked(marks, row) }
+// The first place from `start` on that has a rare word, or `end` if there's none before that.
+inline fn next_rare(rare_bits: [u64], start: Int, end: Int) -> Int {
+  claim min(start, end) <= result <= end and (result == end or has_rare_bit(rare_bits, result))
+  claim every row in start..result { not has_rare_bit(rare_bits, row) }
 
   var at = start
   while at < end {
-    left = marks[at >> 6] >> (at & 63)
+    left = rare_bits[at >> 6] >> (at & 63)
     if left != 0 { return min(at + masks.first_set_bit(left), end) }
     at += 64 - (at & 63)
   }

@@ -14,8 +14,8 @@ pub const loner_reach = 16
 // A seed is a phrase that comes only once in the base. Seeds don't overlap.
 pub type Survey {
   pub readonly seed_size: Int,  // in words
-  seeds: Marks,                 // the last word of each
-  loners: Marks,
+  seeds: PlaceSet,              // the last word of each
+  loners: PlaceSet,
   // a hash table of where some of the seeds end, with no check for collisions
   landmarks: List<Int>,
   pub readonly rare_words: RareWords,
@@ -70,7 +70,7 @@ pub inline fn Survey.landmark(self, words: [WordId]) -> Int {
 }
 
 // A set of the base's words, in groups of 64. There's always a group for the end of the base.
-type Marks { groups: List<Group> = [], total: Int = 0 }
+type PlaceSet { groups: List<Group> = [], total: Int = 0 }
   claim every k in 0..@groups.size {
     @groups[k].total_before + ones_below(@groups[k].bits, 64)
       == (@groups.get(k + 1)?.total_before else @total)
@@ -78,7 +78,7 @@ type Marks { groups: List<Group> = [], total: Int = 0 }
 
 data Group { bits: u64, total_before: Int }
 
-inline fn Marks.push(edit self, mask: u64) {
+inline fn PlaceSet.push(edit self, mask: u64) {
   claim @groups.size == (old @groups).size + 1
   claim every at in 0..64 * @groups.size {
     @has(at) == ((old self).has(at) or has_bit(mask, at - 64 * (old @groups).size))
@@ -89,9 +89,9 @@ inline fn Marks.push(edit self, mask: u64) {
   @total += mask.count_ones()
 }
 
-inline fn Marks.count(self, start: Int, end: Int) -> Int { @rank(end) - @rank(start) }
+inline fn PlaceSet.count(self, start: Int, end: Int) -> Int { @rank(end) - @rank(start) }
 
-inline fn Marks.rank(self, index: Int) -> Int {
+inline fn PlaceSet.rank(self, index: Int) -> Int {
   claim result == @before(index)
 
   group = @groups[index >> 6]
@@ -100,7 +100,7 @@ inline fn Marks.rank(self, index: Int) -> Int {
 }
 
 // Short seeds are best, but a text of stock phrases has only long ones.
-fn choose_seeds(ids: [WordId]) -> (Int, Marks) {
+fn choose_seeds(ids: [WordId]) -> (Int, PlaceSet) {
   claim result.0 >= 2 and are_seeds(ids, result.0, result.1) and result.1.covers(ids)
 
   var size = 3, seeds = find_seeds(ids, size)
@@ -119,7 +119,7 @@ inline fn roll(hash: u64, word: WordId, size: Int) -> u64 {
 }
 
 // Phrases are counted by their hashes, so a collision loses a seed, but never makes a false one.
-simd fn find_seeds(ids: [WordId], size: Int) -> Marks {
+simd fn find_seeds(ids: [WordId], size: Int) -> PlaceSet {
   require 2 <= size <= 64
   claim are_seeds(ids, size, result) and result.covers(ids)
 
@@ -133,7 +133,7 @@ simd fn find_seeds(ids: [WordId], size: Int) -> Marks {
     note_hash(edit seen, hash)
   }
 
-  var seeds = Marks {}, next_end = size - 1
+  var seeds = PlaceSet {}, next_end = size - 1
   hash = 0
   for start in 0..=ids.size by 64 {
     invariant hash == hash_of(ids, size, start) and start == 64 * seeds.groups.size
@@ -200,7 +200,7 @@ inline fn spot(hash: u64, entry_count: Size) -> (Int, Int) {
 }
 
 // One seed in each 32 words is enough to find the place again soon after a gap.
-fn choose_landmarks(ids: [WordId], size: Int, seeds: Marks) -> List<Int> {
+fn choose_landmarks(ids: [WordId], size: Int, seeds: PlaceSet) -> List<Int> {
   var landmarks = List.filled(4 * seeds.groups.size, 0)
   for index, group in seeds.groups {
     for half in [0, 32] {
@@ -220,10 +220,10 @@ inline fn landmark_slot(phrase: [WordId], size: Int, slot_count: Size) -> Int {
 }
 
 // The words near each end of the base aren't looked at, and don't count as loners.
-simd fn find_loners(ids: [WordId]) -> Marks {
+simd fn find_loners(ids: [WordId]) -> PlaceSet {
   claim are_loners(ids, result) and result.covers(ids)
 
-  var loners = Marks {}, spill: u64 = ~u64(0) >> (64 - loner_reach)
+  var loners = PlaceSet {}, spill: u64 = ~u64(0) >> (64 - loner_reach)
   for start in 0..=ids.size by 64 {
     invariant start == 64 * loners.groups.size and are_loners(ids, loners)
     invariant start + 64 + loner_reach > ids.size

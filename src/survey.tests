@@ -28,8 +28,8 @@ test "a loner has no twin near it, and away from the ends every such word is one
   for at, word in ids {
     near = ids[max(at - loner_reach, 0)..min(at + loner_reach + 1, ids.size)]
     is_alone = near.count(other => other == word) == 1
-    is_marked = survey.loner_count(at, at + 1) == 1
-    expect is_marked == is_alone or (is_alone and not (loner_reach <= at < ids.size - 80))
+    is_loner = survey.loner_count(at, at + 1) == 1
+    expect is_loner == is_alone or (is_alone and not (loner_reach <= at < ids.size - 80))
   }
 }
 

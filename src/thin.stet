@@ -37,7 +37,7 @@ pub simd fn Thin.new(base: [WordId], witness: [WordId]) -> Thin {
 
   var entries = List.filled(Int(witness.max() else 0) + 2, u16(0))
   var matches = List.filled(witness.size + 1, [u64(0); strip_blocks])
-  columns = band.mark(witness, 0, edit entries, edit matches)
+  columns = band.enter_matches(witness, 0, edit entries, edit matches)
 
   var steps = [Deltas { plus: ~u64(0), minus: 0 }; strip_blocks]
   var rows: List<Row> = [Row { index: 0, steps }], index = 0

@@ -148,7 +148,7 @@ proof fn strip_has_matches(
   column: Int,
 ) {
   require strip.height() == strip_rows,
-    are_marked(strip.down, strip.pad, entries, matches, strip.down.size)
+    have_matches(strip.down, strip.pad, entries, matches, strip.down.size)
   require 0 <= column < strip.across.size,
     strip.across[column] < entries.size,
     entries[strip.across[column]] < matches.size

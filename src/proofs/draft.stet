@@ -122,7 +122,7 @@ proof fn drafts_slip(
 // Whether a piece has the words of the bytes that were read: all of them at the file's end, and
 // otherwise those up to the last white space.
 spec fn is_cut_from(raw: [u8], is_first: Bool, is_last: Bool, piece: [u8]) -> Bool {
-  whole = words.blanked(if is_first { words.unmarked(raw) } else { raw })
+  whole = words.blanked(if is_first { words.without_bom(raw) } else { raw })
   if is_last { return words_in(piece) == words_in(whole) }
 
   piece.size <= whole.size
@@ -134,7 +134,7 @@ spec fn is_cut_from(raw: [u8], is_first: Bool, is_last: Bool, piece: [u8]) -> Bo
 // Whether these are a file's words up to this offset, where it can be cut without cutting a word,
 // a wide space or a byte-order mark.
 spec fn is_read_to(file: [u8], offset: Int, found: [List<u8>]) -> Bool {
-  text = words.unmarked(file)
+  text = words.without_bom(file)
   is_after_space(words.blanked(text), offset)
     and found == words_in(words.blanked(text)[..offset])
     and words.wide_space_size(text, offset - 1) == 0
@@ -159,8 +159,8 @@ proof fn reads_piece(
     is_read_to(file, offset + piece.size, found + words_in(piece))
   }
 
-  text = words.unmarked(file)
-  source = if offset == 0 { words.unmarked(raw) } else { raw }
+  text = words.without_bom(file)
+  source = if offset == 0 { words.without_bom(raw) } else { raw }
   size = if is_last { raw.size } else { piece.size }
   prove source == text[offset..offset + raw.size]
   blanks_piece(text, offset, source, size)

@@ -4,8 +4,8 @@ part of rare_words
 
 spec data Keys { values: List<Int> }
 
-spec fn is_marked(marks: [u64], row: Int) -> Bool {
-  0 <= row < 64 * marks.size and has_bit(marks[row / 64], row % 64)
+spec fn has_rare_bit(rare_bits: [u64], row: Int) -> Bool {
+  0 <= row < 64 * rare_bits.size and has_bit(rare_bits[row / 64], row % 64)
 }
 
 spec fn is_listed(starts: [Int], places: [Int], word: Int, place: Int) -> Bool {

@@ -1,11 +1,11 @@
 // Why each seed comes only once in the base, and no loner has a twin near it.
 part of survey
 
-spec fn Marks.has(self, at: Int) -> Bool {
+spec fn PlaceSet.has(self, at: Int) -> Bool {
   0 <= at < 64 * @groups.size and has_bit(@groups[at / 64].bits, at % 64)
 }
 
-spec fn Marks.before(self, at: Int) -> Int {
+spec fn PlaceSet.before(self, at: Int) -> Int {
   if 0 <= at < 64 * @groups.size {
     @groups[at / 64].total_before + ones_below(@groups[at / 64].bits, at % 64)
   } else {
@@ -13,9 +13,9 @@ spec fn Marks.before(self, at: Int) -> Int {
   }
 }
 
-spec fn Marks.covers(self, ids: [WordId]) -> Bool { ids.size < 64 * @groups.size }
+spec fn PlaceSet.covers(self, ids: [WordId]) -> Bool { ids.size < 64 * @groups.size }
 
-spec fn are_seeds(ids: [WordId], size: Int, seeds: Marks) -> Bool {
+spec fn are_seeds(ids: [WordId], size: Int, seeds: PlaceSet) -> Bool {
   every last in 0..64 * seeds.groups.size {
     not seeds.has(last)
       or is_unique(ids, size, last)
@@ -23,7 +23,7 @@ spec fn are_seeds(ids: [WordId], size: Int, seeds: Marks) -> Bool {
   }
 }
 
-spec fn are_loners(ids: [WordId], loners: Marks) -> Bool {
+spec fn are_loners(ids: [WordId], loners: PlaceSet) -> Bool {
   every at in 0..64 * loners.groups.size { not loners.has(at) or is_alone(ids, at) }
 }
 
@@ -40,9 +40,9 @@ pub spec fn Survey.loners_before(self, at: Int) -> Int {
   @loners.before(at)
 }
 
-proof fn counts_marks(marks: Marks, at: Int) {
-  require 0 <= at, at + 1 < 64 * marks.groups.size
-  claim marks.before(at + 1) == marks.before(at) + Int(marks.has(at))
+proof fn counts_places(places: PlaceSet, at: Int) {
+  require 0 <= at, at + 1 < 64 * places.groups.size
+  claim places.before(at + 1) == places.before(at) + Int(places.has(at))
 }
 
 // A word that adds to the count of seeds ends a phrase that's unique, and that overlaps no other
@@ -56,7 +56,7 @@ pub proof fn counts_seeds(survey: Survey, last: Int) {
       and is_unique(survey.ids, size, last)
       and every at in last + 1 - size..=last { survey.seeds_before(at) == count }
 
-  counts_marks(survey.seeds, last)
+  counts_places(survey.seeds, last)
   if survey.seeds.has(last) {
     prove every at in last + 1 - size..=last {
       survey.seeds.before(at) == survey.seeds.before(last)

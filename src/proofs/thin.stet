@@ -16,7 +16,7 @@ spec fn has_words(witness: [WordId], entries: [u16], matches: [Bits]) -> Bool {
     and entries.size > 0
     and (every word in witness { word < entries.size - 1 })
     and (every entry in entries { entry < matches.size })
-    and band.are_marked(witness, 0, entries, matches, witness.size)
+    and band.have_matches(witness, 0, entries, matches, witness.size)
 }
 
 proof fn finds_matches(

@@ -2,9 +2,9 @@
 import ./bits { ones_below }
 
 // The words of a file. White space separates them, and a byte-order mark isn't part of the first.
-pub spec fn words_of(file: [u8]) -> [List<u8>] { words_in(blanked(unmarked(file))) }
+pub spec fn words_of(file: [u8]) -> [List<u8>] { words_in(blanked(without_bom(file))) }
 
-pub spec fn unmarked(file: [u8]) -> [u8] {
+pub spec fn without_bom(file: [u8]) -> [u8] {
   if file.size >= 3 and file[0] == 0xef and file[1] == 0xbb and file[2] == 0xbf {
     [' ', ' ', ' '] + file[3..]
   } else {
@@ -174,12 +174,12 @@ pub proof fn no_starts(text: [u8], start: Int, end: Int) {
 }
 
 // Whether a mask has a bit for each word that starts in the 64 bytes from here.
-pub spec fn marks_starts(mask: u64, text: [u8], at: Int) -> Bool {
+pub spec fn has_starts(mask: u64, text: [u8], at: Int) -> Bool {
   every k in 0..64 { has_bit(mask, k) == starts_word(text, at + k) }
 }
 
 pub proof fn counts_starts(mask: u64, text: [u8], at: Int, count: Int) {
-  require marks_starts(mask, text, at), at >= 0, 0 <= count <= 64
+  require has_starts(mask, text, at), at >= 0, 0 <= count <= 64
   claim starts_before(text, at + count) == starts_before(text, at) + ones_below(mask, count)
 }
 

@@ -28,7 +28,7 @@ pub spec fn are_entered(words: [WordId], entries: [u16], count: Int) -> Bool {
 }
 
 // Each id's entry has just the places of that id among the first `count` words.
-pub spec fn are_marked(
+pub spec fn have_matches(
   words: [WordId],
   first: Int,
   entries: [u16],
