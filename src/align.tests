@@ -101,10 +101,10 @@ test "unrelated texts agree with the full table, at the edges of blocks and stri
 
 // The lengths are equal, so the first bands are narrow, and all that they hold is a worse path.
 test "a skipped passage is found when an addition elsewhere hides it" {
-  saga = List.filled_by(900, at => u32(at))
+  base = List.filled_by(900, at => u32(at))
   added = List.filled(200, u32(900))
-  expect distance(saga, saga[..100] + saga[300..] + added) == 400
-  expect distance(saga, added + saga[..600] + saga[800..]) == 400
+  expect distance(base, base[..100] + base[300..] + added) == 400
+  expect distance(base, added + base[..600] + base[800..]) == 400
 }
 
 test "the tightest band finds the distance, and a tighter one finds nothing" (seed: u32) {
@@ -117,17 +117,17 @@ test "the tightest band finds the distance, and a tighter one finds nothing" (se
 
 test "a passage that's skipped or added is one difference, whatever words it has" (seed: u32) {
   var rng = random.new(seed)
-  saga = random_words(edit rng, 2000, rng.between(1, 20))
-  start = rng.below(saga.size)
-  end = rng.between(start + 1, saga.size)
-  shorter = saga[..start] + saga[end..]
-  expect align(saga, shorter).differences.map(at => at.base.size()) == [end - start]
-  expect align(shorter, saga).differences.map(at => at.witness.size()) == [end - start]
+  base = random_words(edit rng, 2000, rng.between(1, 20))
+  start = rng.below(base.size)
+  end = rng.between(start + 1, base.size)
+  shorter = base[..start] + base[end..]
+  expect align(base, shorter).differences.map(at => at.base.size()) == [end - start]
+  expect align(shorter, base).differences.map(at => at.witness.size()) == [end - start]
 }
 
 test "a sweep of a long text keeps only a few rows, and little of each" {
-  saga = List.filled_by(20_000, at => u32(at))
-  var table = Table(saga, saga)
+  base = List.filled_by(20_000, at => u32(at))
+  var table = Table(base, base)
   rows = widen(edit table, 8).checkpoints
   expect rows.size == 8
   expect rows.all(row => row.last_cell().column - row.first_column <= first_slack)

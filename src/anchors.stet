@@ -11,8 +11,8 @@ import ./draft { Slip }
 import ./manuscript { Manuscript }
 import ./survey { Survey, loner_reach }
 import ./wide_gaps
+import ./proofs/detours
 import ./proofs/routes { Route, cost_of, costs_of }
-import ./proofs/tolls as detours
 
 // Each gap that's treated as wide may take a pass over its window, so only the widest few are.
 const max_wide_gaps = 16
@@ -156,24 +156,24 @@ inline fn weigh_short_detours(
   claim are_met(route, slips, is_anchor)
 
   // Each run that isn't an anchor, and what the slips cost between it and the anchor before it.
-  var loose = List.filled(is_anchor.size, (0, 0)), count = 0, cost = 0
+  var doubtful = List.filled(is_anchor.size, (0, 0)), count = 0, cost = 0
   for run in 1..is_anchor.size {
-    invariant 0 <= count < run and are_loose(route, slips, is_anchor, loose[..count], run)
+    invariant 0 <= count < run and are_doubtful(route, slips, is_anchor, doubtful[..count], run)
     invariant cost >= detours.cost_behind(route, slips, run) - costs[run.clamp(0, slips.size - 1)]
       and cost >= 0
 
     cost += costs[run]
-    loose[count] = (run, cost)
+    doubtful[count] = (run, cost)
     count += Int(not is_anchor[run])
     cost *= Int(not is_anchor[run])
   }
 
   var ahead = 0
-  for done, (run, behind) in reverse loose[..count] {
+  for done, (run, behind) in reverse doubtful[..count] {
     invariant are_met(route, slips, is_anchor)
       and every other in 0..is_anchor.size { is_anchor[other] or not (old is_anchor)[other] }
     invariant ahead >= 0
-      and (done == count or ahead >= detours.cost_ahead(route, slips, loose[done].0))
+      and (done == count or ahead >= detours.cost_ahead(route, slips, doubtful[done].0))
 
     ahead = costs[run + 1] + ahead * Int(not is_anchor[run + 1])
     prove ahead >= detours.cost_ahead(route, slips, run)

@@ -161,11 +161,11 @@ test "a leaf is two omissions, though the saga's edges have a few of its own edg
   lost: List<Text> = List.filled(rng.between(20, 200), "lost")
   before = scattered(edit rng, leaf.first_items(rng.below(8))) + lost
   after = lost + scattered(edit rng, leaf.last_items(rng.below(8))) + leaf.last_items(rng.below(2))
-  saga = before + leaf + after
+  whole = before + leaf + after
 
-  expect variants_of(saga.join(" "), leaf.join(" "))
-    == [(0, before.size, ""), (before.size + leaf.size, saga.size, "")]
-  expect variants_of(leaf.join(" "), saga.join(" "))
+  expect variants_of(whole.join(" "), leaf.join(" "))
+    == [(0, before.size, ""), (before.size + leaf.size, whole.size, "")]
+  expect variants_of(leaf.join(" "), whole.join(" "))
     == [(0, 0, before.join(" ")), (leaf.size, leaf.size, after.join(" "))]
 }
 

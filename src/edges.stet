@@ -65,7 +65,7 @@ pub fn gaps_in(
   for at, difference in differences {
     if not is_long(difference) { continue }
 
-    reading = long_gaps.words(base.ids[..window.start], window.ids, difference.witness)
+    reading = long_gaps.ids_in(base.ids[..window.start], window.ids, difference.witness)
     gaps.push(Gap(base.ids, difference.shifted(window.start, column), reading, earlier + at))
   }
 

@@ -33,15 +33,15 @@ pub data Label { text: Text, size: Int }
 pub data Page { text: List<u8>, heading_size: Int, first_passage: Int, last_passage: Int }
 
 // Returns none if the section has no readings.
-pub simd fn write(saga: Manuscript, labels: [Label], number: Int, section: Section) -> Page? {
+pub simd fn write(base: Manuscript, labels: [Label], number: Int, section: Section) -> Page? {
   if section.readings.is_empty() { return none }
 
-  for id in saga.ids[number * section_words..].first_items(section_words) {
-    saga.lexicon.prefetch(id)
+  for id in base.ids[number * section_words..].first_items(section_words) {
+    base.lexicon.prefetch(id)
   }
 
   lay_out(
-    saga,
+    base,
     number,
     section,
     (start, end) => (start, end),
@@ -87,16 +87,16 @@ pub simd fn write_loose(
   )
 }
 
-// `place_of` says where a variant is in `saga`, and `add_reading` writes a reading with its copies.
+// `place_of` says where a variant is in `base`, and `add_reading` writes a reading with its copies.
 inline fn lay_out(
-  saga: Manuscript,
+  base: Manuscript,
   number: Int,
   section: Section,
   place_of: fn(Int, Int) -> (Int, Int),
   add_reading: fn(edit Pen, Reading, Header),
 ) -> Page {
   var out = Pen(48 * section.readings.size), heading_size = 0, first_passage = 0
-  var passage = saga.passage(0), last_start = -1, last_end = -1
+  var passage = base.passage(0), last_start = -1, last_end = -1
   for reading in section.readings {
     header = variants.header(reading.record)
     row = number * section_words + header.offset
@@ -109,13 +109,13 @@ inline fn lay_out(
       is_first = out.size == 0
       out.put_if(not is_first, line_end)
       if is_first or first_word >= passage.end {
-        passage = saga.passage_of(first_word, passage)
+        passage = base.passage_of(first_word, passage)
         add_heading(edit out, passage.number)
         if is_first { (heading_size, first_passage) = (out.size, passage.number) }
       }
 
-      add_place(edit out, saga, passage, start, end)
-      if end > 0 { add_lemma(edit out, saga, first_word, end) }
+      add_place(edit out, base, passage, start, end)
+      if end > 0 { add_lemma(edit out, base, first_word, end) }
       (last_start, last_end) = (start, end)
     }
 
@@ -158,7 +158,7 @@ inline fn add_heading(edit out: Pen, passage: Int) {
 }
 
 // Starts an entry's line, as far as its lemma. The place starts in `passage`.
-inline fn add_place(edit out: Pen, saga: Manuscript, passage: Passage, start: Int, end: Int) {
+inline fn add_place(edit out: Pen, base: Manuscript, passage: Passage, start: Int, end: Int) {
   line_start = out.size
   out.put(indent)
   if end == 0 {
@@ -168,7 +168,7 @@ inline fn add_place(edit out: Pen, saga: Manuscript, passage: Passage, start: In
     add_address(edit out, passage, min(start, end - 1))
     if end - start > 1 {
       out.put(dash)
-      add_address(edit out, saga.passage_of(end - 1, passage), end - 1)
+      add_address(edit out, base.passage_of(end - 1, passage), end - 1)
     }
   }
 
@@ -183,22 +183,22 @@ inline fn add_address(edit out: Pen, passage: Passage, index: Int) {
 }
 
 // The base's words for an entry, closed by the editors' bracket.
-inline fn add_lemma(edit out: Pen, saga: Manuscript, start: Int, end: Int) {
+inline fn add_lemma(edit out: Pen, base: Manuscript, start: Int, end: Int) {
   out.put(quote)
   if end - start <= max_lemma_words {
-    add_words(edit out, saga, start, end)
+    add_words(edit out, base, start, end)
     out.put(close_lemma)
   } else {
-    add_words(edit out, saga, start, start + lemma_end_words)
+    add_words(edit out, base, start, start + lemma_end_words)
     out.add(`" … "`)
-    add_words(edit out, saga, end - lemma_end_words, end)
+    add_words(edit out, base, end - lemma_end_words, end)
     out.add("\" ({(end - start).with_commas()} words)] ")
   }
 }
 
-inline fn add_words(edit out: Pen, saga: Manuscript, start: Int, end: Int) {
+inline fn add_words(edit out: Pen, base: Manuscript, start: Int, end: Int) {
   for index in start..end {
-    text = saga.lexicon.text_from(saga.ids[index])
+    text = base.lexicon.text_from(base.ids[index])
     out.put_if(index > start, space)
     out.add_escaped(text, letters.word_size(text, 0))
   }

@@ -61,7 +61,7 @@ pub inline fn add_split(
   )
 
   if is_long(difference)
-      and split(words(lead, base, difference.base), words(lead, witness, difference.witness))
+      and split(ids_in(lead, base, difference.base), ids_in(lead, witness, difference.witness))
         is some(parts) {
     add_parts(edit revised, difference, parts)
   } else {
@@ -69,7 +69,8 @@ pub inline fn add_split(
   }
 }
 
-pub fn words(lead: [WordId], text: [WordId], span: Span) -> List<WordId> {
+// The words of a span of `text`. One that starts below 0 begins in the `lead` that comes before it.
+pub fn ids_in(lead: [WordId], text: [WordId], span: Span) -> List<WordId> {
   proved require -lead.size <= span.start <= span.end <= text.size
   claim result == (lead + text)[lead.size + span.start..lead.size + span.end]
 

@@ -51,9 +51,9 @@ fn ignored(spelling_name: Text?) -> Text {
   "capitals, punctuation and the spellings in {label(name)}"
 }
 
-fn title(base_name: Str, saga: Manuscript) -> Text {
-  words = counted(saga.ids.size, "word")
-  "Base: {label(base_name)}, {words} in {counted(saga.passage_count(), "passage")}"
+fn title(base_name: Str, base: Manuscript) -> Text {
+  words = counted(base.ids.size, "word")
+  "Base: {label(base_name)}, {words} in {counted(base.passage_count(), "passage")}"
 }
 
 type Progress { out: Output, last_passage: Int }

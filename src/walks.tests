@@ -5,9 +5,9 @@ import ./samples { numbers }
 
 test "gaps are joined even if every cheapest path has the words between them" {
   (base, witness) = (numbers(0, 900), "{numbers(0, 100)} {numbers(400, 419)} {numbers(800, 900)}")
-  saga = manuscript.parse(base)
-  rough = draft.of_bytes(saga, witness) else panic("it's UTF-8")
-  expect anchors.find(saga, rough.slips, samples.any_route()).all(is_anchor => is_anchor)
+  parsed = manuscript.parse(base)
+  rough = draft.of_bytes(parsed, witness) else panic("it's UTF-8")
+  expect anchors.find(parsed, rough.slips, samples.any_route()).all(is_anchor => is_anchor)
     and rough.slips.size == 4
 
   // They're only split again after the anchor between them has been dropped.
@@ -18,10 +18,10 @@ test "gaps are joined even if every cheapest path has the words between them" {
 // Takes every run of the draft for an anchor. Returns how many variants that gives, or none if an
 // anchor has to be dropped.
 fn trusting_count(base: Str, witness: Str) -> Int? {
-  saga = manuscript.parse(base)
-  rough = draft.of_bytes(saga, witness) else panic("it's UTF-8")
+  parsed = manuscript.parse(base)
+  rough = draft.of_bytes(parsed, witness) else panic("it's UTF-8")
   var is_anchor = List.filled(rough.slips.size - 1, true)
-  walk = align_between_anchors(saga, rough, is_anchor, samples.any_route())
+  walk = align_between_anchors(parsed, rough, is_anchor, samples.any_route())
   if drop_anchors_between(walk.gaps, edit is_anchor) { none } else { walk.listed.variants.count }
 }
 

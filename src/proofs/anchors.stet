@@ -84,19 +84,19 @@ proof fn outweighed_run_is_met(
 
 // Whether these are the runs before `end` that aren't anchors, in order, each with at least what
 // lies behind it.
-spec fn are_loose(
+spec fn are_doubtful(
   route: Route,
   slips: [Slip],
   is_anchor: [Bool],
-  loose: [(Int, Int)],
+  doubtful: [(Int, Int)],
   end: Int,
 ) -> Bool {
   end <= is_anchor.size
-    and (every k, (run, behind) in loose {
+    and (every k, (run, behind) in doubtful {
       0 < run < end
         and not is_anchor[run]
         and behind >= detours.cost_behind(route, slips, run)
-        and (run + 1 == end or is_anchor[run + 1] or loose.get(k + 1)?.0 == run + 1)
-        and (run + 1 < end or k + 1 == loose.size)
+        and (run + 1 == end or is_anchor[run + 1] or doubtful.get(k + 1)?.0 == run + 1)
+        and (run + 1 < end or k + 1 == doubtful.size)
     })
 }
