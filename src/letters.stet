@@ -64,7 +64,7 @@ inline fn blank_wide_space(edit text: [u8], start: Int) {
 
   if text.decode_char(start) is some((c, size)) and c.is_space() {
     text[start..start + size].fill(' ')
-  } else {}
+  }
 }
 
 // This leaves out the space itself.

@@ -1,4 +1,4 @@
-// A word's regular form, straight from the ticket's four steps. It shares no code with the program.
+// A word's regular form, straight from README.md's four steps. It shares no code with the program.
 import unicode
 
 // Each line is its spellings, as the file has them.

@@ -49,7 +49,7 @@ test "a words line goes through the letters wherever they stand, and is only for
   expect form_by(file, "skog") == "skog"
 }
 
-test "blank lines, comments and a byte-order mark are skipped" {
+test "blank lines, remarks and a byte-order mark are skipped" {
   expect form_by("\u{feff}letters\ta\u{a0}b #\n \n  #letters a c\n#", "bc#") == "ac"
 }
 

@@ -118,12 +118,3 @@ proof fn section_is_packed(all: Variants, section: Int) {
     offsets_rise(all.bytes, all.size, all.offsets, all.changes, k + 1, last)
   }
 }
-
-// Two records of one section have the same bytes just if they're of the same variant.
-pub proof fn records_compare(record: [u8], change: Change, other: [u8], other_change: Change) {
-  require is_record(record, 0, change), is_record(other, 0, other_change)
-  require change.start / section_words == other_change.start / section_words
-
-  size = record_size(change)
-  claim (size <= other.size and other[..size] == record[..size]) == (change == other_change)
-}
