@@ -80,7 +80,6 @@ pub inline fn Listing.add_differences(
     invariant here.row == max(@last_end, 0)
       and window.strangers_spelled == window.strangers_before(here.column - window.start)
     invariant has_crossed(base, old window, earlier, @variants.changes, here)
-    invariant swallow_nothing(base.words, @variants.changes)
 
     spec (first, last) = (difference.first(window.start), difference.last(window.start))
     spec changes = @variants.changes

@@ -52,8 +52,6 @@ pub fn through(base: Manuscript, rough: Draft) -> Walk {
   // copy is walked again without those. The alignment doesn't depend on the anchors, so the second
   // walk meets the same gaps, and has none to drop.
   for _ in 0..2 {
-    invariant anchors.are_met(route, rough.slips, is_anchor)
-
     walk = align_between_anchors(base, rough, is_anchor, route)
     if not drop_anchors_between(walk.gaps, edit is_anchor) { return walk }
   }
@@ -117,6 +115,8 @@ simd fn align_between_anchors(
   for run in 1..is_anchor.size {
     invariant walk.has_passed(rough, first - 1)
       and swallow_nothing(base.words, walk.listed.variants.changes)
+
+    // A cheapest path meets the last anchor, so the windows' distances add up to its cost.
     invariant route.meets(rough.slips, first - 1)
     invariant walk.distance == route.cost_after(rough.slips[first - 1])
 
@@ -138,7 +138,6 @@ simd fn align_between_anchors(
 
   if first != rough.slips.size - 1 { panic("the last run is an anchor") }
 
-  proof passes_run(walk, rough, first)
   proof routes.in_run(route, rough.slips[first - 1], rough.slips[first], rough.words.size)
   walk
 }

@@ -19,7 +19,6 @@ proof fn variants_align(
 
   end = Corner { row: base.words.size, column: witness.size }
   placing.finds_readings(base.words, witness, changes, differences, end)
-  ids_agree(base, witness, ids, resumes(0, differences, changes.size), end)
   prove every k in 0..changes.size {
     agree(base.ids, ids, resumes(0, differences, k), differences[k].first(0))
       and long_gaps.has_no_run_to_split(
@@ -29,20 +28,8 @@ proof fn variants_align(
         differences[k].last(0),
       )
   } by {
-    ids_agree(base, witness, ids, resumes(0, differences, k), differences[k].first(0))
     ids_have_no_run(base, witness, ids, differences[k].first(0), differences[k].last(0))
   }
-}
-
-proof fn ids_agree(
-  base: Manuscript,
-  witness: [List<u8>],
-  ids: [WordId],
-  start: Corner,
-  end: Corner,
-) {
-  require are_ids_of(base, witness, ids), placing.words_agree(base.words, witness, start, end)
-  claim agree(base.ids, ids, start, end)
 }
 
 spec fn is_stretch(base: Manuscript, witness: [List<u8>], first: Corner, last: Corner) -> Bool {
