@@ -116,8 +116,9 @@ a copy or the spelling file, by any name, whatever they start with.
 - With `--loose` or `--spelling`, an unreadable word that's transcribed as `[…]` is a mark, so the
   copy is said to omit the base's word.
 - `&` and `⁊` are punctuation, and so they're marks too, unless a `letters` line has them.
-- A `letters` line can miss an accented letter, since a form isn't composed again after step 1. So
-  `letters o ǫ` leaves "fǫ́r" apart from "fór". Adding `letters ó ǫ́` mends that.
+- A `letters` line can miss an accented letter, since a form isn't composed again after its letters
+  are replaced or its punctuation is dropped. So `letters o ǫ` leaves "fǫ́r" apart from "fór".
+  Adding `letters ó ǫ́` mends that.
 - Words that are divided differently, such as `to day` and `today`, differ even with those options.
 
 **Files**
